@@ -1,0 +1,27 @@
+// The stored data, and the rules that every change to it has to pass.
+import server/saved_state { Tx }
+import server/store
+import ./town { Ward }
+
+// The members' role for the municipal office, which keeps the map, the fleet and the accounts.
+pub const office_role = 1
+
+// All of the town's staff may read every table, so no row is private.
+pub type State { pub wards: store.Table<Text, Ward> = store.Table() }
+pub State is store.Tables
+
+pub const database = saved_state.Database<State>.new()
+
+pub State is saved_state.Stored {
+  keeps_members = true
+
+  fn rules(before: State, after: State, edit tx: Tx) {
+    // A new table won't compile until it's listed here.
+    State { wards } = after
+
+    is_setup_unchanged = wards.all_changes(before.wards, (_, _, _) => false)
+    tx.guard_rule("only the office sets up the town", tx.role >= office_role or is_setup_unchanged)
+
+    tx.guard_rule("at most 500 wards", wards.size() <= 500, message: "There are too many wards.")
+  }
+}

@@ -1,0 +1,12 @@
+// What the office records about the town.
+
+const code_characters = ascii_set_where(c => c is 'a'..='z' | 'A'..='Z' | '0'..='9' | '-' | '_')
+
+// The town's own label for something, such as "MH-104". It's also used in paths.
+pub type Code = Text
+  where 1 <= it.size <= 40 and it.bytes.all(c => code_characters.has(c)),
+    "must be 1 to 40 letters, digits, hyphens or underscores"
+
+pub type Name = Text where 1 <= it.char_count() <= 120
+
+pub data Ward { name: Name }
