@@ -1,13 +1,17 @@
 // The stored data, and the rules that every change to it has to pass.
 import server/saved_state { Tx }
 import server/store
-import ./town { Ward }
+import ./town { Job, Ward }
 
 // The members' role for the municipal office, which keeps the map, the fleet and the accounts.
 pub const office_role = 1
 
 // All of the town's staff may read every table, so no row is private.
-pub type State { pub wards: store.Table<Text, Ward> = store.Table() }
+pub type State {
+  pub jobs: store.Table<Text, Job> = store.Table(),  // by the member's id
+  pub wards: store.Table<Text, Ward> = store.Table(),
+}
+
 pub State is store.Tables
 
 pub const database = saved_state.Database<State>.new()
@@ -17,11 +21,13 @@ pub State is saved_state.Stored {
 
   fn rules(before: State, after: State, edit tx: Tx) {
     // A new table won't compile until it's listed here.
-    State { wards } = after
+    State { jobs, wards } = after
 
-    is_setup_unchanged = wards.all_changes(before.wards, (_, _, _) => false)
+    is_setup_unchanged = jobs.all_changes(before.jobs, (_, _, _) => false)
+      and wards.all_changes(before.wards, (_, _, _) => false)
     tx.guard_rule("only the office sets up the town", tx.role >= office_role or is_setup_unchanged)
 
+    tx.guard_rule("at most 5,000 staff", jobs.size() <= 5_000, message: "There are too many staff.")
     tx.guard_rule("at most 500 wards", wards.size() <= 500, message: "There are too many wards.")
   }
 }

@@ -10,3 +10,6 @@ pub type Code = Text
 pub type Name = Text where 1 <= it.char_count() <= 120
 
 pub data Ward { name: Name }
+
+// What a member of staff does. The office has no job, since it's known by its role.
+pub type Job = clerk(ward: Code) | crew
