@@ -10,12 +10,14 @@ import server/http
 import server/members
 import server/saved_state
 import ./accounts
+import ./roads
 import ./state { database, office_role }
 import ./wards
 
 fn add_routes(edit router: http.Router<Text>) {
   accounts.add_routes(edit router)
   wards.add_routes(edit router)
+  roads.add_routes(edit router)
   router.health("/healthz", () => true)
 }
 

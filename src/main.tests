@@ -57,3 +57,28 @@ test "a crew replaces the password that the office gave it" {
     expect anonymous().post("/login", "name=crew&password=only+we+know+this", :form).status() == 200
   })
 }
+
+const every_day = `["mon","tue","wed","thu","fri","sat","sun"]`
+
+fn put_road(office: TestClient, id: Str, from: Str, to: Str, needs_help: Bool = false) -> Reply {
+  hours = `[{"days":` + every_day + `,"from":"` + from + `","to":"` + to + `"}]`
+  office.put(
+    "/roads/{id}",
+    `{"name":"Road","hours":` + hours + ",\"needs_traffic_help\":{needs_help}}",
+  )
+}
+
+test "a road keeps its permitted hours, and roads are listed in pages" {
+  with_server(() => {
+    office = log_in("office")
+    expect put_road(office, "market", "22:00", "05:00", needs_help: true).status() == 200
+    expect put_road(office, "lane", "09:00", "17:00").status() == 200
+    expect put_road(office, "lane", "09:00", "25:00").status() == 400
+
+    first = office.get("/roads?limit=1")
+    expect first.int_at("items.size") == 1 and first.text_at("items.0.hours.0.to") == "17:00"
+    second = office.get("/roads?limit=1&from={first.text_at("next")}")
+    expect second.text_at("items.0.hours.0.to") == "05:00"
+    expect second.json_at("items.0.needs_traffic_help") == "true"
+  })
+}

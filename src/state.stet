@@ -1,7 +1,7 @@
 // The stored data, and the rules that every change to it has to pass.
 import server/saved_state { Tx }
 import server/store
-import ./town { Job, Ward }
+import ./town { Job, Road, Ward }
 
 // The members' role for the municipal office, which keeps the map, the fleet and the accounts.
 pub const office_role = 1
@@ -10,6 +10,7 @@ pub const office_role = 1
 pub type State {
   pub jobs: store.Table<Text, Job> = store.Table(),  // by the member's id
   pub wards: store.Table<Text, Ward> = store.Table(),
+  pub roads: store.Table<Text, Road> = store.Table(),
 }
 
 pub State is store.Tables
@@ -21,13 +22,19 @@ pub State is saved_state.Stored {
 
   fn rules(before: State, after: State, edit tx: Tx) {
     // A new table won't compile until it's listed here.
-    State { jobs, wards } = after
+    State { jobs, wards, roads } = after
 
     is_setup_unchanged = jobs.all_changes(before.jobs, (_, _, _) => false)
       and wards.all_changes(before.wards, (_, _, _) => false)
+      and roads.all_changes(before.roads, (_, _, _) => false)
     tx.guard_rule("only the office sets up the town", tx.role >= office_role or is_setup_unchanged)
 
     tx.guard_rule("at most 5,000 staff", jobs.size() <= 5_000, message: "There are too many staff.")
     tx.guard_rule("at most 500 wards", wards.size() <= 500, message: "There are too many wards.")
+    tx.guard_rule(
+      "at most 10,000 roads",
+      roads.size() <= 10_000,
+      message: "There are too many roads.",
+    )
   }
 }

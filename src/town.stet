@@ -1,4 +1,5 @@
 // What the office records about the town.
+import ./hours { Window }
 
 const code_characters = ascii_set_where(c => c is 'a'..='z' | 'A'..='Z' | '0'..='9' | '-' | '_')
 
@@ -10,6 +11,9 @@ pub type Code = Text
 pub type Name = Text where 1 <= it.char_count() <= 120
 
 pub data Ward { name: Name }
+
+// A road with no hours is closed to work.
+pub data Road { name: Name, hours: List<Window>, needs_traffic_help: Bool }
 
 // What a member of staff does. The office has no job, since it's known by its role.
 pub type Job = clerk(ward: Code) | crew

@@ -1,0 +1,85 @@
+// When work is permitted on a road.
+import json { Json }
+
+pub const minutes_per_day = 24 * 60
+const minutes_per_week = 7 * minutes_per_day
+
+// A time on the town's clocks, in minutes since the start of a Monday (see local_time.stet).
+pub type Minute = Int
+
+// How long one visit takes.
+pub type WorkMinutes = Int where 15 <= it <= 720
+
+pub table Weekday | days_after_monday: Int {
+  mon             | 0
+  tue             | 1
+  wed             | 2
+  thu             | 3
+  fri             | 4
+  sat             | 5
+  sun             | 6
+}
+
+pub Weekday is Json
+
+pub type Days = List<Weekday> where 1 <= it.size <= 7
+pub type MinuteOfDay = Int where 0 <= it < minutes_per_day
+pub type WindowMinutes = Int where 0 < it <= minutes_per_day
+
+// Work is permitted from `opens` on each of `days`. A window may run on past midnight.
+pub data Window { days: Days, opens: MinuteOfDay, length: WindowMinutes }
+
+// The minutes from the window's latest opening on `day` until `time`.
+fn Window.minutes_since_opening(self, day: Weekday, time: Minute) -> Int {
+  (time - day.days_after_monday * minutes_per_day - @opens).floor_mod(minutes_per_week)
+}
+
+// Whether the work fits inside one window, if it begins at `start`.
+pub fn permit(windows: [Window], start: Minute, work: WorkMinutes) -> Bool {
+  windows.any(window => {
+    window.days.any(day => window.minutes_since_opening(day, start) + work <= window.length)
+  })
+}
+
+// The first start, at `from` or later, that the windows permit. It's none if they're all too short.
+pub fn next_start(windows: [Window], from: Minute, work: WorkMinutes) -> Minute? {
+  var soonest: Minute? = none
+  for window in windows {
+    if window.length < work { continue }
+    for day in window.days {
+      elapsed = window.minutes_since_opening(day, from)
+      if elapsed + work <= window.length { return from }
+      opening = from + minutes_per_week - elapsed
+      soonest = min(opening, soonest else opening)
+    }
+  }
+
+  soonest
+}
+
+// Reads a time from "00:00" to "24:00" as the minutes since midnight.
+pub fn parse_clock(text: Str) -> Int? {
+  [h1, h2, ':', m1, m2] = text.bytes else return none
+  hour = Int(try h1.to_digit(10)) * 10 + Int(try h2.to_digit(10))
+  minute = Int(try m1.to_digit(10)) * 10 + Int(try m2.to_digit(10))
+  if minute < 60 and hour * 60 + minute <= minutes_per_day { hour * 60 + minute } else { none }
+}
+
+fn format_clock(minutes: Int) -> Text {
+  "{(minutes / 60).zero_pad(2)}:{(minutes % 60).zero_pad(2)}"
+}
+
+// If `to` is before `from`, the window closes the next morning. A whole day is "00:00" to "24:00".
+pub fn Window.between(take days: Days, from: Str, to: Str) -> Window? {
+  opens = try MinuteOfDay.of(try parse_clock(from))
+  closes = try parse_clock(to)
+  length = if closes < opens { closes + minutes_per_day - opens } else { closes - opens }
+  Window { days, opens, length: try WindowMinutes.of(length) }
+}
+
+pub fn Window.from(self) -> Text { format_clock(@opens) }
+
+pub fn Window.to(self) -> Text {
+  closes = @opens + @length
+  format_clock(if closes > minutes_per_day { closes - minutes_per_day } else { closes })
+}

@@ -1,0 +1,44 @@
+fn window(take days: Days, from: Str, to: Str) -> Window {
+  Window.between(days, from, to) else panic("that's a window")
+}
+
+fn at(day: Weekday, hour: Int) -> Minute { day.days_after_monday * minutes_per_day + hour * 60 }
+
+test "work has to end by closing time" {
+  mornings = [window([:mon, :wed], "09:00", "12:00")]
+  expect next_start(mornings, at(:mon, 7), 120) == at(:mon, 9)
+  expect next_start(mornings, at(:mon, 10), 120) == at(:mon, 10)
+  expect next_start(mornings, at(:mon, 10) + 1, 120) == at(:wed, 9)
+  expect next_start(mornings, at(:thu, 0), 120) == at(:mon, 9) + minutes_per_week
+  expect next_start(mornings, at(:mon, 7), 181) is none
+  expect next_start([], at(:mon, 7), 15) is none
+}
+
+test "Sunday night's window runs into Monday" {
+  night = [window([:sun], "22:00", "05:00")]
+  expect permit(night, at(:mon, 3), 120)
+  expect not permit(night, at(:mon, 4), 120) and not permit(night, at(:sun, 3), 120)
+}
+
+test "a window needs two different, real times" {
+  expect Window.between([:mon], "00:00", "24:00")?.length == minutes_per_day
+  expect Window.between([:mon], "09:00", each("09:00", "24:01", "9:00", "10:60", "+1:00", ""))
+    is none
+  expect Window.between([:mon], "24:00", "05:00") is none
+}
+
+test "a window shows the times that it was made from" {
+  (from, to) = each(("22:00", "05:30"), ("00:00", "24:00"), ("09:05", "17:00"))
+  shown = window([:fri], from, to)
+  expect shown.from() == from and shown.to() == to
+}
+
+test "no permitted start is passed over" (windows: List<Window>, from: u16, work: WorkMinutes) {
+  few = windows.first_items(3)
+  var first: Minute? = none
+  for start in reverse Int(from)..Int(from) + minutes_per_week {
+    if permit(few, start, work) { first = start }
+  }
+
+  expect next_start(few, from, work) == first
+}

@@ -1,0 +1,11 @@
+// What the routes that send a list in pages have in common.
+import json { Json }
+import server/http
+
+pub type PageSize = Int where 1 <= it <= 500
+
+// `from` is the `next` of the page before.
+pub data Wanted is http.Query { from: Text = "", limit: PageSize = 100 }
+
+pub data Page<T> { items: List<T>, next: Text? }
+pub Page<T: Json> is Json { writes_null = true }
