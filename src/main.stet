@@ -10,6 +10,7 @@ import server/http
 import server/members
 import server/saved_state
 import ./accounts
+import ./manholes
 import ./roads
 import ./state { database, office_role }
 import ./wards
@@ -18,6 +19,7 @@ fn add_routes(edit router: http.Router<Text>) {
   accounts.add_routes(edit router)
   wards.add_routes(edit router)
   roads.add_routes(edit router)
+  manholes.add_routes(edit router)
   router.health("/healthz", () => true)
 }
 

@@ -82,3 +82,58 @@ test "a road keeps its permitted hours, and roads are listed in pages" {
     expect second.json_at("items.0.needs_traffic_help") == "true"
   })
 }
+
+fn put_manhole(
+  office: TestClient,
+  id: Str,
+  drains_to: Str?,
+  ward: Str = "east",
+  road: Str = "lane",
+  opening_mm: Int = 600,
+  depth_mm: Int = 3_000,
+) -> Reply {
+  form = json.object()
+    .put("ward", ward)
+    .put("road", road)
+    .put("opening_mm", opening_mm)
+    .put("depth_mm", depth_mm)
+  office.put("/manholes/{id}", match drains_to {
+    some(below) => form.put("drains_to", below).finish()
+    none => form.finish()
+  })
+}
+
+// Enters this map, in which only C is in the west ward. Work is permitted from 09:00 to 17:00.
+//
+//     A ─┬─ J ─┬─ K ── OUT        X, which drains elsewhere
+//     B ─┘  C ─┘
+fn enter_map(office: TestClient) {
+  for ward in ["east", "west"] {
+    expect office.put("/wards/{ward}", `{"name":"Ward"}`).status() == 200
+  }
+
+  expect put_road(office, "lane", "09:00", "17:00").status() == 200
+  for id in ["OUT", "X"] { expect put_manhole(office, id, none).status() == 200 }
+  for (id, below) in [("K", "OUT"), ("J", "K"), ("A", "J"), ("B", "J")] {
+    expect put_manhole(office, id, below).status() == 200
+  }
+
+  expect put_manhole(office, "C", "K", ward: "west").status() == 200
+}
+
+test "the pipe map has no loops and no loose ends" {
+  with_server(() => {
+    office = log_in("office")
+    enter_map(office)
+    expect put_manhole(office, "OUT", "A").status() == 409
+    expect put_manhole(office, "A", "A").status() == 409
+    expect put_manhole(office, "NEW", "NEW").status() == 400
+    expect put_manhole(office, "NEW", "A", ward: "north").status() == 400
+    expect put_manhole(office, "NEW", "A", road: "bypass").status() == 400
+    expect put_manhole(office, "NEW", "A", depth_mm: 0).status() == 400
+    expect office.get("/manholes").int_at("items.size") == 7
+
+    expect put_manhole(office, "A", "B").status() == 200
+    expect office.get("/manholes/A").text_at("drains_to") == "B"
+  })
+}

@@ -1,7 +1,7 @@
 // The stored data, and the rules that every change to it has to pass.
 import server/saved_state { Tx }
 import server/store
-import ./town { Job, Road, Ward }
+import ./town { Job, Manhole, Road, Ward }
 
 // The members' role for the municipal office, which keeps the map, the fleet and the accounts.
 pub const office_role = 1
@@ -11,25 +11,48 @@ pub type State {
   pub jobs: store.Table<Text, Job> = store.Table(),  // by the member's id
   pub wards: store.Table<Text, Ward> = store.Table(),
   pub roads: store.Table<Text, Road> = store.Table(),
+  pub manholes: store.Table<Text, Manhole> = store.Table(),
 }
 
 pub State is store.Tables
 
 pub const database = saved_state.Database<State>.new()
 
+pub fn State.manhole(self, id: Str) -> Manhole {
+  @manholes.get(id) else panic("a manhole is never removed")
+}
+
+// The manhole and up to `pipes` more below it, in the order that water reaches them.
+pub fn State.path_from(self, id: Str, pipes: Size) -> List<Text> {
+  var path: List<Text> = [id], next = @manhole(id).drains_to
+  while path.size <= pipes {
+    below = next else break
+    next = @manhole(below).drains_to
+    path.push(below)
+  }
+
+  path
+}
+
 pub State is saved_state.Stored {
   keeps_members = true
 
   fn rules(before: State, after: State, edit tx: Tx) {
     // A new table won't compile until it's listed here.
-    State { jobs, wards, roads } = after
+    State { jobs, wards, roads, manholes } = after
 
     is_setup_unchanged = jobs.all_changes(before.jobs, (_, _, _) => false)
       and wards.all_changes(before.wards, (_, _, _) => false)
       and roads.all_changes(before.roads, (_, _, _) => false)
+      and manholes.all_changes(before.manholes, (_, _, _) => false)
     tx.guard_rule("only the office sets up the town", tx.role >= office_role or is_setup_unchanged)
 
     tx.guard_rule("at most 5,000 staff", jobs.size() <= 5_000, message: "There are too many staff.")
+    tx.guard_rule(
+      "at most 50,000 manholes",
+      manholes.size() <= 50_000,
+      message: "There are too many manholes.",
+    )
     tx.guard_rule("at most 500 wards", wards.size() <= 500, message: "There are too many wards.")
     tx.guard_rule(
       "at most 10,000 roads",

@@ -1,5 +1,5 @@
 // What the office records about the town.
-import ./hours { Window }
+import ./hours { Window, WorkMinutes }
 
 const code_characters = ascii_set_where(c => c is 'a'..='z' | 'A'..='Z' | '0'..='9' | '-' | '_')
 
@@ -14,6 +14,17 @@ pub data Ward { name: Name }
 
 // A road with no hours is closed to work.
 pub data Road { name: Name, hours: List<Window>, needs_traffic_help: Bool }
+
+pub type Millimetres = Int where 1 <= it <= 100_000
+
+pub data Manhole {
+  ward: Code,
+  road: Code,
+  opening_mm: Millimetres,  // the narrowest width of the way down
+  depth_mm: Millimetres,
+  work_minutes: WorkMinutes,  // how long a visit takes, including getting there
+  drains_to: Code?,           // the next manhole downstream, or none at an outfall
+}
 
 // What a member of staff does. The office has no job, since it's known by its role.
 pub type Job = clerk(ward: Code) | crew
