@@ -10,6 +10,7 @@ import server/http
 import server/members
 import server/saved_state
 import ./accounts
+import ./fleet
 import ./manholes
 import ./roads
 import ./state { database, office_role }
@@ -20,6 +21,7 @@ fn add_routes(edit router: http.Router<Text>) {
   wards.add_routes(edit router)
   roads.add_routes(edit router)
   manholes.add_routes(edit router)
+  fleet.add_routes(edit router)
   router.health("/healthz", () => true)
 }
 

@@ -137,3 +137,24 @@ test "the pipe map has no loops and no loose ends" {
     expect office.get("/manholes/A").text_at("drains_to") == "B"
   })
 }
+
+const small_robot = `{"kind":"robot","min_opening_mm":500,"max_depth_mm":4000}`
+
+fn enter_fleet(office: TestClient) {
+  expect office.put("/fleet/robot-1", small_robot).status() == 200
+  expect office.put("/fleet/truck-1", `{"kind":"truck"}`).status() == 200
+}
+
+test "the fleet has robots, trucks and traffic teams, and no one to send down" {
+  with_server(() => {
+    office = log_in("office")
+    enter_fleet(office)
+    expect office.put("/fleet/diver", `{"kind":"person"}`).status() == 400
+    expect office.put("/fleet/robot-2", `{"kind":"robot","max_depth_mm":4000}`).status() == 400
+    expect office.delete("/fleet/truck-1").status() == 204
+    expect office.delete("/fleet/truck-1").status() == 404
+
+    listed = office.get("/fleet")
+    expect listed.int_at("units.size") == 1 and listed.int_at("units.0.max_depth_mm") == 4_000
+  })
+}

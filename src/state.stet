@@ -1,7 +1,7 @@
 // The stored data, and the rules that every change to it has to pass.
 import server/saved_state { Tx }
 import server/store
-import ./town { Job, Manhole, Road, Ward }
+import ./town { Job, Manhole, Road, Unit, Ward }
 
 // The members' role for the municipal office, which keeps the map, the fleet and the accounts.
 pub const office_role = 1
@@ -12,6 +12,7 @@ pub type State {
   pub wards: store.Table<Text, Ward> = store.Table(),
   pub roads: store.Table<Text, Road> = store.Table(),
   pub manholes: store.Table<Text, Manhole> = store.Table(),
+  pub units: store.Table<Text, Unit> = store.Table(),
 }
 
 pub State is store.Tables
@@ -39,12 +40,13 @@ pub State is saved_state.Stored {
 
   fn rules(before: State, after: State, edit tx: Tx) {
     // A new table won't compile until it's listed here.
-    State { jobs, wards, roads, manholes } = after
+    State { jobs, wards, roads, manholes, units } = after
 
     is_setup_unchanged = jobs.all_changes(before.jobs, (_, _, _) => false)
       and wards.all_changes(before.wards, (_, _, _) => false)
       and roads.all_changes(before.roads, (_, _, _) => false)
       and manholes.all_changes(before.manholes, (_, _, _) => false)
+      and units.all_changes(before.units, (_, _, _) => false)
     tx.guard_rule("only the office sets up the town", tx.role >= office_role or is_setup_unchanged)
 
     tx.guard_rule("at most 5,000 staff", jobs.size() <= 5_000, message: "There are too many staff.")
@@ -53,6 +55,7 @@ pub State is saved_state.Stored {
       manholes.size() <= 50_000,
       message: "There are too many manholes.",
     )
+    tx.guard_rule("at most 100 units", units.size() <= 100, message: "The fleet is too large.")
     tx.guard_rule("at most 500 wards", wards.size() <= 500, message: "There are too many wards.")
     tx.guard_rule(
       "at most 10,000 roads",

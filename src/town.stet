@@ -26,5 +26,16 @@ pub data Manhole {
   drains_to: Code?,           // the next manhole downstream, or none at an outfall
 }
 
+pub data Robot { min_opening_mm: Millimetres, max_depth_mm: Millimetres }
+
+pub fn Robot.fits(self, manhole: Manhole) -> Bool {
+  @min_opening_mm <= manhole.opening_mm and manhole.depth_mm <= @max_depth_mm
+}
+
+// All that can be booked. There's deliberately no kind for a person who enters a manhole.
+pub type Kind = robot(Robot) | truck | traffic_team
+
+pub data Unit { kind: Kind, in_service: Bool }
+
 // What a member of staff does. The office has no job, since it's known by its role.
 pub type Job = clerk(ward: Code) | crew

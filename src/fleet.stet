@@ -1,0 +1,79 @@
+// The routes for robots, waste trucks and traffic teams.
+import error
+import json { Json }
+import server/http { Request, Response, SignedIn, Staff }
+import server/verbs { Verbs }
+import ./state { database }
+import ./town { Code, Kind, Millimetres, Robot, Unit }
+
+pub fn add_routes(edit router: http.Router<Text>) {
+  router.read("GET /fleet", list)
+  router.write("PUT /fleet/:id", save)
+  router.write("DELETE /fleet/:id", retire)
+}
+
+type KindName = robot | truck | traffic_team
+
+data UnitForm is Json {
+  kind: KindName,
+  min_opening_mm: Millimetres?,
+  max_depth_mm: Millimetres?,
+  in_service: Bool = true,
+}
+
+data UnitView is Json {
+  id: Text,
+  kind: KindName,
+  min_opening_mm: Int? = none,
+  max_depth_mm: Int? = none,
+  in_service: Bool,
+}
+
+data FleetView is Json { units: List<UnitView> }
+
+fn UnitForm.to_kind(self) -> Kind {
+  match (@kind, @min_opening_mm, @max_depth_mm) {
+    (:robot, some(min_opening_mm), some(max_depth_mm)) =>
+      :robot(Robot { min_opening_mm, max_depth_mm })
+    (:truck, none, none) => :truck
+    (:traffic_team, none, none) => :traffic_team
+    else => fail error.bad_request(
+      "a robot needs min_opening_mm and max_depth_mm, and others have neither"
+    )
+  }
+}
+
+fn view(id: Str, unit: Unit) -> UnitView {
+  Unit { kind, in_service } = unit
+  match kind {
+    :robot(Robot { min_opening_mm, max_depth_mm }) => UnitView {
+      id,
+      kind: :robot,
+      min_opening_mm,
+      max_depth_mm,
+      in_service,
+    }
+    :truck => UnitView { id, kind: :truck, in_service }
+    :traffic_team => UnitView { id, kind: :traffic_team, in_service }
+  }
+}
+
+fn list(_: SignedIn<Text>) -> FleetView {
+  FleetView { units: database.state().units.all().to_list().map(((id, unit)) => view(id, unit)) }
+}
+
+fn save(office: Staff<Text>, request: Request, id: Code, form: UnitForm) -> Response {
+  unit = Unit { kind: form.to_kind(), in_service: form.in_service }
+  database.write(request, office, (state, _) => {
+    state.units.put(id, unit)
+    http.json_of(200, view(id, unit))
+  })
+}
+
+fn retire(office: Staff<Text>, request: Request, id: Code) -> Response {
+  database.write(request, office, (state, _) => {
+    _ = error.found(state.units.get(id))
+    state.units.remove(id)
+    http.empty(204)
+  })
+}
