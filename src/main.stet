@@ -10,6 +10,7 @@ import server/http
 import server/members
 import server/saved_state
 import ./accounts
+import ./complaints
 import ./fleet
 import ./manholes
 import ./roads
@@ -22,6 +23,7 @@ fn add_routes(edit router: http.Router<Text>) {
   roads.add_routes(edit router)
   manholes.add_routes(edit router)
   fleet.add_routes(edit router)
+  complaints.add_routes(edit router)
   router.health("/healthz", () => true)
 }
 

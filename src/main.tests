@@ -158,3 +158,37 @@ test "the fleet has robots, trucks and traffic teams, and no one to send down" {
     expect listed.int_at("units.size") == 1 and listed.int_at("units.0.max_depth_mm") == 4_000
   })
 }
+
+// The clerk is the east ward's.
+data Town { office: TestClient, clerk: TestClient, crew: TestClient }
+
+fn open_town() -> Town {
+  office = log_in("office")
+  enter_map(office)
+  enter_fleet(office)
+  expect add_staff(office, "clerk", "east").status() == 201
+  expect add_staff(office, "crew", none).status() == 201
+  Town { office, clerk: log_in("clerk"), crew: log_in("crew") }
+}
+
+fn complain(client: TestClient, manhole: Str) -> Reply {
+  client.post("/complaints", json.object().put("manhole", manhole).finish())
+}
+
+test "a clerk enters overflows in their own ward, and a crew anywhere" {
+  with_server(() => {
+    Town { clerk, crew, .. } = open_town()
+    entered = clerk.post("/complaints", `{"manhole":"A","note":"Outside the school"}`)
+    expect entered.status() == 201
+    expect entered.text_at("entered_at").starts_with("2027-03-01T14:30:")
+    expect entered.text_at("entered_at").ends_with("+05:30")
+    expect clerk.get("/complaints/{entered.text_at("id")}").text_at("note") == "Outside the school"
+
+    expect complain(clerk, "C").status() == 403
+    expect complain(clerk, "NOWHERE").status() == 400
+    expect complain(crew, "C").status() == 201
+    expect clerk.get("/complaints").int_at("items.size") == 2
+    west = clerk.get("/complaints?ward=west")
+    expect west.int_at("items.size") == 1 and west.text_at("items.0.manhole") == "C"
+  })
+}

@@ -1,6 +1,7 @@
 // The stored data, and the rules that every change to it has to pass.
 import server/saved_state { Tx }
 import server/store
+import ./book { Complaint }
 import ./town { Job, Manhole, Road, Unit, Ward }
 
 // The members' role for the municipal office, which keeps the map, the fleet and the accounts.
@@ -13,6 +14,7 @@ pub type State {
   pub roads: store.Table<Text, Road> = store.Table(),
   pub manholes: store.Table<Text, Manhole> = store.Table(),
   pub units: store.Table<Text, Unit> = store.Table(),
+  pub complaints: store.Table<Text, Complaint> = store.Table(),
 }
 
 pub State is store.Tables
@@ -21,6 +23,10 @@ pub const database = saved_state.Database<State>.new()
 
 pub fn State.manhole(self, id: Str) -> Manhole {
   @manholes.get(id) else panic("a manhole is never removed")
+}
+
+pub fn State.complaint(self, id: Str) -> Complaint {
+  @complaints.get(id) else panic("a complaint is never removed")
 }
 
 // The manhole and up to `pipes` more below it, in the order that water reaches them.
@@ -40,7 +46,7 @@ pub State is saved_state.Stored {
 
   fn rules(before: State, after: State, edit tx: Tx) {
     // A new table won't compile until it's listed here.
-    State { jobs, wards, roads, manholes, units } = after
+    State { jobs, wards, roads, manholes, units, complaints: _ } = after
 
     is_setup_unchanged = jobs.all_changes(before.jobs, (_, _, _) => false)
       and wards.all_changes(before.wards, (_, _, _) => false)

@@ -1,0 +1,13 @@
+// Who may do what. All staff may read the map, the fleet and the call book. The routes that set up
+// the town take a `Staff`, which is the office.
+import server/saved_state { Tx }
+import ./state { office_role, State }
+
+// A clerk enters their own ward's overflows. Crews and the office may enter any.
+pub fn may_enter_complaint(state: State, tx: Tx, ward: Str) -> Bool {
+  match state.jobs.get(tx.user_id) {
+    some(:clerk(own)) => own == ward
+    some(:crew) => true
+    none => tx.role >= office_role
+  }
+}

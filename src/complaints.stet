@@ -1,0 +1,82 @@
+// The routes for complaints.
+import error
+import json { Json }
+import server/http { Created, Request, Response, SignedIn }
+import server/saved_state { Tx }
+import server/verbs { Verbs }
+import ./access
+import ./book { Complaint, Note }
+import ./local_time
+import ./paging { Page, PageSize }
+import ./state { database, State }
+import ./town { Code }
+
+pub fn add_routes(edit router: http.Router<Text>) {
+  router.read("GET /complaints", list)
+  router.read("GET /complaints/:id", show)
+  router.write("POST /complaints", create)
+}
+
+data ComplaintView is Json {
+  id: Text,
+  manhole: Text,
+  ward: Text,
+  note: Text,
+  entered_by: Text,
+  entered_at: Text,
+}
+
+fn view(state: State, id: Str, complaint: Complaint) -> ComplaintView {
+  ComplaintView {
+    id,
+    manhole: complaint.manhole,
+    ward: state.manhole(complaint.manhole).ward,
+    note: complaint.note,
+    entered_by: complaint.entered_by,
+    entered_at: local_time.format(complaint.entered_at),
+  }
+}
+
+data Search is http.Query { ward: Code?, from: Text = "", limit: PageSize = 100 }
+
+fn list(_: SignedIn<Text>, request: Request, search: Search) -> Page<ComplaintView> {
+  database.read(request, state => {
+    page = state.complaints.all().page(search.from, search.limit, (id, complaint) => {
+      if search.ward is some(ward) and state.manhole(complaint.manhole).ward != ward { return none }
+      some(view(state, id, complaint))
+    })
+
+    Page { items: page.items, next: page.next }
+  })
+}
+
+fn show(_: SignedIn<Text>, request: Request, id: Str) -> ComplaintView {
+  database.read(request, state => view(state, id, error.found(state.complaints.get(id))))
+}
+
+data ComplaintForm is Json { manhole: Code, note: Note = "" }
+
+fn create(caller: SignedIn<Text>, request: Request, form: ComplaintForm) -> Response {
+  database.write(request, caller, (state, tx) => {
+    manhole = error.check_field("manhole", state.manholes.get(form.manhole), "isn't on the map")
+    if not access.may_enter_complaint(state, tx, manhole.ward) {
+      fail error.forbidden("that manhole is in another ward", code: "other_ward")
+    }
+
+    id = enter(edit state, edit tx, form.manhole, form.note)
+    Created(view(state, id, state.complaint(id))).respond()
+  })
+}
+
+// Returns the new complaint's id.
+pub fn enter(edit state: State, edit tx: Tx, take manhole: Code, take note: Note) -> Text {
+  id = tx.new_id()
+  state.complaints.insert(id, Complaint {
+    manhole,
+    note,
+    entered_by: tx.user_id,
+    entered_at: tx.now,
+  })
+
+  id
+}
