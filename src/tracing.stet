@@ -1,0 +1,51 @@
+// Tracing complaints to a likely shared blockage. A blockage backs up the pipes above it, so
+// complaints are merged at the first manhole that all of their water passes through.
+
+// How many pipes below an overflow its blockage is looked for. Without a limit, every complaint in
+// town would be merged at the outfall.
+pub const reach = 10
+
+// Manholes' ids, in the order that water reaches them.
+pub type Path = List<Text> where not it.is_empty()
+
+// The places where one visit could deal with a complaint.
+pub data Lead { places: Path, waiting_since: Moment }
+
+// The places that suit all of a group's leads, and the waiting time of its oldest.
+pub data Group { places: Path, waiting_since: Moment }
+
+pub fn Group.manhole(self) -> Str { @places[0] }
+
+// `group_of` has the position in `groups` for each lead.
+pub data Merged { groups: List<Group>, group_of: List<Size> }
+
+// Takes the leads in order. Each joins the nearest group that it shares a place with, or else
+// starts its own. A group's places only shrink, so no two groups ever share one.
+pub fn merge(leads: [Lead]) -> Merged {
+  var groups = List<Group>(), group_of = List<Size>()
+  var started_with = Map<Text, Size>()  // the last group that began with each place
+  for lead in leads {
+    if nearest_group(groups, started_with, lead) is some(at) {
+      groups[at] = Group {
+        places: groups[at].places.filter(place => lead.places.has(place)),
+        waiting_since: min(groups[at].waiting_since, lead.waiting_since),
+      }
+
+      group_of.push(at)
+    } else {
+      for place in lead.places { started_with[place] = groups.size }
+      group_of.push(groups.size)
+      groups.push(Group { places: lead.places, waiting_since: lead.waiting_since })
+    }
+  }
+
+  Merged { groups, group_of }
+}
+
+fn nearest_group(groups: [Group], started_with: Map<Text, Size>, lead: Lead) -> Size? {
+  for place in lead.places {
+    if started_with.get(place) is some(at) and groups[at].places.has(place) { return at }
+  }
+
+  none
+}
