@@ -1,5 +1,6 @@
 // The entries in the call book.
 import ./town { Code }
+import ./tracing { Path }
 
 pub type Note = Text where it.char_count() <= 1_000
 
@@ -8,4 +9,13 @@ pub data Complaint {
   note: Note,
   entered_by: Text,
   entered_at: Moment,
+  // when it was entered, or earlier once it has been merged with an older one
+  waiting_since: Moment,
+  suspects: Path,       // where its blockage may be
+  visit: Text? = none,  // set by planning, in the change that enters it
 }
+
+pub type VisitStatus = open | merged(into: Text) | cancelled
+
+// A visit never moves. If its complaints are traced somewhere else, another visit takes its place.
+pub data Visit { manhole: Code, complaints: List<Text>, waiting_since: Moment, status: VisitStatus }

@@ -8,8 +8,11 @@ import ./access
 import ./book { Complaint, Note }
 import ./local_time
 import ./paging { Page, PageSize }
+import ./planning
+import ./tracing
 import ./state { database, State }
 import ./town { Code }
+import ./visits { VisitView }
 
 pub fn add_routes(edit router: http.Router<Text>) {
   router.read("GET /complaints", list)
@@ -24,6 +27,8 @@ data ComplaintView is Json {
   note: Text,
   entered_by: Text,
   entered_at: Text,
+  waiting_since: Text,
+  visit: VisitView?,
 }
 
 fn view(state: State, id: Str, complaint: Complaint) -> ComplaintView {
@@ -34,6 +39,8 @@ fn view(state: State, id: Str, complaint: Complaint) -> ComplaintView {
     note: complaint.note,
     entered_by: complaint.entered_by,
     entered_at: local_time.format(complaint.entered_at),
+    waiting_since: local_time.format(complaint.waiting_since),
+    visit: complaint.visit.map(visit => visits.view(visit, state.visit(visit))),
   }
 }
 
@@ -71,12 +78,16 @@ fn create(caller: SignedIn<Text>, request: Request, form: ComplaintForm) -> Resp
 // Returns the new complaint's id.
 pub fn enter(edit state: State, edit tx: Tx, take manhole: Code, take note: Note) -> Text {
   id = tx.new_id()
+  suspects = state.path_from(manhole, tracing.reach)
   state.complaints.insert(id, Complaint {
     manhole,
     note,
     entered_by: tx.user_id,
     entered_at: tx.now,
+    waiting_since: tx.now,
+    suspects,
   })
 
+  planning.replan(edit state, edit tx)
   id
 }

@@ -3,6 +3,7 @@ import error
 import json { Json }
 import server/http { Request, Response, SignedIn, Staff }
 import server/verbs { Verbs }
+import ./planning
 import ./state { database }
 import ./town { Code, Kind, Millimetres, Robot, Unit }
 
@@ -64,16 +65,18 @@ fn list(_: SignedIn<Text>) -> FleetView {
 
 fn save(office: Staff<Text>, request: Request, id: Code, form: UnitForm) -> Response {
   unit = Unit { kind: form.to_kind(), in_service: form.in_service }
-  database.write(request, office, (state, _) => {
+  database.write(request, office, (state, tx) => {
     state.units.put(id, unit)
+    planning.replan(edit state, edit tx)
     http.json_of(200, view(id, unit))
   })
 }
 
 fn retire(office: Staff<Text>, request: Request, id: Code) -> Response {
-  database.write(request, office, (state, _) => {
+  database.write(request, office, (state, tx) => {
     _ = error.found(state.units.get(id))
     state.units.remove(id)
+    planning.replan(edit state, edit tx)
     http.empty(204)
   })
 }

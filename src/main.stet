@@ -15,6 +15,7 @@ import ./fleet
 import ./manholes
 import ./roads
 import ./state { database, office_role }
+import ./visits
 import ./wards
 
 fn add_routes(edit router: http.Router<Text>) {
@@ -24,6 +25,7 @@ fn add_routes(edit router: http.Router<Text>) {
   manholes.add_routes(edit router)
   fleet.add_routes(edit router)
   complaints.add_routes(edit router)
+  visits.add_routes(edit router)
   router.health("/healthz", () => true)
 }
 

@@ -1,7 +1,7 @@
 // These tests run the real server on a simulated network, disk and clock. Each begins on Monday
 // 2027-03-01, just after 14:30 in Kerala.
 import json
-import server/scenarios { Reply, TestClient, anonymous, as_user }
+import server/scenarios { Reply, TestClient, anonymous, as_user, wait }
 
 with scenarios
 
@@ -190,5 +190,68 @@ test "a clerk enters overflows in their own ward, and a crew anywhere" {
     expect clerk.get("/complaints").int_at("items.size") == 2
     west = clerk.get("/complaints?ward=west")
     expect west.int_at("items.size") == 1 and west.text_at("items.0.manhole") == "C"
+  })
+}
+
+// The manholes of the open visits, in the order that they're listed.
+fn planned(client: TestClient) -> Text {
+  listed = client.get("/visits")
+  List
+    .filled_by(listed.int_at("visits.size"), at => listed.text_at("visits.{at}.manhole"))
+    .join(" ")
+}
+
+// The complaint as it is now.
+fn latest(client: TestClient, entered: Reply) -> Reply {
+  client.get("/complaints/{entered.text_at("id")}")
+}
+
+test "complaints from two streets become one visit, with the older one's waiting time" {
+  with_server(() => {
+    Town { clerk, .. } = open_town()
+    first = complain(clerk, "A")
+    expect first.text_at("visit.manhole") == "A"
+    wait(10m)
+    second = complain(clerk, "B")
+    expect second.text_at("entered_at") != first.text_at("entered_at")
+    expect second.text_at("waiting_since") == first.text_at("entered_at")
+
+    _ = complain(clerk, "X")
+    expect planned(clerk) == "J X"
+    shared = second.text_at("visit.id")
+    expect latest(clerk, first).text_at("visit.id") == shared
+    expect clerk.get("/visits/{first.text_at("visit.id")}").text_at("merged_into") == shared
+    expect clerk.get("/visits/{shared}").json_at("locations") == `["A","B"]`
+  })
+}
+
+test "a complaint is traced ten pipes downstream, and no further" {
+  with_server(() => {
+    Town { office, clerk, .. } = open_town()
+    for n in 1..=11 {
+      expect put_manhole(office, "X{n}", if n == 1 { "X" } else { "X{n - 1}" }).status() == 200
+    }
+
+    _ = complain(clerk, "X")
+    expect complain(clerk, "X10").text_at("visit.manhole") == "X"
+    expect complain(clerk, "X11").text_at("visit.manhole") == "X11"
+  })
+}
+
+test "complaints are merged below a junction that no robot fits" {
+  with_server(() => {
+    Town { office, clerk, .. } = open_town()
+    for manhole in ["A", "B"] { _ = complain(clerk, manhole) }
+    expect put_manhole(office, "J", "K", opening_mm: 499).status() == 200
+    expect planned(clerk) == "K"
+  })
+}
+
+test "correcting a pipe traces its complaints again" {
+  with_server(() => {
+    Town { office, clerk, .. } = open_town()
+    for manhole in ["A", "B"] { _ = complain(clerk, manhole) }
+    expect put_manhole(office, "B", "X").status() == 200
+    expect planned(clerk) == "A B"
   })
 }

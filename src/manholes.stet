@@ -2,11 +2,15 @@
 import error
 import json { Json }
 import server/http { Request, Response, SignedIn, Staff }
+import server/saved_state { Tx }
 import server/verbs { Verbs }
+import ./book { Complaint }
 import ./hours { WorkMinutes }
 import ./paging { Page, Wanted }
+import ./planning
 import ./state { database, State }
 import ./town { Code, Manhole, Millimetres }
+import ./tracing
 
 pub fn add_routes(edit router: http.Router<Text>) {
   router.read("GET /manholes", list)
@@ -54,17 +58,18 @@ fn show(_: SignedIn<Text>, id: Code) -> ManholeView {
 fn save(office: Staff<Text>, request: Request, id: Code, form: ManholeForm) -> Response {
   ManholeForm { ward, road, opening_mm, depth_mm, work_minutes, drains_to } = form
   manhole = Manhole { ward, road, opening_mm, depth_mm, work_minutes, drains_to }
-  database.write(request, office, (state, _) => {
-    put(edit state, id, manhole)
+  database.write(request, office, (state, tx) => {
+    put(edit state, edit tx, id, manhole)
     http.json_of(200, view(id, manhole))
   })
 }
 
 // Adds or corrects a manhole. The map never has a loop, or a pipe to an unknown manhole.
-pub fn put(edit state: State, id: Str, manhole: Manhole) {
+pub fn put(edit state: State, edit tx: Tx, id: Str, manhole: Manhole) {
   error.check(state.wards.has(manhole.ward), "there is no such ward")
   error.check(state.roads.has(manhole.road), "there is no such road")
-  is_rerouted = state.manholes.get(id) is some(earlier) and earlier.drains_to != manhole.drains_to
+  earlier = state.manholes.get(id)
+  is_rerouted = earlier is some(known) and known.drains_to != manhole.drains_to
   if manhole.drains_to is some(below) {
     error.check(state.manholes.has(below), "add the manhole that it drains to first")
     if is_rerouted and state.path_from(below, state.manholes.size()).has(id) {
@@ -73,4 +78,17 @@ pub fn put(edit state: State, id: Str, manhole: Manhole) {
   }
 
   state.manholes.put(id, manhole)
+  if is_rerouted { trace_again(edit state, id) }
+
+  // Nothing drains into a new manhole yet, so it can't alter the plan.
+  if earlier is not none { planning.replan(edit state, edit tx) }
+}
+
+// Starts over for each complaint that was traced through this manhole's old pipe.
+fn trace_again(edit state: State, manhole: Str) {
+  for (id, complaint) in state.complaints.all().to_list() {
+    if not complaint.suspects.has(manhole) { continue }
+    suspects = state.path_from(complaint.manhole, tracing.reach)
+    state.complaints.put(id, Complaint { ..complaint, suspects })
+  }
 }

@@ -1,11 +1,19 @@
 // The stored data, and the rules that every change to it has to pass.
 import server/saved_state { Tx }
 import server/store
-import ./book { Complaint }
+import ./book { Complaint, Visit }
 import ./town { Job, Manhole, Road, Unit, Ward }
 
 // The members' role for the municipal office, which keeps the map, the fleet and the accounts.
 pub const office_role = 1
+
+pub data VisitIndexes { open_at: store.Index<Text> }
+
+pub VisitIndexes is store.Indexes<Text, Visit> {
+  fn add_keys(edit self, _id: Text, visit: Visit) {
+    if visit.status is :open { @open_at.add_unique(visit.manhole) }
+  }
+}
 
 // All of the town's staff may read every table, so no row is private.
 pub type State {
@@ -15,6 +23,7 @@ pub type State {
   pub manholes: store.Table<Text, Manhole> = store.Table(),
   pub units: store.Table<Text, Unit> = store.Table(),
   pub complaints: store.Table<Text, Complaint> = store.Table(),
+  pub visits: store.Table<Text, Visit, store.InMemory, VisitIndexes> = store.Table(),
 }
 
 pub State is store.Tables
@@ -28,6 +37,12 @@ pub fn State.manhole(self, id: Str) -> Manhole {
 pub fn State.complaint(self, id: Str) -> Complaint {
   @complaints.get(id) else panic("a complaint is never removed")
 }
+
+pub fn State.visit(self, id: Str) -> Visit {
+  @visits.get(id) else panic("a visit is never removed")
+}
+
+pub fn State.open_visits(self) -> List<(Text, Visit)> { @visits.all_by(it => it.open_at).to_list() }
 
 // The manhole and up to `pipes` more below it, in the order that water reaches them.
 pub fn State.path_from(self, id: Str, pipes: Size) -> List<Text> {
@@ -46,7 +61,7 @@ pub State is saved_state.Stored {
 
   fn rules(before: State, after: State, edit tx: Tx) {
     // A new table won't compile until it's listed here.
-    State { jobs, wards, roads, manholes, units, complaints: _ } = after
+    State { jobs, wards, roads, manholes, units, complaints, visits } = after
 
     is_setup_unchanged = jobs.all_changes(before.jobs, (_, _, _) => false)
       and wards.all_changes(before.wards, (_, _, _) => false)
@@ -54,6 +69,20 @@ pub State is saved_state.Stored {
       and manholes.all_changes(before.manholes, (_, _, _) => false)
       and units.all_changes(before.units, (_, _, _) => false)
     tx.guard_rule("only the office sets up the town", tx.role >= office_role or is_setup_unchanged)
+
+    keeps_place = complaints.all_changes(before.complaints, (_, earlier, later) => {
+      complaint = later else return false
+      complaint.waiting_since <= (earlier?.waiting_since else complaint.entered_at)
+    })
+
+    tx.guard_rule("a complaint is never removed, and never loses waiting time", keeps_place)
+
+    is_attended = complaints.all().to_list().all(((_, complaint)) => {
+      visit = visits.get(complaint.visit else return false) else return false
+      visit.status is :open and visit.waiting_since == complaint.waiting_since
+    })
+
+    tx.guard_rule("each open complaint has an open visit, with the same waiting time", is_attended)
 
     tx.guard_rule("at most 5,000 staff", jobs.size() <= 5_000, message: "There are too many staff.")
     tx.guard_rule(
