@@ -1,0 +1,129 @@
+// Finding a time, a robot, a truck and any traffic help for one visit.
+import json { Json }
+import ./diary { Diary, Span }
+import ./hours { Minute, WorkMinutes }
+import ./town { Kind, Manhole, Road, Unit }
+
+pub data Site { manhole: Manhole, road: Road }
+
+// The units, by id.
+pub type Fleet = Map<Text, Unit>
+
+// A booking can't be without a robot, and has no place for a person who enters.
+pub data Booking { span: Span, robot: Text, truck: Text, traffic_team: Text? }
+
+pub fn Booking.units(self) -> List<Text> {
+  if @traffic_team is some(team) { [@robot, @truck, team] } else { [@robot, @truck] }
+}
+
+// Why a visit can't be booked at any time.
+pub type Obstacle =
+  | no_robot_fits
+  | robot_out_of_service
+  | no_truck
+  | no_traffic_team
+  | hours_too_short
+
+pub Obstacle is Json
+
+pub type Outcome = booked(Booking) | waiting(Obstacle)
+
+fn is_fitting_robot(kind: Kind, manhole: Manhole) -> Bool {
+  kind is :robot(robot) and robot.fits(manhole)
+}
+
+// Robots that are out of service count too.
+pub fn has_robot_for(fleet: Fleet, manhole: Manhole) -> Bool {
+  fleet.any((_, unit) => is_fitting_robot(unit.kind, manhole))
+}
+
+fn is_ready(fleet: Fleet, id: Str, is_wanted: fn(Kind) -> Bool) -> Bool {
+  fleet.get(id) is some(unit) and unit.in_service and is_wanted(unit.kind)
+}
+
+// Whether the booking is within the road's hours, and has all that the site needs.
+pub fn Booking.suits(self, site: Site, fleet: Fleet) -> Bool {
+  has_traffic_help = match @traffic_team {
+    some(team) =>
+      site.road.needs_traffic_help and is_ready(fleet, team, kind => kind is :traffic_team)
+    none => not site.road.needs_traffic_help
+  }
+
+  has_traffic_help
+    and is_ready(fleet, @robot, kind => is_fitting_robot(kind, site.manhole))
+    and is_ready(fleet, @truck, kind => kind is :truck)
+    and @span.end == @span.start + site.manhole.work_minutes
+    and hours.permit(site.road.hours, @span.start, site.manhole.work_minutes)
+}
+
+// Each unit's diary, by its id.
+pub type Calendar { diaries: Map<Text, Diary> = Map() }
+
+pub fn Calendar.new() -> Calendar { Calendar {} }
+
+// The booking's units have to be free.
+pub fn Calendar.reserve(edit self, booking: Booking) {
+  for unit in booking.units() { @diaries.get_or_insert(unit, Diary()).reserve(booking.span) }
+}
+
+fn Calendar.first_free(self, unit: Str, from: Minute, work: WorkMinutes) -> Minute {
+  if @diaries.get(unit) is some(diary) { diary.first_free(from, work) } else { from }
+}
+
+// Which of the units is free soonest, and when.
+fn Calendar.soonest(self, units: [Text], from: Minute, work: WorkMinutes) -> (Size, Minute) {
+  require not units.is_empty()
+
+  var best = 0, start = @first_free(units[0], from, work)
+  for at in 1..units.size {
+    if start == from { break }
+    free = @first_free(units[at], from, work)
+    if free < start {
+      best = at
+      start = free
+    }
+  }
+
+  (best, start)
+}
+
+fn ready_units(fleet: Fleet, is_wanted: fn(Kind) -> Bool) -> List<Text> {
+  fleet.filter_map((id, unit) => if unit.in_service and is_wanted(unit.kind) {
+    some(id)
+  } else {
+    none
+  })
+}
+
+// The earliest booking, at `from` or later, that suits the site and whose units are free.
+pub fn Calendar.find(self, site: Site, fleet: Fleet, from: Minute) -> Outcome {
+  robots = ready_units(fleet, kind => is_fitting_robot(kind, site.manhole))
+  trucks = ready_units(fleet, kind => kind is :truck)
+  teams = ready_units(fleet, kind => kind is :traffic_team)
+  if not has_robot_for(fleet, site.manhole) { return :waiting(:no_robot_fits) }
+  if robots.is_empty() { return :waiting(:robot_out_of_service) }
+  if trucks.is_empty() { return :waiting(:no_truck) }
+  if site.road.needs_traffic_help and teams.is_empty() { return :waiting(:no_traffic_team) }
+
+  // Each need in turn puts the time off, until they all agree. That ends, since the hours repeat
+  // every week and the diaries run out.
+  work = site.manhole.work_minutes
+  var earliest = from
+  loop {
+    start = hours.next_start(site.road.hours, earliest, work) else return :waiting(:hours_too_short)
+    (robot, with_robot) = @soonest(robots, start, work)
+    (truck, with_truck) = @soonest(trucks, with_robot, work)
+    var traffic_team: Text? = none
+    earliest = with_truck
+    if site.road.needs_traffic_help {
+      (team, with_team) = @soonest(teams, with_truck, work)
+      traffic_team = teams[team]
+      earliest = with_team
+    }
+
+    if earliest == start {
+      span = Span { start, end: start + work }
+      return :booked(Booking { span, robot: robots[robot], truck: trucks[truck], traffic_team })
+    }
+  }
+}
