@@ -62,7 +62,7 @@ pub type Calendar { diaries: Map<Text, Diary> = Map() }
 pub fn Calendar.new() -> Calendar { Calendar {} }
 
 // The booking's units have to be free.
-pub fn Calendar.reserve(edit self, booking: Booking) {
+fn Calendar.reserve(edit self, booking: Booking) {
   for unit in booking.units() { @diaries.get_or_insert(unit, Diary()).reserve(booking.span) }
 }
 
@@ -126,4 +126,22 @@ pub fn Calendar.find(self, site: Site, fleet: Fleet, from: Minute) -> Outcome {
       return :booked(Booking { span, robot: robots[robot], truck: trucks[truck], traffic_team })
     }
   }
+}
+
+// Like `find`, and takes the booking.
+pub fn Calendar.book(edit self, site: Site, fleet: Fleet, from: Minute) -> Outcome {
+  outcome = @find(site, fleet, from)
+  if outcome is :booked(booking) { @reserve(booking) }
+  outcome
+}
+
+// Takes a booking that was made earlier. Returns false if it no longer suits the site, or its units
+// aren't free.
+pub fn Calendar.keep(edit self, booking: Booking, site: Site, fleet: Fleet) -> Bool {
+  if not booking.suits(site, fleet) { return false }
+  start = booking.span.start
+  is_free =
+    booking.units().all(unit => @first_free(unit, start, site.manhole.work_minutes) == start)
+  if is_free { @reserve(booking) }
+  is_free
 }

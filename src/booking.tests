@@ -1,9 +1,8 @@
 import ./samples { fleet_of, site }
 
 fn book(edit calendar: Calendar, place: Site, units: Str, from: Minute = 0) -> Booking {
-  :booked(found) = calendar.find(place, fleet_of(units), from) else panic("it can be booked")
+  :booked(found) = calendar.book(place, fleet_of(units), from) else panic("it can be booked")
   expect found.suits(place, fleet_of(units))
-  calendar.reserve(found)
   found
 }
 
