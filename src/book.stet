@@ -1,4 +1,5 @@
 // The entries in the call book.
+import ./booking { Booking, Outcome }
 import ./town { Code }
 import ./tracing { Path }
 
@@ -15,7 +16,12 @@ pub data Complaint {
   visit: Text? = none,  // set by planning, in the change that enters it
 }
 
-pub type VisitStatus = open | merged(into: Text) | cancelled
+pub type VisitStatus = open(Outcome) | merged(into: Text) | cancelled
 
 // A visit never moves. If its complaints are traced somewhere else, another visit takes its place.
 pub data Visit { manhole: Code, complaints: List<Text>, waiting_since: Moment, status: VisitStatus }
+
+// It's none unless the visit is open and booked.
+pub fn Visit.booking(self) -> Booking? {
+  if @status is :open(:booked(booking)) { booking } else { none }
+}

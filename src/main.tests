@@ -255,3 +255,80 @@ test "correcting a pipe traces its complaints again" {
     expect planned(clerk) == "A B"
   })
 }
+
+// When the complaint's visit starts, as in "03-01T15:15".
+fn start_of(client: TestClient, entered: Reply) -> Text {
+  "{latest(client, entered).text_at("visit.booking.start")[5..16]}"
+}
+
+test "a visit gets the robot and a truck, within the road's hours" {
+  with_server(() => {
+    Town { office, clerk, .. } = open_town()
+    expect put_road(office, "lane", "09:00", "17:15").status() == 200
+    today = complain(clerk, "A")
+    expect today.json_at("visit.booking")
+      == json.object()
+        .put("start", "2027-03-01T15:15:00+05:30")
+        .put("end", "2027-03-01T17:15:00+05:30")
+        .put("robot", "robot-1")
+        .put("truck", "truck-1")
+        .finish()
+    expect start_of(clerk, complain(clerk, "X")) == "03-02T09:00"
+
+    expect put_road(office, "lane", "09:00", "17:14").status() == 200
+    expect start_of(clerk, today) == "03-02T09:00"
+  })
+}
+
+test "a busy road waits for traffic help, and is then booked at night" {
+  with_server(() => {
+    Town { office, clerk, .. } = open_town()
+    expect put_road(office, "lane", "23:00", "05:00", needs_help: true).status() == 200
+    entered = complain(clerk, "A")
+    expect entered.text_at("visit.reason") == "no_traffic_team"
+    expect office.put("/fleet/police", `{"kind":"traffic_team"}`).status() == 200
+    expect start_of(clerk, entered) == "03-01T23:00"
+    expect latest(clerk, entered).text_at("visit.booking.traffic_team") == "police"
+  })
+}
+
+test "a manhole that's too deep waits for a robot that reaches" {
+  with_server(() => {
+    Town { office, clerk, .. } = open_town()
+    entered = complain(clerk, "A")
+    expect put_manhole(office, "A", "J", depth_mm: 4_001).status() == 200
+    expect latest(clerk, entered).text_at("visit.reason") == "no_robot_fits"
+    expect office.put("/fleet/robot-2", small_robot.replace("4000", "4001")).status() == 200
+    expect latest(clerk, entered).text_at("visit.booking.robot") == "robot-2"
+    expect office.delete("/fleet/robot-2").status() == 204
+    expect latest(clerk, entered).text_at("visit.status") == "waiting"
+  })
+}
+
+test "a new complaint far downstream is taken first, and the others by waiting time" {
+  with_server(() => {
+    Town { office, clerk, .. } = open_town()
+    for n in 1..=15 {
+      expect put_manhole(office, "X{n}", if n == 1 { "X" } else { "X{n - 1}" }).status() == 200
+    }
+
+    for manhole in ["X15", "A", "X"] {
+      _ = complain(clerk, manhole)
+      wait(1m)
+    }
+
+    expect planned(clerk) == "X X15 A"
+  })
+}
+
+test "merging doesn't call back a crew that has set out" {
+  with_server(() => {
+    Town { clerk, .. } = open_town()
+    first = complain(clerk, "A")
+    wait(19h)  // It's 09:30 on Tuesday.
+    expect complain(clerk, "A").text_at("visit.id") == first.text_at("visit.id")
+    second = complain(clerk, "B")
+    expect planned(clerk) == "A B"
+    expect start_of(clerk, first) == "03-02T09:00" and start_of(clerk, second) == "03-02T11:00"
+  })
+}

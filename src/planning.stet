@@ -2,48 +2,117 @@
 // by calling `replan`, which works it out afresh from the stored facts.
 import server/saved_state { Tx }
 import ./book { Complaint, Visit, VisitStatus }
+import ./booking { Booking, Fleet, Outcome }
+import ./hours { Minute }
+import ./local_time
+import ./schedule { Task }
 import ./state { State }
-import ./town { Manhole }
 import ./tracing { Lead }
 
+// The complaints that one visit is to deal with.
+data Need { complaints: List<Text>, waiting_since: Moment }
+
 pub fn replan(edit state: State, edit tx: Tx) {
-  earlier = state.open_visits()
-  planned = trace(state, edit tx)
+  (now, fleet, earlier) = (local_time.minute_of(tx.now), state.fleet(), state.open_visits())
+  var held = Map<Text, Booking>()  // by manhole
+  for (_, visit) in earlier {
+    if visit.booking() is some(booking) { held[visit.manhole] = booking }
+  }
+
+  under_way = Map<Text, Text>.of_pairs(earlier.filter_map(((id, visit)) => {
+    if (try held.get(visit.manhole)).span.start <= now { some((id, visit.manhole)) } else { none }
+  }))
+
+  needs = find_needs(state, fleet, under_way)
+  var planned = Map<Text, Visit>()
+  for (manhole, outcome) in book_all(state, fleet, needs, held, now) {
+    Need { complaints, waiting_since } = needs.get(manhole) else panic("only a need is booked")
+    id = state.visits.find(it => it.open_at, manhole)?.0 else tx.new_id()
+    planned[id] = Visit { manhole, complaints, waiting_since, status: :open(outcome) }
+  }
+
   save(edit state, earlier, planned)
 }
 
-// Returns the visits that the open complaints need, by id. A manhole that already has one keeps it.
-fn trace(state: State, edit tx: Tx) -> Map<Text, Visit> {
-  complaints = state.complaints.all().to_list()
-  merged = tracing.merge(complaints.map(((_, complaint)) => lead(state, complaint)))
-
-  var members = List.filled(merged.groups.size, List<Text>())
-  for at, (id, _) in complaints { members[merged.group_of[at]].push(id) }
-
-  var planned = Map<Text, Visit>()
-  for at, group in merged.groups {
-    manhole = group.manhole()
-    id = state.visits.find(it => it.open_at, manhole)?.0 else tx.new_id()
-    planned[id] = Visit {
-      manhole,
-      complaints: members[at],
-      waiting_since: group.waiting_since,
-      status: :open,
+// Returns what the open complaints need, by manhole. `under_way` has the manhole of each visit
+// whose crew has set out. Its complaints go first and stay there, so that merging doesn't call it
+// off.
+fn find_needs(state: State, fleet: Fleet, under_way: Map<Text, Text>) -> Map<Text, Need> {
+  var pinned = List<(Text, Lead)>(), others = List<(Text, Lead)>()
+  for (id, complaint) in state.complaints.all().to_list() {
+    if complaint.visit is some(visit)
+        and under_way.get(visit) is some(manhole)
+        and complaint.suspects.has(manhole) {
+      pinned.push((id, Lead { places: [manhole], waiting_since: complaint.waiting_since }))
+    } else {
+      others.push((id, lead(state, fleet, complaint)))
     }
   }
 
-  planned
+  leads = pinned + others
+  merged = tracing.merge(leads.map(pair => pair.1))
+  var needs = Map<Text, Need>()
+  for at, (id, _) in leads {
+    group = merged.groups[merged.group_of[at]]
+    empty = Need { complaints: [], waiting_since: group.waiting_since }
+    needs.get_or_insert(group.manhole(), empty).complaints.push(id)
+  }
+
+  needs
 }
 
-// A complaint isn't merged at a manhole that no robot fits, where it would wait for ever.
-fn lead(state: State, complaint: Complaint) -> Lead {
-  others = complaint.suspects[1..].filter(id => is_workable(state, state.manhole(id)))
-  Lead { places: [complaint.suspects[0]] + others, waiting_since: complaint.waiting_since }
+// A complaint isn't merged at a manhole that no robot fits, where it would wait for ever. A robot
+// that's out of service counts, so that a breakdown doesn't split the merged visits.
+fn lead(state: State, fleet: Fleet, complaint: Complaint) -> Lead {
+  further = complaint.suspects[1..].filter(id => booking.has_robot_for(fleet, state.manhole(id)))
+  Lead { places: [complaint.suspects[0]] + further, waiting_since: complaint.waiting_since }
 }
 
-// A robot that's out of service counts, so that a breakdown doesn't split the merged visits.
-fn is_workable(state: State, manhole: Manhole) -> Bool {
-  state.units.all().values().any(unit => unit.kind is :robot(robot) and robot.fits(manhole))
+// Returns each need's manhole, with its booking or the reason that it has none.
+fn book_all(
+  state: State,
+  fleet: Fleet,
+  needs: Map<Text, Need>,
+  held: Map<Text, Booking>,
+  now: Minute,
+) -> List<(Text, Outcome)> {
+  oldest_first = needs.entry_list()
+    .sorted_by(need => (need.value.waiting_since, need.key[..]))
+    .map(need => need.key)
+  next_below = links_downstream(state, oldest_first)
+  turn_of = schedule.turns(oldest_first, next_below)
+  tasks = turn_of.map((manhole, _) => Task {
+    site: state.site(manhole),
+    below: next_below.get(manhole).map(id => turn_of.get(id) else panic("each need has a turn")),
+    held: held.get(manhole),
+  })
+
+  outcomes = schedule.plan(tasks, fleet, now)
+  turn_of.map((manhole, turn) => (manhole, outcomes[turn]))
+}
+
+// For each of the manholes, finds the nearest other one of them downstream, however far that is.
+fn links_downstream(state: State, manholes: [Text]) -> Map<Text, Text> {
+  // Where each walk's manholes led is remembered, so that a long main is walked only once.
+  var leads_to = Map<Text, Text?>(), links = Map<Text, Text>()
+  for id in manholes { leads_to[id] = some(id) }
+  for manhole in manholes {
+    var walked = List<Text>(), next = state.manhole(manhole).drains_to, found: Text? = none
+    while next is some(id) {
+      if leads_to.get(id) is some(known) {
+        found = known
+        break
+      }
+
+      walked.push(id)
+      next = state.manhole(id).drains_to
+    }
+
+    for id in take walked { leads_to[id] = found }
+    if found is some(id) { links[manhole] = id }
+  }
+
+  links
 }
 
 // Writes only the rows that differ.

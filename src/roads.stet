@@ -5,6 +5,7 @@ import server/http { Request, Response, SignedIn, Staff }
 import server/verbs { Verbs }
 import ./hours { Days, Window }
 import ./paging { Page, Wanted }
+import ./planning
 import ./state { database }
 import ./town { Code, Name, Road }
 
@@ -53,8 +54,9 @@ fn save(office: Staff<Text>, request: Request, id: Code, form: RoadForm) -> Resp
     needs_traffic_help: form.needs_traffic_help,
   }
 
-  database.write(request, office, (state, _) => {
+  database.write(request, office, (state, tx) => {
     state.roads.put(id, road)
+    planning.replan(edit state, edit tx)
     http.json_of(200, view(id, road))
   })
 }

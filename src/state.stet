@@ -2,6 +2,7 @@
 import server/saved_state { Tx }
 import server/store
 import ./book { Complaint, Visit }
+import ./booking { Booking, Fleet, Site }
 import ./town { Job, Manhole, Road, Unit, Ward }
 
 // The members' role for the municipal office, which keeps the map, the fleet and the accounts.
@@ -11,7 +12,7 @@ pub data VisitIndexes { open_at: store.Index<Text> }
 
 pub VisitIndexes is store.Indexes<Text, Visit> {
   fn add_keys(edit self, _id: Text, visit: Visit) {
-    if visit.status is :open { @open_at.add_unique(visit.manhole) }
+    if visit.status is :open(_) { @open_at.add_unique(visit.manhole) }
   }
 }
 
@@ -44,6 +45,13 @@ pub fn State.visit(self, id: Str) -> Visit {
 
 pub fn State.open_visits(self) -> List<(Text, Visit)> { @visits.all_by(it => it.open_at).to_list() }
 
+pub fn State.site(self, id: Str) -> Site {
+  manhole = @manhole(id)
+  Site { manhole, road: @roads.get(manhole.road) else panic("a road is never removed") }
+}
+
+pub fn State.fleet(self) -> Fleet { @units.all().to_map() }
+
 // The manhole and up to `pipes` more below it, in the order that water reaches them.
 pub fn State.path_from(self, id: Str, pipes: Size) -> List<Text> {
   var path: List<Text> = [id], next = @manhole(id).drains_to
@@ -54,6 +62,18 @@ pub fn State.path_from(self, id: Str, pipes: Size) -> List<Text> {
   }
 
   path
+}
+
+fn is_double_booked(bookings: [Booking]) -> Bool {
+  var free_from = Map<Text, Int>()
+  for booking in bookings.sorted_by(each => each.span.start) {
+    for unit in booking.units() {
+      if free_from.get(unit) is some(end) and booking.span.start < end { return true }
+      free_from[unit] = booking.span.end
+    }
+  }
+
+  false
 }
 
 pub State is saved_state.Stored {
@@ -70,6 +90,20 @@ pub State is saved_state.Stored {
       and units.all_changes(before.units, (_, _, _) => false)
     tx.guard_rule("only the office sets up the town", tx.role >= office_role or is_setup_unchanged)
 
+    // These look at every open visit, since a change to a road or a unit can spoil a booking too.
+    (open_visits, fleet) = (after.open_visits(), after.fleet())
+    all_suit = open_visits.all(((_, visit)) => {
+      booking = visit.booking() else return true
+      booking.suits(after.site(visit.manhole), fleet)
+    })
+
+    tx.guard_rule(
+      "each booking has a robot that fits, permitted hours and the help it needs",
+      all_suit,
+    )
+    bookings = open_visits.filter_map(((_, visit)) => visit.booking())
+    tx.guard_rule("no unit is booked twice at once", not is_double_booked(bookings))
+
     keeps_place = complaints.all_changes(before.complaints, (_, earlier, later) => {
       complaint = later else return false
       complaint.waiting_since <= (earlier?.waiting_since else complaint.entered_at)
@@ -79,7 +113,7 @@ pub State is saved_state.Stored {
 
     is_attended = complaints.all().to_list().all(((_, complaint)) => {
       visit = visits.get(complaint.visit else return false) else return false
-      visit.status is :open and visit.waiting_since == complaint.waiting_since
+      visit.status is :open(_) and visit.waiting_since == complaint.waiting_since
     })
 
     tx.guard_rule("each open complaint has an open visit, with the same waiting time", is_attended)

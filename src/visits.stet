@@ -5,6 +5,7 @@ import json { Json }
 import server/http { Request, SignedIn }
 import server/verbs { Verbs }
 import ./book { Visit }
+import ./booking { Booking, Obstacle }
 import ./local_time
 import ./state { database }
 
@@ -13,7 +14,7 @@ pub fn add_routes(edit router: http.Router<Text>) {
   router.read("GET /visits/:id", show)
 }
 
-pub type StatusName = open | merged | cancelled
+pub type StatusName = booked | waiting | merged | cancelled
 
 pub data VisitView is Json {
   id: Text,
@@ -21,20 +22,45 @@ pub data VisitView is Json {
   status: StatusName,
   waiting_since: Text,
   complaint_count: Int,
+  booking: BookingView? = none,
+  reason: Obstacle? = none,
   merged_into: Text? = none,
+}
+
+pub data BookingView is Json {
+  start: Text,
+  end: Text,
+  robot: Text,
+  truck: Text,
+  traffic_team: Text?,
+}
+
+fn booking_view(booking: Booking) -> BookingView {
+  Booking { span, robot, truck, traffic_team } = booking
+  BookingView {
+    start: local_time.format(local_time.moment_of(span.start)),
+    end: local_time.format(local_time.moment_of(span.end)),
+    robot,
+    truck,
+    traffic_team,
+  }
 }
 
 pub fn view(id: Str, visit: Visit) -> VisitView {
   var shown = VisitView {
     id,
     manhole: visit.manhole,
-    status: :open,
+    status: :booked,
     waiting_since: local_time.format(visit.waiting_since),
     complaint_count: visit.complaints.size,
   }
 
   match visit.status {
-    :open => {}
+    :open(:booked(booking)) => shown.booking = booking_view(booking)
+    :open(:waiting(obstacle)) => {
+      shown.status = :waiting
+      shown.reason = obstacle
+    }
     :merged(into) => {
       shown.status = :merged
       shown.merged_into = into
@@ -47,9 +73,13 @@ pub fn view(id: Str, visit: Visit) -> VisitView {
 
 data VisitList is Json { visits: List<VisitView> }
 
+// The open visits, in the order that they start. Those that have no booking come last.
 fn list(_: SignedIn<Text>, request: Request) -> VisitList {
   database.read(request, state => {
-    VisitList { visits: state.open_visits().map(((id, visit)) => view(id, visit)) }
+    in_order = state.open_visits()
+      .sorted_by(((_, visit)) => { visit.booking()?.span.start else Int.max_value() })
+
+    VisitList { visits: in_order.map(((id, visit)) => view(id, visit)) }
   })
 }
 
