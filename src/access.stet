@@ -11,3 +11,8 @@ pub fn may_enter_complaint(state: State, tx: Tx, ward: Str) -> Bool {
     none => tx.role >= office_role
   }
 }
+
+// Crews report what they find, and the office may do it for them.
+pub fn may_report(state: State, tx: Tx) -> Bool {
+  state.jobs.get(tx.user_id) is some(:crew) or tx.role >= office_role
+}

@@ -1,7 +1,7 @@
 // The entries in the call book.
 import ./booking { Booking, Outcome }
 import ./town { Code }
-import ./tracing { Path }
+import ./tracing { Trail }
 
 pub type Note = Text where it.char_count() <= 1_000
 
@@ -12,9 +12,13 @@ pub data Complaint {
   entered_at: Moment,
   // when it was entered, or earlier once it has been merged with an older one
   waiting_since: Moment,
-  suspects: Path,       // where its blockage may be
-  visit: Text? = none,  // set by planning, in the change that enters it
+  trail: Trail,
+  visit: Text? = none,  // set by planning, in the change that enters it, and none once it's closed
+  closed_by: Text? = none,  // the report that found its location clear
 }
+
+// What a crew saw. `clear` has the manholes that were flowing.
+pub data Report { by: Text, at: Moment, clear: List<Text>, note: Note }
 
 pub type VisitStatus = open(Outcome) | merged(into: Text) | cancelled
 

@@ -9,7 +9,7 @@ import ./book { Complaint, Note }
 import ./local_time
 import ./paging { Page, PageSize }
 import ./planning
-import ./tracing
+import ./tracing { Trail }
 import ./state { database, State }
 import ./town { Code }
 import ./visits { VisitView }
@@ -20,15 +20,19 @@ pub fn add_routes(edit router: http.Router<Text>) {
   router.write("POST /complaints", create)
 }
 
+type Status = open | closed
+
 data ComplaintView is Json {
   id: Text,
   manhole: Text,
   ward: Text,
+  status: Status,
   note: Text,
   entered_by: Text,
   entered_at: Text,
   waiting_since: Text,
   visit: VisitView?,
+  closed_by_report: Text?,
 }
 
 fn view(state: State, id: Str, complaint: Complaint) -> ComplaintView {
@@ -36,19 +40,27 @@ fn view(state: State, id: Str, complaint: Complaint) -> ComplaintView {
     id,
     manhole: complaint.manhole,
     ward: state.manhole(complaint.manhole).ward,
+    status: if complaint.closed_by is none { :open } else { :closed },
     note: complaint.note,
     entered_by: complaint.entered_by,
     entered_at: local_time.format(complaint.entered_at),
     waiting_since: local_time.format(complaint.waiting_since),
     visit: complaint.visit.map(visit => visits.view(visit, state.visit(visit))),
+    closed_by_report: complaint.closed_by,
   }
 }
 
-data Search is http.Query { ward: Code?, from: Text = "", limit: PageSize = 100 }
+data Search is http.Query {
+  status: Status = :open,
+  ward: Code?,
+  from: Text = "",
+  limit: PageSize = 100,
+}
 
 fn list(_: SignedIn<Text>, request: Request, search: Search) -> Page<ComplaintView> {
   database.read(request, state => {
-    page = state.complaints.all().page(search.from, search.limit, (id, complaint) => {
+    rows = state.complaints.all_with_key(it => it.status, search.status.name)
+    page = rows.page(search.from, search.limit, (id, complaint) => {
       if search.ward is some(ward) and state.manhole(complaint.manhole).ward != ward { return none }
       some(view(state, id, complaint))
     })
@@ -78,14 +90,14 @@ fn create(caller: SignedIn<Text>, request: Request, form: ComplaintForm) -> Resp
 // Returns the new complaint's id.
 pub fn enter(edit state: State, edit tx: Tx, take manhole: Code, take note: Note) -> Text {
   id = tx.new_id()
-  suspects = state.path_from(manhole, tracing.reach)
+  trail = Trail { suspects: state.path_from(manhole, tracing.reach) }
   state.complaints.insert(id, Complaint {
     manhole,
     note,
     entered_by: tx.user_id,
     entered_at: tx.now,
     waiting_since: tx.now,
-    suspects,
+    trail,
   })
 
   planning.replan(edit state, edit tx)

@@ -13,6 +13,7 @@ import ./accounts
 import ./complaints
 import ./fleet
 import ./manholes
+import ./reports
 import ./roads
 import ./state { database, office_role }
 import ./visits
@@ -26,6 +27,7 @@ fn add_routes(edit router: http.Router<Text>) {
   fleet.add_routes(edit router)
   complaints.add_routes(edit router)
   visits.add_routes(edit router)
+  reports.add_routes(edit router)
   router.health("/healthz", () => true)
 }
 

@@ -332,3 +332,41 @@ test "merging doesn't call back a crew that has set out" {
     expect start_of(clerk, first) == "03-02T09:00" and start_of(clerk, second) == "03-02T11:00"
   })
 }
+
+fn report_clear(client: TestClient, manhole: Str) -> Reply {
+  client.post("/manholes/{manhole}/clear", `{}`)
+}
+
+test "a complaint stays open until its own location is reported clear" {
+  with_server(() => {
+    Town { clerk, crew, .. } = open_town()
+    (first, second) = (complain(clerk, "A"), complain(clerk, "B"))
+    expect report_clear(clerk, "A").status() == 403
+    expect report_clear(crew, "NOWHERE").status() == 404
+    expect report_clear(crew, "J").status() == 201
+    expect clerk.get("/complaints").int_at("items.size") == 2
+    expect planned(clerk) == "A B"
+
+    visit = latest(clerk, first).text_at("visit.id")
+    report = report_clear(crew, "A").text_at("id")
+    expect latest(clerk, first).text_at("closed_by_report") == report
+    expect clerk.get("/reports/{report}").json_at("clear") == `["A"]`
+    expect clerk.get("/visits/{visit}").text_at("status") == "cancelled"
+    expect latest(clerk, second).text_at("status") == "open" and planned(clerk) == "B"
+    expect clerk.get("/complaints?status=closed").text_at("items.0.manhole") == "A"
+  })
+}
+
+test "a merged complaint keeps the older waiting time after that one is closed" {
+  with_server(() => {
+    Town { clerk, crew, .. } = open_town()
+    first = complain(clerk, "A")
+    wait(5m)
+    _ = complain(clerk, "X")
+    wait(5m)
+    last = complain(clerk, "B")
+    expect report_clear(crew, "A").status() == 201
+    expect latest(clerk, last).text_at("waiting_since") == first.text_at("entered_at")
+    expect planned(clerk) == "B X"
+  })
+}

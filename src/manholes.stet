@@ -10,7 +10,7 @@ import ./paging { Page, Wanted }
 import ./planning
 import ./state { database, State }
 import ./town { Code, Manhole, Millimetres }
-import ./tracing
+import ./tracing { Trail }
 
 pub fn add_routes(edit router: http.Router<Text>) {
   router.read("GET /manholes", list)
@@ -86,9 +86,9 @@ pub fn put(edit state: State, edit tx: Tx, id: Str, manhole: Manhole) {
 
 // Starts over for each complaint that was traced through this manhole's old pipe.
 fn trace_again(edit state: State, manhole: Str) {
-  for (id, complaint) in state.complaints.all().to_list() {
-    if not complaint.suspects.has(manhole) { continue }
-    suspects = state.path_from(complaint.manhole, tracing.reach)
-    state.complaints.put(id, Complaint { ..complaint, suspects })
+  for (id, complaint) in state.open_complaints() {
+    if not complaint.trail.crosses(manhole) { continue }
+    trail = Trail { suspects: state.path_from(complaint.manhole, tracing.reach) }
+    state.complaints.put(id, Complaint { ..complaint, trail })
   }
 }

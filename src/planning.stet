@@ -39,10 +39,10 @@ pub fn replan(edit state: State, edit tx: Tx) {
 // off.
 fn find_needs(state: State, fleet: Fleet, under_way: Map<Text, Text>) -> Map<Text, Need> {
   var pinned = List<(Text, Lead)>(), others = List<(Text, Lead)>()
-  for (id, complaint) in state.complaints.all().to_list() {
+  for (id, complaint) in state.open_complaints() {
     if complaint.visit is some(visit)
         and under_way.get(visit) is some(manhole)
-        and complaint.suspects.has(manhole) {
+        and complaint.trail.suspects.has(manhole) {
       pinned.push((id, Lead { places: [manhole], waiting_since: complaint.waiting_since }))
     } else {
       others.push((id, lead(state, fleet, complaint)))
@@ -64,8 +64,9 @@ fn find_needs(state: State, fleet: Fleet, under_way: Map<Text, Text>) -> Map<Tex
 // A complaint isn't merged at a manhole that no robot fits, where it would wait for ever. A robot
 // that's out of service counts, so that a breakdown doesn't split the merged visits.
 fn lead(state: State, fleet: Fleet, complaint: Complaint) -> Lead {
-  further = complaint.suspects[1..].filter(id => booking.has_robot_for(fleet, state.manhole(id)))
-  Lead { places: [complaint.suspects[0]] + further, waiting_since: complaint.waiting_since }
+  further =
+    complaint.trail.suspects[1..].filter(id => booking.has_robot_for(fleet, state.manhole(id)))
+  Lead { places: [complaint.trail.suspects[0]] + further, waiting_since: complaint.waiting_since }
 }
 
 // Returns each need's manhole, with its booking or the reason that it has none.

@@ -1,12 +1,21 @@
 // The stored data, and the rules that every change to it has to pass.
 import server/saved_state { Tx }
 import server/store
-import ./book { Complaint, Visit }
+import ./book { Complaint, Report, Visit }
 import ./booking { Booking, Fleet, Site }
 import ./town { Job, Manhole, Road, Unit, Ward }
 
 // The members' role for the municipal office, which keeps the map, the fleet and the accounts.
 pub const office_role = 1
+
+// A complaint is found under "open" or "closed".
+pub data ComplaintIndexes { status: store.Index<Text> }
+
+pub ComplaintIndexes is store.Indexes<Text, Complaint> {
+  fn add_keys(edit self, _id: Text, complaint: Complaint) {
+    @status.add(if complaint.closed_by is none { "open" } else { "closed" })
+  }
+}
 
 pub data VisitIndexes { open_at: store.Index<Text> }
 
@@ -23,7 +32,8 @@ pub type State {
   pub roads: store.Table<Text, Road> = store.Table(),
   pub manholes: store.Table<Text, Manhole> = store.Table(),
   pub units: store.Table<Text, Unit> = store.Table(),
-  pub complaints: store.Table<Text, Complaint> = store.Table(),
+  pub complaints: store.Table<Text, Complaint, store.InMemory, ComplaintIndexes> = store.Table(),
+  pub reports: store.Table<Text, Report> = store.Table(),
   pub visits: store.Table<Text, Visit, store.InMemory, VisitIndexes> = store.Table(),
 }
 
@@ -37,6 +47,11 @@ pub fn State.manhole(self, id: Str) -> Manhole {
 
 pub fn State.complaint(self, id: Str) -> Complaint {
   @complaints.get(id) else panic("a complaint is never removed")
+}
+
+// In the order that they were entered.
+pub fn State.open_complaints(self) -> List<(Text, Complaint)> {
+  @complaints.all_with_key(it => it.status, "open").to_list()
 }
 
 pub fn State.visit(self, id: Str) -> Visit {
@@ -81,7 +96,7 @@ pub State is saved_state.Stored {
 
   fn rules(before: State, after: State, edit tx: Tx) {
     // A new table won't compile until it's listed here.
-    State { jobs, wards, roads, manholes, units, complaints, visits } = after
+    State { jobs, wards, roads, manholes, units, complaints, reports, visits } = after
 
     is_setup_unchanged = jobs.all_changes(before.jobs, (_, _, _) => false)
       and wards.all_changes(before.wards, (_, _, _) => false)
@@ -111,7 +126,30 @@ pub State is saved_state.Stored {
 
     tx.guard_rule("a complaint is never removed, and never loses waiting time", keeps_place)
 
-    is_attended = complaints.all().to_list().all(((_, complaint)) => {
+    closed_when_clear = complaints.all_changes(before.complaints, (_, earlier, later) => {
+      complaint = later else return false
+      if earlier is some(known) and known.manhole != complaint.manhole { return false }
+      if complaint.closed_by == earlier?.closed_by { return true }
+      report = complaint.closed_by else return false
+      not before.reports.has(report)
+        and reports.get(report) is some(seen)
+        and seen.clear.has(complaint.manhole)
+    })
+
+    tx.guard_rule(
+      "only a new report that its own location is clear closes a complaint",
+      closed_when_clear,
+    )
+    tx.guard_rule("a report is never changed", reports.all_old_rows(before.reports, _ => false))
+
+    open_count = complaints.count_by(it => it.status, "open")
+    tx.guard_rule(
+      "at most 2,000 open complaints",
+      open_count <= 2_000,
+      message: "Too many complaints are open.",
+    )
+
+    is_attended = after.open_complaints().all(((_, complaint)) => {
       visit = visits.get(complaint.visit else return false) else return false
       visit.status is :open(_) and visit.waiting_since == complaint.waiting_since
     })

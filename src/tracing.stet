@@ -8,6 +8,24 @@ pub const reach = 10
 // Manholes' ids, in the order that water reaches them.
 pub type Path = List<Text> where not it.is_empty()
 
+// The pipe below an overflow. `suspects` are where its blockage may be, and `passed` are the
+// manholes above those, from the overflow's own, that were found to be backed up from further down.
+pub data Trail { passed: List<Text> = [], suspects: Path }
+
+pub fn Trail.crosses(self, manhole: Str) -> Bool { @passed.has(manhole) or @suspects.has(manhole) }
+
+// The manhole is flowing, so whatever still blocks this overflow is above it. If that leaves no
+// suspect, the search starts over. The overflow's own manhole is never ruled out.
+pub fn Trail.after_flowing(self, manhole: Str) -> Trail {
+  if @suspects.find(manhole) is some(at) and at > 0 {
+    return Trail { passed: @passed, suspects: copy @suspects[..at] }
+  }
+
+  whole = @passed + @suspects
+  at = whole.find(manhole) else return self
+  Trail { suspects: copy whole[..max(at, 1)] }
+}
+
 // The places where one visit could deal with a complaint.
 pub data Lead { places: Path, waiting_since: Moment }
 

@@ -34,3 +34,18 @@ test "a group has its oldest complaint's waiting time, whatever the order" {
   merged = merge([lead("AJ", 30), lead("BJ", 10), lead("X", 5), lead("J", 20)])
   expect merged.groups.map(group => group.waiting_since - Moment.epoch()) == [10m, 5m]
 }
+
+fn trail(passed: Str, suspects: Str) -> Trail {
+  Trail { passed: passed.char_list().map(letter => "{letter}"), suspects: path(suspects) }
+}
+
+test "a flowing manhole rules out itself and all that's below it" {
+  expect trail("", "AJK").after_flowing("J") == trail("", "A")
+  expect trail("A", "JKO").after_flowing("O") == trail("A", "JK")
+  expect trail("A", "JKO").after_flowing("X") == trail("A", "JKO")
+}
+
+test "the search starts over when its last suspect is flowing" {
+  expect trail("AJ", "KO").after_flowing("K") == trail("", "AJ")
+  expect trail("AJ", "KO").after_flowing("J") == trail("", "A")
+}

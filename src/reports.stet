@@ -1,0 +1,49 @@
+// The routes for crews' reports.
+import error
+import json { Json }
+import server/http { Created, Request, Response, SignedIn }
+import server/saved_state { Tx }
+import server/verbs { Verbs }
+import ./access
+import ./book { Note }
+import ./findings
+import ./local_time
+import ./state { database, State }
+import ./town { Code }
+
+pub fn add_routes(edit router: http.Router<Text>) {
+  router.read("GET /reports/:id", show)
+  router.write("POST /manholes/:id/clear", report_clear)
+}
+
+data ReportView is Json { id: Text, by: Text, at: Text, clear: List<Text>, note: Text }
+
+fn view(state: State, id: Str) -> ReportView {
+  report = error.found(state.reports.get(id))
+  ReportView {
+    id,
+    by: report.by,
+    at: local_time.format(report.at),
+    clear: report.clear,
+    note: report.note,
+  }
+}
+
+fn show(_: SignedIn<Text>, id: Str) -> ReportView { view(database.state(), id) }
+
+fn permit_report(state: State, tx: Tx) {
+  if not access.may_report(state, tx) {
+    fail error.forbidden("only a crew or the office can report", code: "not_a_crew")
+  }
+}
+
+data ClearForm is Json { note: Note = "" }
+
+fn report_clear(caller: SignedIn<Text>, request: Request, id: Code, form: ClearForm) -> Response {
+  database.write(request, caller, (state, tx) => {
+    permit_report(state, tx)
+    _ = error.found(state.manholes.get(id))
+    report = findings.report_clear(edit state, edit tx, [id], form.note)
+    Created(view(state, report)).respond()
+  })
+}
