@@ -1,4 +1,5 @@
 // The entries in the call book.
+import json { Json }
 import ./booking { Booking, Outcome }
 import ./town { Code }
 import ./tracing { Trail }
@@ -17,10 +18,31 @@ pub data Complaint {
   closed_by: Text? = none,  // the report that found its location clear
 }
 
-// What a crew saw. `clear` has the manholes that were flowing.
-pub data Report { by: Text, at: Moment, clear: List<Text>, note: Note }
+// What a crew found at the manhole that it was sent to, and whether that leaves the manhole clear.
+pub table Finding    | is_clear: Bool {
+  cleared            | true
+  no_blockage        | true
+  still_blocked      | false
+  blocked_downstream | false
+}
 
-pub type VisitStatus = open(Outcome) | merged(into: Text) | cancelled
+pub Finding is Json
+
+// `clear` has the manholes that were flowing. A report that isn't about a visit has no finding.
+pub data Report {
+  by: Text,
+  at: Moment,
+  visit: Text? = none,
+  finding: Finding? = none,
+  clear: List<Text>,
+  note: Note,
+}
+
+pub type VisitStatus =
+  | open(Outcome)
+  | done(report: Text, booking: Booking?)
+  | merged(into: Text)
+  | cancelled
 
 // A visit never moves. If its complaints are traced somewhere else, another visit takes its place.
 pub data Visit { manhole: Code, complaints: List<Text>, waiting_since: Moment, status: VisitStatus }

@@ -1,30 +1,90 @@
-// What a crew's report does to the complaints.
+// What a crew's report does to the complaints and the visits.
+import error
 import server/saved_state { Tx }
-import ./book { Complaint, Note, Report }
+import ./book { Complaint, Finding, Note, Report, Visit }
 import ./planning
 import ./state { State }
+import ./tracing { Trail }
 
-// Saves a report that these manholes are clear, and returns its id.
-pub fn report_clear(edit state: State, edit tx: Tx, clear: [Text], take note: Note) -> Text {
-  report = tx.new_id()
-  state.reports.insert(report, Report { by: tx.user_id, at: tx.now, clear, note })
-  seen = Set.of(clear)
-  for (id, complaint) in state.open_complaints() {
-    if seen.has(complaint.manhole) {
-      state.complaints.put(id, Complaint { ..complaint, visit: none, closed_by: report })
-      continue
-    }
+// Saves a report that the manhole is clear, and returns its id.
+pub fn report_clear(edit state: State, edit tx: Tx, manhole: Str, take note: Note) -> Text {
+  id = tx.new_id()
+  save(edit state, edit tx, id, Report { by: tx.user_id, at: tx.now, clear: [manhole], note })
+  id
+}
 
-    // Only the highest of the clear manholes below it matters.
-    whole = complaint.trail.passed + complaint.trail.suspects
-    if whole.first_where(manhole => seen.has(manhole)) is some(flowing) {
-      state.complaints.put(id, Complaint {
-        ..complaint,
-        trail: complaint.trail.after_flowing(flowing),
-      })
+// Ends a visit with its crew's report, and returns the report's id. `also_clear` are the other
+// manholes that they looked at and found flowing.
+pub fn report_visit(
+  edit state: State,
+  edit tx: Tx,
+  visit_id: Str,
+  finding: Finding,
+  also_clear: [Text],
+  take note: Note,
+) -> Text {
+  visit = error.found(state.visits.get(visit_id))
+  if visit.status is not :open(_) {
+    fail error.conflict("that visit is done, merged or cancelled", code: "visit_closed")
+  }
+
+  error.check(also_clear.all(id => state.manholes.has(id)), "also_clear has an unknown manhole")
+  error.check(
+    finding.is_clear or not also_clear.has(visit.manhole),
+    "a manhole can't be both blocked and clear",
+  )
+
+  var clear = Set<Text>()
+  match finding {
+    :cleared | :no_blockage => clear.add(visit.manhole)
+    :still_blocked => retrace(edit state, trail => trail.after_blocked_at(visit.manhole))
+    :blocked_downstream => {
+      below = state.manhole(visit.manhole).drains_to
+        else fail error.conflict("the map has nothing below that manhole", code: "at_outfall")
+      onward = state.path_from(below, tracing.reach)
+      retrace(edit state, trail => trail.after_backed_up(visit.manhole, onward))
     }
   }
 
+  clear.extend(also_clear)
+  id = tx.new_id()
+  state.visits.put(visit_id, Visit { ..visit, status: :done(id, visit.booking()) })
+  report = Report {
+    by: tx.user_id,
+    at: tx.now,
+    visit: visit_id,
+    finding,
+    clear: clear.keys(),
+    note,
+  }
+
+  save(edit state, edit tx, id, report)
+  id
+}
+
+// A finding bears on every complaint that suspects its manhole, and not only on the visit's own.
+fn retrace(edit state: State, update: fn(Trail) -> Trail) {
+  for (id, complaint) in state.open_complaints() {
+    trail = update(complaint.trail)
+    if trail != complaint.trail { state.complaints.put(id, Complaint { ..complaint, trail }) }
+  }
+}
+
+// Saves the report, closes the complaints at its clear manholes, and plans the rest again.
+fn save(edit state: State, edit tx: Tx, report_id: Str, report: Report) {
+  state.reports.insert(report_id, report)
+  seen = Set.of(report.clear)
+  for (id, complaint) in state.open_complaints() {
+    if seen.has(complaint.manhole) {
+      state.complaints.put(id, Complaint { ..complaint, visit: none, closed_by: report_id })
+    }
+  }
+
+  // Of several clear manholes below an overflow, only the highest matters.
+  retrace(edit state, trail => {
+    whole = trail.passed + trail.suspects
+    trail.after_flowing(whole.first_where(manhole => seen.has(manhole)) else return trail)
+  })
+
   planning.replan(edit state, edit tx)
-  report
 }

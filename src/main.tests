@@ -370,3 +370,76 @@ test "a merged complaint keeps the older waiting time after that one is closed" 
     expect planned(clerk) == "B X"
   })
 }
+
+// Reports on the complaint's current visit.
+fn report(crew: TestClient, entered: Reply, finding: Str, also_clear: List<Text> = []) -> Reply {
+  body = json.object().put("finding", finding).put("also_clear", also_clear).finish()
+  crew.post("/visits/{latest(crew, entered).text_at("visit.id")}/report", body)
+}
+
+test "one visit closes the complaints that its crew checked, and adds a visit for the other" {
+  with_server(() => {
+    Town { clerk, crew, .. } = open_town()
+    (a, b, j) = (complain(clerk, "A"), complain(clerk, "B"), complain(clerk, "J"))
+    visit = j.text_at("visit.id")
+    expect report(clerk, a, "cleared").status() == 403
+    expect report(crew, a, "cleared", ["A"]).json_at("clear") == `["J","A"]`
+    expect [a, b, j].map(each => latest(clerk, each).text_at("status"))
+      == ["closed", "open", "closed"]
+    expect planned(clerk) == "B"
+
+    done = clerk.get("/visits/{visit}")
+    expect done.text_at("status") == "done" and done.text_at("booking.robot") == "robot-1"
+    expect crew.post("/visits/{visit}/report", `{"finding":"cleared"}`).status() == 409
+  })
+}
+
+test "a wrong guess splits its complaints by the branches above it" {
+  with_server(() => {
+    Town { clerk, crew, .. } = open_town()
+    (a, _, c) = (complain(clerk, "A"), complain(clerk, "B"), complain(crew, "C"))
+    expect planned(clerk) == "K"
+    expect report(crew, a, "no_blockage").status() == 201
+    expect planned(clerk) == "C J"
+    expect report(crew, a, "no_blockage").status() == 201
+    expect planned(clerk) == "A B C" and latest(clerk, c).text_at("status") == "open"
+  })
+}
+
+test "a blockage further down merges the visit with the one there" {
+  with_server(() => {
+    Town { clerk, crew, .. } = open_town()
+    first = complain(clerk, "A")
+    wait(19h)
+    second = complain(clerk, "B")
+    expect planned(clerk) == "A B"
+    expect report(crew, first, "blocked_downstream").status() == 201
+    expect planned(clerk) == "J"
+    expect latest(clerk, second).text_at("waiting_since") == first.text_at("entered_at")
+    expect clerk.get("/visits/{second.text_at("visit.id")}").text_at("status") == "merged"
+  })
+}
+
+test "a blockage that's still there gets another visit, and isn't merged away" {
+  with_server(() => {
+    Town { clerk, crew, .. } = open_town()
+    first = complain(clerk, "A")
+    expect report(crew, first, "still_blocked").status() == 201
+    expect latest(clerk, first).text_at("visit.id") != first.text_at("visit.id")
+    _ = complain(clerk, "B")
+    expect planned(clerk) == "A B"
+  })
+}
+
+test "a report that makes no sense changes nothing" {
+  with_server(() => {
+    Town { clerk, crew, .. } = open_town()
+    entered = complain(clerk, "X")
+    expect report(crew, entered, "blocked_downstream").status() == 409
+    expect report(crew, entered, "still_blocked", ["X"]).status() == 400
+    expect report(crew, entered, "cleared", ["NOWHERE"]).status() == 400
+    expect report(crew, entered, "cleared", ["X".repeat(10_000)]).status() == 400
+    expect report(crew, entered, "send_someone_down").status() == 400
+    expect latest(clerk, entered).body == entered.body
+  })
+}

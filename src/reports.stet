@@ -5,7 +5,7 @@ import server/http { Created, Request, Response, SignedIn }
 import server/saved_state { Tx }
 import server/verbs { Verbs }
 import ./access
-import ./book { Note }
+import ./book { Finding, Note, Report }
 import ./findings
 import ./local_time
 import ./state { database, State }
@@ -14,19 +14,22 @@ import ./town { Code }
 pub fn add_routes(edit router: http.Router<Text>) {
   router.read("GET /reports/:id", show)
   router.write("POST /manholes/:id/clear", report_clear)
+  router.write("POST /visits/:id/report", report_visit)
 }
 
-data ReportView is Json { id: Text, by: Text, at: Text, clear: List<Text>, note: Text }
+data ReportView is Json {
+  id: Text,
+  by: Text,
+  at: Text,
+  visit: Text?,
+  finding: Finding?,
+  clear: List<Text>,
+  note: Text,
+}
 
 fn view(state: State, id: Str) -> ReportView {
-  report = error.found(state.reports.get(id))
-  ReportView {
-    id,
-    by: report.by,
-    at: local_time.format(report.at),
-    clear: report.clear,
-    note: report.note,
-  }
+  Report { by, at, visit, finding, clear, note } = error.found(state.reports.get(id))
+  ReportView { id, by, at: local_time.format(at), visit, finding, clear, note }
 }
 
 fn show(_: SignedIn<Text>, id: Str) -> ReportView { view(database.state(), id) }
@@ -43,7 +46,18 @@ fn report_clear(caller: SignedIn<Text>, request: Request, id: Code, form: ClearF
   database.write(request, caller, (state, tx) => {
     permit_report(state, tx)
     _ = error.found(state.manholes.get(id))
-    report = findings.report_clear(edit state, edit tx, [id], form.note)
+    report = findings.report_clear(edit state, edit tx, id, form.note)
+    Created(view(state, report)).respond()
+  })
+}
+
+data VisitForm is Json { finding: Finding, also_clear: List<Text> = [], note: Note = "" }
+
+fn report_visit(caller: SignedIn<Text>, request: Request, id: Str, form: VisitForm) -> Response {
+  database.write(request, caller, (state, tx) => {
+    permit_report(state, tx)
+    report =
+      findings.report_visit(edit state, edit tx, id, form.finding, form.also_clear, form.note)
     Created(view(state, report)).respond()
   })
 }

@@ -26,6 +26,21 @@ pub fn Trail.after_flowing(self, manhole: Str) -> Trail {
   Trail { suspects: copy whole[..max(at, 1)] }
 }
 
+// The blockage was seen in this manhole, and is still there.
+pub fn Trail.after_blocked_at(self, manhole: Str) -> Trail {
+  at = @suspects.find(manhole) else return self
+  Trail { passed: @passed + @suspects[..at], suspects: [manhole] }
+}
+
+// The manhole is backed up from further down. If it was the last suspect, the search goes on along
+// `onward`, which is the path below it.
+pub fn Trail.after_backed_up(self, manhole: Str, onward: Path) -> Trail {
+  at = @suspects.find(manhole) else return self
+  passed = @passed + @suspects[..at + 1]
+  if at + 1 == @suspects.size { return Trail { passed, suspects: onward } }
+  Trail { passed, suspects: copy @suspects[at + 1..] }
+}
+
 // The places where one visit could deal with a complaint.
 pub data Lead { places: Path, waiting_since: Moment }
 

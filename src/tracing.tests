@@ -49,3 +49,10 @@ test "the search starts over when its last suspect is flowing" {
   expect trail("AJ", "KO").after_flowing("K") == trail("", "AJ")
   expect trail("AJ", "KO").after_flowing("J") == trail("", "A")
 }
+
+test "a finding at a suspect narrows the search, or leads it further down" {
+  expect trail("", "AJK").after_blocked_at("J") == trail("A", "J")
+  expect trail("", "AJK").after_backed_up("J", path("KO")) == trail("AJ", "K")
+  expect trail("A", "J").after_backed_up("J", path("KO")) == trail("AJ", "KO")
+  expect trail("", "A").after_backed_up("J", path("KO")) == trail("", "A")
+}

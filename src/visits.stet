@@ -14,7 +14,7 @@ pub fn add_routes(edit router: http.Router<Text>) {
   router.read("GET /visits/:id", show)
 }
 
-pub type StatusName = booked | waiting | merged | cancelled
+pub type StatusName = booked | waiting | done | merged | cancelled
 
 pub data VisitView is Json {
   id: Text,
@@ -24,6 +24,7 @@ pub data VisitView is Json {
   complaint_count: Int,
   booking: BookingView? = none,
   reason: Obstacle? = none,
+  report: Text? = none,
   merged_into: Text? = none,
 }
 
@@ -60,6 +61,11 @@ pub fn view(id: Str, visit: Visit) -> VisitView {
     :open(:waiting(obstacle)) => {
       shown.status = :waiting
       shown.reason = obstacle
+    }
+    :done(report, booking) => {
+      shown.status = :done
+      shown.report = report
+      shown.booking = booking.map(booking_view)
     }
     :merged(into) => {
       shown.status = :merged
