@@ -11,6 +11,8 @@ pub fn minute_of(moment: Moment) -> Minute { moment.ms().floor_div(60_000) - fir
 
 pub fn moment_of(minute: Minute) -> Moment { Moment.from_seconds((minute + first_minute) * 60) }
 
+pub fn date_of(minute: Minute) -> time.Date { time.date(moment_of(minute) + 1m * offset_minutes) }
+
 // As in "2027-03-01T16:00:00+05:30".
 pub fn format(moment: Moment) -> Text {
   time.Timestamp.of(Moment.from_seconds(moment.seconds())).format_with_offset(offset_minutes)

@@ -443,3 +443,42 @@ test "a report that makes no sense changes nothing" {
     expect latest(clerk, entered).body == entered.body
   })
 }
+
+// As JSON.
+fn expected_date(client: TestClient, ward: Str) -> Text {
+  client.get("/wards/{ward}").json_at("expected_date")
+}
+
+test "each ward's expected date follows the crews' reports" {
+  with_server(() => {
+    Town { office, clerk, crew } = open_town()
+    expect put_road(office, "lane", "22:00", "24:00").status() == 200  // one visit a night
+    expect expected_date(clerk, "east") == "null"
+    first = complain(clerk, "A")
+    wait(1m)
+    _ = complain(crew, "C")
+    expect expected_date(clerk, each("east", "west")) == `"2027-03-01"`
+
+    wait(9h)
+    expect report(crew, first, "no_blockage").status() == 201
+    expect expected_date(clerk, "east") == `"2027-03-02"`
+    expect expected_date(clerk, "west") == `"2027-03-03"`
+
+    expect report_clear(crew, "A").status() == 201
+    expect expected_date(clerk, "east") == "null"
+    expect expected_date(clerk, "west") == `"2027-03-02"`
+  })
+}
+
+test "a ward counts the complaints that its date leaves out" {
+  with_server(() => {
+    Town { office, clerk, .. } = open_town()
+    expect put_manhole(office, "X", none, opening_mm: 300).status() == 200
+    for manhole in ["X", "A", "B"] { _ = complain(clerk, manhole) }
+    wards = clerk.get("/wards")
+    expect wards.int_at("wards.0.open_complaints") == 3
+    expect wards.int_at("wards.0.unbooked_complaints") == 1
+    expect wards.text_at("wards.0.expected_date") == "2027-03-02"
+    expect wards.int_at("wards.1.open_complaints") == 0
+  })
+}
