@@ -1,6 +1,7 @@
 // The entries in the call book.
 import json { Json }
 import ./booking { Booking, Outcome }
+import ./local_time
 import ./town { Code }
 import ./tracing { Trail }
 
@@ -51,3 +52,6 @@ pub data Visit { manhole: Code, complaints: List<Text>, waiting_since: Moment, s
 pub fn Visit.booking(self) -> Booking? {
   if @status is :open(:booked(booking)) { booking } else { none }
 }
+
+// When a booking that has had no report counts as missed, so that the visit is booked again.
+pub fn Visit.missed_at(self) -> Moment? { local_time.moment_of((try @booking()).span.end) + 12h }

@@ -1,7 +1,7 @@
 // These tests run the real server on a simulated network, disk and clock. Each begins on Monday
 // 2027-03-01, just after 14:30 in Kerala.
 import json
-import server/scenarios { Reply, TestClient, anonymous, as_user, wait }
+import server/scenarios { Reply, TestClient, anonymous, as_user, kill, start, wait }
 
 with scenarios
 
@@ -480,5 +480,23 @@ test "a ward counts the complaints that its date leaves out" {
     expect wards.int_at("wards.0.unbooked_complaints") == 1
     expect wards.text_at("wards.0.expected_date") == "2027-03-02"
     expect wards.int_at("wards.1.open_complaints") == 0
+  })
+}
+
+test "a visit that gets no report is booked again, even if the server was down" {
+  with_server(() => {
+    Town { clerk, .. } = open_town()
+    entered = complain(clerk, "A")
+    wait(32h)  // It's 22:30 on Tuesday, and the visit ended at 11:00.
+    expect start_of(clerk, entered) == "03-02T09:00"
+    wait(1h)
+    expect start_of(clerk, entered) == "03-03T09:00"
+
+    kill()
+    wait(72h)
+    start([])
+    wait(1m)
+    expect start_of(clerk, entered) == "03-06T09:00"
+    expect expected_date(clerk, "east") == `"2027-03-06"`
   })
 }

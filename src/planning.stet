@@ -16,6 +16,7 @@ pub fn replan(edit state: State, edit tx: Tx) {
   (now, fleet, earlier) = (local_time.minute_of(tx.now), state.fleet(), state.open_visits())
   var held = Map<Text, Booking>()  // by manhole
   for (_, visit) in earlier {
+    if visit.missed_at() is some(deadline) and tx.now >= deadline { continue }
     if visit.booking() is some(booking) { held[visit.manhole] = booking }
   }
 

@@ -17,11 +17,12 @@ pub ComplaintIndexes is store.Indexes<Text, Complaint> {
   }
 }
 
-pub data VisitIndexes { open_at: store.Index<Text> }
+pub data VisitIndexes { open_at: store.Index<Text>, missed: store.Due }
 
 pub VisitIndexes is store.Indexes<Text, Visit> {
   fn add_keys(edit self, _id: Text, visit: Visit) {
     if visit.status is :open(_) { @open_at.add_unique(visit.manhole) }
+    @missed.add(visit.missed_at())
   }
 }
 

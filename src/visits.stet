@@ -1,17 +1,27 @@
-// The routes that show visits.
+// The routes that show visits, and the job that books missed ones again.
 import error
 import format
 import json { Json }
 import server/http { Request, SignedIn }
+import server/jobs
+import server/saved_state { Tx }
 import server/verbs { Verbs }
 import ./book { Visit }
 import ./booking { Booking, Obstacle }
 import ./local_time
-import ./state { database }
+import ./planning
+import ./state { database, State }
 
 pub fn add_routes(edit router: http.Router<Text>) {
   router.read("GET /visits", list)
   router.read("GET /visits/:id", show)
+  router.background(
+    () => jobs.when_due(database, state => state.visits.times(it => it.missed), rebook)
+  )
+}
+
+fn rebook(edit state: State, edit tx: Tx, _missed_visit: Str) {
+  planning.replan(edit state, edit tx)
 }
 
 pub type StatusName = booked | waiting | done | merged | cancelled
