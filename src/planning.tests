@@ -1,0 +1,239 @@
+// Generated histories of a small town, judged by the rules in NOTES.md. The checks are written from
+// those words, and use none of the planning code.
+import random
+import time
+import server/saved_state
+import ./book { Finding }
+import ./booking { Site }
+import ./complaints
+import ./findings
+import ./hours { Weekday, Window }
+import ./manholes
+import ./state { office_role }
+import ./town { Kind, Manhole, Road, Robot, Unit, Ward }
+
+// Manhole 0 is the outfall. Two streets join at each of 1 and 2, and a long main runs from 7 to 19.
+type Spot = Int where 0 <= it < 20
+type Hour = Int where 0 <= it < 24
+type Few = Int where 0 <= it < 6
+
+type Step =
+  | complain(Spot)
+  | see_clear(Spot)
+  | report(visit: Few, finding: Finding, also_clear: Spot?)
+  | pass_minutes(u8)
+  | pass_hours(Hour)
+  | set_service(unit: Few, in_service: Bool)
+  | set_hours(is_highway: Bool, days: List<Weekday>, opens: Hour, closes: Hour)
+  | measure(Spot, is_narrow: Bool, is_deep: Bool)
+  | reroute(Spot, below: Spot)
+
+const kinds: List<Kind> = [
+  :robot(Robot { min_opening_mm: 450, max_depth_mm: 4_000 }),
+  :robot(Robot { min_opening_mm: 600, max_depth_mm: 9_000 }),
+  :truck,
+  :truck,
+  :traffic_team,
+  :traffic_team,
+]
+
+fn new_town() -> State {
+  var state = State {}
+  state.wards.put("ward", Ward { name: "Ward" })
+  set_hours(edit state, false, Weekday.all, 8, 20)
+  set_hours(edit state, true, Weekday.all, 22, 5)
+  for at, kind in kinds { state.units.put("u{at}", Unit { kind, in_service: true }) }
+  for spot in 0..20 {
+    below = if spot <= 7 { (spot - 1) / 2 } else { spot - 1 }
+    state.manholes.put("m{spot}", Manhole {
+      ward: "ward",
+      road: if spot % 3 == 0 { "highway" } else { "lane" },
+      opening_mm: 600,
+      depth_mm: 3_000,
+      work_minutes: 60 + 15 * (spot % 5),
+      drains_to: if spot == 0 { none } else { "m{below}" },
+    })
+  }
+
+  state
+}
+
+fn set_hours(edit state: State, is_highway: Bool, days: [Weekday], opens: Hour, closes: Hour) {
+  var windows = List<Window>()
+  if not days.is_empty() and opens != closes {
+    length = (closes - opens).floor_mod(24) * 60
+    windows.push(Window { days: copy days.first_items(7), opens: opens * 60, length })
+  }
+
+  road = Road { name: "Road", hours: windows, needs_traffic_help: is_highway }
+  state.roads.put(if is_highway { "highway" } else { "lane" }, road)
+}
+
+// Returns the manholes that the step reports clear.
+fn apply(edit state: State, edit tx: Tx, step: Step) -> List<Text> {
+  match step {
+    :complain(spot) => _ = complaints.enter(edit state, edit tx, "m{spot}", "")
+    :see_clear(spot) => {
+      _ = findings.report_clear(edit state, edit tx, "m{spot}", "")
+      return ["m{spot}"]
+    }
+    :report(which, finding, also) => {
+      open = state.open_visits()
+      if open.is_empty() { return [] }
+      (id, visit) = open[which % open.size]
+      others: List<Text> = if also is some(spot) { ["m{spot}"] } else { [] }
+      _ = findings.report_visit(edit state, edit tx, id, finding, others, "") catch _ { return [] }
+      return if finding is :cleared | :no_blockage { others + ["{visit.manhole}"] } else { others }
+    }
+    :pass_minutes(_) | :pass_hours(_) => replan(edit state, edit tx)
+    :set_service(unit, in_service) => {
+      state.units.put("u{unit}", Unit { kind: kinds[unit], in_service })
+      replan(edit state, edit tx)
+    }
+    :set_hours(is_highway, days, opens, closes) => {
+      set_hours(edit state, is_highway, days, opens, closes)
+      replan(edit state, edit tx)
+    }
+    :measure(spot, is_narrow, is_deep) => {
+      var manhole = state.manhole("m{spot}")
+      manhole.opening_mm = if is_narrow { 599 } else { 600 }
+      manhole.depth_mm = if is_deep { 4_001 } else { 4_000 }
+      manholes.put(edit state, edit tx, "m{spot}", manhole)
+    }
+    :reroute(spot, below) => {
+      manhole = Manhole { ..state.manhole("m{spot}"), drains_to: "m{below}" }
+      is_loop = drains_through(state, "m{below}", "m{spot}")
+      manholes.put(edit state, edit tx, "m{spot}", manhole) catch _ { expect is_loop }
+    }
+  }
+
+  []
+}
+
+// A manhole drains through itself.
+fn drains_through(state: State, upper: Str, lower: Str) -> Bool {
+  upper == lower or drains_through(state, state.manhole(upper).drains_to else return false, lower)
+}
+
+// Reads the calendar and the clock in Kerala. Work after midnight belongs to the evening before.
+fn is_open_at(road: Road, moment: Moment) -> Bool {
+  local = moment + 5h + 30m
+  clock = time.time_of_day(local).ms_since_midnight() / 60_000
+  (today, yesterday) = (time.date(local).weekday() - 1, time.date(local - 24h).weekday() - 1)
+  road.hours.any(window => window.days.any(day => {
+    closes = window.opens + window.length
+    (Int(day) == today and window.opens <= clock < closes)
+      or (Int(day) == yesterday and clock + 1_440 < closes)
+  }))
+}
+
+fn kind_in_service(state: State, id: Str) -> Kind {
+  unit = state.units.get(id) else panic("a booked unit exists")
+  expect unit.in_service
+  unit.kind
+}
+
+fn check_bookings(state: State, now: Moment) {
+  booked =
+    state.open_visits().filter_map(((_, visit)) => some((visit.manhole, try visit.booking())))
+  for (id, mine) in booked {
+    Site { manhole, road } = state.site(id)
+    expect kind_in_service(state, mine.robot) is :robot(robot)
+      and robot.min_opening_mm <= manhole.opening_mm
+      and robot.max_depth_mm >= manhole.depth_mm
+    expect kind_in_service(state, mine.truck) is :truck
+    expect mine.traffic_team.map(team => kind_in_service(state, team))
+      == if road.needs_traffic_help { some(Kind.traffic_team) } else { none }
+    for minute in mine.span.start..mine.span.end {
+      expect is_open_at(road, local_time.moment_of(minute))
+    }
+
+    for (other_id, other) in booked {
+      if other_id == id or other.span.end <= mine.span.start { continue }
+      expect local_time.moment_of(mine.span.start) <= now or not drains_through(state, id, other_id)
+      if mine.span.end <= other.span.start { continue }
+      expect other.robot != mine.robot and other.truck != mine.truck
+      expect other.traffic_team is none or other.traffic_team != mine.traffic_team
+    }
+  }
+}
+
+fn check_complaints(before: State, after: State, reported_clear: [Text]) {
+  for (id, complaint) in before.open_complaints() {
+    expect (after.complaint(id).closed_by is not none) == reported_clear.has(complaint.manhole)
+  }
+
+  for (id, complaint) in after.open_complaints() {
+    visit = after.visit(complaint.visit else panic("an open complaint has a visit"))
+    expect visit.status is :open(_) and visit.complaints.has(id)
+    expect drains_through(after, complaint.manhole, visit.manhole)
+    expect visit.complaints.all(
+      other => complaint.waiting_since <= after.complaint(other).entered_at
+    )
+  }
+
+  expect after.open_visits().sum(((_, visit)) => visit.complaints.size)
+    == after.open_complaints().size
+}
+
+fn run_history(steps: [Step]) {
+  var state = new_town(), now = time.parse("2027-03-01T09:00:00Z") else panic("that's a time")
+  for step in steps {
+    now += match step {
+      :pass_minutes(minutes) => 1m * Int(minutes)
+      :pass_hours(count) => 1h * count
+      else => 1s
+    }
+
+    var tx = saved_state.fake_tx("office", now, office_role)
+    before = copy state
+    reported_clear = apply(edit state, edit tx, step)
+    check_bookings(state, now)
+    check_complaints(before, state, reported_clear)
+    saved_state.run_rules(before, state, edit tx)
+    expect tx.broken_rule is none
+  }
+}
+
+test "no history breaks a rule" (first: List<Spot>, steps: List<Step>) {
+  run_history(first.first_items(6).map(spot => Step.complain(spot)) + steps)
+}
+
+test "no long history breaks a rule" (seed: u64) {
+  set_time_limit(120s)
+  var rng = random.new(seed)
+  run_history(List.filled_by(60, _ => match rng.below(12) {
+    0..=3 => Step.complain(rng.below(20))
+    4 | 5 => :report(rng.below(6), Finding.all[rng.below(4)], none)
+    6 => :pass_minutes(u8(rng.below(120)))
+    7 => :pass_hours(rng.below(24))
+    8 => :see_clear(rng.below(20))
+    9 => :set_service(rng.below(6), rng.below(3) > 0)
+    10 => :measure(rng.below(20), rng.below(2) == 0, rng.below(2) == 0)
+    else => :reroute(rng.below(20), rng.below(20))
+  }))
+}
+
+// A manhole overflows while it, or one below it, is blocked. The crews see only where they're sent.
+test "truthful crews close every complaint" (blocked_spots: List<Spot>, spots: List<Spot>) {
+  var state = new_town(), tx = saved_state.fake_tx("office", Moment.epoch(), office_role)
+  var blocked = Set.of(blocked_spots.map(spot => "m{spot}"))
+  for spot in spots { _ = complaints.enter(edit state, edit tx, "m{spot}", "") }
+  for _ in 0..200 {
+    open = state.open_visits()
+    (id, visit) = open.min_by(((_, each)) => each.booking()?.span.start else 0) else break
+    finding: Finding = if blocked.any(
+      at => at != visit.manhole and drains_through(state, visit.manhole, at)
+    ) {
+      :blocked_downstream
+    } else if blocked.swap_remove(visit.manhole) {
+      :cleared
+    } else {
+      :no_blockage
+    }
+
+    _ = findings.report_visit(edit state, edit tx, id, finding, [], "")
+  }
+
+  expect state.open_complaints().is_empty()
+}
