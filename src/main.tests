@@ -1,6 +1,9 @@
 // These tests run the real server on a simulated network, disk and clock. Each begins on Monday
 // 2027-03-01, just after 14:30 in Kerala.
 import json
+import tasks
+import server/access_test { Customer }
+import server/request_search
 import server/scenarios { Reply, TestClient, anonymous, as_user, kill, start, wait }
 
 with scenarios
@@ -499,4 +502,89 @@ test "a visit that gets no report is booked again, even if the server was down" 
     expect start_of(clerk, entered) == "03-06T09:00"
     expect expected_date(clerk, "east") == `"2027-03-06"`
   })
+}
+
+test "complaints that are entered at once still share one visit" {
+  with_server(() => {
+    Town { clerk, crew, .. } = open_town()
+    callers = [(clerk, "A"), (clerk, "B"), (crew, "C")]
+    replies =
+      simulate(only: [], () => tasks.map_index(3, at => complain(callers[at].0, callers[at].1)))
+    expect replies.all(reply => reply.status() == 201)
+    expect planned(clerk) == "K" and clerk.get("/visits").int_at("visits.0.complaint_count") == 3
+  })
+}
+
+test "when two report on the same visit, only one is accepted" {
+  with_server(() => {
+    Town { office, clerk, crew } = open_town()
+    path = "/visits/{complain(clerk, "A").text_at("visit.id")}/report"
+    callers = [crew, office]
+    statuses = simulate(only: [], () => {
+      tasks.map_index(2, at => callers[at].post(path, `{"finding":"blocked_downstream"}`).status())
+    })
+
+    expect statuses.has(201) and statuses.has(409)
+    expect planned(clerk) == "J"
+  })
+}
+
+fn complain_once(clerk: TestClient, manhole: Str) -> Reply {
+  complain(clerk.with_header("idempotency-key", "key-{manhole}"), manhole)
+}
+
+test "whatever fails, an acknowledged complaint is kept and a retry doesn't enter it twice" {
+  set_time_limit(5m)
+  with_server(() => {
+    Town { clerk, .. } = open_town()
+    manholes = ["A", "B"]
+    replies = simulate(() => tasks.map_index(2, at => complain_once(clerk, manholes[at])))
+    for reply in replies {
+      if reply.end is :status(201) { expect latest(clerk, reply).text_at("status") == "open" }
+    }
+
+    for manhole in manholes { expect complain_once(clerk, manhole).status() == 201 }
+    expect clerk.get("/complaints").int_at("items.size") == 2 and planned(clerk) == "J"
+  })
+}
+
+// The town is the only customer, so each call adds more of its staff, and sends each route a
+// request that works.
+fn set_up_staff(name: Str) -> Customer {
+  office = log_in("office")
+  enter_map(office)
+  enter_fleet(office)
+  for (job, ward) in [("clerk", some("east")), ("crew", none)] {
+    expect add_staff(office, "{name}-{job}", ward).status() == 201
+  }
+
+  expect office.put("/fleet/police", `{"kind":"traffic_team"}`).status() == 200
+  same = json.object()
+    .put("old_password", "{name}-crew password")
+    .put("new_password", "{name}-crew password")
+  expect log_in("{name}-crew").post("/password", same.finish()).status() == 200
+
+  (clerk, crew) = (log_in("{name}-clerk"), log_in("{name}-crew"))
+  entered = complain(clerk, "A")
+  expect report(crew, entered, "blocked_downstream").status() == 201
+  expect report_clear(crew, "B").status() == 201
+  Customer {
+    people: [office, crew, clerk],
+    refused: [
+      (crew, "PUT DELETE /*"),
+      (crew, "/staff/*"),
+      (clerk, "POST PUT DELETE /* except /complaints /login /logout /password"),
+      (clerk, "/staff/*"),
+    ],
+  }
+}
+
+test "each route refuses those who may not use it" {
+  set_time_limit(5m)
+  access_test.run(with_server, set_up_staff, [:shared("/*")])
+}
+
+test "no sequence of requests breaks a rule" (seed: request_search.Seed) {
+  set_time_limit(5m)
+  request_search.run(with_server, seed, set_up_staff)
 }

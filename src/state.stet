@@ -1,6 +1,7 @@
 // The stored data, and the rules that every change to it has to pass.
 import server/saved_state { Tx }
 import server/store
+import ./access
 import ./book { Complaint, Report, Visit }
 import ./booking { Booking, Fleet, Site }
 import ./town { Job, Manhole, Road, Unit, Ward }
@@ -105,6 +106,12 @@ pub State is saved_state.Stored {
       and manholes.all_changes(before.manholes, (_, _, _) => false)
       and units.all_changes(before.units, (_, _, _) => false)
     tx.guard_rule("only the office sets up the town", tx.role >= office_role or is_setup_unchanged)
+
+    may_report = access.may_report(before, tx)
+    tx.guard_rule(
+      "only a crew or the office reports",
+      reports.all_changes(before.reports, (_, _, _) => may_report),
+    )
 
     // These look at every open visit, since a change to a road or a unit can spoil a booking too.
     (open_visits, fleet) = (after.open_visits(), after.fleet())

@@ -1,0 +1,82 @@
+// These tests break the rules in `State.rules` on purpose. The routes never do, so nothing else
+// would notice if a rule were weakened.
+import ./complaints as complaint_routes
+import ./samples
+
+const start = Moment.from_seconds(1_800_000_000)
+
+// Manholes A and B drain apart, and each has a complaint and a booked visit.
+fn busy_town() -> State {
+  var state = State {}, tx = saved_state.fake_tx("office", start, office_role)
+  Site { manhole, road } = samples.site()
+  state.jobs.put("clerk", :clerk("w"))
+  state.jobs.put("crew", :crew)
+  state.roads.put("r", road)
+  for id, unit in samples.fleet_of("slim truck") { state.units.put(id, unit) }
+  for id in ["A", "B"] {
+    state.manholes.put(id, manhole)
+    _ = complaint_routes.enter(edit state, edit tx, id, "")
+  }
+
+  state
+}
+
+// Returns the name of the rule that the edit breaks, or "" if it's allowed.
+fn broken_by(user: Str, make_edit: fn(edit State)) -> Text {
+  before = busy_town()
+  role = if user == "office" { office_role } else { 0 }
+  var after = copy before, tx = saved_state.fake_tx(user, start, role)
+  make_edit(edit after)
+  saved_state.run_rules(before, after, edit tx)
+  tx.broken_rule.map(rule => "{rule}") else ""
+}
+
+// Edits the complaint at A.
+fn edit_complaint(edit state: State, change: fn(edit Complaint)) {
+  id = copy state.open_complaints()[0].0
+  expect state.complaints.update(id, change)
+}
+
+fn close_by_report_of(edit state: State, manhole: Str) {
+  state.reports.insert("report", Report { by: "crew", at: start, clear: [manhole], note: "" })
+  edit_complaint(edit state, complaint => complaint.closed_by = "report")
+}
+
+test "only the office sets up the town" {
+  expect broken_by("office", state => state.wards.put("w", Ward { name: "Ward" })) == ""
+  expect broken_by("clerk", state => state.jobs.put("clerk", :crew)).contains("only the office")
+}
+
+test "a booking can't outlast what made it suitable" {
+  table_name = each("manholes", "roads", "units")
+  broken = broken_by("office", state => match table_name {
+    "manholes" => state.manholes.put("A", samples.site(depth_mm: 4_001).manhole)
+    "roads" => state.roads.put("r", samples.site("22:00", "05:00").road)
+    else => state.units.remove("truck")
+  })
+
+  expect broken.contains("a robot that fits")
+}
+
+test "no unit is booked twice at once" {
+  broken = broken_by("office", state => {
+    open = state.open_visits()
+    state.visits.put(open[1].0, Visit { ..open[1].1, status: open[0].1.status })
+  })
+
+  expect broken.contains("booked twice")
+}
+
+test "a complaint is closed only by a crew's report of its own location" {
+  expect broken_by("crew", state => close_by_report_of(edit state, "A")) == ""
+  expect broken_by("crew", state => close_by_report_of(edit state, "B")).contains("own location")
+  expect broken_by("clerk", state => close_by_report_of(edit state, "A")).contains("only a crew")
+}
+
+test "a complaint keeps its row, its waiting time and a visit" {
+  expect broken_by("office", state => state.complaints.clear()).contains("never removed")
+  expect broken_by("office", state => edit_complaint(edit state, it => it.waiting_since += 1s))
+    .contains("never loses waiting time")
+  expect broken_by("office", state => edit_complaint(edit state, it => it.visit = none))
+    .contains("has an open visit")
+}
