@@ -22,12 +22,17 @@ import ./wards
 fn add_routes(edit router: http.Router<Text>) {
   accounts.add_routes(edit router)
   wards.add_routes(edit router)
-  roads.add_routes(edit router)
-  manholes.add_routes(edit router)
-  fleet.add_routes(edit router)
-  complaints.add_routes(edit router)
   visits.add_routes(edit router)
-  reports.add_routes(edit router)
+
+  // These plan every open visit again, which takes longest when the backlog is full.
+  router.with(http.Options { cpu: 1s }, group => {
+    roads.add_routes(edit group)
+    manholes.add_routes(edit group)
+    fleet.add_routes(edit group)
+    complaints.add_routes(edit group)
+    reports.add_routes(edit group)
+  })
+
   router.health("/healthz", () => true)
 }
 

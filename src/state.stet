@@ -150,10 +150,11 @@ pub State is saved_state.Stored {
     )
     tx.guard_rule("a report is never changed", reports.all_old_rows(before.reports, _ => false))
 
+    // Planning can take time in the square of this, and has to fit in one change (slow/largest.py).
     open_count = complaints.count_by(it => it.status, "open")
     tx.guard_rule(
-      "at most 2,000 open complaints",
-      open_count <= 2_000,
+      "at most 1,000 open complaints",
+      open_count <= 1_000,
       message: "Too many complaints are open.",
     )
 
