@@ -28,6 +28,52 @@ pub Obstacle is Json
 
 pub type Outcome = booked(Booking) | waiting(Obstacle)
 
+// What a booking has to have, in the words of NOTES.md. It shares no code with the search.
+pub spec fn is_sound(booking: Booking, site: Site, fleet: Fleet) -> Bool {
+  Booking { span, robot, truck, traffic_team } = booking
+  has_robot = fleet.get(robot) is some(unit)
+    and unit.in_service
+    and unit.kind is :robot(size)
+    and size.min_opening_mm <= site.manhole.opening_mm
+    and size.max_depth_mm >= site.manhole.depth_mm
+  has_truck = fleet.get(truck) is some(unit) and unit.in_service and unit.kind is :truck
+  has_team = traffic_team is some(team)
+    and fleet.get(team) is some(unit)
+    and unit.in_service
+    and unit.kind is :traffic_team
+  has_robot
+    and has_truck
+    and (if site.road.needs_traffic_help { has_team } else { traffic_team is none })
+    and span.end - span.start == site.manhole.work_minutes
+    and every time in span.start..span.end { hours.is_permitted(site.road.hours, time) }
+}
+
+// The town has all that a booking at this site needs.
+pub spec fn is_bookable(site: Site, fleet: Fleet) -> Bool {
+  has_robot = any _, unit in fleet {
+    unit.in_service
+      and unit.kind is :robot(size)
+      and size.min_opening_mm <= site.manhole.opening_mm
+      and size.max_depth_mm >= site.manhole.depth_mm
+  }
+
+  has_truck = any _, unit in fleet { unit.in_service and unit.kind is :truck }
+  has_team = any _, unit in fleet { unit.in_service and unit.kind is :traffic_team }
+  has_hours = any window in site.road.hours { window.length >= site.manhole.work_minutes }
+  has_robot and has_truck and has_hours and (has_team or not site.road.needs_traffic_help)
+}
+
+spec fn Booking.takes(self, unit: Text) -> Bool {
+  unit == @robot or unit == @truck or @traffic_team == some(unit)
+}
+
+// They need the same unit at the same time.
+pub spec fn clash(a: Booking, b: Booking) -> Bool {
+  shares_unit =
+    b.takes(a.robot) or b.takes(a.truck) or (a.traffic_team is some(team) and b.takes(team))
+  shares_unit and a.span.start < b.span.end and b.span.start < a.span.end
+}
+
 fn is_fitting_robot(kind: Kind, manhole: Manhole) -> Bool {
   kind is :robot(robot) and robot.fits(manhole)
 }
@@ -43,6 +89,8 @@ fn is_ready(fleet: Fleet, id: Str, is_wanted: fn(Kind) -> Bool) -> Bool {
 
 // Whether the booking is within the road's hours, and has all that the site needs.
 pub fn Booking.suits(self, site: Site, fleet: Fleet) -> Bool {
+  claim if result { is_sound(self, site, fleet) }
+
   has_traffic_help = match @traffic_team {
     some(team) =>
       site.road.needs_traffic_help and is_ready(fleet, team, kind => kind is :traffic_team)
@@ -61,9 +109,54 @@ pub type Calendar { diaries: Map<Text, Diary> = Map() }
 
 pub fn Calendar.new() -> Calendar { Calendar {} }
 
-// The booking's units have to be free.
+spec fn Calendar.is_free(self, unit: Text, start: Int, end: Int) -> Bool {
+  if @diaries.get(unit) is some(diary) { diary.is_free(start, end) } else { true }
+}
+
+spec fn Calendar.has_room(self, booking: Booking) -> Bool {
+  Span { start, end } = booking.span
+  @is_free(booking.robot, start, end)
+    and @is_free(booking.truck, start, end)
+    and if booking.traffic_team is some(team) { @is_free(team, start, end) }
+}
+
+spec fn Calendar.has_span(self, unit: Text, span: Span) -> Bool {
+  @diaries.get(unit) is some(diary) and diary.spans.has(span)
+}
+
+pub spec fn Calendar.holds(self, booking: Booking) -> Bool {
+  @has_span(booking.robot, booking.span)
+    and @has_span(booking.truck, booking.span)
+    and if booking.traffic_team is some(team) { @has_span(team, booking.span) }
+}
+
+// It holds the new booking and all that `before` did, none of which clashes with the new one.
+pub spec fn Calendar.adds(self, before: Calendar, booking: Booking) -> Bool {
+  @holds(booking) and every other: Booking {
+    if before.holds(other) {
+      @holds(other) and not clash(booking, other) and not clash(other, booking)
+    }
+  }
+}
+
 fn Calendar.reserve(edit self, booking: Booking) {
-  for unit in booking.units() { @diaries.get_or_insert(unit, Diary()).reserve(booking.span) }
+  proved require @has_room(booking)
+  proved require booking.robot != booking.truck
+  proved require if booking.traffic_team is some(team) {
+    team != booking.robot and team != booking.truck
+  }
+
+  claim @adds(old self, booking)
+
+  @reserve_unit(booking.robot, booking.span)
+  @reserve_unit(booking.truck, booking.span)
+  if booking.traffic_team is some(team) { @reserve_unit(team, booking.span) }
+}
+
+fn Calendar.reserve_unit(edit self, unit: Str, span: Span) {
+  proved require @is_free(unit, span.start, span.end)
+
+  @diaries.get_or_insert(unit, Diary()).reserve(span)
 }
 
 fn Calendar.first_free(self, unit: Str, from: Minute, work: WorkMinutes) -> Minute {
@@ -73,6 +166,8 @@ fn Calendar.first_free(self, unit: Str, from: Minute, work: WorkMinutes) -> Minu
 // Which of the units is free soonest, and when.
 fn Calendar.soonest(self, units: [Text], from: Minute, work: WorkMinutes) -> (Size, Minute) {
   require not units.is_empty()
+  claim result.0 < units.size and result.1 >= from
+  claim @is_free(units[result.0], result.1, result.1 + work)
 
   var best = 0, start = @first_free(units[0], from, work)
   for at in 1..units.size {
@@ -97,6 +192,10 @@ fn ready_units(fleet: Fleet, is_wanted: fn(Kind) -> Bool) -> List<Text> {
 
 // The earliest booking, at `from` or later, that suits the site and whose units are free.
 pub fn Calendar.find(self, site: Site, fleet: Fleet, from: Minute) -> Outcome {
+  claim if result is :waiting(_) { not is_bookable(site, fleet) }
+  claim if result is :booked(found) { is_sound(found, site, fleet) }
+  claim if result is :booked(found) { found.span.start >= from and @has_room(found) }
+
   robots = ready_units(fleet, kind => is_fitting_robot(kind, site.manhole))
   trucks = ready_units(fleet, kind => kind is :truck)
   teams = ready_units(fleet, kind => kind is :traffic_team)
@@ -130,6 +229,12 @@ pub fn Calendar.find(self, site: Site, fleet: Fleet, from: Minute) -> Outcome {
 
 // Like `find`, and takes the booking.
 pub fn Calendar.book(edit self, site: Site, fleet: Fleet, from: Minute) -> Outcome {
+  claim match result {
+    :booked(made) =>
+      is_sound(made, site, fleet) and made.span.start >= from and @adds(old self, made)
+    :waiting(_) => not is_bookable(site, fleet) and identical(self, old self)
+  }
+
   outcome = @find(site, fleet, from)
   if outcome is :booked(booking) { @reserve(booking) }
   outcome
@@ -138,6 +243,12 @@ pub fn Calendar.book(edit self, site: Site, fleet: Fleet, from: Minute) -> Outco
 // Takes a booking that was made earlier. Returns false if it no longer suits the site, or its units
 // aren't free.
 pub fn Calendar.keep(edit self, booking: Booking, site: Site, fleet: Fleet) -> Bool {
+  claim if result {
+    is_sound(booking, site, fleet) and @adds(old self, booking)
+  } else {
+    identical(self, old self)
+  }
+
   if not booking.suits(site, fleet) { return false }
   start = booking.span.start
   is_free =

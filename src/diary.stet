@@ -5,12 +5,21 @@ import ./hours { Minute, WorkMinutes }
 pub data Span { start: Minute, end: Minute } where start < end
 
 // The spans are in order, and don't overlap.
-pub type Diary { spans: List<Span> = [] }
+pub type Diary { pub readonly spans: List<Span> = [] }
+  claim every j in 0..@spans.size {
+    every i in 0..j { @spans[i].end <= @spans[j].start }
+  }
+
+pub spec fn Diary.is_free(self, start: Int, end: Int) -> Bool {
+  every span in @spans { span.end <= start or end <= span.start }
+}
 
 pub fn Diary.new() -> Diary { Diary {} }
 
 // The first time, at `from` or later, when it's free for long enough.
 pub fn Diary.first_free(self, from: Minute, work: WorkMinutes) -> Minute {
+  claim result >= from and @is_free(result, result + work)
+
   var start = from
   for at in @spans.partition_point(span => span.end <= from)..@spans.size {
     if start + work <= @spans[at].start { break }
@@ -20,7 +29,10 @@ pub fn Diary.first_free(self, from: Minute, work: WorkMinutes) -> Minute {
   start
 }
 
-// It has to be free for the whole span.
 pub fn Diary.reserve(edit self, span: Span) {
+  proved require @is_free(span.start, span.end)
+  claim @spans.has(span)
+  claim every earlier in old @spans { @spans.has(earlier) }
+
   @spans.insert(@spans.partition_point(taken => taken.end <= span.start), span)
 }

@@ -34,8 +34,43 @@ fn Window.minutes_since_opening(self, day: Weekday, time: Minute) -> Int {
   (time - day.days_after_monday * minutes_per_day - @opens).floor_mod(minutes_per_week)
 }
 
+// What the town's clocks show: 0 is Monday, and 0 is midnight.
+spec fn day_at(time: Int) -> Int { time.floor_mod(minutes_per_week) / minutes_per_day }
+spec fn clock_at(time: Int) -> Int { time.floor_mod(minutes_per_week) % minutes_per_day }
+
+// The window that opens on `day` is open at this time, on that day or early on the next.
+spec fn is_open(window: Window, day: Weekday, time: Int) -> Bool {
+  closes = window.opens + window.length
+  (day_at(time) == day.days_after_monday and window.opens <= clock_at(time) < closes)
+    or (day_at(time) == (day.days_after_monday + 1) % 7
+      and clock_at(time) + minutes_per_day < closes)
+}
+
+pub spec fn is_permitted(windows: [Window], time: Int) -> Bool {
+  any window in windows {
+    any day in window.days { is_open(window, day, time) }
+  }
+}
+
+pub spec fn is_inside_a_window(windows: [Window], start: Int, work: Int) -> Bool {
+  claim if result {
+    every time in start..start + work { is_permitted(windows, time) }
+  }
+
+  any window in windows {
+    any day in window.days {
+      opening = day.days_after_monday * minutes_per_day + window.opens
+      (start - opening).floor_mod(minutes_per_week) + work <= window.length
+    }
+  }
+}
+
 // Whether the work fits inside one window, if it begins at `start`.
 pub fn permit(windows: [Window], start: Minute, work: WorkMinutes) -> Bool {
+  claim if result {
+    every time in start..start + work { is_permitted(windows, time) }
+  }
+
   windows.any(window => {
     window.days.any(day => window.minutes_since_opening(day, start) + work <= window.length)
   })
@@ -43,6 +78,9 @@ pub fn permit(windows: [Window], start: Minute, work: WorkMinutes) -> Bool {
 
 // The first start, at `from` or later, that the windows permit. It's none if they're all too short.
 pub fn next_start(windows: [Window], from: Minute, work: WorkMinutes) -> Minute? {
+  claim (result is none) == windows.all(window => window.length < work)
+  claim if result is some(start) { start >= from and is_inside_a_window(windows, start, work) }
+
   var soonest: Minute? = none
   for window in windows {
     if window.length < work { continue }

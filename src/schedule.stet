@@ -28,17 +28,95 @@ pub fn turns(oldest_first: [Text], next_below: Map<Text, Text>) -> Map<Text, Siz
 // booking that it has so far.
 pub data Task { site: Site, below: Size?, held: Booking? }
 
+// Following `below` from `upper` leads to `lower`.
+spec fn is_below(tasks: [Task], lower: Int, upper: Int) -> Bool {
+  claim if result { 0 <= lower < upper }
+  decreases max(upper, 0)
+
+  next = tasks.get(upper)?.below else return false
+  next < upper and (next == lower or is_below(tasks, lower, next))
+}
+
+spec fn is_justified(outcome: Outcome, site: Site, fleet: Fleet) -> Bool {
+  match outcome {
+    :booked(made) => booking.is_sound(made, site, fleet)
+    :waiting(_) => not booking.is_bookable(site, fleet)
+  }
+}
+
+// The calendar holds the outcome's booking, if it has one.
+spec fn is_entered(outcome: Outcome?, calendar: Calendar) -> Bool {
+  if outcome is some(:booked(made)) { calendar.holds(made) } else { true }
+}
+
+spec fn clash(a: Outcome?, b: Outcome?) -> Bool {
+  a is some(:booked(first)) and b is some(:booked(second)) and booking.clash(first, second)
+}
+
+spec fn ends_by(outcome: Outcome?, time: Int) -> Bool {
+  if outcome is some(:booked(made)) { made.span.end <= time } else { true }
+}
+
 // Books the tasks in order, each as early as it can be. A task comes after those downstream of it.
 pub fn plan(tasks: [Task], fleet: Fleet, now: Minute) -> List<Outcome> {
+  claim result.size == tasks.size
+  claim every i in 0..tasks.size { is_justified(result[i], tasks[i].site, fleet) }
+  claim every i in 0..tasks.size {
+    every j in 0..i { not clash(result[i], result[j]) }
+  }
+
+  // Unless its crew has already set out, a visit starts after all those downstream have ended.
+  claim every i in 0..tasks.size {
+    every j in 0..i {
+      if is_below(tasks, j, i) and result[i] is :booked(upper) and upper.span.start > now {
+        ends_by(result[j], upper.span.start)
+      }
+    }
+  }
+
   var calendar = Calendar()
   settled = settle(tasks, fleet, now, edit calendar)
 
   // `done_by` has the time when a task, and all those downstream of it, will have ended.
   var outcomes = List<Outcome>(), done_by = List<Minute>()
   for at, task in tasks {
+    invariant outcomes.size == at and done_by.size == at
+    invariant every i in 0..at { is_justified(outcomes[i], tasks[i].site, fleet) }
+    invariant every i in 0..at {
+      if settled[i] is some(outcome) { outcomes[i] == outcome }
+    }
+
+    invariant every i in 0..at { is_entered(outcomes[i], calendar) }
+    invariant every i in 0..tasks.size { is_entered(settled[i], calendar) }
+    invariant every i in 0..at {
+      every j in 0..i { not clash(outcomes[i], outcomes[j]) }
+    }
+
+    invariant every i in at..tasks.size {
+      every j in 0..at { not clash(settled[i], outcomes[j]) }
+    }
+
+    invariant every i in 0..at {
+      every j in 0..=i {
+        if j == i or is_below(tasks, j, i) { ends_by(outcomes[j], done_by[i]) }
+      }
+    }
+
+    invariant every i in 0..at {
+      every j in 0..i {
+        if is_below(tasks, j, i) and outcomes[i] is :booked(upper) and upper.span.start > now {
+          ends_by(outcomes[j], upper.span.start)
+        }
+      }
+    }
+
     ready = if task.below is some(below) { done_by[below] } else { first_new_start(now) }
+    prove every j in 0..at {
+      if is_below(tasks, j, at) { ends_by(outcomes[j], ready) }
+    }
+
     outcome = settled[at] else calendar.book(task.site, fleet, ready)
-    done_by.push(if outcome is :booked(booking) { max(ready, booking.span.end) } else { ready })
+    done_by.push(if outcome is :booked(made) { max(ready, made.span.end) } else { ready })
     outcomes.push(outcome)
   }
 
@@ -49,12 +127,64 @@ pub fn plan(tasks: [Task], fleet: Fleet, now: Minute) -> List<Outcome> {
 // that's too near to be made again is kept, or it would be put off at every change. But until its
 // crew has set out, it gives way to a visit downstream.
 fn settle(tasks: [Task], fleet: Fleet, now: Minute, edit calendar: Calendar) -> List<Outcome?> {
+  claim result.size == tasks.size
+  claim every i in 0..tasks.size {
+    if result[i] is some(outcome) { is_justified(outcome, tasks[i].site, fleet) }
+  }
+
+  claim every i in 0..tasks.size { is_entered(result[i], calendar) }
+  claim every i in 0..tasks.size {
+    every j in 0..i { not clash(result[i], result[j]) }
+  }
+
+  claim every i in 0..tasks.size {
+    every j in 0..i {
+      if is_below(tasks, j, i) and result[i] is some(:booked(upper)) and upper.span.start > now {
+        result[j] is not none and ends_by(result[j], upper.span.start)
+      }
+    }
+  }
+
   // `busy_until` is like `done_by`, but a new booking counts only as far as its earliest start.
   var settled = List<Outcome?>(), busy_until = List<Minute>()
-  for task in tasks {
+  new_start = first_new_start(now)
+  for at, task in tasks {
+    invariant settled.size == at and busy_until.size == at
+    invariant every i in 0..at {
+      if settled[i] is some(outcome) { is_justified(outcome, tasks[i].site, fleet) }
+    }
+
+    invariant every i in 0..at { is_entered(settled[i], calendar) }
+    invariant every i in 0..at {
+      every j in 0..i { not clash(settled[i], settled[j]) }
+    }
+
+    invariant every i in 0..at {
+      every j in 0..=i {
+        if j == i or is_below(tasks, j, i) {
+          ends_by(settled[j], busy_until[i])
+            and (settled[j] is not none or new_start <= busy_until[i])
+        }
+      }
+    }
+
+    invariant every i in 0..at {
+      every j in 0..i {
+        if is_below(tasks, j, i) and settled[i] is some(:booked(upper)) and upper.span.start > now {
+          settled[j] is not none and ends_by(settled[j], upper.span.start)
+        }
+      }
+    }
+
     ready = if task.below is some(below) { busy_until[below] } else { now }
+    prove every j in 0..at {
+      if is_below(tasks, j, at) {
+        ends_by(settled[j], ready) and (settled[j] is not none or new_start <= ready)
+      }
+    }
+
     if task.held is some(held)
-        and (held.span.start <= now or ready <= held.span.start < first_new_start(now))
+        and (held.span.start <= now or ready <= held.span.start < new_start)
         and calendar.keep(held, task.site, fleet) {
       settled.push(some(:booked(held)))
       busy_until.push(max(ready, held.span.end))
@@ -63,7 +193,7 @@ fn settle(tasks: [Task], fleet: Fleet, now: Minute, edit calendar: Calendar) -> 
       busy_until.push(ready)
     } else {
       settled.push(none)
-      busy_until.push(max(ready, first_new_start(now)))
+      busy_until.push(max(ready, new_start))
     }
   }
 

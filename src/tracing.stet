@@ -55,6 +55,25 @@ pub data Merged { groups: List<Group>, group_of: List<Size> }
 // Takes the leads in order. Each joins the nearest group that it shares a place with, or else
 // starts its own. A group's places only shrink, so no two groups ever share one.
 pub fn merge(leads: [Lead]) -> Merged {
+  claim result.group_of.size == leads.size
+  claim every at in result.group_of { at < result.groups.size }
+
+  // Nobody loses waiting time, and none is made up.
+  claim every i in 0..leads.size {
+    result.groups[result.group_of[i]].waiting_since <= leads[i].waiting_since
+  }
+
+  claim every at, group in result.groups {
+    any i in 0..leads.size {
+      result.group_of[i] == at and leads[i].waiting_since == group.waiting_since
+    }
+  }
+
+  // Nobody is merged at a place that can't explain their overflow.
+  claim every i in 0..leads.size {
+    every place in result.groups[result.group_of[i]].places { leads[i].places.has(place) }
+  }
+
   var groups = List<Group>(), group_of = List<Size>()
   var started_with = Map<Text, Size>()  // the last group that began with each place
   for lead in leads {
