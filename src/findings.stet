@@ -66,7 +66,7 @@ pub fn report_visit(
 fn retrace(edit state: State, update: fn(Trail) -> Trail) {
   for (id, complaint) in state.open_complaints() {
     trail = update(complaint.trail)
-    if trail != complaint.trail { state.complaints.put(id, Complaint { ..complaint, trail }) }
+    if trail != complaint.trail { _ = state.complaints.update(id, row => row.trail = trail) }
   }
 }
 

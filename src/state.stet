@@ -144,10 +144,11 @@ pub State is saved_state.Stored {
         and seen.clear.has(complaint.manhole)
     })
 
-    tx.guard_rule(
+    kept_closed_when_clear = tx.keeps_rule(
       "only a new report that its own location is clear closes a complaint",
       closed_when_clear,
     )
+    proved require kept_closed_when_clear
     tx.guard_rule("a report is never changed", reports.all_old_rows(before.reports, _ => false))
 
     // Planning can take time in the square of this, and has to fit in one change (slow/largest.py).
