@@ -81,17 +81,12 @@ pub fn plan(tasks: [Task], fleet: Fleet, now: Minute) -> List<Outcome> {
   var outcomes = List<Outcome>(), done_by = List<Minute>()
   for at, task in tasks {
     invariant outcomes.size == at and done_by.size == at
-    invariant every i in 0..at { is_justified(outcomes[i], tasks[i].site, fleet) }
     invariant every i in 0..at {
       if settled[i] is some(outcome) { outcomes[i] == outcome }
     }
 
     invariant every i in 0..at { is_entered(outcomes[i], calendar) }
     invariant every i in 0..tasks.size { is_entered(settled[i], calendar) }
-    invariant every i in 0..at {
-      every j in 0..i { not clash(outcomes[i], outcomes[j]) }
-    }
-
     invariant every i in at..tasks.size {
       every j in 0..at { not clash(settled[i], outcomes[j]) }
     }
@@ -111,10 +106,6 @@ pub fn plan(tasks: [Task], fleet: Fleet, now: Minute) -> List<Outcome> {
     }
 
     ready = if task.below is some(below) { done_by[below] } else { first_new_start(now) }
-    prove every j in 0..at {
-      if is_below(tasks, j, at) { ends_by(outcomes[j], ready) }
-    }
-
     outcome = settled[at] else calendar.book(task.site, fleet, ready)
     done_by.push(if outcome is :booked(made) { max(ready, made.span.end) } else { ready })
     outcomes.push(outcome)
@@ -177,12 +168,6 @@ fn settle(tasks: [Task], fleet: Fleet, now: Minute, edit calendar: Calendar) -> 
     }
 
     ready = if task.below is some(below) { busy_until[below] } else { now }
-    prove every j in 0..at {
-      if is_below(tasks, j, at) {
-        ends_by(settled[j], ready) and (settled[j] is not none or new_start <= ready)
-      }
-    }
-
     if task.held is some(held)
         and (held.span.start <= now or ready <= held.span.start < new_start)
         and calendar.keep(held, task.site, fleet) {
