@@ -19,3 +19,26 @@ SPEC.md is silent on these. Each says what the service does until the owner deci
 4. Downstream manholes are taken first.
 5. Merging never costs anyone their place: merged complaints keep the oldest one's waiting time.
 6. My complaint stays open, with a visit for it, until my own location is reported clear.
+
+## Other rules
+- A new booking starts no sooner than the first quarter hour that is over 30 minutes away.
+- A booking's start is when its crew sets out. From then, merging doesn't move it. It's still dropped
+  if its complaints close or are traced elsewhere, or the map, the hours or the fleet rule it out.
+- Until shortly before then, any change may move a booking. In the last 30 to 45 minutes it gives way
+  only to a merge or a visit downstream.
+- Work upstream waits for the booked end of the work downstream, at any distance, and not for its
+  report. A downstream visit goes just ahead of the oldest visit that it holds up.
+- A visit has to fit inside one of its road's windows, even where two windows touch.
+- Units have no shifts. They can be booked whenever a road permits work.
+- Complaints aren't merged at a manhole that no robot fits, but at the next one down that one does.
+  A junction that lacks only hours or traffic help is still chosen, and its visit waits.
+- A visit never changes its manhole. Another takes its place, and a report on the old one gets 409.
+- Any open visit takes a report, even before its booked time. A report counts from when it's entered.
+- A visit with no report 12 hours after its booked end is booked again.
+- A ward's expected date is the day when the last booked visit for its open complaints ends. It
+  leaves out `unbooked_complaints`, and is null if there's no such visit.
+- Changing a manhole's pipe starts the search over for the complaints that were traced through it.
+- The office chooses a new account's password, so it can use that account until the owner changes it.
+- Quotas, past which a write gets 409: 1,000 open complaints, 50,000 manholes, 10,000 roads, 500
+  wards, 100 units and 5,000 staff. A road has up to 28 windows, and a visit takes 15 to 720 minutes.
+- Wards, roads, manholes, complaints, visits and reports are never deleted.

@@ -1,4 +1,91 @@
 # Sewer Robot Call Book
 
-An HTTP service that traces overflow complaints down the pipe map to a likely shared blockage, and
-books a sewer cleaning robot to clear it.
+An HTTP service that books a sewer cleaning robot. Ward clerks enter overflows, and the service
+merges those whose pipes meet into one visit at the first manhole that they share. It books a robot,
+a waste truck and any traffic help within the road's hours, downstream first and then by waiting
+time. Crews report what they find, and the visits and each ward's expected date follow.
+
+## Running it
+
+    stet build
+    OFFICE_NAME=office OFFICE_PASSWORD='a long password' tmp/main
+
+It listens on `HOST` and `PORT` (127.0.0.1:8080), and keeps its data in the folder `DATA` (data/).
+The two `OFFICE_` settings add the office's account at the first start. All times are Kerala's.
+
+In another shell, enter a small town, and two overflows whose pipes meet at J:
+
+```sh
+token=$(curl -s 127.0.0.1:8080/login --json '{"name":"office","password":"a long password"}' |
+  sed 's/.*"token":"\([^"]*\)".*/\1/')
+api() { curl -s -X "$1" "127.0.0.1:8080$2" -H "Authorization: Bearer $token" ${3:+--json} ${3:+"$3"}; echo; }
+
+api PUT /wards/east '{"name":"East Fort"}'
+api PUT /roads/temple '{"name":"Temple Road","needs_traffic_help":false,
+  "hours":[{"days":["mon","tue","wed","thu","fri","sat"],"from":"09:00","to":"17:00"}]}'
+api PUT /fleet/robot-1 '{"kind":"robot","min_opening_mm":500,"max_depth_mm":6000}'
+api PUT /fleet/truck-1 '{"kind":"truck"}'
+api PUT /manholes/J '{"ward":"east","road":"temple","opening_mm":600,"depth_mm":4000}'
+api PUT /manholes/A '{"ward":"east","road":"temple","opening_mm":600,"depth_mm":2000,"drains_to":"J"}'
+api PUT /manholes/B '{"ward":"east","road":"temple","opening_mm":600,"depth_mm":2000,"drains_to":"J"}'
+
+api POST /complaints '{"manhole":"A","note":"Outside the school"}'
+api POST /complaints '{"manhole":"B"}'
+api GET /visits    # one visit, at J
+
+visit=$(api GET /visits | sed 's/.*"id":"\([^"]*\)".*/\1/')
+api POST /visits/$visit/report '{"finding":"cleared","also_clear":["A"]}'
+api GET /visits    # nobody has looked at B, so it gets a visit of its own
+api GET /wards/east
+```
+
+## Routes
+Bodies are JSON, and `?` marks an optional field. All but `/login` and `/healthz` need a token. A
+write that repeats an `Idempotency-Key` header isn't done twice.
+
+| Route | Who | Body |
+|-|-|-|
+| `POST /login`, `/logout`, `/password` | all staff | `name`, `password`; nothing; `old_password`, `new_password` |
+| `POST /staff`, `GET /staff`, `DELETE /staff/:id` | office | `name`, `password`, `job` (`clerk` or `crew`), and a clerk's `ward` |
+| `PUT /wards/:id` | office | `name` |
+| `PUT /roads/:id` | office | `name`, `hours`, `needs_traffic_help`. Hours of `22:00` to `05:00` run overnight |
+| `PUT /manholes/:id` | office | `ward`, `road`, `opening_mm`, `depth_mm`, `drains_to?`, `work_minutes?` (120, including travel). Enter the downstream one first |
+| `PUT /fleet/:id`, `DELETE /fleet/:id` | office | `kind` (`robot`, `truck` or `traffic_team`), `in_service?`, and a robot's `min_opening_mm` and `max_depth_mm` |
+| `POST /complaints` | the ward's clerk, crew, office | `manhole`, `note?` |
+| `POST /visits/:id/report` | crew, office | `finding`, `also_clear?` (other manholes seen flowing), `note?` |
+| `POST /manholes/:id/clear` | crew, office | `note?` |
+| `GET /wards`, `/wards/:id`, `/fleet`, `/visits`, `/visits/:id`, `/complaints/:id`, `/manholes/:id`, `/reports/:id` | all staff | |
+| `GET /roads`, `/manholes`, `/complaints` | all staff | In pages: `?limit=`, and `?from=` with the last page's `next`. Complaints also take `?ward=` and `?status=closed` |
+
+| A crew's `finding` | What follows |
+|-|-|
+| `cleared`, `no_blockage` | Complaints at that manhole close. The others are traced again above it |
+| `blocked_downstream` | The search moves down the pipe, and merges with any visit that it meets |
+| `still_blocked` | The manhole gets another visit |
+
+A visit is `booked`, `waiting`, `done`, `merged` or `cancelled`. One that's waiting has a `reason`:
+`no_robot_fits`, `robot_out_of_service`, `no_truck`, `no_traffic_team` or `hours_too_short`.
+[NOTES.md](NOTES.md) has the finer rules.
+
+## What's proved, and what isn't
+**Proved** of the scheduler, for any visits and fleet that it's given:
+- Every booking has a robot in service that fits the opening and the depth, a truck, and a traffic
+  team if the road needs one. Every minute of it is in the road's permitted hours.
+- A visit is left without a booking only if the town lacks one of those, or long enough hours.
+- No robot, truck or team is booked in two places at once.
+- Unless its crew has set out, a visit starts after the bookings downstream of it end. Finding which
+  visits are downstream on the map is only tested, and so is the conversion to Kerala's time.
+
+Also proved: the merging step gives each group its oldest complaint's waiting time, and no route
+closes a complaint without a new report that lists its own location as clear. A booking's type has
+no place for a person who enters.
+
+**Checked at every save:** each open booking suits its manhole, road and fleet, and clashes with no
+other. No complaint is removed or loses waiting time, and each open one has an open visit with the
+same waiting time. Only the office sets up the town, and clerks can't report.
+
+**Only tested:** which complaints are merged and where, that the merged waiting time is what gets
+saved, what each finding does and which manholes its report lists as clear, the order by waiting
+time, that a booking is the earliest possible, wards' dates, missed visits, clerks keeping to their
+wards, races and crashes. `slow/largest.py tmp/main PORT` fills the map, the fleet and the backlog to
+their quotas, where a change takes about 0.1 s, or 0.5 s with the worst hours that it knows.
