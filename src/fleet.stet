@@ -2,9 +2,10 @@
 import error
 import json { Json }
 import server/http { Request, Response, SignedIn, Staff }
+import server/saved_state { Tx }
 import server/verbs { Verbs }
 import ./planning
-import ./state { database }
+import ./state { database, State }
 import ./town { Code, Kind, Millimetres, Robot, Unit }
 
 pub fn add_routes(edit router: http.Router<Text>) {
@@ -66,17 +67,25 @@ fn list(_: SignedIn<Text>) -> FleetView {
 fn save(office: Staff<Text>, request: Request, id: Code, form: UnitForm) -> Response {
   unit = Unit { kind: form.to_kind(), in_service: form.in_service }
   database.write(request, office, (state, tx) => {
-    state.units.put(id, unit)
-    planning.replan(edit state, edit tx)
+    put(edit state, edit tx, id, unit)
     http.json_of(200, view(id, unit))
   })
 }
 
 fn retire(office: Staff<Text>, request: Request, id: Code) -> Response {
   database.write(request, office, (state, tx) => {
-    _ = error.found(state.units.get(id))
-    state.units.remove(id)
-    planning.replan(edit state, edit tx)
+    remove(edit state, edit tx, id)
     http.empty(204)
   })
+}
+
+pub fn put(edit state: State, edit tx: Tx, id: Str, unit: Unit) {
+  state.units.put(id, unit)
+  planning.replan(edit state, edit tx)
+}
+
+pub fn remove(edit state: State, edit tx: Tx, id: Str) {
+  _ = error.found(state.units.get(id))
+  state.units.remove(id)
+  planning.replan(edit state, edit tx)
 }

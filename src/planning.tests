@@ -7,10 +7,12 @@ import ./book { Finding }
 import ./booking { Site }
 import ./complaints
 import ./findings
-import ./hours { Weekday, Window }
+import ./fleet as units
+import ./hours { Weekday, Window, WorkMinutes }
 import ./manholes
+import ./roads
 import ./state { office_role }
-import ./town { Kind, Manhole, Road, Robot, Unit, Ward }
+import ./town { Code, Kind, Manhole, Road, Robot, Unit, Ward }
 
 // Manhole 0 is the outfall. Two streets join at each of 1 and 2, and a long main runs from 7 to 19.
 type Spot = Int where 0 <= it < 20
@@ -24,8 +26,14 @@ type Step =
   | pass_minutes(u8)
   | pass_hours(Hour)
   | set_service(unit: Few, in_service: Bool)
+  | set_kind(unit: Few, like: Few)
+  | resize(unit: Few, is_slim: Bool, is_long: Bool)
+  | remove_unit(Few)
+  | set_traffic_help(is_highway: Bool, is_needed: Bool)
   | set_hours(is_highway: Bool, days: List<Weekday>, opens: Hour, closes: Hour)
   | measure(Spot, is_narrow: Bool, is_deep: Bool)
+  | move(Spot, is_highway: Bool, is_east: Bool)
+  | set_work(Spot, WorkMinutes)
   | reroute(Spot, below: Spot)
 
 const kinds: List<Kind> = [
@@ -39,15 +47,19 @@ const kinds: List<Kind> = [
 
 fn new_town() -> State {
   var state = State {}
-  state.wards.put("ward", Ward { name: "Ward" })
-  set_hours(edit state, false, Weekday.all, 8, 20)
-  set_hours(edit state, true, Weekday.all, 22, 5)
+  for ward in ["east", "west"] { state.wards.put(ward, Ward { name: "Ward" }) }
+  for (is_highway, opens, closes) in [(false, 8, 20), (true, 22, 5)] {
+    open = windows(Weekday.all, opens, closes)
+    road = Road { name: "Road", hours: open, needs_traffic_help: is_highway }
+    state.roads.put(road_id(is_highway), road)
+  }
+
   for at, kind in kinds { state.units.put("u{at}", Unit { kind, in_service: true }) }
   for spot in 0..20 {
     below = if spot <= 7 { (spot - 1) / 2 } else { spot - 1 }
     state.manholes.put("m{spot}", Manhole {
-      ward: "ward",
-      road: if spot % 3 == 0 { "highway" } else { "lane" },
+      ward: if spot % 2 == 0 { "east" } else { "west" },
+      road: road_id(spot % 3 == 0),
       opening_mm: 600,
       depth_mm: 3_000,
       work_minutes: 60 + 15 * (spot % 5),
@@ -58,15 +70,33 @@ fn new_town() -> State {
   state
 }
 
-fn set_hours(edit state: State, is_highway: Bool, days: [Weekday], opens: Hour, closes: Hour) {
-  var windows = List<Window>()
-  if not days.is_empty() and opens != closes {
-    length = (closes - opens).floor_mod(24) * 60
-    windows.push(Window { days: copy days.first_items(7), opens: opens * 60, length })
-  }
+fn road_id(is_highway: Bool) -> Code {
+  if is_highway { "highway" } else { "lane" }
+}
 
-  road = Road { name: "Road", hours: windows, needs_traffic_help: is_highway }
-  state.roads.put(if is_highway { "highway" } else { "lane" }, road)
+fn windows(days: [Weekday], opens: Hour, closes: Hour) -> List<Window> {
+  if days.is_empty() or opens == closes { return [] }
+  length = (closes - opens).floor_mod(24) * 60
+  [Window { days: copy days.first_items(7), opens: opens * 60, length }]
+}
+
+fn edit_road(edit state: State, edit tx: Tx, is_highway: Bool, change: fn(edit Road)) {
+  var road = state.roads.get(road_id(is_highway)) else panic("the town has both roads")
+  change(edit road)
+  roads.put(edit state, edit tx, road_id(is_highway), road)
+}
+
+// A unit that was removed comes back as it first was.
+fn edit_unit(edit state: State, edit tx: Tx, which: Few, change: fn(edit Unit)) {
+  var unit = state.units.get("u{which}") else Unit { kind: kinds[which], in_service: true }
+  change(edit unit)
+  units.put(edit state, edit tx, "u{which}", unit)
+}
+
+fn edit_manhole(edit state: State, edit tx: Tx, spot: Spot, change: fn(edit Manhole)) {
+  var manhole = state.manhole("m{spot}")
+  change(edit manhole)
+  manholes.put(edit state, edit tx, "m{spot}", manhole)
 }
 
 // Returns the manholes that the step reports clear.
@@ -86,20 +116,32 @@ fn apply(edit state: State, edit tx: Tx, step: Step) -> List<Text> {
       return if finding is :cleared | :no_blockage { others + ["{visit.manhole}"] } else { others }
     }
     :pass_minutes(_) | :pass_hours(_) => replan(edit state, edit tx)
-    :set_service(unit, in_service) => {
-      state.units.put("u{unit}", Unit { kind: kinds[unit], in_service })
-      replan(edit state, edit tx)
+    :set_service(which, in_service) =>
+      edit_unit(edit state, edit tx, which, unit => unit.in_service = in_service)
+    :set_kind(which, like) => edit_unit(edit state, edit tx, which, unit => unit.kind = kinds[like])
+    :resize(which, is_slim, is_long) => edit_unit(edit state, edit tx, which, unit => {
+      unit.kind = :robot(Robot {
+        min_opening_mm: if is_slim { 599 } else { 600 },
+        max_depth_mm: if is_long { 4_001 } else { 4_000 },
+      })
+    })
+    :remove_unit(which) => if state.units.has("u{which}") {
+      units.remove(edit state, edit tx, "u{which}")
     }
-    :set_hours(is_highway, days, opens, closes) => {
-      set_hours(edit state, is_highway, days, opens, closes)
-      replan(edit state, edit tx)
-    }
-    :measure(spot, is_narrow, is_deep) => {
-      var manhole = state.manhole("m{spot}")
+    :set_traffic_help(is_highway, is_needed) =>
+      edit_road(edit state, edit tx, is_highway, road => road.needs_traffic_help = is_needed)
+    :set_hours(is_highway, days, opens, closes) =>
+      edit_road(edit state, edit tx, is_highway, road => road.hours = windows(days, opens, closes))
+    :measure(spot, is_narrow, is_deep) => edit_manhole(edit state, edit tx, spot, manhole => {
       manhole.opening_mm = if is_narrow { 599 } else { 600 }
       manhole.depth_mm = if is_deep { 4_001 } else { 4_000 }
-      manholes.put(edit state, edit tx, "m{spot}", manhole)
-    }
+    })
+    :move(spot, is_highway, is_east) => edit_manhole(edit state, edit tx, spot, manhole => {
+      manhole.road = road_id(is_highway)
+      manhole.ward = if is_east { "east" } else { "west" }
+    })
+    :set_work(spot, minutes) =>
+      edit_manhole(edit state, edit tx, spot, manhole => manhole.work_minutes = minutes)
     :reroute(spot, below) => {
       manhole = Manhole { ..state.manhole("m{spot}"), drains_to: "m{below}" }
       is_loop = drains_through(state, "m{below}", "m{spot}")
@@ -144,6 +186,7 @@ fn check_bookings(state: State, now: Moment) {
     expect kind_in_service(state, mine.truck) is :truck
     expect mine.traffic_team.map(team => kind_in_service(state, team))
       == if road.needs_traffic_help { some(Kind.traffic_team) } else { none }
+    expect mine.span.end - mine.span.start == manhole.work_minutes
     for minute in mine.span.start..mine.span.end {
       expect is_open_at(road, local_time.moment_of(minute))
     }
@@ -212,6 +255,39 @@ test "no long history breaks a rule" (seed: u64) {
     10 => :measure(rng.below(20), rng.below(2) == 0, rng.below(2) == 0)
     else => :reroute(rng.below(20), rng.below(20))
   }))
+}
+
+// The office changes the town under a crew that has just set out, which a history that's drawn from
+// all of the steps seldom does.
+test "no change to the town breaks a rule" (seed: u64) {
+  set_time_limit(120s)
+  var rng = random.new(seed), steps = List<Step>()
+  for _ in 0..10 {
+    for _ in 0..rng.below(3) { steps.push(:complain(rng.below(10))) }
+    steps.push(if rng.below(4) == 0 { :pass_hours(rng.below(24)) } else { :pass_minutes(50) })
+    steps.push(drawn_change(edit rng))
+    if rng.below(2) == 0 {
+      steps.push(:report(rng.below(6), Finding.all[rng.below(4)], rng.below(10)))
+    }
+  }
+
+  run_history(steps)
+}
+
+fn drawn_change(edit rng: random.Rng) -> Step {
+  (spot, unit) = (rng.below(10), rng.below(6))
+  (first, second) = (rng.below(2) == 0, rng.below(2) == 0)
+  match rng.below(9) {
+    0 => :set_service(unit, first)
+    1 => :set_kind(unit, rng.below(6))
+    2 => :resize(unit % 2, first, second)
+    3 => :remove_unit(unit)
+    4 => :set_traffic_help(first, second)
+    5 => :set_hours(first, copy Weekday.all[rng.below(7)..], rng.below(24), rng.below(24))
+    6 => :measure(spot, first, second)
+    7 => :move(spot, first, second)
+    else => :set_work(spot, 15 + rng.below(706))
+  }
 }
 
 // A manhole overflows while it, or one below it, is blocked. The crews see only where they're sent.

@@ -2,11 +2,12 @@
 import error
 import json { Json }
 import server/http { Request, Response, SignedIn, Staff }
+import server/saved_state { Tx }
 import server/verbs { Verbs }
 import ./hours { Days, Window }
 import ./paging { Page, Wanted }
 import ./planning
-import ./state { database }
+import ./state { database, State }
 import ./town { Code, Name, Road }
 
 pub fn add_routes(edit router: http.Router<Text>) {
@@ -55,8 +56,12 @@ fn save(office: Staff<Text>, request: Request, id: Code, form: RoadForm) -> Resp
   }
 
   database.write(request, office, (state, tx) => {
-    state.roads.put(id, road)
-    planning.replan(edit state, edit tx)
+    put(edit state, edit tx, id, road)
     http.json_of(200, view(id, road))
   })
+}
+
+pub fn put(edit state: State, edit tx: Tx, id: Str, road: Road) {
+  state.roads.put(id, road)
+  planning.replan(edit state, edit tx)
 }
