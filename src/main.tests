@@ -336,6 +336,27 @@ test "merging doesn't call back a crew that has set out" {
   })
 }
 
+test "complaints aren't left at a junction where the crew finds that the robot doesn't fit" {
+  with_server(() => {
+    Town { office, clerk, .. } = open_town()
+    for manhole in ["A", "B"] { _ = complain(clerk, manhole) }
+    wait(19h)
+    expect put_manhole(office, "J", "K", opening_mm: 499).status() == 200
+    expect planned(clerk) == "K"
+  })
+}
+
+test "a visit whose booking is dropped after its crew set out can be merged again" {
+  with_server(() => {
+    Town { office, clerk, .. } = open_town()
+    _ = complain(clerk, "A")
+    wait(19h)
+    _ = complain(clerk, "B")
+    expect put_road(office, "lane", "12:00", "17:00").status() == 200
+    expect planned(clerk) == "J"
+  })
+}
+
 fn report_clear(client: TestClient, manhole: Str) -> Reply {
   client.post("/manholes/{manhole}/clear", `{}`)
 }

@@ -17,7 +17,10 @@ pub fn replan(edit state: State, edit tx: Tx) {
   var held = Map<Text, Booking>()  // by manhole
   for (_, visit) in earlier {
     if visit.missed_at() is some(deadline) and tx.now >= deadline { continue }
-    if visit.booking() is some(booking) { held[visit.manhole] = booking }
+    booking = visit.booking() else continue
+
+    // One that's about to be dropped mustn't keep its complaints from being merged.
+    if booking.suits(state.site(visit.manhole), fleet) { held[visit.manhole] = booking }
   }
 
   under_way = Map<Text, Text>.of_pairs(earlier.filter_map(((id, visit)) => {

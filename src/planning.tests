@@ -1,5 +1,5 @@
 // Generated histories of a small town, judged by the rules in NOTES.md. The checks are written from
-// those words, and use none of the planning code.
+// those words, and use none of the planning code but `suits`, which is proved.
 import random
 import time
 import server/saved_state
@@ -10,6 +10,7 @@ import ./findings
 import ./fleet as units
 import ./hours { Weekday, Window, WorkMinutes }
 import ./manholes
+import ./plain_tracing { News }
 import ./roads
 import ./state { office_role }
 import ./town { Code, Kind, Manhole, Road, Robot, Unit, Ward }
@@ -99,21 +100,31 @@ fn edit_manhole(edit state: State, edit tx: Tx, spot: Spot, change: fn(edit Manh
   manholes.put(edit state, edit tx, "m{spot}", manhole)
 }
 
-// Returns the manholes that the step reports clear.
-fn apply(edit state: State, edit tx: Tx, step: Step) -> List<Text> {
+// Returns none if the step is refused, or there's nothing for it to act on.
+fn apply(edit state: State, edit tx: Tx, step: Step) -> News? {
   match step {
     :complain(spot) => _ = complaints.enter(edit state, edit tx, "m{spot}", "")
     :see_clear(spot) => {
       _ = findings.report_clear(edit state, edit tx, "m{spot}", "")
-      return ["m{spot}"]
+      return News { clear: ["m{spot}"] }
     }
     :report(which, finding, also) => {
       open = state.open_visits()
-      if open.is_empty() { return [] }
+      if open.is_empty() { return none }
       (id, visit) = open[which % open.size]
       others: List<Text> = if also is some(spot) { ["m{spot}"] } else { [] }
-      _ = findings.report_visit(edit state, edit tx, id, finding, others, "") catch _ { return [] }
-      return if finding is :cleared | :no_blockage { others + ["{visit.manhole}"] } else { others }
+      is_flowing = finding is :cleared | :no_blockage
+      makes_sense = (is_flowing or not others.has(visit.manhole))
+        and (finding is not :blocked_downstream
+          or state.manhole(visit.manhole).drains_to is not none)
+      _ = findings.report_visit(edit state, edit tx, id, finding, others, "") catch _ {
+        expect not makes_sense
+        return none
+      }
+
+      expect makes_sense
+      clear = if is_flowing { others + ["{visit.manhole}"] } else { others }
+      return News { clear, finding: (visit.manhole, finding) }
     }
     :pass_minutes(_) | :pass_hours(_) => replan(edit state, edit tx)
     :set_service(which, in_service) =>
@@ -125,7 +136,8 @@ fn apply(edit state: State, edit tx: Tx, step: Step) -> List<Text> {
         max_depth_mm: if is_long { 4_001 } else { 4_000 },
       })
     })
-    :remove_unit(which) => if state.units.has("u{which}") {
+    :remove_unit(which) => {
+      if not state.units.has("u{which}") { return none }
       units.remove(edit state, edit tx, "u{which}")
     }
     :set_traffic_help(is_highway, is_needed) =>
@@ -145,11 +157,18 @@ fn apply(edit state: State, edit tx: Tx, step: Step) -> List<Text> {
     :reroute(spot, below) => {
       manhole = Manhole { ..state.manhole("m{spot}"), drains_to: "m{below}" }
       is_loop = drains_through(state, "m{below}", "m{spot}")
-      manholes.put(edit state, edit tx, "m{spot}", manhole) catch _ { expect is_loop }
+      is_new_pipe = manhole != state.manhole("m{spot}")
+      manholes.put(edit state, edit tx, "m{spot}", manhole) catch _ {
+        expect is_loop
+        return none
+      }
+
+      expect not is_loop
+      if is_new_pipe { return News { rerouted: "m{spot}" } }
     }
   }
 
-  []
+  News {}
 }
 
 // A manhole drains through itself.
@@ -219,6 +238,25 @@ fn check_complaints(before: State, after: State, reported_clear: [Text]) {
     == after.open_complaints().size
 }
 
+// The bookings from before the change that could still be carried out, by manhole.
+fn standing(before: State, after: State, now: Moment) -> Map<Text, Booking> {
+  Map.of_pairs(before.open_visits().filter_map(((id, visit)) => {
+    earlier = try visit.booking()
+    is_over =
+      after.visit(id).status is :done(_, _) or local_time.moment_of(earlier.span.end) + 12h <= now
+    if is_over or not earlier.suits(after.site(visit.manhole), after.fleet()) { return none }
+    some(("{visit.manhole}", earlier))
+  }))
+}
+
+// Compares the plan with the plain versions.
+fn check_plan(before: State, after: State, news: News, now: Moment) {
+  held = standing(before, after, now)
+  under_way = held.filter((_, each) => local_time.moment_of(each.span.start) <= now).keys()
+  plain_tracing.check_trails(before, after, news)
+  plain_tracing.check_merging(before, after, under_way)
+}
+
 fn run_history(steps: [Step]) {
   var state = new_town(), now = time.parse("2027-03-01T09:00:00Z") else panic("that's a time")
   for step in steps {
@@ -230,9 +268,10 @@ fn run_history(steps: [Step]) {
 
     var tx = saved_state.fake_tx("office", now, office_role)
     before = copy state
-    reported_clear = apply(edit state, edit tx, step)
+    news = apply(edit state, edit tx, step)
     check_bookings(state, now)
-    check_complaints(before, state, reported_clear)
+    check_complaints(before, state, news?.clear else [])
+    if news is some(told) { check_plan(before, state, told, now) }
     saved_state.run_rules(before, state, edit tx)
     expect tx.broken_rule is none
   }

@@ -1,0 +1,106 @@
+// A slow, plain version of tracing and merging, from README.md and NOTES.md. It shares no code with
+// the service. Each check is given the state before and after one change.
+import ./book { Finding }
+import ./state { State }
+
+// What a change told the service.
+pub data News {
+  clear: List<Text> = [],
+  finding: (Text, Finding)? = none,  // and the manhole that it's about
+  rerouted: Text? = none,
+}
+
+// The manhole and all that are below it, down to the outfall.
+pub fn pipe_from(state: State, id: Str) -> List<Text> {
+  below = state.manhole(id).drains_to else return [id]
+  ["{id}"] + pipe_from(state, below)
+}
+
+// A blockage is looked for from `near` to `far` pipes below its overflow.
+data Search { near: Int = 0, far: Int = 10 }
+
+fn Search.after(take self, news: News, pipe: [Text]) -> Search {
+  if news.rerouted is some(id) and pipe.find(id) is some(at) and at <= @far { return Search {} }
+  if news.finding is some((id, finding)) and pipe.find(id) is some(at) and @near <= at <= @far {
+    match finding {
+      :still_blocked => self = Search { near: at, far: at }
+      :blocked_downstream => self = Search {
+        near: at + 1,
+        far: if at < @far { @far } else { at + 11 },
+      }
+      :cleared | :no_blockage => {}
+    }
+  }
+
+  flowing = pipe.find_where(id => news.clear.has(id)) else return self
+  Search { near: if @near < flowing { @near } else { 0 }, far: min(@far, flowing - 1) }
+}
+
+pub fn check_trails(before: State, after: State, news: News) {
+  for (id, complaint) in after.open_complaints() {
+    var search = Search {}
+    if before.complaints.get(id)?.trail is some(trail) {
+      near = trail.passed.size
+      earlier = Search { near, far: near + trail.suspects.size - 1 }
+      search = earlier.after(news, pipe_from(before, complaint.manhole))
+    }
+
+    pipe = pipe_from(after, complaint.manhole)
+    expect complaint.trail.passed == pipe[..search.near]
+    expect complaint.trail.suspects == pipe.first_items(search.far + 1)[search.near..]
+  }
+}
+
+fn some_robot_fits(state: State, id: Str) -> Bool {
+  manhole = state.manhole(id)
+  state.units.all().values().any(unit => {
+    unit.kind is :robot(robot)
+      and robot.min_opening_mm <= manhole.opening_mm
+      and robot.max_depth_mm >= manhole.depth_mm
+  })
+}
+
+data Group { places: List<Text>, complaints: List<Text> }
+
+// `under_way` has the manholes that crews have set out for, with bookings that still stand.
+fn groups(before: State, after: State, under_way: [Text]) -> List<Group> {
+  var staying = List<Group>(), free = List<Group>()
+  for (id, complaint) in after.open_complaints() {
+    suspects = complaint.trail.suspects
+    so_far = before.complaints.get(id)?.visit.map(visit => before.visit(visit).manhole)
+    if so_far is some(manhole) and under_way.has(manhole) and suspects.has(manhole) {
+      staying.push(Group { places: [manhole], complaints: [id] })
+    } else {
+      places = suspects.filter(place => place == suspects[0] or some_robot_fits(after, place))
+      free.push(Group { places, complaints: [id] })
+    }
+  }
+
+  var merged = List<Group>()
+  for one in staying + free {
+    meeting = one.places.filter_map(place => merged.find_where(group => group.places.has(place)))
+    if meeting.first() is some(at) {
+      merged[at].places.retain(place => one.places.has(place))
+      merged[at].complaints.extend(one.complaints)
+    } else {
+      merged.push(one)
+    }
+  }
+
+  merged
+}
+
+// Each group has one visit, at the first manhole that it shares, with its oldest waiting time.
+pub fn check_merging(before: State, after: State, under_way: [Text]) {
+  expected = groups(before, after, under_way).map(group => {
+    times = group.complaints.map(id => {
+      before.complaints.get(id)?.waiting_since else after.complaint(id).entered_at
+    })
+
+    (group.places[0], group.complaints.sorted(), times.sorted()[0])
+  })
+
+  planned = after.open_visits()
+    .map(((_, visit)) => ("{visit.manhole}", visit.complaints.sorted(), visit.waiting_since))
+  expect planned.sorted() == expected.sorted()
+}
