@@ -10,10 +10,12 @@ import ./findings
 import ./fleet as units
 import ./hours { Weekday, Window, WorkMinutes }
 import ./manholes
+import ./plain_schedule
 import ./plain_tracing { News }
 import ./roads
 import ./state { office_role }
 import ./town { Code, Kind, Manhole, Road, Robot, Unit, Ward }
+import ./wards
 
 // Manhole 0 is the outfall. Two streets join at each of 1 and 2, and a long main runs from 7 to 19.
 type Spot = Int where 0 <= it < 20
@@ -255,6 +257,8 @@ fn check_plan(before: State, after: State, news: News, now: Moment) {
   under_way = held.filter((_, each) => local_time.moment_of(each.span.start) <= now).keys()
   plain_tracing.check_trails(before, after, news)
   plain_tracing.check_merging(before, after, under_way)
+  plain_schedule.check(after, held, local_time.minute_of(now))
+  wards.check_outlooks(after)
 }
 
 fn run_history(steps: [Step]) {

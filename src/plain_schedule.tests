@@ -1,0 +1,106 @@
+// A slow, plain version of the scheduler's choices, from README.md and NOTES.md. It shares no code
+// with the scheduler. It says when each visit has to start, and leaves the choice of units open.
+import ./book { Visit }
+import ./booking { Booking, Obstacle, Site }
+import ./hours { Minute }
+import ./plain_tracing { pipe_from }
+import ./state { State }
+import ./town { Kind }
+
+// Oldest first, but each visit comes after those downstream of it.
+fn in_turn(state: State) -> List<Visit> {
+  open = state.open_visits().map(((_, visit)) => visit)
+  var order = List<Visit>()
+  for visit in open.sorted_by(each => (each.waiting_since, each.manhole[..])) {
+    for manhole in reverse pipe_from(state, visit.manhole) {
+      if open.first_where(each => each.manhole == manhole) is some(found) {
+        order.push_unique(found)
+      }
+    }
+  }
+
+  order
+}
+
+fn fits(kind: Kind, site: Site) -> Bool {
+  kind is :robot(robot)
+    and robot.min_opening_mm <= site.manhole.opening_mm
+    and robot.max_depth_mm >= site.manhole.depth_mm
+}
+
+// What the site lacks, if only the units that aren't `busy` can be used.
+fn lack(state: State, site: Site, busy: [Text]) -> Obstacle? {
+  units = state.units.all().to_list()
+  free = units.filter(((id, unit)) => unit.in_service and not busy.has(id)).map(pair => pair.1.kind)
+  if not units.any(((_, unit)) => fits(unit.kind, site)) { return :no_robot_fits }
+  if not free.any(kind => fits(kind, site)) { return :robot_out_of_service }
+  if not free.has(:truck) { return :no_truck }
+  if site.road.needs_traffic_help and not free.has(:traffic_team) { return :no_traffic_team }
+  is_long_enough = site.road.hours.any(window => window.length >= site.manhole.work_minutes)
+  if is_long_enough { none } else { :hours_too_short }
+}
+
+// Goes through the days from `from`. Within a window, work can first start when the window opens,
+// or when some other work ends.
+fn earliest_start(state: State, site: Site, taken: [Booking], from: Minute) -> Minute {
+  var day = from / 1_440 - 1, starts = List<Minute>()
+  while starts.min() is none or day * 1_440 < (starts.min() else 0) {
+    for window in site.road.hours {
+      if not window.days.any(each => Int(each) == day % 7) { continue }
+      opens = day * 1_440 + window.opens
+      for start in [opens, from] + taken.map(other => other.span.end) {
+        end = start + site.manhole.work_minutes
+        if start < max(opens, from) or end > opens + window.length { continue }
+        busy = taken
+          .filter(other => other.span.start < end and start < other.span.end)
+          .flat_map(other => [other.robot, other.truck, other.traffic_team else ""])
+        if lack(state, site, busy) is none { starts.push(start) }
+      }
+    }
+
+    day += 1
+  }
+
+  starts.min() else panic("the loop found one")
+}
+
+// The visits that hold this one up.
+fn downstream(state: State, visit: Visit, open: [Visit]) -> List<Visit> {
+  below = pipe_from(state, visit.manhole)[1..]
+  open.filter(other => below.has(other.manhole) and other.booking() is not none)
+}
+
+// `held` has the earlier bookings that could still be carried out, by manhole.
+pub fn check(state: State, held: Map<Text, Booking>, now: Minute) {
+  var first_new = now + 31
+  while first_new % 15 != 0 { first_new += 1 }
+
+  order = in_turn(state)
+  var kept = Map<Text, Booking>()
+  for visit in order {
+    earlier = held.get(visit.manhole) else continue
+    is_clear_below = downstream(state, visit, order).all(other => {
+      kept.get(other.manhole) is some(lower) and lower.span.end <= earlier.span.start
+    })
+
+    if earlier.span.start <= now or (earlier.span.start < first_new and is_clear_below) {
+      expect visit.booking() == some(earlier)
+      kept[visit.manhole] = earlier
+    }
+  }
+
+  var taken = kept.values()
+  for visit in order {
+    if kept.has(visit.manhole) { continue }
+    site = state.site(visit.manhole)
+    if lack(state, site, []) is some(obstacle) {
+      expect visit.status == :open(:waiting(obstacle))
+      continue
+    }
+
+    ends = downstream(state, visit, order).filter_map(other => other.booking()?.span.end)
+    from = max(first_new, ends.max() else first_new)
+    expect visit.booking()?.span.start == earliest_start(state, site, taken, from)
+    if visit.booking() is some(made) { taken.push(made) }
+  }
+}
