@@ -93,6 +93,12 @@ fn is_double_booked(bookings: [Booking]) -> Bool {
   false
 }
 
+// The oldest of the waiting times that these complaints had before a change. One that the change
+// enters has waited since `now`.
+fn oldest_wait(before: State, ids: [Text], now: Moment) -> Moment? {
+  ids.map(id => before.complaints.read(id, complaint => complaint.waiting_since) else now).min()
+}
+
 pub State is saved_state.Stored {
   keeps_members = true
 
@@ -134,6 +140,14 @@ pub State is saved_state.Stored {
 
     tx.guard_rule("a complaint is never removed, and never loses waiting time", keeps_place)
 
+    keeps_times = complaints.all_changes(before.complaints, (_, earlier, later) => {
+      complaint = later else return false
+      complaint.entered_at == (earlier?.entered_at else tx.now)
+        and (complaint.closed_by is none or complaint.waiting_since == earlier?.waiting_since)
+    })
+
+    tx.guard_rule("a complaint's times are its own, unless it's merged", keeps_times)
+
     closed_when_clear = complaints.all_changes(before.complaints, (_, earlier, later) => {
       complaint = later else return false
       if earlier is some(known) and known.manhole != complaint.manhole { return false }
@@ -159,12 +173,25 @@ pub State is saved_state.Stored {
       message: "Too many complaints are open.",
     )
 
-    is_attended = after.open_complaints().all(((_, complaint)) => {
+    is_attended = after.open_complaints().all(((id, complaint)) => {
       visit = visits.get(complaint.visit else return false) else return false
-      visit.status is :open(_) and visit.waiting_since == complaint.waiting_since
+      visit.status is :open(_)
+        and visit.complaints.has(id)
+        and complaint.trail.suspects.has(visit.manhole)
+        and visit.waiting_since == complaint.waiting_since
     })
 
     tx.guard_rule("each open complaint has an open visit, with the same waiting time", is_attended)
+
+    // Each open complaint is listed by its own visit, so this leaves no room for any other.
+    listed = open_visits.sum(((_, visit)) => visit.complaints.size)
+    tx.guard_rule("an open visit lists only its own open complaints", listed == open_count)
+
+    has_oldest_wait = open_visits.all(((_, visit)) => {
+      oldest_wait(before, visit.complaints, tx.now) == visit.waiting_since
+    })
+
+    tx.guard_rule("a visit has exactly its oldest complaint's waiting time", has_oldest_wait)
 
     tx.guard_rule("at most 5,000 staff", jobs.size() <= 5_000, message: "There are too many staff.")
     tx.guard_rule(

@@ -1,20 +1,22 @@
 // These tests break the rules in `State.rules` on purpose. The routes never do, so nothing else
 // would notice if a rule were weakened.
 import ./complaints as complaint_routes
+import ./planning
 import ./samples
 
 const start = Moment.from_seconds(1_800_000_000)
 
-// Manholes A and B drain apart, and each has a complaint and a booked visit.
+// Manholes A and B drain apart, and each has a complaint and a booked visit. A's is the older.
 fn busy_town() -> State {
-  var state = State {}, tx = saved_state.fake_tx("office", start, office_role)
+  var state = State {}
   Site { manhole, road } = samples.site()
   state.jobs.put("clerk", :clerk("w"))
   state.jobs.put("crew", :crew)
   state.roads.put("r", road)
   for id, unit in samples.fleet_of("slim truck") { state.units.put(id, unit) }
-  for id in ["A", "B"] {
+  for (id, age) in [("A", 1s), ("B", 0s)] {
     state.manholes.put(id, manhole)
+    var tx = saved_state.fake_tx("office", start - age, office_role)
     _ = complaint_routes.enter(edit state, edit tx, id, "")
   }
 
@@ -40,6 +42,18 @@ fn edit_complaint(edit state: State, change: fn(edit Complaint)) {
 fn close_by_report_of(edit state: State, manhole: Str) {
   state.reports.insert("report", Report { by: "crew", at: start, clear: [manhole], note: "" })
   edit_complaint(edit state, complaint => complaint.closed_by = "report")
+  replan(edit state)
+}
+
+fn replan(edit state: State) {
+  var tx = saved_state.fake_tx("office", start, office_role)
+  planning.replan(edit state, edit tx)
+}
+
+// Edits the open visit at the manhole.
+fn edit_visit(edit state: State, manhole: Str, change: fn(edit Visit)) {
+  (id, _) = state.visits.find(it => it.open_at, manhole) else panic("it has a visit")
+  expect state.visits.update(id, change)
 }
 
 test "only the office sets up the town" {
@@ -78,5 +92,46 @@ test "a complaint keeps its row, its waiting time and a visit" {
   expect broken_by("office", state => edit_complaint(edit state, it => it.waiting_since += 1s))
     .contains("never loses waiting time")
   expect broken_by("office", state => edit_complaint(edit state, it => it.visit = none))
+    .contains("has an open visit")
+}
+
+test "a waiting time can't be made up, even if the complaint and its visit agree on it" {
+  broken = broken_by("office", state => {
+    edit_complaint(edit state, it => it.waiting_since -= 1ms)
+    replan(edit state)
+  })
+
+  expect broken.contains("exactly its oldest")
+}
+
+test "a visit can't take the waiting time of a complaint that isn't its own" {
+  broken = broken_by("office", state => {
+    (older, complaint) = copy state.open_complaints()[0]
+    later = copy state.open_complaints()[1].0
+    expect state.complaints.update(later, it => it.waiting_since = complaint.waiting_since)
+    edit_visit(edit state, "B", visit => {
+      visit.complaints.push(older)
+      visit.waiting_since = complaint.waiting_since
+    })
+  })
+
+  expect broken.contains("only its own")
+}
+
+test "a complaint isn't backdated, either while it's open or as it closes" {
+  expect broken_by("office", state => edit_complaint(edit state, it => it.entered_at -= 1s))
+    .contains("times are its own")
+  broken = broken_by("crew", state => {
+    edit_complaint(edit state, it => it.waiting_since -= 1s)
+    close_by_report_of(edit state, "A")
+  })
+
+  expect broken.contains("times are its own")
+}
+
+test "a complaint's visit lists it, and is at a manhole that it suspects" {
+  expect broken_by("office", state => edit_visit(edit state, "A", it => it.complaints.clear()))
+    .contains("has an open visit")
+  expect broken_by("office", state => edit_complaint(edit state, it => it.trail.suspects = ["B"]))
     .contains("has an open visit")
 }
