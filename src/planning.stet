@@ -1,16 +1,37 @@
 // Brings the visits into line with the open complaints. Every change that could alter the plan ends
 // by calling `replan`, which works it out afresh from the stored facts.
+part proofs/planning
+
 import server/saved_state { Tx }
 import ./book { Complaint, Visit, VisitStatus }
 import ./booking { Booking, Fleet, Outcome }
 import ./hours { Minute }
 import ./local_time
+import ./pipes { PipeMap }
 import ./schedule { Task }
 import ./state { State }
 import ./tracing { Lead }
 
 // The complaints that one visit is to deal with.
 data Need { complaints: List<Text>, waiting_since: Moment }
+
+// If `lower` is downstream of `upper`, work at `upper` starts after the work at `lower` has ended,
+// unless its crew has already set out.
+pub spec fn is_in_order(
+  map: PipeMap,
+  upper: Text,
+  above: Outcome,
+  lower: Text,
+  below: Outcome,
+  now: Int,
+  steps: Int,
+) -> Bool {
+  :booked(later) = above else return true
+  :booked(sooner) = below else return true
+  later.span.start <= now
+    or sooner.span.end <= later.span.start
+    or not pipes.drains(map, upper, lower, steps)
+}
 
 pub fn replan(edit state: State, edit tx: Tx) {
   (now, fleet, earlier) = (local_time.minute_of(tx.now), state.fleet(), state.open_visits())
@@ -81,10 +102,18 @@ fn book_all(
   held: Map<Text, Booking>,
   now: Minute,
 ) -> List<(Text, Outcome)> {
+  claim every upper in result {
+    every lower in result {
+      every steps: Size {
+        is_in_order(state.manholes, upper.0, upper.1, lower.0, lower.1, now, steps)
+      }
+    }
+  }
+
   oldest_first = needs.entry_list()
     .sorted_by(need => (need.value.waiting_since, need.key[..]))
     .map(need => need.key)
-  next_below = links_downstream(state, oldest_first)
+  next_below = pipes.links_downstream(state, oldest_first)
   turn_of = schedule.turns(oldest_first, next_below)
   tasks = turn_of.map((manhole, _) => Task {
     site: state.site(manhole),
@@ -93,31 +122,21 @@ fn book_all(
   })
 
   outcomes = schedule.plan(tasks, fleet, now)
-  turn_of.map((manhole, turn) => (manhole, outcomes[turn]))
-}
-
-// For each of the manholes, finds the nearest other one of them downstream, however far that is.
-fn links_downstream(state: State, manholes: [Text]) -> Map<Text, Text> {
-  // Where each walk's manholes led is remembered, so that a long main is walked only once.
-  var leads_to = Map<Text, Text?>(), links = Map<Text, Text>()
-  for id in manholes { leads_to[id] = some(id) }
-  for manhole in manholes {
-    var walked = List<Text>(), next = state.manhole(manhole).drains_to, found: Text? = none
-    while next is some(id) {
-      if leads_to.get(id) is some(known) {
-        found = known
-        break
+  spec order = turn_of.keys()
+  prove is_linked(order, next_below, tasks)
+  prove every i in 0..order.size {
+    every j in 0..order.size {
+      every steps: Size {
+        if pipes.drains(state.manholes, order[i], order[j], steps) {
+          schedule.is_below(tasks, j, i)
+        }
       }
-
-      walked.push(id)
-      next = state.manhole(id).drains_to
     }
-
-    for id in take walked { leads_to[id] = found }
-    if found is some(id) { links[manhole] = id }
+  } by {
+    tasks_follow_map(state.manholes, order, next_below, tasks, i, j, steps)
   }
 
-  links
+  turn_of.map((manhole, turn) => (manhole, outcomes[turn]))
 }
 
 // Writes only the rows that differ.

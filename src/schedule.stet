@@ -7,18 +7,35 @@ const notice_minutes = 30
 // The earliest start for a new booking: the first quarter hour that gives its crew enough notice.
 pub fn first_new_start(now: Minute) -> Minute { (now + notice_minutes).floor_div(15) * 15 + 15 }
 
+// Each key is one of the manholes, and its turn is its position.
+pub spec fn is_numbered(turn_of: Map<Text, Size>, manholes: [Text]) -> Bool {
+  every at, entry in turn_of.entry_list() { entry.value == at and manholes.has(entry.key) }
+}
+
 // Gives each visit its turn. `oldest_first` has their manholes, and `next_below` leads from one to
 // the nearest other one downstream. A visit that holds up an older one goes just ahead of that one.
 pub fn turns(oldest_first: [Text], next_below: Map<Text, Text>) -> Map<Text, Size> {
+  proved require every _, next in next_below { oldest_first.has(next) }
+  claim is_numbered(result, oldest_first)
+
   var turn_of = Map<Text, Size>()
   for manhole in oldest_first {
+    invariant is_numbered(turn_of, oldest_first)
+
     var chain = List<Text>(), next: Text? = manhole
     while next is some(id) and not turn_of.has(id) {
+      invariant every each in chain { oldest_first.has(each) }
+      invariant if next is some(each) { oldest_first.has(each) }
+
       chain.push(id)
       next = next_below.get(id)
     }
 
-    for id in reverse chain { turn_of[id] = turn_of.size }
+    for id in reverse chain {
+      invariant is_numbered(turn_of, oldest_first)
+
+      if not turn_of.has(id) { turn_of[id] = turn_of.size }
+    }
   }
 
   turn_of
@@ -29,7 +46,7 @@ pub fn turns(oldest_first: [Text], next_below: Map<Text, Text>) -> Map<Text, Siz
 pub data Task { site: Site, below: Size?, held: Booking? }
 
 // Following `below` from `upper` leads to `lower`.
-spec fn is_below(tasks: [Task], lower: Int, upper: Int) -> Bool {
+pub spec fn is_below(tasks: [Task], lower: Int, upper: Int) -> Bool {
   claim if result { 0 <= lower < upper }
   decreases max(upper, 0)
 
@@ -53,13 +70,17 @@ spec fn clash(a: Outcome?, b: Outcome?) -> Bool {
   a is some(:booked(first)) and b is some(:booked(second)) and booking.clash(first, second)
 }
 
-spec fn ends_by(outcome: Outcome?, time: Int) -> Bool {
+pub spec fn ends_by(outcome: Outcome?, time: Int) -> Bool {
   if outcome is some(:booked(made)) { made.span.end <= time } else { true }
 }
 
 // Books the tasks in order, each as early as it can be. A task comes after those downstream of it.
 pub fn plan(tasks: [Task], fleet: Fleet, now: Minute) -> List<Outcome> {
   claim result.size == tasks.size
+  claim every i, task in tasks {
+    if task.below is some(below) { below < i }
+  }
+
   claim every i in 0..tasks.size { is_justified(result[i], tasks[i].site, fleet) }
   claim every i in 0..tasks.size {
     every j in 0..i { not clash(result[i], result[j]) }
