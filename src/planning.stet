@@ -33,7 +33,25 @@ pub spec fn is_in_order(
     or not pipes.drains(map, upper, lower, steps)
 }
 
+// Every two open visits are in order.
+pub spec fn is_downstream_first(state: State, now: Int) -> Bool {
+  every a: Text {
+    every b: Text {
+      if state.visits.row(a) is some(upper)
+          and upper.status is :open(above)
+          and state.visits.row(b) is some(lower)
+          and lower.status is :open(below) {
+        every steps: Size {
+          is_in_order(state.manholes, upper.manhole, above, lower.manhole, below, now, steps)
+        }
+      }
+    }
+  }
+}
+
 pub fn replan(edit state: State, edit tx: Tx) {
+  claim is_downstream_first(state, local_time.minute_of(tx.now))
+
   (now, fleet, earlier) = (local_time.minute_of(tx.now), state.fleet(), state.open_visits())
   var held = Map<Text, Booking>()  // by manhole
   for (_, visit) in earlier {
@@ -50,7 +68,12 @@ pub fn replan(edit state: State, edit tx: Tx) {
 
   needs = find_needs(state, fleet, under_way)
   var planned = Map<Text, Visit>()
-  for (manhole, outcome) in book_all(state, fleet, needs, held, now) {
+  outcomes = book_all(state, fleet, needs, held, now)
+  for (manhole, outcome) in outcomes {
+    invariant every _, visit in planned {
+      any each in outcomes { each.0 == visit.manhole and visit.status == :open(each.1) }
+    }
+
     Need { complaints, waiting_since } = needs.get(manhole) else panic("only a need is booked")
     id = state.visits.find(it => it.open_at, manhole)?.0 else tx.new_id()
     planned[id] = Visit { manhole, complaints, waiting_since, status: :open(outcome) }
@@ -141,8 +164,32 @@ fn book_all(
 
 // Writes only the rows that differ.
 fn save(edit state: State, earlier: [(Text, Visit)], planned: Map<Text, Visit>) {
+  proved require every id: Text {
+    if state.visits.row(id) is some(visit) and visit.status is :open(_) {
+      earlier.any(each => each.0 == id)
+    }
+  }
+
+  // No visit stays open but those that were planned.
+  claim every id: Text {
+    if state.visits.row(id) is some(visit) and visit.status is :open(_) {
+      planned.get(id) == some(visit)
+    }
+  }
+
+  claim identical(state.manholes, old state.manholes)
+
   var visit_of = Map<Text, Text>()  // by complaint
   for id, visit in planned {
+    invariant every key: Text {
+      state.visits.row(key)
+        == if planned.has(key) and not _rest.has(key) {
+          planned.get(key)
+        } else {
+          (old state).visits.row(key)
+        }
+    }
+
     if state.visits.get(id) != some(visit) { state.visits.put(id, visit) }
     for complaint_id in visit.complaints {
       visit_of[complaint_id] = id
@@ -152,7 +199,14 @@ fn save(edit state: State, earlier: [(Text, Visit)], planned: Map<Text, Visit>) 
     }
   }
 
-  for (id, visit) in earlier {
+  for at, (id, visit) in earlier {
+    invariant every key: Text {
+      if state.visits.row(key) is some(row) and row.status is :open(_) {
+        planned.get(key) == some(row)
+          or (not planned.has(key) and any i in at..earlier.size { earlier[i].0 == key })
+      }
+    }
+
     if planned.has(id) { continue }
     state.visits.put(id, Visit { ..visit, status: ending(visit, planned, visit_of) })
   }

@@ -4,6 +4,8 @@ import server/store
 import ./access
 import ./book { Complaint, Report, Visit }
 import ./booking { Booking, Fleet, Site }
+import ./local_time
+import ./planning
 import ./town { Job, Manhole, Road, Unit, Ward }
 
 // The members' role for the municipal office, which keeps the map, the fleet and the accounts.
@@ -132,6 +134,33 @@ pub State is saved_state.Stored {
     )
     bookings = open_visits.filter_map(((_, visit)) => visit.booking())
     tx.guard_rule("no unit is booked twice at once", not is_double_booked(bookings))
+
+    // Otherwise a booking could escape "downstream first" by looking as if its crew had set out.
+    now = local_time.minute_of(tx.now)
+    gives_notice = visits.all_changes(before.visits, (_, earlier, later) => {
+      visit = later else return false
+      booking = visit.booking() else return true
+      booking.span.start > now + 30
+        or (earlier is some(known)
+          and known.manhole == visit.manhole
+          and known.booking() == booking)
+    })
+
+    tx.guard_rule(
+      "a visit is never removed, and a new booking gives half an hour's notice",
+      gives_notice,
+    )
+
+    // Downstream first. It's proved and not tested here, since a test would walk the whole map.
+    if not tx.skips_proof {
+      keeps_order = visits.all_changes(before.visits, (_, _, _) => false)
+        and manholes.all_changes(before.manholes, (_, earlier, later) => {
+          known = earlier else return true  // Nothing drains into a new manhole.
+          later is some(manhole) and manhole.drains_to == known.drains_to
+        })
+
+      proved require keeps_order or planning.is_downstream_first(after, now)
+    }
 
     keeps_place = complaints.all_changes(before.complaints, (_, earlier, later) => {
       complaint = later else return false

@@ -1,7 +1,7 @@
 // These tests break the rules in `State.rules` on purpose. The routes never do, so nothing else
 // would notice if a rule were weakened.
 import ./complaints as complaint_routes
-import ./planning
+import ./diary { Span }
 import ./samples
 
 const start = Moment.from_seconds(1_800_000_000)
@@ -134,4 +134,27 @@ test "a complaint's visit lists it, and is at a manhole that it suspects" {
     .contains("has an open visit")
   expect broken_by("office", state => edit_complaint(edit state, it => it.trail.suspects = ["B"]))
     .contains("has an open visit")
+}
+
+// Moves the booking at A, whose road is open all day, to this many minutes after `start`.
+fn broken_by_booking_in(minutes: Int) -> Text {
+  broken_by("office", state => {
+    state.roads.put("r", samples.site("00:00", "24:00").road)
+    state.units.put("spare", Unit { kind: :truck, in_service: true })
+    state.units.put("deep", samples.fleet_of("deep").values()[0])
+    from = local_time.minute_of(start) + minutes
+    booking = Booking {
+      span: Span { start: from, end: from + 120 },
+      robot: "deep",
+      truck: "spare",
+      traffic_team: none,
+    }
+
+    edit_visit(edit state, "A", visit => visit.status = :open(:booked(booking)))
+  })
+}
+
+test "a new booking can't be too soon, or in the past" {
+  expect broken_by_booking_in(31) == ""
+  expect broken_by_booking_in(each(30, -60)).contains("half an hour's notice")
 }
