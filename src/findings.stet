@@ -3,11 +3,14 @@ import error
 import server/saved_state { Tx }
 import ./book { Complaint, Finding, Note, Report, Visit }
 import ./planning
-import ./state { State }
+import ./state { closes_just, closes_none, State }
 import ./tracing { Trail }
 
 // Saves a report that the manhole is clear, and returns its id.
 pub fn report_clear(edit state: State, edit tx: Tx, manhole: Str, take note: Note) -> Text {
+  claim (old state).reports.row(result) is none and state.reports.row(result)?.clear == [manhole]
+  claim closes_just(old state, state, [manhole], result)
+
   id = tx.new_id()
   save(edit state, edit tx, id, Report { by: tx.user_id, at: tx.now, clear: [manhole], note })
   id
@@ -23,6 +26,19 @@ pub fn report_visit(
   also_clear: [Text],
   take note: Note,
 ) -> Text {
+  // The report lists just what the crew said was clear, and that decides which complaints close.
+  claim if succeeds {
+    (old state).reports.row(result) is none
+      and state.reports.row(result) is some(saved)
+      and (old state).visits.row(visit_id) is some(sent_to)
+      and closes_just(old state, state, saved.clear, result)
+      and every manhole: Text {
+        saved.clear.has(manhole)
+          == (also_clear.has(manhole)
+            or (manhole == sent_to.manhole and finding is :cleared | :no_blockage))
+      }
+  }
+
   visit = error.found(state.visits.get(visit_id))
   if visit.status is not :open(_) {
     fail error.conflict("that visit is done, merged or cancelled", code: "visit_closed")
@@ -64,6 +80,8 @@ pub fn report_visit(
 
 // A finding bears on every complaint that suspects its manhole, and not only on the visit's own.
 fn retrace(edit state: State, update: fn(Trail) -> Trail) {
+  claim closes_none(old state, state)
+
   for (id, complaint) in state.open_complaints() {
     trail = update(complaint.trail)
     if trail != complaint.trail { _ = state.complaints.update(id, row => row.trail = trail) }
@@ -72,13 +90,13 @@ fn retrace(edit state: State, update: fn(Trail) -> Trail) {
 
 // Saves the report, closes the complaints at its clear manholes, and plans the rest again.
 fn save(edit state: State, edit tx: Tx, report_id: Str, report: Report) {
+  claim (old state).reports.row(report_id) is none and state.reports.row(report_id) == some(report)
+  claim closes_just(old state, state, report.clear, report_id)
+
   state.reports.insert(report_id, report)
   seen = Set.of(report.clear)
-  for (id, complaint) in state.open_complaints() {
-    if seen.has(complaint.manhole) {
-      state.complaints.put(id, Complaint { ..complaint, visit: none, closed_by: report_id })
-    }
-  }
+  close(edit state, report_id, seen)
+  prove closes_just(old state, state, report.clear, report_id)
 
   // Of several clear manholes below an overflow, only the highest matters.
   retrace(edit state, trail => {
@@ -87,4 +105,26 @@ fn save(edit state: State, edit tx: Tx, report_id: Str, report: Report) {
   })
 
   planning.replan(edit state, edit tx)
+}
+
+fn close(edit state: State, report_id: Str, seen: Set<Text>) {
+  claim closes_just(old state, state, seen.keys(), report_id)
+
+  open = state.open_complaints()
+  for at, (id, complaint) in open {
+    invariant every key: Text {
+      earlier = (old state).complaints.row(key)
+      if earlier is some(row) and seen.has(row.manhole) and any i in 0..at { open[i].0 == key } {
+        state.complaints.row(key) is some(later)
+          and later.manhole == row.manhole
+          and later.closed_by == some(report_id)
+      } else {
+        state.complaints.row(key) == earlier
+      }
+    }
+
+    if seen.has(complaint.manhole) {
+      state.complaints.put(id, Complaint { ..complaint, visit: none, closed_by: report_id })
+    }
+  }
 }

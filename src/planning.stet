@@ -9,7 +9,7 @@ import ./hours { Minute }
 import ./local_time
 import ./pipes { PipeMap }
 import ./schedule { Task }
-import ./state { State }
+import ./state { closes_none, State }
 import ./tracing { Lead }
 
 // The complaints that one visit is to deal with.
@@ -51,6 +51,7 @@ pub spec fn is_downstream_first(state: State, now: Int) -> Bool {
 
 pub fn replan(edit state: State, edit tx: Tx) {
   claim is_downstream_first(state, local_time.minute_of(tx.now))
+  claim closes_none(old state, state)
 
   (now, fleet, earlier) = (local_time.minute_of(tx.now), state.fleet(), state.open_visits())
   var held = Map<Text, Booking>()  // by manhole
@@ -178,6 +179,7 @@ fn save(edit state: State, earlier: [(Text, Visit)], planned: Map<Text, Visit>) 
   }
 
   claim identical(state.manholes, old state.manholes)
+  claim closes_none(old state, state)
 
   var visit_of = Map<Text, Text>()  // by complaint
   for id, visit in planned {

@@ -43,6 +43,8 @@ fn permit_report(state: State, tx: Tx) {
 data ClearForm is Json { note: Note = "" }
 
 fn report_clear(caller: SignedIn<Text>, request: Request, id: Code, form: ClearForm) -> Response {
+  claim before findings.report_clear(_, _, manhole, _) { manhole == id }
+
   database.write(request, caller, (state, tx) => {
     permit_report(state, tx)
     _ = error.found(state.manholes.get(id))
@@ -54,6 +56,10 @@ fn report_clear(caller: SignedIn<Text>, request: Request, id: Code, form: ClearF
 data VisitForm is Json { finding: Finding, also_clear: List<Text> = [], note: Note = "" }
 
 fn report_visit(caller: SignedIn<Text>, request: Request, id: Str, form: VisitForm) -> Response {
+  claim before findings.report_visit(_, _, visit, finding, also_clear, _) {
+    visit == id and finding == form.finding and also_clear == form.also_clear
+  }
+
   database.write(request, caller, (state, tx) => {
     permit_report(state, tx)
     report =

@@ -83,6 +83,25 @@ pub fn State.path_from(self, id: Str, pipes: Size) -> List<Text> {
   path
 }
 
+// The report has closed the complaints that were open at these manholes. No other has been closed,
+// opened, added or moved.
+pub spec fn closes_just(before: State, after: State, clear: [Text], report: Text?) -> Bool {
+  every id: Text {
+    if before.complaints.row(id) is some(earlier) {
+      is_closing = earlier.closed_by is none and clear.has(earlier.manhole)
+      after.complaints.row(id) is some(later)
+        and later.manhole == earlier.manhole
+        and later.closed_by == if is_closing { report } else { earlier.closed_by }
+    } else {
+      after.complaints.row(id) is none
+    }
+  }
+}
+
+pub spec fn closes_none(before: State, after: State) -> Bool {
+  closes_just(before, after, [], none)
+}
+
 fn is_double_booked(bookings: [Booking]) -> Bool {
   var free_from = Map<Text, Int>()
   for booking in bookings.sorted_by(each => each.span.start) {
