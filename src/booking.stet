@@ -168,6 +168,9 @@ fn Calendar.soonest(self, units: [Text], from: Minute, work: WorkMinutes) -> (Si
   require not units.is_empty()
   claim result.0 < units.size and result.1 >= from
   claim @is_free(units[result.0], result.1, result.1 + work)
+  claim every time in from..result.1 {
+    every unit in units { not @is_free(unit, time, time + work) }
+  }
 
   var best = 0, start = @first_free(units[0], from, work)
   for at in 1..units.size {
@@ -190,11 +193,38 @@ fn ready_units(fleet: Fleet, is_wanted: fn(Kind) -> Bool) -> List<Text> {
   })
 }
 
+// A visit to the site could start at this time, since it fits in one of the road's windows and all
+// that it needs is free.
+spec fn Calendar.allows(self, site: Site, fleet: Fleet, start: Int) -> Bool {
+  end = start + site.manhole.work_minutes
+  has_robot = any id, unit in fleet {
+    unit.in_service
+      and unit.kind is :robot(size)
+      and size.min_opening_mm <= site.manhole.opening_mm
+      and size.max_depth_mm >= site.manhole.depth_mm
+      and @is_free(id, start, end)
+  }
+
+  has_truck = any id, unit in fleet {
+    unit.in_service and unit.kind is :truck and @is_free(id, start, end)
+  }
+
+  has_team = any id, unit in fleet {
+    unit.in_service and unit.kind is :traffic_team and @is_free(id, start, end)
+  }
+
+  has_hours = hours.is_inside_a_window(site.road.hours, start, site.manhole.work_minutes)
+  has_robot and has_truck and has_hours and (has_team or not site.road.needs_traffic_help)
+}
+
 // The earliest booking, at `from` or later, that suits the site and whose units are free.
 pub fn Calendar.find(self, site: Site, fleet: Fleet, from: Minute) -> Outcome {
   claim if result is :waiting(_) { not is_bookable(site, fleet) }
   claim if result is :booked(found) { is_sound(found, site, fleet) }
   claim if result is :booked(found) { found.span.start >= from and @has_room(found) }
+  claim if result is :booked(found) {
+    every time in from..found.span.start { not @allows(site, fleet, time) }
+  }
 
   robots = ready_units(fleet, kind => is_fitting_robot(kind, site.manhole))
   trucks = ready_units(fleet, kind => kind is :truck)
@@ -209,6 +239,8 @@ pub fn Calendar.find(self, site: Site, fleet: Fleet, from: Minute) -> Outcome {
   work = site.manhole.work_minutes
   var earliest = from
   loop {
+    invariant every time in from..earliest { not @allows(site, fleet, time) }
+
     start = hours.next_start(site.road.hours, earliest, work) else return :waiting(:hours_too_short)
     (robot, with_robot) = @soonest(robots, start, work)
     (truck, with_truck) = @soonest(trucks, with_robot, work)

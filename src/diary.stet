@@ -19,9 +19,12 @@ pub fn Diary.new() -> Diary { Diary {} }
 // The first time, at `from` or later, when it's free for long enough.
 pub fn Diary.first_free(self, from: Minute, work: WorkMinutes) -> Minute {
   claim result >= from and @is_free(result, result + work)
+  claim every time in from..result { not @is_free(time, time + work) }
 
   var start = from
   for at in @spans.partition_point(span => span.end <= from)..@spans.size {
+    invariant every time in from..start { not @is_free(time, time + work) }
+
     if start + work <= @spans[at].start { break }
     start = @spans[at].end
   }

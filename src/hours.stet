@@ -58,11 +58,20 @@ pub spec fn is_inside_a_window(windows: [Window], start: Int, work: Int) -> Bool
   }
 
   any window in windows {
-    any day in window.days {
-      opening = day.days_after_monday * minutes_per_day + window.opens
-      (start - opening).floor_mod(minutes_per_week) + work <= window.length
-    }
+    any day in window.days { is_inside(window, day, start, work) }
   }
+}
+
+spec fn is_inside(window: Window, day: Weekday, start: Int, work: Int) -> Bool {
+  opening = day.days_after_monday * minutes_per_day + window.opens
+  (start - opening).floor_mod(minutes_per_week) + work <= window.length
+}
+
+// The window that opens on `day` permits no start from `from` until `soonest`, or ever if that's
+// none.
+spec fn is_shut(window: Window, day: Weekday, from: Int, soonest: Int?, work: Int) -> Bool {
+  until = soonest else return window.length < work
+  every time in from..until { not is_inside(window, day, time, work) }
 }
 
 // Whether the work fits inside one window, if it begins at `start`.
@@ -80,14 +89,28 @@ pub fn permit(windows: [Window], start: Minute, work: WorkMinutes) -> Bool {
 pub fn next_start(windows: [Window], from: Minute, work: WorkMinutes) -> Minute? {
   claim (result is none) == windows.all(window => window.length < work)
   claim if result is some(start) { start >= from and is_inside_a_window(windows, start, work) }
+  claim if result is some(start) {
+    every time in from..start { not is_inside_a_window(windows, time, work) }
+  }
 
   var soonest: Minute? = none
-  for window in windows {
+  for at, window in windows {
+    invariant every i in 0..at {
+      every day in windows[i].days { is_shut(windows[i], day, from, soonest, work) }
+    }
+
     if window.length < work { continue }
-    for day in window.days {
+    for done, day in window.days {
+      invariant every i in 0..at {
+        every each in windows[i].days { is_shut(windows[i], each, from, soonest, work) }
+      }
+
+      invariant every i in 0..done { is_shut(window, window.days[i], from, soonest, work) }
+
       elapsed = window.minutes_since_opening(day, from)
       if elapsed + work <= window.length { return from }
       opening = from + minutes_per_week - elapsed
+      prove is_shut(window, day, from, opening, work)
       soonest = min(opening, soonest else opening)
     }
   }

@@ -52,6 +52,14 @@ pub fn Group.manhole(self) -> Str { @places[0] }
 // `group_of` has the position in `groups` for each lead.
 pub data Merged { groups: List<Group>, group_of: List<Size> }
 
+spec fn are_apart(groups: [Group]) -> Bool {
+  every i in 0..groups.size {
+    every j in 0..i {
+      every place in groups[i].places { not groups[j].places.has(place) }
+    }
+  }
+}
+
 // Takes the leads in order. Each joins the nearest group that it shares a place with, or else
 // starts its own. A group's places only shrink, so no two groups ever share one.
 pub fn merge(leads: [Lead]) -> Merged {
@@ -74,9 +82,16 @@ pub fn merge(leads: [Lead]) -> Merged {
     every place in result.groups[result.group_of[i]].places { leads[i].places.has(place) }
   }
 
+  // No two visits are planned where one would do.
+  claim are_apart(result.groups)
+
   var groups = List<Group>(), group_of = List<Size>()
   var started_with = Map<Text, Size>()  // the last group that began with each place
   for lead in leads {
+    invariant every at, group in groups {
+      every place in group.places { started_with.get(place) == some(at) }
+    }
+
     if nearest_group(groups, started_with, lead) is some(at) {
       groups[at] = Group {
         places: groups[at].places.filter(place => lead.places.has(place)),
