@@ -239,6 +239,7 @@ pub fn Calendar.find(self, site: Site, fleet: Fleet, from: Minute) -> Outcome {
   work = site.manhole.work_minutes
   var earliest = from
   loop {
+    // Each time that's passed over lacks the hours or one of the units.
     invariant every time in from..earliest { not @allows(site, fleet, time) }
 
     start = hours.next_start(site.road.hours, earliest, work) else return :waiting(:hours_too_short)

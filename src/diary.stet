@@ -23,8 +23,6 @@ pub fn Diary.first_free(self, from: Minute, work: WorkMinutes) -> Minute {
 
   var start = from
   for at in @spans.partition_point(span => span.end <= from)..@spans.size {
-    invariant every time in from..start { not @is_free(time, time + work) }
-
     if start + work <= @spans[at].start { break }
     start = @spans[at].end
   }

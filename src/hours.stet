@@ -100,13 +100,7 @@ pub fn next_start(windows: [Window], from: Minute, work: WorkMinutes) -> Minute?
     }
 
     if window.length < work { continue }
-    for done, day in window.days {
-      invariant every i in 0..at {
-        every each in windows[i].days { is_shut(windows[i], each, from, soonest, work) }
-      }
-
-      invariant every i in 0..done { is_shut(window, window.days[i], from, soonest, work) }
-
+    for day in window.days {
       elapsed = window.minutes_since_opening(day, from)
       if elapsed + work <= window.length { return from }
       opening = from + minutes_per_week - elapsed

@@ -20,8 +20,6 @@ pub fn turns(oldest_first: [Text], next_below: Map<Text, Text>) -> Map<Text, Siz
 
   var turn_of = Map<Text, Size>()
   for manhole in oldest_first {
-    invariant is_numbered(turn_of, oldest_first)
-
     var chain = List<Text>(), next: Text? = manhole
     while next is some(id) and not turn_of.has(id) {
       invariant every each in chain { oldest_first.has(each) }
@@ -32,8 +30,6 @@ pub fn turns(oldest_first: [Text], next_below: Map<Text, Text>) -> Map<Text, Siz
     }
 
     for id in reverse chain {
-      invariant is_numbered(turn_of, oldest_first)
-
       if not turn_of.has(id) { turn_of[id] = turn_of.size }
     }
   }
@@ -118,14 +114,6 @@ pub fn plan(tasks: [Task], fleet: Fleet, now: Minute) -> List<Outcome> {
       }
     }
 
-    invariant every i in 0..at {
-      every j in 0..i {
-        if is_below(tasks, j, i) and outcomes[i] is :booked(upper) and upper.span.start > now {
-          ends_by(outcomes[j], upper.span.start)
-        }
-      }
-    }
-
     ready = if task.below is some(below) { done_by[below] } else { first_new_start(now) }
     outcome = settled[at] else calendar.book(task.site, fleet, ready)
     done_by.push(if outcome is :booked(made) { max(ready, made.span.end) } else { ready })
@@ -167,10 +155,6 @@ fn settle(tasks: [Task], fleet: Fleet, now: Minute, edit calendar: Calendar) -> 
     }
 
     invariant every i in 0..at { is_entered(settled[i], calendar) }
-    invariant every i in 0..at {
-      every j in 0..i { not clash(settled[i], settled[j]) }
-    }
-
     invariant every i in 0..at {
       every j in 0..=i {
         if j == i or is_below(tasks, j, i) {

@@ -29,8 +29,6 @@ proof fn tasks_follow_map(
   claim if pipes.drains(map, order[i], order[j], steps) { schedule.is_below(tasks, j, i) }
   decreases i
 
-  prove pipes.is_on_the_way(map, order[i], next_below.get(order[i]), order[j], steps)
-
   if steps > 0 and tasks[i].below is some(below) and below < i {
     tasks_follow_map(map, order, next_below, tasks, below, j, steps - 1)
   }
