@@ -25,7 +25,10 @@ fn busy_town() -> State {
 
 // Returns the name of the rule that the edit breaks, or "" if it's allowed.
 fn broken_by(user: Str, make_edit: fn(edit State)) -> Text {
-  before = busy_town()
+  broken_from(busy_town(), user, make_edit)
+}
+
+fn broken_from(before: State, user: Str, make_edit: fn(edit State)) -> Text {
   role = if user == "office" { office_role } else { 0 }
   var after = copy before, tx = saved_state.fake_tx(user, start, role)
   make_edit(edit after)
@@ -157,4 +160,33 @@ fn broken_by_booking_in(minutes: Int) -> Text {
 test "a new booking can't be too soon, or in the past" {
   expect broken_by_booking_in(31) == ""
   expect broken_by_booking_in(each(30, -60)).contains("half an hour's notice")
+}
+
+test "bookings clash if they share any one unit for a minute" {
+  first = Booking { span: Span { start: 0, end: 120 }, robot: "r", truck: "t", traffic_team: "p" }
+  apart = Booking { span: Span { start: 119, end: 239 }, robot: "R", truck: "T", traffic_team: "P" }
+  sharing = each(
+    Booking { ..apart, robot: "r" },
+    Booking { ..apart, truck: "t" },
+    Booking { ..apart, traffic_team: "p" },
+  )
+  expect is_double_booked([sharing, first]) and not is_double_booked([apart, first])
+  expect not is_double_booked([Booking { ..sharing, span: Span { start: 120, end: 240 } }, first])
+}
+
+test "a complaint isn't moved, or closed by an old report, and a report isn't changed" {
+  var before = busy_town()
+  before.reports.insert("old", Report { by: "crew", at: start, clear: ["A"], note: "" })
+  expect broken_from(before, "crew", state => edit_complaint(edit state, it => it.manhole = "B"))
+    .contains("own location")
+  expect broken_from(
+    before,
+    "crew",
+    state => edit_complaint(edit state, it => it.closed_by = "old"),
+  ).contains("own location")
+  expect broken_from(
+    before,
+    "crew",
+    state => _ = state.reports.update("old", it => it.clear.push("B")),
+  ).contains("never changed")
 }
