@@ -10,6 +10,8 @@ SPEC.md is silent on these. Each says what the service does until the owner deci
 - **Does "downstream first" have exceptions?** Two. A downstream manhole that can't be booked holds
   up nothing, and a crew that is about to set out isn't called back for a new downstream visit.
 - **Does a complaint keep a merged waiting time after the merge is undone?** Yes, for good.
+- **Does a blockage get a visit if nobody is complaining?** No. If a crew reports `still_blocked`,
+  and that all of the overflows are clear, the complaints close and no further visit is booked.
 
 ## Rules that must always hold
 1. Nobody is sent into a manhole. Every booking has a robot that fits the opening and the depth.
@@ -24,6 +26,7 @@ SPEC.md is silent on these. Each says what the service does until the owner deci
 - A new booking starts no sooner than the first quarter hour that is over 30 minutes away.
 - A booking's start is when its crew sets out. From then, merging doesn't move it. It's still dropped
   if its complaints close or are traced elsewhere, or the map, the hours or the fleet rule it out.
+  Its complaints can then be merged like any others.
 - Until shortly before then, any change may move a booking. In the last 30 to 45 minutes it gives way
   only to a merge or a visit downstream.
 - Work upstream waits for the booked end of the work downstream, at any distance, and not for its

@@ -61,31 +61,52 @@ write that repeats an `Idempotency-Key` header isn't done twice.
 |-|-|
 | `cleared`, `no_blockage` | Complaints at that manhole close. The others are traced again above it |
 | `blocked_downstream` | The search moves down the pipe, and merges with any visit that it meets |
-| `still_blocked` | The manhole gets another visit |
+| `still_blocked` | The manhole gets another visit, if an open complaint still suspects it |
 
 A visit is `booked`, `waiting`, `done`, `merged` or `cancelled`. One that's waiting has a `reason`:
 `no_robot_fits`, `robot_out_of_service`, `no_truck`, `no_traffic_team` or `hours_too_short`.
 [NOTES.md](NOTES.md) has the finer rules.
 
 ## What's proved, and what isn't
-**Proved** of the scheduler, for any visits and fleet that it's given:
+The proofs take the store's word for how it keeps and finds rows.
+
+**Proved of every route and job:**
+- After any change to a visit or a pipe, each open booking starts after all those downstream of it on
+  the map have ended, unless its start has already passed. This isn't checked again at run time.
+- No complaint is closed without a new report that lists its own location as clear.
+
+**Proved of the two routes that take reports:** a report lists as clear just the manholes that the
+crew named, and a visit's own manhole if the finding was `cleared` or `no_blockage`. It closes every
+open complaint at those, and no other. A route that's added later would need its own proof of that.
+
+**Proved of the scheduler,** for any visits and fleet that it's given:
 - Every booking has a robot in service that fits the opening and the depth, a truck, and a traffic
   team if the road needs one. Every minute of it is in the road's permitted hours.
 - A visit is left without a booking only if the town lacks one of those, or long enough hours.
 - No robot, truck or team is booked in two places at once.
-- Unless its crew has set out, a visit starts after the bookings downstream of it end. Finding which
-  visits are downstream on the map is only tested, and so is the conversion to Kerala's time.
+- Its search for a time skips no start that fits in a window and has those units free. The time that
+  it searches from, and which visit it searches for first, are only tested.
 
-Also proved: the merging step gives each group its oldest complaint's waiting time, and no route
-closes a complaint without a new report that lists its own location as clear. A booking's type has
+**Proved of the merging step:** each group gets its oldest complaint's waiting time, and only places
+that suit all of its complaints. No two groups are left with a place in common. A booking's type has
 no place for a person who enters.
 
-**Checked at every save:** each open booking suits its manhole, road and fleet, and clashes with no
-other. No complaint is removed or loses waiting time, and each open one has an open visit with the
-same waiting time. Only the office sets up the town, and clerks can't report.
+**Checked at every save:**
+- Each open booking suits its manhole, road and fleet, and clashes with no other. A new one starts
+  over 30 minutes ahead.
+- Each open complaint is listed by one open visit, at a manhole that it suspects. That visit and all
+  of its complaints have exactly the oldest waiting time that those complaints had before the save.
+- No complaint is removed or backdated, no visit is removed, and no report is changed.
+- Only the office sets up the town, clerks can't report, and the quotas are kept.
 
-**Only tested:** which complaints are merged and where, that the merged waiting time is what gets
-saved, what each finding does and which manholes its report lists as clear, the order by waiting
-time, that a booking is the earliest possible, wards' dates, missed visits, clerks keeping to their
-wards, races and crashes. `slow/largest.py tmp/main PORT` fills the map, the fleet and the backlog to
-their quotas, where a change takes about 0.1 s, or 0.5 s with the worst hours that it knows.
+**Only tested, against plain versions** (src/plain_*.tests and src/wards.tests), after each step of
+drawn histories that change the complaints, the map, the roads, the fleet and the time: where a
+finding sends the search, which complaints are merged and where, the order by waiting time, which
+bookings are kept, when the others start, why a visit waits, and wards' dates.
+
+**Only tested otherwise:** the conversion to Kerala's time, which the proofs rely on, whether a visit
+ends as `merged` or `cancelled`, what replies show, clerks keeping to their wards, races and crashes.
+
+**At the quotas** for the map, the fleet and the backlog, a change takes up to about 0.1 s, or 0.5 s
+with the worst hours that we know. `slow/largest.py tmp/main PORT` times the routes, and
+test/missed.stet runs the job that books missed visits again.
