@@ -295,6 +295,18 @@ test "a busy road waits for traffic help, and is then booked at night" {
   })
 }
 
+test "a neighbour's complaint doesn't strand mine at a junction where no work can be booked" {
+  with_server(() => {
+    Town { office, clerk, .. } = open_town()
+    (closes, needs_help) = each(("10:00", false), ("17:00", true))
+    expect put_road(office, "main", "09:00", closes, needs_help).status() == 200
+    expect put_manhole(office, "J", "K", road: "main").status() == 200
+    first = complain(clerk, "A")
+    _ = complain(clerk, "B")
+    expect planned(clerk) == "K" and start_of(clerk, first) == "03-02T09:00"
+  })
+}
+
 test "a manhole that's too deep waits for a robot that reaches" {
   with_server(() => {
     Town { office, clerk, .. } = open_town()
@@ -441,6 +453,19 @@ test "a blockage further down merges the visit with the one there" {
     expect planned(clerk) == "J"
     expect latest(clerk, second).text_at("waiting_since") == first.text_at("entered_at")
     expect clerk.get("/visits/{second.text_at("visit.id")}").text_at("status") == "merged"
+  })
+}
+
+test "a search that moves down passes a manhole that no robot fits, and waits there last" {
+  with_server(() => {
+    Town { office, clerk, crew } = open_town()
+    expect put_manhole(office, "J", "K", opening_mm: 499).status() == 200
+    entered = complain(clerk, "A")
+    expect report(crew, entered, "blocked_downstream").status() == 201
+    expect planned(clerk) == "K"
+    expect report(crew, entered, "no_blockage").status() == 201
+    expect planned(clerk) == "J"
+      and latest(clerk, entered).text_at("visit.reason") == "no_robot_fits"
   })
 }
 
