@@ -40,6 +40,18 @@ fn lack(state: State, site: Site, busy: [Text]) -> Obstacle? {
   if is_long_enough { none } else { :hours_too_short }
 }
 
+// Nobody waits for good at a manhole that isn't their own, while there's another where the town
+// could look for their blockage. A unit that's out of service is expected back.
+pub fn check_nobody_is_stranded(state: State) {
+  var repaired = copy state
+  for id in state.units.all().keys() { _ = repaired.units.update(id, it => it.in_service = true) }
+  for (_, complaint) in state.open_complaints() {
+    place = state.visit(complaint.visit else panic("an open complaint has a visit")).manhole
+    workable = complaint.trail.suspects.filter(id => lack(repaired, state.site(id), []) is none)
+    expect place == complaint.manhole or workable.has(place) or workable.is_empty()
+  }
+}
+
 // Goes through the days from `from`. Within a window, work can first start when the window opens,
 // or when some other work ends.
 fn earliest_start(state: State, site: Site, taken: [Booking], from: Minute) -> Minute {

@@ -258,6 +258,7 @@ fn check_plan(before: State, after: State, news: News, now: Moment) {
   plain_tracing.check_trails(before, after, news)
   plain_tracing.check_merging(before, after, under_way)
   plain_schedule.check(after, held, local_time.minute_of(now))
+  plain_schedule.check_nobody_is_stranded(after)
   wards.check_outlooks(after)
 }
 
