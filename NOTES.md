@@ -33,8 +33,9 @@ SPEC.md is silent on these. Each says what the service does until the owner deci
   report. A downstream visit goes just ahead of the oldest visit that it holds up.
 - A visit has to fit inside one of its road's windows, even where two windows touch.
 - Units have no shifts. They can be booked whenever a road permits work.
-- Complaints aren't merged at a manhole that no robot fits, but at the next one down that one does.
-  A junction that lacks only hours or traffic help is still chosen, and its visit waits.
+- Merging and the search pass over a manhole where work can't be booked, for want of a robot that
+  fits, a traffic team or long enough hours. A unit that's out of service still counts. A complaint
+  waits at such a manhole only if it's its own, or there's nowhere else to look.
 - A visit never changes its manhole. Another takes its place, and a report on the old one gets 409.
 - Any open visit takes a report, even before its booked time. A report counts from when it's entered.
 - A visit with no report 12 hours after its booked end is booked again.

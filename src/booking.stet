@@ -79,8 +79,16 @@ fn is_fitting_robot(kind: Kind, manhole: Manhole) -> Bool {
 }
 
 // Robots that are out of service count too.
-pub fn has_robot_for(fleet: Fleet, manhole: Manhole) -> Bool {
+fn has_robot_for(fleet: Fleet, manhole: Manhole) -> Bool {
   fleet.any((_, unit) => is_fitting_robot(unit.kind, manhole))
+}
+
+// Whether the town has the robot, the traffic help and the hours that set this site apart from
+// others. Units that are out of service count, so that a breakdown doesn't split the merged visits.
+pub fn is_workable(site: Site, fleet: Fleet) -> Bool {
+  has_robot_for(fleet, site.manhole)
+    and (not site.road.needs_traffic_help or fleet.any((_, unit) => unit.kind is :traffic_team))
+    and hours.next_start(site.road.hours, 0, site.manhole.work_minutes) is not none
 }
 
 fn is_ready(fleet: Fleet, id: Str, is_wanted: fn(Kind) -> Bool) -> Bool {

@@ -51,13 +51,18 @@ pub fn check_trails(before: State, after: State, news: News) {
   }
 }
 
-fn some_robot_fits(state: State, id: Str) -> Bool {
-  manhole = state.manhole(id)
-  state.units.all().values().any(unit => {
-    unit.kind is :robot(robot)
-      and robot.min_opening_mm <= manhole.opening_mm
-      and robot.max_depth_mm >= manhole.depth_mm
+// Work could be booked there, given a truck and with every unit in service.
+fn is_worth_a_visit(state: State, id: Str) -> Bool {
+  (site, kinds) = (state.site(id), state.units.all().values().map(unit => unit.kind))
+  some_robot_fits = kinds.any(kind => {
+    kind is :robot(robot)
+      and robot.min_opening_mm <= site.manhole.opening_mm
+      and robot.max_depth_mm >= site.manhole.depth_mm
   })
+
+  some_robot_fits
+    and (kinds.has(:traffic_team) or not site.road.needs_traffic_help)
+    and site.road.hours.any(window => window.length >= site.manhole.work_minutes)
 }
 
 data Group { places: List<Text>, complaints: List<Text> }
@@ -71,7 +76,9 @@ fn groups(before: State, after: State, under_way: [Text]) -> List<Group> {
     if so_far is some(manhole) and under_way.has(manhole) and suspects.has(manhole) {
       staying.push(Group { places: [manhole], complaints: [id] })
     } else {
-      places = suspects.filter(place => place == suspects[0] or some_robot_fits(after, place))
+      var places =
+        suspects.filter(place => place == complaint.manhole or is_worth_a_visit(after, place))
+      if places.is_empty() { places.push(suspects[0]) }
       free.push(Group { places, complaints: [id] })
     }
   }

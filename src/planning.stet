@@ -10,7 +10,7 @@ import ./local_time
 import ./pipes { PipeMap }
 import ./schedule { Task }
 import ./state { closes_none, State }
-import ./tracing { Lead }
+import ./tracing { Lead, Path }
 
 // The complaints that one visit is to deal with.
 data Need { complaints: List<Text>, waiting_since: Moment }
@@ -110,12 +110,13 @@ fn find_needs(state: State, fleet: Fleet, under_way: Map<Text, Text>) -> Map<Tex
   needs
 }
 
-// A complaint isn't merged at a manhole that no robot fits, where it would wait for ever. A robot
-// that's out of service counts, so that a breakdown doesn't split the merged visits.
+// A complaint isn't sent to another manhole where it would wait for ever, unless there's nowhere
+// else to look.
 fn lead(state: State, fleet: Fleet, complaint: Complaint) -> Lead {
-  further =
-    complaint.trail.suspects[1..].filter(id => booking.has_robot_for(fleet, state.manhole(id)))
-  Lead { places: [complaint.trail.suspects[0]] + further, waiting_since: complaint.waiting_since }
+  suspects = complaint.trail.suspects
+  places =
+    suspects.filter(id => id == complaint.manhole or booking.is_workable(state.site(id), fleet))
+  Lead { places: Path.of(places) else [suspects[0]], waiting_since: complaint.waiting_since }
 }
 
 // Returns each need's manhole, with its booking or the reason that it has none.
