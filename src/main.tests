@@ -228,13 +228,17 @@ test "complaints from two streets become one visit, with the older one's waiting
   })
 }
 
+// Adds X1, which drains to X, then X2, which drains to X1, and so on.
+fn enter_main(office: TestClient, pipes: Int) {
+  for n in 1..=pipes {
+    expect put_manhole(office, "X{n}", if n == 1 { "X" } else { "X{n - 1}" }).status() == 200
+  }
+}
+
 test "a complaint is traced ten pipes downstream, and no further" {
   with_server(() => {
     Town { office, clerk, .. } = open_town()
-    for n in 1..=11 {
-      expect put_manhole(office, "X{n}", if n == 1 { "X" } else { "X{n - 1}" }).status() == 200
-    }
-
+    enter_main(office, 11)
     _ = complain(clerk, "X")
     expect complain(clerk, "X10").text_at("visit.manhole") == "X"
     expect complain(clerk, "X11").text_at("visit.manhole") == "X11"
@@ -323,16 +327,30 @@ test "a manhole that's too deep waits for a robot that reaches" {
 test "a new complaint far downstream is taken first, and the others by waiting time" {
   with_server(() => {
     Town { office, clerk, .. } = open_town()
-    for n in 1..=15 {
-      expect put_manhole(office, "X{n}", if n == 1 { "X" } else { "X{n - 1}" }).status() == 200
-    }
-
+    enter_main(office, 15)
     for manhole in ["X15", "A", "X"] {
       _ = complain(clerk, manhole)
       wait(1m)
     }
 
     expect planned(clerk) == "X X15 A"
+  })
+}
+
+test "a new complaint doesn't jump the queue for an old one upstream that it isn't holding up" {
+  with_server(() => {
+    Town { office, clerk, .. } = open_town()
+    enter_main(office, 15)
+    _ = complain(clerk, "X15")
+    if each("no robot fits it", "its crew has set out") == "no robot fits it" {
+      expect put_manhole(office, "X15", "X14", opening_mm: 300).status() == 200
+    }
+
+    wait(19h)
+    older = complain(clerk, "A")
+    wait(1m)
+    newer = complain(clerk, "X")
+    expect start_of(clerk, older) < start_of(clerk, newer)
   })
 }
 
