@@ -25,7 +25,8 @@ type Few = Int where 0 <= it < 6
 type Step =
   | complain(Spot)
   | see_clear(Spot)
-  | report(visit: Few, finding: Finding, also_clear: Spot?)
+  | report(visit: Spot, finding: Finding, also_clear: Spot?)
+  | report_at(Spot, Finding)
   | pass_minutes(u8)
   | pass_hours(Hour)
   | set_service(unit: Few, in_service: Bool)
@@ -127,6 +128,10 @@ fn apply(edit state: State, edit tx: Tx, step: Step) -> News? {
       expect makes_sense
       clear = if is_flowing { others + ["{visit.manhole}"] } else { others }
       return News { clear, finding: (visit.manhole, finding) }
+    }
+    :report_at(spot, finding) => {
+      which = try state.open_visits().find_where(((_, visit)) => visit.manhole == "m{spot}")
+      return apply(edit state, edit tx, :report(which, finding, none))
     }
     :pass_minutes(_) | :pass_hours(_) => replan(edit state, edit tx)
     :set_service(which, in_service) =>
@@ -262,6 +267,28 @@ fn check_plan(before: State, after: State, news: News, now: Moment) {
   wards.check_outlooks(after)
 }
 
+// The visits after a change that has no news, by id.
+fn replanned(take state: State, now: Moment) -> List<(Text, Visit)> {
+  var tx = saved_state.fake_tx("office", now, office_role)
+  replan(edit state, edit tx)
+  state.open_visits()
+}
+
+// A visit that can't be booked, or whose crew has set out, isn't in the queue. So however long it
+// has waited, nobody's booking is any different.
+fn check_nobody_jumps_queue(state: State, now: Moment) {
+  var aged = copy state
+  for (_, visit) in state.open_visits() {
+    if visit.booking() is some(made) and local_time.moment_of(made.span.start) > now { continue }
+    for id in visit.complaints {
+      expect aged.complaints.update(id, it => it.waiting_since = Moment.epoch())
+    }
+  }
+
+  expect replanned(aged, now).map(pair => pair.1.status)
+    == state.open_visits().map(pair => pair.1.status)
+}
+
 fn run_history(steps: [Step]) {
   var state = new_town(), now = time.parse("2027-03-01T09:00:00Z") else panic("that's a time")
   for step in steps {
@@ -276,7 +303,11 @@ fn run_history(steps: [Step]) {
     news = apply(edit state, edit tx, step)
     check_bookings(state, now)
     check_complaints(before, state, news?.clear else [])
-    if news is some(told) { check_plan(before, state, told, now) }
+    if news is some(told) {
+      check_plan(before, state, told, now)
+      check_nobody_jumps_queue(state, now)
+    }
+
     saved_state.run_rules(before, state, edit tx)
     expect tx.broken_rule is none
   }
@@ -332,6 +363,24 @@ fn drawn_change(edit rng: random.Rng) -> Step {
     7 => :move(spot, first, second)
     else => :set_work(spot, 15 + rng.below(706))
   }
+}
+
+// Most drawn complaints merge into a visit or two. Here each is found blocked where it is, so that
+// many visits compete for one truck, while some can't be booked and others are under way.
+test "no crowded queue breaks a rule" (seed: u64) {
+  set_time_limit(120s)
+  var rng = random.new(seed), steps: List<Step> = [:remove_unit(3)]
+  for _ in 0..10 {
+    spot = 1 + rng.below(12)
+    if rng.below(3) == 0 { steps.push(:measure(spot, is_narrow: true, is_deep: true)) }
+    steps.extend([
+      :complain(spot),
+      :report_at(spot, :still_blocked),
+      :pass_minutes(u8(rng.below(60))),
+    ])
+  }
+
+  run_history(steps)
 }
 
 // A manhole overflows while it, or one below it, is blocked. The crews see only where they're sent.
