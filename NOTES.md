@@ -30,7 +30,8 @@ SPEC.md is silent on these. Each says what the service does until the owner deci
 - Until shortly before then, any change may move a booking. In the last 30 to 45 minutes it gives way
   only to a merge or a visit downstream.
 - Work upstream waits for the booked end of the work downstream, at any distance, and not for its
-  report. A downstream visit goes just ahead of the oldest visit that it holds up.
+  report. A downstream visit goes just ahead of the oldest visit that it holds up. It doesn't hold up
+  one that's under way or can't be booked.
 - A visit has to fit inside one of its road's windows, even where two windows touch.
 - Units have no shifts. They can be booked whenever a road permits work.
 - Merging and the search pass over a manhole where work can't be booked, for want of a robot that

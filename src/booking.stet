@@ -268,6 +268,13 @@ pub fn Calendar.find(self, site: Site, fleet: Fleet, from: Minute) -> Outcome {
   }
 }
 
+// Why the site can't be booked at any time, or none if it can.
+pub fn obstacle(site: Site, fleet: Fleet) -> Obstacle? {
+  claim if result is not none { not is_bookable(site, fleet) }
+
+  if Calendar().find(site, fleet, 0) is :waiting(lack) { lack } else { none }
+}
+
 // Like `find`, and takes the booking.
 pub fn Calendar.book(edit self, site: Site, fleet: Fleet, from: Minute) -> Outcome {
   claim match result {

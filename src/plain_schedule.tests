@@ -7,11 +7,12 @@ import ./plain_tracing { pipe_from }
 import ./state { State }
 import ./town { Kind }
 
-// Oldest first, but each visit comes after those downstream of it.
-fn in_turn(state: State) -> List<Visit> {
+// Oldest first, but each visit comes after those downstream that hold it up.
+fn in_turn(state: State, now: Minute) -> List<Visit> {
   open = state.open_visits().map(((_, visit)) => visit)
   var order = List<Visit>()
   for visit in open.sorted_by(each => (each.waiting_since, each.manhole[..])) {
+    if (visit.booking()?.span.start else now) <= now { continue }
     for manhole in reverse pipe_from(state, visit.manhole) {
       if open.first_where(each => each.manhole == manhole) is some(found) {
         order.push_unique(found)
@@ -19,7 +20,7 @@ fn in_turn(state: State) -> List<Visit> {
     }
   }
 
-  order
+  order + open.filter(visit => not order.has(visit))
 }
 
 fn fits(kind: Kind, site: Site) -> Bool {
@@ -87,7 +88,7 @@ pub fn check(state: State, held: Map<Text, Booking>, now: Minute) {
   var first_new = now + 31
   while first_new % 15 != 0 { first_new += 1 }
 
-  order = in_turn(state)
+  order = in_turn(state, now)
   var kept = Map<Text, Booking>()
   for visit in order {
     earlier = held.get(visit.manhole) else continue

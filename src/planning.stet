@@ -119,6 +119,24 @@ fn lead(state: State, fleet: Fleet, complaint: Complaint) -> Lead {
   Lead { places: Path.of(places) else [suspects[0]], waiting_since: complaint.waiting_since }
 }
 
+// The needs' manholes, oldest first. A visit that's under way or can't be booked comes last, since
+// nothing downstream holds it up, and so nothing may take its place.
+fn queue(
+  state: State,
+  fleet: Fleet,
+  needs: Map<Text, Need>,
+  held: Map<Text, Booking>,
+  now: Minute,
+) -> List<Text> {
+  places = needs.map((manhole, need) => {
+    comes_last = (held.get(manhole) is some(made) and made.span.start <= now)
+      or booking.obstacle(state.site(manhole), fleet) is not none
+    (comes_last, need.waiting_since, manhole)
+  })
+
+  places.sorted().map(place => place.2)
+}
+
 // Returns each need's manhole, with its booking or the reason that it has none.
 fn book_all(
   state: State,
@@ -135,9 +153,7 @@ fn book_all(
     }
   }
 
-  oldest_first = needs.entry_list()
-    .sorted_by(need => (need.value.waiting_since, need.key[..]))
-    .map(need => need.key)
+  oldest_first = queue(state, fleet, needs, held, now)
   next_below = pipes.links_downstream(state, oldest_first)
   turn_of = schedule.turns(oldest_first, next_below)
   tasks = turn_of.map((manhole, _) => Task {

@@ -178,7 +178,7 @@ fn settle(tasks: [Task], fleet: Fleet, now: Minute, edit calendar: Calendar) -> 
         and calendar.keep(held, task.site, fleet) {
       settled.push(some(:booked(held)))
       busy_until.push(max(ready, held.span.end))
-    } else if Calendar().find(task.site, fleet, now) is :waiting(obstacle) {
+    } else if booking.obstacle(task.site, fleet) is some(obstacle) {
       settled.push(some(:waiting(obstacle)))
       busy_until.push(ready)
     } else {
