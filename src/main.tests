@@ -366,6 +366,18 @@ test "merging doesn't call back a crew that has set out" {
   })
 }
 
+test "a merged visit isn't broken up because a crew sets out for another manhole" {
+  with_server(() => {
+    Town { office, clerk, .. } = open_town()
+    enter_main(office, 12)
+    for manhole in ["X3", "X12", "X"] { _ = complain(clerk, manhole) }
+    expect planned(clerk) == "X X3"
+    wait(19h)
+    _ = complain(clerk, "A")  // in another sewer
+    expect planned(clerk) == "X X3 A"
+  })
+}
+
 test "complaints aren't left at a junction where the crew finds that the robot doesn't fit" {
   with_server(() => {
     Town { office, clerk, .. } = open_town()
