@@ -289,6 +289,16 @@ fn check_nobody_jumps_queue(state: State, now: Moment) {
     == state.open_visits().map(pair => pair.1.status)
 }
 
+// Without news, the complaints are still merged as they were once the next crew has set out.
+fn check_merging_lasts(state: State, now: Moment) {
+  open = state.open_visits()
+  starts = open.filter_map(((_, visit)) => local_time.moment_of((try visit.booking()).span.start))
+  later = starts.filter(start => start > now).min() else return
+  if open.any(((_, visit)) => visit.missed_at() is some(deadline) and deadline <= later) { return }
+  expect replanned(copy state, later).map(((id, visit)) => (id, visit.complaints.sorted()))
+    == open.map(((id, visit)) => (id, visit.complaints.sorted()))
+}
+
 fn run_history(steps: [Step]) {
   var state = new_town(), now = time.parse("2027-03-01T09:00:00Z") else panic("that's a time")
   for step in steps {
@@ -306,6 +316,7 @@ fn run_history(steps: [Step]) {
     if news is some(told) {
       check_plan(before, state, told, now)
       check_nobody_jumps_queue(state, now)
+      check_merging_lasts(state, now)
     }
 
     saved_state.run_rules(before, state, edit tx)
