@@ -34,6 +34,8 @@ SPEC.md is silent on these. Each says what the service does until the owner deci
   one that's under way or can't be booked.
 - A visit has to fit inside one of its road's windows, even where two windows touch.
 - Units have no shifts. They can be booked whenever a road permits work.
+- Complaints are merged in the order that they were entered. Each joins the nearest visit that could
+  explain it and all of that visit's others.
 - Merging and the search pass over a manhole where work can't be booked, for want of a robot that
   fits, a traffic team or long enough hours. A unit that's out of service still counts. A complaint
   waits at such a manhole only if it's its own, or there's nowhere else to look.

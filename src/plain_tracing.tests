@@ -69,22 +69,22 @@ data Group { places: List<Text>, complaints: List<Text> }
 
 // `under_way` has the manholes that crews have set out for, with bookings that still stand.
 fn groups(before: State, after: State, under_way: [Text]) -> List<Group> {
-  var staying = List<Group>(), free = List<Group>()
+  var singles = List<Group>()
   for (id, complaint) in after.open_complaints() {
     suspects = complaint.trail.suspects
     so_far = before.complaints.get(id)?.visit.map(visit => before.visit(visit).manhole)
     if so_far is some(manhole) and under_way.has(manhole) and suspects.has(manhole) {
-      staying.push(Group { places: [manhole], complaints: [id] })
+      singles.push(Group { places: [manhole], complaints: [id] })
     } else {
       var places =
         suspects.filter(place => place == complaint.manhole or is_worth_a_visit(after, place))
       if places.is_empty() { places.push(suspects[0]) }
-      free.push(Group { places, complaints: [id] })
+      singles.push(Group { places, complaints: [id] })
     }
   }
 
   var merged = List<Group>()
-  for one in staying + free {
+  for one in singles {
     meeting = one.places.filter_map(place => merged.find_where(group => group.places.has(place)))
     if meeting.first() is some(at) {
       merged[at].places.retain(place => one.places.has(place))

@@ -84,21 +84,18 @@ pub fn replan(edit state: State, edit tx: Tx) {
 }
 
 // Returns what the open complaints need, by manhole. `under_way` has the manhole of each visit
-// whose crew has set out. Its complaints go first and stay there, so that merging doesn't call it
-// off.
+// whose crew has set out. Its complaints stay there, so that merging doesn't call it off.
 fn find_needs(state: State, fleet: Fleet, under_way: Map<Text, Text>) -> Map<Text, Need> {
-  var pinned = List<(Text, Lead)>(), others = List<(Text, Lead)>()
-  for (id, complaint) in state.open_complaints() {
+  leads = state.open_complaints().map(((id, complaint)) => {
     if complaint.visit is some(visit)
         and under_way.get(visit) is some(manhole)
         and complaint.trail.suspects.has(manhole) {
-      pinned.push((id, Lead { places: [manhole], waiting_since: complaint.waiting_since }))
+      (id, Lead { places: [manhole], waiting_since: complaint.waiting_since })
     } else {
-      others.push((id, lead(state, fleet, complaint)))
+      (id, lead(state, fleet, complaint))
     }
-  }
+  })
 
-  leads = pinned + others
   merged = tracing.merge(leads.map(pair => pair.1))
   var needs = Map<Text, Need>()
   for at, (id, _) in leads {
