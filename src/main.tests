@@ -287,6 +287,27 @@ test "a visit gets the robot and a truck, within the road's hours" {
   })
 }
 
+test "a visit may run on from one of its road's windows into the next" {
+  with_server(() => {
+    Town { office, clerk, .. } = open_town()
+    hours =
+      `[{"days":["sun"],"from":"23:00","to":"24:00"},{"days":["mon"],"from":"00:00","to":"01:00"}]`
+    road = `{"name":"Lane","needs_traffic_help":false,"hours":` + hours + `}`
+    expect office.put("/roads/lane", road).status() == 200
+    entered = complain(clerk, "A")
+    expect entered.text_at("visit.status") == "booked" and start_of(clerk, entered) == "03-07T23:00"
+  })
+}
+
+test "a road that's always open can be worked on over midnight" {
+  with_server(() => {
+    Town { office, clerk, .. } = open_town()
+    expect put_road(office, "lane", "00:00", "24:00").status() == 200
+    wait(8h)
+    expect start_of(clerk, complain(clerk, "A")) == "03-01T23:15"
+  })
+}
+
 test "a busy road waits for traffic help, and is then booked at night" {
   with_server(() => {
     Town { office, clerk, .. } = open_town()
