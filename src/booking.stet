@@ -59,7 +59,10 @@ pub spec fn is_bookable(site: Site, fleet: Fleet) -> Bool {
 
   has_truck = any _, unit in fleet { unit.in_service and unit.kind is :truck }
   has_team = any _, unit in fleet { unit.in_service and unit.kind is :traffic_team }
-  has_hours = any window in site.road.hours { window.length >= site.manhole.work_minutes }
+  has_hours = any start: Int {
+    hours.can_start(site.road.hours, start, site.manhole.work_minutes)
+  }
+
   has_robot and has_truck and has_hours and (has_team or not site.road.needs_traffic_help)
 }
 
@@ -201,7 +204,7 @@ fn ready_units(fleet: Fleet, is_wanted: fn(Kind) -> Bool) -> List<Text> {
   })
 }
 
-// A visit to the site could start at this time, since it fits in one of the road's windows and all
+// A visit to the site could start at this time, since the road's hours permit it and all
 // that it needs is free.
 spec fn Calendar.allows(self, site: Site, fleet: Fleet, start: Int) -> Bool {
   end = start + site.manhole.work_minutes
@@ -221,7 +224,7 @@ spec fn Calendar.allows(self, site: Site, fleet: Fleet, start: Int) -> Bool {
     unit.in_service and unit.kind is :traffic_team and @is_free(id, start, end)
   }
 
-  has_hours = hours.is_inside_a_window(site.road.hours, start, site.manhole.work_minutes)
+  has_hours = hours.can_start(site.road.hours, start, site.manhole.work_minutes)
   has_robot and has_truck and has_hours and (has_team or not site.road.needs_traffic_help)
 }
 

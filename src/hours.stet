@@ -52,14 +52,9 @@ pub spec fn is_permitted(windows: [Window], time: Int) -> Bool {
   }
 }
 
-pub spec fn is_inside_a_window(windows: [Window], start: Int, work: Int) -> Bool {
-  claim if result {
-    every time in start..start + work { is_permitted(windows, time) }
-  }
-
-  any window in windows {
-    any day in window.days { is_inside(window, day, start, work) }
-  }
+// Every minute of the work is permitted, if it begins at `start`.
+pub spec fn can_start(windows: [Window], start: Int, work: Int) -> Bool {
+  every time in start..start + work { is_permitted(windows, time) }
 }
 
 spec fn is_inside(window: Window, day: Weekday, start: Int, work: Int) -> Bool {
@@ -76,9 +71,7 @@ spec fn is_shut(window: Window, day: Weekday, from: Int, soonest: Int?, work: In
 
 // Whether the work fits inside one window, if it begins at `start`.
 pub fn permit(windows: [Window], start: Minute, work: WorkMinutes) -> Bool {
-  claim if result {
-    every time in start..start + work { is_permitted(windows, time) }
-  }
+  claim result == can_start(windows, start, work)
 
   windows.any(window => {
     window.days.any(day => window.minutes_since_opening(day, start) + work <= window.length)
@@ -87,10 +80,13 @@ pub fn permit(windows: [Window], start: Minute, work: WorkMinutes) -> Bool {
 
 // The first start, at `from` or later, that the windows permit. It's none if they're all too short.
 pub fn next_start(windows: [Window], from: Minute, work: WorkMinutes) -> Minute? {
-  claim (result is none) == windows.all(window => window.length < work)
-  claim if result is some(start) { start >= from and is_inside_a_window(windows, start, work) }
+  claim if result is none {
+    every time: Int { not can_start(windows, time, work) }
+  }
+
+  claim if result is some(start) { start >= from and can_start(windows, start, work) }
   claim if result is some(start) {
-    every time in from..start { not is_inside_a_window(windows, time, work) }
+    every time in from..start { not can_start(windows, time, work) }
   }
 
   var soonest: Minute? = none
