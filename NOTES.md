@@ -32,7 +32,7 @@ SPEC.md is silent on these. Each says what the service does until the owner deci
 - Work upstream waits for the booked end of the work downstream, at any distance, and not for its
   report. A downstream visit goes just ahead of the oldest visit that it holds up. It doesn't hold up
   one that's under way or can't be booked.
-- A visit has to fit inside one of its road's windows, even where two windows touch.
+- A visit may run on from one of its road's windows into another that touches or overlaps it.
 - Units have no shifts. They can be booked whenever a road permits work.
 - Complaints are merged in the order that they were entered. Each joins the nearest visit that could
   explain it and all of that visit's others.

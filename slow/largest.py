@@ -76,6 +76,12 @@ def exercise(api, is_one_main):
     api.timed("one visit a week", "PUT", "/roads/r", road(one_a_week))
     most_windows = [{"days": DAYS, "from": "09:00", "to": "11:00"}] * 28
     api.timed("the most windows", "PUT", "/roads/r", road(most_windows))
+    def clock(minute):
+        return f"{minute // 60:02}:{minute % 60:02}"
+
+    # Each visit needs several of these, and they're out of order.
+    short = [{"days": DAYS, "from": clock(n * 11 % 28 * 5), "to": clock(n * 11 % 28 * 5 + 5)} for n in range(28)]
+    api.timed("the most windows to join", "PUT", "/roads/r", road(short))
     api.timed("no truck", "DELETE", "/fleet/truck")
 
 

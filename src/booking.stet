@@ -1,7 +1,7 @@
 // Finding a time, a robot, a truck and any traffic help for one visit.
 import json { Json }
 import ./diary { Diary, Span }
-import ./hours { Minute, WorkMinutes }
+import ./hours { Minute, Starts, WorkMinutes }
 import ./town { Kind, Manhole, Road, Unit }
 
 pub data Site { manhole: Manhole, road: Road }
@@ -91,7 +91,7 @@ fn has_robot_for(fleet: Fleet, manhole: Manhole) -> Bool {
 pub fn is_workable(site: Site, fleet: Fleet) -> Bool {
   has_robot_for(fleet, site.manhole)
     and (not site.road.needs_traffic_help or fleet.any((_, unit) => unit.kind is :traffic_team))
-    and hours.next_start(site.road.hours, 0, site.manhole.work_minutes) is not none
+    and Starts(site.road.hours, site.manhole.work_minutes).next(0) is not none
 }
 
 fn is_ready(fleet: Fleet, id: Str, is_wanted: fn(Kind) -> Bool) -> Bool {
@@ -248,12 +248,13 @@ pub fn Calendar.find(self, site: Site, fleet: Fleet, from: Minute) -> Outcome {
   // Each need in turn puts the time off, until they all agree. That ends, since the hours repeat
   // every week and the diaries run out.
   work = site.manhole.work_minutes
+  starts = Starts(site.road.hours, work)
   var earliest = from
   loop {
     // Each time that's passed over lacks the hours or one of the units.
     invariant every time in from..earliest { not @allows(site, fleet, time) }
 
-    start = hours.next_start(site.road.hours, earliest, work) else return :waiting(:hours_too_short)
+    start = starts.next(earliest) else return :waiting(:hours_too_short)
     (robot, with_robot) = @soonest(robots, start, work)
     (truck, with_truck) = @soonest(trucks, with_robot, work)
     var traffic_team: Text? = none

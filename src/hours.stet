@@ -1,5 +1,8 @@
 // When work is permitted on a road.
+part proofs/hours
+
 import json { Json }
+import ./diary { Span }
 
 pub const minutes_per_day = 24 * 60
 const minutes_per_week = 7 * minutes_per_day
@@ -57,55 +60,146 @@ pub spec fn can_start(windows: [Window], start: Int, work: Int) -> Bool {
   every time in start..start + work { is_permitted(windows, time) }
 }
 
-spec fn is_inside(window: Window, day: Weekday, start: Int, work: Int) -> Bool {
-  opening = day.days_after_monday * minutes_per_day + window.opens
-  (start - opening).floor_mod(minutes_per_week) + work <= window.length
+// For how many more minutes one of the windows stays open. It's none if they're all shut.
+fn minutes_left(windows: [Window], time: Minute) -> Int? {
+  claim if result is some(left) { left > 0 and can_start(windows, time, left) }
+  claim if result is none { not is_permitted(windows, time) }
+
+  for window in windows {
+    for day in window.days {
+      left = window.length - window.minutes_since_opening(day, time)
+      if left > 0 { return left }
+    }
+  }
+
+  none
 }
 
-// The window that opens on `day` permits no start from `from` until `soonest`, or ever if that's
-// none.
-spec fn is_shut(window: Window, day: Weekday, from: Int, soonest: Int?, work: Int) -> Bool {
-  until = soonest else return window.length < work
-  every time in from..until { not is_inside(window, day, time, work) }
-}
-
-// Whether the work fits inside one window, if it begins at `start`.
+// Whether the windows permit all of the work, if it begins at `start`.
 pub fn permit(windows: [Window], start: Minute, work: WorkMinutes) -> Bool {
   claim result == can_start(windows, start, work)
 
-  windows.any(window => {
-    window.days.any(day => window.minutes_since_opening(day, start) + work <= window.length)
-  })
+  var time = start
+  while time < start + work {
+    invariant can_start(windows, start, time - start)
+
+    time += minutes_left(windows, time) else return false
+  }
+
+  true
 }
 
-// The first start, at `from` or later, that the windows permit. It's none if they're all too short.
-pub fn next_start(windows: [Window], from: Minute, work: WorkMinutes) -> Minute? {
+spec fn covers(spans: [Span], time: Int) -> Bool {
+  any span in spans { span.start <= time < span.end }
+}
+
+// They're in order, with a gap after each.
+spec fn are_apart(spans: [Span]) -> Bool {
+  every j in 0..spans.size {
+    every i in 0..j { spans[i].end < spans[j].start }
+  }
+}
+
+// Each time that a window is open, from the Sunday before week 0 to the Monday after it.
+fn openings(windows: [Window]) -> List<Span> {
+  claim every time in 0..minutes_per_week + minutes_per_day {
+    covers(result, time) == is_permitted(windows, time)
+  }
+
+  windows.flat_map(window => window.days.flat_map(day => window.openings(day)))
+}
+
+fn Window.openings(self, day: Weekday) -> List<Span> {
+  claim every time in 0..minutes_per_week + minutes_per_day {
+    covers(result, time) == is_open(self, day, time)
+  }
+
+  match day {
+    :sun => [@opening(-1), @opening(6)]
+    :mon => [@opening(0), @opening(7)]
+    else => [@opening(day.days_after_monday)]
+  }
+}
+
+fn Window.opening(self, days_after_monday: Int) -> Span {
+  start = days_after_monday * minutes_per_day + @opens
+  Span { start, end: start + @length }
+}
+
+// Joins the spans that touch or overlap.
+fn join(take spans: List<Span>) -> List<Span> {
+  claim are_apart(result)
+  claim every time: Int { covers(result, time) == covers(old spans, time) }
+
+  spans.sort_by_int(span => span.start)
+  var joined = List<Span>()
+  for at, span in spans {
+    invariant are_apart(joined)
+    invariant every time: Int { covers(joined, time) == covers(spans[..at], time) }
+    invariant if joined.last() is some(last) { at > 0 and last.start <= spans[at - 1].start }
+
+    if joined.last() is some(last) and span.start <= last.end {
+      joined[joined.size - 1] = Span { start: last.start, end: max(last.end, span.end) }
+    } else {
+      joined.push(span)
+    }
+  }
+
+  joined
+}
+
+// The minutes of the week at which some work can start.
+pub type Starts { spans: List<Span> }
+  claim are_apart(@spans)
+  claim every span in @spans { 0 <= span.start and span.end <= minutes_per_week }
+
+pub spec fn Starts.has(self, time: Int) -> Bool { covers(@spans, time.floor_mod(minutes_per_week)) }
+
+pub fn Starts.new(windows: [Window], work: WorkMinutes) -> Starts {
+  claim every time: Int { result.has(time) == can_start(windows, time, work) }
+
+  stretches = join(openings(windows))
+  spans = stretches.filter_map(open => {
+    (start, end) = (max(open.start, 0), min(open.end - work + 1, minutes_per_week))
+    if start < end { some(Span { start, end }) } else { none }
+  })
+
+  prove every time in 0..minutes_per_week {
+    covers(spans, time) == is_within_one(stretches, time, work)
+  }
+
+  prove every time in 0..minutes_per_week {
+    covers(spans, time) == can_start(windows, time, work)
+  } by {
+    no_gap_is_crossed(stretches, time, work)
+  }
+
+  prove every time: Int {
+    covers(spans, time.floor_mod(minutes_per_week)) == can_start(windows, time, work)
+  } by {
+    repeats_weekly(windows, time, work)
+  }
+
+  Starts { spans }
+}
+
+// The first start at `from` or later. It's none if the hours are never long enough.
+pub fn Starts.next(self, from: Minute) -> Minute? {
   claim if result is none {
-    every time: Int { not can_start(windows, time, work) }
+    every time: Int { not @has(time) }
   }
 
-  claim if result is some(start) { start >= from and can_start(windows, start, work) }
+  claim if result is some(start) { start >= from and @has(start) }
   claim if result is some(start) {
-    every time in from..start { not can_start(windows, time, work) }
+    every time in from..start { not @has(time) }
   }
 
-  var soonest: Minute? = none
-  for at, window in windows {
-    invariant every i in 0..at {
-      every day in windows[i].days { is_shut(windows[i], day, from, soonest, work) }
-    }
-
-    if window.length < work { continue }
-    for day in window.days {
-      elapsed = window.minutes_since_opening(day, from)
-      if elapsed + work <= window.length { return from }
-      opening = from + minutes_per_week - elapsed
-      prove is_shut(window, day, from, opening, work)
-      soonest = min(opening, soonest else opening)
-    }
+  elapsed = from.floor_mod(minutes_per_week)
+  week = from - elapsed
+  match @spans.get(@spans.partition_point(span => span.end <= elapsed)) {
+    some(span) => max(from, week + span.start)
+    none => week + minutes_per_week + (try @spans.first()).start
   }
-
-  soonest
 }
 
 // Reads a time from "00:00" to "24:00" as the minutes since midnight.

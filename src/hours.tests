@@ -4,6 +4,10 @@ fn window(take days: Days, from: Str, to: Str) -> Window {
 
 fn at(day: Weekday, hour: Int) -> Minute { day.days_after_monday * minutes_per_day + hour * 60 }
 
+fn next_start(windows: [Window], from: Minute, work: WorkMinutes) -> Minute? {
+  Starts(windows, work).next(from)
+}
+
 test "work has to end by closing time" {
   mornings = [window([:mon, :wed], "09:00", "12:00")]
   expect next_start(mornings, at(:mon, 7), 120) == at(:mon, 9)
@@ -18,6 +22,13 @@ test "Sunday night's window runs into Monday" {
   night = [window([:sun], "22:00", "05:00")]
   expect permit(night, at(:mon, 3), 120)
   expect not permit(night, at(:mon, 4), 120) and not permit(night, at(:sun, 3), 120)
+}
+
+test "windows that touch or overlap are one stretch, and a minute's gap parts them" {
+  (opens, start) = each(("09:30", some(at(:tue, 9))), ("10:00", some(at(:tue, 9))), ("10:01", none))
+  morning = [window([:tue], opens, "11:00"), window([:tue], "09:00", "10:00")]
+  expect next_start(morning, 0, 120) == start
+  expect permit(morning, at(:tue, 9), 120) == (start is not none)
 }
 
 test "a window needs two different, real times" {

@@ -29,6 +29,27 @@ fn fits(kind: Kind, site: Site) -> Bool {
     and robot.max_depth_mm >= site.manhole.depth_mm
 }
 
+fn is_open(site: Site, minute: Minute) -> Bool {
+  site.road.hours.any(window => window.days.any(day => {
+    (minute - Int(day) * 1_440 - window.opens).floor_mod(7 * 1_440) < window.length
+  }))
+}
+
+fn is_permitted(site: Site, start: Minute) -> Bool {
+  for minute in reverse start..start + site.manhole.work_minutes {
+    if not is_open(site, minute) { return false }
+  }
+
+  true
+}
+
+// If work can start at all, it can start when some window opens.
+pub fn has_long_enough_hours(site: Site) -> Bool {
+  site.road.hours.any(
+    window => window.days.any(day => is_permitted(site, Int(day) * 1_440 + window.opens))
+  )
+}
+
 // What the site lacks, if only the units that aren't `busy` can be used.
 fn lack(state: State, site: Site, busy: [Text]) -> Obstacle? {
   units = state.units.all().to_list()
@@ -37,8 +58,7 @@ fn lack(state: State, site: Site, busy: [Text]) -> Obstacle? {
   if not free.any(kind => fits(kind, site)) { return :robot_out_of_service }
   if not free.has(:truck) { return :no_truck }
   if site.road.needs_traffic_help and not free.has(:traffic_team) { return :no_traffic_team }
-  is_long_enough = site.road.hours.any(window => window.length >= site.manhole.work_minutes)
-  if is_long_enough { none } else { :hours_too_short }
+  if has_long_enough_hours(site) { none } else { :hours_too_short }
 }
 
 // Nobody waits for good at a manhole that isn't their own, while there's another where the town
@@ -63,11 +83,11 @@ fn earliest_start(state: State, site: Site, taken: [Booking], from: Minute) -> M
       opens = day * 1_440 + window.opens
       for start in [opens, from] + taken.map(other => other.span.end) {
         end = start + site.manhole.work_minutes
-        if start < max(opens, from) or end > opens + window.length { continue }
+        if start < max(opens, from) or start >= opens + window.length { continue }
         busy = taken
           .filter(other => other.span.start < end and start < other.span.end)
           .flat_map(other => [other.robot, other.truck, other.traffic_team else ""])
-        if lack(state, site, busy) is none { starts.push(start) }
+        if is_permitted(site, start) and lack(state, site, busy) is none { starts.push(start) }
       }
     }
 

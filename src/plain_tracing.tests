@@ -1,6 +1,7 @@
 // A slow, plain version of tracing and merging, from README.md and NOTES.md. It shares no code with
 // the service. Each check is given the state before and after one change.
 import ./book { Finding }
+import ./plain_schedule { has_long_enough_hours }
 import ./state { State }
 
 // What a change told the service.
@@ -62,7 +63,7 @@ fn is_worth_a_visit(state: State, id: Str) -> Bool {
 
   some_robot_fits
     and (kinds.has(:traffic_team) or not site.road.needs_traffic_help)
-    and site.road.hours.any(window => window.length >= site.manhole.work_minutes)
+    and has_long_enough_hours(site)
 }
 
 data Group { places: List<Text>, complaints: List<Text> }

@@ -35,6 +35,7 @@ type Step =
   | remove_unit(Few)
   | set_traffic_help(is_highway: Bool, is_needed: Bool)
   | set_hours(is_highway: Bool, days: List<Weekday>, opens: Hour, closes: Hour)
+  | extend_hours(is_highway: Bool, closes: Hour)
   | measure(Spot, is_narrow: Bool, is_deep: Bool)
   | move(Spot, is_highway: Bool, is_east: Bool)
   | set_work(Spot, WorkMinutes)
@@ -151,6 +152,10 @@ fn apply(edit state: State, edit tx: Tx, step: Step) -> News? {
       edit_road(edit state, edit tx, is_highway, road => road.needs_traffic_help = is_needed)
     :set_hours(is_highway, days, opens, closes) =>
       edit_road(edit state, edit tx, is_highway, road => road.hours = windows(days, opens, closes))
+    :extend_hours(is_highway, closes) => edit_road(edit state, edit tx, is_highway, road => {
+      last = road.hours.last() else return
+      road.hours += windows(last.days, (last.opens + last.length) / 60 % 24, closes)
+    })
     :measure(spot, is_narrow, is_deep) => edit_manhole(edit state, edit tx, spot, manhole => {
       manhole.opening_mm = if is_narrow { 599 } else { 600 }
       manhole.depth_mm = if is_deep { 4_001 } else { 4_000 }
@@ -363,7 +368,7 @@ test "no change to the town breaks a rule" (seed: u64) {
 fn drawn_change(edit rng: random.Rng) -> Step {
   (spot, unit) = (rng.below(10), rng.below(6))
   (first, second) = (rng.below(2) == 0, rng.below(2) == 0)
-  match rng.below(9) {
+  match rng.below(10) {
     0 => :set_service(unit, first)
     1 => :set_kind(unit, rng.below(6))
     2 => :resize(unit % 2, first, second)
@@ -372,6 +377,7 @@ fn drawn_change(edit rng: random.Rng) -> Step {
     5 => :set_hours(first, copy Weekday.all[rng.below(7)..], rng.below(24), rng.below(24))
     6 => :measure(spot, first, second)
     7 => :move(spot, first, second)
+    8 => :extend_hours(first, rng.below(24))
     else => :set_work(spot, 15 + rng.below(706))
   }
 }
