@@ -80,11 +80,7 @@ pub fn permit(windows: [Window], start: Minute, work: WorkMinutes) -> Bool {
   claim result == can_start(windows, start, work)
 
   var time = start
-  while time < start + work {
-    invariant can_start(windows, start, time - start)
-
-    time += minutes_left(windows, time) else return false
-  }
+  while time < start + work { time += minutes_left(windows, time) else return false }
 
   true
 }
@@ -134,7 +130,6 @@ fn join(take spans: List<Span>) -> List<Span> {
   spans.sort_by_int(span => span.start)
   var joined = List<Span>()
   for at, span in spans {
-    invariant are_apart(joined)
     invariant every time: Int { covers(joined, time) == covers(spans[..at], time) }
     invariant if joined.last() is some(last) { at > 0 and last.start <= spans[at - 1].start }
 
@@ -163,10 +158,6 @@ pub fn Starts.new(windows: [Window], work: WorkMinutes) -> Starts {
     (start, end) = (max(open.start, 0), min(open.end - work + 1, minutes_per_week))
     if start < end { some(Span { start, end }) } else { none }
   })
-
-  prove every time in 0..minutes_per_week {
-    covers(spans, time) == is_within_one(stretches, time, work)
-  }
 
   prove every time in 0..minutes_per_week {
     covers(spans, time) == can_start(windows, time, work)

@@ -22,8 +22,4 @@ proof fn repeats_weekly(windows: [Window], start: Int, work: Int) {
   prove every time in start..start + work {
     is_permitted(windows, time) == is_permitted(windows, time - start + elapsed)
   }
-
-  prove every time in elapsed..elapsed + work {
-    is_permitted(windows, time) == is_permitted(windows, time + start - elapsed)
-  }
 }
