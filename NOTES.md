@@ -12,6 +12,18 @@ SPEC.md is silent on these. Each says what the service does until the owner deci
 - **Does a complaint keep a merged waiting time after the merge is undone?** Yes, for good.
 - **Does a blockage get a visit if nobody is complaining?** No. If a crew reports `still_blocked`,
   and that all of the overflows are clear, the complaints close and no further visit is booked.
+- **Should a report say when the crew looked?** It counts from when it's entered. So a late one also
+  closes a complaint that came in after the crew left. Until then, for up to 12 hours, that
+  complaint shows the visit that has ended, and its ward's date can be yesterday.
+- **Should work that has ended, but isn't reported yet, outlast a change to the town?** It doesn't.
+  If its robot is then taken out of service, the visit is planned again. If that merges it, the
+  crew's report gets 409, and they can only report the manhole clear.
+- **Should a breakdown split a merged visit?** No. It waits for the repair, even if another robot
+  could go to each overflow.
+- **Should an overflow whose own manhole can't be booked be tried from the next one down?** No. It
+  waits, with the reason, until it's merged with a complaint from another manhole.
+- **Are 1,000 open complaints enough?** All wards share them, and repeats at one manhole count. So
+  one clerk can use them up, and nobody can then enter one until some are reported clear.
 
 ## Rules that must always hold
 1. Nobody is sent into a manhole. Every booking has a robot that fits the opening and the depth.
@@ -30,8 +42,8 @@ SPEC.md is silent on these. Each says what the service does until the owner deci
 - Until shortly before then, any change may move a booking. In the last 30 to 45 minutes it gives way
   only to a merge or a visit downstream.
 - Work upstream waits for the booked end of the work downstream, at any distance, and not for its
-  report. A downstream visit goes just ahead of the oldest visit that it holds up. It doesn't hold up
-  one that's under way or can't be booked.
+  report. A downstream visit goes just ahead of the oldest visit that it holds up. It doesn't hold
+  up one that's under way or can't be booked.
 - A visit may run on from one of its road's windows into another that touches or overlaps it.
 - Units have no shifts. They can be booked whenever a road permits work.
 - Complaints are merged in the order that they were entered. Each joins the nearest visit that could

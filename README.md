@@ -41,7 +41,7 @@ api GET /wards/east
 
 ## Routes
 Bodies are JSON, and `?` marks an optional field. All but `/login` and `/healthz` need a token. A
-write that repeats an `Idempotency-Key` header isn't done twice.
+write that repeats an `Idempotency-Key` header within a day isn't done twice.
 
 | Route | Who | Body |
 |-|-|-|
@@ -82,10 +82,11 @@ open complaint at those, and no other. A route that's added later would need its
 **Proved of the scheduler,** for any visits and fleet that it's given:
 - Every booking has a robot in service that fits the opening and the depth, a truck, and a traffic
   team if the road needs one. Every minute of it is in the road's permitted hours.
-- A visit is left without a booking only if the town lacks one of those, or long enough hours.
+- A visit is left without a booking only if the town lacks one of those, or its road is never open
+  for long enough at a stretch.
 - No robot, truck or team is booked in two places at once.
-- Its search for a time skips no start that fits in a window and has those units free. The time that
-  it searches from, and which visit it searches for first, are only tested.
+- Its search for a time skips no start that the road's hours permit and that has those units free.
+  The time that it searches from, and which visit it searches for first, are only tested.
 
 **Proved of the merging step:** each group gets its oldest complaint's waiting time, and only places
 that suit all of its complaints. No two groups are left with a place in common. A booking's type has
@@ -102,11 +103,14 @@ no place for a person who enters.
 **Only tested, against plain versions** (src/plain_*.tests and src/wards.tests), after each step of
 drawn histories that change the complaints, the map, the roads, the fleet and the time: where a
 finding sends the search, which complaints are merged and where, the order by waiting time, which
-bookings are kept, when the others start, why a visit waits, and wards' dates.
+bookings are kept, when the others start, why a visit waits, and wards' dates. The same histories
+test that nobody waits for good at another's manhole while there's somewhere else to look, that
+nobody jumps the queue for a visit that they aren't holding up, and that a crew's setting out
+regroups no complaints.
 
 **Only tested otherwise:** the conversion to Kerala's time, which the proofs rely on, whether a visit
 ends as `merged` or `cancelled`, what replies show, clerks keeping to their wards, races and crashes.
 
-**At the quotas** for the map, the fleet and the backlog, a change takes up to about 0.1 s, or 0.5 s
+**At the quotas** for the map, the fleet and the backlog, a change takes up to about 0.1 s, or 0.3 s
 with the worst hours that we know. `slow/largest.py tmp/main PORT` times the routes, and
 test/missed.stet runs the job that books missed visits again.

@@ -117,7 +117,7 @@ fn lead(state: State, fleet: Fleet, complaint: Complaint) -> Lead {
 }
 
 // The needs' manholes, oldest first. A visit that's under way or can't be booked comes last, since
-// nothing downstream holds it up, and so nothing may take its place.
+// nothing downstream holds it up, and so it has no place in the queue to lend.
 fn queue(
   state: State,
   fleet: Fleet,
