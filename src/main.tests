@@ -2,6 +2,7 @@
 // 2027-03-01, just after 14:30 in Kerala.
 import json
 import tasks
+import time
 import server/access_test { Customer }
 import server/request_search
 import server/scenarios { Reply, TestClient, anonymous, as_user, kill, start, wait }
@@ -598,6 +599,55 @@ test "a visit that gets no report is booked again, even if the server was down" 
     wait(1m)
     expect start_of(clerk, entered) == "03-06T09:00"
     expect expected_date(clerk, "east") == `"2027-03-06"`
+  })
+}
+
+// Takes a time in Kerala such as "03-02T11:00", and writes it as replies do.
+fn written(day_and_time: Str) -> Text { "2027-{day_and_time}:00+05:30" }
+
+// Stops in the middle of that minute's first second.
+fn wait_until(day_and_time: Str) {
+  moment = time.parse(written(day_and_time)) else panic("that's a time")
+  wait(moment + 500ms - Clock.now())
+}
+
+// It's Monday at 16:00, so the first visit will be on Tuesday from 09:00 to 11:00.
+fn open_town_at_four() -> Town {
+  town = open_town()
+  wait_until("03-01T16:00")
+  town
+}
+
+fn status_of(client: TestClient, entered: [Reply]) -> Text {
+  entered.map(each => latest(client, each).text_at("status")).join(" ")
+}
+
+test "a late report doesn't close an overflow that came after the visit" {
+  with_server(() => {
+    Town { clerk, crew, .. } = open_town_at_four()
+    first = complain(clerk, "A")
+    wait_until("03-02T13:30")
+    second = complain(clerk, "A")
+    wait_until("03-02T17:30")
+    late = report(crew, first, "cleared")
+    expect status_of(clerk, [first, second]) == "closed open"
+    expect late.text_at("seen_at") == "2027-03-02T11:00:00+05:30"
+    expect planned(clerk) == "A" and start_of(clerk, second) == "03-03T09:00"
+    expect latest(clerk, second).text_at("visit.id") != first.text_at("visit.id")
+  })
+}
+
+test "a late report doesn't move the search for overflows that came after the visit" {
+  with_server(() => {
+    Town { clerk, crew, .. } = open_town_at_four()
+    (a, k) = (complain(clerk, "A"), complain(clerk, "K"))
+    wait_until("03-02T13:30")
+    (b, c) = (complain(clerk, "B"), complain(crew, "C"))
+    wait_until("03-02T17:30")
+    expect report(crew, k, "cleared", ["A"]).status() == 201
+    expect status_of(clerk, [a, k, b, c]) == "closed closed open open"
+    expect planned(clerk) == "K" and start_of(clerk, b) == "03-03T09:00"
+    expect latest(clerk, c).text_at("visit.id") != k.text_at("visit.id")
   })
 }
 
