@@ -1,6 +1,6 @@
 // A slow, plain version of tracing and merging, from README.md and NOTES.md. It shares no code with
 // the service. Each check is given the state before and after one change.
-import ./book { Finding }
+import ./book { Complaint, Finding }
 import ./plain_schedule { has_long_enough_hours }
 import ./state { State }
 
@@ -8,7 +8,14 @@ import ./state { State }
 pub data News {
   clear: List<Text> = [],
   finding: (Text, Finding)? = none,  // and the manhole that it's about
+  seen_at: Moment? = none,           // when the crew looked, if it's a report
   rerouted: Text? = none,
+}
+
+// A report says nothing of a complaint that was entered in a later second than the crew looked.
+pub fn News.bears_on(self, complaint: Complaint) -> Bool {
+  seen_at = @seen_at else return true
+  complaint.entered_at < Moment.from_seconds(seen_at.seconds()) + 1s
 }
 
 // The manhole and all that are below it, down to the outfall.
@@ -42,8 +49,8 @@ pub fn check_trails(before: State, after: State, news: News) {
     var search = Search {}
     if before.complaints.get(id)?.trail is some(trail) {
       near = trail.passed.size
-      earlier = Search { near, far: near + trail.suspects.size - 1 }
-      search = earlier.after(news, pipe_from(before, complaint.manhole))
+      search = Search { near, far: near + trail.suspects.size - 1 }
+      if news.bears_on(complaint) { search = search.after(news, pipe_from(before, complaint.manhole)) }
     }
 
     pipe = pipe_from(after, complaint.manhole)

@@ -29,6 +29,7 @@ type Step =
   | report_at(Spot, Finding)
   | pass_minutes(u8)
   | pass_hours(Hour)
+  | pass_end(seconds: Few)  // to just after the next booking ends
   | set_service(unit: Few, in_service: Bool)
   | set_kind(unit: Few, like: Few)
   | resize(unit: Few, is_slim: Bool, is_long: Bool)
@@ -110,7 +111,7 @@ fn apply(edit state: State, edit tx: Tx, step: Step) -> News? {
     :complain(spot) => _ = complaints.enter(edit state, edit tx, "m{spot}", "")
     :see_clear(spot) => {
       _ = findings.report_clear(edit state, edit tx, "m{spot}", "")
-      return News { clear: ["m{spot}"] }
+      return News { clear: ["m{spot}"], seen_at: tx.now }
     }
     :report(which, finding, also) => {
       open = state.open_visits()
@@ -128,13 +129,15 @@ fn apply(edit state: State, edit tx: Tx, step: Step) -> News? {
 
       expect makes_sense
       clear = if is_flowing { others + ["{visit.manhole}"] } else { others }
-      return News { clear, finding: (visit.manhole, finding) }
+      end = visit.booking().map(made => local_time.moment_of(made.span.end))
+      seen_at = if end is some(left_at) and left_at < tx.now { left_at } else { tx.now }
+      return News { clear, finding: (visit.manhole, finding), seen_at }
     }
     :report_at(spot, finding) => {
       which = try state.open_visits().find_where(((_, visit)) => visit.manhole == "m{spot}")
       return apply(edit state, edit tx, :report(which, finding, none))
     }
-    :pass_minutes(_) | :pass_hours(_) => replan(edit state, edit tx)
+    :pass_minutes(_) | :pass_hours(_) | :pass_end(_) => replan(edit state, edit tx)
     :set_service(which, in_service) =>
       edit_unit(edit state, edit tx, which, unit => unit.in_service = in_service)
     :set_kind(which, like) => edit_unit(edit state, edit tx, which, unit => unit.kind = kinds[like])
@@ -232,9 +235,10 @@ fn check_bookings(state: State, now: Moment) {
   }
 }
 
-fn check_complaints(before: State, after: State, reported_clear: [Text]) {
+fn check_complaints(before: State, after: State, news: News) {
   for (id, complaint) in before.open_complaints() {
-    expect (after.complaint(id).closed_by is not none) == reported_clear.has(complaint.manhole)
+    was_seen_clear = news.clear.has(complaint.manhole) and news.bears_on(complaint)
+    expect (after.complaint(id).closed_by is not none) == was_seen_clear
   }
 
   for (id, complaint) in after.open_complaints() {
@@ -304,20 +308,26 @@ fn check_merging_lasts(state: State, now: Moment) {
     == open.map(((id, visit)) => (id, visit.complaints.sorted()))
 }
 
+fn next_end(state: State, now: Moment) -> Moment? {
+  ends = state.open_visits().filter_map(((_, visit)) => visit.booking()?.span.end)
+  ends.map(end => local_time.moment_of(end)).filter(end => end > now).min()
+}
+
 fn run_history(steps: [Step]) {
   var state = new_town(), now = time.parse("2027-03-01T09:00:00Z") else panic("that's a time")
   for step in steps {
     now += match step {
       :pass_minutes(minutes) => 1m * Int(minutes)
       :pass_hours(count) => 1h * count
-      else => 1s
+      :pass_end(seconds) => (next_end(state, now) else now) - now + 1s * seconds
+      else => 700ms
     }
 
     var tx = saved_state.fake_tx("office", now, office_role)
     before = copy state
     news = apply(edit state, edit tx, step)
     check_bookings(state, now)
-    check_complaints(before, state, news?.clear else [])
+    check_complaints(before, state, news else News {})
     if news is some(told) {
       check_plan(before, state, told, now)
       check_nobody_jumps_queue(state, now)
@@ -380,6 +390,19 @@ fn drawn_change(edit rng: random.Rng) -> Step {
     8 => :extend_hours(first, rng.below(24))
     else => :set_work(spot, 15 + rng.below(706))
   }
+}
+
+// Streets overflow again between the end of a visit and its report.
+test "no late report breaks a rule" (seed: u64) {
+  set_time_limit(120s)
+  var rng = random.new(seed), steps = List<Step>()
+  for _ in 0..6 {
+    steps.extend([:complain(rng.below(7)), :pass_end(rng.below(2))])
+    for _ in 0..rng.below(4) { steps.push(:complain(rng.below(7))) }
+    steps.push(:report(rng.below(6), Finding.all[rng.below(4)], rng.below(7)))
+  }
+
+  run_history(steps)
 }
 
 // Most drawn complaints merge into a visit or two. Here each is found blocked where it is, so that
