@@ -12,9 +12,6 @@ SPEC.md is silent on these. Each says what the service does until the owner deci
 - **Does a complaint keep a merged waiting time after the merge is undone?** Yes, for good.
 - **Does a blockage get a visit if nobody is complaining?** No. If a crew reports `still_blocked`,
   and that all of the overflows are clear, the complaints close and no further visit is booked.
-- **Should a report say when the crew looked?** It counts from when it's entered. So a late one also
-  closes a complaint that came in after the crew left. Until then, for up to 12 hours, that
-  complaint shows the visit that has ended, and its ward's date can be yesterday.
 - **Should work that has ended, but isn't reported yet, outlast a change to the town?** It doesn't.
   If its robot is then taken out of service, the visit is planned again. If that merges it, the
   crew's report gets 409, and they can only report the manhole clear.
@@ -33,6 +30,7 @@ SPEC.md is silent on these. Each says what the service does until the owner deci
 4. Downstream manholes are taken first.
 5. Merging never costs anyone their place: merged complaints keep the oldest one's waiting time.
 6. My complaint stays open, with a visit for it, until my own location is reported clear.
+7. A report never closes a complaint that came in after the crew looked.
 
 ## Other rules
 - A new booking starts no sooner than the first quarter hour that is over 30 minutes away.
@@ -52,7 +50,7 @@ SPEC.md is silent on these. Each says what the service does until the owner deci
   fits, a traffic team or long enough hours. A unit that's out of service still counts. A complaint
   waits at such a manhole only if it's its own, or there's nowhere else to look.
 - A visit never changes its manhole. Another takes its place, and a report on the old one gets 409.
-- Any open visit takes a report, even before its booked time. A report counts from when it's entered.
+- Any open visit takes a report, even before its booked time.
 - A visit with no report 12 hours after its booked end is booked again.
 - A ward's expected date is the day when the last booked visit for its open complaints ends. It
   leaves out `unbooked_complaints`, and is null if there's no such visit.

@@ -63,6 +63,10 @@ write that repeats an `Idempotency-Key` header within a day isn't done twice.
 | `blocked_downstream` | The search moves down the pipe, and merges with any visit that it meets |
 | `still_blocked` | The manhole gets another visit, if an open complaint still suspects it |
 
+A report's `seen_at` is when the crew looked: when the report is entered, or its visit's booked end
+if that's earlier. It neither closes a complaint that was entered in a later second, nor moves its
+search.
+
 A visit is `booked`, `waiting`, `done`, `merged` or `cancelled`. One that's waiting has a `reason`:
 `no_robot_fits`, `robot_out_of_service`, `no_truck`, `no_traffic_team` or `hours_too_short`.
 [NOTES.md](NOTES.md) has the finer rules.

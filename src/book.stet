@@ -19,6 +19,11 @@ pub data Complaint {
   closed_by: Text? = none,  // the report that found its location clear
 }
 
+// It goes by whole seconds, since that's how replies show times and so how crews give them.
+pub fn Complaint.was_entered_by(self, moment: Moment) -> Bool {
+  @entered_at.seconds() <= moment.seconds()
+}
+
 // What a crew found at the manhole that it was sent to, and whether that leaves the manhole clear.
 pub table Finding    | is_clear: Bool {
   cleared            | true
@@ -32,12 +37,16 @@ pub Finding is Json
 // `clear` has the manholes that were flowing. A report that isn't about a visit has no finding.
 pub data Report {
   by: Text,
-  at: Moment,
+  at: Moment,               // when it was entered
+  seen_at: Moment? = none,  // none only if it was saved before reports had one
   visit: Text? = none,
   finding: Finding? = none,
   clear: List<Text>,
   note: Note,
 }
+
+// When the crew looked. The report says nothing of the complaints that were entered after that.
+pub fn Report.looked_at(self) -> Moment { @seen_at else @at }
 
 pub type VisitStatus =
   | open(Outcome)
@@ -53,5 +62,7 @@ pub fn Visit.booking(self) -> Booking? {
   if @status is :open(:booked(booking)) { booking } else { none }
 }
 
+pub fn Visit.booked_end(self) -> Moment? { local_time.moment_of((try @booking()).span.end) }
+
 // When a booking that has had no report counts as missed, so that the visit is booked again.
-pub fn Visit.missed_at(self) -> Moment? { local_time.moment_of((try @booking()).span.end) + 12h }
+pub fn Visit.missed_at(self) -> Moment? { (try @booked_end()) + 12h }

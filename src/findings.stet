@@ -8,11 +8,15 @@ import ./tracing { Trail }
 
 // Saves a report that the manhole is clear, and returns its id.
 pub fn report_clear(edit state: State, edit tx: Tx, manhole: Str, take note: Note) -> Text {
-  claim (old state).reports.row(result) is none and state.reports.row(result)?.clear == [manhole]
-  claim closes_just(old state, state, [manhole], result)
+  claim (old state).reports.row(result) is none
+    and state.reports.row(result) is some(saved)
+    and saved.clear == [manhole]
+    and saved.seen_at == some(tx.now)
+  claim closes_just(old state, state, [manhole], tx.now, result)
 
   id = tx.new_id()
-  save(edit state, edit tx, id, Report { by: tx.user_id, at: tx.now, clear: [manhole], note })
+  report = Report { by: tx.user_id, at: tx.now, seen_at: tx.now, clear: [manhole], note }
+  save(edit state, edit tx, id, report)
   id
 }
 
@@ -26,12 +30,16 @@ pub fn report_visit(
   also_clear: [Text],
   take note: Note,
 ) -> Text {
-  // The report lists just what the crew said was clear, and that decides which complaints close.
+  // The report lists just what the crew said was clear, and when. That decides which complaints
+  // close.
   claim if succeeds {
     (old state).reports.row(result) is none
       and state.reports.row(result) is some(saved)
       and (old state).visits.row(visit_id) is some(sent_to)
-      and closes_just(old state, state, saved.clear, result)
+      and saved.seen_at is some(looked_at)
+      and looked_at
+        == (if sent_to.booked_end() is some(end) and end < tx.now { end } else { tx.now })
+      and closes_just(old state, state, saved.clear, looked_at, result)
       and every manhole: Text {
         saved.clear.has(manhole)
           == (also_clear.has(manhole)
@@ -50,15 +58,16 @@ pub fn report_visit(
     "a manhole can't be both blocked and clear",
   )
 
+  looked_at = min(tx.now, visit.booked_end() else tx.now)
   var clear = Set<Text>()
   match finding {
     :cleared | :no_blockage => clear.add(visit.manhole)
-    :still_blocked => retrace(edit state, trail => trail.after_blocked_at(visit.manhole))
+    :still_blocked => retrace(edit state, looked_at, trail => trail.after_blocked_at(visit.manhole))
     :blocked_downstream => {
       below = state.manhole(visit.manhole).drains_to
         else fail error.conflict("the map has nothing below that manhole", code: "at_outfall")
       onward = state.path_from(below, tracing.reach)
-      retrace(edit state, trail => trail.after_backed_up(visit.manhole, onward))
+      retrace(edit state, looked_at, trail => trail.after_backed_up(visit.manhole, onward))
     }
   }
 
@@ -68,6 +77,7 @@ pub fn report_visit(
   report = Report {
     by: tx.user_id,
     at: tx.now,
+    seen_at: looked_at,
     visit: visit_id,
     finding,
     clear: clear.keys(),
@@ -78,11 +88,13 @@ pub fn report_visit(
   id
 }
 
-// A finding bears on every complaint that suspects its manhole, and not only on the visit's own.
-fn retrace(edit state: State, update: fn(Trail) -> Trail) {
+// A finding bears on every complaint that suspects its manhole, and not only on the visit's own,
+// unless it came in after the crew looked.
+fn retrace(edit state: State, looked_at: Moment, update: fn(Trail) -> Trail) {
   claim closes_none(old state, state)
 
   for (id, complaint) in state.open_complaints() {
+    if not complaint.was_entered_by(looked_at) { continue }
     trail = update(complaint.trail)
     if trail != complaint.trail { _ = state.complaints.update(id, row => row.trail = trail) }
   }
@@ -91,15 +103,15 @@ fn retrace(edit state: State, update: fn(Trail) -> Trail) {
 // Saves the report, closes the complaints at its clear manholes, and plans the rest again.
 fn save(edit state: State, edit tx: Tx, report_id: Str, report: Report) {
   claim (old state).reports.row(report_id) is none and state.reports.row(report_id) == some(report)
-  claim closes_just(old state, state, report.clear, report_id)
+  claim closes_just(old state, state, report.clear, report.looked_at(), report_id)
 
   state.reports.insert(report_id, report)
   seen = Set.of(report.clear)
-  close(edit state, report_id, seen)
-  prove closes_just(old state, state, report.clear, report_id)
+  close(edit state, report_id, seen, report.looked_at())
+  prove closes_just(old state, state, report.clear, report.looked_at(), report_id)
 
   // Of several clear manholes below an overflow, only the highest matters.
-  retrace(edit state, trail => {
+  retrace(edit state, report.looked_at(), trail => {
     whole = trail.passed + trail.suspects
     trail.after_flowing(whole.first_where(manhole => seen.has(manhole)) else return trail)
   })
@@ -107,23 +119,27 @@ fn save(edit state: State, edit tx: Tx, report_id: Str, report: Report) {
   planning.replan(edit state, edit tx)
 }
 
-fn close(edit state: State, report_id: Str, seen: Set<Text>) {
-  claim closes_just(old state, state, seen.keys(), report_id)
+fn close(edit state: State, report_id: Str, seen: Set<Text>, looked_at: Moment) {
+  claim closes_just(old state, state, seen.keys(), looked_at, report_id)
 
   open = state.open_complaints()
   for at, (id, complaint) in open {
     invariant every key: Text {
       earlier = (old state).complaints.row(key)
-      if earlier is some(row) and seen.has(row.manhole) and any i in 0..at { open[i].0 == key } {
+      if earlier is some(row)
+          and seen.has(row.manhole)
+          and row.was_entered_by(looked_at)
+          and any i in 0..at { open[i].0 == key } {
         state.complaints.row(key) is some(later)
           and later.manhole == row.manhole
+          and later.entered_at == row.entered_at
           and later.closed_by == some(report_id)
       } else {
         state.complaints.row(key) == earlier
       }
     }
 
-    if seen.has(complaint.manhole) {
+    if seen.has(complaint.manhole) and complaint.was_entered_by(looked_at) {
       state.complaints.put(id, Complaint { ..complaint, visit: none, closed_by: report_id })
     }
   }

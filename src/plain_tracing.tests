@@ -50,7 +50,9 @@ pub fn check_trails(before: State, after: State, news: News) {
     if before.complaints.get(id)?.trail is some(trail) {
       near = trail.passed.size
       search = Search { near, far: near + trail.suspects.size - 1 }
-      if news.bears_on(complaint) { search = search.after(news, pipe_from(before, complaint.manhole)) }
+      if news.bears_on(complaint) {
+        search = search.after(news, pipe_from(before, complaint.manhole))
+      }
     }
 
     pipe = pipe_from(after, complaint.manhole)

@@ -21,6 +21,7 @@ data ReportView is Json {
   id: Text,
   by: Text,
   at: Text,
+  seen_at: Text,
   visit: Text?,
   finding: Finding?,
   clear: List<Text>,
@@ -28,8 +29,10 @@ data ReportView is Json {
 }
 
 fn view(state: State, id: Str) -> ReportView {
-  Report { by, at, visit, finding, clear, note } = error.found(state.reports.get(id))
-  ReportView { id, by, at: local_time.format(at), visit, finding, clear, note }
+  report = error.found(state.reports.get(id))
+  Report { by, at, visit, finding, clear, note, .. } = report
+  seen_at = local_time.format(report.looked_at())
+  ReportView { id, by, at: local_time.format(at), seen_at, visit, finding, clear, note }
 }
 
 fn show(_: SignedIn<Text>, id: Str) -> ReportView { view(database.state(), id) }

@@ -83,14 +83,23 @@ pub fn State.path_from(self, id: Str, pipes: Size) -> List<Text> {
   path
 }
 
-// The report has closed the complaints that were open at these manholes. No other has been closed,
-// opened, added or moved.
-pub spec fn closes_just(before: State, after: State, clear: [Text], report: Text?) -> Bool {
+// The report has closed the open complaints at these manholes that were entered by the second of
+// `seen_at`. No other has been closed, opened, added or moved.
+pub spec fn closes_just(
+  before: State,
+  after: State,
+  clear: [Text],
+  seen_at: Moment,
+  report: Text?,
+) -> Bool {
   every id: Text {
     if before.complaints.row(id) is some(earlier) {
-      is_closing = earlier.closed_by is none and clear.has(earlier.manhole)
+      is_closing = earlier.closed_by is none
+        and clear.has(earlier.manhole)
+        and earlier.entered_at.seconds() <= seen_at.seconds()
       after.complaints.row(id) is some(later)
         and later.manhole == earlier.manhole
+        and later.entered_at == earlier.entered_at
         and later.closed_by == if is_closing { report } else { earlier.closed_by }
     } else {
       after.complaints.row(id) is none
@@ -99,7 +108,7 @@ pub spec fn closes_just(before: State, after: State, clear: [Text], report: Text
 }
 
 pub spec fn closes_none(before: State, after: State) -> Bool {
-  closes_just(before, after, [], none)
+  closes_just(before, after, [], Moment.epoch(), none)
 }
 
 fn is_double_booked(bookings: [Booking]) -> Bool {
@@ -204,10 +213,11 @@ pub State is saved_state.Stored {
       not before.reports.has(report)
         and reports.get(report) is some(seen)
         and seen.clear.has(complaint.manhole)
+        and complaint.entered_at.seconds() <= seen.looked_at().seconds()
     })
 
     kept_closed_when_clear = tx.keeps_rule(
-      "only a new report that its own location is clear closes a complaint",
+      "only a new report that its own location was since seen clear closes a complaint",
       closed_when_clear,
     )
     proved require kept_closed_when_clear

@@ -42,8 +42,15 @@ fn edit_complaint(edit state: State, change: fn(edit Complaint)) {
   expect state.complaints.update(id, change)
 }
 
-fn close_by_report_of(edit state: State, manhole: Str) {
-  state.reports.insert("report", Report { by: "crew", at: start, clear: [manhole], note: "" })
+fn close_by_report_of(edit state: State, manhole: Str, seen_at: Moment = start) {
+  state.reports.insert("report", Report {
+    by: "crew",
+    at: start,
+    seen_at,
+    clear: [manhole],
+    note: "",
+  })
+
   edit_complaint(edit state, complaint => complaint.closed_by = "report")
   replan(edit state)
 }
@@ -88,6 +95,12 @@ test "a complaint is closed only by a crew's report of its own location" {
   expect broken_by("crew", state => close_by_report_of(edit state, "A")) == ""
   expect broken_by("crew", state => close_by_report_of(edit state, "B")).contains("own location")
   expect broken_by("clerk", state => close_by_report_of(edit state, "A")).contains("only a crew")
+}
+
+test "a complaint isn't closed by what a crew saw before it was entered" {
+  expect broken_by("crew", state => close_by_report_of(edit state, "A", start - 1s)) == ""
+  expect broken_by("crew", state => close_by_report_of(edit state, "A", start - 1_001ms))
+    .contains("since seen clear")
 }
 
 test "a complaint keeps its row, its waiting time and a visit" {
