@@ -52,8 +52,8 @@ write that repeats an `Idempotency-Key` header within a day isn't done twice.
 | `PUT /manholes/:id` | office | `ward`, `road`, `opening_mm`, `depth_mm`, `drains_to?`, `work_minutes?` (120, including travel). Enter the downstream one first |
 | `PUT /fleet/:id`, `DELETE /fleet/:id` | office | `kind` (`robot`, `truck` or `traffic_team`), `in_service?`, and a robot's `min_opening_mm` and `max_depth_mm` |
 | `POST /complaints` | the ward's clerk, crew, office | `manhole`, `note?` |
-| `POST /visits/:id/report` | crew, office | `finding`, `also_clear?` (other manholes seen flowing), `note?` |
-| `POST /manholes/:id/clear` | crew, office | `note?` |
+| `POST /visits/:id/report` | crew, office | `finding`, `also_clear?` (other manholes seen flowing), `seen_at?`, `note?` |
+| `POST /manholes/:id/clear` | crew, office | `seen_at?`, `note?` |
 | `GET /wards`, `/wards/:id`, `/fleet`, `/visits`, `/visits/:id`, `/complaints/:id`, `/manholes/:id`, `/reports/:id` | all staff | |
 | `GET /roads`, `/manholes`, `/complaints` | all staff | In pages: `?limit=`, and `?from=` with the last page's `next`. Complaints also take `?ward=` and `?status=closed` |
 
@@ -63,9 +63,11 @@ write that repeats an `Idempotency-Key` header within a day isn't done twice.
 | `blocked_downstream` | The search moves down the pipe, and merges with any visit that it meets |
 | `still_blocked` | The manhole gets another visit, if an open complaint still suspects it |
 
-A report's `seen_at` is when the crew looked: when the report is entered, or its visit's booked end
-if that's earlier. It neither closes a complaint that was entered in a later second, nor moves its
-search.
+A report's `seen_at` is when the crew looked, as in `2027-03-02T11:00:00+05:30`. One that's unreadable
+or in the future gets 400. A report neither closes a complaint that was entered in a later second,
+nor moves its search. Without `seen_at`, it counts from when it's entered, or from its visit's booked
+end if that's earlier. So **a crew needs `seen_at` if it ran late, or if its visit has been booked
+again since it looked.** It also needs it to report a manhole clear some time after seeing it.
 
 A visit is `booked`, `waiting`, `done`, `merged` or `cancelled`. One that's waiting has a `reason`:
 `no_robot_fits`, `robot_out_of_service`, `no_truck`, `no_traffic_team` or `hours_too_short`.

@@ -6,16 +6,30 @@ import ./planning
 import ./state { closes_just, closes_none, State }
 import ./tracing { Trail }
 
-// Saves a report that the manhole is clear, and returns its id.
-pub fn report_clear(edit state: State, edit tx: Tx, manhole: Str, take note: Note) -> Text {
+// Saves a report that the manhole is clear, and returns its id. `seen_at` is when the crew says
+// that it looked.
+pub fn report_clear(
+  edit state: State,
+  edit tx: Tx,
+  manhole: Str,
+  seen_at: Moment?,
+  take note: Note,
+) -> Text {
   claim (old state).reports.row(result) is none
     and state.reports.row(result) is some(saved)
     and saved.clear == [manhole]
-    and saved.seen_at == some(tx.now)
-  claim closes_just(old state, state, [manhole], tx.now, result)
+    and saved.seen_at == some(seen_at else tx.now)
+  claim closes_just(old state, state, [manhole], seen_at else tx.now, result)
 
   id = tx.new_id()
-  report = Report { by: tx.user_id, at: tx.now, seen_at: tx.now, clear: [manhole], note }
+  report = Report {
+    by: tx.user_id,
+    at: tx.now,
+    seen_at: seen_at else tx.now,
+    clear: [manhole],
+    note,
+  }
+
   save(edit state, edit tx, id, report)
   id
 }
@@ -28,6 +42,7 @@ pub fn report_visit(
   visit_id: Str,
   finding: Finding,
   also_clear: [Text],
+  seen_at: Moment?,
   take note: Note,
 ) -> Text {
   // The report lists just what the crew said was clear, and when. That decides which complaints
@@ -37,8 +52,11 @@ pub fn report_visit(
       and state.reports.row(result) is some(saved)
       and (old state).visits.row(visit_id) is some(sent_to)
       and saved.seen_at is some(looked_at)
-      and looked_at
-        == (if sent_to.booked_end() is some(end) and end < tx.now { end } else { tx.now })
+      and looked_at == match (seen_at, sent_to.booked_end()) {
+        (some(given), _) => given
+        (none, some(end)) if end < tx.now => end
+        else => tx.now
+      }
       and closes_just(old state, state, saved.clear, looked_at, result)
       and every manhole: Text {
         saved.clear.has(manhole)
@@ -58,7 +76,7 @@ pub fn report_visit(
     "a manhole can't be both blocked and clear",
   )
 
-  looked_at = min(tx.now, visit.booked_end() else tx.now)
+  looked_at = seen_at else min(tx.now, visit.booked_end() else tx.now)
   var clear = Set<Text>()
   match finding {
     :cleared | :no_blockage => clear.add(visit.manhole)

@@ -651,6 +651,58 @@ test "a late report doesn't move the search for overflows that came after the vi
   })
 }
 
+test "a crew says when it looked, which has to be a time that has come" {
+  with_server(() => {
+    Town { clerk, crew, .. } = open_town_at_four()
+    first = complain(clerk, "A")
+    wait_until("03-02T13:30")
+    second = complain(clerk, "A")
+    wait_until("03-02T17:30")
+    (path, form) = each(
+      ("/visits/{first.text_at("visit.id")}/report", json.object().put("finding", "cleared")),
+      ("/manholes/A/clear", json.object()),
+    )
+
+    for bad in [
+      "noon",
+      "",
+      "2027-03-02T11:00:00",
+      written("03-02T18:00"),
+      "2027-03-02T17:30:01+05:30",
+    ] {
+      expect crew.post(path, form.put("seen_at", bad).finish()).status() == 400
+      expect latest(clerk, second).body == second.body
+    }
+
+    accepted = crew.post(path, form.put("seen_at", second.text_at("entered_at")).finish())
+    expect accepted.text_at("seen_at") == written("03-02T13:30")
+    expect clerk.get("/reports/{accepted.text_at("id")}").body == accepted.body
+    expect status_of(clerk, [first, second]) == "closed closed" and planned(clerk) == ""
+  })
+}
+
+fn report_clear_at(crew: TestClient, manhole: Str, seen_at: Str) -> Reply {
+  crew.post("/manholes/{manhole}/clear", json.object().put("seen_at", seen_at).finish())
+}
+
+test "a manhole that was seen clear between two complaints closes only the first" {
+  with_server(() => {
+    Town { clerk, crew, .. } = open_town_at_four()
+    first = complain(clerk, "A")
+    wait_until("03-01T16:30")
+    second = complain(clerk, "A")
+    wait_until("03-01T16:45")
+    expect report_clear_at(crew, "A", "0000-01-01T00:00:00Z").status() == 201
+    expect status_of(clerk, [first, second]) == "open open"
+
+    expect report_clear_at(crew, "A", written("03-01T16:15")).status() == 201
+    expect status_of(clerk, [first, second]) == "closed open"
+    expect latest(clerk, second).text_at("visit.id") == first.text_at("visit.id")
+    expect latest(clerk, second).text_at("waiting_since") == written("03-01T16:00")
+    expect report_clear(crew, "A").text_at("seen_at") == written("03-01T16:45")
+  })
+}
+
 test "complaints that are entered at once still share one visit" {
   with_server(() => {
     Town { clerk, crew, .. } = open_town()

@@ -22,10 +22,20 @@ type Spot = Int where 0 <= it < 20
 type Hour = Int where 0 <= it < 24
 type Few = Int where 0 <= it < 6
 
+// How long before its report a crew says that it looked.
+type Lag = seconds(Few) | hours(Hour)
+
+fn Lag.before(self, now: Moment) -> Moment {
+  match self {
+    :seconds(count) => now - 1s * count
+    :hours(count) => now - 1h * count
+  }
+}
+
 type Step =
   | complain(Spot)
-  | see_clear(Spot)
-  | report(visit: Spot, finding: Finding, also_clear: Spot?)
+  | see_clear(Spot, Lag?)
+  | report(visit: Spot, finding: Finding, also_clear: Spot?, lag: Lag?)
   | report_at(Spot, Finding)
   | pass_minutes(u8)
   | pass_hours(Hour)
@@ -109,11 +119,12 @@ fn edit_manhole(edit state: State, edit tx: Tx, spot: Spot, change: fn(edit Manh
 fn apply(edit state: State, edit tx: Tx, step: Step) -> News? {
   match step {
     :complain(spot) => _ = complaints.enter(edit state, edit tx, "m{spot}", "")
-    :see_clear(spot) => {
-      _ = findings.report_clear(edit state, edit tx, "m{spot}", "")
-      return News { clear: ["m{spot}"], seen_at: tx.now }
+    :see_clear(spot, lag) => {
+      given = lag.map(it => it.before(tx.now))
+      _ = findings.report_clear(edit state, edit tx, "m{spot}", given, "")
+      return News { clear: ["m{spot}"], seen_at: given else tx.now }
     }
-    :report(which, finding, also) => {
+    :report(which, finding, also, lag) => {
       open = state.open_visits()
       if open.is_empty() { return none }
       (id, visit) = open[which % open.size]
@@ -122,7 +133,8 @@ fn apply(edit state: State, edit tx: Tx, step: Step) -> News? {
       makes_sense = (is_flowing or not others.has(visit.manhole))
         and (finding is not :blocked_downstream
           or state.manhole(visit.manhole).drains_to is not none)
-      _ = findings.report_visit(edit state, edit tx, id, finding, others, "") catch _ {
+      given = lag.map(it => it.before(tx.now))
+      _ = findings.report_visit(edit state, edit tx, id, finding, others, given, "") catch _ {
         expect not makes_sense
         return none
       }
@@ -130,12 +142,12 @@ fn apply(edit state: State, edit tx: Tx, step: Step) -> News? {
       expect makes_sense
       clear = if is_flowing { others + ["{visit.manhole}"] } else { others }
       end = visit.booking().map(made => local_time.moment_of(made.span.end))
-      seen_at = if end is some(left_at) and left_at < tx.now { left_at } else { tx.now }
+      seen_at = given else if end is some(left_at) and left_at < tx.now { left_at } else { tx.now }
       return News { clear, finding: (visit.manhole, finding), seen_at }
     }
     :report_at(spot, finding) => {
       which = try state.open_visits().find_where(((_, visit)) => visit.manhole == "m{spot}")
-      return apply(edit state, edit tx, :report(which, finding, none))
+      return apply(edit state, edit tx, :report(which, finding, none, none))
     }
     :pass_minutes(_) | :pass_hours(_) | :pass_end(_) => replan(edit state, edit tx)
     :set_service(which, in_service) =>
@@ -348,10 +360,10 @@ test "no long history breaks a rule" (seed: u64) {
   var rng = random.new(seed)
   run_history(List.filled_by(60, _ => match rng.below(12) {
     0..=3 => Step.complain(rng.below(20))
-    4 | 5 => :report(rng.below(6), Finding.all[rng.below(4)], none)
+    4 | 5 => :report(rng.below(6), Finding.all[rng.below(4)], none, none)
     6 => :pass_minutes(u8(rng.below(120)))
     7 => :pass_hours(rng.below(24))
-    8 => :see_clear(rng.below(20))
+    8 => :see_clear(rng.below(20), none)
     9 => :set_service(rng.below(6), rng.below(3) > 0)
     10 => :measure(rng.below(20), rng.below(2) == 0, rng.below(2) == 0)
     else => :reroute(rng.below(20), rng.below(20))
@@ -368,7 +380,7 @@ test "no change to the town breaks a rule" (seed: u64) {
     steps.push(if rng.below(4) == 0 { :pass_hours(rng.below(24)) } else { :pass_minutes(50) })
     steps.push(drawn_change(edit rng))
     if rng.below(2) == 0 {
-      steps.push(:report(rng.below(6), Finding.all[rng.below(4)], rng.below(10)))
+      steps.push(:report(rng.below(6), Finding.all[rng.below(4)], rng.below(10), none))
     }
   }
 
@@ -399,7 +411,9 @@ test "no late report breaks a rule" (seed: u64) {
   for _ in 0..6 {
     steps.extend([:complain(rng.below(7)), :pass_end(rng.below(2))])
     for _ in 0..rng.below(4) { steps.push(:complain(rng.below(7))) }
-    steps.push(:report(rng.below(6), Finding.all[rng.below(4)], rng.below(7)))
+    lag: Lag? = if rng.below(2) == 0 { none } else { Lag.seconds(rng.below(4)) }
+    if rng.below(3) == 0 { steps.push(:see_clear(rng.below(7), lag)) }
+    steps.push(:report(rng.below(6), Finding.all[rng.below(4)], rng.below(7), lag))
   }
 
   run_history(steps)
@@ -441,7 +455,7 @@ test "truthful crews close every complaint" (blocked_spots: List<Spot>, spots: L
       :no_blockage
     }
 
-    _ = findings.report_visit(edit state, edit tx, id, finding, [], "")
+    _ = findings.report_visit(edit state, edit tx, id, finding, [], none, "")
   }
 
   expect state.open_complaints().is_empty()

@@ -1,6 +1,7 @@
 // The routes for crews' reports.
 import error
 import json { Json }
+import time
 import server/http { Created, Request, Response, SignedIn }
 import server/saved_state { Tx }
 import server/verbs { Verbs }
@@ -43,30 +44,68 @@ fn permit_report(state: State, tx: Tx) {
   }
 }
 
-data ClearForm is Json { note: Note = "" }
-
-fn report_clear(caller: SignedIn<Text>, request: Request, id: Code, form: ClearForm) -> Response {
-  claim before findings.report_clear(_, _, manhole, _) { manhole == id }
-
-  database.write(request, caller, (state, tx) => {
-    permit_report(state, tx)
-    _ = error.found(state.manholes.get(id))
-    report = findings.report_clear(edit state, edit tx, id, form.note)
-    Created(view(state, report)).respond()
-  })
+fn read_seen_at(sent: Text?, now: Moment) -> Moment? {
+  text = try sent
+  seen_at = error.check_field(
+    "seen_at",
+    time.parse(text),
+    "must be a time such as 2027-03-02T11:00:00+05:30",
+  )
+  error.check(seen_at <= now, "seen_at can't be in the future")
+  seen_at
 }
 
-data VisitForm is Json { finding: Finding, also_clear: List<Text> = [], note: Note = "" }
+spec fn is_as_sent(seen_at: Moment?, sent: Text?) -> Bool {
+  if sent is some(text) {
+    seen_at is not none and seen_at == time.parse(text)
+  } else {
+    seen_at is none
+  }
+}
 
-fn report_visit(caller: SignedIn<Text>, request: Request, id: Str, form: VisitForm) -> Response {
-  claim before findings.report_visit(_, _, visit, finding, also_clear, _) {
-    visit == id and finding == form.finding and also_clear == form.also_clear
+data ClearForm is Json { seen_at: Text?, note: Note = "" }
+
+fn report_clear(caller: SignedIn<Text>, request: Request, id: Code, form: ClearForm) -> Response {
+  claim before findings.report_clear(_, _, manhole, seen_at, _) {
+    manhole == id and is_as_sent(seen_at, form.seen_at)
   }
 
   database.write(request, caller, (state, tx) => {
     permit_report(state, tx)
-    report =
-      findings.report_visit(edit state, edit tx, id, form.finding, form.also_clear, form.note)
+    _ = error.found(state.manholes.get(id))
+    seen_at = read_seen_at(form.seen_at, tx.now)
+    report = findings.report_clear(edit state, edit tx, id, seen_at, form.note)
+    Created(view(state, report)).respond()
+  })
+}
+
+data VisitForm is Json {
+  finding: Finding,
+  also_clear: List<Text> = [],
+  seen_at: Text?,
+  note: Note = "",
+}
+
+fn report_visit(caller: SignedIn<Text>, request: Request, id: Str, form: VisitForm) -> Response {
+  claim before findings.report_visit(_, _, visit, finding, also_clear, seen_at, _) {
+    visit == id
+      and finding == form.finding
+      and also_clear == form.also_clear
+      and is_as_sent(seen_at, form.seen_at)
+  }
+
+  database.write(request, caller, (state, tx) => {
+    permit_report(state, tx)
+    seen_at = read_seen_at(form.seen_at, tx.now)
+    report = findings.report_visit(
+      edit state,
+      edit tx,
+      id,
+      form.finding,
+      form.also_clear,
+      seen_at,
+      form.note,
+    )
     Created(view(state, report)).respond()
   })
 }
