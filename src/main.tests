@@ -703,6 +703,25 @@ test "a manhole that was seen clear between two complaints closes only the first
   })
 }
 
+test "a complaint that comes in after its visit has ended gives its ward no date" {
+  with_server(() => {
+    Town { office, clerk, crew } = open_town_at_four()
+    expect put_road(office, "lane", "15:00", "17:00").status() == 200
+    for manhole in ["A", "K"] { _ = complain(clerk, manhole) }
+    wait_until("03-03T00:30")
+    late = complain(crew, "C")
+    west = clerk.get("/wards/west")
+    expect west.json_at("expected_date") == "null"
+    expect west.int_at("open_complaints") == 1 and west.int_at("unbooked_complaints") == 1
+    expect expected_date(clerk, "east") == `"2027-03-02"`
+
+    wait_until("03-03T05:01")
+    expect planned(clerk) == "K" and start_of(clerk, late) == "03-03T15:00"
+    expect clerk.get("/wards/west").int_at("unbooked_complaints") == 0
+    expect expected_date(clerk, "west") == `"2027-03-03"`
+  })
+}
+
 test "complaints that are entered at once still share one visit" {
   with_server(() => {
     Town { clerk, crew, .. } = open_town()
