@@ -3,7 +3,13 @@
 pub fn check_outlooks(state: State) {
   for (id, ward) in state.wards.all().to_list() {
     own = state.open_complaints().filter(((_, each)) => state.manhole(each.manhole).ward == id)
-    ends = own.filter_map(((_, each)) => state.visit(try each.visit).booking()?.span.end)
+
+    // Work that was over before a complaint came in isn't booked for it.
+    ends = own.filter_map(((_, each)) => {
+      end = try state.visit(try each.visit).booking()?.span.end
+      if each.entered_at < local_time.moment_of(end) + 1s { some(end) } else { none }
+    })
+
     shown = view(id, ward, outlooks(state))
     expect shown.open_complaints == own.size
     expect shown.unbooked_complaints == own.size - ends.size
