@@ -54,6 +54,8 @@ SPEC.md is silent on these. Each says what the service does until the owner deci
 - A visit with no report 12 hours after its booked end is booked again.
 - A ward's expected date is the day when the last booked visit for its open complaints ends. It
   leaves out `unbooked_complaints`, and is null if there's no such visit.
+- A complaint that's entered in a later second than its visit's booked end waits for that visit's
+  report, or for it to be booked again. Meanwhile it counts in `unbooked_complaints`.
 - Changing a manhole's pipe starts the search over for the complaints that were traced through it.
 - The office chooses a new account's password, so it can use that account until the owner changes it.
 - Quotas, past which a write gets 409: 1,000 open complaints, 50,000 manholes, 10,000 roads, 500

@@ -24,12 +24,15 @@ fn outlooks(state: State) -> Map<Text, Outlook> {
   for (_, visit) in state.open_visits() {
     end = visit.booking()?.span.end
     for id in visit.complaints {
-      ward = state.manhole(state.complaint(id).manhole).ward
-      edit outlook = by_ward.get_or_insert(ward, Outlook {})
+      complaint = state.complaint(id)
+      edit outlook = by_ward.get_or_insert(state.manhole(complaint.manhole).ward, Outlook {})
       outlook.open += 1
-      match end {
-        some(minute) => outlook.last_end = max(minute, outlook.last_end else minute)
-        none => outlook.unbooked += 1
+
+      // One that came in after the work had ended is waiting for the report, or for a new booking.
+      if end is some(minute) and complaint.was_entered_by(local_time.moment_of(minute)) {
+        outlook.last_end = max(minute, outlook.last_end else minute)
+      } else {
+        outlook.unbooked += 1
       }
     }
   }
