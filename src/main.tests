@@ -722,6 +722,74 @@ test "a complaint that comes in after its visit has ended gives its ward no date
   })
 }
 
+const broken_robot = `{"kind":"robot","min_opening_mm":500,"max_depth_mm":4000,"in_service":false}`
+
+test "work that has ended stands when its robot breaks down, until it's reported or missed" {
+  with_server(() => {
+    Town { office, clerk, crew } = open_town_at_four()
+    a = complain(clerk, "A")
+    wait_until("03-02T09:30")
+    b = complain(clerk, "B")
+    wait_until("03-02T11:30")
+    expect office.put("/fleet/robot-1", broken_robot).status() == 200
+    expect planned(clerk) == "A B" and latest(clerk, a).body == a.body
+    expect latest(clerk, b).text_at("visit.reason") == "robot_out_of_service"
+
+    if each("reported", "missed") == "reported" {
+      path = "/visits/{a.text_at("visit.id")}/report"
+      expect crew.post(path, `{"finding":"cleared"}`).status() == 201
+      expect status_of(clerk, [a, b]) == "closed open"
+    } else {
+      wait_until("03-02T23:01")
+      shared = latest(clerk, a)
+      expect planned(clerk) == "J" and shared.text_at("visit.status") == "waiting"
+      expect shared.int_at("visit.complaint_count") == 2
+    }
+  })
+}
+
+test "work that has ended isn't booked again when the town changes" {
+  with_server(() => {
+    Town { office, clerk, crew } = open_town_at_four()
+    entered = complain(clerk, "A")
+    expect office.put("/fleet/spare", small_robot.replace("4000", "5000")).status() == 200
+    wait_until("03-02T11:00")
+    changed = match each("robot", "truck", "hours", "help", "depth", "pipe") {
+      "robot" => office.put("/fleet/robot-1", broken_robot)
+      "truck" => office.delete("/fleet/truck-1")
+      "hours" => put_road(office, "lane", "12:00", "17:00")
+      "help" => put_road(office, "lane", "09:00", "17:00", needs_help: true)
+      "depth" => put_manhole(office, "A", "J", depth_mm: 5_000)
+      else => put_manhole(office, "A", "X")
+    }
+
+    expect changed.status() < 300 and latest(clerk, entered).body == entered.body
+
+    // A login doesn't plan again, but it has to pass the check at each save.
+    kill()
+    start([])
+    expect latest(log_in("clerk"), entered).body == entered.body
+    expect report(crew, entered, "cleared").status() == 201 and planned(clerk) == ""
+  })
+}
+
+test "work that has ended is still dropped if its complaints close or are traced elsewhere" {
+  with_server(() => {
+    Town { office, clerk, crew } = open_town_at_four()
+    _ = complain(clerk, "A")
+    visit = complain(clerk, "B").text_at("visit.id")
+    wait_until("03-02T11:30")
+    expect report_clear(crew, "A").status() == 201 and planned(clerk) == "J"
+    changed = if each(true, false) {
+      report_clear(crew, "B")
+    } else {
+      put_manhole(office, "B", "X")
+    }
+
+    expect changed.status() < 300 and clerk.get("/visits/{visit}").text_at("status") == "cancelled"
+  })
+}
+
 test "complaints that are entered at once still share one visit" {
   with_server(() => {
     Town { clerk, crew, .. } = open_town()
