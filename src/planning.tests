@@ -387,6 +387,22 @@ test "no change to the town breaks a rule" (seed: u64) {
   run_history(steps)
 }
 
+test "no change to the town after a visit has ended breaks a rule" (seed: u64) {
+  set_time_limit(120s)
+  var rng = random.new(seed), steps = List<Step>()
+  for _ in 0..6 {
+    steps.extend([:complain(rng.below(10)), :pass_end(0), :complain(rng.below(10))])
+    for _ in 0..2 { steps.push(drawn_change(edit rng)) }
+    steps.push(match rng.below(4) {
+      0 => :pass_hours(rng.below(24))
+      1 => :reroute(rng.below(10), rng.below(10))
+      else => :report(rng.below(6), Finding.all[rng.below(4)], rng.below(10), none)
+    })
+  }
+
+  run_history(steps)
+}
+
 fn drawn_change(edit rng: random.Rng) -> Step {
   (spot, unit) = (rng.below(10), rng.below(6))
   (first, second) = (rng.below(2) == 0, rng.below(2) == 0)

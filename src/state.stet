@@ -129,6 +129,15 @@ fn oldest_wait(before: State, ids: [Text], now: Moment) -> Moment? {
   ids.map(id => before.complaints.read(id, complaint => complaint.waiting_since) else now).min()
 }
 
+// One of the visit's complaints is still open, and still suspects its manhole.
+fn is_still_needed(state: State, visit: Visit) -> Bool {
+  visit.complaints.any(id => {
+    state.complaints.get(id) is some(complaint)
+      and complaint.closed_by is none
+      and complaint.trail.suspects.has(visit.manhole)
+  })
+}
+
 pub State is saved_state.Stored {
   keeps_members = true
 
@@ -178,6 +187,18 @@ pub State is saved_state.Stored {
       "a visit is never removed, and a new booking gives half an hour's notice",
       gives_notice,
     )
+
+    keeps_ended_work = visits.all_changes(before.visits, (_, earlier, later) => {
+      known = earlier else return true
+      visit = later else return false
+      is_missed = known.missed_at() is some(deadline) and deadline <= tx.now
+      if is_missed or not known.has_ended(tx.now) { return true }
+      visit.status == known.status
+        or visit.status is :done(_, _)
+        or not is_still_needed(after, known)
+    })
+
+    tx.guard_rule("work that has ended stands until it's reported or missed", keeps_ended_work)
 
     // Downstream first. It's proved and not tested here, since a test would walk the whole map.
     if not tx.skips_proof {

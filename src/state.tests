@@ -29,8 +29,12 @@ fn broken_by(user: Str, make_edit: fn(edit State)) -> Text {
 }
 
 fn broken_from(before: State, user: Str, make_edit: fn(edit State)) -> Text {
+  broken_at(start, before, user, make_edit)
+}
+
+fn broken_at(now: Moment, before: State, user: Str, make_edit: fn(edit State)) -> Text {
   role = if user == "office" { office_role } else { 0 }
-  var after = copy before, tx = saved_state.fake_tx(user, start, role)
+  var after = copy before, tx = saved_state.fake_tx(user, now, role)
   make_edit(edit after)
   saved_state.run_rules(before, after, edit tx)
   tx.broken_rule.map(rule => "{rule}") else ""
@@ -173,6 +177,25 @@ fn broken_by_booking_in(minutes: Int) -> Text {
 test "a new booking can't be too soon, or in the past" {
   expect broken_by_booking_in(31) == ""
   expect broken_by_booking_in(each(30, -60)).contains("half an hour's notice")
+}
+
+// Makes the edit this long after the booking at A has ended.
+fn broken_after_work(delay: Duration, make_edit: fn(edit State)) -> Text {
+  before = busy_town()
+  end = before.open_visits()[0].1.booked_end() else panic("A is booked")
+  broken_at(end + delay, before, "office", make_edit)
+}
+
+fn broken_by_unbooking(delay: Duration) -> Text {
+  broken_after_work(
+    delay,
+    state => edit_visit(edit state, "A", it => it.status = :open(:waiting(:no_truck))),
+  )
+}
+
+test "a booking can't be taken away between its end and when it counts as missed" {
+  expect broken_by_unbooking(each(0s, 12h - 1ms)).contains("work that has ended")
+  expect broken_by_unbooking(each(-1ms, 12h)) == ""
 }
 
 test "bookings clash if they share any one unit for a minute" {
