@@ -12,9 +12,6 @@ SPEC.md is silent on these. Each says what the service does until the owner deci
 - **Does a complaint keep a merged waiting time after the merge is undone?** Yes, for good.
 - **Does a blockage get a visit if nobody is complaining?** No. If a crew reports `still_blocked`,
   and that all of the overflows are clear, the complaints close and no further visit is booked.
-- **Should work that has ended, but isn't reported yet, outlast a change to the town?** It doesn't.
-  If its robot is then taken out of service, the visit is planned again. If that merges it, the
-  crew's report gets 409, and they can only report the manhole clear.
 - **Should a breakdown split a merged visit?** No. It waits for the repair, even if another robot
   could go to each overflow.
 - **Should an overflow whose own manhole can't be booked be tried from the next one down?** No. It
@@ -23,7 +20,8 @@ SPEC.md is silent on these. Each says what the service does until the owner deci
   one clerk can use them up, and nobody can then enter one until some are reported clear.
 
 ## Rules that must always hold
-1. Nobody is sent into a manhole. Every booking has a robot that fits the opening and the depth.
+1. Nobody is sent into a manhole. Until it ends, every booking has a robot that fits the opening and
+   the depth.
 2. No work is booked outside the road's permitted hours, or without a waste truck and the traffic
    help that the road needs.
 3. No robot, truck or traffic team is booked in two places at once.
@@ -31,12 +29,16 @@ SPEC.md is silent on these. Each says what the service does until the owner deci
 5. Merging never costs anyone their place: merged complaints keep the oldest one's waiting time.
 6. My complaint stays open, with a visit for it, until my own location is reported clear.
 7. A report never closes a complaint that came in after the crew looked.
+8. Work that has ended is never booked again, or its report refused, just because the fleet, a road
+   or a manhole's size changed afterwards.
 
 ## Other rules
 - A new booking starts no sooner than the first quarter hour that is over 30 minutes away.
 - A booking's start is when its crew sets out. From then, merging doesn't move it. It's still dropped
-  if its complaints close or are traced elsewhere, or the map, the hours or the fleet rule it out.
-  Its complaints can then be merged like any others.
+  if its complaints close or are traced elsewhere, or if the map, the hours or the fleet rule it out
+  before its end. Its complaints can then be merged like any others.
+- A booking that has ended stands until it's reported or missed. It's dropped only if its complaints
+  close or are traced elsewhere, which a finding or a changed pipe can do.
 - Until shortly before then, any change may move a booking. In the last 30 to 45 minutes it gives way
   only to a merge or a visit downstream.
 - Work upstream waits for the booked end of the work downstream, at any distance, and not for its

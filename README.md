@@ -85,7 +85,8 @@ The proofs take the store's word for how it keeps and finds rows.
 crew named, and a visit's own manhole if the finding was `cleared` or `no_blockage`. It closes every
 open complaint at those, and no other. A route that's added later would need its own proof of that.
 
-**Proved of the scheduler,** for any visits and fleet that it's given:
+**Proved of the scheduler,** for any visits and fleet that it's given (it isn't given work that has
+ended):
 - Every booking has a robot in service that fits the opening and the depth, a truck, and a traffic
   team if the road needs one. Every minute of it is in the road's permitted hours.
 - A visit is left without a booking only if the town lacks one of those, or its road is never open
@@ -99,8 +100,10 @@ that suit all of its complaints. No two groups are left with a place in common. 
 no place for a person who enters.
 
 **Checked at every save:**
-- Each open booking suits its manhole, road and fleet, and clashes with no other. A new one starts
-  over 30 minutes ahead.
+- Each open booking suits its manhole, road and fleet, unless it has ended and is unchanged. It
+  clashes with no other. A new one starts over 30 minutes ahead.
+- A booking that has ended stays as it is until it's reported or missed, so long as one of its
+  complaints is open and suspects its manhole.
 - Each open complaint is listed by one open visit, at a manhole that it suspects. That visit and all
   of its complaints have exactly the oldest waiting time that those complaints had before the save.
 - No complaint is removed or backdated, no visit is removed, and no report is changed.

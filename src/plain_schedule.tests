@@ -62,12 +62,15 @@ fn lack(state: State, site: Site, busy: [Text]) -> Obstacle? {
 }
 
 // Nobody waits for good at a manhole that isn't their own, while there's another where the town
-// could look for their blockage. A unit that's out of service is expected back.
-pub fn check_nobody_is_stranded(state: State) {
+// could look for their blockage. A unit that's out of service is expected back, and work that has
+// ended is soon reported or missed.
+pub fn check_nobody_is_stranded(state: State, now: Minute) {
   var repaired = copy state
   for id in state.units.all().keys() { _ = repaired.units.update(id, it => it.in_service = true) }
   for (_, complaint) in state.open_complaints() {
-    place = state.visit(complaint.visit else panic("an open complaint has a visit")).manhole
+    visit = state.visit(complaint.visit else panic("an open complaint has a visit"))
+    if visit.booking() is some(made) and made.span.end <= now { continue }
+    place = visit.manhole
     workable = complaint.trail.suspects.filter(id => lack(repaired, state.site(id), []) is none)
     expect place == complaint.manhole or workable.has(place) or workable.is_empty()
   }
@@ -103,7 +106,7 @@ fn downstream(state: State, visit: Visit, open: [Visit]) -> List<Visit> {
   open.filter(other => below.has(other.manhole) and other.booking() is not none)
 }
 
-// `held` has the earlier bookings that could still be carried out, by manhole.
+// `held` has the earlier bookings that have ended or could still be carried out, by manhole.
 pub fn check(state: State, held: Map<Text, Booking>, now: Minute) {
   var first_new = now + 31
   while first_new % 15 != 0 { first_new += 1 }

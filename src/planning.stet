@@ -59,8 +59,11 @@ pub fn replan(edit state: State, edit tx: Tx) {
     if visit.missed_at() is some(deadline) and tx.now >= deadline { continue }
     booking = visit.booking() else continue
 
-    // One that's about to be dropped mustn't keep its complaints from being merged.
-    if booking.suits(state.site(visit.manhole), fleet) { held[visit.manhole] = booking }
+    // One that's about to be dropped mustn't keep its complaints from being merged. One that has
+    // ended stands, whatever the town is like now.
+    if visit.has_ended(tx.now) or booking.suits(state.site(visit.manhole), fleet) {
+      held[visit.manhole] = booking
+    }
   }
 
   under_way = Map<Text, Text>.of_pairs(earlier.filter_map(((id, visit)) => {
@@ -150,7 +153,9 @@ fn book_all(
     }
   }
 
-  oldest_first = queue(state, fleet, needs, held, now)
+  // Work that has ended only waits for its report. It takes no unit, and holds up nothing.
+  ended = held.filter((manhole, made) => made.span.end <= now and needs.has(manhole))
+  oldest_first = queue(state, fleet, needs, held, now).filter(manhole => not ended.has(manhole))
   next_below = pipes.links_downstream(state, oldest_first)
   turn_of = schedule.turns(oldest_first, next_below)
   tasks = turn_of.map((manhole, _) => Task {
@@ -175,6 +180,7 @@ fn book_all(
   }
 
   turn_of.map((manhole, turn) => (manhole, outcomes[turn]))
+    + ended.map((manhole, made) => (manhole, Outcome.booked(made)))
 }
 
 // Writes only the rows that differ.

@@ -221,22 +221,25 @@ fn kind_in_service(state: State, id: Str) -> Kind {
   unit.kind
 }
 
+fn check_suits(state: State, id: Str, mine: Booking) {
+  Site { manhole, road } = state.site(id)
+  expect kind_in_service(state, mine.robot) is :robot(robot)
+    and robot.min_opening_mm <= manhole.opening_mm
+    and robot.max_depth_mm >= manhole.depth_mm
+  expect kind_in_service(state, mine.truck) is :truck
+  expect mine.traffic_team.map(team => kind_in_service(state, team))
+    == if road.needs_traffic_help { some(Kind.traffic_team) } else { none }
+  expect mine.span.end - mine.span.start == manhole.work_minutes
+  for minute in mine.span.start..mine.span.end {
+    expect is_open_at(road, local_time.moment_of(minute))
+  }
+}
+
 fn check_bookings(state: State, now: Moment) {
   booked =
     state.open_visits().filter_map(((_, visit)) => some((visit.manhole, try visit.booking())))
   for (id, mine) in booked {
-    Site { manhole, road } = state.site(id)
-    expect kind_in_service(state, mine.robot) is :robot(robot)
-      and robot.min_opening_mm <= manhole.opening_mm
-      and robot.max_depth_mm >= manhole.depth_mm
-    expect kind_in_service(state, mine.truck) is :truck
-    expect mine.traffic_team.map(team => kind_in_service(state, team))
-      == if road.needs_traffic_help { some(Kind.traffic_team) } else { none }
-    expect mine.span.end - mine.span.start == manhole.work_minutes
-    for minute in mine.span.start..mine.span.end {
-      expect is_open_at(road, local_time.moment_of(minute))
-    }
-
+    if now < local_time.moment_of(mine.span.end) { check_suits(state, id, mine) }
     for (other_id, other) in booked {
       if other_id == id or other.span.end <= mine.span.start { continue }
       expect local_time.moment_of(mine.span.start) <= now or not drains_through(state, id, other_id)
@@ -266,13 +269,15 @@ fn check_complaints(before: State, after: State, news: News) {
     == after.open_complaints().size
 }
 
-// The bookings from before the change that could still be carried out, by manhole.
+// The bookings from before the change that have ended or could still be carried out, by manhole.
 fn standing(before: State, after: State, now: Moment) -> Map<Text, Booking> {
   Map.of_pairs(before.open_visits().filter_map(((id, visit)) => {
     earlier = try visit.booking()
     is_over =
       after.visit(id).status is :done(_, _) or local_time.moment_of(earlier.span.end) + 12h <= now
-    if is_over or not earlier.suits(after.site(visit.manhole), after.fleet()) { return none }
+    is_ruled_out = now < local_time.moment_of(earlier.span.end)
+      and not earlier.suits(after.site(visit.manhole), after.fleet())
+    if is_over or is_ruled_out { return none }
     some(("{visit.manhole}", earlier))
   }))
 }
@@ -284,7 +289,7 @@ fn check_plan(before: State, after: State, news: News, now: Moment) {
   plain_tracing.check_trails(before, after, news)
   plain_tracing.check_merging(before, after, under_way)
   plain_schedule.check(after, held, local_time.minute_of(now))
-  plain_schedule.check_nobody_is_stranded(after)
+  plain_schedule.check_nobody_is_stranded(after, local_time.minute_of(now))
   wards.check_outlooks(after)
 }
 

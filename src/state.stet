@@ -129,6 +129,10 @@ fn oldest_wait(before: State, ids: [Text], now: Moment) -> Moment? {
   ids.map(id => before.complaints.read(id, complaint => complaint.waiting_since) else now).min()
 }
 
+fn has_same_booking(earlier: Visit?, visit: Visit) -> Bool {
+  earlier is some(known) and known.manhole == visit.manhole and known.booking() == visit.booking()
+}
+
 // One of the visit's complaints is still open, and still suspects its manhole.
 fn is_still_needed(state: State, visit: Visit) -> Bool {
   visit.complaints.any(id => {
@@ -159,10 +163,12 @@ pub State is saved_state.Stored {
     )
 
     // These look at every open visit, since a change to a road or a unit can spoil a booking too.
+    // But it can't spoil work that has already ended.
     (open_visits, fleet) = (after.open_visits(), after.fleet())
-    all_suit = open_visits.all(((_, visit)) => {
+    all_suit = open_visits.all(((id, visit)) => {
       booking = visit.booking() else return true
-      booking.suits(after.site(visit.manhole), fleet)
+      (visit.has_ended(tx.now) and has_same_booking(before.visits.get(id), visit))
+        or booking.suits(after.site(visit.manhole), fleet)
     })
 
     tx.guard_rule(
@@ -177,10 +183,7 @@ pub State is saved_state.Stored {
     gives_notice = visits.all_changes(before.visits, (_, earlier, later) => {
       visit = later else return false
       booking = visit.booking() else return true
-      booking.span.start > now + 30
-        or (earlier is some(known)
-          and known.manhole == visit.manhole
-          and known.booking() == booking)
+      booking.span.start > now + 30 or has_same_booking(earlier, visit)
     })
 
     tx.guard_rule(

@@ -198,6 +198,19 @@ test "a booking can't be taken away between its end and when it counts as missed
   expect broken_by_unbooking(each(-1ms, 12h)) == ""
 }
 
+test "a booking needn't suit the town if it has ended and is unchanged" {
+  too_deep = samples.site(depth_mm: 4_001).manhole
+  expect broken_after_work(0s, state => state.manholes.put("A", too_deep)) == ""
+  expect broken_after_work(-1ms, state => state.manholes.put("A", too_deep))
+    .contains("a robot that fits")
+  broken = broken_after_work(0s, state => edit_visit(edit state, "A", visit => {
+    made = visit.booking() else panic("A is booked")
+    visit.status = :open(:booked(Booking { ..made, robot: "unknown" }))
+  }))
+
+  expect broken.contains("a robot that fits")
+}
+
 test "bookings clash if they share any one unit for a minute" {
   first = Booking { span: Span { start: 0, end: 120 }, robot: "r", truck: "t", traffic_team: "p" }
   apart = Booking { span: Span { start: 119, end: 239 }, robot: "R", truck: "T", traffic_team: "P" }
