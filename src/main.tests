@@ -790,6 +790,51 @@ test "work that has ended is still dropped if its complaints close or are traced
   })
 }
 
+test "a blockage that's still there stays in the book when its overflows are clear" {
+  with_server(() => {
+    Town { clerk, crew, .. } = open_town_at_four()
+    (a, b) = (complain(clerk, "A"), complain(clerk, "B"))
+    wait_until("03-02T10:30")
+    found = crew.post(
+      "/visits/{b.text_at("visit.id")}/report",
+      `{"finding":"still_blocked","also_clear":["A","B"],"note":"Roots"}`,
+    )
+    expect status_of(clerk, [a, b]) == "closed closed" and planned(clerk) == "J"
+    entered = clerk.get("/complaints/{clerk.get("/complaints").text_at("items.0.id")}")
+    expect entered.text_at("manhole") == "J" and entered.text_at("note") == "Roots"
+    expect entered.text_at("entered_by") == found.text_at("by")
+    expect entered.text_at("waiting_since") == written("03-02T10:30")
+    expect start_of(clerk, entered) == "03-02T11:15"
+    expect expected_date(clerk, "east") == `"2027-03-02"`
+
+    expect report(crew, entered, "still_blocked").status() == 201
+    expect clerk.get("/complaints").int_at("items.size") == 1
+    expect report(crew, entered, "cleared").status() == 201
+    expect status_of(clerk, [entered]) == "closed" and planned(clerk) == ""
+  })
+}
+
+test "a blockage that's still there takes an older waiting time, and isn't merged downstream" {
+  with_server(() => {
+    Town { clerk, crew, .. } = open_town_at_four()
+    (a, _) = (complain(clerk, "A"), complain(clerk, "B"))
+    wait_until("03-02T10:30")
+    expect report(crew, a, "still_blocked").status() == 201
+    visit = "/visits/{latest(clerk, a).text_at("visit.id")}"
+    expect clerk.get(visit).int_at("complaint_count") == 3
+    open = clerk.get("/complaints")
+    for at in 0..3 {
+      expect open.text_at("items.{at}.waiting_since") == written("03-01T16:00")
+    }
+
+    expect complain(crew, "C").text_at("visit.manhole") == "C"
+    for manhole in ["A", "B"] { expect report_clear(crew, manhole).status() == 201 }
+    left = clerk.get(visit)
+    expect left.text_at("status") == "booked" and left.int_at("complaint_count") == 1
+    expect planned(clerk) == "J C"
+  })
+}
+
 test "complaints that are entered at once still share one visit" {
   with_server(() => {
     Town { clerk, crew, .. } = open_town()
