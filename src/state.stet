@@ -11,6 +11,9 @@ import ./town { Job, Manhole, Road, Unit, Ward }
 // The members' role for the municipal office, which keeps the map, the fleet and the accounts.
 pub const office_role = 1
 
+// Planning can take time in the square of this, and has to fit in one change (slow/largest.py).
+pub const max_open_complaints = 1_000
+
 // A complaint is found under "open" or "closed".
 pub data ComplaintIndexes { status: store.Index<Text> }
 
@@ -56,6 +59,12 @@ pub fn State.complaint(self, id: Str) -> Complaint {
 // In the order that they were entered.
 pub fn State.open_complaints(self) -> List<(Text, Complaint)> {
   @complaints.all_with_key(it => it.status, "open").to_list()
+}
+
+pub fn State.open_complaint_count(self) -> Int { @complaints.count_by(it => it.status, "open") }
+
+pub fn State.has_open_complaint_at(self, manhole: Str) -> Bool {
+  @open_complaints().any(((_, complaint)) => complaint.manhole == manhole)
 }
 
 pub fn State.visit(self, id: Str) -> Visit {
@@ -247,13 +256,22 @@ pub State is saved_state.Stored {
     proved require kept_closed_when_clear
     tx.guard_rule("a report is never changed", reports.all_old_rows(before.reports, _ => false))
 
-    // Planning can take time in the square of this, and has to fit in one change (slow/largest.py).
-    open_count = complaints.count_by(it => it.status, "open")
+    open_count = after.open_complaint_count()
     tx.guard_rule(
       "at most 1,000 open complaints",
-      open_count <= 1_000,
+      open_count <= max_open_complaints,
       message: "Too many complaints are open.",
     )
+
+    // That complaint then stays open until the manhole is reported clear, like any other.
+    keeps_blockages = reports.all_changes(before.reports, (_, _, later) => {
+      report = later else return false
+      if report.finding is not some(:still_blocked) { return true }
+      visit = visits.get(report.visit else return false) else return false
+      after.has_open_complaint_at(visit.manhole) or open_count >= max_open_complaints
+    })
+
+    tx.guard_rule("a manhole that's reported still blocked has an open complaint", keeps_blockages)
 
     is_attended = after.open_complaints().all(((id, complaint)) => {
       visit = visits.get(complaint.visit else return false) else return false

@@ -107,6 +107,18 @@ test "a complaint isn't closed by what a crew saw before it was entered" {
     .contains("since seen clear")
 }
 
+test "a manhole can't be reported still blocked and be left with no open complaint" {
+  is_closed = each(false, true)
+  broken = broken_by("crew", state => {
+    visit = copy state.open_visits()[0].0
+    found = Report { by: "crew", at: start, visit, finding: :still_blocked, clear: [], note: "" }
+    state.reports.insert("blocked", found)
+    if is_closed { close_by_report_of(edit state, "A") }
+  })
+
+  expect if is_closed { broken.contains("still blocked") } else { broken == "" }
+}
+
 test "a complaint keeps its row, its waiting time and a visit" {
   expect broken_by("office", state => state.complaints.clear()).contains("never removed")
   expect broken_by("office", state => edit_complaint(edit state, it => it.waiting_since += 1s))
