@@ -10,8 +10,6 @@ SPEC.md is silent on these. Each says what the service does until the owner deci
 - **Does "downstream first" have exceptions?** Two. A downstream manhole that can't be booked holds
   up nothing, and a crew that is about to set out isn't called back for a new downstream visit.
 - **Does a complaint keep a merged waiting time after the merge is undone?** Yes, for good.
-- **Does a blockage get a visit if nobody is complaining?** No. If a crew reports `still_blocked`,
-  and that all of the overflows are clear, the complaints close and no further visit is booked.
 - **Should a breakdown split a merged visit?** No. It waits for the repair, even if another robot
   could go to each overflow.
 - **Should an overflow whose own manhole can't be booked be tried from the next one down?** No. It
@@ -31,6 +29,8 @@ SPEC.md is silent on these. Each says what the service does until the owner deci
 7. A report never closes a complaint that came in after the crew looked.
 8. Work that has ended is never booked again, or its report refused, just because the fleet, a road
    or a manhole's size changed afterwards.
+9. Within the quota, a manhole that's reported still blocked has an open complaint until it's
+   reported clear.
 
 ## Other rules
 - A new booking starts no sooner than the first quarter hour that is over 30 minutes away.

@@ -61,7 +61,12 @@ write that repeats an `Idempotency-Key` header within a day isn't done twice.
 |-|-|
 | `cleared`, `no_blockage` | Complaints at that manhole close. The others are traced again above it |
 | `blocked_downstream` | The search moves down the pipe, and merges with any visit that it meets |
-| `still_blocked` | The manhole gets another visit, if an open complaint still suspects it |
+| `still_blocked` | The manhole gets a complaint of its own, unless one is open there, and so another visit |
+
+The complaint that `still_blocked` enters has the reporter's name and the report's note, and waits
+from when the report is entered. Its search begins as found blocked there, so merging doesn't move
+its visit downstream. Otherwise it's like any other. If 1,000 complaints are still open after the
+report has closed its own, the report is accepted without the new one.
 
 A report's `seen_at` is when the crew looked, as in `2027-03-02T11:00:00+05:30`. One that's unreadable
 or in the future gets 400. A report neither closes a complaint that was entered in a later second,
@@ -106,6 +111,7 @@ no place for a person who enters.
   complaints is open and suspects its manhole.
 - Each open complaint is listed by one open visit, at a manhole that it suspects. That visit and all
   of its complaints have exactly the oldest waiting time that those complaints had before the save.
+- A `still_blocked` report leaves a complaint open at its manhole, unless 1,000 are open.
 - No complaint is removed or backdated, no visit is removed, and no report is changed.
 - Only the office sets up the town, clerks can't report, and the quotas are kept.
 

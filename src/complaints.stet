@@ -89,8 +89,21 @@ fn create(caller: SignedIn<Text>, request: Request, form: ComplaintForm) -> Resp
 
 // Returns the new complaint's id.
 pub fn enter(edit state: State, edit tx: Tx, take manhole: Code, take note: Note) -> Text {
-  id = tx.new_id()
   trail = Trail { suspects: state.path_from(manhole, tracing.reach) }
+  id = add(edit state, edit tx, manhole, note, trail)
+  planning.replan(edit state, edit tx)
+  id
+}
+
+// Like `enter`, but the caller says where its search begins, and then has to plan a visit for it.
+pub fn add(
+  edit state: State,
+  edit tx: Tx,
+  take manhole: Code,
+  take note: Note,
+  take trail: Trail,
+) -> Text {
+  id = tx.new_id()
   state.complaints.insert(id, Complaint {
     manhole,
     note,
@@ -100,6 +113,5 @@ pub fn enter(edit state: State, edit tx: Tx, take manhole: Code, take note: Note
     trail,
   })
 
-  planning.replan(edit state, edit tx)
   id
 }

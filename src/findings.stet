@@ -2,8 +2,9 @@
 import error
 import server/saved_state { Tx }
 import ./book { Complaint, Finding, Note, Report, Visit }
+import ./complaints
 import ./planning
-import ./state { closes_just, closes_none, State }
+import ./state { closes_just, closes_none, max_open_complaints, State }
 import ./tracing { Trail }
 
 // Saves a report that the manhole is clear, and returns its id. `seen_at` is when the crew says
@@ -19,7 +20,7 @@ pub fn report_clear(
     and state.reports.row(result) is some(saved)
     and saved.clear == [manhole]
     and saved.seen_at == some(seen_at else tx.now)
-  claim closes_just(old state, state, [manhole], seen_at else tx.now, result)
+  claim closes_just(old state, state, [manhole], seen_at else tx.now, result, blocked: none)
 
   id = tx.new_id()
   report = Report {
@@ -30,7 +31,8 @@ pub fn report_clear(
     note,
   }
 
-  save(edit state, edit tx, id, report)
+  save(edit state, id, report)
+  planning.replan(edit state, edit tx)
   id
 }
 
@@ -57,7 +59,14 @@ pub fn report_visit(
         (none, some(end)) if end < tx.now => end
         else => tx.now
       }
-      and closes_just(old state, state, saved.clear, looked_at, result)
+      and closes_just(
+        old state,
+        state,
+        saved.clear,
+        looked_at,
+        result,
+        blocked: if finding is :still_blocked { some(sent_to.manhole) } else { none },
+      )
       and every manhole: Text {
         saved.clear.has(manhole)
           == (also_clear.has(manhole)
@@ -102,7 +111,17 @@ pub fn report_visit(
     note,
   }
 
-  save(edit state, edit tx, id, report)
+  save(edit state, id, report)
+
+  // The blockage gets a complaint of its own, which outlasts the overflows that it caused.
+  if finding is :still_blocked
+      and not state.has_open_complaint_at(visit.manhole)
+      and state.open_complaint_count() < max_open_complaints {
+    found_here = Trail { suspects: [visit.manhole] }
+    _ = complaints.add(edit state, edit tx, visit.manhole, report.note, found_here)
+  }
+
+  planning.replan(edit state, edit tx)
   id
 }
 
@@ -118,27 +137,25 @@ fn retrace(edit state: State, looked_at: Moment, update: fn(Trail) -> Trail) {
   }
 }
 
-// Saves the report, closes the complaints at its clear manholes, and plans the rest again.
-fn save(edit state: State, edit tx: Tx, report_id: Str, report: Report) {
+// Saves the report, closes the complaints at its clear manholes, and traces the rest again.
+fn save(edit state: State, report_id: Str, report: Report) {
   claim (old state).reports.row(report_id) is none and state.reports.row(report_id) == some(report)
-  claim closes_just(old state, state, report.clear, report.looked_at(), report_id)
+  claim closes_just(old state, state, report.clear, report.looked_at(), report_id, blocked: none)
 
   state.reports.insert(report_id, report)
   seen = Set.of(report.clear)
   close(edit state, report_id, seen, report.looked_at())
-  prove closes_just(old state, state, report.clear, report.looked_at(), report_id)
+  prove closes_just(old state, state, report.clear, report.looked_at(), report_id, blocked: none)
 
   // Of several clear manholes below an overflow, only the highest matters.
   retrace(edit state, report.looked_at(), trail => {
     whole = trail.passed + trail.suspects
     trail.after_flowing(whole.first_where(manhole => seen.has(manhole)) else return trail)
   })
-
-  planning.replan(edit state, edit tx)
 }
 
 fn close(edit state: State, report_id: Str, seen: Set<Text>, looked_at: Moment) {
-  claim closes_just(old state, state, seen.keys(), looked_at, report_id)
+  claim closes_just(old state, state, seen.keys(), looked_at, report_id, blocked: none)
 
   open = state.open_complaints()
   for at, (id, complaint) in open {

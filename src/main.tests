@@ -860,6 +860,24 @@ test "when two report on the same visit, only one is accepted" {
   })
 }
 
+test "a complaint that races two late reports stays open, and the blockage is entered once" {
+  with_server(() => {
+    Town { clerk, crew, .. } = open_town_at_four()
+    _ = complain(clerk, "A")
+    path = "/visits/{complain(clerk, "B").text_at("visit.id")}/report"
+    wait_until("03-02T13:30")
+    replies = simulate(only: [], () => tasks.map_index(3, at => match at {
+      0 => crew.post(path, `{"finding":"still_blocked","also_clear":["A","B"]}`)
+      1 => crew.post(path, `{"finding":"still_blocked","also_clear":["B","A"]}`)
+      else => complain(clerk, "A")
+    }))
+
+    expect replies.map(reply => reply.status()).sorted() == [201, 201, 409]
+    expect status_of(clerk, [replies[2]]) == "open"
+    expect planned(clerk) == "J" and clerk.get("/complaints").int_at("items.size") == 2
+  })
+}
+
 fn complain_once(clerk: TestClient, manhole: Str) -> Reply {
   complain(clerk.with_header("idempotency-key", "key-{manhole}"), manhole)
 }

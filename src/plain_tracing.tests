@@ -46,7 +46,8 @@ fn Search.after(take self, news: News, pipe: [Text]) -> Search {
 
 pub fn check_trails(before: State, after: State, news: News) {
   for (id, complaint) in after.open_complaints() {
-    var search = Search {}
+    // A complaint that a finding enters has been found blocked where it is.
+    var search = if news.finding is none { Search {} } else { Search { far: 0 } }
     if before.complaints.get(id)?.trail is some(trail) {
       near = trail.passed.size
       search = Search { near, far: near + trail.suspects.size - 1 }

@@ -256,6 +256,14 @@ fn check_complaints(before: State, after: State, news: News) {
     expect (after.complaint(id).closed_by is not none) == was_seen_clear
   }
 
+  // A report enters a complaint only for a blockage that would otherwise have none.
+  if news.finding is some((manhole, finding)) {
+    added = after.open_complaints().filter(((id, _)) => not before.complaints.has(id))
+    is_known = before.open_complaints().any(((_, each)) => each.manhole == manhole)
+    expected: List<Text> = if finding is :still_blocked and not is_known { [manhole] } else { [] }
+    expect added.map(((_, each)) => "{each.manhole}") == expected
+  }
+
   for (id, complaint) in after.open_complaints() {
     visit = after.visit(complaint.visit else panic("an open complaint has a visit"))
     expect visit.status is :open(_) and visit.complaints.has(id)
@@ -456,6 +464,22 @@ test "no crowded queue breaks a rule" (seed: u64) {
   }
 
   run_history(steps)
+}
+
+test "a blockage gets a complaint only if there's room, once its report has closed its own" {
+  var state = new_town(), tx = saved_state.fake_tx("office", Moment.epoch(), office_role)
+  for manhole in ["m3"] + List<Text>.filled(999, "m4") {
+    trail = tracing.Trail { suspects: state.path_from(manhole, 10) }
+    _ = complaints.add(edit state, edit tx, manhole, "", trail)
+  }
+
+  replan(edit state, edit tx)
+  (before, makes_room) = (copy state, each(false, true))
+  also_clear: Spot? = if makes_room { 3 } else { none }
+  expect apply(edit state, edit tx, :report(0, :still_blocked, also_clear, none)) is not none
+  expect state.open_complaints().size == 1_000 and state.has_open_complaint_at("m1") == makes_room
+  saved_state.run_rules(before, state, edit tx)
+  expect tx.broken_rule is none
 }
 
 // A manhole overflows while it, or one below it, is blocked. The crews see only where they're sent.

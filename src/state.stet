@@ -93,13 +93,14 @@ pub fn State.path_from(self, id: Str, pipes: Size) -> List<Text> {
 }
 
 // The report has closed the open complaints at these manholes that were entered by the second of
-// `seen_at`. No other has been closed, opened, added or moved.
+// `seen_at`. No other has been closed, opened or moved, and any that's new is open at `blocked`.
 pub spec fn closes_just(
   before: State,
   after: State,
   clear: [Text],
   seen_at: Moment,
   report: Text?,
+  blocked: Text?,
 ) -> Bool {
   every id: Text {
     if before.complaints.row(id) is some(earlier) {
@@ -110,14 +111,14 @@ pub spec fn closes_just(
         and later.manhole == earlier.manhole
         and later.entered_at == earlier.entered_at
         and later.closed_by == if is_closing { report } else { earlier.closed_by }
-    } else {
-      after.complaints.row(id) is none
+    } else if after.complaints.row(id) is some(added) {
+      added.closed_by is none and blocked == some(added.manhole)
     }
   }
 }
 
 pub spec fn closes_none(before: State, after: State) -> Bool {
-  closes_just(before, after, [], Moment.epoch(), none)
+  closes_just(before, after, [], Moment.epoch(), none, blocked: none)
 }
 
 fn is_double_booked(bookings: [Booking]) -> Bool {
