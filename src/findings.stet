@@ -3,6 +3,7 @@ import error
 import server/saved_state { Tx }
 import ./book { Complaint, Finding, Note, Report, Visit }
 import ./complaints
+import ./local_time
 import ./planning
 import ./state { closes_just, closes_none, max_open_complaints, State }
 import ./tracing { Trail }
@@ -54,9 +55,9 @@ pub fn report_visit(
       and state.reports.row(result) is some(saved)
       and (old state).visits.row(visit_id) is some(sent_to)
       and saved.seen_at is some(looked_at)
-      and looked_at == match (seen_at, sent_to.booked_end()) {
+      and looked_at == match (seen_at, sent_to.status) {
         (some(given), _) => given
-        (none, some(end)) if end < tx.now => end
+        (none, :open(:booked(made))) => min(tx.now, local_time.moment_of(made.span.end))
         else => tx.now
       }
       and closes_just(
