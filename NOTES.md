@@ -1,21 +1,11 @@
 # Notes
 
 ## Open questions
-SPEC.md is silent on these. Each says what the service does until the owner decides.
+SPEC.md is silent on this. It says what the service does until the owner decides.
 
-- **How far can one blockage back up?** Every pipe meets at the outfall, so tracing needs a limit.
-  A complaint is traced 10 pipes downstream, and further only when a crew's finding leads there.
-- **Who may report a location clear?** Crews and the office. A clerk can't, even for a complaint
-  that they entered by mistake.
-- **Does "downstream first" have exceptions?** Two. A downstream manhole that can't be booked holds
-  up nothing, and a crew that is about to set out isn't called back for a new downstream visit.
-- **Does a complaint keep a merged waiting time after the merge is undone?** Yes, for good.
-- **Should a breakdown split a merged visit?** No. It waits for the repair, even if another robot
-  could go to each overflow.
-- **Should an overflow whose own manhole can't be booked be tried from the next one down?** No. It
-  waits, with the reason, until it's merged with a complaint from another manhole.
-- **Are 1,000 open complaints enough?** All wards share them, and repeats at one manhole count. So
-  one clerk can use them up, and nobody can then enter one until some are reported clear.
+- **Should a late report that a manhole was clear give way to a newer `still_blocked`?** It doesn't.
+  If J has had a complaint since 08:00, a `still_blocked` at 14:00 enters no other. A report entered
+  at 17:00 that J was clear at 11:00 then closes that complaint, and J has no visit.
 
 ## Rules that must always hold
 1. Nobody is sent into a manhole. Until it ends, every booking has a robot that fits the opening and
@@ -37,21 +27,30 @@ SPEC.md is silent on these. Each says what the service does until the owner deci
 - A booking's start is when its crew sets out. From then, merging doesn't move it. It's still dropped
   if its complaints close or are traced elsewhere, or if the map, the hours or the fleet rule it out
   before its end. Its complaints can then be merged like any others.
+- Until shortly before its start, any change may move a booking. In the last 30 to 45 minutes it
+  gives way only to a merge or a visit downstream.
 - A booking that has ended stands until it's reported or missed. It's dropped only if its complaints
   close or are traced elsewhere, which a finding or a changed pipe can do.
-- Until shortly before then, any change may move a booking. In the last 30 to 45 minutes it gives way
-  only to a merge or a visit downstream.
+- "Downstream first" has two exceptions. A downstream manhole that can't be booked holds up nothing,
+  and a crew that is about to set out isn't called back for a new downstream visit.
 - Work upstream waits for the booked end of the work downstream, at any distance, and not for its
   report. A downstream visit goes just ahead of the oldest visit that it holds up. It doesn't hold
   up one that's under way or can't be booked.
 - A visit may run on from one of its road's windows into another that touches or overlaps it.
 - Units have no shifts. They can be booked whenever a road permits work.
+- A complaint is traced 10 pipes downstream, and further only when a crew's finding leads there.
 - Complaints are merged in the order that they were entered. Each joins the nearest visit that could
   explain it and all of that visit's others.
+- A complaint keeps a merged waiting time for good, even after the merge is undone.
+- A merged visit waits for its robot's repair, even if another robot could go to each overflow.
 - Merging and the search pass over a manhole where work can't be booked, for want of a robot that
   fits, a traffic team or long enough hours. A unit that's out of service still counts. A complaint
   waits at such a manhole only if it's its own, or there's nowhere else to look.
+- An overflow whose own manhole can't be booked isn't tried from the next one down. It waits, with
+  the reason, until it's merged with a complaint from another manhole.
 - A visit never changes its manhole. Another takes its place, and a report on the old one gets 409.
+- Only crews and the office may report a location clear. A clerk can't, even for a complaint that
+  they entered by mistake.
 - Any open visit takes a report, even before its booked time.
 - A visit with no report 12 hours after its booked end is booked again.
 - A ward's expected date is the day when the last booked visit for its open complaints ends. It
@@ -62,4 +61,6 @@ SPEC.md is silent on these. Each says what the service does until the owner deci
 - The office chooses a new account's password, so it can use that account until the owner changes it.
 - Quotas, past which a write gets 409: 1,000 open complaints, 50,000 manholes, 10,000 roads, 500
   wards, 100 units and 5,000 staff. A road has up to 28 windows, and a visit takes 15 to 720 minutes.
+- All wards share the 1,000 open complaints, and repeats at one manhole count. So one clerk can use
+  them up, and nobody can then enter one until some are reported clear.
 - Wards, roads, manholes, complaints, visits and reports are never deleted.
