@@ -69,7 +69,13 @@ def exercise(api, is_one_main):
     api.timed("the wards", "GET", "/wards")
     api.timed("a page of complaints", "GET", "/complaints?limit=500")
     api.timed("a report", "POST", f"/visits/{visits[0]['id']}/report", {"finding": "blocked_downstream"})
-    api.timed("a clear manhole", "POST", f"/manholes/{spots[1]}/clear", {})
+    seen = {"seen_at": time.strftime("%Y-%m-%dT%H:%M:%SZ", time.gmtime())}
+    api.timed("a clear manhole", "POST", f"/manholes/{spots[1]}/clear", seen)
+
+    # The first report sent its visit to a manhole that has no complaint, and there's now room for one.
+    moved = next(visit for visit in api.send("GET", "/visits")["visits"] if visit["manhole"] not in spots)
+    api.timed("a new blockage", "POST", f"/visits/{moved['id']}/report", {"finding": "still_blocked"})
+    api.send("POST", "/complaints", {"manhole": spots[0]}, 409)
     api.timed("a new pipe", "PUT", f"/manholes/{spots[-1]}", manhole(f"m{MANHOLES - 3}"))
 
     one_a_week = [{"days": ["sun"], "from": "09:00", "to": "11:00"}]
