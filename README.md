@@ -84,11 +84,15 @@ The proofs take the store's word for how it keeps and finds rows.
 **Proved of every route and job:**
 - After any change to a visit or a pipe, each open booking starts after all those downstream of it on
   the map have ended, unless its start has already passed. This isn't checked again at run time.
-- No complaint is closed without a new report that lists its own location as clear.
+- No complaint is closed without a new report that lists its own location as clear, and whose
+  `seen_at` is no earlier than the second when the complaint was entered.
 
 **Proved of the two routes that take reports:** a report lists as clear just the manholes that the
-crew named, and a visit's own manhole if the finding was `cleared` or `no_blockage`. It closes every
-open complaint at those, and no other. A route that's added later would need its own proof of that.
+crew named, and a visit's own manhole if the finding was `cleared` or `no_blockage`. Its `seen_at` is
+the one that the crew gave, or else the earlier of its entry and its visit's booked end. It closes
+every open complaint at those manholes that was entered by that second, and no other. It enters none,
+except at a manhole that it found still blocked. A route that's added later would need its own proof
+of all that.
 
 **Proved of the scheduler,** for any visits and fleet that it's given (it isn't given work that has
 ended):
@@ -117,14 +121,15 @@ no place for a person who enters.
 
 **Only tested, against plain versions** (src/plain_*.tests and src/wards.tests), after each step of
 drawn histories that change the complaints, the map, the roads, the fleet and the time: where a
-finding sends the search, which complaints are merged and where, the order by waiting time, which
-bookings are kept, when the others start, why a visit waits, and wards' dates. The same histories
-test that nobody waits for good at another's manhole while there's somewhere else to look, that
-nobody jumps the queue for a visit that they aren't holding up, and that a crew's setting out
-regroups no complaints.
+finding sends the search, that it leaves a later complaint's alone, which complaints are merged and
+where, the order by waiting time, which bookings are kept, when the others start, why a visit waits,
+and wards' dates. The same histories test that nobody waits for good at another's manhole while
+there's somewhere else to look, that nobody jumps the queue for a visit that they aren't holding up,
+that a crew's setting out regroups no complaints, and that a blockage is entered only once.
 
 **Only tested otherwise:** the conversion to Kerala's time, which the proofs rely on, whether a visit
-ends as `merged` or `cancelled`, what replies show, clerks keeping to their wards, races and crashes.
+ends as `merged` or `cancelled`, refusing a `seen_at` in the future, the name and note on a
+blockage's complaint, what replies show, clerks keeping to their wards, races and crashes.
 
 **At the quotas** for the map, the fleet and the backlog, a change takes up to about 0.1 s, or 0.3 s
 with the worst hours that we know. `slow/largest.py tmp/main PORT` times the routes, and
