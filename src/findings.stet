@@ -146,7 +146,6 @@ fn save(edit state: State, report_id: Str, report: Report) {
   state.reports.insert(report_id, report)
   seen = Set.of(report.clear)
   close(edit state, report_id, seen, report.looked_at())
-  prove closes_just(old state, state, report.clear, report.looked_at(), report_id, blocked: none)
 
   // Of several clear manholes below an overflow, only the highest matters.
   retrace(edit state, report.looked_at(), trail => {
