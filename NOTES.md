@@ -3,9 +3,9 @@
 ## Open questions
 SPEC.md is silent on this. It says what the service does until the owner decides.
 
-- **Should a late report that a manhole was clear give way to a newer `still_blocked`?** It doesn't.
-  If J has had a complaint since 08:00, a `still_blocked` at 14:00 enters no other. A report entered
-  at 17:00 that J was clear at 11:00 then closes that complaint, and J has no visit.
+- **Should a late `still_blocked` give way to a newer report of clear?** It doesn't. If J was seen
+  clear at 14:00, a report entered at 17:00 that it was still blocked at 11:00 is accepted while its
+  visit is open. J then gets a complaint, and a visit that it may not need.
 
 ## Rules that must always hold
 1. Nobody is sent into a manhole. Until it ends, every booking has a robot that fits the opening and
@@ -21,12 +21,18 @@ SPEC.md is silent on this. It says what the service does until the owner decides
    or a manhole's size changed afterwards.
 9. Within the quota, a manhole that's reported still blocked has an open complaint until it's
    reported clear.
+10. A stale report never erases a known blockage: no report lists a manhole as clear that an earlier
+    `still_blocked` report saw in a later second.
+11. Until it ends, every booking is within the shifts of all its units, and outside every closure of
+    its road, its units and the town.
+12. A closure only delays work. It costs nobody their waiting time.
+13. With no shifts and no closures, only the roads' hours and other visits limit when work is booked.
 
 ## Other rules
 - A new booking starts no sooner than the first quarter hour that is over 30 minutes away.
 - A booking's start is when its crew sets out. From then, merging doesn't move it. It's still dropped
-  if its complaints close or are traced elsewhere, or if the map, the hours or the fleet rule it out
-  before its end. Its complaints can then be merged like any others.
+  if its complaints close or are traced elsewhere, or if the map, the hours, the fleet, a shift or a
+  closure rules it out before its end. Its complaints can then be merged like any others.
 - Until shortly before its start, any change may move a booking. In the last 30 to 45 minutes it
   gives way only to a merge or a visit downstream.
 - A booking that has ended stands until it's reported or missed. It's dropped only if its complaints
@@ -37,15 +43,26 @@ SPEC.md is silent on this. It says what the service does until the owner decides
   report. A downstream visit goes just ahead of the oldest visit that it holds up. It doesn't hold
   up one that's under way or can't be booked.
 - A visit may run on from one of its road's windows into another that touches or overlaps it.
-- Units have no shifts. They can be booked whenever a road permits work.
+- It may also run across one unit's shifts that touch or overlap. Units never hand over midway.
+- Each visit in turn gets the earliest start at which its road permits work and all of its units are
+  free and on shift, with no closure of that road, those units or the town, for the whole visit.
+- Work upstream waits for downstream work that a shift or a closure delays. Other work fills the gap.
+- A change to shifts or closures updates the visits and wards' dates at once, and can bring work
+  forward.
+- A visit waits with `no_shared_shift` if no other reason applies, but its road's hours and the shifts
+  of the units in service that it needs never share a long enough stretch.
+- A closure is never a reason for waiting, or for passing over a manhole.
+- A closure that has ended counts as deleted. Deleting a unit deletes its closures.
+- A stale report of clear is refused whole, even if the manhole has been cleared since.
 - A complaint is traced 10 pipes downstream, and further only when a crew's finding leads there.
 - Complaints are merged in the order that they were entered. Each joins the nearest visit that could
   explain it and all of that visit's others.
 - A complaint keeps a merged waiting time for good, even after the merge is undone.
 - A merged visit waits for its robot's repair, even if another robot could go to each overflow.
 - Merging and the search pass over a manhole where work can't be booked, for want of a robot that
-  fits, a traffic team or long enough hours. A unit that's out of service still counts. A complaint
-  waits at such a manhole only if it's its own, or there's nowhere else to look.
+  fits, a traffic team, or a long enough stretch that the hours and the shifts share. A unit that's
+  out of service still counts, and a town with no truck is judged without one. A complaint waits at
+  such a manhole only if it's its own, or there's nowhere else to look.
 - An overflow whose own manhole can't be booked isn't tried from the next one down. It waits, with
   the reason, until it's merged with a complaint from another manhole.
 - A visit never changes its manhole. Another takes its place, and a report on the old one gets 409.
@@ -60,7 +77,8 @@ SPEC.md is silent on this. It says what the service does until the owner decides
 - Changing a manhole's pipe starts the search over for the complaints that were traced through it.
 - The office chooses a new account's password, so it can use that account until the owner changes it.
 - Quotas, past which a write gets 409: 1,000 open complaints, 50,000 manholes, 10,000 roads, 500
-  wards, 100 units and 5,000 staff. A road has up to 28 windows, and a visit takes 15 to 720 minutes.
+  wards, 100 units, 200 closures and 5,000 staff. A road has up to 28 windows, and a unit up to 28
+  shifts. A visit takes 15 to 720 minutes, and a closure lasts up to 31 days.
 - All wards share the 1,000 open complaints, and repeats at one manhole count. So one clerk can use
   them up, and nobody can then enter one until some are reported clear.
 - Wards, roads, manholes, complaints, visits and reports are never deleted.
