@@ -17,12 +17,15 @@ pub fn report_clear(
   seen_at: Moment?,
   take note: Note,
 ) -> Text {
-  claim (old state).reports.row(result) is none
-    and state.reports.row(result) is some(saved)
-    and saved.clear == [manhole]
-    and saved.seen_at == some(seen_at else tx.now)
-  claim closes_just(old state, state, [manhole], seen_at else tx.now, result, blocked: none)
+  claim if succeeds {
+    (old state).reports.row(result) is none
+      and state.reports.row(result) is some(saved)
+      and saved.clear == [manhole]
+      and saved.seen_at == some(seen_at else tx.now)
+      and closes_just(old state, state, [manhole], seen_at else tx.now, result, blocked: none)
+  }
 
+  refuse_if_stale(state, [manhole], seen_at else tx.now)
   id = tx.new_id()
   report = Report {
     by: tx.user_id,
@@ -88,8 +91,11 @@ pub fn report_visit(
 
   looked_at = seen_at else min(tx.now, visit.booked_end() else tx.now)
   var clear = Set<Text>()
+  if finding.is_clear { clear.add(visit.manhole) }
+  clear.extend(also_clear)
+  refuse_if_stale(state, clear.keys(), looked_at)
   match finding {
-    :cleared | :no_blockage => clear.add(visit.manhole)
+    :cleared | :no_blockage => {}
     :still_blocked => retrace(edit state, looked_at, trail => trail.after_blocked_at(visit.manhole))
     :blocked_downstream => {
       below = state.manhole(visit.manhole).drains_to
@@ -99,7 +105,6 @@ pub fn report_visit(
     }
   }
 
-  clear.extend(also_clear)
   id = tx.new_id()
   state.visits.put(visit_id, Visit { ..visit, status: :done(id, visit.booking()) })
   report = Report {
@@ -124,6 +129,16 @@ pub fn report_visit(
 
   planning.replan(edit state, edit tx)
   id
+}
+
+// The message names each manhole that the crew has to leave out. Those are codes from the map, so
+// they're safe to send and to log.
+fn refuse_if_stale(state: State, clear: [Text], looked_at: Moment) {
+  blocked = state.blocked_after(clear, looked_at)
+  if blocked.is_empty() { return }
+  var message: LogLine = "leave out what was seen still blocked after you looked:"
+  for manhole in blocked { message.add(" {manhole}") }
+  fail error.conflict(error.any_text(message), code: "stale_report")
 }
 
 // A finding bears on every complaint that suspects its manhole, and not only on the visit's own,

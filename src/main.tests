@@ -835,6 +835,58 @@ test "a blockage that's still there takes an older waiting time, and isn't merge
   })
 }
 
+fn report_cleared_at(
+  crew: TestClient,
+  entered: Reply,
+  seen_at: Str,
+  also_clear: List<Text>,
+) -> Reply {
+  form = json.object().put("finding", "cleared").put("seen_at", seen_at)
+  path = "/visits/{latest(crew, entered).text_at("visit.id")}/report"
+  crew.post(path, form.put("also_clear", also_clear).finish())
+}
+
+test "a stale report of clear doesn't erase a known blockage" {
+  with_server(() => {
+    Town { clerk, crew, .. } = open_town_at_four()
+    (j, x) = (complain(clerk, "J"), complain(clerk, "X"))
+    wait_until("03-02T10:30")
+    found = report(crew, j, "still_blocked")
+    kill()
+    start([])
+    wait_until("03-02T10:45")
+    visits = clerk.get("/visits").body
+    for refused in [
+      report_clear_at(crew, "J", written("03-02T10:00")),
+      report_clear_at(crew, "J", "2027-03-02T10:29:59.999+05:30"),
+      report_cleared_at(crew, x, written("03-02T10:00"), ["J"]),
+      report_cleared_at(crew, j, written("03-02T10:00"), []),
+    ] {
+      expect refused.status() == 409 and refused.text_at("message").ends_with(": J")
+    }
+
+    expect status_of(clerk, [j, x]) == "open open" and clerk.get("/visits").body == visits
+    expect report_cleared_at(crew, x, written("03-02T10:00"), []).status() == 201
+    expect report_clear_at(crew, "J", found.text_at("seen_at")).status() == 201
+    expect status_of(clerk, [j, x]) == "closed closed"
+  })
+}
+
+test "a report that's stale by its visit's booked end names each manhole to leave out" {
+  with_server(() => {
+    Town { clerk, crew, .. } = open_town_at_four()
+    (x, a, c) = (complain(clerk, "X"), complain(clerk, "A"), complain(crew, "C"))
+    wait_until("03-02T12:00")
+    expect report(crew, a, "no_blockage").status() == 201
+    for entered in [a, c] {
+      expect report(crew, entered, "still_blocked").status() == 201
+    }
+
+    expect report(crew, x, "cleared", ["A", "B", "C"]).text_at("message").ends_with(": A C")
+    expect report(crew, x, "cleared", ["B"]).status() == 201
+  })
+}
+
 test "complaints that are entered at once still share one visit" {
   with_server(() => {
     Town { clerk, crew, .. } = open_town()

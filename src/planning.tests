@@ -115,13 +115,31 @@ fn edit_manhole(edit state: State, edit tx: Tx, spot: Spot, change: fn(edit Manh
   manholes.put(edit state, edit tx, "m{spot}", manhole)
 }
 
+// One of these manholes was seen still blocked in a later second.
+fn is_stale(state: State, clear: [Text], seen_at: Moment) -> Bool {
+  state.visits.all().values().any(visit => {
+    :done(id, _) = visit.status else return false
+    state.reports.get(id) is some(report)
+      and report.finding is some(:still_blocked)
+      and clear.has(visit.manhole)
+      and report.seen_at is some(blocked_at)
+      and blocked_at >= Moment.from_seconds(seen_at.seconds()) + 1s
+  })
+}
+
 // Returns none if the step is refused, or there's nothing for it to act on.
 fn apply(edit state: State, edit tx: Tx, step: Step) -> News? {
   match step {
     :complain(spot) => _ = complaints.enter(edit state, edit tx, "m{spot}", "")
     :see_clear(spot, lag) => {
       given = lag.map(it => it.before(tx.now))
-      _ = findings.report_clear(edit state, edit tx, "m{spot}", given, "")
+      is_refused = is_stale(state, ["m{spot}"], given else tx.now)
+      _ = findings.report_clear(edit state, edit tx, "m{spot}", given, "") catch _ {
+        expect is_refused
+        return none
+      }
+
+      expect not is_refused
       return News { clear: ["m{spot}"], seen_at: given else tx.now }
     }
     :report(which, finding, also, lag) => {
@@ -130,19 +148,20 @@ fn apply(edit state: State, edit tx: Tx, step: Step) -> News? {
       (id, visit) = open[which % open.size]
       others: List<Text> = if also is some(spot) { ["m{spot}"] } else { [] }
       is_flowing = finding is :cleared | :no_blockage
+      clear = if is_flowing { others + ["{visit.manhole}"] } else { others }
+      given = lag.map(it => it.before(tx.now))
+      end = visit.booking().map(made => local_time.moment_of(made.span.end))
+      seen_at = given else if end is some(left_at) and left_at < tx.now { left_at } else { tx.now }
       makes_sense = (is_flowing or not others.has(visit.manhole))
+        and not is_stale(state, clear, seen_at)
         and (finding is not :blocked_downstream
           or state.manhole(visit.manhole).drains_to is not none)
-      given = lag.map(it => it.before(tx.now))
       _ = findings.report_visit(edit state, edit tx, id, finding, others, given, "") catch _ {
         expect not makes_sense
         return none
       }
 
       expect makes_sense
-      clear = if is_flowing { others + ["{visit.manhole}"] } else { others }
-      end = visit.booking().map(made => local_time.moment_of(made.span.end))
-      seen_at = given else if end is some(left_at) and left_at < tx.now { left_at } else { tx.now }
       return News { clear, finding: (visit.manhole, finding), seen_at }
     }
     :report_at(spot, finding) => {
@@ -443,6 +462,20 @@ test "no late report breaks a rule" (seed: u64) {
     lag: Lag? = if rng.below(2) == 0 { none } else { Lag.seconds(rng.below(4)) }
     if rng.below(3) == 0 { steps.push(:see_clear(rng.below(7), lag)) }
     steps.push(:report(rng.below(6), Finding.all[rng.below(4)], rng.below(7), lag))
+  }
+
+  run_history(steps)
+}
+
+// A blockage is reported, and then a crew says that it saw that manhole clear at about that time.
+test "no stale report breaks a rule" (seed: u64) {
+  set_time_limit(120s)
+  var rng = random.new(seed), steps = List<Step>()
+  for _ in 0..4 {
+    (spot, lag) = (rng.below(7), Lag.seconds(rng.below(5)))
+    steps.extend([:complain(spot), :complain(rng.below(7)), :report_at(spot, :still_blocked)])
+    steps.push(:report(rng.below(6), Finding.all[rng.below(4)], spot, lag))
+    steps.push(:see_clear(spot, lag))
   }
 
   run_history(steps)

@@ -23,6 +23,15 @@ pub ComplaintIndexes is store.Indexes<Text, Complaint> {
   }
 }
 
+// A `still_blocked` report is found by the second in which its crew looked.
+pub data ReportIndexes { blocked_at: store.Index<Int> }
+
+pub ReportIndexes is store.Indexes<Text, Report> {
+  fn add_keys(edit self, _id: Text, report: Report) {
+    if report.finding is some(:still_blocked) { @blocked_at.add(report.looked_at().seconds()) }
+  }
+}
+
 pub data VisitIndexes { open_at: store.Index<Text>, missed: store.Due }
 
 pub VisitIndexes is store.Indexes<Text, Visit> {
@@ -40,7 +49,7 @@ pub type State {
   pub manholes: store.Table<Text, Manhole> = store.Table(),
   pub units: store.Table<Text, Unit> = store.Table(),
   pub complaints: store.Table<Text, Complaint, store.InMemory, ComplaintIndexes> = store.Table(),
-  pub reports: store.Table<Text, Report> = store.Table(),
+  pub reports: store.Table<Text, Report, store.InMemory, ReportIndexes> = store.Table(),
   pub visits: store.Table<Text, Visit, store.InMemory, VisitIndexes> = store.Table(),
 }
 
@@ -72,6 +81,16 @@ pub fn State.visit(self, id: Str) -> Visit {
 }
 
 pub fn State.open_visits(self) -> List<(Text, Visit)> { @visits.all_by(it => it.open_at).to_list() }
+
+// Those of the manholes that a `still_blocked` report saw in a later second than `seen_at`.
+pub fn State.blocked_after(self, manholes: [Text], seen_at: Moment) -> List<Text> {
+  var blocked = Set<Text>()
+  for row in @reports.all_by(it => it.blocked_at).after(seen_at.seconds()) {
+    blocked.add(@visit(row.value().visit else panic("a finding is about a visit")).manhole)
+  }
+
+  manholes.filter(manhole => blocked.has(manhole))
+}
 
 pub fn State.site(self, id: Str) -> Site {
   manhole = @manhole(id)
@@ -273,6 +292,12 @@ pub State is saved_state.Stored {
     })
 
     tx.guard_rule("a manhole that's reported still blocked has an open complaint", keeps_blockages)
+
+    is_fresh = reports.all_changes(before.reports, (_, _, later) => {
+      later is some(report) and before.blocked_after(report.clear, report.looked_at()).is_empty()
+    })
+
+    tx.guard_rule("no report lists as clear a manhole that was since seen blocked", is_fresh)
 
     is_attended = after.open_complaints().all(((id, complaint)) => {
       visit = visits.get(complaint.visit else return false) else return false

@@ -119,6 +119,17 @@ test "a manhole can't be reported still blocked and be left with no open complai
   expect if is_closed { broken.contains("still blocked") } else { broken == "" }
 }
 
+test "a manhole isn't reported clear as of an earlier second than it was seen still blocked" {
+  // This one is from before reports had a `seen_at`.
+  var before = busy_town()
+  visit = copy before.open_visits()[0].0
+  found = Report { by: "crew", at: start, visit, finding: :still_blocked, clear: [], note: "" }
+  before.reports.insert("blocked", found)
+  expect broken_from(before, "crew", state => close_by_report_of(edit state, "A")) == ""
+  expect broken_from(before, "crew", state => close_by_report_of(edit state, "A", start - 1ms))
+    .contains("since seen blocked")
+}
+
 test "a complaint keeps its row, its waiting time and a visit" {
   expect broken_by("office", state => state.complaints.clear()).contains("never removed")
   expect broken_by("office", state => edit_complaint(edit state, it => it.waiting_since += 1s))
