@@ -7,6 +7,7 @@ import server/verbs { Verbs }
 import ./planning
 import ./state { database, State }
 import ./town { Code, Kind, Millimetres, Robot, Unit }
+import ./window_forms { WindowForm, WindowForms }
 
 pub fn add_routes(edit router: http.Router<Text>) {
   router.read("GET /fleet", list)
@@ -21,6 +22,7 @@ data UnitForm is Json {
   min_opening_mm: Millimetres?,
   max_depth_mm: Millimetres?,
   in_service: Bool = true,
+  shifts: WindowForms?,
 }
 
 data UnitView is Json {
@@ -29,6 +31,7 @@ data UnitView is Json {
   min_opening_mm: Int? = none,
   max_depth_mm: Int? = none,
   in_service: Bool,
+  shifts: List<WindowForm>?,
 }
 
 data FleetView is Json { units: List<UnitView> }
@@ -46,7 +49,8 @@ fn UnitForm.to_kind(self) -> Kind {
 }
 
 fn view(id: Str, unit: Unit) -> UnitView {
-  Unit { kind, in_service } = unit
+  Unit { kind, in_service, .. } = unit
+  shifts = unit.shifts.map(windows => window_forms.view(windows))
   match kind {
     :robot(Robot { min_opening_mm, max_depth_mm }) => UnitView {
       id,
@@ -54,9 +58,10 @@ fn view(id: Str, unit: Unit) -> UnitView {
       min_opening_mm,
       max_depth_mm,
       in_service,
+      shifts,
     }
-    :truck => UnitView { id, kind: :truck, in_service }
-    :traffic_team => UnitView { id, kind: :traffic_team, in_service }
+    :truck => UnitView { id, kind: :truck, in_service, shifts }
+    :traffic_team => UnitView { id, kind: :traffic_team, in_service, shifts }
   }
 }
 
@@ -65,7 +70,8 @@ fn list(_: SignedIn<Text>) -> FleetView {
 }
 
 fn save(office: Staff<Text>, request: Request, id: Code, form: UnitForm) -> Response {
-  unit = Unit { kind: form.to_kind(), in_service: form.in_service }
+  var unit = Unit { kind: form.to_kind(), in_service: form.in_service }
+  if form.shifts is some(forms) { unit.shifts = window_forms.read("shifts", forms) }
   database.write(request, office, (state, tx) => {
     put(edit state, edit tx, id, unit)
     http.json_of(200, view(id, unit))

@@ -163,6 +163,38 @@ test "the fleet has robots, trucks and traffic teams, and no one to send down" {
   })
 }
 
+fn shift(from: Str, to: Str, days: Str = every_day) -> Text {
+  `{"days":` + days + `,"from":"` + from + `","to":"` + to + `"}`
+}
+
+// `unit` is the JSON of a unit that has no shifts.
+fn put_shifts(office: TestClient, id: Str, unit: Str, shifts: [Text]) -> Reply {
+  office.put("/fleet/{id}", `{"shifts":[` + shifts.join(",") + `],` + unit[1..])
+}
+
+test "a unit has up to 28 shifts, and keeps them until it's put without them" {
+  with_server(() => {
+    office = log_in("office")
+    night = shift("22:00", "06:00", `["sun"]`)
+    expect put_shifts(office, "r", small_robot, List.filled(28, night)).int_at("shifts.size") == 28
+    expect put_shifts(office, "r", small_robot, []).json_at("shifts") == "[]"
+    expect put_shifts(office, "r", small_robot, [night]).json_at("shifts.0") == night
+    for bad in [
+      List.filled(29, night),
+      [shift("09:00", "09:00")],
+      [shift("09:00", "17:00", "[]")],
+    ] {
+      expect put_shifts(office, "r", small_robot, bad).status() == 400
+    }
+
+    kill()
+    start([])
+    expect office.get("/fleet").json_at("units.0.shifts") == "[{night}]"
+    expect office.put("/fleet/r", small_robot).status() == 200
+    expect not office.get("/fleet").contains("shifts")
+  })
+}
+
 // The clerk is the east ward's.
 data Town { office: TestClient, clerk: TestClient, crew: TestClient }
 
@@ -959,7 +991,8 @@ fn set_up_staff(name: Str) -> Customer {
     expect add_staff(office, "{name}-{job}", ward).status() == 201
   }
 
-  expect office.put("/fleet/police", `{"kind":"traffic_team"}`).status() == 200
+  police = put_shifts(office, "police", `{"kind":"traffic_team"}`, [shift("08:00", "20:00")])
+  expect police.status() == 200
   same = json.object()
     .put("old_password", "{name}-crew password")
     .put("new_password", "{name}-crew password")

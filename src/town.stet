@@ -35,7 +35,8 @@ pub fn Robot.fits(self, manhole: Manhole) -> Bool {
 // All that can be booked. There's deliberately no kind for a person who enters a manhole.
 pub type Kind = robot(Robot) | truck | traffic_team
 
-pub data Unit { kind: Kind, in_service: Bool }
+// A unit whose `shifts` are none works at any time. With an empty list, it never works.
+pub data Unit { kind: Kind, in_service: Bool, shifts: List<Window>? = none }
 
 // What a member of staff does. The office has no job, since it's known by its role.
 pub type Job = clerk(ward: Code) | crew
