@@ -1,5 +1,5 @@
-// When work is permitted on a road.
-part proofs/hours
+// The times of the week when a road permits work, or a unit is on shift.
+part cover, proofs/hours
 
 import json { Json }
 import ./diary { Span }
@@ -143,6 +143,32 @@ fn join(take spans: List<Span>) -> List<Span> {
   joined
 }
 
+// The times in a week for which some windows are open without a break.
+pub type Stretches { spans: List<Span> }
+  claim are_apart(@spans)
+
+pub spec fn Stretches.fits(self, start: Int, work: Int) -> Bool {
+  is_within_one(@spans, start.floor_mod(minutes_per_week), work)
+}
+
+pub fn Stretches.new(windows: [Window]) -> Stretches {
+  claim every time: Int {
+    every work: WorkMinutes { result.fits(time, work) == can_start(windows, time, work) }
+  }
+
+  spans = join(openings(windows))
+  prove every time: Int {
+    every work: WorkMinutes {
+      is_within_one(spans, time.floor_mod(minutes_per_week), work) == can_start(windows, time, work)
+    }
+  } by {
+    no_gap_is_crossed(spans, time.floor_mod(minutes_per_week), work)
+    repeats_weekly(windows, time, work)
+  }
+
+  Stretches { spans }
+}
+
 // The minutes of the week at which some work can start.
 pub type Starts { spans: List<Span> }
   claim are_apart(@spans)
@@ -153,22 +179,29 @@ pub spec fn Starts.has(self, time: Int) -> Bool { covers(@spans, time.floor_mod(
 pub fn Starts.new(windows: [Window], work: WorkMinutes) -> Starts {
   claim every time: Int { result.has(time) == can_start(windows, time, work) }
 
-  stretches = join(openings(windows))
-  spans = stretches.filter_map(open => {
+  Stretches(windows).starts(work)
+}
+
+pub fn Stretches.starts(self, work: WorkMinutes) -> Starts {
+  claim every time: Int { result.has(time) == @fits(time, work) }
+
+  spans = @spans.filter_map(open => {
     (start, end) = (max(open.start, 0), min(open.end - work + 1, minutes_per_week))
     if start < end { some(Span { start, end }) } else { none }
   })
 
-  prove every time in 0..minutes_per_week {
-    covers(spans, time) == can_start(windows, time, work)
-  } by {
-    no_gap_is_crossed(stretches, time, work)
-  }
+  Starts { spans }
+}
 
-  prove every time: Int {
-    covers(spans, time.floor_mod(minutes_per_week)) == can_start(windows, time, work)
-  } by {
-    repeats_weekly(windows, time, work)
+pub fn Starts.is_empty(self) -> Bool { @spans.is_empty() }
+
+pub fn Starts.intersection(self, other: Starts) -> Starts {
+  var spans = List<Span>(), i = 0, j = 0
+  while i < @spans.size and j < other.spans.size {
+    (mine, theirs) = (@spans[i], other.spans[j])
+    (start, end) = (max(mine.start, theirs.start), min(mine.end, theirs.end))
+    if start < end { spans.push(Span { start, end }) }
+    if mine.end <= theirs.end { i += 1 } else { j += 1 }
   }
 
   Starts { spans }

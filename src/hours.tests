@@ -53,3 +53,30 @@ test "no permitted start is passed over" (windows: List<Window>, from: u16, work
 
   expect next_start(few, from, work) == first
 }
+
+test "one unit's shifts join up, and two units' don't" {
+  (early, late) = (window([:sun], "15:00", "23:00"), window([:sun], "23:00", "07:00"))
+  night = Starts([window([:sun], "22:00", "05:00")], 120)
+  var cover = Stretches([early]).cover()
+  expect night.within(cover, 120).is_empty()
+  cover.add(Stretches([late]).cover())
+  expect night.within(cover, 120).next(at(:sun, 0)) == at(:sun, 23)
+  expect night.within(Stretches([late, early]).cover(), 120).next(at(:sun, 0)) == at(:sun, 22)
+}
+
+test "the starts that hours and shifts share are just those that both permit" (
+  road: List<Window>,
+  units: List<List<Window>>,
+  work: WorkMinutes,
+) {
+  (open, few) = (road.first_items(3), units.first_items(3).map(each => copy each.first_items(3)))
+  var cover = Cover()
+  for shifts in few { cover.add(Stretches(shifts).cover()) }
+  with_any = Starts(open, work).within(cover, work)
+  with_each = few.map(shifts => Starts(open, work).intersection(Starts(shifts, work)))
+  for time in 0..minutes_per_week {
+    expected = few.map(shifts => permit(open, time, work) and permit(shifts, time, work))
+    expect (with_any.next(time) == time) == expected.has(true)
+    expect with_each.map(starts => starts.next(time) == time) == expected
+  }
+}
