@@ -1,7 +1,9 @@
 // Finding a time, a robot, a truck and any traffic help for one visit.
 import json { Json }
+import ./availability { Availability }
 import ./diary { Diary, Span }
 import ./hours { Minute, Starts, WorkMinutes }
+import ./roster { Roster }
 import ./town { Kind, Manhole, Road, Unit }
 
 pub data Site { manhole: Manhole, road: Road }
@@ -23,23 +25,31 @@ pub type Obstacle =
   | no_truck
   | no_traffic_team
   | hours_too_short
+  | no_shared_shift
 
 pub Obstacle is Json
 
 pub type Outcome = booked(Booking) | waiting(Obstacle)
 
+// The unit is in service, and on shift for every minute from `start` to `end`.
+spec fn is_at_work(unit: Unit, start: Int, end: Int) -> Bool {
+  unit.in_service and if unit.shifts is some(shifts) { hours.can_start(shifts, start, end - start) }
+}
+
 // What a booking has to have, in the words of NOTES.md. It shares no code with the search.
 pub spec fn is_sound(booking: Booking, site: Site, fleet: Fleet) -> Bool {
   Booking { span, robot, truck, traffic_team } = booking
   has_robot = fleet.get(robot) is some(unit)
-    and unit.in_service
+    and is_at_work(unit, span.start, span.end)
     and unit.kind is :robot(size)
     and size.min_opening_mm <= site.manhole.opening_mm
     and size.max_depth_mm >= site.manhole.depth_mm
-  has_truck = fleet.get(truck) is some(unit) and unit.in_service and unit.kind is :truck
+  has_truck = fleet.get(truck) is some(unit)
+    and is_at_work(unit, span.start, span.end)
+    and unit.kind is :truck
   has_team = traffic_team is some(team)
     and fleet.get(team) is some(unit)
-    and unit.in_service
+    and is_at_work(unit, span.start, span.end)
     and unit.kind is :traffic_team
   has_robot
     and has_truck
@@ -48,22 +58,24 @@ pub spec fn is_sound(booking: Booking, site: Site, fleet: Fleet) -> Bool {
     and every time in span.start..span.end { hours.is_permitted(site.road.hours, time) }
 }
 
-// The town has all that a booking at this site needs.
-pub spec fn is_bookable(site: Site, fleet: Fleet) -> Bool {
+// At this time of the week, the town has all that a booking at this site needs.
+spec fn is_staffed(site: Site, fleet: Fleet, start: Int) -> Bool {
+  end = start + site.manhole.work_minutes
   has_robot = any _, unit in fleet {
-    unit.in_service
+    is_at_work(unit, start, end)
       and unit.kind is :robot(size)
       and size.min_opening_mm <= site.manhole.opening_mm
       and size.max_depth_mm >= site.manhole.depth_mm
   }
 
-  has_truck = any _, unit in fleet { unit.in_service and unit.kind is :truck }
-  has_team = any _, unit in fleet { unit.in_service and unit.kind is :traffic_team }
-  has_hours = any start: Int {
-    hours.can_start(site.road.hours, start, site.manhole.work_minutes)
-  }
-
+  has_truck = any _, unit in fleet { is_at_work(unit, start, end) and unit.kind is :truck }
+  has_team = any _, unit in fleet { is_at_work(unit, start, end) and unit.kind is :traffic_team }
+  has_hours = hours.can_start(site.road.hours, start, site.manhole.work_minutes)
   has_robot and has_truck and has_hours and (has_team or not site.road.needs_traffic_help)
+}
+
+pub spec fn is_bookable(site: Site, fleet: Fleet) -> Bool {
+  any start: Int { is_staffed(site, fleet, start) }
 }
 
 spec fn Booking.takes(self, unit: Text) -> Bool {
@@ -94,25 +106,35 @@ pub fn is_workable(site: Site, fleet: Fleet) -> Bool {
     and Starts(site.road.hours, site.manhole.work_minutes).next(0) is not none
 }
 
-fn is_ready(fleet: Fleet, id: Str, is_wanted: fn(Kind) -> Bool) -> Bool {
-  fleet.get(id) is some(unit) and unit.in_service and is_wanted(unit.kind)
+fn is_ready(
+  fleet: Fleet,
+  id: Str,
+  start: Minute,
+  work: WorkMinutes,
+  is_wanted: fn(Kind) -> Bool,
+) -> Bool {
+  unit = fleet.get(id) else return false
+  is_on_shift = if unit.shifts is some(shifts) { hours.permit(shifts, start, work) } else { true }
+  unit.in_service and is_on_shift and is_wanted(unit.kind)
 }
 
-// Whether the booking is within the road's hours, and has all that the site needs.
+// Whether the booking is within the road's hours and its units' shifts, and has all that the site
+// needs.
 pub fn Booking.suits(self, site: Site, fleet: Fleet) -> Bool {
   claim if result { is_sound(self, site, fleet) }
 
+  (start, work) = (@span.start, site.manhole.work_minutes)
   has_traffic_help = match @traffic_team {
-    some(team) =>
-      site.road.needs_traffic_help and is_ready(fleet, team, kind => kind is :traffic_team)
+    some(team) => site.road.needs_traffic_help
+      and is_ready(fleet, team, start, work, kind => kind is :traffic_team)
     none => not site.road.needs_traffic_help
   }
 
   has_traffic_help
-    and is_ready(fleet, @robot, kind => is_fitting_robot(kind, site.manhole))
-    and is_ready(fleet, @truck, kind => kind is :truck)
-    and @span.end == @span.start + site.manhole.work_minutes
-    and hours.permit(site.road.hours, @span.start, site.manhole.work_minutes)
+    and is_ready(fleet, @robot, start, work, kind => is_fitting_robot(kind, site.manhole))
+    and is_ready(fleet, @truck, start, work, kind => kind is :truck)
+    and @span.end == start + work
+    and hours.permit(site.road.hours, start, work)
 }
 
 // Each unit's diary, by its id.
@@ -174,19 +196,30 @@ fn Calendar.first_free(self, unit: Str, from: Minute, work: WorkMinutes) -> Minu
   if @diaries.get(unit) is some(diary) { diary.first_free(from, work) } else { from }
 }
 
-// Which of the units is free soonest, and when.
-fn Calendar.soonest(self, units: [Text], from: Minute, work: WorkMinutes) -> (Size, Minute) {
-  require not units.is_empty()
-  claim result.0 < units.size and result.1 >= from
-  claim @is_free(units[result.0], result.1, result.1 + work)
-  claim every time in from..result.1 {
-    every unit in units { not @is_free(unit, time, time + work) }
-  }
+data Candidate { id: Text, times: Availability }
 
-  var best = 0, start = @first_free(units[0], from, work)
+// Those of the units that are on shift at one of the starts.
+fn Calendar.candidates(
+  self,
+  roster: Roster,
+  units: [Text],
+  starts: Starts,
+  work: WorkMinutes,
+) -> List<Candidate> {
+  units.filter_map(id => {
+    booked = @diaries.get(id) else Diary()
+    Candidate { id, times: try Availability.of(roster.with_unit(starts, id, work), booked, work) }
+  })
+}
+
+// Which of the units can start soonest, and when.
+fn soonest(edit units: List<Candidate>, from: Minute) -> (Size, Minute) {
+  require not units.is_empty()
+
+  var best = 0, start = units[0].times.next(from)
   for at in 1..units.size {
     if start == from { break }
-    free = @first_free(units[at], from, work)
+    free = units[at].times.next(from)
     if free < start {
       best = at
       start = free
@@ -204,12 +237,38 @@ fn ready_units(fleet: Fleet, is_wanted: fn(Kind) -> Bool) -> List<Text> {
   })
 }
 
+// The units in service that a visit could have, and the starts at which its road permits work and
+// one of each kind that it needs is on shift.
+data Options { robots: List<Text>, trucks: List<Text>, teams: List<Text>, starts: Starts }
+
+type Survey = has(Options) | lacks(Obstacle)
+
+fn survey(site: Site, edit roster: Roster) -> Survey {
+  Site { manhole, road } = site
+  robots = ready_units(roster.fleet, kind => is_fitting_robot(kind, manhole))
+  trucks = ready_units(roster.fleet, kind => kind is :truck)
+  teams = ready_units(roster.fleet, kind => road.needs_traffic_help and kind is :traffic_team)
+  if not has_robot_for(roster.fleet, manhole) { return :lacks(:no_robot_fits) }
+  if robots.is_empty() { return :lacks(:robot_out_of_service) }
+  if trucks.is_empty() { return :lacks(:no_truck) }
+  if road.needs_traffic_help and teams.is_empty() { return :lacks(:no_traffic_team) }
+
+  work = manhole.work_minutes
+  var starts = Starts(road.hours, work)
+  if starts.is_empty() { return :lacks(:hours_too_short) }
+  starts = roster.with_any(starts, robots, work)
+  starts = roster.with_any(starts, trucks, work)
+  if road.needs_traffic_help { starts = roster.with_any(starts, teams, work) }
+  if starts.is_empty() { return :lacks(:no_shared_shift) }
+  :has(Options { robots, trucks, teams, starts })
+}
+
 // A visit to the site could start at this time, since the road's hours permit it and all
-// that it needs is free.
+// that it needs is on shift and free.
 spec fn Calendar.allows(self, site: Site, fleet: Fleet, start: Int) -> Bool {
   end = start + site.manhole.work_minutes
   has_robot = any id, unit in fleet {
-    unit.in_service
+    is_at_work(unit, start, end)
       and unit.kind is :robot(size)
       and size.min_opening_mm <= site.manhole.opening_mm
       and size.max_depth_mm >= site.manhole.depth_mm
@@ -217,11 +276,11 @@ spec fn Calendar.allows(self, site: Site, fleet: Fleet, start: Int) -> Bool {
   }
 
   has_truck = any id, unit in fleet {
-    unit.in_service and unit.kind is :truck and @is_free(id, start, end)
+    is_at_work(unit, start, end) and unit.kind is :truck and @is_free(id, start, end)
   }
 
   has_team = any id, unit in fleet {
-    unit.in_service and unit.kind is :traffic_team and @is_free(id, start, end)
+    is_at_work(unit, start, end) and unit.kind is :traffic_team and @is_free(id, start, end)
   }
 
   has_hours = hours.can_start(site.road.hours, start, site.manhole.work_minutes)
@@ -229,65 +288,69 @@ spec fn Calendar.allows(self, site: Site, fleet: Fleet, start: Int) -> Bool {
 }
 
 // The earliest booking, at `from` or later, that suits the site and whose units are free.
-pub fn Calendar.find(self, site: Site, fleet: Fleet, from: Minute) -> Outcome {
-  claim if result is :waiting(_) { not is_bookable(site, fleet) }
-  claim if result is :booked(found) { is_sound(found, site, fleet) }
+pub fn Calendar.find(self, site: Site, edit roster: Roster, from: Minute) -> Outcome {
+  claim if result is :waiting(_) { not is_bookable(site, roster.fleet) }
+  claim if result is :booked(found) { is_sound(found, site, roster.fleet) }
   claim if result is :booked(found) { found.span.start >= from and @has_room(found) }
   claim if result is :booked(found) {
-    every time in from..found.span.start { not @allows(site, fleet, time) }
+    every time in from..found.span.start { not @allows(site, roster.fleet, time) }
   }
 
-  robots = ready_units(fleet, kind => is_fitting_robot(kind, site.manhole))
-  trucks = ready_units(fleet, kind => kind is :truck)
-  teams = ready_units(fleet, kind => kind is :traffic_team)
-  if not has_robot_for(fleet, site.manhole) { return :waiting(:no_robot_fits) }
-  if robots.is_empty() { return :waiting(:robot_out_of_service) }
-  if trucks.is_empty() { return :waiting(:no_truck) }
-  if site.road.needs_traffic_help and teams.is_empty() { return :waiting(:no_traffic_team) }
+  Options { robots, trucks, teams, starts } = match survey(site, edit roster) {
+    :lacks(lack) => return :waiting(lack)
+    :has(options) => options
+  }
 
-  // Each need in turn puts the time off, until they all agree. That ends, since the hours repeat
-  // every week and the diaries run out.
   work = site.manhole.work_minutes
-  starts = Starts(site.road.hours, work)
+  var robot_times = @candidates(roster, robots, starts, work)
+  var truck_times = @candidates(roster, trucks, starts, work)
+  var team_times = @candidates(roster, teams, starts, work)
+
+  // Each need in turn puts the time off, until they all agree. That ends, since the starts that
+  // they share repeat every week and the diaries run out.
   var earliest = from
   loop {
     // Each time that's passed over lacks the hours or one of the units.
-    invariant every time in from..earliest { not @allows(site, fleet, time) }
+    invariant every time in from..earliest { not @allows(site, roster.fleet, time) }
 
-    start = starts.next(earliest) else return :waiting(:hours_too_short)
-    (robot, with_robot) = @soonest(robots, start, work)
-    (truck, with_truck) = @soonest(trucks, with_robot, work)
+    (robot, start) = soonest(edit robot_times, earliest)
+    (truck, with_truck) = soonest(edit truck_times, start)
     var traffic_team: Text? = none
     earliest = with_truck
     if site.road.needs_traffic_help {
-      (team, with_team) = @soonest(teams, with_truck, work)
-      traffic_team = teams[team]
+      (team, with_team) = soonest(edit team_times, with_truck)
+      traffic_team = team_times[team].id
       earliest = with_team
     }
 
     if earliest == start {
       span = Span { start, end: start + work }
-      return :booked(Booking { span, robot: robots[robot], truck: trucks[truck], traffic_team })
+      return :booked(Booking {
+        span,
+        robot: robot_times[robot].id,
+        truck: truck_times[truck].id,
+        traffic_team,
+      })
     }
   }
 }
 
 // Why the site can't be booked at any time, or none if it can.
-pub fn obstacle(site: Site, fleet: Fleet) -> Obstacle? {
-  claim if result is not none { not is_bookable(site, fleet) }
+pub fn obstacle(site: Site, edit roster: Roster) -> Obstacle? {
+  claim if result is not none { not is_bookable(site, roster.fleet) }
 
-  if Calendar().find(site, fleet, 0) is :waiting(lack) { lack } else { none }
+  if survey(site, edit roster) is :lacks(lack) { lack } else { none }
 }
 
 // Like `find`, and takes the booking.
-pub fn Calendar.book(edit self, site: Site, fleet: Fleet, from: Minute) -> Outcome {
+pub fn Calendar.book(edit self, site: Site, edit roster: Roster, from: Minute) -> Outcome {
   claim match result {
     :booked(made) =>
-      is_sound(made, site, fleet) and made.span.start >= from and @adds(old self, made)
-    :waiting(_) => not is_bookable(site, fleet) and identical(self, old self)
+      is_sound(made, site, roster.fleet) and made.span.start >= from and @adds(old self, made)
+    :waiting(_) => not is_bookable(site, roster.fleet) and identical(self, old self)
   }
 
-  outcome = @find(site, fleet, from)
+  outcome = @find(site, edit roster, from)
   if outcome is :booked(booking) { @reserve(booking) }
   outcome
 }

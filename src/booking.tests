@@ -1,9 +1,15 @@
 import ./samples { fleet_of, site }
 
 fn book(edit calendar: Calendar, place: Site, units: Str, from: Minute = 0) -> Booking {
-  :booked(found) = calendar.book(place, fleet_of(units), from) else panic("it can be booked")
+  var roster = Roster(fleet_of(units))
+  :booked(found) = calendar.book(place, edit roster, from) else panic("it can be booked")
   expect found.suits(place, fleet_of(units))
   found
+}
+
+fn find(calendar: Calendar, place: Site, take fleet: Fleet) -> Outcome {
+  var roster = Roster(fleet)
+  calendar.find(place, edit roster, 0)
 }
 
 test "one robot has to fit both the opening and the depth" {
@@ -13,17 +19,17 @@ test "one robot has to fit both the opening and the depth" {
   expect book(edit calendar, site(opening_mm: 600, depth_mm: 4_001), units).robot == "deep"
 
   unfit = each(site(opening_mm: 449), site(depth_mm: 9_001), site(opening_mm: 599, depth_mm: 4_001))
-  expect calendar.find(unfit, fleet_of(units), 0) == :waiting(:no_robot_fits)
+  expect find(calendar, unfit, fleet_of(units)) == :waiting(:no_robot_fits)
 }
 
 test "a visit that can't be booked says why" {
   calendar = Calendar()
   var fleet = fleet_of("slim truck")
-  expect calendar.find(site(), fleet_of("slim team"), 0) == :waiting(:no_truck)
-  expect calendar.find(site(needs_traffic_help: true), fleet, 0) == :waiting(:no_traffic_team)
-  expect calendar.find(site("09:00", "10:59"), fleet, 0) == :waiting(:hours_too_short)
+  expect find(calendar, site(), fleet_of("slim team")) == :waiting(:no_truck)
+  expect find(calendar, site(needs_traffic_help: true), fleet) == :waiting(:no_traffic_team)
+  expect find(calendar, site("09:00", "10:59"), fleet) == :waiting(:hours_too_short)
   if edit fleet.get("slim") is some(robot) { robot.in_service = false }
-  expect calendar.find(site(), fleet, 0) == :waiting(:robot_out_of_service)
+  expect find(calendar, site(), fleet) == :waiting(:robot_out_of_service)
 }
 
 test "two robots work at once only with two trucks and two traffic teams" {
@@ -52,4 +58,14 @@ test "a booking stops suiting a site whose facts change" {
   changed = each(site(depth_mm: 4_001), site("09:01"), site(needs_traffic_help: true))
   expect not found.suits(changed, fleet_of("slim truck team"))
   expect not found.suits(site(), fleet_of(each("slim", "truck")))
+}
+
+test "a visit waits for a shared shift only if nothing else is lacking" {
+  var fleet = fleet_of("slim truck team")
+  if edit fleet.get(each("slim", "truck", "team")) is some(unit) {
+    unit.shifts = each([], site("15:01", "23:00").road.hours)
+  }
+
+  expect find(Calendar(), site(needs_traffic_help: true), fleet) == :waiting(:no_shared_shift)
+  expect find(Calendar(), site("09:00", "10:59"), fleet) == :waiting(:hours_too_short)
 }

@@ -919,6 +919,73 @@ test "a report that's stale by its visit's booked end names each manhole to leav
   })
 }
 
+const truck = `{"kind":"truck"}`
+
+// Complains about each manhole in turn.
+fn complain_of(client: TestClient, manholes: Str) -> List<Reply> {
+  manholes.words().map(manhole => {
+    wait(1ms)
+    complain(client, manhole)
+  })
+}
+
+fn starts_of(client: TestClient, entered: [Reply]) -> Text {
+  entered.map(each => start_of(client, each)).join(" ")
+}
+
+// Like `open_town_at_four`, with Y and Z, which drain nowhere. Nor does K.
+fn open_wider_town() -> Town {
+  town = open_town_at_four()
+  for id in ["K", "Y", "Z"] { expect put_manhole(town.office, id, none).status() == 200 }
+  town
+}
+
+test "visits keep to the shifts that their units share, and come forward when those widen" {
+  with_server(() => {
+    Town { office, clerk, .. } = open_wider_town()
+    two_days = shift("08:00", "14:00", `["tue","thu"]`)
+    expect put_shifts(office, "robot-1", small_robot, [two_days]).status() == 200
+    expect put_shifts(office, "truck-1", truck, [shift("10:00", "18:00")]).status() == 200
+    entered = complain_of(clerk, "X Y Z")
+    expect starts_of(clerk, entered) == "03-02T10:00 03-02T12:00 03-04T10:00"
+    expect expected_date(clerk, "east") == `"2027-03-04"`
+
+    expect office.put("/fleet/robot-1", small_robot).status() == 200
+    expect starts_of(clerk, entered) == "03-02T10:00 03-02T12:00 03-02T14:00"
+    expect expected_date(clerk, "east") == `"2027-03-02"`
+  })
+}
+
+test "a visit may run across one unit's shifts, but units don't hand over" {
+  with_server(() => {
+    Town { office, clerk, .. } = open_wider_town()
+    expect put_road(office, "lane", "22:00", "05:00").status() == 200
+    evening = shift("15:00", "23:00")
+    expect put_shifts(office, "robot-1", small_robot, [evening]).status() == 200
+    expect put_shifts(office, "robot-2", small_robot, [shift("23:00", "07:00")]).status() == 200
+    x = complain(clerk, "X")
+    expect start_of(clerk, x) == "03-01T23:00" and x.text_at("visit.booking.robot") == "robot-2"
+
+    longer = [evening, shift("23:00", "01:00")]
+    expect put_shifts(office, "robot-1", small_robot, longer).status() == 200
+    expect start_of(clerk, x) == "03-01T22:00"
+    expect latest(clerk, x).text_at("visit.booking.robot") == "robot-1"
+  })
+}
+
+test "a change of shifts drops a booking that's under way" {
+  with_server(() => {
+    Town { office, clerk, .. } = open_wider_town()
+    x = complain(clerk, "X")
+    wait_until("03-02T10:00")
+    expect put_shifts(office, "truck-1", truck, [shift("09:00", "11:00")]).status() == 200
+    expect start_of(clerk, x) == "03-02T09:00"
+    shorter = [shift("08:00", "10:59"), shift("13:00", "17:00")]
+    expect put_shifts(office, "truck-1", truck, shorter).status() == 200
+    expect start_of(clerk, x) == "03-02T13:00"
+  })
+}
+
 test "complaints that are entered at once still share one visit" {
   with_server(() => {
     Town { clerk, crew, .. } = open_town()

@@ -2,10 +2,10 @@
 // with the scheduler. It says when each visit has to start, and leaves the choice of units open.
 import ./book { Visit }
 import ./booking { Booking, Obstacle, Site }
-import ./hours { Minute }
+import ./hours { Minute, Window }
 import ./plain_tracing { pipe_from }
 import ./state { State }
-import ./town { Kind }
+import ./town { Kind, Unit }
 
 // Oldest first, but each visit comes after those downstream that hold it up.
 fn in_turn(state: State, now: Minute) -> List<Visit> {
@@ -29,36 +29,57 @@ fn fits(kind: Kind, site: Site) -> Bool {
     and robot.max_depth_mm >= site.manhole.depth_mm
 }
 
-fn is_open(site: Site, minute: Minute) -> Bool {
-  site.road.hours.any(window => window.days.any(day => {
+fn is_open(windows: [Window], minute: Minute) -> Bool {
+  windows.any(window => window.days.any(day => {
     (minute - Int(day) * 1_440 - window.opens).floor_mod(7 * 1_440) < window.length
   }))
 }
 
-fn is_permitted(site: Site, start: Minute) -> Bool {
+fn is_within(windows: [Window], site: Site, start: Minute) -> Bool {
   for minute in reverse start..start + site.manhole.work_minutes {
-    if not is_open(site, minute) { return false }
+    if not is_open(windows, minute) { return false }
   }
 
   true
 }
 
-// If work can start at all, it can start when some window opens.
-pub fn has_long_enough_hours(site: Site) -> Bool {
-  site.road.hours.any(
-    window => window.days.any(day => is_permitted(site, Int(day) * 1_440 + window.opens))
-  )
+// The minutes of the week when one of the road's windows or one of the units' shifts begins. If
+// work can start at all, it can start at one of these.
+fn beginnings(site: Site, units: [Unit]) -> List<Minute> {
+  windows = site.road.hours + units.flat_map(unit => unit.shifts else [])
+  windows.flat_map(window => window.days.map(day => Int(day) * 1_440 + window.opens))
 }
 
-// What the site lacks, if only the units that aren't `busy` can be used.
-fn lack(state: State, site: Site, busy: [Text]) -> Obstacle? {
-  units = state.units.all().to_list()
-  free = units.filter(((id, unit)) => unit.in_service and not busy.has(id)).map(pair => pair.1.kind)
-  if not units.any(((_, unit)) => fits(unit.kind, site)) { return :no_robot_fits }
-  if not free.any(kind => fits(kind, site)) { return :robot_out_of_service }
-  if not free.has(:truck) { return :no_truck }
-  if site.road.needs_traffic_help and not free.has(:traffic_team) { return :no_traffic_team }
-  if has_long_enough_hours(site) { none } else { :hours_too_short }
+pub fn has_long_enough_hours(site: Site) -> Bool {
+  beginnings(site, []).any(start => is_within(site.road.hours, site, start))
+}
+
+// The road permits work from this time, and one of each kind that it needs is on shift for all of
+// it.
+fn can_work(site: Site, units: [Unit], start: Minute) -> Bool {
+  if not is_within(site.road.hours, site, start) { return false }
+  on_shift = units
+    .filter(unit => if unit.shifts is some(shifts) { is_within(shifts, site, start) } else { true })
+    .map(unit => unit.kind)
+  on_shift.any(kind => fits(kind, site))
+    and on_shift.has(:truck)
+    and (on_shift.has(:traffic_team) or not site.road.needs_traffic_help)
+}
+
+pub fn has_shared_stretch(site: Site, units: [Unit]) -> Bool {
+  beginnings(site, units).any(start => can_work(site, units, start))
+}
+
+fn lack(state: State, site: Site) -> Obstacle? {
+  units = state.units.all().values()
+  ready = units.filter(unit => unit.in_service)
+  kinds = ready.map(unit => unit.kind)
+  if not units.any(unit => fits(unit.kind, site)) { return :no_robot_fits }
+  if not kinds.any(kind => fits(kind, site)) { return :robot_out_of_service }
+  if not kinds.has(:truck) { return :no_truck }
+  if site.road.needs_traffic_help and not kinds.has(:traffic_team) { return :no_traffic_team }
+  if not has_long_enough_hours(site) { return :hours_too_short }
+  if has_shared_stretch(site, ready) { none } else { :no_shared_shift }
 }
 
 // Nobody waits for good at a manhole that isn't their own, while there's another where the town
@@ -71,33 +92,32 @@ pub fn check_nobody_is_stranded(state: State, now: Minute) {
     visit = state.visit(complaint.visit else panic("an open complaint has a visit"))
     if visit.booking() is some(made) and made.span.end <= now { continue }
     place = visit.manhole
-    workable = complaint.trail.suspects.filter(id => lack(repaired, state.site(id), []) is none)
+    workable = complaint.trail.suspects.filter(id => lack(repaired, state.site(id)) is none)
     expect place == complaint.manhole or workable.has(place) or workable.is_empty()
   }
 }
 
-// Goes through the days from `from`. Within a window, work can first start when the window opens,
-// or when some other work ends.
+// Goes through the weeks from `from`. Work can first start then, or when a window or a shift
+// begins, or when some other work ends.
 fn earliest_start(state: State, site: Site, taken: [Booking], from: Minute) -> Minute {
-  var day = from / 1_440 - 1, starts = List<Minute>()
-  while starts.min() is none or day * 1_440 < (starts.min() else 0) {
-    for window in site.road.hours {
-      if not window.days.any(each => Int(each) == day % 7) { continue }
-      opens = day * 1_440 + window.opens
-      for start in [opens, from] + taken.map(other => other.span.end) {
-        end = start + site.manhole.work_minutes
-        if start < max(opens, from) or start >= opens + window.length { continue }
-        busy = taken
-          .filter(other => other.span.start < end and start < other.span.end)
-          .flat_map(other => [other.robot, other.truck, other.traffic_team else ""])
-        if is_permitted(site, start) and lack(state, site, busy) is none { starts.push(start) }
-      }
+  (week, units) = (7 * 1_440, state.units.all().to_list())
+  var monday = from / week * week
+  loop {
+    times = beginnings(site, units.map(pair => pair.1)).map(minute => monday + minute)
+      + taken.map(other => other.span.end)
+      + [from]
+    for start in times.sorted() {
+      if start < max(monday, from) or start >= monday + week { continue }
+      end = start + site.manhole.work_minutes
+      busy = taken
+        .filter(other => other.span.start < end and start < other.span.end)
+        .flat_map(other => [other.robot, other.truck, other.traffic_team else ""])
+      free = units.filter(((id, unit)) => unit.in_service and not busy.has(id))
+      if can_work(site, free.map(pair => pair.1), start) { return start }
     }
 
-    day += 1
+    monday += week
   }
-
-  starts.min() else panic("the loop found one")
 }
 
 // The visits that hold this one up.
@@ -129,7 +149,7 @@ pub fn check(state: State, held: Map<Text, Booking>, now: Minute) {
   for visit in order {
     if kept.has(visit.manhole) { continue }
     site = state.site(visit.manhole)
-    if lack(state, site, []) is some(obstacle) {
+    if lack(state, site) is some(obstacle) {
       expect visit.status == :open(:waiting(obstacle))
       continue
     }

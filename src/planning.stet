@@ -8,6 +8,7 @@ import ./booking { Booking, Fleet, Outcome }
 import ./hours { Minute }
 import ./local_time
 import ./pipes { PipeMap }
+import ./roster { Roster }
 import ./schedule { Task }
 import ./state { closes_none, State }
 import ./tracing { Lead, Path }
@@ -53,7 +54,8 @@ pub fn replan(edit state: State, edit tx: Tx) {
   claim is_downstream_first(state, local_time.minute_of(tx.now))
   claim closes_none(old state, state)
 
-  (now, fleet, earlier) = (local_time.minute_of(tx.now), state.fleet(), state.open_visits())
+  (now, earlier) = (local_time.minute_of(tx.now), state.open_visits())
+  var roster = Roster(state.fleet())
   var held = Map<Text, Booking>()  // by manhole
   for (_, visit) in earlier {
     if visit.missed_at() is some(deadline) and tx.now >= deadline { continue }
@@ -61,7 +63,7 @@ pub fn replan(edit state: State, edit tx: Tx) {
 
     // One that's about to be dropped mustn't keep its complaints from being merged. One that has
     // ended stands, whatever the town is like now.
-    if visit.has_ended(tx.now) or booking.suits(state.site(visit.manhole), fleet) {
+    if visit.has_ended(tx.now) or booking.suits(state.site(visit.manhole), roster.fleet) {
       held[visit.manhole] = booking
     }
   }
@@ -70,9 +72,9 @@ pub fn replan(edit state: State, edit tx: Tx) {
     if (try held.get(visit.manhole)).span.start <= now { some((id, visit.manhole)) } else { none }
   }))
 
-  needs = find_needs(state, fleet, under_way)
+  needs = find_needs(state, roster.fleet, under_way)
   var planned = Map<Text, Visit>()
-  outcomes = book_all(state, fleet, needs, held, now)
+  outcomes = book_all(state, edit roster, needs, held, now)
   for (manhole, outcome) in outcomes {
     invariant every _, visit in planned {
       any each in outcomes { each.0 == visit.manhole and visit.status == :open(each.1) }
@@ -123,14 +125,14 @@ fn lead(state: State, fleet: Fleet, complaint: Complaint) -> Lead {
 // nothing downstream holds it up, and so it has no place in the queue to lend.
 fn queue(
   state: State,
-  fleet: Fleet,
+  edit roster: Roster,
   needs: Map<Text, Need>,
   held: Map<Text, Booking>,
   now: Minute,
 ) -> List<Text> {
   places = needs.map((manhole, need) => {
     comes_last = (held.get(manhole) is some(made) and made.span.start <= now)
-      or booking.obstacle(state.site(manhole), fleet) is not none
+      or booking.obstacle(state.site(manhole), edit roster) is not none
     (comes_last, need.waiting_since, manhole)
   })
 
@@ -140,7 +142,7 @@ fn queue(
 // Returns each need's manhole, with its booking or the reason that it has none.
 fn book_all(
   state: State,
-  fleet: Fleet,
+  edit roster: Roster,
   needs: Map<Text, Need>,
   held: Map<Text, Booking>,
   now: Minute,
@@ -155,7 +157,8 @@ fn book_all(
 
   // Work that has ended only waits for its report. It takes no unit, and holds up nothing.
   ended = held.filter((manhole, made) => made.span.end <= now and needs.has(manhole))
-  oldest_first = queue(state, fleet, needs, held, now).filter(manhole => not ended.has(manhole))
+  oldest_first =
+    queue(state, edit roster, needs, held, now).filter(manhole => not ended.has(manhole))
   next_below = pipes.links_downstream(state, oldest_first)
   turn_of = schedule.turns(oldest_first, next_below)
   tasks = turn_of.map((manhole, _) => Task {
@@ -164,7 +167,7 @@ fn book_all(
     held: held.get(manhole),
   })
 
-  outcomes = schedule.plan(tasks, fleet, now)
+  outcomes = schedule.plan(tasks, edit roster, now)
   spec order = turn_of.keys()
   prove is_linked(order, next_below, tasks)
   prove every i in 0..order.size {

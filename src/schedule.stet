@@ -1,6 +1,7 @@
 // Booking all of the open visits, downstream first and then by waiting time.
 import ./booking { Booking, Calendar, Fleet, Outcome, Site }
 import ./hours { Minute }
+import ./roster { Roster }
 
 const notice_minutes = 30
 
@@ -71,13 +72,13 @@ pub spec fn ends_by(outcome: Outcome?, time: Int) -> Bool {
 }
 
 // Books the tasks in order, each as early as it can be. A task comes after those downstream of it.
-pub fn plan(tasks: [Task], fleet: Fleet, now: Minute) -> List<Outcome> {
+pub fn plan(tasks: [Task], edit roster: Roster, now: Minute) -> List<Outcome> {
   claim result.size == tasks.size
   claim every i, task in tasks {
     if task.below is some(below) { below < i }
   }
 
-  claim every i in 0..tasks.size { is_justified(result[i], tasks[i].site, fleet) }
+  claim every i in 0..tasks.size { is_justified(result[i], tasks[i].site, roster.fleet) }
   claim every i in 0..tasks.size {
     every j in 0..i { not clash(result[i], result[j]) }
   }
@@ -92,7 +93,7 @@ pub fn plan(tasks: [Task], fleet: Fleet, now: Minute) -> List<Outcome> {
   }
 
   var calendar = Calendar()
-  settled = settle(tasks, fleet, now, edit calendar)
+  settled = settle(tasks, edit roster, now, edit calendar)
 
   // `done_by` has the time when a task, and all those downstream of it, will have ended.
   var outcomes = List<Outcome>(), done_by = List<Minute>()
@@ -115,7 +116,7 @@ pub fn plan(tasks: [Task], fleet: Fleet, now: Minute) -> List<Outcome> {
     }
 
     ready = if task.below is some(below) { done_by[below] } else { first_new_start(now) }
-    outcome = settled[at] else calendar.book(task.site, fleet, ready)
+    outcome = settled[at] else calendar.book(task.site, edit roster, ready)
     done_by.push(if outcome is :booked(made) { max(ready, made.span.end) } else { ready })
     outcomes.push(outcome)
   }
@@ -126,10 +127,15 @@ pub fn plan(tasks: [Task], fleet: Fleet, now: Minute) -> List<Outcome> {
 // Decides the tasks that get no new booking, since they keep their own or can't have any. A booking
 // that's too near to be made again is kept, or it would be put off at every change. But until its
 // crew has set out, it gives way to a visit downstream.
-fn settle(tasks: [Task], fleet: Fleet, now: Minute, edit calendar: Calendar) -> List<Outcome?> {
+fn settle(
+  tasks: [Task],
+  edit roster: Roster,
+  now: Minute,
+  edit calendar: Calendar,
+) -> List<Outcome?> {
   claim result.size == tasks.size
   claim every i in 0..tasks.size {
-    if result[i] is some(outcome) { is_justified(outcome, tasks[i].site, fleet) }
+    if result[i] is some(outcome) { is_justified(outcome, tasks[i].site, roster.fleet) }
   }
 
   claim every i in 0..tasks.size { is_entered(result[i], calendar) }
@@ -151,7 +157,7 @@ fn settle(tasks: [Task], fleet: Fleet, now: Minute, edit calendar: Calendar) -> 
   for at, task in tasks {
     invariant settled.size == at and busy_until.size == at
     invariant every i in 0..at {
-      if settled[i] is some(outcome) { is_justified(outcome, tasks[i].site, fleet) }
+      if settled[i] is some(outcome) { is_justified(outcome, tasks[i].site, roster.fleet) }
     }
 
     invariant every i in 0..at { is_entered(settled[i], calendar) }
@@ -175,10 +181,10 @@ fn settle(tasks: [Task], fleet: Fleet, now: Minute, edit calendar: Calendar) -> 
     ready = if task.below is some(below) { busy_until[below] } else { now }
     if task.held is some(held)
         and (held.span.start <= now or ready <= held.span.start < new_start)
-        and calendar.keep(held, task.site, fleet) {
+        and calendar.keep(held, task.site, roster.fleet) {
       settled.push(some(:booked(held)))
       busy_until.push(max(ready, held.span.end))
-    } else if booking.obstacle(task.site, fleet) is some(obstacle) {
+    } else if booking.obstacle(task.site, edit roster) is some(obstacle) {
       settled.push(some(:waiting(obstacle)))
       busy_until.push(ready)
     } else {
