@@ -98,12 +98,25 @@ fn has_robot_for(fleet: Fleet, manhole: Manhole) -> Bool {
   fleet.any((_, unit) => is_fitting_robot(unit.kind, manhole))
 }
 
-// Whether the town has the robot, the traffic help and the hours that set this site apart from
-// others. Units that are out of service count, so that a breakdown doesn't split the merged visits.
-pub fn is_workable(site: Site, fleet: Fleet) -> Bool {
-  has_robot_for(fleet, site.manhole)
-    and (not site.road.needs_traffic_help or fleet.any((_, unit) => unit.kind is :traffic_team))
-    and Starts(site.road.hours, site.manhole.work_minutes).next(0) is not none
+fn all_units(fleet: Fleet, is_wanted: fn(Kind) -> Bool) -> List<Text> {
+  fleet.filter_map((id, unit) => if is_wanted(unit.kind) { some(id) } else { none })
+}
+
+// Whether the town has the robot, the traffic help, the hours and the shifts that set this site
+// apart from others. Units that are out of service count, and a town with no truck is judged
+// without one, so that a breakdown doesn't split the merged visits.
+pub fn is_workable(site: Site, edit roster: Roster) -> Bool {
+  Site { manhole, road } = site
+  robots = all_units(roster.fleet, kind => is_fitting_robot(kind, manhole))
+  trucks = all_units(roster.fleet, kind => kind is :truck)
+  teams = all_units(roster.fleet, kind => road.needs_traffic_help and kind is :traffic_team)
+  if robots.is_empty() or (road.needs_traffic_help and teams.is_empty()) { return false }
+
+  work = manhole.work_minutes
+  var starts = roster.with_any(Starts(road.hours, work), robots, work)
+  if not trucks.is_empty() { starts = roster.with_any(starts, trucks, work) }
+  if road.needs_traffic_help { starts = roster.with_any(starts, teams, work) }
+  not starts.is_empty()
 }
 
 fn is_ready(

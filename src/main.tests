@@ -973,6 +973,31 @@ test "a visit may run across one unit's shifts, but units don't hand over" {
   })
 }
 
+test "merging passes over a manhole with no shared shift, counting units that are out of service" {
+  with_server(() => {
+    Town { office, clerk, .. } = open_wider_town()
+    expect put_road(office, "main", "22:00", "05:00").status() == 200
+    expect put_manhole(office, "J", "K", road: "main").status() == 200
+    expect put_shifts(office, "robot-1", small_robot, [shift("09:00", "17:00")]).status() == 200
+    entered = complain_of(clerk, "A B")
+    expect planned(clerk) == "K" and starts_of(clerk, entered) == "03-02T09:00 03-02T09:00"
+
+    night = [shift("22:00", "06:00")]
+    expect put_shifts(office, "robot-2", broken_robot, night).status() == 200
+    expect planned(clerk) == "J"
+    expect latest(clerk, entered[0]).text_at("visit.reason") == "no_shared_shift"
+    expect clerk.get("/wards/east").int_at("unbooked_complaints") == 2
+
+    expect put_shifts(office, "robot-2", small_robot, night).status() == 200
+    expect starts_of(clerk, entered) == "03-01T22:00 03-01T22:00"
+
+    expect put_shifts(office, "truck-1", truck, [shift("09:00", "17:00")]).status() == 200
+    expect planned(clerk) == "K"
+    expect office.delete("/fleet/truck-1").status() == 204
+    expect planned(clerk) == "J" and latest(clerk, entered[0]).text_at("visit.reason") == "no_truck"
+  })
+}
+
 test "a change of shifts drops a booking that's under way" {
   with_server(() => {
     Town { office, clerk, .. } = open_wider_town()

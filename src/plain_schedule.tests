@@ -50,7 +50,7 @@ fn beginnings(site: Site, units: [Unit]) -> List<Minute> {
   windows.flat_map(window => window.days.map(day => Int(day) * 1_440 + window.opens))
 }
 
-pub fn has_long_enough_hours(site: Site) -> Bool {
+fn has_long_enough_hours(site: Site) -> Bool {
   beginnings(site, []).any(start => is_within(site.road.hours, site, start))
 }
 

@@ -1,8 +1,9 @@
 // A slow, plain version of tracing and merging, from README.md and NOTES.md. It shares no code with
 // the service. Each check is given the state before and after one change.
 import ./book { Complaint, Finding }
-import ./plain_schedule { has_long_enough_hours }
+import ./plain_schedule { has_shared_stretch }
 import ./state { State }
+import ./town { Unit }
 
 // What a change told the service.
 pub data News {
@@ -62,18 +63,14 @@ pub fn check_trails(before: State, after: State, news: News) {
   }
 }
 
-// Work could be booked there, given a truck and with every unit in service.
+// Work could be booked there with every unit in service, and given a truck if the town has none.
 fn is_worth_a_visit(state: State, id: Str) -> Bool {
-  (site, kinds) = (state.site(id), state.units.all().values().map(unit => unit.kind))
-  some_robot_fits = kinds.any(kind => {
-    kind is :robot(robot)
-      and robot.min_opening_mm <= site.manhole.opening_mm
-      and robot.max_depth_mm >= site.manhole.depth_mm
-  })
+  var units = state.units.all().values()
+  if not units.any(unit => unit.kind is :truck) {
+    units.push(Unit { kind: :truck, in_service: true })
+  }
 
-  some_robot_fits
-    and (kinds.has(:traffic_team) or not site.road.needs_traffic_help)
-    and has_long_enough_hours(site)
+  has_shared_stretch(state.site(id), units)
 }
 
 data Group { places: List<Text>, complaints: List<Text> }

@@ -4,7 +4,7 @@ part proofs/planning
 
 import server/saved_state { Tx }
 import ./book { Complaint, Visit, VisitStatus }
-import ./booking { Booking, Fleet, Outcome }
+import ./booking { Booking, Outcome }
 import ./hours { Minute }
 import ./local_time
 import ./pipes { PipeMap }
@@ -72,7 +72,7 @@ pub fn replan(edit state: State, edit tx: Tx) {
     if (try held.get(visit.manhole)).span.start <= now { some((id, visit.manhole)) } else { none }
   }))
 
-  needs = find_needs(state, roster.fleet, under_way)
+  needs = find_needs(state, edit roster, under_way)
   var planned = Map<Text, Visit>()
   outcomes = book_all(state, edit roster, needs, held, now)
   for (manhole, outcome) in outcomes {
@@ -90,14 +90,14 @@ pub fn replan(edit state: State, edit tx: Tx) {
 
 // Returns what the open complaints need, by manhole. `under_way` has the manhole of each visit
 // whose crew has set out. Its complaints stay there, so that merging doesn't call it off.
-fn find_needs(state: State, fleet: Fleet, under_way: Map<Text, Text>) -> Map<Text, Need> {
+fn find_needs(state: State, edit roster: Roster, under_way: Map<Text, Text>) -> Map<Text, Need> {
   leads = state.open_complaints().map(((id, complaint)) => {
     if complaint.visit is some(visit)
         and under_way.get(visit) is some(manhole)
         and complaint.trail.suspects.has(manhole) {
       (id, Lead { places: [manhole], waiting_since: complaint.waiting_since })
     } else {
-      (id, lead(state, fleet, complaint))
+      (id, lead(state, edit roster, complaint))
     }
   })
 
@@ -114,10 +114,11 @@ fn find_needs(state: State, fleet: Fleet, under_way: Map<Text, Text>) -> Map<Tex
 
 // A complaint isn't sent to another manhole where it would wait for ever, unless there's nowhere
 // else to look.
-fn lead(state: State, fleet: Fleet, complaint: Complaint) -> Lead {
+fn lead(state: State, edit roster: Roster, complaint: Complaint) -> Lead {
   suspects = complaint.trail.suspects
-  places =
-    suspects.filter(id => id == complaint.manhole or booking.is_workable(state.site(id), fleet))
+  places = suspects.filter(
+    id => id == complaint.manhole or booking.is_workable(state.site(id), edit roster)
+  )
   Lead { places: Path.of(places) else [suspects[0]], waiting_since: complaint.waiting_since }
 }
 

@@ -44,6 +44,9 @@ type Step =
   | set_kind(unit: Few, like: Few)
   | resize(unit: Few, is_slim: Bool, is_long: Bool)
   | remove_unit(Few)
+  | set_shift(unit: Few, days: List<Weekday>, opens: Hour, closes: Hour)
+  | extend_shift(unit: Few, closes: Hour)
+  | clear_shifts(Few)
   | set_traffic_help(is_highway: Bool, is_needed: Bool)
   | set_hours(is_highway: Bool, days: List<Weekday>, opens: Hour, closes: Hour)
   | extend_hours(is_highway: Bool, closes: Hour)
@@ -94,6 +97,12 @@ fn windows(days: [Weekday], opens: Hour, closes: Hour) -> List<Window> {
   if days.is_empty() or opens == closes { return [] }
   length = (closes - opens).floor_mod(24) * 60
   [Window { days: copy days.first_items(7), opens: opens * 60, length }]
+}
+
+// Adds a window that opens at the hour when the last one closes.
+fn extend(edit open: List<Window>, closes: Hour) {
+  last = open.last() else return
+  open += windows(last.days, (last.opens + last.length) / 60 % 24, closes)
 }
 
 fn edit_road(edit state: State, edit tx: Tx, is_highway: Bool, change: fn(edit Road)) {
@@ -182,14 +191,18 @@ fn apply(edit state: State, edit tx: Tx, step: Step) -> News? {
       if not state.units.has("u{which}") { return none }
       units.remove(edit state, edit tx, "u{which}")
     }
+    :set_shift(which, days, opens, closes) =>
+      edit_unit(edit state, edit tx, which, unit => unit.shifts = windows(days, opens, closes))
+    :extend_shift(which, closes) => edit_unit(edit state, edit tx, which, unit => {
+      if edit unit.shifts is some(shifts) { extend(edit shifts, closes) }
+    })
+    :clear_shifts(which) => edit_unit(edit state, edit tx, which, unit => unit.shifts = none)
     :set_traffic_help(is_highway, is_needed) =>
       edit_road(edit state, edit tx, is_highway, road => road.needs_traffic_help = is_needed)
     :set_hours(is_highway, days, opens, closes) =>
       edit_road(edit state, edit tx, is_highway, road => road.hours = windows(days, opens, closes))
-    :extend_hours(is_highway, closes) => edit_road(edit state, edit tx, is_highway, road => {
-      last = road.hours.last() else return
-      road.hours += windows(last.days, (last.opens + last.length) / 60 % 24, closes)
-    })
+    :extend_hours(is_highway, closes) =>
+      edit_road(edit state, edit tx, is_highway, road => extend(edit road.hours, closes))
     :measure(spot, is_narrow, is_deep) => edit_manhole(edit state, edit tx, spot, manhole => {
       manhole.opening_mm = if is_narrow { 599 } else { 600 }
       manhole.depth_mm = if is_deep { 4_001 } else { 4_000 }
@@ -223,11 +236,11 @@ fn drains_through(state: State, upper: Str, lower: Str) -> Bool {
 }
 
 // Reads the calendar and the clock in Kerala. Work after midnight belongs to the evening before.
-fn is_open_at(road: Road, moment: Moment) -> Bool {
+fn is_open_at(open: [Window], moment: Moment) -> Bool {
   local = moment + 5h + 30m
   clock = time.time_of_day(local).ms_since_midnight() / 60_000
   (today, yesterday) = (time.date(local).weekday() - 1, time.date(local - 24h).weekday() - 1)
-  road.hours.any(window => window.days.any(day => {
+  open.any(window => window.days.any(day => {
     closes = window.opens + window.length
     (Int(day) == today and window.opens <= clock < closes)
       or (Int(day) == yesterday and clock + 1_440 < closes)
@@ -249,8 +262,11 @@ fn check_suits(state: State, id: Str, mine: Booking) {
   expect mine.traffic_team.map(team => kind_in_service(state, team))
     == if road.needs_traffic_help { some(Kind.traffic_team) } else { none }
   expect mine.span.end - mine.span.start == manhole.work_minutes
+  taken = [mine.robot, mine.truck, mine.traffic_team else ""]
+  rotas = taken.filter_map(unit => state.units.get(unit)?.shifts)
   for minute in mine.span.start..mine.span.end {
-    expect is_open_at(road, local_time.moment_of(minute))
+    expect is_open_at(road.hours, local_time.moment_of(minute))
+    expect rotas.all(shifts => is_open_at(shifts, local_time.moment_of(minute)))
   }
 }
 
@@ -438,7 +454,7 @@ test "no change to the town after a visit has ended breaks a rule" (seed: u64) {
 fn drawn_change(edit rng: random.Rng) -> Step {
   (spot, unit) = (rng.below(10), rng.below(6))
   (first, second) = (rng.below(2) == 0, rng.below(2) == 0)
-  match rng.below(10) {
+  match rng.below(12) {
     0 => :set_service(unit, first)
     1 => :set_kind(unit, rng.below(6))
     2 => :resize(unit % 2, first, second)
@@ -448,8 +464,37 @@ fn drawn_change(edit rng: random.Rng) -> Step {
     6 => :measure(spot, first, second)
     7 => :move(spot, first, second)
     8 => :extend_hours(first, rng.below(24))
+    9 | 10 => drawn_shift(edit rng, unit)
     else => :set_work(spot, 15 + rng.below(706))
   }
+}
+
+fn drawn_shift(edit rng: random.Rng, unit: Few) -> Step {
+  match rng.below(6) {
+    0 => :clear_shifts(unit)
+    1 => :extend_shift(unit, rng.below(24))
+    else =>
+      :set_shift(unit, Weekday.all.filter(_ => rng.below(4) > 0), rng.below(24), rng.below(24))
+  }
+}
+
+// Most of the units have shifts, so that they share only parts of the day, or none.
+test "no rota breaks a rule" (seed: u64) {
+  set_time_limit(120s)
+  var rng = random.new(seed)
+  var steps = List.filled_by(6, unit => drawn_shift(edit rng, unit))
+  for _ in 0..8 {
+    spot = rng.below(12)
+    steps.push(:complain(spot))
+    if rng.below(2) == 0 { steps.push(:report_at(spot, :still_blocked)) }
+    steps.push(match rng.below(4) {
+      0 => :pass_hours(rng.below(24))
+      1 => drawn_change(edit rng)
+      else => drawn_shift(edit rng, rng.below(6))
+    })
+  }
+
+  run_history(steps)
 }
 
 // Streets overflow again between the end of a visit and its report.

@@ -76,10 +76,11 @@ test "only the office sets up the town" {
 }
 
 test "a booking can't outlast what made it suitable" {
-  table_name = each("manholes", "roads", "units")
+  table_name = each("manholes", "roads", "shifts", "units")
   broken = broken_by("office", state => match table_name {
     "manholes" => state.manholes.put("A", samples.site(depth_mm: 4_001).manhole)
     "roads" => state.roads.put("r", samples.site("22:00", "05:00").road)
+    "shifts" => state.units.put("truck", Unit { kind: :truck, in_service: true, shifts: [] })
     else => state.units.remove("truck")
   })
 
