@@ -1,5 +1,5 @@
-// Who may do what. All staff may read the map, the fleet and the call book. The routes that set up
-// the town take a `Staff`, which is the office.
+// Who may do what. All staff may read the map, the fleet, the closures and the call book. The
+// routes that set up the town take a `Staff`, which is the office.
 import server/saved_state { Tx }
 import ./state { office_role, State }
 

@@ -93,5 +93,6 @@ pub fn put(edit state: State, edit tx: Tx, id: Str, unit: Unit) {
 pub fn remove(edit state: State, edit tx: Tx, id: Str) {
   _ = error.found(state.units.get(id))
   state.units.remove(id)
+  state.remove_closures(closure => closure.scope is :unit(unit) and unit == id)
   planning.replan(edit state, edit tx)
 }

@@ -10,6 +10,7 @@ import server/http
 import server/members
 import server/saved_state
 import ./accounts
+import ./closures
 import ./complaints
 import ./fleet
 import ./manholes
@@ -29,6 +30,7 @@ fn add_routes(edit router: http.Router<Text>) {
     roads.add_routes(edit group)
     manholes.add_routes(edit group)
     fleet.add_routes(edit group)
+    closures.add_routes(edit group)
     complaints.add_routes(edit group)
     reports.add_routes(edit group)
   })

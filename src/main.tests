@@ -1011,6 +1011,102 @@ test "a change of shifts drops a booking that's under way" {
   })
 }
 
+// `of` is "" for the whole town, or as in "road lane". Times are as `written` takes them.
+fn close(office: TestClient, id: Str, from: Str, to: Str, of: Str = "") -> Reply {
+  form = json.object().put("from", written(from)).put("to", written(to))
+  office.put("/closures/{id}", match of.cut(' ') {
+    (field, some(name)) => form.put(field, name).finish()
+    else => form.finish()
+  })
+}
+
+// Their ids, in the order that they're listed.
+fn closures_listed(client: TestClient) -> Text {
+  listed = client.get("/closures")
+  List.filled_by(listed.int_at("closures.size"), at => listed.text_at("closures.{at}.id")).join(" ")
+}
+
+test "all staff see the closures in order, and only the office changes them" {
+  with_server(() => {
+    Town { office, clerk, crew } = open_town_at_four()
+    sent = `{"from":"2027-03-02T03:30:00Z","to":"2027-03-02T17:00:00+05:30","road":"lane","note":"Pooram"}`
+    expect office.put("/closures/b", sent).status() == 200
+    expect close(office, "c", "03-01T09:00", "03-09T00:00").status() == 200
+    expect close(office, "a", "03-02T09:00", "03-03T00:00", "unit truck-1").status() == 200
+    for staff in [clerk, crew] {
+      expect close(staff, "d", "03-02T09:00", "03-03T00:00").status() == 403
+      expect staff.delete("/closures/a").status() == 403
+      expect closures_listed(staff) == "c a b"
+    }
+
+    listed = clerk.get("/closures")
+    expect listed.text_at("closures.1.unit") == "truck-1"
+    expect listed.json_at("closures.2")
+      == json.object()
+        .put("id", "b")
+        .put("from", written("03-02T09:00"))
+        .put("to", written("03-02T17:00"))
+        .put("road", "lane")
+        .put("note", "Pooram")
+        .finish()
+    expect office.delete("/closures/c").status() == 204
+    expect office.delete("/closures/c").status() == 404 and closures_listed(clerk) == "a b"
+  })
+}
+
+test "a closure that makes no sense changes nothing" {
+  with_server(() => {
+    Town { office, .. } = open_town_at_four()
+    expect close(office, "c", "03-02T09:00", "04-02T09:00").status() == 200
+    before = office.get("/closures").body
+    until = json.object().put("to", written("03-03T00:00"))
+    both = until.put("from", written("03-02T09:00")).put("road", "lane").put("unit", "truck-1")
+    for refused in [
+      close(office, "c", "03-02T09:00", "03-02T09:00"),
+      close(office, "c", "03-02T09:00", "03-02T08:00"),
+      close(office, "c", "03-01T09:00", "03-01T16:00"),
+      close(office, "c", "03-02T09:00", "04-02T09:01"),
+      close(office, "c", "03-02T09:00", "03-03T00:00", "road truck-1"),
+      close(office, "c", "03-02T09:00", "03-03T00:00", "unit lane"),
+      office.put("/closures/c", both.finish()),
+      office.put("/closures/c", until.put("from", "2027-03-02T09:00:30+05:30").finish()),
+      office.put("/closures/c", until.put("from", "2027-03-02T09:00:00").finish()),
+      office.put("/closures/c", until.finish()),
+    ] {
+      expect refused.status() == 400
+    }
+
+    expect office.get("/closures").body == before
+    last_day = `{"from":"9999-12-31T00:00:00Z","to":"9999-12-31T23:59:00Z"}`
+    expect office.put("/closures/far", last_day).status() == 200
+    expect closures_listed(office) == "c far"
+  })
+}
+
+test "a closure that has ended, or whose unit is deleted, is gone and leaves room for another" {
+  set_time_limit(120s)
+  with_server(() => {
+    Town { office, .. } = open_town_at_four()
+    expect close(office, "short", "03-01T09:00", "03-01T17:00").status() == 200
+    expect close(office, "robot", "03-02T09:00", "03-03T00:00", "unit robot-1").status() == 200
+    for n in 0..198 {
+      expect close(office, "c{n}", "03-02T09:00", "03-03T00:00", "unit truck-1").status() == 200
+    }
+
+    expect close(office, "extra", "03-02T09:00", "03-03T00:00").status() == 409
+    expect close(office, "c0", "03-04T09:00", "03-05T00:00").status() == 200
+
+    wait_until("03-01T17:00")
+    expect office.get("/closures").int_at("closures.size") == 199
+    expect office.delete("/closures/short").status() == 404
+    expect close(office, "extra", "03-02T09:00", "03-03T00:00").status() == 200
+
+    expect office.delete("/fleet/truck-1").status() == 204
+    expect office.put("/fleet/truck-1", truck).status() == 200
+    expect closures_listed(office) == "extra robot c0"
+  })
+}
+
 test "complaints that are entered at once still share one visit" {
   with_server(() => {
     Town { clerk, crew, .. } = open_town()
@@ -1085,6 +1181,10 @@ fn set_up_staff(name: Str) -> Customer {
 
   police = put_shifts(office, "police", `{"kind":"traffic_team"}`, [shift("08:00", "20:00")])
   expect police.status() == 200
+  for (id, of) in [("town", ""), ("lane", "road lane"), ("police", "unit police")] {
+    expect close(office, id, "03-20T00:00", "03-21T00:00", of).status() == 200
+  }
+
   same = json.object()
     .put("old_password", "{name}-crew password")
     .put("new_password", "{name}-crew password")

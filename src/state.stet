@@ -6,7 +6,7 @@ import ./book { Complaint, Report, Visit }
 import ./booking { Booking, Fleet, Site }
 import ./local_time
 import ./planning
-import ./town { Job, Manhole, Road, Unit, Ward }
+import ./town { Closure, Job, Manhole, Road, Unit, Ward }
 
 // The members' role for the municipal office, which keeps the map, the fleet and the accounts.
 pub const office_role = 1
@@ -48,6 +48,7 @@ pub type State {
   pub roads: store.Table<Text, Road> = store.Table(),
   pub manholes: store.Table<Text, Manhole> = store.Table(),
   pub units: store.Table<Text, Unit> = store.Table(),
+  pub closures: store.Table<Text, Closure> = store.Table(),
   pub complaints: store.Table<Text, Complaint, store.InMemory, ComplaintIndexes> = store.Table(),
   pub reports: store.Table<Text, Report, store.InMemory, ReportIndexes> = store.Table(),
   pub visits: store.Table<Text, Visit, store.InMemory, VisitIndexes> = store.Table(),
@@ -98,6 +99,12 @@ pub fn State.site(self, id: Str) -> Site {
 }
 
 pub fn State.fleet(self) -> Fleet { @units.all().to_map() }
+
+pub fn State.remove_closures(edit self, is_unwanted: fn(Closure) -> Bool) {
+  for (id, closure) in @closures.all().to_list() {
+    if is_unwanted(closure) { @closures.remove(id) }
+  }
+}
 
 // The manhole and up to `pipes` more below it, in the order that water reaches them.
 pub fn State.path_from(self, id: Str, pipes: Size) -> List<Text> {
@@ -176,13 +183,14 @@ pub State is saved_state.Stored {
 
   fn rules(before: State, after: State, edit tx: Tx) {
     // A new table won't compile until it's listed here.
-    State { jobs, wards, roads, manholes, units, complaints, reports, visits } = after
+    State { jobs, wards, roads, manholes, units, closures, complaints, reports, visits } = after
 
     is_setup_unchanged = jobs.all_changes(before.jobs, (_, _, _) => false)
       and wards.all_changes(before.wards, (_, _, _) => false)
       and roads.all_changes(before.roads, (_, _, _) => false)
       and manholes.all_changes(before.manholes, (_, _, _) => false)
       and units.all_changes(before.units, (_, _, _) => false)
+      and closures.all_changes(before.closures, (_, _, _) => false)
     tx.guard_rule("only the office sets up the town", tx.role >= office_role or is_setup_unchanged)
 
     may_report = access.may_report(before, tx)
@@ -326,6 +334,11 @@ pub State is saved_state.Stored {
       message: "There are too many manholes.",
     )
     tx.guard_rule("at most 100 units", units.size() <= 100, message: "The fleet is too large.")
+    tx.guard_rule(
+      "at most 200 closures",
+      closures.size() <= 200,
+      message: "There are too many closures.",
+    )
     tx.guard_rule("at most 500 wards", wards.size() <= 500, message: "There are too many wards.")
     tx.guard_rule(
       "at most 10,000 roads",

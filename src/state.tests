@@ -73,6 +73,8 @@ fn edit_visit(edit state: State, manhole: Str, change: fn(edit Visit)) {
 test "only the office sets up the town" {
   expect broken_by("office", state => state.wards.put("w", Ward { name: "Ward" })) == ""
   expect broken_by("clerk", state => state.jobs.put("clerk", :crew)).contains("only the office")
+  holiday = Closure { scope: :town, span: Span { start: 0, end: 1 }, note: "" }
+  expect broken_by("crew", state => state.closures.put("c", holiday)).contains("only the office")
 }
 
 test "a booking can't outlast what made it suitable" {

@@ -1,5 +1,8 @@
 // What the office records about the town.
+import ./book { Note }
+import ./diary { Span }
 import ./hours { Window, WorkMinutes }
+import ./local_time
 
 const code_characters = ascii_set_where(c => c is 'a'..='z' | 'A'..='Z' | '0'..='9' | '-' | '_')
 
@@ -37,6 +40,15 @@ pub type Kind = robot(Robot) | truck | traffic_team
 
 // A unit whose `shifts` are none works at any time. With an empty list, it never works.
 pub data Unit { kind: Kind, in_service: Bool, shifts: List<Window>? = none }
+
+// What a closure closes.
+pub type Scope = town | road(Code) | unit(Code)
+
+// A time when no work is done, such as a holiday, a procession or a truck's service day.
+pub data Closure { scope: Scope, span: Span, note: Note }
+
+// It then counts as deleted, though its row may stay a while.
+pub fn Closure.has_ended(self, now: Moment) -> Bool { @span.end <= local_time.minute_of(now) }
 
 // What a member of staff does. The office has no job, since it's known by its role.
 pub type Job = clerk(ward: Code) | crew
