@@ -4,7 +4,7 @@ import ./availability { Availability }
 import ./diary { Diary, Span }
 import ./hours { Minute, Starts, WorkMinutes }
 import ./roster { Roster }
-import ./town { Kind, Manhole, Road, Unit }
+import ./town { Closure, Kind, Manhole, Road, Scope, Unit }
 
 pub data Site { manhole: Manhole, road: Road }
 
@@ -36,8 +36,15 @@ spec fn is_at_work(unit: Unit, start: Int, end: Int) -> Bool {
   unit.in_service and if unit.shifts is some(shifts) { hours.can_start(shifts, start, end - start) }
 }
 
+// No closure with this scope has a minute in common with the time from `start` to `end`.
+pub spec fn is_open(closures: [Closure], scope: Scope, start: Int, end: Int) -> Bool {
+  every closure in closures {
+    if closure.scope == scope { closure.span.end <= start or end <= closure.span.start }
+  }
+}
+
 // What a booking has to have, in the words of NOTES.md. It shares no code with the search.
-pub spec fn is_sound(booking: Booking, site: Site, fleet: Fleet) -> Bool {
+pub spec fn is_sound(booking: Booking, site: Site, fleet: Fleet, closures: [Closure]) -> Bool {
   Booking { span, robot, truck, traffic_team } = booking
   has_robot = fleet.get(robot) is some(unit)
     and is_at_work(unit, span.start, span.end)
@@ -56,6 +63,11 @@ pub spec fn is_sound(booking: Booking, site: Site, fleet: Fleet) -> Bool {
     and (if site.road.needs_traffic_help { has_team } else { traffic_team is none })
     and span.end - span.start == site.manhole.work_minutes
     and every time in span.start..span.end { hours.is_permitted(site.road.hours, time) }
+    and is_open(closures, :town, span.start, span.end)
+    and is_open(closures, :road(site.manhole.road), span.start, span.end)
+    and is_open(closures, :unit(robot), span.start, span.end)
+    and is_open(closures, :unit(truck), span.start, span.end)
+    and if traffic_team is some(team) { is_open(closures, :unit(team), span.start, span.end) }
 }
 
 // At this time of the week, the town has all that a booking at this site needs.
@@ -131,10 +143,19 @@ fn is_ready(
   unit.in_service and is_on_shift and is_wanted(unit.kind)
 }
 
-// Whether the booking is within the road's hours and its units' shifts, and has all that the site
+fn Booking.is_ruled_out_by(self, closure: Closure, site: Site) -> Bool {
+  closure.span.start < @span.end and @span.start < closure.span.end and match closure.scope {
+    :town => true
+    :road(road) => road == site.manhole.road
+    :unit(unit) => @units().has(unit)
+  }
+}
+
+// Whether the booking is within the road's hours and its units' shifts, is outside their closures
+// and the town's, and has all that the site
 // needs.
-pub fn Booking.suits(self, site: Site, fleet: Fleet) -> Bool {
-  claim if result { is_sound(self, site, fleet) }
+pub fn Booking.suits(self, site: Site, fleet: Fleet, closures: [Closure]) -> Bool {
+  claim if result { is_sound(self, site, fleet, closures) }
 
   (start, work) = (@span.start, site.manhole.work_minutes)
   has_traffic_help = match @traffic_team {
@@ -148,6 +169,7 @@ pub fn Booking.suits(self, site: Site, fleet: Fleet) -> Bool {
     and is_ready(fleet, @truck, start, work, kind => kind is :truck)
     and @span.end == start + work
     and hours.permit(site.road.hours, start, work)
+    and not closures.any(closure => @is_ruled_out_by(closure, site))
 }
 
 // Each unit's diary, by its id.
@@ -220,8 +242,8 @@ fn Calendar.candidates(
   work: WorkMinutes,
 ) -> List<Candidate> {
   units.filter_map(id => {
-    booked = @diaries.get(id) else Diary()
-    Candidate { id, times: try Availability.of(roster.with_unit(starts, id, work), booked, work) }
+    diaries: List<Diary> = [@diaries.get(id) else Diary(), roster.closed_times(:unit(id))]
+    Candidate { id, times: try Availability.of(roster.with_unit(starts, id, work), diaries, work) }
   })
 }
 
@@ -276,9 +298,9 @@ fn survey(site: Site, edit roster: Roster) -> Survey {
   :has(Options { robots, trucks, teams, starts })
 }
 
-// A visit to the site could start at this time, since the road's hours permit it and all
-// that it needs is on shift and free.
-spec fn Calendar.allows(self, site: Site, fleet: Fleet, start: Int) -> Bool {
+// A visit to the site could start at this time, since the road's hours permit it, all that it needs
+// is on shift and free, and none of that is closed.
+spec fn Calendar.allows(self, site: Site, fleet: Fleet, closures: [Closure], start: Int) -> Bool {
   end = start + site.manhole.work_minutes
   has_robot = any id, unit in fleet {
     is_at_work(unit, start, end)
@@ -286,27 +308,36 @@ spec fn Calendar.allows(self, site: Site, fleet: Fleet, start: Int) -> Bool {
       and size.min_opening_mm <= site.manhole.opening_mm
       and size.max_depth_mm >= site.manhole.depth_mm
       and @is_free(id, start, end)
+      and is_open(closures, :unit(id), start, end)
   }
 
   has_truck = any id, unit in fleet {
-    is_at_work(unit, start, end) and unit.kind is :truck and @is_free(id, start, end)
+    is_at_work(unit, start, end)
+      and unit.kind is :truck
+      and @is_free(id, start, end)
+      and is_open(closures, :unit(id), start, end)
   }
 
   has_team = any id, unit in fleet {
-    is_at_work(unit, start, end) and unit.kind is :traffic_team and @is_free(id, start, end)
+    is_at_work(unit, start, end)
+      and unit.kind is :traffic_team
+      and @is_free(id, start, end)
+      and is_open(closures, :unit(id), start, end)
   }
 
   has_hours = hours.can_start(site.road.hours, start, site.manhole.work_minutes)
+    and is_open(closures, :town, start, end)
+    and is_open(closures, :road(site.manhole.road), start, end)
   has_robot and has_truck and has_hours and (has_team or not site.road.needs_traffic_help)
 }
 
 // The earliest booking, at `from` or later, that suits the site and whose units are free.
 pub fn Calendar.find(self, site: Site, edit roster: Roster, from: Minute) -> Outcome {
   claim if result is :waiting(_) { not is_bookable(site, roster.fleet) }
-  claim if result is :booked(found) { is_sound(found, site, roster.fleet) }
+  claim if result is :booked(found) { is_sound(found, site, roster.fleet, roster.closures) }
   claim if result is :booked(found) { found.span.start >= from and @has_room(found) }
   claim if result is :booked(found) {
-    every time in from..found.span.start { not @allows(site, roster.fleet, time) }
+    every time in from..found.span.start { not @allows(site, roster.fleet, roster.closures, time) }
   }
 
   Options { robots, trucks, teams, starts } = match survey(site, edit roster) {
@@ -315,6 +346,8 @@ pub fn Calendar.find(self, site: Site, edit roster: Roster, from: Minute) -> Out
   }
 
   work = site.manhole.work_minutes
+  closed: List<Diary> = [roster.closed_times(:town), roster.closed_times(:road(site.manhole.road))]
+  var road_times = Availability.of(starts, closed, work) else panic("the survey found a start")
   var robot_times = @candidates(roster, robots, starts, work)
   var truck_times = @candidates(roster, trucks, starts, work)
   var team_times = @candidates(roster, teams, starts, work)
@@ -324,10 +357,13 @@ pub fn Calendar.find(self, site: Site, edit roster: Roster, from: Minute) -> Out
   var earliest = from
   loop {
     // Each time that's passed over lacks the hours or one of the units.
-    invariant every time in from..earliest { not @allows(site, roster.fleet, time) }
+    invariant every time in from..earliest {
+      not @allows(site, roster.fleet, roster.closures, time)
+    }
 
-    (robot, start) = soonest(edit robot_times, earliest)
-    (truck, with_truck) = soonest(edit truck_times, start)
+    start = road_times.next(earliest)
+    (robot, with_robot) = soonest(edit robot_times, start)
+    (truck, with_truck) = soonest(edit truck_times, with_robot)
     var traffic_team: Text? = none
     earliest = with_truck
     if site.road.needs_traffic_help {
@@ -358,8 +394,9 @@ pub fn obstacle(site: Site, edit roster: Roster) -> Obstacle? {
 // Like `find`, and takes the booking.
 pub fn Calendar.book(edit self, site: Site, edit roster: Roster, from: Minute) -> Outcome {
   claim match result {
-    :booked(made) =>
-      is_sound(made, site, roster.fleet) and made.span.start >= from and @adds(old self, made)
+    :booked(made) => is_sound(made, site, roster.fleet, roster.closures)
+      and made.span.start >= from
+      and @adds(old self, made)
     :waiting(_) => not is_bookable(site, roster.fleet) and identical(self, old self)
   }
 
@@ -370,14 +407,20 @@ pub fn Calendar.book(edit self, site: Site, edit roster: Roster, from: Minute) -
 
 // Takes a booking that was made earlier. Returns false if it no longer suits the site, or its units
 // aren't free.
-pub fn Calendar.keep(edit self, booking: Booking, site: Site, fleet: Fleet) -> Bool {
+pub fn Calendar.keep(
+  edit self,
+  booking: Booking,
+  site: Site,
+  fleet: Fleet,
+  closures: [Closure],
+) -> Bool {
   claim if result {
-    is_sound(booking, site, fleet) and @adds(old self, booking)
+    is_sound(booking, site, fleet, closures) and @adds(old self, booking)
   } else {
     identical(self, old self)
   }
 
-  if not booking.suits(site, fleet) { return false }
+  if not booking.suits(site, fleet, closures) { return false }
   start = booking.span.start
   is_free =
     booking.units().all(unit => @first_free(unit, start, site.manhole.work_minutes) == start)

@@ -1,14 +1,14 @@
 import ./samples { fleet_of, site }
 
 fn book(edit calendar: Calendar, place: Site, units: Str, from: Minute = 0) -> Booking {
-  var roster = Roster(fleet_of(units))
+  var roster = Roster(fleet_of(units), [])
   :booked(found) = calendar.book(place, edit roster, from) else panic("it can be booked")
-  expect found.suits(place, fleet_of(units))
+  expect found.suits(place, fleet_of(units), [])
   found
 }
 
 fn find(calendar: Calendar, place: Site, take fleet: Fleet) -> Outcome {
-  var roster = Roster(fleet)
+  var roster = Roster(fleet, [])
   calendar.find(place, edit roster, 0)
 }
 
@@ -56,8 +56,8 @@ test "a booking stops suiting a site whose facts change" {
   var calendar = Calendar()
   found = book(edit calendar, site(), "slim truck")
   changed = each(site(depth_mm: 4_001), site("09:01"), site(needs_traffic_help: true))
-  expect not found.suits(changed, fleet_of("slim truck team"))
-  expect not found.suits(site(), fleet_of(each("slim", "truck")))
+  expect not found.suits(changed, fleet_of("slim truck team"), [])
+  expect not found.suits(site(), fleet_of(each("slim", "truck")), [])
 }
 
 test "a visit waits for a shared shift only if nothing else is lacking" {

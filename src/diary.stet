@@ -1,4 +1,4 @@
-// The times for which one robot, truck or traffic team is taken.
+// The times for which one robot, truck or traffic team is taken, or something is closed.
 import ./hours { Minute, WorkMinutes }
 
 // It includes `start` and not `end`, so one visit may begin as another ends.
@@ -15,6 +15,9 @@ pub spec fn Diary.is_free(self, start: Int, end: Int) -> Bool {
 }
 
 pub fn Diary.new() -> Diary { Diary {} }
+
+// The spans may overlap, and be in any order.
+pub fn Diary.of(take spans: List<Span>) -> Diary { Diary { spans: hours.join(spans) } }
 
 // The first time, at `from` or later, when it's free for long enough.
 pub fn Diary.first_free(self, from: Minute, work: WorkMinutes) -> Minute {

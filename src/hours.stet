@@ -85,12 +85,12 @@ pub fn permit(windows: [Window], start: Minute, work: WorkMinutes) -> Bool {
   true
 }
 
-spec fn covers(spans: [Span], time: Int) -> Bool {
+pub spec fn covers(spans: [Span], time: Int) -> Bool {
   any span in spans { span.start <= time < span.end }
 }
 
 // They're in order, with a gap after each.
-spec fn are_apart(spans: [Span]) -> Bool {
+pub spec fn are_apart(spans: [Span]) -> Bool {
   every j in 0..spans.size {
     every i in 0..j { spans[i].end < spans[j].start }
   }
@@ -123,7 +123,7 @@ fn Window.opening(self, days_after_monday: Int) -> Span {
 }
 
 // Joins the spans that touch or overlap.
-fn join(take spans: List<Span>) -> List<Span> {
+pub fn join(take spans: List<Span>) -> List<Span> {
   claim are_apart(result)
   claim every time: Int { covers(result, time) == covers(old spans, time) }
 

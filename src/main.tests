@@ -1107,6 +1107,92 @@ test "a closure that has ended, or whose unit is deleted, is gone and leaves roo
   })
 }
 
+test "visits are booked around closures, and come forward when one is deleted" {
+  with_server(() => {
+    Town { office, clerk, .. } = open_wider_town()
+    entered = complain_of(clerk, "X Y")
+    expect close(office, "town", "03-02T11:00", "03-04T00:00").status() == 200
+    expect starts_of(clerk, entered) == "03-02T09:00 03-04T09:00"
+    expect expected_date(clerk, "east") == `"2027-03-04"`
+    expect close(office, "service", "03-04T00:00", "03-04T10:10", "unit truck-1").status() == 200
+    expect starts_of(clerk, entered) == "03-02T09:00 03-04T10:10"
+
+    kill()
+    start([])
+    expect closures_listed(clerk) == "town service"
+    expect office.delete("/closures/town").status() == 204
+    expect starts_of(clerk, entered) == "03-02T09:00 03-02T11:00"
+    expect expected_date(clerk, "east") == `"2027-03-02"`
+  })
+}
+
+fn open_town_with_main_road() -> Town {
+  town = open_wider_town()
+  expect put_road(town.office, "main", "09:00", "17:00").status() == 200
+  expect put_manhole(town.office, "K", none, road: "main").status() == 200
+  expect put_manhole(town.office, "J", "K", road: "main").status() == 200
+  town
+}
+
+test "work upstream waits for a closed road downstream, and other work fills the gap" {
+  with_server(() => {
+    Town { office, clerk, crew } = open_town_with_main_road()
+    a = complain(clerk, "A")
+    expect report(crew, a, "still_blocked").status() == 201
+    entered = [a] + complain_of(clerk, "K X")
+    expect starts_of(clerk, entered) == "03-02T11:00 03-02T09:00 03-02T13:00"
+    expect close(office, "c", "03-02T00:00", "03-03T00:00", "road main").status() == 200
+    expect starts_of(clerk, entered) == "03-03T11:00 03-03T09:00 03-02T09:00"
+  })
+}
+
+test "complaints are still merged at a manhole whose road is closed" {
+  with_server(() => {
+    Town { office, clerk, .. } = open_town_with_main_road()
+    expect close(office, "c", "03-02T00:00", "03-03T00:00", "road main").status() == 200
+    entered = complain_of(clerk, "A B")
+    expect planned(clerk) == "J" and starts_of(clerk, entered) == "03-03T09:00 03-03T09:00"
+  })
+}
+
+test "a closure drops a booking that's under way" {
+  with_server(() => {
+    Town { office, clerk, .. } = open_wider_town()
+    x = complain(clerk, "X")
+    wait_until("03-02T10:00")
+    expect close(office, "c", "03-02T10:30", "03-02T12:00", "unit truck-1").status() == 200
+    expect start_of(clerk, x) == "03-02T12:00"
+    expect latest(clerk, x).text_at("waiting_since") == x.text_at("waiting_since")
+  })
+}
+
+test "neither a closure nor a change of shifts drops a booking that has ended" {
+  with_server(() => {
+    Town { office, clerk, crew } = open_wider_town()
+    x = complain(clerk, "X")
+    wait_until("03-02T11:30")
+    expect close(office, "c", "03-02T09:00", "03-02T17:00").status() == 200
+    expect put_shifts(office, "robot-1", small_robot, []).status() == 200
+    expect start_of(clerk, x) == "03-02T09:00"
+    expect complain(clerk, "Y").text_at("visit.reason") == "no_shared_shift"
+    expect report(crew, x, "cleared").status() == 201
+  })
+}
+
+test "a complaint that races a closure and a change of shifts is booked around both" {
+  with_server(() => {
+    Town { office, clerk, .. } = open_wider_town()
+    replies = simulate(only: [], () => tasks.map_index(3, at => match at {
+      0 => complain(clerk, "X")
+      1 => close(office, "c", "03-02T00:00", "03-03T00:00")
+      else => put_shifts(office, "truck-1", truck, [shift("13:00", "18:00")])
+    }))
+
+    expect replies.map(reply => reply.status()) == [201, 200, 200]
+    expect start_of(clerk, replies[0]) == "03-03T13:00"
+  })
+}
+
 test "complaints that are entered at once still share one visit" {
   with_server(() => {
     Town { clerk, crew, .. } = open_town()

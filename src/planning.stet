@@ -55,7 +55,7 @@ pub fn replan(edit state: State, edit tx: Tx) {
   claim closes_none(old state, state)
 
   (now, earlier) = (local_time.minute_of(tx.now), state.open_visits())
-  var roster = Roster(state.fleet())
+  var roster = Roster(state.fleet(), state.closures.all().values())
   var held = Map<Text, Booking>()  // by manhole
   for (_, visit) in earlier {
     if visit.missed_at() is some(deadline) and tx.now >= deadline { continue }
@@ -63,7 +63,8 @@ pub fn replan(edit state: State, edit tx: Tx) {
 
     // One that's about to be dropped mustn't keep its complaints from being merged. One that has
     // ended stands, whatever the town is like now.
-    if visit.has_ended(tx.now) or booking.suits(state.site(visit.manhole), roster.fleet) {
+    if visit.has_ended(tx.now)
+        or booking.suits(state.site(visit.manhole), roster.fleet, roster.closures) {
       held[visit.manhole] = booking
     }
   }

@@ -319,7 +319,7 @@ fn standing(before: State, after: State, now: Moment) -> Map<Text, Booking> {
     is_over =
       after.visit(id).status is :done(_, _) or local_time.moment_of(earlier.span.end) + 12h <= now
     is_ruled_out = now < local_time.moment_of(earlier.span.end)
-      and not earlier.suits(after.site(visit.manhole), after.fleet())
+      and not earlier.suits(after.site(visit.manhole), after.fleet(), after.closures.all().values())
     if is_over or is_ruled_out { return none }
     some(("{visit.manhole}", earlier))
   }))

@@ -2,6 +2,7 @@
 import ./booking { Booking, Calendar, Fleet, Outcome, Site }
 import ./hours { Minute }
 import ./roster { Roster }
+import ./town { Closure }
 
 const notice_minutes = 30
 
@@ -51,9 +52,9 @@ pub spec fn is_below(tasks: [Task], lower: Int, upper: Int) -> Bool {
   next < upper and (next == lower or is_below(tasks, lower, next))
 }
 
-spec fn is_justified(outcome: Outcome, site: Site, fleet: Fleet) -> Bool {
+spec fn is_justified(outcome: Outcome, site: Site, fleet: Fleet, closures: [Closure]) -> Bool {
   match outcome {
-    :booked(made) => booking.is_sound(made, site, fleet)
+    :booked(made) => booking.is_sound(made, site, fleet, closures)
     :waiting(_) => not booking.is_bookable(site, fleet)
   }
 }
@@ -78,7 +79,10 @@ pub fn plan(tasks: [Task], edit roster: Roster, now: Minute) -> List<Outcome> {
     if task.below is some(below) { below < i }
   }
 
-  claim every i in 0..tasks.size { is_justified(result[i], tasks[i].site, roster.fleet) }
+  claim every i in 0..tasks.size {
+    is_justified(result[i], tasks[i].site, roster.fleet, roster.closures)
+  }
+
   claim every i in 0..tasks.size {
     every j in 0..i { not clash(result[i], result[j]) }
   }
@@ -135,7 +139,9 @@ fn settle(
 ) -> List<Outcome?> {
   claim result.size == tasks.size
   claim every i in 0..tasks.size {
-    if result[i] is some(outcome) { is_justified(outcome, tasks[i].site, roster.fleet) }
+    if result[i] is some(outcome) {
+      is_justified(outcome, tasks[i].site, roster.fleet, roster.closures)
+    }
   }
 
   claim every i in 0..tasks.size { is_entered(result[i], calendar) }
@@ -157,7 +163,9 @@ fn settle(
   for at, task in tasks {
     invariant settled.size == at and busy_until.size == at
     invariant every i in 0..at {
-      if settled[i] is some(outcome) { is_justified(outcome, tasks[i].site, roster.fleet) }
+      if settled[i] is some(outcome) {
+        is_justified(outcome, tasks[i].site, roster.fleet, roster.closures)
+      }
     }
 
     invariant every i in 0..at { is_entered(settled[i], calendar) }
@@ -181,7 +189,7 @@ fn settle(
     ready = if task.below is some(below) { busy_until[below] } else { now }
     if task.held is some(held)
         and (held.span.start <= now or ready <= held.span.start < new_start)
-        and calendar.keep(held, task.site, roster.fleet) {
+        and calendar.keep(held, task.site, roster.fleet, roster.closures) {
       settled.push(some(:booked(held)))
       busy_until.push(max(ready, held.span.end))
     } else if booking.obstacle(task.site, edit roster) is some(obstacle) {

@@ -17,7 +17,7 @@ const two_crews = "slim deep truck1 truck2"
 
 // Each task's start, in minutes after 09:00.
 fn starts(tasks: [Task], now: Minute, units: Str = "slim truck1") -> List<Int?> {
-  var roster = Roster(fleet_of(units))
+  var roster = Roster(fleet_of(units), [])
   plan(tasks, edit roster, now).map(outcome => {
     if outcome is :booked(booking) { some(booking.span.start - nine) } else { none }
   })

@@ -201,15 +201,15 @@ pub State is saved_state.Stored {
 
     // These look at every open visit, since a change to a road or a unit can spoil a booking too.
     // But it can't spoil work that has already ended.
-    (open_visits, fleet) = (after.open_visits(), after.fleet())
+    (open_visits, fleet, closed) = (after.open_visits(), after.fleet(), closures.all().values())
     all_suit = open_visits.all(((id, visit)) => {
       booking = visit.booking() else return true
       (visit.has_ended(tx.now) and has_same_booking(before.visits.get(id), visit))
-        or booking.suits(after.site(visit.manhole), fleet)
+        or booking.suits(after.site(visit.manhole), fleet, closed)
     })
 
     tx.guard_rule(
-      "each booking has a robot that fits, permitted hours and the help it needs",
+      "each booking has a robot that fits, the help it needs, permitted hours, shifts and no closure",
       all_suit,
     )
     bookings = open_visits.filter_map(((_, visit)) => visit.booking())

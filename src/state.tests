@@ -3,6 +3,7 @@
 import ./complaints as complaint_routes
 import ./diary { Span }
 import ./samples
+import ./town { Scope }
 
 const start = Moment.from_seconds(1_800_000_000)
 
@@ -78,11 +79,17 @@ test "only the office sets up the town" {
 }
 
 test "a booking can't outlast what made it suitable" {
-  table_name = each("manholes", "roads", "shifts", "units")
+  table_name = each("manholes", "roads", "shifts", "closures", "units")
   broken = broken_by("office", state => match table_name {
     "manholes" => state.manholes.put("A", samples.site(depth_mm: 4_001).manhole)
     "roads" => state.roads.put("r", samples.site("22:00", "05:00").road)
     "shifts" => state.units.put("truck", Unit { kind: :truck, in_service: true, shifts: [] })
+    "closures" => {
+      scope = each(Scope.town, Scope.road("r"), Scope.unit("slim"), Scope.unit("truck"))
+      made = state.open_visits()[0].1.booking() else panic("A is booked")
+      span = Span { start: made.span.end - 1, end: made.span.end }
+      state.closures.put("c", Closure { scope, span, note: "" })
+    }
     else => state.units.remove("truck")
   })
 
