@@ -98,21 +98,29 @@ pub fn check_nobody_is_stranded(state: State, now: Minute) {
 }
 
 // Goes through the weeks from `from`. Work can first start then, or when a window or a shift
-// begins, or when some other work ends.
+// begins, or when a closure or some other work ends.
 fn earliest_start(state: State, site: Site, taken: [Booking], from: Minute) -> Minute {
   (week, units) = (7 * 1_440, state.units.all().to_list())
+  closures = state.closures.all().values()
   var monday = from / week * week
   loop {
     times = beginnings(site, units.map(pair => pair.1)).map(minute => monday + minute)
       + taken.map(other => other.span.end)
+      + closures.map(closure => closure.span.end)
       + [from]
     for start in times.sorted() {
       if start < max(monday, from) or start >= monday + week { continue }
       end = start + site.manhole.work_minutes
+      closed = closures
+        .filter(closure => closure.span.start < end and start < closure.span.end)
+        .map(closure => closure.scope)
+      if closed.has(:town) or closed.has(:road(site.manhole.road)) { continue }
       busy = taken
         .filter(other => other.span.start < end and start < other.span.end)
         .flat_map(other => [other.robot, other.truck, other.traffic_team else ""])
-      free = units.filter(((id, unit)) => unit.in_service and not busy.has(id))
+      free = units.filter(
+        ((id, unit)) => unit.in_service and not busy.has(id) and not closed.has(:unit(id))
+      )
       if can_work(site, free.map(pair => pair.1), start) { return start }
     }
 

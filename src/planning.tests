@@ -5,7 +5,9 @@ import time
 import server/saved_state
 import ./book { Finding }
 import ./booking { Site }
+import ./closures
 import ./complaints
+import ./diary { Span }
 import ./findings
 import ./fleet as units
 import ./hours { Weekday, Window, WorkMinutes }
@@ -14,7 +16,7 @@ import ./plain_schedule
 import ./plain_tracing { News }
 import ./roads
 import ./state { office_role }
-import ./town { Code, Kind, Manhole, Road, Robot, Unit, Ward }
+import ./town { Closure, Code, Kind, Manhole, Road, Robot, Scope, Unit, Ward }
 import ./wards
 
 // Manhole 0 is the outfall. Two streets join at each of 1 and 2, and a long main runs from 7 to 19.
@@ -32,6 +34,12 @@ fn Lag.before(self, now: Moment) -> Moment {
   }
 }
 
+type Closed = town | road(is_highway: Bool) | unit(Few)
+
+// In minutes from now.
+type Offset = Int where -600 <= it < 3_000
+type Length = Int where 1 <= it <= 6_000
+
 type Step =
   | complain(Spot)
   | see_clear(Spot, Lag?)
@@ -47,6 +55,8 @@ type Step =
   | set_shift(unit: Few, days: List<Weekday>, opens: Hour, closes: Hour)
   | extend_shift(unit: Few, closes: Hour)
   | clear_shifts(Few)
+  | close(id: Few, what: Closed, from: Offset, length: Length)
+  | reopen(id: Few)
   | set_traffic_help(is_highway: Bool, is_needed: Bool)
   | set_hours(is_highway: Bool, days: List<Weekday>, opens: Hour, closes: Hour)
   | extend_hours(is_highway: Bool, closes: Hour)
@@ -197,6 +207,33 @@ fn apply(edit state: State, edit tx: Tx, step: Step) -> News? {
       if edit unit.shifts is some(shifts) { extend(edit shifts, closes) }
     })
     :clear_shifts(which) => edit_unit(edit state, edit tx, which, unit => unit.shifts = none)
+    :close(id, what, from, length) => {
+      scope: Scope = match what {
+        :town => :town
+        :road(is_highway) => :road(road_id(is_highway))
+        :unit(which) => :unit("u{which}")
+      }
+
+      start = local_time.minute_of(tx.now) + from
+      closure = Closure { scope, span: Span { start, end: start + length }, note: "" }
+      is_refused = from + length <= 0 or (scope is :unit(unit) and not state.units.has(unit))
+      closures.put(edit state, edit tx, "c{id}", closure) catch _ {
+        expect is_refused
+        return none
+      }
+
+      expect not is_refused
+    }
+    :reopen(id) => {
+      is_there = state.closures.get("c{id}") is some(closure)
+        and tx.now < local_time.moment_of(closure.span.end)
+      closures.remove(edit state, edit tx, "c{id}") catch _ {
+        expect not is_there
+        return none
+      }
+
+      expect is_there
+    }
     :set_traffic_help(is_highway, is_needed) =>
       edit_road(edit state, edit tx, is_highway, road => road.needs_traffic_help = is_needed)
     :set_hours(is_highway, days, opens, closes) =>
@@ -267,6 +304,15 @@ fn check_suits(state: State, id: Str, mine: Booking) {
   for minute in mine.span.start..mine.span.end {
     expect is_open_at(road.hours, local_time.moment_of(minute))
     expect rotas.all(shifts => is_open_at(shifts, local_time.moment_of(minute)))
+  }
+
+  for closure in state.closures.all().values() {
+    if closure.span.end <= mine.span.start or mine.span.end <= closure.span.start { continue }
+    expect match closure.scope {
+      :town => false
+      :road(closed) => closed != manhole.road
+      :unit(closed) => not taken.has(closed)
+    }
   }
 }
 
@@ -368,6 +414,21 @@ fn check_merging_lasts(state: State, now: Moment) {
     == open.map(((id, visit)) => (id, visit.complaints.sorted()))
 }
 
+// Without the closures, the same complaints would have the same visits and waiting times, and the
+// same visits would be waiting, for the same reasons.
+fn check_closures_only_delay(state: State, now: Moment) {
+  var reopened = copy state
+  reopened.closures.clear()
+  without = replanned(reopened, now)
+  expect without.size == state.open_visits().size
+  for (id, visit) in without {
+    actual = state.visit(id)
+    expect Visit { ..visit, status: actual.status } == actual
+    expect visit.status == actual.status
+      or (visit.booking() is not none and actual.booking() is not none)
+  }
+}
+
 fn next_end(state: State, now: Moment) -> Moment? {
   ends = state.open_visits().filter_map(((_, visit)) => visit.booking()?.span.end)
   ends.map(end => local_time.moment_of(end)).filter(end => end > now).min()
@@ -392,6 +453,7 @@ fn run_history(steps: [Step]) {
       check_plan(before, state, told, now)
       check_nobody_jumps_queue(state, now)
       check_merging_lasts(state, now)
+      check_closures_only_delay(state, now)
     }
 
     saved_state.run_rules(before, state, edit tx)
@@ -454,7 +516,7 @@ test "no change to the town after a visit has ended breaks a rule" (seed: u64) {
 fn drawn_change(edit rng: random.Rng) -> Step {
   (spot, unit) = (rng.below(10), rng.below(6))
   (first, second) = (rng.below(2) == 0, rng.below(2) == 0)
-  match rng.below(12) {
+  match rng.below(14) {
     0 => :set_service(unit, first)
     1 => :set_kind(unit, rng.below(6))
     2 => :resize(unit % 2, first, second)
@@ -465,6 +527,7 @@ fn drawn_change(edit rng: random.Rng) -> Step {
     7 => :move(spot, first, second)
     8 => :extend_hours(first, rng.below(24))
     9 | 10 => drawn_shift(edit rng, unit)
+    11 | 12 => drawn_closure(edit rng)
     else => :set_work(spot, 15 + rng.below(706))
   }
 }
@@ -478,8 +541,24 @@ fn drawn_shift(edit rng: random.Rng, unit: Few) -> Step {
   }
 }
 
+fn drawn_closure(edit rng: random.Rng) -> Step {
+  what: Closed = match rng.below(5) {
+    0 => return :reopen(rng.below(6))
+    1 => :town
+    2 => :road(rng.below(2) == 0)
+    else => :unit(rng.below(6))
+  }
+
+  // Half of them are short and near, so that they meet work that's under way.
+  if rng.below(2) == 0 {
+    return :close(rng.below(6), what, rng.below(240) - 60, 1 + rng.below(120))
+  }
+
+  :close(rng.below(6), what, rng.below(3_600) - 600, 1 + rng.below(6_000))
+}
+
 // Most of the units have shifts, so that they share only parts of the day, or none.
-test "no rota breaks a rule" (seed: u64) {
+test "no mix of shifts and closures breaks a rule" (seed: u64) {
   set_time_limit(120s)
   var rng = random.new(seed)
   var steps = List.filled_by(6, unit => drawn_shift(edit rng, unit))
@@ -492,6 +571,8 @@ test "no rota breaks a rule" (seed: u64) {
       1 => drawn_change(edit rng)
       else => drawn_shift(edit rng, rng.below(6))
     })
+
+    steps.push(drawn_closure(edit rng))
   }
 
   run_history(steps)
