@@ -1,8 +1,8 @@
 // Finding a time, a robot, a truck and any traffic help for one visit.
 import json { Json }
-import ./availability { Availability }
+import ./availability { Availability, Candidate, Pool }
 import ./diary { Diary, Span }
-import ./hours { Minute, Starts, WorkMinutes }
+import ./hours { Minute, minutes_per_week, Starts, WorkMinutes }
 import ./roster { Roster }
 import ./town { Closure, Kind, Manhole, Road, Scope, Unit }
 
@@ -231,37 +231,12 @@ fn Calendar.first_free(self, unit: Str, from: Minute, work: WorkMinutes) -> Minu
   if @diaries.get(unit) is some(diary) { diary.first_free(from, work) } else { from }
 }
 
-data Candidate { id: Text, times: Availability }
-
 // Those of the units that are on shift at one of the starts.
-fn Calendar.candidates(
-  self,
-  roster: Roster,
-  units: [Text],
-  starts: Starts,
-  work: WorkMinutes,
-) -> List<Candidate> {
-  units.filter_map(id => {
+fn Calendar.pool(self, roster: Roster, units: [Text], starts: Starts, work: WorkMinutes) -> Pool {
+  Pool(units.filter_map(id => {
     diaries: List<Diary> = [@diaries.get(id) else Diary(), roster.closed_times(:unit(id))]
     Candidate { id, times: try Availability.of(roster.with_unit(starts, id, work), diaries, work) }
-  })
-}
-
-// Which of the units can start soonest, and when.
-fn soonest(edit units: List<Candidate>, from: Minute) -> (Size, Minute) {
-  require not units.is_empty()
-
-  var best = 0, start = units[0].times.next(from)
-  for at in 1..units.size {
-    if start == from { break }
-    free = units[at].times.next(from)
-    if free < start {
-      best = at
-      start = free
-    }
-  }
-
-  (best, start)
+  }))
 }
 
 fn ready_units(fleet: Fleet, is_wanted: fn(Kind) -> Bool) -> List<Text> {
@@ -340,35 +315,35 @@ pub fn Calendar.find(self, site: Site, edit roster: Roster, from: Minute) -> Out
     every time in from..found.span.start { not @allows(site, roster.fleet, roster.closures, time) }
   }
 
-  Options { robots, trucks, teams, starts } = match survey(site, edit roster) {
+  options = match survey(site, edit roster) {
     :lacks(lack) => return :waiting(lack)
-    :has(options) => options
+    :has(found) => found
   }
 
-  work = site.manhole.work_minutes
+  (starts, work) = (options.starts, site.manhole.work_minutes)
   closed: List<Diary> = [roster.closed_times(:town), roster.closed_times(:road(site.manhole.road))]
-  var road_times = Availability.of(starts, closed, work) else panic("the survey found a start")
-  var robot_times = @candidates(roster, robots, starts, work)
-  var truck_times = @candidates(roster, trucks, starts, work)
-  var team_times = @candidates(roster, teams, starts, work)
+  road = Availability.of(starts, closed, work) else panic("the survey found a start")
+  var robots = @pool(roster, options.robots, starts, work)
+  var trucks = @pool(roster, options.trucks, starts, work)
+  var teams = @pool(roster, options.teams, starts, work)
 
   // Each need in turn puts the time off, until they all agree. That ends, since the starts that
   // they share repeat every week and the diaries run out.
-  var earliest = from
+  var earliest = from, week_began = from
   loop {
     // Each time that's passed over lacks the hours or one of the units.
     invariant every time in from..earliest {
       not @allows(site, roster.fleet, roster.closures, time)
     }
 
-    start = road_times.next(earliest)
-    (robot, with_robot) = soonest(edit robot_times, start)
-    (truck, with_truck) = soonest(edit truck_times, with_robot)
+    start = road.next(earliest)
+    (robot, with_robot) = robots.soonest(start)
+    (truck, with_truck) = trucks.soonest(with_robot)
     var traffic_team: Text? = none
     earliest = with_truck
     if site.road.needs_traffic_help {
-      (team, with_team) = soonest(edit team_times, with_truck)
-      traffic_team = team_times[team].id
+      (team, with_team) = teams.soonest(with_truck)
+      traffic_team = teams.units[team].id
       earliest = with_team
     }
 
@@ -376,10 +351,22 @@ pub fn Calendar.find(self, site: Site, edit roster: Roster, from: Minute) -> Out
       span = Span { start, end: start + work }
       return :booked(Booking {
         span,
-        robot: robot_times[robot].id,
-        truck: truck_times[truck].id,
+        robot: robots.units[robot].id,
+        truck: trucks.units[truck].id,
         traffic_team,
       })
+    }
+
+    // After a whole week with no start, there's none until some booking or closure ends. Without
+    // this, a long closure of one crew's robot and another's truck would be crossed a shift at a
+    // time.
+    if earliest >= week_began + minutes_per_week {
+      var release = road.next_release(week_began, Int.max_value())
+      release = robots.next_release(week_began, release)
+      release = trucks.next_release(week_began, release)
+      release = teams.next_release(week_began, release)
+      earliest = max(earliest, release)
+      week_began = earliest
     }
   }
 }

@@ -33,6 +33,11 @@ pub fn Diary.first_free(self, from: Minute, work: WorkMinutes) -> Minute {
   start
 }
 
+// When the first of the spans that end after `time` does so.
+pub fn Diary.next_end(self, time: Minute) -> Minute? {
+  @spans.get(@spans.partition_point(span => span.end <= time))?.end
+}
+
 pub fn Diary.reserve(edit self, span: Span) {
   proved require @is_free(span.start, span.end)
   claim @spans.has(span)

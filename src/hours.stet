@@ -5,7 +5,7 @@ import json { Json }
 import ./diary { Span }
 
 pub const minutes_per_day = 24 * 60
-const minutes_per_week = 7 * minutes_per_day
+pub const minutes_per_week = 7 * minutes_per_day
 
 // A time on the town's clocks, in minutes since the start of a Monday (see local_time.stet).
 pub type Minute = Int
