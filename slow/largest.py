@@ -3,6 +3,7 @@
 
 Usage: slow/largest.py PROGRAM PORT
 """
+import contextlib
 import http.client
 import json
 import os
@@ -35,6 +36,10 @@ class Client:
         reply = self.send(*request)
         print(f"{time.monotonic() - began:6.3f} s  {label}", flush=True)
         return reply
+
+
+def clock(minute):
+    return f"{minute // 60:02}:{minute % 60:02}"
 
 
 def manhole(below):
@@ -82,8 +87,6 @@ def exercise(api, is_one_main):
     api.timed("one visit a week", "PUT", "/roads/r", road(one_a_week))
     most_windows = [{"days": DAYS, "from": "09:00", "to": "11:00"}] * 28
     api.timed("the most windows", "PUT", "/roads/r", road(most_windows))
-    def clock(minute):
-        return f"{minute // 60:02}:{minute % 60:02}"
 
     # Each visit needs several of these, and they're out of order.
     short = [{"days": DAYS, "from": clock(n * 11 % 28 * 5), "to": clock(n * 11 % 28 * 5 + 5)} for n in range(28)]
@@ -91,21 +94,25 @@ def exercise(api, is_one_main):
     api.timed("no truck", "DELETE", "/fleet/truck")
 
 
-def main():
+@contextlib.contextmanager
+def serving():
+    """Starts the program that the command line names on new data, and logs in as the office."""
     program, port = os.path.abspath(sys.argv[1]), sys.argv[2]
+    with tempfile.TemporaryDirectory() as folder:
+        settings = {"PORT": port, "OFFICE_NAME": "office", "OFFICE_PASSWORD": "a long password"}
+        server = subprocess.Popen(
+            [program], cwd=folder, env=settings, stdout=subprocess.PIPE, stderr=subprocess.DEVNULL
+        )
+        try:
+            server.stdout.readline()
+            yield Client(int(port))
+        finally:
+            server.terminate()
+            server.wait()
+
+
+if __name__ == "__main__":
     for is_one_main in [True, False]:
         print("One main" if is_one_main else "Separate sewers", flush=True)
-        with tempfile.TemporaryDirectory() as folder:
-            settings = {"PORT": port, "OFFICE_NAME": "office", "OFFICE_PASSWORD": "a long password"}
-            server = subprocess.Popen(
-                [program], cwd=folder, env=settings, stdout=subprocess.PIPE, stderr=subprocess.DEVNULL
-            )
-            try:
-                server.stdout.readline()
-                exercise(Client(int(port)), is_one_main)
-            finally:
-                server.terminate()
-                server.wait()
-
-
-main()
+        with serving() as api:
+            exercise(api, is_one_main)

@@ -25,8 +25,9 @@ fn add_routes(edit router: http.Router<Text>) {
   wards.add_routes(edit router)
   visits.add_routes(edit router)
 
-  // These plan every open visit again, which takes longest when the backlog is full.
-  router.with(http.Options { cpu: 1s }, group => {
+  // These plan every open visit again, which takes longest when the backlog is full. The limit
+  // leaves room for a slow machine, since a change that passes it is refused.
+  router.with(http.Options { cpu: 5s }, group => {
     roads.add_routes(edit group)
     manholes.add_routes(edit group)
     fleet.add_routes(edit group)

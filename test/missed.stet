@@ -1,6 +1,6 @@
-// Runs the built server's missed-visit job with the map, the fleet and the backlog at their quotas.
-// That job has no route, so this saves a town as it was four weeks ago, and starts the server on
-// it.
+// Runs the built server's missed-visit job with the map, the fleet, the closures and the backlog at
+// their quotas. That job has no route, so this saves a town as it was four weeks ago, and starts
+// the server on it.
 import exec
 import json { Json }
 import settings
@@ -10,10 +10,12 @@ import web
 import server/members
 import server/saved_state { Tx }
 import /src/book { Complaint, Note }
+import /src/diary { Span }
 import /src/hours { Weekday, Window }
+import /src/local_time
 import /src/planning
 import /src/state { database, office_role, State }
-import /src/town { Kind, Manhole, Road, Robot, Unit, Ward }
+import /src/town { Closure, Kind, Manhole, Road, Robot, Unit, Ward }
 import /src/tracing { Trail }
 
 const sewers = 1_000
@@ -43,7 +45,15 @@ fn fill_town(edit state: State, edit tx: Tx) {
   state.wards.put("w", Ward { name: "W" })
   robot = Kind.robot(Robot { min_opening_mm: 500, max_depth_mm: 6_000 })
   for at, kind in List.filled(98, robot) + [:truck, :traffic_team] {
-    state.units.put("u{at}", Unit { kind, in_service: true })
+    shifts = List.filled_by(28, n => Window { ..window, opens: n * 50 + at % 40, length: 55 })
+    state.units.put("u{at}", Unit { kind, in_service: true, shifts })
+  }
+
+  // Each unit has two service days, which are still to come.
+  for n in 0..200 {
+    start = local_time.minute_of(tx.now) + (30 + n) * 1_440
+    span = Span { start, end: start + 1_440 }
+    state.closures.put("c{n}", Closure { scope: :unit("u{n % 100}"), span, note: "" })
   }
 
   note = Note.of("മ".repeat(1_000)) else panic("that's the longest note")
