@@ -1,35 +1,67 @@
-// When a road, or one of several units, is available for one visit.
+// When the road and the units that one visit needs are available, each alone and all at once.
 import ./diary { Diary }
-import ./hours { Minute, Starts, WorkMinutes }
+import ./hours { Minute, minutes_per_week, Starts, WorkMinutes }
 
-pub type Availability { starts: Starts, diaries: List<Diary>, work: WorkMinutes }
+// A unit's diaries have its bookings and its closures. A road's have the town's closures and its
+// own.
+pub type Availability { starts: Starts, diaries: (Diary, Diary), work: WorkMinutes }
+
+pub spec fn Availability.has(self, time: Int) -> Bool {
+  @starts.has(time)
+    and @diaries.0.is_free(time, time + @work)
+    and @diaries.1.is_free(time, time + @work)
+}
+
+// `answer` is the first time that it has, from `asked` on.
+spec fn Availability.is_first(self, asked: Int, answer: Int) -> Bool {
+  answer >= asked and @has(answer) and every time in asked..answer { not @has(time) }
+}
+
+// The time in the week from `began` that has the same day and hour as this one.
+pub spec fn in_week_from(began: Int, time: Int) -> Int {
+  began + (time - began).floor_mod(minutes_per_week)
+}
 
 // It's none if there are no starts.
 pub fn Availability.of(
   take starts: Starts,
-  take diaries: List<Diary>,
+  take diaries: (Diary, Diary),
   work: WorkMinutes,
 ) -> Availability? {
+  claim every time: Int {
+    (result is some(times) and times.has(time))
+      == ((old starts).has(time)
+        and (old diaries).0.is_free(time, time + work)
+        and (old diaries).1.is_free(time, time + work))
+  }
+
   if starts.is_empty() { none } else { Availability { starts, diaries, work } }
 }
 
-// The first of the starts, at `from` or later, for which every diary is free.
+// The first of the starts, at `from` or later, for which both diaries are free.
 pub fn Availability.next(self, from: Minute) -> Minute {
+  claim @is_first(from, result)
+
   // This ends, since the starts repeat every week and the diaries run out.
   var earliest = from
   loop {
+    invariant earliest >= from and every time in from..earliest { not @has(time) }
+
     start = @starts.next(earliest) else panic("it has a start")
-    earliest = start
-    for diary in @diaries { earliest = diary.first_free(earliest, @work) }
+    earliest = @diaries.1.first_free(@diaries.0.first_free(start, @work), @work)
     if earliest == start { return start }
   }
 }
 
 // When the first of its bookings and closures ends after `time`, or `limit` if that's sooner.
 pub fn Availability.next_release(self, time: Minute, limit: Minute) -> Minute {
-  var first = limit
-  for diary in @diaries { first = min(first, diary.next_end(time) else first) }
-  first
+  // Until then, it has no time that it lacks in the first week.
+  claim result <= limit
+  claim every later in time..result {
+    if @has(later) { @has(in_week_from(time, later)) }
+  }
+
+  min(limit, min(@diaries.0.next_end(time) else limit, @diaries.1.next_end(time) else limit))
 }
 
 pub data Candidate { id: Text, times: Availability }
@@ -42,6 +74,18 @@ pub type Pool {
   // with later times, and this keeps it from going through the diaries each time.
   last: List<(Minute, Minute)?>,
 }
+  claim @last.size == @units.size
+  claim every at in 0..@units.size {
+    if @last[at] is some((asked, answer)) { @units[at].times.is_first(asked, answer) }
+  }
+
+pub spec fn Pool.has(self, time: Int) -> Bool {
+  any unit in @units { unit.times.has(time) }
+}
+
+pub spec fn Pool.offers(self, id: Text, time: Int) -> Bool {
+  any unit in @units { unit.id == id and unit.times.has(time) }
+}
 
 pub fn Pool.new(take units: List<Candidate>) -> Pool {
   last = List<(Minute, Minute)?>.filled(units.size, none)
@@ -49,6 +93,9 @@ pub fn Pool.new(take units: List<Candidate>) -> Pool {
 }
 
 fn Pool.next(edit self, at: Size, from: Minute) -> Minute {
+  require at < @units.size
+  claim @units[at].times.is_first(from, result)
+
   if @last[at] is some((asked, answer)) and asked <= from <= answer { return answer }
   start = @units[at].times.next(from)
   @last[at] = (from, start)
@@ -58,9 +105,15 @@ fn Pool.next(edit self, at: Size, from: Minute) -> Minute {
 // Which of the units can start soonest, and when.
 pub fn Pool.soonest(edit self, from: Minute) -> (Size, Minute) {
   require not @units.is_empty()
+  claim result.0 < @units.size and result.1 >= from and @units[result.0].times.has(result.1)
+  claim every time in from..result.1 { not @has(time) }
 
   var best = 0, start = @next(0, from)
   for at in 1..@units.size {
+    invariant every i in 0..at {
+      every time in from..start { not @units[i].times.has(time) }
+    }
+
     if start == from { break }
     free = @next(at, from)
     if free < start {
@@ -74,7 +127,89 @@ pub fn Pool.soonest(edit self, from: Minute) -> (Size, Minute) {
 
 // Like Availability.next_release, for all of the units.
 pub fn Pool.next_release(self, time: Minute, limit: Minute) -> Minute {
+  claim result <= limit
+  claim every later in time..result {
+    if @has(later) { @has(in_week_from(time, later)) }
+  }
+
   var first = limit
-  for unit in @units { first = unit.times.next_release(time, first) }
+  for at, unit in @units {
+    invariant first <= limit
+    invariant every i in 0..at {
+      every later in time..first {
+        if @units[i].times.has(later) { @units[i].times.has(in_week_from(time, later)) }
+      }
+    }
+
+    first = unit.times.next_release(time, first)
+  }
+
   first
+}
+
+pub data Needs { road: Availability, robots: Pool, trucks: Pool, teams: Pool, wants_team: Bool }
+
+pub spec fn Needs.are_met(self, time: Int) -> Bool {
+  @road.has(time)
+    and @robots.has(time)
+    and @trucks.has(time)
+    and (@teams.has(time) or not @wants_team)
+}
+
+// Like Availability.next_release, for all of the needs.
+fn Needs.next_release(self, time: Minute) -> Minute {
+  claim every later in time..result {
+    if @are_met(later) { @are_met(in_week_from(time, later)) }
+  }
+
+  var first = @road.next_release(time, Int.max_value())
+  first = @robots.next_release(time, first)
+  first = @trucks.next_release(time, first)
+  @teams.next_release(time, first)
+}
+
+// The first time, at `from` or later, when all of the needs are met, with the robot, the truck and
+// any traffic team. They have to share a start. Then the search ends, since that comes round every
+// week and the diaries run out.
+pub fn Needs.first_met(take self, from: Minute) -> (Minute, Text, Text, Text?) {
+  claim result.0 >= from and every time in from..result.0 { not (old self).are_met(time) }
+  claim (old self).road.has(result.0)
+    and (old self).robots.offers(result.1, result.0)
+    and (old self).trucks.offers(result.2, result.0)
+  claim if result.3 is some(team) {
+    old @wants_team and (old self).teams.offers(team, result.0)
+  } else {
+    not old @wants_team
+  }
+
+  // Each need in turn puts the time off, until they all agree.
+  var earliest = from, week_began = from
+  loop {
+    invariant from <= week_began <= earliest
+    invariant every time in from..earliest { not (old self).are_met(time) }
+
+    start = @road.next(earliest)
+    (robot, with_robot) = @robots.soonest(start)
+    (truck, with_truck) = @trucks.soonest(with_robot)
+    var traffic_team: Text? = none
+    earliest = with_truck
+    if @wants_team {
+      (team, with_team) = @teams.soonest(with_truck)
+      traffic_team = @teams.units[team].id
+      earliest = with_team
+    }
+
+    if earliest == start {
+      return (start, @robots.units[robot].id, @trucks.units[truck].id, traffic_team)
+    }
+
+    // After a whole week with no start, there's none until some booking or closure ends. Without
+    // this, a long closure of one crew's robot and another's truck would be crossed a shift at a
+    // time.
+    prove every time in from..earliest { not (old self).are_met(time) }
+    if earliest >= week_began + minutes_per_week {
+      earliest = max(earliest, @next_release(week_began))
+      week_began = earliest
+    }
+  }
 }

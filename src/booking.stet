@@ -1,9 +1,11 @@
 // Finding a time, a robot, a truck and any traffic help for one visit.
+part proofs/booking
+
 import json { Json }
-import ./availability { Availability, Candidate, Pool }
+import ./availability { Availability, Candidate, Needs, Pool }
 import ./diary { Diary, Span }
-import ./hours { Minute, minutes_per_week, Starts, WorkMinutes }
-import ./roster { Roster }
+import ./hours { Minute, Starts, WorkMinutes }
+import ./roster { is_diary_of, is_on_shift, Roster }
 import ./town { Closure, Kind, Manhole, Road, Scope, Unit }
 
 pub data Site { manhole: Manhole, road: Road }
@@ -233,10 +235,63 @@ fn Calendar.first_free(self, unit: Str, from: Minute, work: WorkMinutes) -> Minu
 
 // Those of the units that are on shift at one of the starts.
 fn Calendar.pool(self, roster: Roster, units: [Text], starts: Starts, work: WorkMinutes) -> Pool {
-  Pool(units.filter_map(id => {
-    diaries: List<Diary> = [@diaries.get(id) else Diary(), roster.closed_times(:unit(id))]
-    Candidate { id, times: try Availability.of(roster.with_unit(starts, id, work), diaries, work) }
-  }))
+  claim every id: Text {
+    every time: Int {
+      result.offers(id, time)
+        == (units.has(id)
+          and starts.has(time)
+          and is_on_shift(roster.fleet, id, time, work)
+          and @is_free(id, time, time + work)
+          and is_open(roster.closures, :unit(id), time, time + work))
+    }
+  }
+
+  Pool(units.filter_map(id => Candidate { id, times: try @unit_times(roster, id, starts, work) }))
+}
+
+fn Calendar.unit_times(
+  self,
+  roster: Roster,
+  id: Text,
+  starts: Starts,
+  work: WorkMinutes,
+) -> Availability? {
+  claim every time: Int {
+    (result is some(times) and times.has(time))
+      == (starts.has(time)
+        and is_on_shift(roster.fleet, id, time, work)
+        and @is_free(id, time, time + work)
+        and is_open(roster.closures, :unit(id), time, time + work))
+  }
+
+  (booked, closed) = (@diaries.get(id) else Diary(), roster.closed_times(:unit(id)))
+  prove every time: Int {
+    closed.is_free(time, time + work) == is_open(roster.closures, :unit(id), time, time + work)
+  } by {
+    same_times(closed, roster.closures, :unit(id), time, work)
+  }
+
+  Availability.of(roster.with_unit(starts, id, work), (booked, closed), work)
+}
+
+fn road_times(roster: Roster, id: Text, starts: Starts, work: WorkMinutes) -> Availability? {
+  claim every time: Int {
+    (result is some(times) and times.has(time))
+      == (starts.has(time)
+        and is_open(roster.closures, :town, time, time + work)
+        and is_open(roster.closures, :road(id), time, time + work))
+  }
+
+  (town, road) = (roster.closed_times(:town), roster.closed_times(:road(id)))
+  prove every time: Int {
+    town.is_free(time, time + work) == is_open(roster.closures, :town, time, time + work)
+      and road.is_free(time, time + work) == is_open(roster.closures, :road(id), time, time + work)
+  } by {
+    same_times(town, roster.closures, :town, time, work)
+    same_times(road, roster.closures, :road(id), time, work)
+  }
+
+  Availability.of(starts, (town, road), work)
 }
 
 fn ready_units(fleet: Fleet, is_wanted: fn(Kind) -> Bool) -> List<Text> {
@@ -253,7 +308,32 @@ data Options { robots: List<Text>, trucks: List<Text>, teams: List<Text>, starts
 
 type Survey = has(Options) | lacks(Obstacle)
 
+spec fn are_ready_units(
+  site: Site,
+  fleet: Fleet,
+  robots: [Text],
+  trucks: [Text],
+  teams: [Text],
+) -> Bool {
+  every id: Text {
+    kind = if fleet.get(id) is some(unit) and unit.in_service { some(unit.kind) } else { none }
+    robots.has(id) == (kind is some(:robot(robot)) and robot.fits(site.manhole))
+      and trucks.has(id) == (kind is some(:truck))
+      and teams.has(id) == (site.road.needs_traffic_help and kind is some(:traffic_team))
+  }
+}
+
 fn survey(site: Site, edit roster: Roster) -> Survey {
+  claim match result {
+    :lacks(_) => not is_bookable(site, roster.fleet)
+    :has(options) => are_ready_units(
+      site, roster.fleet, options.robots, options.trucks, options.teams,
+    )
+      and every time: Int {
+        options.starts.has(time) == is_staffed(site, roster.fleet, time)
+      }
+  }
+
   Site { manhole, road } = site
   robots = ready_units(roster.fleet, kind => is_fitting_robot(kind, manhole))
   trucks = ready_units(roster.fleet, kind => kind is :truck)
@@ -263,12 +343,17 @@ fn survey(site: Site, edit roster: Roster) -> Survey {
   if trucks.is_empty() { return :lacks(:no_truck) }
   if road.needs_traffic_help and teams.is_empty() { return :lacks(:no_traffic_team) }
 
+  prove are_ready_units(site, roster.fleet, robots, trucks, teams)
   work = manhole.work_minutes
   var starts = Starts(road.hours, work)
   if starts.is_empty() { return :lacks(:hours_too_short) }
   starts = roster.with_any(starts, robots, work)
   starts = roster.with_any(starts, trucks, work)
   if road.needs_traffic_help { starts = roster.with_any(starts, teams, work) }
+  prove every time: Int { starts.has(time) == is_staffed(site, roster.fleet, time) } by {
+    staffed_by_lists(site, roster.fleet, robots, trucks, teams, time)
+  }
+
   if starts.is_empty() { return :lacks(:no_shared_shift) }
   :has(Options { robots, trucks, teams, starts })
 }
@@ -321,54 +406,21 @@ pub fn Calendar.find(self, site: Site, edit roster: Roster, from: Minute) -> Out
   }
 
   (starts, work) = (options.starts, site.manhole.work_minutes)
-  closed: List<Diary> = [roster.closed_times(:town), roster.closed_times(:road(site.manhole.road))]
-  road = Availability.of(starts, closed, work) else panic("the survey found a start")
-  var robots = @pool(roster, options.robots, starts, work)
-  var trucks = @pool(roster, options.trucks, starts, work)
-  var teams = @pool(roster, options.teams, starts, work)
-
-  // Each need in turn puts the time off, until they all agree. That ends, since the starts that
-  // they share repeat every week and the diaries run out.
-  var earliest = from, week_began = from
-  loop {
-    // Each time that's passed over lacks the hours or one of the units.
-    invariant every time in from..earliest {
-      not @allows(site, roster.fleet, roster.closures, time)
-    }
-
-    start = road.next(earliest)
-    (robot, with_robot) = robots.soonest(start)
-    (truck, with_truck) = trucks.soonest(with_robot)
-    var traffic_team: Text? = none
-    earliest = with_truck
-    if site.road.needs_traffic_help {
-      (team, with_team) = teams.soonest(with_truck)
-      traffic_team = teams.units[team].id
-      earliest = with_team
-    }
-
-    if earliest == start {
-      span = Span { start, end: start + work }
-      return :booked(Booking {
-        span,
-        robot: robots.units[robot].id,
-        truck: trucks.units[truck].id,
-        traffic_team,
-      })
-    }
-
-    // After a whole week with no start, there's none until some booking or closure ends. Without
-    // this, a long closure of one crew's robot and another's truck would be crossed a shift at a
-    // time.
-    if earliest >= week_began + minutes_per_week {
-      var release = road.next_release(week_began, Int.max_value())
-      release = robots.next_release(week_began, release)
-      release = trucks.next_release(week_began, release)
-      release = teams.next_release(week_began, release)
-      earliest = max(earliest, release)
-      week_began = earliest
-    }
+  needs = Needs {
+    road: road_times(roster, site.manhole.road, starts, work)
+      else panic("the survey found a start"),
+    robots: @pool(roster, options.robots, starts, work),
+    trucks: @pool(roster, options.trucks, starts, work),
+    teams: @pool(roster, options.teams, starts, work),
+    wants_team: site.road.needs_traffic_help,
   }
+
+  prove every time: Int {
+    if @allows(site, roster.fleet, roster.closures, time) { needs.are_met(time) }
+  }
+
+  (start, robot, truck, traffic_team) = needs.first_met(from)
+  :booked(Booking { span: Span { start, end: start + work }, robot, truck, traffic_team })
 }
 
 // Why the site can't be booked at any time, or none if it can.

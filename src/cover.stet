@@ -10,12 +10,40 @@ pub spec fn Cover.fits(self, start: Int, work: Int) -> Bool {
 }
 
 // It has no unit.
-pub fn Cover.new() -> Cover { Cover { longest: List.filled(minutes_per_week, u16(0)) } }
+pub fn Cover.new() -> Cover {
+  claim every time: Int {
+    every work: WorkMinutes { not result.fits(time, work) }
+  }
+
+  Cover { longest: List.filled(minutes_per_week, u16(0)) }
+}
 
 pub fn Stretches.cover(self) -> Cover {
+  claim every time: Int {
+    every work: WorkMinutes { result.fits(time, work) == @fits(time, work) }
+  }
+
   var longest = List.filled(minutes_per_week, u16(0))
-  for span in @spans {
+  for at, span in @spans {
+    invariant longest.size == minutes_per_week
+    invariant every minute in 0..minutes_per_week {
+      every work: WorkMinutes {
+        (longest[minute] >= work) == is_within_one(@spans[..at], minute, work)
+      }
+    }
+
+    spec before = longest
     for time in max(span.start, 0)..min(span.end, minutes_per_week) {
+      invariant longest.size == minutes_per_week
+      invariant every minute in 0..minutes_per_week {
+        longest[minute]
+          == if span.start <= minute < min(time, span.end) {
+            span.end - minute
+          } else {
+            before[minute]
+          }
+      }
+
       longest[time] = u16(span.end - time)
     }
   }
@@ -25,21 +53,55 @@ pub fn Stretches.cover(self) -> Cover {
 
 // Units never hand over, so one's shift doesn't lengthen another's.
 pub fn Cover.add(edit self, other: Cover) {
+  claim every time: Int {
+    every work: WorkMinutes {
+      @fits(time, work) == ((old self).fits(time, work) or other.fits(time, work))
+    }
+  }
+
   for time in 0..minutes_per_week { @longest[time] = max(@longest[time], other.longest[time]) }
 }
 
 // Those of the starts at which one of the units is on shift for all of the work.
 pub fn Starts.within(self, cover: Cover, work: WorkMinutes) -> Starts {
+  claim every time: Int { result.has(time) == (@has(time) and cover.fits(time, work)) }
+
   var spans = List<Span>()
-  for span in @spans {
+  for at, span in @spans {
+    invariant are_apart(spans)
+    invariant every found in spans {
+      at > 0 and 0 <= found.start and found.end <= @spans[at - 1].end
+    }
+
+    invariant every minute in 0..minutes_per_week {
+      covers(spans, minute) == (covers(@spans[..at], minute) and cover.longest[minute] >= work)
+    }
+
     var time = span.start
     while time < span.end {
-      while time < span.end and cover.longest[time] < work { time += 1 }
-      start = time
-      while time < span.end and cover.longest[time] >= work { time += 1 }
+      invariant span.start <= time <= span.end and are_apart(spans)
+      invariant every found in spans {
+        0 <= found.start
+          and found.end <= time
+          and (found.end < time or time == span.end or cover.longest[time] < work)
+      }
+
+      invariant every minute in 0..minutes_per_week {
+        covers(spans, minute)
+          == ((covers(@spans[..at], minute) or span.start <= minute < time)
+            and cover.longest[minute] >= work)
+      }
+
+      start = cover.run_end(time, span.end, longest => longest < work)
+      time = cover.run_end(start, span.end, longest => longest >= work)
       if start < time { spans.push(Span { start, end: time }) }
     }
   }
 
   Starts { spans }
+}
+
+// The first minute from `from` at which `goes_on` is false, or else `limit`.
+fn Cover.run_end(self, from: Int, limit: Int, goes_on: fn(u16) -> Bool) -> Int {
+  from + (@longest[from..limit].find_where(longest => not goes_on(longest)) else limit - from)
 }

@@ -17,7 +17,30 @@ pub spec fn Diary.is_free(self, start: Int, end: Int) -> Bool {
 pub fn Diary.new() -> Diary { Diary {} }
 
 // The spans may overlap, and be in any order.
-pub fn Diary.of(take spans: List<Span>) -> Diary { Diary { spans: hours.join(spans) } }
+pub fn Diary.of(spans: [Span]) -> Diary {
+  claim every start: Int {
+    every end: Int {
+      if start < end {
+        result.is_free(start, end) == every span in spans { span.end <= start or end <= span.start }
+      }
+    }
+  }
+
+  joined = hours.join(copy spans)
+  prove every start: Int {
+    every span in spans {
+      if start < span.end { hours.covers(joined, max(start, span.start)) }
+    }
+  }
+
+  prove every start: Int {
+    every span in joined {
+      if start < span.end { hours.covers(spans, max(start, span.start)) }
+    }
+  }
+
+  Diary { spans: joined }
+}
 
 // The first time, at `from` or later, when it's free for long enough.
 pub fn Diary.first_free(self, from: Minute, work: WorkMinutes) -> Minute {
@@ -35,6 +58,10 @@ pub fn Diary.first_free(self, from: Minute, work: WorkMinutes) -> Minute {
 
 // When the first of the spans that end after `time` does so.
 pub fn Diary.next_end(self, time: Minute) -> Minute? {
+  claim every span in @spans {
+    span.end <= time or (result is some(end) and end <= span.end)
+  }
+
   @spans.get(@spans.partition_point(span => span.end <= time))?.end
 }
 

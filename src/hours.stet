@@ -193,11 +193,40 @@ pub fn Stretches.starts(self, work: WorkMinutes) -> Starts {
   Starts { spans }
 }
 
-pub fn Starts.is_empty(self) -> Bool { @spans.is_empty() }
+pub fn Starts.is_empty(self) -> Bool {
+  claim if result {
+    every time: Int { not @has(time) }
+  }
+
+  @spans.is_empty()
+}
 
 pub fn Starts.intersection(self, other: Starts) -> Starts {
+  claim every time: Int { result.has(time) == (@has(time) and other.has(time)) }
+
   var spans = List<Span>(), i = 0, j = 0
   while i < @spans.size and j < other.spans.size {
+    invariant 0 <= i <= @spans.size and 0 <= j <= other.spans.size and are_apart(spans)
+    invariant every span in spans { 0 <= span.start and span.end <= minutes_per_week }
+    invariant if i < @spans.size and j < other.spans.size {
+      every span in spans { span.end < max(@spans[i].start, other.spans[j].start) }
+    }
+
+    invariant every time: Int {
+      if covers(spans, time) { covers(@spans, time) and covers(other.spans, time) }
+    }
+
+    invariant every a in 0..@spans.size {
+      every b in 0..other.spans.size {
+        every time in max(@spans[a].start, other.spans[b].start)..min(
+          @spans[a].end,
+          other.spans[b].end,
+        ) {
+          (a >= i and b >= j) or covers(spans, time)
+        }
+      }
+    }
+
     (mine, theirs) = (@spans[i], other.spans[j])
     (start, end) = (max(mine.start, theirs.start), min(mine.end, theirs.end))
     if start < end { spans.push(Span { start, end }) }

@@ -4,7 +4,39 @@ import ./diary { Diary, Span }
 import ./hours { Cover, Starts, Stretches, WorkMinutes }
 import ./town { Closure, Scope }
 
-data Shifts { stretches: Stretches, cover: Cover }
+type Shifts { stretches: Stretches, cover: Cover }
+  claim every time: Int {
+    every work: WorkMinutes { @cover.fits(time, work) == @stretches.fits(time, work) }
+  }
+
+pub spec fn is_on_shift(fleet: Fleet, unit: Text, start: Int, work: Int) -> Bool {
+  if fleet.get(unit)?.shifts is some(shifts) { hours.can_start(shifts, start, work) } else { true }
+}
+
+spec fn matches_fleet(shifts: Shifts?, fleet: Fleet, unit: Text) -> Bool {
+  every time: Int {
+    every work: WorkMinutes {
+      is_on_shift(fleet, unit, time, work)
+        == if shifts is some(known) { known.stretches.fits(time, work) } else { true }
+    }
+  }
+}
+
+spec fn is_cover_of(cover: Cover, fleet: Fleet, units: [Text]) -> Bool {
+  every time: Int {
+    every work: WorkMinutes {
+      cover.fits(time, work) == any unit in units { is_on_shift(fleet, unit, time, work) }
+    }
+  }
+}
+
+pub spec fn is_diary_of(diary: Diary, closures: [Closure], scope: Scope) -> Bool {
+  every start: Int {
+    every work: WorkMinutes {
+      diary.is_free(start, start + work) == booking.is_open(closures, scope, start, start + work)
+    }
+  }
+}
 
 pub type Roster {
   pub readonly fleet: Fleet,
@@ -15,6 +47,10 @@ pub type Roster {
   // Many manholes can use the same units, so what those cover between them is remembered.
   covers: Map<List<Text>, Cover> = Map(),
 }
+  claim every unit: Text { matches_fleet(@shifts.get(unit), @fleet, unit) }
+  claim every closure in @closures { @closed.has(closure.scope) }
+  claim every scope, diary in @closed { is_diary_of(diary, @closures, scope) }
+  claim every units, cover in @covers { is_cover_of(cover, @fleet, units) }
 
 pub fn Roster.new(take fleet: Fleet, take closures: List<Closure>) -> Roster {
   var shifts = Map<Text, Shifts>()
@@ -32,14 +68,24 @@ pub fn Roster.new(take fleet: Fleet, take closures: List<Closure>) -> Roster {
 }
 
 fn diary_of(closures: [Closure], scope: Scope) -> Diary {
+  claim is_diary_of(result, closures, scope)
+
   Diary.of(closures.filter_map(each => if each.scope == scope { some(each.span) } else { none }))
 }
 
 // The closures that have just this scope.
-pub fn Roster.closed_times(self, scope: Scope) -> Diary { @closed.get(scope) else Diary() }
+pub fn Roster.closed_times(self, scope: Scope) -> Diary {
+  claim is_diary_of(result, @closures, scope)
+
+  @closed.get(scope) else Diary()
+}
 
 // Those of the starts at which the unit is on shift for all of the work.
 pub fn Roster.with_unit(self, starts: Starts, unit: Str, work: WorkMinutes) -> Starts {
+  claim every time: Int {
+    result.has(time) == (starts.has(time) and is_on_shift(@fleet, unit, time, work))
+  }
+
   shifts = @shifts.get(unit) else return starts
   starts.intersection(shifts.stretches.starts(work))
 }
@@ -51,11 +97,18 @@ pub fn Roster.with_any(
   units: List<Text>,
   work: WorkMinutes,
 ) -> Starts {
+  claim every time: Int {
+    result.has(time)
+      == ((old starts).has(time) and any unit in units { is_on_shift(@fleet, unit, time, work) })
+  }
+
   if starts.is_empty() or units.any(unit => not @shifts.has(unit)) { return starts }
   if @covers.get(units) is some(known) { return starts.within(known, work) }
 
   var cover = Cover()
-  for unit in units {
+  for at, unit in units {
+    invariant is_cover_of(cover, @fleet, units[..at])
+
     if @shifts.get(unit) is some(shifts) { cover.add(shifts.cover) }
   }
 

@@ -42,7 +42,7 @@ pub type Kind = robot(Robot) | truck | traffic_team
 pub data Unit { kind: Kind, in_service: Bool, shifts: List<Window>? = none }
 
 // What a closure closes.
-pub type Scope = town | road(Code) | unit(Code)
+pub type Scope = town | road(Text) | unit(Text)
 
 // A time when no work is done, such as a holiday, a procession or a truck's service day.
 pub data Closure { scope: Scope, span: Span, note: Note }
