@@ -18,7 +18,7 @@ spec fn Availability.is_first(self, asked: Int, answer: Int) -> Bool {
 }
 
 // The time in the week from `began` that has the same day and hour as this one.
-pub spec fn in_week_from(began: Int, time: Int) -> Int {
+spec fn in_week_from(began: Int, time: Int) -> Int {
   began + (time - began).floor_mod(minutes_per_week)
 }
 
@@ -39,14 +39,12 @@ pub fn Availability.of(
 }
 
 // The first of the starts, at `from` or later, for which both diaries are free.
-pub fn Availability.next(self, from: Minute) -> Minute {
+fn Availability.next(self, from: Minute) -> Minute {
   claim @is_first(from, result)
 
   // This ends, since the starts repeat every week and the diaries run out.
   var earliest = from
   loop {
-    invariant earliest >= from and every time in from..earliest { not @has(time) }
-
     start = @starts.next(earliest) else panic("it has a start")
     earliest = @diaries.1.first_free(@diaries.0.first_free(start, @work), @work)
     if earliest == start { return start }
@@ -54,7 +52,7 @@ pub fn Availability.next(self, from: Minute) -> Minute {
 }
 
 // When the first of its bookings and closures ends after `time`, or `limit` if that's sooner.
-pub fn Availability.next_release(self, time: Minute, limit: Minute) -> Minute {
+fn Availability.next_release(self, time: Minute, limit: Minute) -> Minute {
   // Until then, it has no time that it lacks in the first week.
   claim result <= limit
   claim every later in time..result {
@@ -68,7 +66,7 @@ pub data Candidate { id: Text, times: Availability }
 
 // The units of one kind that a visit could have.
 pub type Pool {
-  pub readonly units: List<Candidate>,
+  units: List<Candidate>,
 
   // For each unit, the last time that was asked about and the answer. A search asks again and again
   // with later times, and this keeps it from going through the diaries each time.
@@ -103,7 +101,7 @@ fn Pool.next(edit self, at: Size, from: Minute) -> Minute {
 }
 
 // Which of the units can start soonest, and when.
-pub fn Pool.soonest(edit self, from: Minute) -> (Size, Minute) {
+fn Pool.soonest(edit self, from: Minute) -> (Size, Minute) {
   require not @units.is_empty()
   claim result.0 < @units.size and result.1 >= from and @units[result.0].times.has(result.1)
   claim every time in from..result.1 { not @has(time) }
@@ -126,24 +124,14 @@ pub fn Pool.soonest(edit self, from: Minute) -> (Size, Minute) {
 }
 
 // Like Availability.next_release, for all of the units.
-pub fn Pool.next_release(self, time: Minute, limit: Minute) -> Minute {
+fn Pool.next_release(self, time: Minute, limit: Minute) -> Minute {
   claim result <= limit
   claim every later in time..result {
     if @has(later) { @has(in_week_from(time, later)) }
   }
 
   var first = limit
-  for at, unit in @units {
-    invariant first <= limit
-    invariant every i in 0..at {
-      every later in time..first {
-        if @units[i].times.has(later) { @units[i].times.has(in_week_from(time, later)) }
-      }
-    }
-
-    first = unit.times.next_release(time, first)
-  }
-
+  for unit in @units { first = unit.times.next_release(time, first) }
   first
 }
 

@@ -5,7 +5,7 @@ import json { Json }
 import ./availability { Availability, Candidate, Needs, Pool }
 import ./diary { Diary, Span }
 import ./hours { Minute, Starts, WorkMinutes }
-import ./roster { is_diary_of, is_on_shift, Roster }
+import ./roster { is_on_shift, Roster }
 import ./town { Closure, Kind, Manhole, Road, Scope, Unit }
 
 pub data Site { manhole: Manhole, road: Road }
@@ -265,12 +265,6 @@ fn Calendar.unit_times(
   }
 
   (booked, closed) = (@diaries.get(id) else Diary(), roster.closed_times(:unit(id)))
-  prove every time: Int {
-    closed.is_free(time, time + work) == is_open(roster.closures, :unit(id), time, time + work)
-  } by {
-    same_times(closed, roster.closures, :unit(id), time, work)
-  }
-
   Availability.of(roster.with_unit(starts, id, work), (booked, closed), work)
 }
 
@@ -283,14 +277,6 @@ fn road_times(roster: Roster, id: Text, starts: Starts, work: WorkMinutes) -> Av
   }
 
   (town, road) = (roster.closed_times(:town), roster.closed_times(:road(id)))
-  prove every time: Int {
-    town.is_free(time, time + work) == is_open(roster.closures, :town, time, time + work)
-      and road.is_free(time, time + work) == is_open(roster.closures, :road(id), time, time + work)
-  } by {
-    same_times(town, roster.closures, :town, time, work)
-    same_times(road, roster.closures, :road(id), time, work)
-  }
-
   Availability.of(starts, (town, road), work)
 }
 

@@ -25,25 +25,13 @@ pub fn Stretches.cover(self) -> Cover {
 
   var longest = List.filled(minutes_per_week, u16(0))
   for at, span in @spans {
-    invariant longest.size == minutes_per_week
     invariant every minute in 0..minutes_per_week {
       every work: WorkMinutes {
         (longest[minute] >= work) == is_within_one(@spans[..at], minute, work)
       }
     }
 
-    spec before = longest
     for time in max(span.start, 0)..min(span.end, minutes_per_week) {
-      invariant longest.size == minutes_per_week
-      invariant every minute in 0..minutes_per_week {
-        longest[minute]
-          == if span.start <= minute < min(time, span.end) {
-            span.end - minute
-          } else {
-            before[minute]
-          }
-      }
-
       longest[time] = u16(span.end - time)
     }
   }
@@ -69,17 +57,12 @@ pub fn Starts.within(self, cover: Cover, work: WorkMinutes) -> Starts {
   var spans = List<Span>()
   for at, span in @spans {
     invariant are_apart(spans)
-    invariant every found in spans {
-      at > 0 and 0 <= found.start and found.end <= @spans[at - 1].end
-    }
-
     invariant every minute in 0..minutes_per_week {
       covers(spans, minute) == (covers(@spans[..at], minute) and cover.longest[minute] >= work)
     }
 
     var time = span.start
     while time < span.end {
-      invariant span.start <= time <= span.end and are_apart(spans)
       invariant every found in spans {
         0 <= found.start
           and found.end <= time

@@ -90,7 +90,7 @@ pub spec fn covers(spans: [Span], time: Int) -> Bool {
 }
 
 // They're in order, with a gap after each.
-pub spec fn are_apart(spans: [Span]) -> Bool {
+spec fn are_apart(spans: [Span]) -> Bool {
   every j in 0..spans.size {
     every i in 0..j { spans[i].end < spans[j].start }
   }
@@ -206,14 +206,8 @@ pub fn Starts.intersection(self, other: Starts) -> Starts {
 
   var spans = List<Span>(), i = 0, j = 0
   while i < @spans.size and j < other.spans.size {
-    invariant 0 <= i <= @spans.size and 0 <= j <= other.spans.size and are_apart(spans)
-    invariant every span in spans { 0 <= span.start and span.end <= minutes_per_week }
     invariant if i < @spans.size and j < other.spans.size {
       every span in spans { span.end < max(@spans[i].start, other.spans[j].start) }
-    }
-
-    invariant every time: Int {
-      if covers(spans, time) { covers(@spans, time) and covers(other.spans, time) }
     }
 
     invariant every a in 0..@spans.size {

@@ -30,7 +30,7 @@ spec fn is_cover_of(cover: Cover, fleet: Fleet, units: [Text]) -> Bool {
   }
 }
 
-pub spec fn is_diary_of(diary: Diary, closures: [Closure], scope: Scope) -> Bool {
+spec fn is_diary_of(diary: Diary, closures: [Closure], scope: Scope) -> Bool {
   every start: Int {
     every work: WorkMinutes {
       diary.is_free(start, start + work) == booking.is_open(closures, scope, start, start + work)

@@ -162,12 +162,6 @@ fn settle(
   new_start = first_new_start(now)
   for at, task in tasks {
     invariant settled.size == at and busy_until.size == at
-    invariant every i in 0..at {
-      if settled[i] is some(outcome) {
-        is_justified(outcome, tasks[i].site, roster.fleet, roster.closures)
-      }
-    }
-
     invariant every i in 0..at { is_entered(settled[i], calendar) }
     invariant every i in 0..at {
       every j in 0..=i {

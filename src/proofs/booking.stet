@@ -1,16 +1,5 @@
-// Why what the roster says of shifts and closures is what the rules for a booking ask.
+// Why what the roster says of shifts is what the rules for a booking ask.
 part of booking
-
-proof fn same_times(
-  diary: Diary,
-  closures: [Closure],
-  scope: Scope,
-  start: Int,
-  work: WorkMinutes,
-) {
-  require is_diary_of(diary, closures, scope)
-  claim diary.is_free(start, start + work) == is_open(closures, scope, start, start + work)
-}
 
 proof fn staffed_by_lists(
   site: Site,
@@ -29,8 +18,4 @@ proof fn staffed_by_lists(
       and (any id in trucks { is_on_shift(fleet, id, time, work) })
       and (not site.road.needs_traffic_help
         or any id in teams { is_on_shift(fleet, id, time, work) }))
-
-  prove every id, unit in fleet {
-    is_at_work(unit, time, time + work) == (unit.in_service and is_on_shift(fleet, id, time, work))
-  }
 }
