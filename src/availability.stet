@@ -123,15 +123,28 @@ fn Pool.soonest(edit self, from: Minute) -> (Size, Minute) {
   (best, start)
 }
 
-// Like Availability.next_release, for all of the units.
-fn Pool.next_release(self, time: Minute, limit: Minute) -> Minute {
+// Like Availability.next_release, for all of the units, but only of the times from `from`. So a
+// unit that's booked solid counts as released only when it can next start.
+fn Pool.next_release(edit self, time: Minute, from: Minute, limit: Minute) -> Minute {
+  require time <= from
   claim result <= limit
-  claim every later in time..result {
+  claim every later in from..result {
     if @has(later) { @has(in_week_from(time, later)) }
   }
 
   var first = limit
-  for unit in @units { first = unit.times.next_release(time, first) }
+  for at in 0..@units.size {
+    invariant first <= limit
+    invariant every i in 0..at {
+      every later in from..first {
+        if @units[i].times.has(later) { @units[i].times.has(in_week_from(time, later)) }
+      }
+    }
+
+    release = @units[at].times.next_release(time, first)
+    if release < first { first = min(first, max(release, @next(at, from))) }
+  }
+
   first
 }
 
@@ -144,16 +157,17 @@ pub spec fn Needs.are_met(self, time: Int) -> Bool {
     and (@teams.has(time) or not @wants_team)
 }
 
-// Like Availability.next_release, for all of the needs.
-fn Needs.next_release(self, time: Minute) -> Minute {
-  claim every later in time..result {
+// Like Pool.next_release, for all of the needs.
+fn Needs.next_release(edit self, time: Minute, from: Minute) -> Minute {
+  require time <= from
+  claim every later in from..result {
     if @are_met(later) { @are_met(in_week_from(time, later)) }
   }
 
   var first = @road.next_release(time, Int.max_value())
-  first = @robots.next_release(time, first)
-  first = @trucks.next_release(time, first)
-  @teams.next_release(time, first)
+  first = @robots.next_release(time, from, first)
+  first = @trucks.next_release(time, from, first)
+  @teams.next_release(time, from, first)
 }
 
 // The first time, at `from` or later, when all of the needs are met, with the robot, the truck and
@@ -196,7 +210,7 @@ pub fn Needs.first_met(take self, from: Minute) -> (Minute, Text, Text, Text?) {
     // time.
     prove every time in from..earliest { not (old self).are_met(time) }
     if earliest >= week_began + minutes_per_week {
-      earliest = max(earliest, @next_release(week_began))
+      earliest = max(earliest, @next_release(week_began, earliest))
       week_began = earliest
     }
   }
