@@ -95,6 +95,11 @@ def exercise(api):
             n // 2 % months * month, (n // 2 % months + 1) * month - 1, {"unit": ["robot0", "truck0"][n % 2]}
         ))
 
+    put_closures(api, "both closed for 6 months, and service days for the rest", lambda n: (
+        (n // 2 * month, (n // 2 + 1) * month - 1, {"unit": ["robot0", "truck0"][n % 2]}) if n < 12
+        else (24 * (n - 11), 24 * (n - 10) - 1, {"unit": f"robot{1 + n % 48}"})
+    ))
+
     put_fleet(api, "staggered shifts and one truck", drawn(98), [ALWAYS], [ALWAYS])
     put_closures(api, "the town closed for years", lambda n: (n * month, (n + 1) * month - 1, {}))
     put_closures(api, "the town closed for most of each day", lambda n: (24 * n + 24, 24 * n + 46, {}))

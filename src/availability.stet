@@ -1,6 +1,6 @@
 // When the road and the units that one visit needs are available, each alone and all at once.
 import ./diary { Diary }
-import ./hours { Minute, minutes_per_week, Starts, WorkMinutes }
+import ./hours { Minute, minutes_per_day, Starts, WorkMinutes }
 
 // A unit's diaries have its bookings and its closures. A road's have the town's closures and its
 // own.
@@ -15,11 +15,6 @@ pub spec fn Availability.has(self, time: Int) -> Bool {
 // `answer` is the first time that it has, from `asked` on.
 spec fn Availability.is_first(self, asked: Int, answer: Int) -> Bool {
   answer >= asked and @has(answer) and every time in asked..answer { not @has(time) }
-}
-
-// The time in the week from `began` that has the same day and hour as this one.
-spec fn in_week_from(began: Int, time: Int) -> Int {
-  began + (time - began).floor_mod(minutes_per_week)
 }
 
 // It's none if there are no starts.
@@ -49,17 +44,6 @@ fn Availability.next(self, from: Minute) -> Minute {
     earliest = @diaries.1.first_free(@diaries.0.first_free(start, @work), @work)
     if earliest == start { return start }
   }
-}
-
-// When the first of its bookings and closures ends after `time`, or `limit` if that's sooner.
-fn Availability.next_release(self, time: Minute, limit: Minute) -> Minute {
-  // Until then, it has no time that it lacks in the first week.
-  claim result <= limit
-  claim every later in time..result {
-    if @has(later) { @has(in_week_from(time, later)) }
-  }
-
-  min(limit, min(@diaries.0.next_end(time) else limit, @diaries.1.next_end(time) else limit))
 }
 
 pub data Candidate { id: Text, times: Availability }
@@ -123,29 +107,32 @@ fn Pool.soonest(edit self, from: Minute) -> (Size, Minute) {
   (best, start)
 }
 
-// Like Availability.next_release, for all of the units, but only of the times from `from`. So a
-// unit that's booked solid counts as released only when it can next start.
-fn Pool.next_release(edit self, time: Minute, from: Minute, limit: Minute) -> Minute {
-  require time <= from
-  claim result <= limit
-  claim every later in from..result {
-    if @has(later) { @has(in_week_from(time, later)) }
+// Leaves out the units that can't start within a day of `from`. Returns the starts of the rest, as
+// if nothing were booked or closed, and when the first of those that were left out is back.
+fn Pool.without_absent(edit self, from: Minute) -> (Starts, Minute) {
+  claim every time in from..result.1 {
+    if @has(time) { result.0.has(time) }
   }
 
-  var first = limit
+  var present = List<Starts>(), back = Int.max_value()
   for at in 0..@units.size {
-    invariant first <= limit
     invariant every i in 0..at {
-      every later in from..first {
-        if @units[i].times.has(later) { @units[i].times.has(in_week_from(time, later)) }
+      every time in from..back {
+        if @units[i].times.has(time) {
+          any starts in present { starts.has(time) }
+        }
       }
     }
 
-    release = @units[at].times.next_release(time, first)
-    if release < first { first = min(first, max(release, @next(at, from))) }
+    start = @next(at, from)
+    if start < from + minutes_per_day {
+      present.push(@units[at].times.starts)
+    } else {
+      back = min(back, start)
+    }
   }
 
-  first
+  (Starts.union(present), back)
 }
 
 pub data Needs { road: Availability, robots: Pool, trucks: Pool, teams: Pool, wants_team: Bool }
@@ -157,18 +144,22 @@ pub spec fn Needs.are_met(self, time: Int) -> Bool {
     and (@teams.has(time) or not @wants_team)
 }
 
-// Like Pool.next_release, for all of the needs.
-fn Needs.next_release(edit self, time: Minute, from: Minute) -> Minute {
-  require time <= from
-  claim every later in from..result {
-    if @are_met(later) { @are_met(in_week_from(time, later)) }
+// If the needs can't be met without a unit that's away, returns when the first of those is back.
+fn Needs.absence_end(edit self, from: Minute) -> Minute? {
+  claim if result is some(back) {
+    every time in from..back { not @are_met(time) }
   }
 
-  var first = @road.next_release(time, Int.max_value())
-  first = @robots.next_release(time, from, first)
-  first = @trucks.next_release(time, from, first)
-  @teams.next_release(time, from, first)
+  (robots, robot_back) = @robots.without_absent(from)
+  (trucks, truck_back) = @trucks.without_absent(from)
+  (teams, team_back) = @teams.without_absent(from)
+  var shared = robots.intersection(trucks)
+  if @wants_team { shared = shared.intersection(teams) }
+  if shared.is_empty() { min(robot_back, min(truck_back, team_back)) } else { none }
 }
+
+// How many tries a search makes before it looks for units that are away. It only affects speed.
+const first_patience = 64
 
 // The first time, at `from` or later, when all of the needs are met, with the robot, the truck and
 // any traffic team. They have to share a start. Then the search ends, since that comes round every
@@ -185,9 +176,9 @@ pub fn Needs.first_met(take self, from: Minute) -> (Minute, Text, Text, Text?) {
   }
 
   // Each need in turn puts the time off, until they all agree.
-  var earliest = from, week_began = from
+  var earliest = from, tries = 0, patience = first_patience
   loop {
-    invariant from <= week_began <= earliest
+    invariant from <= earliest
     invariant every time in from..earliest { not (old self).are_met(time) }
 
     start = @road.next(earliest)
@@ -205,13 +196,18 @@ pub fn Needs.first_met(take self, from: Minute) -> (Minute, Text, Text, Text?) {
       return (start, @robots.units[robot].id, @trucks.units[truck].id, traffic_team)
     }
 
-    // After a whole week with no start, there's none until some booking or closure ends. Without
-    // this, a long closure of one crew's robot and another's truck would be crossed a shift at a
-    // time.
+    // If one crew's robot and another's truck are away, the rest of those crews keep putting each
+    // other off by one shift. Looking for that takes as long as many tries, so it's done less and
+    // less often.
     prove every time in from..earliest { not (old self).are_met(time) }
-    if earliest >= week_began + minutes_per_week {
-      earliest = max(earliest, @next_release(week_began, earliest))
-      week_began = earliest
+    tries += 1
+    if tries == patience {
+      if @absence_end(earliest) is some(back) {
+        earliest = max(earliest, back)
+        patience = tries + first_patience
+      } else {
+        patience *= 2
+      }
     }
   }
 }

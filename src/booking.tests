@@ -70,7 +70,7 @@ test "a visit waits for a shared shift only if nothing else is lacking" {
   expect find(Calendar(), site("09:00", "10:59"), fleet) == :waiting(:hours_too_short)
 }
 
-test "when one crew's robot and the other's truck are closed for weeks, the first one back is booked" {
+test "when one crew's robot and the other's truck are closed for months, the first one back is booked" {
   var fleet = fleet_of("slim deep truck1 truck2")
   for id, edit unit in fleet {
     is_early = id == "slim" or id == "truck1"
@@ -78,7 +78,7 @@ test "when one crew's robot and the other's truck are closed for weeks, the firs
       (if is_early { site("09:00", "13:00") } else { site("13:00", "17:00") }).road.hours
   }
 
-  (robot_days, truck_days) = (each(6, 7, 8, 15, 30), each(7, 14, 29))
+  (robot_days, truck_days) = (each(6, 7, 8, 15, 30, 64, 65, 66, 200), each(7, 14, 29, 65, 150))
   closures = [("slim", robot_days), ("truck2", truck_days)].map(((id, days)) => {
     Closure { scope: :unit(id), span: Span { start: 0, end: days * 1_440 + 600 }, note: "" }
   })

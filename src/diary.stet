@@ -56,15 +56,6 @@ pub fn Diary.first_free(self, from: Minute, work: WorkMinutes) -> Minute {
   start
 }
 
-// When the first of the spans that end after `time` does so.
-pub fn Diary.next_end(self, time: Minute) -> Minute? {
-  claim every span in @spans {
-    span.end <= time or (result is some(end) and end <= span.end)
-  }
-
-  @spans.get(@spans.partition_point(span => span.end <= time))?.end
-}
-
 pub fn Diary.reserve(edit self, span: Span) {
   proved require @is_free(span.start, span.end)
   claim @spans.has(span)

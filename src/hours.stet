@@ -5,7 +5,7 @@ import json { Json }
 import ./diary { Span }
 
 pub const minutes_per_day = 24 * 60
-pub const minutes_per_week = 7 * minutes_per_day
+const minutes_per_week = 7 * minutes_per_day
 
 // A time on the town's clocks, in minutes since the start of a Monday (see local_time.stet).
 pub type Minute = Int
@@ -199,6 +199,16 @@ pub fn Starts.is_empty(self) -> Bool {
   }
 
   @spans.is_empty()
+}
+
+pub fn Starts.union(all: [Starts]) -> Starts {
+  claim every time: Int {
+    result.has(time) == any each in all { each.has(time) }
+  }
+
+  spans = join(all.flat_map(each => each.spans))
+  prove every span in spans { covers(spans, span.start) and covers(spans, span.end - 1) }
+  Starts { spans }
 }
 
 pub fn Starts.intersection(self, other: Starts) -> Starts {
