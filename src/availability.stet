@@ -152,10 +152,11 @@ fn Needs.absence_end(edit self, from: Minute) -> Minute? {
 
   (robots, robot_back) = @robots.without_absent(from)
   (trucks, truck_back) = @trucks.without_absent(from)
+  (shared, back) = (robots.intersection(trucks), min(robot_back, truck_back))
+  if shared.is_empty() { return back }
+  if not @wants_team { return none }
   (teams, team_back) = @teams.without_absent(from)
-  var shared = robots.intersection(trucks)
-  if @wants_team { shared = shared.intersection(teams) }
-  if shared.is_empty() { min(robot_back, min(truck_back, team_back)) } else { none }
+  if shared.intersection(teams).is_empty() { min(back, team_back) } else { none }
 }
 
 // How many tries a search makes before it looks for units that are away. It only affects speed.
@@ -204,7 +205,8 @@ pub fn Needs.first_met(take self, from: Minute) -> (Minute, Text, Text, Text?) {
     if tries == patience {
       if @absence_end(earliest) is some(back) {
         earliest = max(earliest, back)
-        patience = tries + first_patience
+        tries = 0
+        patience = first_patience
       } else {
         patience *= 2
       }
