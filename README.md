@@ -2,8 +2,9 @@
 
 An HTTP service that books a sewer cleaning robot. Ward clerks enter overflows, and the service
 merges those whose pipes meet into one visit at the first manhole that they share. It books a robot,
-a waste truck and any traffic help within the road's hours, downstream first and then by waiting
-time. Crews report what they find, and the visits and each ward's expected date follow.
+a waste truck and any traffic help within the road's hours and their own shifts, and around any
+closures, downstream first and then by waiting time. Crews report what they find, and the visits and
+each ward's expected date follow.
 
 ## Running it
 
@@ -50,11 +51,12 @@ write that repeats an `Idempotency-Key` header within a day isn't done twice.
 | `PUT /wards/:id` | office | `name` |
 | `PUT /roads/:id` | office | `name`, `hours`, `needs_traffic_help`. Hours of `22:00` to `05:00` run overnight |
 | `PUT /manholes/:id` | office | `ward`, `road`, `opening_mm`, `depth_mm`, `drains_to?`, `work_minutes?` (120, including travel). Enter the downstream one first |
-| `PUT /fleet/:id`, `DELETE /fleet/:id` | office | `kind` (`robot`, `truck` or `traffic_team`), `in_service?`, and a robot's `min_opening_mm` and `max_depth_mm` |
+| `PUT /fleet/:id`, `DELETE /fleet/:id` | office | `kind` (`robot`, `truck` or `traffic_team`), `in_service?`, `shifts?` (written like `hours`), and a robot's `min_opening_mm` and `max_depth_mm` |
+| `PUT /closures/:id`, `DELETE /closures/:id` | office | `from`, `to`, `note?`, and `road?` or `unit?`. With neither, the whole town is closed |
 | `POST /complaints` | the ward's clerk, crew, office | `manhole`, `note?` |
 | `POST /visits/:id/report` | crew, office | `finding`, `also_clear?` (other manholes seen flowing), `seen_at?`, `note?` |
 | `POST /manholes/:id/clear` | crew, office | `seen_at?`, `note?` |
-| `GET /wards`, `/wards/:id`, `/fleet`, `/visits`, `/visits/:id`, `/complaints/:id`, `/manholes/:id`, `/reports/:id` | all staff | |
+| `GET /wards`, `/wards/:id`, `/fleet`, `/closures`, `/visits`, `/visits/:id`, `/complaints/:id`, `/manholes/:id`, `/reports/:id` | all staff | |
 | `GET /roads`, `/manholes`, `/complaints` | all staff | In pages: `?limit=`, and `?from=` with the last page's `next`. Complaints also take `?ward=` and `?status=closed` |
 
 | A crew's `finding` | What follows |
@@ -74,9 +76,22 @@ nor moves its search. Without `seen_at`, it counts from when it's entered, or fr
 end if that's earlier. So **a crew needs `seen_at` if it ran late, or if its visit has been booked
 again since it looked.** It also needs it to report a manhole clear some time after seeing it.
 
+A report gets 409 `stale_report`, and changes nothing, if it lists a manhole as clear that a
+`still_blocked` report saw in a later second. The message names each such manhole, so that the crew
+can send the report again without it.
+
+A unit without `shifts` works at any time, and one with an empty list never works. A `PUT` replaces
+the whole unit, so send its shifts again when you take it out of service or put it back.
+
+A closure's times are written as `seen_at` is, in whole minutes. It includes `from` but not `to`,
+which has to be in the future, and at most 31 days after `from`. **For longer, enter several
+closures end to end,** and visits are booked after the last. If nobody knows when it will end, take
+the unit out of service, or give the road an empty list of `hours`. Visits then wait with a reason,
+and have no date. Closures may overlap, and are listed by `from` and then by id until they end.
+
 A visit is `booked`, `waiting`, `done`, `merged` or `cancelled`. One that's waiting has a `reason`:
-`no_robot_fits`, `robot_out_of_service`, `no_truck`, `no_traffic_team` or `hours_too_short`.
-[NOTES.md](NOTES.md) has the finer rules.
+`no_robot_fits`, `robot_out_of_service`, `no_truck`, `no_traffic_team`, `hours_too_short` or
+`no_shared_shift`. [NOTES.md](NOTES.md) has the finer rules.
 
 ## What's proved, and what isn't
 The proofs take the store's word for how it keeps and finds rows.
@@ -94,43 +109,54 @@ every open complaint at those manholes that was entered by that second, and no o
 except at a manhole that it found still blocked. A route that's added later would need its own proof
 of all that.
 
-**Proved of the scheduler,** for any visits and fleet that it's given (it isn't given work that has
-ended):
+**Proved of the scheduler,** for any visits, fleet and closures that it's given (it isn't given work
+that has ended):
 - Every booking has a robot in service that fits the opening and the depth, a truck, and a traffic
-  team if the road needs one. Every minute of it is in the road's permitted hours.
-- A visit is left without a booking only if the town lacks one of those, or its road is never open
-  for long enough at a stretch.
+  team if the road needs one. Every minute of it is in the road's permitted hours and in the shifts
+  of each of those units, and outside every closure of the road, those units and the town.
+- A visit is left without a booking only if the town lacks one of those, or its road's hours and their
+  shifts never share a long enough stretch. So a closure is never the reason.
 - No robot, truck or team is booked in two places at once.
-- Its search for a time skips no start that the road's hours permit and that has those units free.
-  The time that it searches from, and which visit it searches for first, are only tested.
+- Its search for a time skips no start that the road's hours permit, that has those units free and on
+  shift, and that no closure rules out. The time that it searches from, and which visit it searches
+  for first, are only tested.
 
 **Proved of the merging step:** each group gets its oldest complaint's waiting time, and only places
 that suit all of its complaints. No two groups are left with a place in common. A booking's type has
 no place for a person who enters.
 
 **Checked at every save:**
-- Each open booking suits its manhole, road and fleet, unless it has ended and is unchanged. It
-  clashes with no other. A new one starts over 30 minutes ahead.
+- Each open booking suits its manhole, road, fleet, shifts and closures, unless it has ended and is
+  unchanged. It clashes with no other. A new one starts over 30 minutes ahead.
 - A booking that has ended stays as it is until it's reported or missed, so long as one of its
   complaints is open and suspects its manhole.
 - Each open complaint is listed by one open visit, at a manhole that it suspects. That visit and all
   of its complaints have exactly the oldest waiting time that those complaints had before the save.
 - A `still_blocked` report leaves a complaint open at its manhole, unless 1,000 are open.
+- No new report lists a manhole as clear that a `still_blocked` report saw in a later second. The
+  routes find those reports in the same way, which is only tested.
 - No complaint is removed or backdated, no visit is removed, and no report is changed.
 - Only the office sets up the town, clerks can't report, and the quotas are kept.
 
 **Only tested, against plain versions** (src/plain_*.tests and src/wards.tests), after each step of
-drawn histories that change the complaints, the map, the roads, the fleet and the time: where a
-finding sends the search, that it leaves a later complaint's alone, which complaints are merged and
-where, the order by waiting time, which bookings are kept, when the others start, why a visit waits,
-and wards' dates. The same histories test that nobody waits for good at another's manhole while
-there's somewhere else to look, that nobody jumps the queue for a visit that they aren't holding up,
-that a crew's setting out regroups no complaints, and that a blockage is entered only once.
+drawn histories that change the complaints, the map, the roads, the fleet, the shifts, the closures
+and the time: which reports are stale, where a finding sends the search, that it leaves a later
+complaint's alone, which complaints are merged and where, the order by waiting time, which bookings
+are kept, when the others start, why a visit waits, and wards' dates. The same histories test that
+nobody waits for good at another's manhole while there's somewhere else to look, that nobody jumps
+the queue for a visit that they aren't holding up, that a crew's setting out regroups no complaints,
+that a blockage is entered only once, and that without the closures the merges, the waiting times
+and the reasons for waiting would be the same.
 
-**Only tested otherwise:** the conversion to Kerala's time, which the proofs rely on, whether a visit
-ends as `merged` or `cancelled`, refusing a `seen_at` in the future, the name and note on a
-blockage's complaint, what replies show, clerks keeping to their wards, races and crashes.
+**Only tested otherwise:** the conversion to Kerala's time, which the proofs rely on, whether a
+visit ends as `merged` or `cancelled`, refusing a `seen_at` in the future, the name and note on a
+blockage's complaint, which closures are refused, when one is gone, what replies show, clerks
+keeping to their wards, races and crashes.
 
 **At the quotas** for the map, the fleet and the backlog, a change takes up to about 0.1 s, or 0.3 s
-with the worst hours that we know. `slow/largest.py tmp/main PORT` times the routes, and
-test/missed.stet runs the job that books missed visits again.
+with the worst hours that we know. With 28 shifts on every unit and 200 closures, it takes 0.3 to 1
+s. One made-up town takes longer: two crews that swap every 25 minutes, both kept from working for
+years by closures that move to other units each month. That took 1.4 s for 20 months, and grows with
+the months. A change that needs over 5 s gets 422, and isn't saved. `slow/largest.py tmp/main PORT`
+and `slow/shifts.py tmp/main PORT` time the routes, and test/missed.stet runs the job that books
+missed visits again.
