@@ -25,6 +25,9 @@ pub fn report_clear(
       and closes_just(old state, state, [manhole], seen_at else tx.now, result, blocked: none)
   }
 
+  claim succeeds == (old state).blocked_after([manhole], seen_at else tx.now).is_empty()
+  claim if fails { identical(state, old state) }
+
   refuse_if_stale(state, [manhole], seen_at else tx.now)
   id = tx.new_id()
   report = Report {
