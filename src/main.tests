@@ -1265,8 +1265,11 @@ fn set_up_staff(name: Str) -> Customer {
     expect add_staff(office, "{name}-{job}", ward).status() == 201
   }
 
-  police = put_shifts(office, "police", `{"kind":"traffic_team"}`, [shift("08:00", "20:00")])
-  expect police.status() == 200
+  for day in "mon tue wed thu fri sat sun".words() {
+    shifts = [shift("08:00", "20:00", "[\"{day}\"]"), shift("20:00", "22:00")]
+    expect put_shifts(office, "police", `{"kind":"traffic_team"}`, shifts).status() == 200
+  }
+
   for (id, of) in [("town", ""), ("lane", "road lane"), ("police", "unit police")] {
     expect close(office, id, "03-20T00:00", "03-21T00:00", of).status() == 200
   }
