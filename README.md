@@ -154,9 +154,9 @@ blockage's complaint, which closures are refused, when one is gone, what replies
 keeping to their wards, races and crashes.
 
 **At the quotas** for the map, the fleet and the backlog, a change takes up to about 0.1 s, or 0.3 s
-with the worst hours that we know. With 28 shifts on every unit and 200 closures, it takes 0.3 to 1
-s. One made-up town takes longer: two crews that swap every 25 minutes, both kept from working for
-years by closures that move to other units each month. That took 1.4 s for 20 months, and grows with
-the months. A change that needs over 5 s gets 422, and isn't saved. `slow/largest.py tmp/main PORT`
-and `slow/shifts.py tmp/main PORT` time the routes, and test/missed.stet runs the job that books
-missed visits again.
+with the worst hours that we know. With 28 shifts on every unit and 200 closures, it takes about
+0.5 s, and up to 1.3 s with the worst shifts in slow/shifts.py. One made-up town takes longer: two
+crews that swap every 25 minutes, both kept from working for years by closures that move to other
+units each month. That took 1.4 s for 20 months, and grows with the months. A change that needs over
+5 s gets 422, and isn't saved. `slow/largest.py tmp/main PORT` and `slow/shifts.py tmp/main PORT`
+time the routes, and test/missed.stet runs the job that books missed visits again.
