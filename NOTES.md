@@ -3,9 +3,10 @@
 ## Open questions
 SPEC.md is silent on this. It says what the service does until the owner decides.
 
-- **Should a late `still_blocked` give way to a newer report of clear?** It doesn't. If J was seen
-  clear at 14:00, a report entered at 17:00 that it was still blocked at 11:00 is accepted while its
-  visit is open. J then gets a complaint, and a visit that it may not need.
+- **What if a correction takes the last open complaint from a manhole that's reported still
+  blocked?** The ticket allows the correction, and rule 9 doesn't let the blockage be forgotten. So
+  the correction goes ahead, and the blockage gets a complaint of its own, which waits from then. If
+  1,000 complaints are open there's no room for that, and the correction gets 409.
 
 ## Rules that must always hold
 1. Nobody is sent into a manhole. Until it ends, every booking has a robot that fits the opening and
@@ -27,6 +28,8 @@ SPEC.md is silent on this. It says what the service does until the owner decides
     its road, its units and the town.
 12. A closure only delays work. It costs nobody their waiting time.
 13. With no shifts and no closures, only the roads' hours and other visits limit when work is booked.
+14. A correction never closes the complaint, or costs it any waiting time.
+15. A clerk can't move a complaint into or out of another ward.
 
 ## Other rules
 - A new booking starts no sooner than the first quarter hour that is over 30 minutes away.
@@ -36,7 +39,7 @@ SPEC.md is silent on this. It says what the service does until the owner decides
 - Until shortly before its start, any change may move a booking. In the last 30 to 45 minutes it
   gives way only to a merge or a visit downstream.
 - A booking that has ended stands until it's reported or missed. It's dropped only if its complaints
-  close or are traced elsewhere, which a finding or a changed pipe can do.
+  close or are traced elsewhere, which a finding, a changed pipe or a correction can do.
 - "Downstream first" has two exceptions. A downstream manhole that can't be booked holds up nothing,
   and a crew that is about to set out isn't called back for a new downstream visit.
 - Work upstream waits for the booked end of the work downstream, at any distance, and not for its
@@ -54,6 +57,7 @@ SPEC.md is silent on this. It says what the service does until the owner decides
 - A closure is never a reason for waiting, or for passing over a manhole.
 - A closure that has ended counts as deleted. Deleting a unit deletes its closures.
 - A stale report of clear is refused whole, even if the manhole has been cleared since.
+- A late `still_blocked` is accepted while its visit is open, even after a newer report of clear.
 - A complaint is traced 10 pipes downstream, and further only when a crew's finding leads there.
 - Complaints are merged in the order that they were entered. Each joins the nearest visit that could
   explain it and all of that visit's others.
@@ -75,6 +79,10 @@ SPEC.md is silent on this. It says what the service does until the owner decides
 - A complaint that's entered in a later second than its visit's booked end waits for that visit's
   report, or for it to be booked again. Meanwhile it counts in `unbooked_complaints`.
 - Changing a manhole's pipe starts the search over for the complaints that were traced through it.
+- A corrected complaint stays with a visit that's under way or has ended, if its new search includes
+  that manhole.
+- A closed complaint gets 409 for a correction, even to the manhole that it has.
+- A visit's `locations` are where its complaints are now, even if it was over before a correction.
 - The office chooses a new account's password, so it can use that account until the owner changes it.
 - Quotas, past which a write gets 409: 1,000 open complaints, 50,000 manholes, 10,000 roads, 500
   wards, 100 units, 200 closures and 5,000 staff. A road has up to 28 windows, and a unit up to 28
