@@ -17,6 +17,7 @@ pub data Complaint {
   trail: Trail,
   visit: Text? = none,  // set by planning, in the change that enters it, and none once it's closed
   closed_by: Text? = none,  // the report that found its location clear
+  entered_manhole: Code? = none,  // where it was first entered, once it has been corrected
 }
 
 // It goes by whole seconds, since that's how replies show times and so how crews give them.

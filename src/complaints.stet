@@ -18,6 +18,7 @@ pub fn add_routes(edit router: http.Router<Text>) {
   router.read("GET /complaints", list)
   router.read("GET /complaints/:id", show)
   router.write("POST /complaints", create)
+  router.write("POST /complaints/:id/correct", correct)
 }
 
 type Status = open | closed
@@ -25,6 +26,7 @@ type Status = open | closed
 data ComplaintView is Json {
   id: Text,
   manhole: Text,
+  entered_manhole: Text?,
   ward: Text,
   status: Status,
   note: Text,
@@ -39,6 +41,7 @@ fn view(state: State, id: Str, complaint: Complaint) -> ComplaintView {
   ComplaintView {
     id,
     manhole: complaint.manhole,
+    entered_manhole: complaint.entered_manhole,
     ward: state.manhole(complaint.manhole).ward,
     status: if complaint.closed_by is none { :open } else { :closed },
     note: complaint.note,
@@ -114,4 +117,38 @@ pub fn add(
   })
 
   id
+}
+
+data CorrectionForm is Json { manhole: Code }
+
+fn correct(caller: SignedIn<Text>, request: Request, id: Str, form: CorrectionForm) -> Response {
+  database.write(request, caller, (state, tx) => {
+    move_to(edit state, edit tx, id, form.manhole)
+    http.json_of(200, view(state, id, state.complaint(id)))
+  })
+}
+
+// Moves an open complaint to another manhole, and begins its search afresh from there.
+pub fn move_to(edit state: State, edit tx: Tx, id: Str, manhole: Code) {
+  complaint = error.found(state.complaints.get(id))
+  to_ward = error.check_field("manhole", state.manholes.get(manhole), "isn't on the map").ward
+  if not access.may_correct_complaint(state, tx, state.manhole(complaint.manhole).ward, to_ward) {
+    fail error.forbidden("both manholes have to be in your ward", code: "other_ward")
+  }
+
+  if complaint.closed_by is not none {
+    fail error.conflict("that complaint is closed", code: "complaint_closed")
+  }
+
+  if manhole == complaint.manhole { return }
+
+  // It keeps its visit for now, so that planning can tell whether a crew has set out for it.
+  state.complaints.put(id, Complaint {
+    ..complaint,
+    manhole,
+    entered_manhole: complaint.entered_manhole else complaint.manhole,
+    trail: Trail { suspects: state.path_from(manhole, tracing.reach) },
+  })
+
+  planning.replan(edit state, edit tx)
 }

@@ -1179,6 +1179,201 @@ test "neither a closure nor a change of shifts drops a booking that has ended" {
   })
 }
 
+// Like `open_wider_town`, with W, which drains nowhere and is in the west ward.
+fn open_town_with_west() -> Town {
+  town = open_wider_town()
+  expect put_manhole(town.office, "W", none, ward: "west").status() == 200
+  town
+}
+
+// Complains about each manhole in turn, a minute apart.
+fn complain_slowly(client: TestClient, manholes: Str) -> List<Reply> {
+  manholes.words().map(manhole => {
+    form = json.object().put("manhole", manhole).put("note", "Near {manhole}")
+    entered = client.post("/complaints", form.finish())
+    wait(1m)
+    entered
+  })
+}
+
+fn correct(client: TestClient, entered: Reply, manhole: Str) -> Reply {
+  form = json.object().put("manhole", manhole)
+  client.post("/complaints/{entered.text_at("id")}/correct", form.finish())
+}
+
+// The visit that the reply showed, as it is now.
+fn visit_of(client: TestClient, shown: Reply) -> Reply {
+  client.get("/visits/{shown.text_at("visit.id")}")
+}
+
+test "a corrected complaint keeps its place, and shows where it was first entered" {
+  with_server(() => {
+    Town { clerk, crew, .. } = open_town_with_west()
+    [x, y] = complain_slowly(crew, "X Y") else panic("there are two")
+    expect starts_of(clerk, [x, y]) == "03-02T09:00 03-02T11:00"
+    corrected = correct(clerk, x, "A")
+    expect corrected.status() == 200 and corrected.body == latest(clerk, x).body
+    expect corrected.text_at("manhole") == "A" and corrected.text_at("entered_manhole") == "X"
+    for field in ["id", "note", "entered_by", "entered_at", "waiting_since"] {
+      expect corrected.text_at(field) == x.text_at(field)
+    }
+
+    expect visit_of(clerk, x).text_at("status") == "cancelled"
+    expect planned(clerk) == "A Y" and starts_of(clerk, [x, y]) == "03-02T09:00 03-02T11:00"
+    expect not latest(clerk, y).contains("entered_manhole")
+
+    kill()
+    start([])
+    for manhole in ["B", "X"] {
+      again = correct(clerk, x, manhole)
+      expect again.text_at("manhole") == manhole and again.text_at("entered_manhole") == "X"
+    }
+  })
+}
+
+test "a corrected complaint is merged with its new neighbour's" {
+  with_server(() => {
+    Town { clerk, .. } = open_town_with_west()
+    [x, y, b] = complain_slowly(clerk, "X Y B") else panic("there are three")
+    expect correct(clerk, x, "A").text_at("visit.id") == latest(clerk, b).text_at("visit.id")
+    expect planned(clerk) == "J Y" and starts_of(clerk, [x, y]) == "03-02T09:00 03-02T11:00"
+    expect latest(clerk, each(x, b)).text_at("waiting_since") == x.text_at("entered_at")
+  })
+}
+
+test "a correction undoes a merge, and both complaints keep the merged waiting time" {
+  with_server(() => {
+    Town { clerk, .. } = open_town_with_west()
+    [a, y, b] = complain_slowly(clerk, "A Y B") else panic("there are three")
+    expect b.text_at("visit.manhole") == "J" and correct(clerk, a, "X").status() == 200
+    expect visit_of(clerk, b).text_at("status") == "cancelled"
+    expect planned(clerk) == "B X Y"
+    expect starts_of(clerk, [b, a, y]) == "03-02T09:00 03-02T11:00 03-02T13:00"
+    expect latest(clerk, each(a, b)).text_at("waiting_since") == a.text_at("entered_at")
+  })
+}
+
+test "only the office or a crew moves a complaint between wards" {
+  with_server(() => {
+    Town { office, clerk, crew } = open_town_with_west()
+    expect add_staff(office, "west-clerk", "west").status() == 201
+    (x, west_clerk) = (complain(clerk, "X"), log_in("west-clerk"))
+    expect correct(clerk, x, "W").status() == 403
+    for manhole in ["W", "X", "Y"] { expect correct(west_clerk, x, manhole).status() == 403 }
+    expect latest(clerk, x).body == x.body
+
+    expect correct(office, x, "W").text_at("ward") == "west"
+    expect clerk.get("/wards/east").int_at("open_complaints") == 0
+    expect expected_date(clerk, "east") == "null"
+    expect clerk.get("/wards/west").int_at("open_complaints") == 1
+    expect expected_date(clerk, "west") == `"2027-03-02"`
+    expect clerk.get("/complaints?ward=west").text_at("items.0.id") == x.text_at("id")
+    expect clerk.get("/complaints?ward=east").int_at("items.size") == 0
+
+    expect correct(clerk, x, "X").status() == 403 and correct(crew, x, "X").status() == 200
+  })
+}
+
+test "a correction begins the search afresh, unless it names the same manhole" {
+  with_server(() => {
+    Town { clerk, crew, .. } = open_town_with_west()
+    [a, b] = complain_slowly(clerk, "A B") else panic("there are two")
+    expect report(crew, a, "cleared").status() == 201 and planned(clerk) == "A B"
+    visits = clerk.get("/visits").body
+    for (entered, manhole) in [(a, "A"), (b, "B")] {
+      same = correct(clerk, entered, manhole)
+      expect same.status() == 200 and not same.contains("entered_manhole")
+    }
+
+    expect clerk.get("/visits").body == visits
+    expect correct(clerk, a, "B").status() == 200 and correct(clerk, b, "A").status() == 200
+    expect planned(clerk) == "J" and clerk.get("/visits").int_at("visits.0.complaint_count") == 2
+  })
+}
+
+test "only a later report closes a corrected complaint, as if it had always been there" {
+  with_server(() => {
+    Town { clerk, crew, .. } = open_town_with_west()
+    x = complain(clerk, "X")
+    wait_until("03-01T16:10")
+    expect report_clear(crew, "Y").status() == 201
+    wait_until("03-01T16:20")
+    expect correct(clerk, x, "Y").text_at("status") == "open"
+    expect report_clear(crew, "X").status() == 201
+    expect report_clear_at(crew, "Y", written("03-01T15:59")).status() == 201
+    expect status_of(clerk, [x]) == "open"
+
+    expect report_clear_at(crew, "Y", written("03-01T16:15")).status() == 201
+    closed = latest(clerk, x)
+    expect closed.text_at("status") == "closed"
+    expect correct(clerk, x, each("A", "Y")).status() == 409
+    expect latest(clerk, x).body == closed.body
+  })
+}
+
+test "a correction leaves work that has begun or ended, if that could still explain it" {
+  with_server(() => {
+    Town { clerk, .. } = open_town_with_west()
+    entered = complain_slowly(clerk, each("A B", "J"))
+    before = latest(clerk, entered[0])
+    wait_until(each("03-02T10:00", "03-02T12:00"))
+    expect correct(clerk, entered[0], "B").json_at("visit") == before.json_at("visit")
+    expect planned(clerk) == "J" and start_of(clerk, entered[0]) == "03-02T09:00"
+  })
+}
+
+test "a correction drops work that has begun or ended in the wrong street" {
+  with_server(() => {
+    Town { clerk, .. } = open_town_with_west()
+    x = complain(clerk, "X")
+    (now, starts) = each(("03-02T10:00", "03-02T10:45"), ("03-02T12:00", "03-02T12:45"))
+    wait_until(now)
+    expect correct(clerk, x, "Y").status() == 200
+    expect visit_of(clerk, x).text_at("status") == "cancelled"
+    expect planned(clerk) == "Y" and start_of(clerk, x) == starts
+  })
+}
+
+test "a correction that makes no sense changes nothing" {
+  with_server(() => {
+    Town { office, clerk, .. } = open_town_with_west()
+    x = complain(clerk, "X")
+    expect correct(anonymous(), x, "A").status() == 401
+    expect clerk.post("/complaints/unknown/correct", `{"manhole":"A"}`).status() == 404
+    expect correct(clerk, x, "NOWHERE").status() == 400
+    expect office.post("/complaints/{x.text_at("id")}/correct", `{}`).status() == 400
+    expect latest(clerk, x).body == x.body and planned(clerk) == "X"
+  })
+}
+
+test "a clerk who races the office doesn't take a complaint back from another ward" {
+  with_server(() => {
+    Town { office, clerk, .. } = open_town_with_west()
+    x = complain(clerk, "X")
+    replies = simulate(only: [], () => tasks.map_index(2, at => {
+      if at == 0 { correct(office, x, "W") } else { correct(clerk, x, "Y") }
+    }))
+
+    expect replies[0].status() == 200
+    expect replies[1].status() == 403 or replies[1].text_at("manhole") == "Y"
+    expect latest(clerk, x).text_at("entered_manhole") == "X" and planned(clerk) == "W"
+  })
+}
+
+test "a complaint that's corrected as its old manhole is reported clear is moved or closed" {
+  with_server(() => {
+    Town { clerk, crew, .. } = open_town_with_west()
+    x = complain(clerk, "X")
+    statuses = simulate(only: [], () => tasks.map_index(2, at => {
+      if at == 0 { correct(clerk, x, "Y").status() } else { report_clear(crew, "X").status() }
+    }))
+
+    now = latest(clerk, x)
+    outcome = (statuses, now.text_at("manhole"), now.text_at("status"))
+    expect outcome is ([200, 201], "Y", "open") | ([409, 201], "X", "closed")
+  })
+}
+
 test "a complaint that races a closure and a change of shifts is booked around both" {
   with_server(() => {
     Town { office, clerk, .. } = open_wider_town()
@@ -1281,6 +1476,7 @@ fn set_up_staff(name: Str) -> Customer {
 
   (clerk, crew) = (log_in("{name}-clerk"), log_in("{name}-crew"))
   entered = complain(clerk, "A")
+  for manhole in ["B", "A"] { expect correct(clerk, entered, manhole).status() == 200 }
   expect report(crew, entered, "blocked_downstream").status() == 201
   expect report_clear(crew, "B").status() == 201
   Customer {
@@ -1288,7 +1484,10 @@ fn set_up_staff(name: Str) -> Customer {
     refused: [
       (crew, "PUT DELETE /*"),
       (crew, "/staff/*"),
-      (clerk, "POST PUT DELETE /* except /complaints /login /logout /password"),
+      (
+        clerk,
+        "POST PUT DELETE /* except /complaints /complaints/:id/correct /login /logout /password",
+      ),
       (clerk, "/staff/*"),
     ],
   }

@@ -268,7 +268,10 @@ pub State is saved_state.Stored {
 
     closed_when_clear = complaints.all_changes(before.complaints, (_, earlier, later) => {
       complaint = later else return false
-      if earlier is some(known) and known.manhole != complaint.manhole { return false }
+      if earlier is some(known) and known.manhole != complaint.manhole {
+        return known.closed_by is none and complaint.closed_by is none
+      }
+
       if complaint.closed_by == earlier?.closed_by { return true }
       report = complaint.closed_by else return false
       not before.reports.has(report)
@@ -283,6 +286,17 @@ pub State is saved_state.Stored {
     )
     proved require kept_closed_when_clear
     tx.guard_rule("a report is never changed", reports.all_old_rows(before.reports, _ => false))
+
+    stays_in_ward = complaints.all_changes(before.complaints, (_, earlier, later) => {
+      some(:clerk(own)) = before.jobs.get(tx.user_id) else return true
+      known = earlier else return true
+      complaint = later else return true
+      known.manhole == complaint.manhole
+        or (before.manholes.get(known.manhole)?.ward == own
+          and before.manholes.get(complaint.manhole)?.ward == own)
+    })
+
+    tx.guard_rule("a clerk moves no complaint into or out of another ward", stays_in_ward)
 
     open_count = after.open_complaint_count()
     tx.guard_rule(

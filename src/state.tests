@@ -256,11 +256,48 @@ test "bookings clash if they share any one unit for a minute" {
   expect not is_double_booked([Booking { ..sharing, span: Span { start: 120, end: 240 } }, first])
 }
 
-test "a complaint isn't moved, or closed by an old report, and a report isn't changed" {
+// Moves the complaint at A to B.
+fn move_complaint(edit state: State) {
+  edit_complaint(edit state, complaint => {
+    complaint.manhole = "B"
+    complaint.trail.suspects = ["B"]
+  })
+
+  replan(edit state)
+}
+
+test "a complaint is moved only if it's open, and stays open" {
+  expect broken_by("crew", state => move_complaint(edit state)) == ""
+  broken = broken_by("crew", state => {
+    move_complaint(edit state)
+    close_by_report_of(edit state, each("A", "B"))
+  })
+
+  expect broken.contains("own location")
+
+  var closed = busy_town()
+  id = copy closed.open_complaints()[0].0
+  close_by_report_of(edit closed, "A")
+  expect broken_from(
+    closed,
+    "crew",
+    state => _ = state.complaints.update(id, it => it.manhole = "B"),
+  ).contains("own location")
+}
+
+test "a clerk moves a complaint only within their own ward" {
+  var before = busy_town()
+  (from, to) = (each("w", "other"), each("w", "other"))
+  expect before.manholes.update("A", it => it.ward = from)
+  expect before.manholes.update("B", it => it.ward = to)
+  broken = broken_from(before, "clerk", state => move_complaint(edit state))
+  expect if from == "w" and to == "w" { broken == "" } else { broken.contains("another ward") }
+  expect broken_from(before, each("crew", "office"), state => move_complaint(edit state)) == ""
+}
+
+test "a complaint isn't closed by an old report, and a report isn't changed" {
   var before = busy_town()
   before.reports.insert("old", Report { by: "crew", at: start, clear: ["A"], note: "" })
-  expect broken_from(before, "crew", state => edit_complaint(edit state, it => it.manhole = "B"))
-    .contains("own location")
   expect broken_from(
     before,
     "crew",
