@@ -5,7 +5,7 @@ import server/http { Created, Request, Response, SignedIn }
 import server/saved_state { Tx }
 import server/verbs { Verbs }
 import ./access
-import ./book { Complaint, Note }
+import ./book { Complaint, Note, Report }
 import ./local_time
 import ./paging { Page, PageSize }
 import ./planning
@@ -93,15 +93,21 @@ fn create(caller: SignedIn<Text>, request: Request, form: ComplaintForm) -> Resp
 // Returns the new complaint's id.
 pub fn enter(edit state: State, edit tx: Tx, take manhole: Code, take note: Note) -> Text {
   trail = Trail { suspects: state.path_from(manhole, tracing.reach) }
-  id = add(edit state, edit tx, manhole, note, trail)
+  id = add(edit state, edit tx, tx.user_id, manhole, note, trail)
   planning.replan(edit state, edit tx)
   id
+}
+
+// Gives a `still_blocked` report's manhole a complaint. The caller has to plan a visit for it.
+pub fn add_blockage(edit state: State, edit tx: Tx, manhole: Code, report: Report) {
+  _ = add(edit state, edit tx, report.by, manhole, report.note, Trail { suspects: [manhole] })
 }
 
 // Like `enter`, but the caller says where its search begins, and then has to plan a visit for it.
 pub fn add(
   edit state: State,
   edit tx: Tx,
+  take entered_by: Text,
   take manhole: Code,
   take note: Note,
   take trail: Trail,
@@ -110,7 +116,7 @@ pub fn add(
   state.complaints.insert(id, Complaint {
     manhole,
     note,
-    entered_by: tx.user_id,
+    entered_by,
     entered_at: tx.now,
     waiting_since: tx.now,
     trail,
@@ -149,6 +155,13 @@ pub fn move_to(edit state: State, edit tx: Tx, id: Str, manhole: Code) {
     entered_manhole: complaint.entered_manhole else complaint.manhole,
     trail: Trail { suspects: state.path_from(manhole, tracing.reach) },
   })
+
+  // The complaint may have been all that kept a blockage in the book. If the quota has no room for
+  // another, the whole change is refused.
+  if not state.has_open_complaint_at(complaint.manhole)
+      and state.known_blockage(complaint.manhole) is some(report) {
+    add_blockage(edit state, edit tx, complaint.manhole, report)
+  }
 
   planning.replan(edit state, edit tx)
 }

@@ -126,8 +126,7 @@ pub fn report_visit(
   if finding is :still_blocked
       and not state.has_open_complaint_at(visit.manhole)
       and state.open_complaint_count() < max_open_complaints {
-    found_here = Trail { suspects: [visit.manhole] }
-    _ = complaints.add(edit state, edit tx, visit.manhole, report.note, found_here)
+    complaints.add_blockage(edit state, edit tx, visit.manhole, report)
   }
 
   planning.replan(edit state, edit tx)

@@ -1334,6 +1334,31 @@ test "a correction drops work that has begun or ended in the wrong street" {
   })
 }
 
+test "a blockage stays in the book when its last complaint is corrected, until it's reported clear" {
+  with_server(() => {
+    Town { clerk, crew, .. } = open_town_with_west()
+    [first, second] = complain_slowly(clerk, "X X") else panic("there are two")
+    path = "/visits/{first.text_at("visit.id")}/report"
+    found = crew.post(path, `{"finding":"still_blocked","note":"Roots"}`)
+    expect correct(clerk, first, "Y").status() == 200
+    expect clerk.get("/complaints").int_at("items.size") == 2
+
+    wait_until("03-01T16:30")
+    expect correct(clerk, second, "Y").text_at("waiting_since") == first.text_at("entered_at")
+    expect planned(clerk) == "Y X"
+    blockage = clerk.get("/complaints/{clerk.get("/complaints").text_at("items.2.id")}")
+    expect blockage.text_at("manhole") == "X" and blockage.text_at("note") == "Roots"
+    expect blockage.text_at("entered_by") == found.text_at("by")
+    expect blockage.text_at("waiting_since") == written("03-01T16:30")
+
+    // The blockage's own complaint is like any other.
+    expect correct(clerk, blockage, "Y").status() == 200 and planned(clerk) == "Y X"
+
+    expect report_clear(crew, "X").status() == 201
+    expect correct(clerk, complain(clerk, "X"), "Y").status() == 200 and planned(clerk) == "Y"
+  })
+}
+
 test "a correction that makes no sense changes nothing" {
   with_server(() => {
     Town { office, clerk, .. } = open_town_with_west()

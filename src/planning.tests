@@ -629,7 +629,7 @@ test "a blockage gets a complaint only if there's room, once its report has clos
   var state = new_town(), tx = saved_state.fake_tx("office", Moment.epoch(), office_role)
   for manhole in ["m3"] + List<Text>.filled(999, "m4") {
     trail = tracing.Trail { suspects: state.path_from(manhole, 10) }
-    _ = complaints.add(edit state, edit tx, manhole, "", trail)
+    _ = complaints.add(edit state, edit tx, "office", manhole, "", trail)
   }
 
   replan(edit state, edit tx)
@@ -639,6 +639,24 @@ test "a blockage gets a complaint only if there's room, once its report has clos
   expect state.open_complaints().size == 1_000 and state.has_open_complaint_at("m1") == makes_room
   saved_state.run_rules(before, state, edit tx)
   expect tx.broken_rule is none
+}
+
+test "a blockage's only complaint is corrected only if there's room for another in its place" {
+  var state = new_town(), tx = saved_state.fake_tx("office", Moment.epoch(), office_role)
+  id = complaints.enter(edit state, edit tx, "m3", "")
+  expect apply(edit state, edit tx, :report_at(3, :still_blocked)) is not none
+  others = each(998, 999)
+  for _ in 0..others {
+    _ = complaints.add(edit state, edit tx, "office", "m4", "", tracing.Trail { suspects: ["m4"] })
+  }
+
+  replan(edit state, edit tx)
+  before = copy state
+  complaints.move_to(edit state, edit tx, id, "m5")
+  saved_state.run_rules(before, state, edit tx)
+  expect state.has_open_complaint_at("m3")
+  expect tx.broken_rule.map(rule => "{rule}")
+    == if others == 998 { none } else { some("Too many complaints are open.") }
 }
 
 // A manhole overflows while it, or one below it, is blocked. The crews see only where they're sent.

@@ -87,10 +87,27 @@ pub fn State.open_visits(self) -> List<(Text, Visit)> { @visits.all_by(it => it.
 pub fn State.blocked_after(self, manholes: [Text], seen_at: Moment) -> List<Text> {
   var blocked = Set<Text>()
   for row in @reports.all_by(it => it.blocked_at).after(seen_at.seconds()) {
-    blocked.add(@visit(row.value().visit else panic("a finding is about a visit")).manhole)
+    blocked.add(@reported_manhole(row.value()))
   }
 
   manholes.filter(manhole => blocked.has(manhole))
+}
+
+// The manhole's latest `still_blocked` report, unless one that was entered since lists it as clear.
+pub fn State.known_blockage(self, manhole: Text) -> Report? {
+  for row in @reports.all().reversed() {
+    report = row.value()
+    if report.clear.has(manhole) { return none }
+    if report.finding is some(:still_blocked) and @reported_manhole(report) == manhole {
+      return report
+    }
+  }
+
+  none
+}
+
+fn State.reported_manhole(self, report: Report) -> Text {
+  @visit(report.visit else panic("a finding is about a visit")).manhole
 }
 
 pub fn State.site(self, id: Str) -> Site {
@@ -314,6 +331,15 @@ pub State is saved_state.Stored {
     })
 
     tx.guard_rule("a manhole that's reported still blocked has an open complaint", keeps_blockages)
+
+    leaves_no_blockage = complaints.all_changes(before.complaints, (_, earlier, later) => {
+      known = earlier else return true
+      later?.manhole == known.manhole
+        or after.has_open_complaint_at(known.manhole)
+        or after.known_blockage(known.manhole) is none
+    })
+
+    tx.guard_rule("no correction leaves a known blockage without a complaint", leaves_no_blockage)
 
     is_fresh = reports.all_changes(before.reports, (_, _, later) => {
       later is some(report) and before.blocked_after(report.clear, report.looked_at()).is_empty()

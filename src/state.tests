@@ -285,6 +285,16 @@ test "a complaint is moved only if it's open, and stays open" {
   ).contains("own location")
 }
 
+test "a complaint isn't moved so as to leave a known blockage with none" {
+  var before = busy_town()
+  visit = copy before.open_visits()[0].0
+  found = Report { by: "crew", at: start, visit, finding: :still_blocked, clear: [], note: "" }
+  before.reports.insert("1", found)
+  expect broken_from(before, "crew", state => move_complaint(edit state)).contains("known blockage")
+  before.reports.insert("2", Report { by: "crew", at: start, clear: ["A"], note: "" })
+  expect broken_from(before, "crew", state => move_complaint(edit state)) == ""
+}
+
 test "a clerk moves a complaint only within their own ward" {
   var before = busy_town()
   (from, to) = (each("w", "other"), each("w", "other"))
