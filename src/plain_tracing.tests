@@ -11,6 +11,7 @@ pub data News {
   finding: (Text, Finding)? = none,  // and the manhole that it's about
   seen_at: Moment? = none,           // when the crew looked, if it's a report
   rerouted: Text? = none,
+  corrected: (Text, Text)? = none,  // a complaint, and the other manhole that it's moved to
 }
 
 // A report says nothing of a complaint that was entered in a later second than the crew looked.
@@ -47,9 +48,16 @@ fn Search.after(take self, news: News, pipe: [Text]) -> Search {
 
 pub fn check_trails(before: State, after: State, news: News) {
   for (id, complaint) in after.open_complaints() {
-    // A complaint that a finding enters has been found blocked where it is.
-    var search = if news.finding is none { Search {} } else { Search { far: 0 } }
-    if before.complaints.get(id)?.trail is some(trail) {
+    // A complaint that a finding or a correction enters has been found blocked where it is.
+    var search = if news.finding is none and news.corrected is none {
+      Search {}
+    } else {
+      Search { far: 0 }
+    }
+
+    if news.corrected is some((moved, _)) and moved == id {
+      search = Search {}
+    } else if before.complaints.get(id)?.trail is some(trail) {
       near = trail.passed.size
       search = Search { near, far: near + trail.suspects.size - 1 }
       if news.bears_on(complaint) {

@@ -42,6 +42,7 @@ type Length = Int where 1 <= it <= 6_000
 
 type Step =
   | complain(Spot)
+  | correct(complaint: Spot, to: Spot)
   | see_clear(Spot, Lag?)
   | report(visit: Spot, finding: Finding, also_clear: Spot?, lag: Lag?)
   | report_at(Spot, Finding)
@@ -146,10 +147,25 @@ fn is_stale(state: State, clear: [Text], seen_at: Moment) -> Bool {
   })
 }
 
-// Returns none if the step is refused, or there's nothing for it to act on.
+// Returns none if the step is refused, or there's nothing for it to do.
 fn apply(edit state: State, edit tx: Tx, step: Step) -> News? {
   match step {
     :complain(spot) => _ = complaints.enter(edit state, edit tx, "m{spot}", "")
+    :correct(which, spot) => {
+      ids = state.complaints.all().keys()
+      if ids.is_empty() { return none }
+      (id, before) = (ids[which % ids.size], copy state)
+      complaints.move_to(edit state, edit tx, id, "m{spot}") catch _ {
+        expect before.complaint(id).closed_by is not none
+        return none
+      }
+
+      expect before.complaint(id).closed_by is none
+      if before.complaint(id).manhole != "m{spot}" { return News { corrected: (id, "m{spot}") } }
+      expect state.open_complaints() == before.open_complaints()
+      expect state.open_visits() == before.open_visits()
+      return none
+    }
     :see_clear(spot, lag) => {
       given = lag.map(it => it.before(tx.now))
       is_refused = is_stale(state, ["m{spot}"], given else tx.now)
@@ -334,7 +350,16 @@ fn check_bookings(state: State, now: Moment) {
 fn check_complaints(before: State, after: State, news: News) {
   for (id, complaint) in before.open_complaints() {
     was_seen_clear = news.clear.has(complaint.manhole) and news.bears_on(complaint)
-    expect (after.complaint(id).closed_by is not none) == was_seen_clear
+    later = after.complaint(id)
+    expect (later.closed_by is not none) == was_seen_clear
+    expect later.waiting_since <= complaint.waiting_since
+    if news.corrected is some((moved, manhole)) and moved == id {
+      expect later.manhole == manhole
+      expect later.entered_manhole == (complaint.entered_manhole else complaint.manhole)
+    } else {
+      expect later.manhole == complaint.manhole
+      expect later.entered_manhole == complaint.entered_manhole
+    }
   }
 
   // A report enters a complaint only for a blockage that would otherwise have none.
@@ -356,6 +381,20 @@ fn check_complaints(before: State, after: State, news: News) {
 
   expect after.open_visits().sum(((_, visit)) => visit.complaints.size)
     == after.open_complaints().size
+}
+
+// `blocked` has the manholes that were reported still blocked, and haven't been reported clear
+// since. Each has an open complaint, and a correction enters one only for that reason.
+fn check_blockages(before: State, after: State, news: News, blocked: Set<Text>) {
+  open = after.open_complaints()
+  expect Set<Text>.of(open.map(((_, each)) => "{each.manhole}")).has_all(blocked)
+
+  (moved, _) = news.corrected else return
+  left = before.complaint(moved).manhole
+  was_last = before.open_complaints().count(((_, each)) => each.manhole == left) == 1
+  added = open.filter(((id, _)) => not before.complaints.has(id))
+  expected: List<Text> = if was_last and blocked.has(left) { [left] } else { [] }
+  expect added.map(((_, each)) => "{each.manhole}") == expected
 }
 
 // The bookings from before the change that have ended or could still be carried out, by manhole.
@@ -436,6 +475,7 @@ fn next_end(state: State, now: Moment) -> Moment? {
 
 fn run_history(steps: [Step]) {
   var state = new_town(), now = time.parse("2027-03-01T09:00:00Z") else panic("that's a time")
+  var blocked = Set<Text>()
   for step in steps {
     now += match step {
       :pass_minutes(minutes) => 1m * Int(minutes)
@@ -450,6 +490,9 @@ fn run_history(steps: [Step]) {
     check_bookings(state, now)
     check_complaints(before, state, news else News {})
     if news is some(told) {
+      blocked.retain(manhole => not told.clear.has(manhole))
+      if told.finding is some((manhole, :still_blocked)) { blocked.add(manhole) }
+      check_blockages(before, state, told, blocked)
       check_plan(before, state, told, now)
       check_nobody_jumps_queue(state, now)
       check_merging_lasts(state, now)
@@ -602,6 +645,30 @@ test "no stale report breaks a rule" (seed: u64) {
     steps.extend([:complain(spot), :complain(rng.below(7)), :report_at(spot, :still_blocked)])
     steps.push(:report(rng.below(6), Finding.all[rng.below(4)], spot, lag))
     steps.push(:see_clear(spot, lag))
+  }
+
+  run_history(steps)
+}
+
+// Complaints are corrected before, during and after their visits, and reports follow.
+test "no correction breaks a rule" (seed: u64) {
+  set_time_limit(120s)
+  var rng = random.new(seed), steps = List<Step>()
+  for entered in 1..=8 {
+    spot = rng.below(9)
+    steps.push(:complain(spot))
+    if rng.below(2) == 0 { steps.push(:report_at(spot, :still_blocked)) }
+    steps.push(match rng.below(4) {
+      0 => :pass_minutes(50)
+      1 => :pass_end(rng.below(2))
+      2 => :see_clear(rng.below(9), Lag.seconds(rng.below(4)))
+      else => drawn_change(edit rng)
+    })
+
+    for _ in 0..2 { steps.push(:correct(rng.below(entered), rng.below(9))) }
+    if rng.below(2) == 0 {
+      steps.push(:report(rng.below(6), Finding.all[rng.below(4)], rng.below(9), none))
+    }
   }
 
   run_history(steps)
