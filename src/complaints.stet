@@ -136,6 +136,27 @@ fn correct(caller: SignedIn<Text>, request: Request, id: Str, form: CorrectionFo
 
 // Moves an open complaint to another manhole, and begins its search afresh from there.
 pub fn move_to(edit state: State, edit tx: Tx, id: Str, manhole: Code) {
+  claim if succeeds {
+    (old state).complaints.row(id) is some(earlier)
+      and state.complaints.row(id) is some(later)
+      and later.manhole == manhole
+      and later.entered_at == earlier.entered_at
+      and later.closed_by is none
+  }
+
+  // It closes no complaint, and moves no other.
+  claim every key: Text {
+    if (old state).complaints.row(key) is some(earlier) {
+      state.complaints.row(key) is some(later)
+        and later.closed_by == earlier.closed_by
+        and (key == id or later.manhole == earlier.manhole)
+    }
+  }
+
+  claim if fails or (old state).complaints.row(id)?.manhole == manhole {
+    identical(state, old state)
+  }
+
   complaint = error.found(state.complaints.get(id))
   to_ward = error.check_field("manhole", state.manholes.get(manhole), "isn't on the map").ward
   if not access.may_correct_complaint(state, tx, state.manhole(complaint.manhole).ward, to_ward) {

@@ -313,7 +313,9 @@ pub State is saved_state.Stored {
           and before.manholes.get(complaint.manhole)?.ward == own)
     })
 
-    tx.guard_rule("a clerk moves no complaint into or out of another ward", stays_in_ward)
+    kept_stays_in_ward =
+      tx.keeps_rule("a clerk moves no complaint into or out of another ward", stays_in_ward)
+    proved require kept_stays_in_ward
 
     open_count = after.open_complaint_count()
     tx.guard_rule(

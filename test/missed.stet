@@ -58,6 +58,12 @@ fn fill_town(edit state: State, edit tx: Tx) {
 
   note = Note.of("മ".repeat(1_000)) else panic("that's the longest note")
   for sewer in 0..sewers {
+    invariant every id: Text {
+      if (old state).complaints.row(id) is some(earlier) {
+        state.complaints.row(id) == some(earlier)
+      }
+    }
+
     for n in 0..manholes_per_sewer {
       state.manholes.put("m{sewer}-{n}", Manhole {
         ward: "w",
