@@ -81,6 +81,14 @@ def exercise(api, is_one_main):
     moved = next(visit for visit in api.send("GET", "/visits")["visits"] if visit["manhole"] not in spots)
     api.timed("a new blockage", "POST", f"/visits/{moved['id']}/report", {"finding": "still_blocked"})
     api.send("POST", "/complaints", {"manhole": spots[0]}, 409)
+
+    # There's no room to give that blockage another complaint, until one is closed.
+    again = next(visit for visit in api.send("GET", "/visits")["visits"] if visit["manhole"] == moved["manhole"])
+    blockage = api.send("GET", f"/visits/{again['id']}")["complaints"][-1]
+    correction = ("POST", f"/complaints/{blockage}/correct", {"manhole": spots[1]})
+    api.timed("a correction that's refused", *correction, 409)
+    api.send("POST", f"/manholes/{spots[2]}/clear", {})
+    api.timed("a correction", *correction)
     api.timed("a new pipe", "PUT", f"/manholes/{spots[-1]}", manhole(f"m{MANHOLES - 3}"))
 
     one_a_week = [{"days": ["sun"], "from": "09:00", "to": "11:00"}]
