@@ -54,6 +54,7 @@ write that repeats an `Idempotency-Key` header within a day isn't done twice.
 | `PUT /fleet/:id`, `DELETE /fleet/:id` | office | `kind` (`robot`, `truck` or `traffic_team`), `in_service?`, `shifts?` (written like `hours`), and a robot's `min_opening_mm` and `max_depth_mm` |
 | `PUT /closures/:id`, `DELETE /closures/:id` | office | `from`, `to`, `note?`, and `road?` or `unit?`. With neither, the whole town is closed |
 | `POST /complaints` | the ward's clerk, crew, office | `manhole`, `note?` |
+| `POST /complaints/:id/correct` | the clerk of both manholes' ward, crew, office | `manhole` |
 | `POST /visits/:id/report` | crew, office | `finding`, `also_clear?` (other manholes seen flowing), `seen_at?`, `note?` |
 | `POST /manholes/:id/clear` | crew, office | `seen_at?`, `note?` |
 | `GET /wards`, `/wards/:id`, `/fleet`, `/closures`, `/visits`, `/visits/:id`, `/complaints/:id`, `/manholes/:id`, `/reports/:id` | all staff | |
@@ -80,6 +81,16 @@ A report gets 409 `stale_report`, and changes nothing, if it lists a manhole as 
 `still_blocked` report saw in a later second. The message names each such manhole, so that the crew
 can send the report again without it.
 
+A correction moves an open complaint to another manhole, and so to that manhole's ward. A closed one
+gets 409. The complaint keeps its id, note, `entered_by`, `entered_at` and waiting time, and shows
+where it was first entered as `entered_manhole`. Its search begins afresh. Earlier reports don't
+close it, and later ones treat it as if it had been there since `entered_at`. Naming the manhole that
+it already has changes nothing.
+
+If a correction takes the last open complaint from a manhole that was reported `still_blocked`, and
+not since reported clear, the blockage gets a complaint as it does from that report. That one is
+entered at the correction, and waits from then. If 1,000 are open, the correction gets 409 instead.
+
 A unit without `shifts` works at any time, and one with an empty list never works. A `PUT` replaces
 the whole unit, so send its shifts again when you take it out of service or put it back.
 
@@ -101,6 +112,13 @@ The proofs take the store's word for how it keeps and finds rows.
   the map have ended, unless its start has already passed. This isn't checked again at run time.
 - No complaint is closed without a new report that lists its own location as clear, and whose
   `seen_at` is no earlier than the second when the complaint was entered.
+- A complaint changes its manhole only while it's open, and that change leaves it open.
+- A clerk moves a complaint only between two manholes of their own ward.
+
+**Proved of a correction:** if it succeeds, the complaint is at the manhole that it was given, with
+the same `entered_at`. It closes no complaint, and moves no other. Naming the same manhole changes
+nothing. That it's accepted when it should be, and the route's passing on what was sent, are only
+tested.
 
 **Proved of the two routes that take reports:** a report lists as clear just the manholes that the
 crew named, and a visit's own manhole if the finding was `cleared` or `no_blockage`. Its `seen_at` is
@@ -133,6 +151,9 @@ no place for a person who enters.
 - Each open complaint is listed by one open visit, at a manhole that it suspects. That visit and all
   of its complaints have exactly the oldest waiting time that those complaints had before the save.
 - A `still_blocked` report leaves a complaint open at its manhole, unless 1,000 are open.
+- No complaint loses waiting time, by a correction or otherwise.
+- No correction takes the last open complaint from a manhole that's known to be still blocked. The
+  route finds that out in the same way, which is only tested.
 - No new report lists a manhole as clear that a `still_blocked` report saw in a later second. The
   routes find those reports in the same way, which is only tested.
 - No complaint is removed or backdated, no visit is removed, and no report is changed.
@@ -140,23 +161,26 @@ no place for a person who enters.
 
 **Only tested, against plain versions** (src/plain_*.tests and src/wards.tests), after each step of
 drawn histories that change the complaints, the map, the roads, the fleet, the shifts, the closures
-and the time: which reports are stale, where a finding sends the search, that it leaves a later
-complaint's alone, which complaints are merged and where, the order by waiting time, which bookings
-are kept, when the others start, why a visit waits, and wards' dates. The same histories test that
-nobody waits for good at another's manhole while there's somewhere else to look, that nobody jumps
-the queue for a visit that they aren't holding up, that a crew's setting out regroups no complaints,
-that a blockage is entered only once, and that without the closures the merges, the waiting times
-and the reasons for waiting would be the same.
+and the time: which reports are stale, where a finding or a correction sends the search, that a
+finding leaves a later complaint's alone, which complaints are merged and where, the order by waiting
+time, which bookings are kept, when the others start, why a visit waits, and wards' dates. The same
+histories test that nobody waits for good at another's manhole while there's somewhere else to look,
+that nobody jumps the queue for a visit that they aren't holding up, that a crew's setting out
+regroups no complaints, that a blockage is entered only once and has a complaint until it's reported
+clear, and that without the closures the merges, the waiting times and the reasons for waiting would
+be the same.
 
 **Only tested otherwise:** the conversion to Kerala's time, which the proofs rely on, whether a
 visit ends as `merged` or `cancelled`, refusing a `seen_at` in the future, the name and note on a
-blockage's complaint, which closures are refused, when one is gone, what replies show, clerks
-keeping to their wards, races and crashes.
+blockage's complaint, a corrected one's name, note and `entered_manhole`, which closures are refused,
+when one is gone, what replies show, clerks entering complaints only in their wards, races and
+crashes.
 
 **At the quotas** for the map, the fleet and the backlog, a change takes up to about 0.1 s, or 0.3 s
 with the worst hours that we know. With 28 shifts on every unit and 200 closures, it takes about
 0.5 s, and up to 1.3 s with the worst shifts in slow/shifts.py. One made-up town takes longer: two
 crews that swap every 25 minutes, both kept from working for years by closures that move to other
 units each month. That took 1.4 s for 20 months, and grows with the months. A change that needs over
-5 s gets 422, and isn't saved. `slow/largest.py tmp/main PORT` and `slow/shifts.py tmp/main PORT`
-time the routes, and test/missed.stet runs the job that books missed visits again.
+5 s gets 422, and isn't saved. A correction may also read every past report, which took 0.06 s for
+200,000 of them. `slow/largest.py tmp/main PORT` and `slow/shifts.py tmp/main PORT` time the routes,
+and test/missed.stet runs the job that books missed visits again.
