@@ -1,0 +1,54 @@
+# Reviews
+
+## 2027-01-09, of 30bf16b
+Examples use the town in TICKET.md's cases, plus C, which is in the west and drains to K. They start
+on Monday at 16:00, so the first visit is on Tuesday from 09:00 to 11:00.
+
+**Tried on the built server:** odd bodies, times, notes and pages; strangers and other wards' clerks;
+a repeated `Idempotency-Key` across a restart; 1,100 staff; the quota of complaints; and about 17,000
+random complaints, corrections, reports and changes to the town, some from six callers at once, with
+a kill and a restart. Those kept the order downstream, the waiting times and the wards' dates, with
+no double booking, no 5xx and nothing lost. Both scripts in slow/ ran in about the times that
+README.md gives. **Tried on a simulated clock:** the cases below that name a time.
+
+### Bug
+**A crew that is about to set out is called back for a new downstream visit.** It's a small one.
+- Input: A complains, and a crew reports J clear, so A's visit can't be merged. It's booked for
+  Tuesday at 09:00. At 08:59, K complains.
+- Right answer: A stays at 09:00, and K follows at 11:00. NOTES.md says that "a crew that is about
+  to set out isn't called back for a new downstream visit", and the owner made that a rule (4682fde).
+- What it did: K starts at 09:30, and A is put off to 11:30, with a minute's notice.
+- NOTES.md contradicts itself here. Another of its rules has a booking give way to a visit
+  downstream in its last 30 to 45 minutes, and README.md's first proved rule agrees with that. So the
+  owner may have agreed to something other than what was meant, and should say which one stands.
+
+### For the owner to decide
+Each of these was seen. They follow the written rules, but could hurt someone.
+
+1. **A blockage that's found further down is forgotten.** A and B share a visit at J. The crew reports
+   `blocked_downstream`, with A and B clear for now. No complaint or visit is left, though the crew
+   has just said that the pipe below J is blocked. Rule 9 covers only `still_blocked`.
+2. **A stale report of clear erases that finding too.** J complains at 11:00, and is reported
+   `blocked_downstream` at 13:45, so K is booked. Then J is reported clear with a `seen_at` of 11:30.
+   That gets 201, closes the complaint and cancels K. Rule 10 covers only `still_blocked`.
+3. **A correction can send the robot back to a manhole that has been cleared.** X is reported
+   `still_blocked` at 11:00, and worked on again until 13:45. At 14:00 its complaint is corrected to Y,
+   so the blockage gets a new one. At 14:05 the crew reports `cleared`. That doesn't close the new
+   complaint, and X is booked for Wednesday, though nobody has seen it blocked since 11:00. Likewise,
+   a `still_blocked` that's seen at 11:00 and entered at 12:00 outlasts a clear that's seen at 11:30.
+4. **A clerk's correction can lose a crew's report.** X's visit ends at 11:00, and its complaint is
+   corrected to Y at 11:05. The crew's `still_blocked` gets 409, and X has no complaint or visit.
+5. **A clerk can jump another ward's queue.** C, W and X complain, in that order. The east's clerk
+   corrects X's to A, where it merges with C's, and back to X. X now has C's waiting time, and takes
+   11:00 from W, which moves to 13:00. Nothing records who made a correction.
+6. **A clerk can move a crew's blockage complaint, again and again.** Each time, the blockage gets a
+   new one, so three corrections left three complaints at B with the crew's name and note, though the
+   crew never went there. The real blockage's waiting time starts again, so it fell behind a later
+   complaint.
+7. **A late report without `seen_at` can close an overflow that nobody has seen.** X's visit ends on
+   Tuesday at 11:00, X overflows again at 15:00, and the visit is booked again overnight. On Wednesday
+   at 08:00 the crew reports Tuesday's work `cleared`, and both complaints close. README.md warns of
+   this, but rule 7 has no such exception, and the reply doesn't warn the crew.
+8. **One clerk can fill the quota for every ward.** With 1,000 complaints open, 998 of them at X, the
+   west's clerk gets 409. J's `still_blocked` then gets 201 but no complaint, so once A and B are
+   reported clear, J drops out of the book, though there's room again.
