@@ -105,33 +105,38 @@ A visit is `booked`, `waiting`, `done`, `merged` or `cancelled`. One that's wait
 `no_shared_shift`. [NOTES.md](NOTES.md) has the finer rules.
 
 ## What's proved, and what isn't
-The proofs take the store's word for how it keeps and finds rows.
+The proofs take the store's word for how it keeps and finds rows. They say what a request does if it's
+accepted. That a correction or a report is accepted when it should be is only tested.
 
 **Proved of every route and job:**
-- After any change to a visit or a pipe, each open booking starts after all those downstream of it on
-  the map have ended, unless its start has already passed. This isn't checked again at run time.
+- Downstream first: after any change to a visit or a pipe, no open booking starts before the booked
+  end of one downstream of it, unless its own start has already come. A downstream visit that has no
+  booking holds up nothing. This isn't checked again at run time.
 - No complaint is closed without a new report that lists its own location as clear, and whose
   `seen_at` is no earlier than the second when the complaint was entered.
 - A complaint changes its manhole only while it's open, and that change leaves it open.
 - A clerk moves a complaint only between two manholes of their own ward.
 
-**Proved of a correction:** if it succeeds, the complaint is at the manhole that it was given, with
-the same `entered_at`. It closes no complaint, and moves no other. Naming the same manhole changes
-nothing. That it's accepted when it should be, and the route's passing on what was sent, are only
-tested.
+**Proved of a correction:** the complaint ends up at the new manhole, with the same `entered_at`. No
+complaint is closed, and no other is moved. Naming the same manhole changes nothing. That the route
+passes on the complaint and the manhole that were sent is only tested.
 
-**Proved of the two routes that take reports:** a report lists as clear just the manholes that the
-crew named, and a visit's own manhole if the finding was `cleared` or `no_blockage`. Its `seen_at` is
-the one that the crew gave, or else the earlier of its entry and its visit's booked end. It closes
-every open complaint at those manholes that was entered by that second, and no other. It enters none,
-except at a manhole that it found still blocked. A route that's added later would need its own proof
-of all that.
+**Proved of the two routes that take reports** (a new route would need its own proof):
+- A report lists as clear just the manholes that the crew named, and a visit's own manhole if the
+  finding was `cleared` or `no_blockage`.
+- Its `seen_at` is the one that the crew gave, or else the earlier of its entry and its visit's
+  booked end. If the visit has been booked again, that's the new booking's end, so a report without
+  `seen_at` can close a complaint that came in after the crew looked.
+- It closes every open complaint at those manholes that was entered by the second of its `seen_at`,
+  and no other.
+- It enters no complaint, except at a manhole that it found still blocked.
 
 **Proved of the scheduler,** for any visits, fleet and closures that it's given (it isn't given work
 that has ended):
 - Every booking has a robot in service that fits the opening and the depth, a truck, and a traffic
   team if the road needs one. Every minute of it is in the road's permitted hours and in the shifts
-  of each of those units, and outside every closure of the road, those units and the town.
+  of each of those units, and outside every closure of the road, those units and the town. A booking
+  has no place for a person who enters.
 - A visit is left without a booking only if the town lacks one of those, or its road's hours and their
   shifts never share a long enough stretch. So a closure is never the reason.
 - No robot, truck or team is booked in two places at once.
@@ -139,9 +144,12 @@ that has ended):
   shift, and that no closure rules out. The time that it searches from, and which visit it searches
   for first, are only tested.
 
-**Proved of the merging step:** each group gets its oldest complaint's waiting time, and only places
-that suit all of its complaints. No two groups are left with a place in common. A booking's type has
-no place for a person who enters.
+**Proved of merging,** given the manholes where each complaint's blockage may be:
+- Merged complaints get the oldest one's waiting time.
+- They're merged only at a manhole that could explain all of them, and no two groups are sent to the
+  same manhole.
+
+Finding those manholes is only tested. So is the rule that complaints whose pipes meet do get merged.
 
 **Checked at every save:**
 - Each open booking suits its manhole, road, fleet, shifts and closures, unless it has ended and is
