@@ -52,3 +52,54 @@ Each of these was seen. They follow the written rules, but could hurt someone.
 8. **One clerk can fill the quota for every ward.** With 1,000 complaints open, 998 of them at X, the
    west's clerk gets 409. J's `still_blocked` then gets 201 but no complaint, so once A and B are
    reported clear, J drops out of the book, though there's room again.
+
+## 2027-01-09, second review, of c5cf2f7
+This looked where the first didn't. The code hasn't changed since, so that one's findings still
+stand. Examples use the same town and times.
+
+**Tried on the built server,** with nothing wrong except what's listed below:
+- Data from three earlier releases (6ee1644, c1b7ccb and 6578daf). It read the same after the upgrade,
+  and its complaints could be corrected and cleared.
+- A second server on the same data, also through a link, and data files that were cut, changed,
+  removed or replaced.
+- Dismissing and rehiring staff, a changed password, Malayalam names, and a second office account.
+- Misspelt fields, hours around midnight, and times from the year 1 to 9999.
+- 1,000 of the longest notes on one visit, paged and traced down 27 pipes.
+- 1,000 twelve-hour visits with the most shifts and closures. A change took 0.4 s, and 20 reports at
+  once were all accepted. Logging in and out still worked.
+- Starting after four weeks off, with two towns like slow/shifts.py's. Missed visits were booked
+  again within 2 s.
+
+**Tried on a simulated clock:** changes to the town just before and during a visit.
+
+### Bug
+**A crew at work loses its booking when its road stops needing traffic help, and its report can then
+be refused.** It was seen on the built server too.
+- Input: the road needs traffic help, and there's a team. A and X complain, and are booked for Tuesday
+  at 09:00 and 11:00. At 10:50, B complains, and gets 13:00. The office then puts the road again, with
+  the same hours and `"needs_traffic_help":false`. At 11:05 the crew reports A's visit `cleared`.
+- Right answer: A stays at 09:00 and X at 11:00, and the report gets 201 and closes A's complaint.
+  That's what happens if the road is left alone. NOTES.md drops a booking that's under way only if a
+  change "rules it out", and has one in its last 30 minutes give way "only to a merge or a visit
+  downstream". A team that's no longer needed rules nothing out.
+- What it did: ten minutes before its end, A's visit was merged with B's, at J at 11:30. X was put off
+  to 13:30, with ten minutes' notice. The report got 409, so A's complaint stayed open.
+- Without B, the nearly finished work at A is booked again for 11:30, and X is still put off. If the
+  road is changed at 08:50, A moves from 09:00 to 09:30.
+
+### For the owner to decide
+Each of these was seen. They're numbered on from the first review's.
+
+9. **Shortening a manhole's `work_minutes` does the same as the bug.** In that example, leave the road
+   alone, and cut A's from 120 to 90 at 10:50. The booking has more time than it needs, but is dropped,
+   and the report gets 409. Without B, A is booked again for 13:00. It isn't listed as a bug only
+   because a booking of the wrong length could be called ruled out.
+10. **An office account can't be removed, or its password reset.** Starting with a new
+    `OFFICE_PASSWORD` leaves the old one in force. A new `OFFICE_NAME` adds a second office, which
+    doesn't see the first in `GET /staff`, and gets 404 for deleting it. The first one's token still
+    works. So someone who changes the office's password and leaves can't be shut out.
+11. **Two accidents to the data folder lose complaints that got 201.** Both are the store's ways, and
+    README.md says nothing of backups. After a kill, a journal that was cut in half started with 30 of
+    its 50 complaints, and logged only a torn end. (After a clean stop, a cut one is refused.) And when
+    the folder was swapped for a copy while in use, one more complaint got 201, and was missing after
+    a restart. Later ones got 503.
