@@ -1359,6 +1359,91 @@ test "a blockage stays in the book when its last complaint is corrected, until i
   })
 }
 
+// The open complaint that was entered last.
+fn newest_complaint(client: TestClient) -> Reply {
+  open = client.get("/complaints")
+  client.get("/complaints/{open.text_at("items.{open.int_at("items.size") - 1}.id")}")
+}
+
+test "a blockage further down stays in the book when its overflows are clear" {
+  with_server(() => {
+    Town { clerk, crew, .. } = open_town_with_west()
+    [a, b] = complain_slowly(clerk, "A B") else panic("there are two")
+    wait_until("03-02T10:30")
+    found = crew.post(
+      "/visits/{b.text_at("visit.id")}/report",
+      `{"finding":"blocked_downstream","also_clear":["A","B"],"note":"Backed up"}`,
+    )
+    expect status_of(clerk, [a, b]) == "closed closed" and planned(clerk) == "K"
+    entered = newest_complaint(clerk)
+    expect entered.text_at("manhole") == "J" and entered.text_at("note") == "Backed up"
+    expect entered.text_at("entered_by") == found.text_at("by")
+    expect entered.text_at("waiting_since") == written("03-02T10:30")
+    expect start_of(clerk, entered) == "03-02T11:15"
+
+    wait_until("03-02T13:15")
+    if each("J is listed", "J isn't listed") == "J is listed" {
+      expect report(crew, entered, "cleared", ["J"]).status() == 201
+      expect clerk.get("/complaints").int_at("items.size") == 0 and planned(clerk) == ""
+    } else {
+      expect report(crew, entered, "cleared").status() == 201
+      expect status_of(clerk, [entered]) == "open"
+      expect planned(clerk) == "J" and start_of(clerk, entered) == "03-02T14:00"
+    }
+  })
+}
+
+test "a blockage further down shares its overflows' visit and waiting time, and outlasts them" {
+  with_server(() => {
+    Town { clerk, crew, .. } = open_town_with_west()
+    [a, _] = complain_slowly(clerk, "A B") else panic("there are two")
+    wait_until("03-02T10:30")
+    expect report(crew, a, "blocked_downstream").status() == 201 and planned(clerk) == "K"
+    shown = latest(clerk, a)
+    expect shown.int_at("visit.complaint_count") == 3
+    open = clerk.get("/complaints")
+    for at in 0..3 {
+      expect open.text_at("items.{at}.waiting_since") == written("03-01T16:00")
+    }
+
+    for manhole in ["A", "B"] { expect report_clear(crew, manhole).status() == 201 }
+    left = visit_of(clerk, shown)
+    expect left.text_at("status") == "booked" and left.int_at("complaint_count") == 1
+  })
+}
+
+// J complains, its visit has this finding at 16:05, and the complaint is corrected to X at 16:10.
+fn correct_after_finding(town: Town, finding: Str) -> Reply {
+  entered = complain(town.clerk, "J")
+  wait_until("03-01T16:05")
+  expect report(town.crew, entered, finding).status() == 201
+  wait_until("03-01T16:10")
+  correct(town.clerk, entered, "X")
+}
+
+test "a correction leaves a blockage a complaint whose search begins where the finding led" {
+  with_server(() => {
+    town = open_town_with_west()
+    (finding, place) = each(("blocked_downstream", "K"), ("still_blocked", "J"))
+    moved = correct_after_finding(town, finding)
+    expect planned(town.clerk) == "X {place}"
+    blockage = newest_complaint(town.clerk)
+    expect blockage.text_at("manhole") == "J"
+    expect blockage.text_at("waiting_since") == written("03-01T16:10")
+    expect starts_of(town.clerk, [moved, blockage]) == "03-02T09:00 03-02T11:00"
+  })
+}
+
+test "a blockage further down is looked for at its own manhole if that has since lost its pipe" {
+  with_server(() => {
+    Town { office, clerk, crew } = open_town_with_west()
+    entered = complain(clerk, "J")
+    expect report(crew, entered, "blocked_downstream").status() == 201
+    expect put_manhole(office, "J", none).status() == 200
+    expect correct(clerk, entered, "X").status() == 200 and planned(clerk) == "X J"
+  })
+}
+
 test "a correction that makes no sense changes nothing" {
   with_server(() => {
     Town { office, clerk, .. } = open_town_with_west()
