@@ -14,6 +14,9 @@ pub data News {
   corrected: (Text, Text)? = none,  // a complaint, and the other manhole that it's moved to
 }
 
+// The last finding at each manhole that a crew has visited and nobody has since reported clear.
+pub type Blocked = Map<Text, Finding>
+
 // A report says nothing of a complaint that was entered in a later second than the crew looked.
 pub fn News.bears_on(self, complaint: Complaint) -> Bool {
   seen_at = @seen_at else return true
@@ -46,11 +49,15 @@ fn Search.after(take self, news: News, pipe: [Text]) -> Search {
   Search { near: if @near < flowing { @near } else { 0 }, far: min(@far, flowing - 1) }
 }
 
-pub fn check_trails(before: State, after: State, news: News) {
+pub fn check_trails(before: State, after: State, news: News, blocked: Blocked) {
   for (id, complaint) in after.open_complaints() {
-    // A complaint that a finding or a correction enters has been found blocked where it is.
+    pipe = pipe_from(after, complaint.manhole)
+
+    // A complaint that a finding or a correction enters has been found blocked, there or below.
     var search = if news.finding is none and news.corrected is none {
       Search {}
+    } else if blocked.get(complaint.manhole) is some(:blocked_downstream) and pipe.size > 1 {
+      Search { near: 1 }
     } else {
       Search { far: 0 }
     }
@@ -65,7 +72,6 @@ pub fn check_trails(before: State, after: State, news: News) {
       }
     }
 
-    pipe = pipe_from(after, complaint.manhole)
     expect complaint.trail.passed == pipe[..search.near]
     expect complaint.trail.suspects == pipe.first_items(search.far + 1)[search.near..]
   }

@@ -13,7 +13,7 @@ import ./fleet as units
 import ./hours { Weekday, Window, WorkMinutes }
 import ./manholes
 import ./plain_schedule
-import ./plain_tracing { News }
+import ./plain_tracing { Blocked, News }
 import ./roads
 import ./state { office_role }
 import ./town { Closure, Code, Kind, Manhole, Road, Robot, Scope, Unit, Ward }
@@ -366,7 +366,8 @@ fn check_complaints(before: State, after: State, news: News) {
   if news.finding is some((manhole, finding)) {
     added = after.open_complaints().filter(((id, _)) => not before.complaints.has(id))
     is_known = before.open_complaints().any(((_, each)) => each.manhole == manhole)
-    expected: List<Text> = if finding is :still_blocked and not is_known { [manhole] } else { [] }
+    is_blocked = not news.clear.has(manhole)
+    expected: List<Text> = if is_blocked and not is_known { [manhole] } else { [] }
     expect added.map(((_, each)) => "{each.manhole}") == expected
   }
 
@@ -383,11 +384,10 @@ fn check_complaints(before: State, after: State, news: News) {
     == after.open_complaints().size
 }
 
-// `blocked` has the manholes that were reported still blocked, and haven't been reported clear
-// since. Each has an open complaint, and a correction enters one only for that reason.
-fn check_blockages(before: State, after: State, news: News, blocked: Set<Text>) {
+// Each blocked manhole has an open complaint, and a correction enters one only for that reason.
+fn check_blockages(before: State, after: State, news: News, blocked: Blocked) {
   open = after.open_complaints()
-  expect Set<Text>.of(open.map(((_, each)) => "{each.manhole}")).has_all(blocked)
+  expect Set<Text>.of(open.map(((_, each)) => "{each.manhole}")).has_all(Set.of(blocked.keys()))
 
   (moved, _) = news.corrected else return
   left = before.complaint(moved).manhole
@@ -411,10 +411,10 @@ fn standing(before: State, after: State, now: Moment) -> Map<Text, Booking> {
 }
 
 // Compares the plan with the plain versions.
-fn check_plan(before: State, after: State, news: News, now: Moment) {
+fn check_plan(before: State, after: State, news: News, blocked: Blocked, now: Moment) {
   held = standing(before, after, now)
   under_way = held.filter((_, each) => local_time.moment_of(each.span.start) <= now).keys()
-  plain_tracing.check_trails(before, after, news)
+  plain_tracing.check_trails(before, after, news, blocked)
   plain_tracing.check_merging(before, after, under_way)
   plain_schedule.check(after, held, local_time.minute_of(now))
   plain_schedule.check_nobody_is_stranded(after, local_time.minute_of(now))
@@ -475,7 +475,7 @@ fn next_end(state: State, now: Moment) -> Moment? {
 
 fn run_history(steps: [Step]) {
   var state = new_town(), now = time.parse("2027-03-01T09:00:00Z") else panic("that's a time")
-  var blocked = Set<Text>()
+  var blocked: Blocked = Map()
   for step in steps {
     now += match step {
       :pass_minutes(minutes) => 1m * Int(minutes)
@@ -490,10 +490,10 @@ fn run_history(steps: [Step]) {
     check_bookings(state, now)
     check_complaints(before, state, news else News {})
     if news is some(told) {
-      blocked.retain(manhole => not told.clear.has(manhole))
-      if told.finding is some((manhole, :still_blocked)) { blocked.add(manhole) }
+      if told.finding is some((manhole, finding)) { blocked[manhole] = finding }
+      blocked.retain((manhole, _) => not told.clear.has(manhole))
       check_blockages(before, state, told, blocked)
-      check_plan(before, state, told, now)
+      check_plan(before, state, told, blocked, now)
       check_nobody_jumps_queue(state, now)
       check_merging_lasts(state, now)
       check_closures_only_delay(state, now)
@@ -600,6 +600,10 @@ fn drawn_closure(edit rng: random.Rng) -> Step {
   :close(rng.below(6), what, rng.below(3_600) - 600, 1 + rng.below(6_000))
 }
 
+fn drawn_blockage(edit rng: random.Rng) -> Finding {
+  if rng.below(2) == 0 { :still_blocked } else { :blocked_downstream }
+}
+
 // Most of the units have shifts, so that they share only parts of the day, or none.
 test "no mix of shifts and closures breaks a rule" (seed: u64) {
   set_time_limit(120s)
@@ -657,7 +661,7 @@ test "no correction breaks a rule" (seed: u64) {
   for entered in 1..=8 {
     spot = rng.below(9)
     steps.push(:complain(spot))
-    if rng.below(2) == 0 { steps.push(:report_at(spot, :still_blocked)) }
+    if rng.below(3) > 0 { steps.push(:report_at(spot, drawn_blockage(edit rng))) }
     steps.push(match rng.below(4) {
       0 => :pass_minutes(50)
       1 => :pass_end(rng.below(2))
@@ -702,7 +706,8 @@ test "a blockage gets a complaint only if there's room, once its report has clos
   replan(edit state, edit tx)
   (before, makes_room) = (copy state, each(false, true))
   also_clear: Spot? = if makes_room { 3 } else { none }
-  expect apply(edit state, edit tx, :report(0, :still_blocked, also_clear, none)) is not none
+  finding = each(Finding.still_blocked, Finding.blocked_downstream)
+  expect apply(edit state, edit tx, :report(0, finding, also_clear, none)) is not none
   expect state.open_complaints().size == 1_000 and state.has_open_complaint_at("m1") == makes_room
   saved_state.run_rules(before, state, edit tx)
   expect tx.broken_rule is none
@@ -711,7 +716,8 @@ test "a blockage gets a complaint only if there's room, once its report has clos
 test "a blockage's only complaint is corrected only if there's room for another in its place" {
   var state = new_town(), tx = saved_state.fake_tx("office", Moment.epoch(), office_role)
   id = complaints.enter(edit state, edit tx, "m3", "")
-  expect apply(edit state, edit tx, :report_at(3, :still_blocked)) is not none
+  finding = each(Finding.still_blocked, Finding.blocked_downstream)
+  expect apply(edit state, edit tx, :report_at(3, finding)) is not none
   others = each(998, 999)
   for _ in 0..others {
     _ = complaints.add(edit state, edit tx, "office", "m4", "", tracing.Trail { suspects: ["m4"] })

@@ -324,15 +324,17 @@ pub State is saved_state.Stored {
       message: "Too many complaints are open.",
     )
 
-    // That complaint then stays open until the manhole is reported clear, like any other.
+    // Whatever the finding, a visit leaves its manhole reported clear or with a complaint. That
+    // complaint then stays open until the manhole is reported clear, like any other.
     keeps_blockages = reports.all_changes(before.reports, (_, _, later) => {
       report = later else return false
-      if report.finding is not some(:still_blocked) { return true }
-      visit = visits.get(report.visit else return false) else return false
-      after.has_open_complaint_at(visit.manhole) or open_count >= max_open_complaints
+      visit = visits.get(report.visit else return true) else return false
+      report.clear.has(visit.manhole)
+        or after.has_open_complaint_at(visit.manhole)
+        or open_count >= max_open_complaints
     })
 
-    tx.guard_rule("a manhole that's reported still blocked has an open complaint", keeps_blockages)
+    tx.guard_rule("a manhole that a crew leaves blocked has an open complaint", keeps_blockages)
 
     leaves_no_blockage = complaints.all_changes(before.complaints, (_, earlier, later) => {
       known = earlier else return true

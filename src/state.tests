@@ -1,5 +1,6 @@
 // These tests break the rules in `State.rules` on purpose. The routes never do, so nothing else
 // would notice if a rule were weakened.
+import ./book { Finding }
 import ./complaints as complaint_routes
 import ./diary { Span }
 import ./samples
@@ -117,16 +118,20 @@ test "a complaint isn't closed by what a crew saw before it was entered" {
     .contains("since seen clear")
 }
 
-test "a manhole can't be reported still blocked and be left with no open complaint" {
+// A report of either kind that leaves A blocked. It's from before reports had a `seen_at`.
+fn blockage_at_a(state: State) -> Report {
+  finding = each(Finding.still_blocked, Finding.blocked_downstream)
+  Report { by: "crew", at: start, visit: state.open_visits()[0].0, finding, clear: [], note: "" }
+}
+
+test "a manhole can't be reported blocked and be left with no open complaint" {
   is_closed = each(false, true)
   broken = broken_by("crew", state => {
-    visit = copy state.open_visits()[0].0
-    found = Report { by: "crew", at: start, visit, finding: :still_blocked, clear: [], note: "" }
-    state.reports.insert("blocked", found)
+    state.reports.insert("blocked", blockage_at_a(state))
     if is_closed { close_by_report_of(edit state, "A") }
   })
 
-  expect if is_closed { broken.contains("still blocked") } else { broken == "" }
+  expect if is_closed { broken.contains("leaves blocked") } else { broken == "" }
 }
 
 test "a manhole isn't reported clear as of an earlier second than it was seen still blocked" {
@@ -287,9 +292,7 @@ test "a complaint is moved only if it's open, and stays open" {
 
 test "a complaint isn't moved so as to leave a known blockage with none" {
   var before = busy_town()
-  visit = copy before.open_visits()[0].0
-  found = Report { by: "crew", at: start, visit, finding: :still_blocked, clear: [], note: "" }
-  before.reports.insert("1", found)
+  before.reports.insert("1", blockage_at_a(before))
   expect broken_from(before, "crew", state => move_complaint(edit state)).contains("known blockage")
   before.reports.insert("2", Report { by: "crew", at: start, clear: ["A"], note: "" })
   expect broken_from(before, "crew", state => move_complaint(edit state)) == ""
