@@ -1,12 +1,11 @@
 # Notes
 
 ## Open questions
-SPEC.md is silent on this. It says what the service does until the owner decides.
+The tickets are silent on this. It says what the service does until the owner decides.
 
-- **What if a correction takes the last open complaint from a manhole that's reported still
-  blocked?** The ticket allows the correction, and rule 9 doesn't let the blockage be forgotten. So
-  the correction goes ahead, and the blockage gets a complaint of its own, which waits from then. If
-  1,000 complaints are open there's no room for that, and the correction gets 409.
+- **What if a `blocked_downstream` report also lists the next manhole down as clear?** The blockage
+  is then in the pipe between them, and the other complaints are traced above that manhole. But the
+  owner's rule is that the blockage's own complaint begins its search there, so it gets a visit.
 
 ## Rules that must always hold
 1. Nobody is sent into a manhole. Until it ends, every booking has a robot that fits the opening and
@@ -20,8 +19,8 @@ SPEC.md is silent on this. It says what the service does until the owner decides
 7. A report never closes a complaint that came in after the crew looked.
 8. Work that has ended is never booked again, or its report refused, just because the fleet, a road
    or a manhole's size changed afterwards.
-9. Within the quota, a manhole that's reported still blocked has an open complaint until it's
-   reported clear.
+9. Within the quota, a manhole that's reported blocked, there or further down, has an open complaint
+   until it's reported clear.
 10. A stale report never erases a known blockage: no report lists a manhole as clear that an earlier
     `still_blocked` report saw in a later second.
 11. Until it ends, every booking is within the shifts of all its units, and outside every closure of
@@ -57,7 +56,11 @@ SPEC.md is silent on this. It says what the service does until the owner decides
 - A closure is never a reason for waiting, or for passing over a manhole.
 - A closure that has ended counts as deleted. Deleting a unit deletes its closures.
 - A stale report of clear is refused whole, even if the manhole has been cleared since.
-- A late `still_blocked` is accepted while its visit is open, even after a newer report of clear.
+- A late report of a blockage is accepted while its visit is open, even after a newer one of clear.
+- A `blocked_downstream` report that was saved without a complaint gets none at an upgrade. It still
+  counts as a known blockage.
+- If a manhole has lost its pipe since it was reported `blocked_downstream`, a complaint that a
+  correction enters for it is looked for there.
 - A complaint is traced 10 pipes downstream, and further only when a crew's finding leads there.
 - Complaints are merged in the order that they were entered. Each joins the nearest visit that could
   explain it and all of that visit's others.

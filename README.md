@@ -63,13 +63,14 @@ write that repeats an `Idempotency-Key` header within a day isn't done twice.
 | A crew's `finding` | What follows |
 |-|-|
 | `cleared`, `no_blockage` | Complaints at that manhole close. The others are traced again above it |
-| `blocked_downstream` | The search moves down the pipe, and merges with any visit that it meets |
+| `blocked_downstream` | The search moves down the pipe, and merges with any visit that it meets. The manhole gets a complaint of its own, unless one is open there |
 | `still_blocked` | The manhole gets a complaint of its own, unless one is open there, and so another visit |
 
-The complaint that `still_blocked` enters has the reporter's name and the report's note, and waits
-from when the report is entered. Its search begins as found blocked there, so merging doesn't move
-its visit downstream. Otherwise it's like any other. If 1,000 complaints are still open after the
-report has closed its own, the report is accepted without the new one.
+The last two report a blockage. Its complaint has the reporter's name and the report's note, and
+waits from when the report is entered. After `blocked_downstream`, its search begins at the next
+manhole down. After `still_blocked`, it begins as found blocked there, so merging doesn't move its
+visit downstream. Otherwise it's like any other. If 1,000 complaints are still open after the report
+has closed its own, the report is accepted without the new one.
 
 A report's `seen_at` is when the crew looked, as in `2027-03-02T11:00:00+05:30`. One that's unreadable
 or in the future gets 400. A report neither closes a complaint that was entered in a later second,
@@ -87,9 +88,10 @@ where it was first entered as `entered_manhole`. Its search begins afresh. Earli
 close it, and later ones treat it as if it had been there since `entered_at`. Naming the manhole that
 it already has changes nothing.
 
-If a correction takes the last open complaint from a manhole that was reported `still_blocked`, and
-not since reported clear, the blockage gets a complaint as it does from that report. That one is
-entered at the correction, and waits from then. If 1,000 are open, the correction gets 409 instead.
+If a correction takes the last open complaint from a manhole that was reported blocked, there or
+further down, and not since reported clear, the blockage gets a complaint as it does from the latest
+such report. That one is entered at the correction, and waits from then. If 1,000 are open, the
+correction gets 409 instead.
 
 A unit without `shifts` works at any time, and one with an empty list never works. A `PUT` replaces
 the whole unit, so send its shifts again when you take it out of service or put it back.
@@ -129,7 +131,7 @@ passes on the complaint and the manhole that were sent is only tested.
   `seen_at` can close a complaint that came in after the crew looked.
 - It closes every open complaint at those manholes that was entered by the second of its `seen_at`,
   and no other.
-- It enters no complaint, except at a manhole that it found still blocked.
+- It enters no complaint, except at its visit's manhole if it reports a blockage.
 
 **Proved of the scheduler,** for any visits, fleet and closures that it's given (it isn't given work
 that has ended):
@@ -158,10 +160,10 @@ Finding those manholes is only tested. So is the rule that complaints whose pipe
   complaints is open and suspects its manhole.
 - Each open complaint is listed by one open visit, at a manhole that it suspects. That visit and all
   of its complaints have exactly the oldest waiting time that those complaints had before the save.
-- A `still_blocked` report leaves a complaint open at its manhole, unless 1,000 are open.
+- A visit's report lists its manhole as clear or leaves a complaint open there, unless 1,000 are open.
 - No complaint loses waiting time, by a correction or otherwise.
-- No correction takes the last open complaint from a manhole that's known to be still blocked. The
-  route finds that out in the same way, which is only tested.
+- No correction takes the last open complaint from a manhole that's known to be blocked. The route
+  finds that out in the same way, which is only tested.
 - No new report lists a manhole as clear that a `still_blocked` report saw in a later second. The
   routes find those reports in the same way, which is only tested.
 - No complaint is removed or backdated, no visit is removed, and no report is changed.

@@ -49,6 +49,9 @@ pub data Report {
 // When the crew looked. The report says nothing of the complaints that were entered after that.
 pub fn Report.looked_at(self) -> Moment { @seen_at else @at }
 
+// Its visit's manhole was left blocked, there or from further down.
+pub fn Report.is_of_blockage(self) -> Bool { @finding is some(found) and not found.is_clear }
+
 pub type VisitStatus =
   | open(Outcome)
   | done(report: Text, booking: Booking?)

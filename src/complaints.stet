@@ -98,9 +98,16 @@ pub fn enter(edit state: State, edit tx: Tx, take manhole: Code, take note: Note
   id
 }
 
-// Gives a `still_blocked` report's manhole a complaint. The caller has to plan a visit for it.
+// Gives the report's blocked manhole a complaint. The caller has to plan a visit for it.
 pub fn add_blockage(edit state: State, edit tx: Tx, manhole: Code, report: Report) {
-  _ = add(edit state, edit tx, report.by, manhole, report.note, Trail { suspects: [manhole] })
+  // If the map has lost the pipe below since the report, there's nowhere else to look.
+  var trail = Trail { suspects: [manhole] }
+  if report.finding is some(:blocked_downstream)
+      and state.manhole(manhole).drains_to is some(below) {
+    trail = trail.after_backed_up(manhole, state.path_from(below, tracing.reach - 1))
+  }
+
+  _ = add(edit state, edit tx, report.by, manhole, report.note, trail)
 }
 
 // Like `enter`, but the caller says where its search begins, and then has to plan a visit for it.

@@ -72,7 +72,11 @@ pub fn report_visit(
         saved.clear,
         looked_at,
         result,
-        blocked: if finding is :still_blocked { some(sent_to.manhole) } else { none },
+        blocked: if finding is :still_blocked | :blocked_downstream {
+          some(sent_to.manhole)
+        } else {
+          none
+        },
       )
       and every manhole: Text {
         saved.clear.has(manhole)
@@ -123,7 +127,7 @@ pub fn report_visit(
   save(edit state, id, report)
 
   // The blockage gets a complaint of its own, which outlasts the overflows that it caused.
-  if finding is :still_blocked
+  if not finding.is_clear
       and not state.has_open_complaint_at(visit.manhole)
       and state.open_complaint_count() < max_open_complaints {
     complaints.add_blockage(edit state, edit tx, visit.manhole, report)

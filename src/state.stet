@@ -93,14 +93,12 @@ pub fn State.blocked_after(self, manholes: [Text], seen_at: Moment) -> List<Text
   manholes.filter(manhole => blocked.has(manhole))
 }
 
-// The manhole's latest `still_blocked` report, unless one that was entered since lists it as clear.
+// The manhole's latest report of a blockage, unless one that was entered since lists it as clear.
 pub fn State.known_blockage(self, manhole: Text) -> Report? {
   for row in @reports.all().reversed() {
     report = row.value()
     if report.clear.has(manhole) { return none }
-    if report.finding is some(:still_blocked) and @reported_manhole(report) == manhole {
-      return report
-    }
+    if report.is_of_blockage() and @reported_manhole(report) == manhole { return report }
   }
 
   none
