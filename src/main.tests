@@ -1412,6 +1412,31 @@ test "a blockage further down shares its overflows' visit and waiting time, and 
   })
 }
 
+test "a stale report of clear doesn't erase a blockage further down" {
+  with_server(() => {
+    Town { clerk, crew, .. } = open_town_with_west()
+    wait_until("03-02T11:00")
+    entered = complain(clerk, "J")
+    wait_until("03-02T13:45")
+    expect report(crew, entered, "blocked_downstream").status() == 201
+    expect clerk.get("/complaints").int_at("items.size") == 1
+    expect planned(clerk) == "K" and start_of(clerk, entered) == "03-02T14:30"
+    shown = latest(clerk, entered)
+    if each(false, true) {
+      kill()
+      start([])
+    }
+
+    refused = report_clear_at(crew, "J", written("03-02T11:30"))
+    expect refused.status() == 409 and refused.contains("stale_report")
+    expect latest(clerk, entered).body == shown.body
+
+    wait_until("03-02T13:50")
+    expect report_clear(crew, "J").status() == 201 and status_of(clerk, [entered]) == "closed"
+    expect visit_of(clerk, shown).text_at("status") == "cancelled"
+  })
+}
+
 // J complains, its visit has this finding at 16:05, and the complaint is corrected to X at 16:10.
 fn correct_after_finding(town: Town, finding: Str) -> Reply {
   entered = complain(town.clerk, "J")
