@@ -135,12 +135,12 @@ fn edit_manhole(edit state: State, edit tx: Tx, spot: Spot, change: fn(edit Manh
   manholes.put(edit state, edit tx, "m{spot}", manhole)
 }
 
-// One of these manholes was seen still blocked in a later second.
+// In a later second, a crew visited one of these manholes and didn't find it clear.
 fn is_stale(state: State, clear: [Text], seen_at: Moment) -> Bool {
   state.visits.all().values().any(visit => {
     :done(id, _) = visit.status else return false
     state.reports.get(id) is some(report)
-      and report.finding is some(:still_blocked)
+      and not report.clear.has(visit.manhole)
       and clear.has(visit.manhole)
       and report.seen_at is some(blocked_at)
       and blocked_at >= Moment.from_seconds(seen_at.seconds()) + 1s
@@ -646,7 +646,8 @@ test "no stale report breaks a rule" (seed: u64) {
   var rng = random.new(seed), steps = List<Step>()
   for _ in 0..4 {
     (spot, lag) = (rng.below(7), Lag.seconds(rng.below(5)))
-    steps.extend([:complain(spot), :complain(rng.below(7)), :report_at(spot, :still_blocked)])
+    steps.extend([:complain(spot), :complain(rng.below(7))])
+    steps.push(:report_at(spot, drawn_blockage(edit rng)))
     steps.push(:report(rng.below(6), Finding.all[rng.below(4)], spot, lag))
     steps.push(:see_clear(spot, lag))
   }

@@ -134,12 +134,9 @@ test "a manhole can't be reported blocked and be left with no open complaint" {
   expect if is_closed { broken.contains("leaves blocked") } else { broken == "" }
 }
 
-test "a manhole isn't reported clear as of an earlier second than it was seen still blocked" {
-  // This one is from before reports had a `seen_at`.
+test "a manhole isn't reported clear as of an earlier second than it was seen blocked" {
   var before = busy_town()
-  visit = copy before.open_visits()[0].0
-  found = Report { by: "crew", at: start, visit, finding: :still_blocked, clear: [], note: "" }
-  before.reports.insert("blocked", found)
+  before.reports.insert("blocked", blockage_at_a(before))
   expect broken_from(before, "crew", state => close_by_report_of(edit state, "A")) == ""
   expect broken_from(before, "crew", state => close_by_report_of(edit state, "A", start - 1ms))
     .contains("since seen blocked")
