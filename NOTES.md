@@ -22,7 +22,7 @@ The tickets are silent on this. It says what the service does until the owner de
 9. Within the quota, a manhole that's reported blocked, there or further down, has an open complaint
    until it's reported clear.
 10. A stale report never erases a known blockage: no report lists a manhole as clear that an earlier
-    `still_blocked` report saw in a later second.
+    report saw blocked, there or further down, in a later second.
 11. Until it ends, every booking is within the shifts of all its units, and outside every closure of
     its road, its units and the town.
 12. A closure only delays work. It costs nobody their waiting time.

@@ -78,9 +78,9 @@ nor moves its search. Without `seen_at`, it counts from when it's entered, or fr
 end if that's earlier. So **a crew needs `seen_at` if it ran late, or if its visit has been booked
 again since it looked.** It also needs it to report a manhole clear some time after seeing it.
 
-A report gets 409 `stale_report`, and changes nothing, if it lists a manhole as clear that a
-`still_blocked` report saw in a later second. The message names each such manhole, so that the crew
-can send the report again without it.
+A report gets 409 `stale_report`, and changes nothing, if it lists a manhole as clear that a report
+of a blockage saw in a later second. The message names each such manhole, so that the crew can send
+the report again without it.
 
 A correction moves an open complaint to another manhole, and so to that manhole's ward. A closed one
 gets 409. The complaint keeps its id, note, `entered_by`, `entered_at` and waiting time, and shows
@@ -164,7 +164,7 @@ Finding those manholes is only tested. So is the rule that complaints whose pipe
 - No complaint loses waiting time, by a correction or otherwise.
 - No correction takes the last open complaint from a manhole that's known to be blocked. The route
   finds that out in the same way, which is only tested.
-- No new report lists a manhole as clear that a `still_blocked` report saw in a later second. The
+- No new report lists a manhole as clear that a report of a blockage saw in a later second. The
   routes find those reports in the same way, which is only tested.
 - No complaint is removed or backdated, no visit is removed, and no report is changed.
 - Only the office sets up the town, clerks can't report, and the quotas are kept.

@@ -23,12 +23,12 @@ pub ComplaintIndexes is store.Indexes<Text, Complaint> {
   }
 }
 
-// A `still_blocked` report is found by the second in which its crew looked.
+// A report of a blockage is found by the second in which its crew looked.
 pub data ReportIndexes { blocked_at: store.Index<Int> }
 
 pub ReportIndexes is store.Indexes<Text, Report> {
   fn add_keys(edit self, _id: Text, report: Report) {
-    if report.finding is some(:still_blocked) { @blocked_at.add(report.looked_at().seconds()) }
+    if report.is_of_blockage() { @blocked_at.add(report.looked_at().seconds()) }
   }
 }
 
@@ -83,7 +83,7 @@ pub fn State.visit(self, id: Str) -> Visit {
 
 pub fn State.open_visits(self) -> List<(Text, Visit)> { @visits.all_by(it => it.open_at).to_list() }
 
-// Those of the manholes that a `still_blocked` report saw in a later second than `seen_at`.
+// Those of the manholes that a report of a blockage saw in a later second than `seen_at`.
 pub fn State.blocked_after(self, manholes: [Text], seen_at: Moment) -> List<Text> {
   var blocked = Set<Text>()
   for row in @reports.all_by(it => it.blocked_at).after(seen_at.seconds()) {
