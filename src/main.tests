@@ -95,12 +95,14 @@ fn put_manhole(
   road: Str = "lane",
   opening_mm: Int = 600,
   depth_mm: Int = 3_000,
+  work_minutes: Int? = none,
 ) -> Reply {
-  form = json.object()
+  var form = json.object()
     .put("ward", ward)
     .put("road", road)
     .put("opening_mm", opening_mm)
     .put("depth_mm", depth_mm)
+  if work_minutes is some(minutes) { form = form.put("work_minutes", minutes) }
   office.put("/manholes/{id}", match drains_to {
     some(below) => form.put("drains_to", below).finish()
     none => form.finish()
@@ -1466,6 +1468,86 @@ test "a blockage further down is looked for at its own manhole if that has since
     expect report(crew, entered, "blocked_downstream").status() == 201
     expect put_manhole(office, "J", none).status() == 200
     expect correct(clerk, entered, "X").status() == 200 and planned(clerk) == "X J"
+  })
+}
+
+// When the complaint's visit starts and ends, as in "03-02T09:00 to 11:00".
+fn span_of(client: TestClient, entered: Reply) -> Text {
+  "{start_of(client, entered)} to {latest(client, entered).text_at("visit.booking.end")[11..16]}"
+}
+
+// Like `open_town_with_west`, but the road needs traffic help, and there's a team.
+fn open_town_with_traffic() -> Town {
+  town = open_town_with_west()
+  expect town.office.put("/fleet/police", `{"kind":"traffic_team"}`).status() == 200
+  expect put_road(town.office, "lane", "09:00", "17:00", needs_help: true).status() == 200
+  town
+}
+
+test "a crew at work keeps its booking, without the team, when its road stops needing help" {
+  with_server(() => {
+    Town { office, clerk, crew } = open_town_with_traffic()
+    [a, x] = complain_slowly(clerk, "A X") else panic("there are two")
+    expect a.text_at("visit.booking.traffic_team") == "police"
+    wait_until("03-02T10:50")
+    b = complain(clerk, "B")
+    expect put_road(office, "lane", "09:00", "17:00").status() == 200
+    expect span_of(clerk, a) == "03-02T09:00 to 11:00"
+    expect starts_of(clerk, [x, b]) == "03-02T11:00 03-02T13:00"
+    expect not clerk.get("/visits").contains("police")
+
+    wait_until("03-02T11:05")
+    path = "/visits/{a.text_at("visit.id")}/report"
+    expect crew.post(path, `{"finding":"cleared"}`).status() == 201
+    expect status_of(clerk, [a]) == "closed"
+  })
+}
+
+test "a crew that's about to set out keeps its booking when the job gets easier" {
+  with_server(() => {
+    Town { office, clerk, .. } = open_town_with_traffic()
+    [a, x] = complain_slowly(clerk, "A X") else panic("there are two")
+    wait_until("03-02T08:50")
+    changed = match each("help", "time") {
+      "help" => put_road(office, "lane", "09:00", "17:00")
+      else => put_manhole(office, "A", "J", work_minutes: 90)
+    }
+
+    expect changed.status() == 200
+    expect span_of(clerk, a) == "03-02T09:00 to 11:00" and start_of(clerk, x) == "03-02T11:00"
+  })
+}
+
+test "a crew at work keeps its booking when the job takes less time, but not when it takes more" {
+  with_server(() => {
+    Town { office, clerk, crew } = open_town_with_west()
+    [a, _] = complain_slowly(clerk, "A X") else panic("there are two")
+    wait_until("03-02T10:50")
+    b = complain(clerk, "B")
+    minutes = each(90, 150)
+    expect put_manhole(office, "A", "J", work_minutes: minutes).status() == 200
+    if minutes == 150 {
+      expect planned(clerk) == "X J" and starts_of(clerk, [a, b]) == "03-02T13:00 03-02T13:00"
+      return
+    }
+
+    // A login doesn't plan again, but it has to pass the check at each save.
+    kill()
+    start([])
+    expect span_of(log_in("clerk"), a) == "03-02T09:00 to 11:00"
+    wait_until("03-02T11:05")
+    path = "/visits/{a.text_at("visit.id")}/report"
+    expect crew.post(path, `{"finding":"cleared"}`).status() == 201
+  })
+}
+
+test "a later booking follows a cut in its work at once" {
+  with_server(() => {
+    Town { office, clerk, .. } = open_town_with_west()
+    [a, x] = complain_slowly(clerk, "A X") else panic("there are two")
+    wait_until("03-01T16:10")
+    expect put_manhole(office, "A", "J", work_minutes: 90).status() == 200
+    expect span_of(clerk, a) == "03-02T09:00 to 10:30" and start_of(clerk, x) == "03-02T10:30"
   })
 }
 
