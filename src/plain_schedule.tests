@@ -2,6 +2,7 @@
 // with the scheduler. It says when each visit has to start, and leaves the choice of units open.
 import ./book { Visit }
 import ./booking { Booking, Obstacle, Site }
+import ./diary { Span }
 import ./hours { Minute, Window }
 import ./plain_tracing { pipe_from }
 import ./state { State }
@@ -164,7 +165,8 @@ pub fn check(state: State, held: Map<Text, Booking>, now: Minute) {
 
     ends = downstream(state, visit, order).filter_map(other => other.booking()?.span.end)
     from = max(first_new, ends.max() else first_new)
-    expect visit.booking()?.span.start == earliest_start(state, site, taken, from)
+    start = earliest_start(state, site, taken, from)
+    expect visit.booking()?.span == Span { start, end: start + site.manhole.work_minutes }
     if visit.booking() is some(made) { taken.push(made) }
   }
 }

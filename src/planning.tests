@@ -1,5 +1,5 @@
 // Generated histories of a small town, judged by the rules in NOTES.md. The checks are written from
-// those words, and use none of the planning code but `suits`, which is proved.
+// those words, and use none of the planning code.
 import random
 import time
 import server/saved_state
@@ -300,43 +300,52 @@ fn is_open_at(open: [Window], moment: Moment) -> Bool {
   }))
 }
 
-fn kind_in_service(state: State, id: Str) -> Kind {
-  unit = state.units.get(id) else panic("a booked unit exists")
-  expect unit.in_service
-  unit.kind
+// The unit is in service, and on shift for every minute of the span.
+fn kind_at_work(state: State, id: Str, span: Span) -> Kind? {
+  unit = try state.units.get(id)
+  is_on_shift = if unit.shifts is some(shifts) { is_open_for(shifts, span) } else { true }
+  if unit.in_service and is_on_shift { unit.kind } else { none }
 }
 
-fn check_suits(state: State, id: Str, mine: Booking) {
-  Site { manhole, road } = state.site(id)
-  expect kind_in_service(state, mine.robot) is :robot(robot)
-    and robot.min_opening_mm <= manhole.opening_mm
-    and robot.max_depth_mm >= manhole.depth_mm
-  expect kind_in_service(state, mine.truck) is :truck
-  expect mine.traffic_team.map(team => kind_in_service(state, team))
-    == if road.needs_traffic_help { some(Kind.traffic_team) } else { none }
-  expect mine.span.end - mine.span.start == manhole.work_minutes
-  taken = [mine.robot, mine.truck, mine.traffic_team else ""]
-  rotas = taken.filter_map(unit => state.units.get(unit)?.shifts)
-  for minute in mine.span.start..mine.span.end {
-    expect is_open_at(road.hours, local_time.moment_of(minute))
-    expect rotas.all(shifts => is_open_at(shifts, local_time.moment_of(minute)))
+fn is_open_for(open: [Window], span: Span) -> Bool {
+  for minute in span.start..span.end {
+    if not is_open_at(open, local_time.moment_of(minute)) { return false }
   }
 
-  for closure in state.closures.all().values() {
-    if closure.span.end <= mine.span.start or mine.span.end <= closure.span.start { continue }
-    expect match closure.scope {
-      :town => false
-      :road(closed) => closed != manhole.road
-      :unit(closed) => not taken.has(closed)
-    }
-  }
+  true
+}
+
+// The booking has time enough for the work at this manhole, and just the units that it needs.
+fn can_be_carried_out(state: State, id: Str, mine: Booking) -> Bool {
+  Site { manhole, road } = state.site(id)
+  taken = [mine.robot, mine.truck, mine.traffic_team else ""]
+  is_closed = state.closures.all().values().any(closure => {
+    closure.span.start < mine.span.end
+      and mine.span.start < closure.span.end
+      and match closure.scope {
+        :town => true
+        :road(closed) => closed == manhole.road
+        :unit(closed) => taken.has(closed)
+      }
+  })
+
+  has_team =
+    mine.traffic_team is some(team) and kind_at_work(state, team, mine.span) is some(:traffic_team)
+  kind_at_work(state, mine.robot, mine.span) is some(:robot(robot))
+    and robot.min_opening_mm <= manhole.opening_mm
+    and robot.max_depth_mm >= manhole.depth_mm
+    and kind_at_work(state, mine.truck, mine.span) is some(:truck)
+    and (if road.needs_traffic_help { has_team } else { mine.traffic_team is none })
+    and mine.span.end - mine.span.start >= manhole.work_minutes
+    and is_open_for(road.hours, mine.span)
+    and not is_closed
 }
 
 fn check_bookings(state: State, now: Moment) {
   booked =
     state.open_visits().filter_map(((_, visit)) => some((visit.manhole, try visit.booking())))
   for (id, mine) in booked {
-    if now < local_time.moment_of(mine.span.end) { check_suits(state, id, mine) }
+    if now < local_time.moment_of(mine.span.end) { expect can_be_carried_out(state, id, mine) }
     for (other_id, other) in booked {
       if other_id == id or other.span.end <= mine.span.start { continue }
       expect local_time.moment_of(mine.span.start) <= now or not drains_through(state, id, other_id)
@@ -398,14 +407,17 @@ fn check_blockages(before: State, after: State, news: News, blocked: Blocked) {
 }
 
 // The bookings from before the change that have ended or could still be carried out, by manhole.
+// Until one has ended, it gives up a team that it no longer needs.
 fn standing(before: State, after: State, now: Moment) -> Map<Text, Booking> {
   Map.of_pairs(before.open_visits().filter_map(((id, visit)) => {
-    earlier = try visit.booking()
-    is_over =
-      after.visit(id).status is :done(_, _) or local_time.moment_of(earlier.span.end) + 12h <= now
-    is_ruled_out = now < local_time.moment_of(earlier.span.end)
-      and not earlier.suits(after.site(visit.manhole), after.fleet(), after.closures.all().values())
-    if is_over or is_ruled_out { return none }
+    var earlier = try visit.booking()
+    end = local_time.moment_of(earlier.span.end)
+    if after.visit(id).status is :done(_, _) or end + 12h <= now { return none }
+    if now < end {
+      if not after.site(visit.manhole).road.needs_traffic_help { earlier.traffic_team = none }
+      if not can_be_carried_out(after, visit.manhole, earlier) { return none }
+    }
+
     some(("{visit.manhole}", earlier))
   }))
 }
@@ -551,6 +563,29 @@ test "no change to the town after a visit has ended breaks a rule" (seed: u64) {
       1 => :reroute(rng.below(10), rng.below(10))
       else => :report(rng.below(6), Finding.all[rng.below(4)], rng.below(10), none)
     })
+  }
+
+  run_history(steps)
+}
+
+// Jobs get easier around their start, and the town then changes again while they have time to
+// spare.
+test "no easier job breaks a rule" (seed: u64) {
+  set_time_limit(120s)
+  var rng = random.new(seed), steps = List<Step>()
+  for _ in 0..5 {
+    spot = 1 + rng.below(9)
+    steps.extend([:set_traffic_help(is_highway: false, is_needed: true), :complain(spot)])
+    steps.extend([:report_at(spot, :still_blocked), :pass_minutes(u8(rng.below(70)))])
+    for _ in 0..2 {
+      steps.push(match rng.below(3) {
+        0 => :set_traffic_help(rng.below(4) == 0, is_needed: false)
+        1 => :set_work(spot, 15 + rng.below(60))
+        else => :complain(rng.below(10))
+      })
+    }
+
+    steps.push(if rng.below(2) == 0 { drawn_closure(edit rng) } else { drawn_change(edit rng) })
   }
 
   run_history(steps)
