@@ -29,6 +29,8 @@ The tickets are silent on this. It says what the service does until the owner de
 13. With no shifts and no closures, only the roads' hours and other visits limit when work is booked.
 14. A correction never closes the complaint, or costs it any waiting time.
 15. A clerk can't move a complaint into or out of another ward.
+16. Work that's under way or about to start is never moved, or its report refused, just because it
+    now needs less time or help.
 
 ## Other rules
 - A new booking starts no sooner than the first quarter hour that is over 30 minutes away.
@@ -37,6 +39,10 @@ The tickets are silent on this. It says what the service does until the owner de
   closure rules it out before its end. Its complaints can then be merged like any others.
 - Until shortly before its start, any change may move a booking. In the last 30 to 45 minutes it
   gives way only to a merge or a visit downstream.
+- A booking that's under way, or in those last minutes, keeps its start, end, robot and truck if its
+  `work_minutes` is cut or it needs no more traffic help. It gives up the team. A later booking
+  follows the change at once. Raising `work_minutes` above a booking's length rules it out.
+- A booking with time to spare still needs its road and its units until its booked end.
 - A booking that has ended stands until it's reported or missed. It's dropped only if its complaints
   close or are traced elsewhere, which a finding, a changed pipe or a correction can do.
 - "Downstream first" has two exceptions. A downstream manhole that can't be booked holds up nothing,

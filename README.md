@@ -139,6 +139,8 @@ that has ended):
   team if the road needs one. Every minute of it is in the road's permitted hours and in the shifts
   of each of those units, and outside every closure of the road, those units and the town. A booking
   has no place for a person who enters.
+- A booking is at least as long as the manhole's `work_minutes`. It's longer only if the visit
+  already had it, and it's under way or too near its start to be made again.
 - A visit is left without a booking only if the town lacks one of those, or its road's hours and their
   shifts never share a long enough stretch. So a closure is never the reason.
 - No robot, truck or team is booked in two places at once.
@@ -155,7 +157,8 @@ Finding those manholes is only tested. So is the rule that complaints whose pipe
 
 **Checked at every save:**
 - Each open booking suits its manhole, road, fleet, shifts and closures, unless it has ended and is
-  unchanged. It clashes with no other. A new one starts over 30 minutes ahead.
+  unchanged. It clashes with no other. A new one starts over 30 minutes ahead. One that's too near to
+  be made again may give up a team that it doesn't need, and only such a one has time to spare.
 - A booking that has ended stays as it is until it's reported or missed, so long as one of its
   complaints is open and suspects its manhole.
 - Each open complaint is listed by one open visit, at a manhole that it suspects. That visit and all
@@ -173,7 +176,7 @@ Finding those manholes is only tested. So is the rule that complaints whose pipe
 drawn histories that change the complaints, the map, the roads, the fleet, the shifts, the closures
 and the time: which reports are stale, where a finding or a correction sends the search, that a
 finding leaves a later complaint's alone, which complaints are merged and where, the order by waiting
-time, which bookings are kept, when the others start, why a visit waits, and wards' dates. The same
+time, which bookings are kept (also when the job gets easier), when the others start, why a visit waits, and wards' dates. The same
 histories test that nobody waits for good at another's manhole while there's somewhere else to look,
 that nobody jumps the queue for a visit that they aren't holding up, that a crew's setting out
 regroups no complaints, that a blockage is entered only once and has a complaint until it's reported

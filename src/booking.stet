@@ -20,6 +20,10 @@ pub fn Booking.units(self) -> List<Text> {
   if @traffic_team is some(team) { [@robot, @truck, team] } else { [@robot, @truck] }
 }
 
+pub fn Booking.minutes(self) -> Int { @span.end - @span.start }
+
+pub fn Booking.without_team(self) -> Booking { Booking { ..self, traffic_team: none } }
+
 // Why a visit can't be booked at any time.
 pub type Obstacle =
   | no_robot_fits
@@ -63,7 +67,7 @@ pub spec fn is_sound(booking: Booking, site: Site, fleet: Fleet, closures: [Clos
   has_robot
     and has_truck
     and (if site.road.needs_traffic_help { has_team } else { traffic_team is none })
-    and span.end - span.start == site.manhole.work_minutes
+    and span.end - span.start >= site.manhole.work_minutes
     and every time in span.start..span.end { hours.is_permitted(site.road.hours, time) }
     and is_open(closures, :town, span.start, span.end)
     and is_open(closures, :road(site.manhole.road), span.start, span.end)
@@ -154,12 +158,12 @@ fn Booking.is_ruled_out_by(self, closure: Closure, site: Site) -> Bool {
 }
 
 // Whether the booking is within the road's hours and its units' shifts, is outside their closures
-// and the town's, and has all that the site
-// needs.
+// and the town's, and has all that the site needs. Any time that it has to spare counts too.
 pub fn Booking.suits(self, site: Site, fleet: Fleet, closures: [Closure]) -> Bool {
   claim if result { is_sound(self, site, fleet, closures) }
 
-  (start, work) = (@span.start, site.manhole.work_minutes)
+  start = @span.start
+  work = WorkMinutes.of(@minutes()) else return false
   has_traffic_help = match @traffic_team {
     some(team) => site.road.needs_traffic_help
       and is_ready(fleet, team, start, work, kind => kind is :traffic_team)
@@ -169,7 +173,7 @@ pub fn Booking.suits(self, site: Site, fleet: Fleet, closures: [Closure]) -> Boo
   has_traffic_help
     and is_ready(fleet, @robot, start, work, kind => is_fitting_robot(kind, site.manhole))
     and is_ready(fleet, @truck, start, work, kind => kind is :truck)
-    and @span.end == start + work
+    and work >= site.manhole.work_minutes
     and hours.permit(site.road.hours, start, work)
     and not closures.any(closure => @is_ruled_out_by(closure, site))
 }
@@ -381,6 +385,7 @@ spec fn Calendar.allows(self, site: Site, fleet: Fleet, closures: [Closure], sta
 pub fn Calendar.find(self, site: Site, edit roster: Roster, from: Minute) -> Outcome {
   claim if result is :waiting(_) { not is_bookable(site, roster.fleet) }
   claim if result is :booked(found) { is_sound(found, site, roster.fleet, roster.closures) }
+  claim if result is :booked(found) { found.minutes() == site.manhole.work_minutes }
   claim if result is :booked(found) { found.span.start >= from and @has_room(found) }
   claim if result is :booked(found) {
     every time in from..found.span.start { not @allows(site, roster.fleet, roster.closures, time) }
@@ -420,6 +425,7 @@ pub fn obstacle(site: Site, edit roster: Roster) -> Obstacle? {
 pub fn Calendar.book(edit self, site: Site, edit roster: Roster, from: Minute) -> Outcome {
   claim match result {
     :booked(made) => is_sound(made, site, roster.fleet, roster.closures)
+      and made.minutes() == site.manhole.work_minutes
       and made.span.start >= from
       and @adds(old self, made)
     :waiting(_) => not is_bookable(site, roster.fleet) and identical(self, old self)
@@ -447,8 +453,7 @@ pub fn Calendar.keep(
 
   if not booking.suits(site, fleet, closures) { return false }
   start = booking.span.start
-  is_free =
-    booking.units().all(unit => @first_free(unit, start, site.manhole.work_minutes) == start)
+  is_free = booking.units().all(unit => @first_free(unit, start, booking.minutes()) == start)
   if is_free { @reserve(booking) }
   is_free
 }

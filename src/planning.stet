@@ -61,12 +61,16 @@ pub fn replan(edit state: State, edit tx: Tx) {
     if visit.missed_at() is some(deadline) and tx.now >= deadline { continue }
     booking = visit.booking() else continue
 
-    // One that's about to be dropped mustn't keep its complaints from being merged. One that has
-    // ended stands, whatever the town is like now.
-    if visit.has_ended(tx.now)
-        or booking.suits(state.site(visit.manhole), roster.fleet, roster.closures) {
+    // One that has ended stands, whatever the town is like now.
+    if visit.has_ended(tx.now) {
       held[visit.manhole] = booking
+      continue
     }
+
+    // One that's about to be dropped mustn't keep its complaints from being merged.
+    site = state.site(visit.manhole)
+    needed = if site.road.needs_traffic_help { booking } else { booking.without_team() }
+    if needed.suits(site, roster.fleet, roster.closures) { held[visit.manhole] = needed }
   }
 
   under_way = Map<Text, Text>.of_pairs(earlier.filter_map(((id, visit)) => {

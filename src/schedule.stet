@@ -52,10 +52,19 @@ pub spec fn is_below(tasks: [Task], lower: Int, upper: Int) -> Bool {
   next < upper and (next == lower or is_below(tasks, lower, next))
 }
 
-spec fn is_justified(outcome: Outcome, site: Site, fleet: Fleet, closures: [Closure]) -> Bool {
+// A booking has time to spare only if the task already held it, and it's too near to be made again.
+spec fn is_justified(
+  outcome: Outcome,
+  task: Task,
+  fleet: Fleet,
+  closures: [Closure],
+  now: Minute,
+) -> Bool {
   match outcome {
-    :booked(made) => booking.is_sound(made, site, fleet, closures)
-    :waiting(_) => not booking.is_bookable(site, fleet)
+    :booked(made) => booking.is_sound(made, task.site, fleet, closures)
+      and (made.minutes() == task.site.manhole.work_minutes
+        or (task.held == some(made) and made.span.start < first_new_start(now)))
+    :waiting(_) => not booking.is_bookable(task.site, fleet)
   }
 }
 
@@ -80,7 +89,7 @@ pub fn plan(tasks: [Task], edit roster: Roster, now: Minute) -> List<Outcome> {
   }
 
   claim every i in 0..tasks.size {
-    is_justified(result[i], tasks[i].site, roster.fleet, roster.closures)
+    is_justified(result[i], tasks[i], roster.fleet, roster.closures, now)
   }
 
   claim every i in 0..tasks.size {
@@ -140,7 +149,7 @@ fn settle(
   claim result.size == tasks.size
   claim every i in 0..tasks.size {
     if result[i] is some(outcome) {
-      is_justified(outcome, tasks[i].site, roster.fleet, roster.closures)
+      is_justified(outcome, tasks[i], roster.fleet, roster.closures, now)
     }
   }
 

@@ -54,6 +54,14 @@ test "a near booking gives way to a visit downstream until its crew sets out" {
   expect starts([task(), task(below: 0, held_at: nine)], nine) == [120, 0]
 }
 
+test "a near booking that has time to spare takes its units until its end" {
+  var eased = task(held_at: nine)
+  eased.site.manhole.work_minutes = 15
+  expect starts([eased, task()], nine) == [0, 120]
+  expect starts([task(held_at: nine + 15), eased], nine) == [15, 135]
+  expect starts([eased, task()], nine - 31) == [0, 15]
+}
+
 test "a booking isn't kept if its robot has gone, or is taken" {
   expect starts([task(held_at: nine)], nine, "deep truck1") == [45]
   expect starts([task(held_at: nine), task(held_at: nine)], nine) == [0, 120]

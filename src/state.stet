@@ -6,6 +6,7 @@ import ./book { Complaint, Report, Visit }
 import ./booking { Booking, Fleet, Site }
 import ./local_time
 import ./planning
+import ./schedule
 import ./town { Closure, Job, Manhole, Road, Unit, Ward }
 
 // The members' role for the municipal office, which keeps the map, the fleet and the accounts.
@@ -180,8 +181,12 @@ fn oldest_wait(before: State, ids: [Text], now: Moment) -> Moment? {
   ids.map(id => before.complaints.read(id, complaint => complaint.waiting_since) else now).min()
 }
 
-fn has_same_booking(earlier: Visit?, visit: Visit) -> Bool {
-  earlier is some(known) and known.manhole == visit.manhole and known.booking() == visit.booking()
+// Its booking is the one that it had. Until that ends, it may give up its traffic team.
+fn has_kept_booking(earlier: Visit?, visit: Visit, now: Moment) -> Bool {
+  known = earlier else return false
+  made = known.booking() else return false
+  has_given_up_team = not known.has_ended(now) and visit.booking() == made.without_team()
+  known.manhole == visit.manhole and (visit.booking() == made or has_given_up_team)
 }
 
 // One of the visit's complaints is still open, and still suspects its manhole.
@@ -219,7 +224,7 @@ pub State is saved_state.Stored {
     (open_visits, fleet, closed) = (after.open_visits(), after.fleet(), closures.all().values())
     all_suit = open_visits.all(((id, visit)) => {
       booking = visit.booking() else return true
-      (visit.has_ended(tx.now) and has_same_booking(before.visits.get(id), visit))
+      (visit.has_ended(tx.now) and has_kept_booking(before.visits.get(id), visit, tx.now))
         or booking.suits(after.site(visit.manhole), fleet, closed)
     })
 
@@ -235,12 +240,24 @@ pub State is saved_state.Stored {
     gives_notice = visits.all_changes(before.visits, (_, earlier, later) => {
       visit = later else return false
       booking = visit.booking() else return true
-      booking.span.start > now + 30 or has_same_booking(earlier, visit)
+      booking.span.start > now + 30 or has_kept_booking(earlier, visit, tx.now)
     })
 
     tx.guard_rule(
       "a visit is never removed, and a new booking gives half an hour's notice",
       gives_notice,
+    )
+
+    wastes_no_time = open_visits.all(((id, visit)) => {
+      booking = visit.booking() else return true
+      booking.minutes() <= after.manhole(visit.manhole).work_minutes
+        or (booking.span.start < schedule.first_new_start(now)
+          and has_kept_booking(before.visits.get(id), visit, tx.now))
+    })
+
+    tx.guard_rule(
+      "only a booking that's too near to be made again has time to spare",
+      wastes_no_time,
     )
 
     keeps_ended_work = visits.all_changes(before.visits, (_, earlier, later) => {

@@ -238,12 +238,54 @@ test "a booking needn't suit the town if it has ended and is unchanged" {
   expect broken_after_work(0s, state => state.manholes.put("A", too_deep)) == ""
   expect broken_after_work(-1ms, state => state.manholes.put("A", too_deep))
     .contains("a robot that fits")
-  broken = broken_after_work(0s, state => edit_visit(edit state, "A", visit => {
-    made = visit.booking() else panic("A is booked")
-    visit.status = :open(:booked(Booking { ..made, robot: "unknown" }))
-  }))
-
+  broken = broken_after_work(0s, state => edit_booking(edit state, made => made.robot = "unknown"))
   expect broken.contains("a robot that fits")
+}
+
+test "a booking is longer than its work only if it was kept, and is too near to be made again" {
+  cut = Manhole { ..samples.site().manhole, work_minutes: 90 }
+  expect broken_after_work(each(-2h - 30m, -1h, 0s), state => state.manholes.put("A", cut)) == ""
+  expect broken_after_work(-2h - 31m, state => state.manholes.put("A", cut))
+    .contains("time to spare")
+
+  // A new booking isn't let off, even if it's near.
+  broken = broken_after_work(-2h - 30m, state => {
+    state.manholes.put("A", cut)
+    edit_booking(edit state, made => made.span.start += 1)
+  })
+
+  expect broken.contains("time to spare")
+}
+
+// Edits the booking at A.
+fn edit_booking(edit state: State, change: fn(edit Booking)) {
+  edit_visit(edit state, "A", visit => {
+    var made = visit.booking() else panic("A is booked")
+    change(edit made)
+    visit.status = :open(:booked(made))
+  })
+}
+
+test "a booking that's under way may give up a team that it doesn't need, and nothing else" {
+  var before = busy_town()
+  before.units.put("team", Unit { kind: :traffic_team, in_service: true })
+  before.roads.put("r", samples.site(needs_traffic_help: true).road)
+  replan(edit before)
+  before.units.put("spare", Unit { kind: :truck, in_service: true })
+  end = before.open_visits()[0].1.booked_end() else panic("A is booked")
+  (needs_help, truck, rule) = each(
+    (false, "truck", ""),
+    (false, "spare", "half an hour's notice"),
+    (true, "truck", "the help it needs"),
+  )
+
+  broken = broken_at(end - 1m, before, "office", state => {
+    state.roads.put("r", samples.site(needs_traffic_help: needs_help).road)
+    edit_booking(edit state, made => made = Booking { ..made.without_team(), truck })
+    edit_visit(edit state, "B", visit => visit.status = :open(:waiting(:no_truck)))
+  })
+
+  expect if rule == "" { broken == "" } else { broken.contains(rule) }
 }
 
 test "bookings clash if they share any one unit for a minute" {
