@@ -1255,6 +1255,34 @@ test "a correction undoes a merge, and both complaints keep the merged waiting t
   })
 }
 
+test "a complaint that's corrected there and back doesn't jump another ward's queue" {
+  with_server(() => {
+    Town { clerk, crew, .. } = open_town_with_west()
+    [c, w, x] = complain_slowly(crew, "C W X") else panic("there are three")
+    merged = correct(clerk, x, "A")
+    expect merged.text_at("visit.id") == latest(clerk, c).text_at("visit.id")
+    expect merged.text_at("visit.manhole") == "K"
+    expect merged.text_at("waiting_since") == written("03-01T16:00")
+
+    expect correct(clerk, x, "X").text_at("waiting_since") == written("03-01T16:02")
+    expect starts_of(clerk, [c, w, x]) == "03-02T09:00 03-02T11:00 03-02T13:00"
+  })
+}
+
+test "a corrected complaint leaves a merged waiting time behind, unless it isn't moved" {
+  with_server(() => {
+    Town { clerk, .. } = open_town_with_west()
+    [a, y, b] = complain_slowly(clerk, "A Y B") else panic("there are three")
+    expect b.text_at("visit.manhole") == "J"
+      and b.text_at("waiting_since") == written("03-01T16:00")
+    expect correct(clerk, b, "B").body == b.body
+
+    expect correct(clerk, b, "X").text_at("waiting_since") == written("03-01T16:02")
+    expect planned(clerk) == "A Y X"
+    expect starts_of(clerk, [a, y, b]) == "03-02T09:00 03-02T11:00 03-02T13:00"
+  })
+}
+
 test "only the office or a crew moves a complaint between wards" {
   with_server(() => {
     Town { office, clerk, crew } = open_town_with_west()
