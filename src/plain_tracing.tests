@@ -119,11 +119,14 @@ fn groups(before: State, after: State, under_way: [Text]) -> List<Group> {
   merged
 }
 
-// Each group has one visit, at the first manhole that it shares, with its oldest waiting time.
-pub fn check_merging(before: State, after: State, under_way: [Text]) {
+// Each group has one visit, at the first manhole that it shares, with its oldest waiting time. A
+// complaint that has just been corrected brings only the time since it was entered.
+pub fn check_merging(before: State, after: State, news: News, under_way: [Text]) {
   expected = groups(before, after, under_way).map(group => {
     times = group.complaints.map(id => {
-      before.complaints.get(id)?.waiting_since else after.complaint(id).entered_at
+      entered_at = after.complaint(id).entered_at
+      if news.corrected is some((moved, _)) and moved == id { return entered_at }
+      before.complaints.get(id)?.waiting_since else entered_at
     })
 
     (group.places[0], group.complaints.sorted(), times.sorted()[0])

@@ -361,12 +361,11 @@ fn check_complaints(before: State, after: State, news: News) {
     was_seen_clear = news.clear.has(complaint.manhole) and news.bears_on(complaint)
     later = after.complaint(id)
     expect (later.closed_by is not none) == was_seen_clear
-    expect later.waiting_since <= complaint.waiting_since
     if news.corrected is some((moved, manhole)) and moved == id {
-      expect later.manhole == manhole
+      expect later.manhole == manhole and later.waiting_since <= complaint.entered_at
       expect later.entered_manhole == (complaint.entered_manhole else complaint.manhole)
     } else {
-      expect later.manhole == complaint.manhole
+      expect later.manhole == complaint.manhole and later.waiting_since <= complaint.waiting_since
       expect later.entered_manhole == complaint.entered_manhole
     }
   }
@@ -427,7 +426,7 @@ fn check_plan(before: State, after: State, news: News, blocked: Blocked, now: Mo
   held = standing(before, after, now)
   under_way = held.filter((_, each) => local_time.moment_of(each.span.start) <= now).keys()
   plain_tracing.check_trails(before, after, news, blocked)
-  plain_tracing.check_merging(before, after, under_way)
+  plain_tracing.check_merging(before, after, news, under_way)
   plain_schedule.check(after, held, local_time.minute_of(now))
   plain_schedule.check_nobody_is_stranded(after, local_time.minute_of(now))
   wards.check_outlooks(after)

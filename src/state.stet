@@ -175,10 +175,16 @@ fn is_double_booked(bookings: [Booking]) -> Bool {
   false
 }
 
-// The oldest of the waiting times that these complaints had before a change. One that the change
-// enters has waited since `now`.
-fn oldest_wait(before: State, ids: [Text], now: Moment) -> Moment? {
-  ids.map(id => before.complaints.read(id, complaint => complaint.waiting_since) else now).min()
+// A complaint's waiting time before a change merges it. One that the change enters or moves has
+// only its own.
+fn unmerged_wait(before: State, id: Str, complaint: Complaint) -> Moment {
+  earlier =
+    before.complaints.read(id, known => (known.manhole == complaint.manhole, known.waiting_since))
+  if earlier is some((true, waiting_since)) { waiting_since } else { complaint.entered_at }
+}
+
+fn oldest_wait(before: State, after: State, ids: [Text]) -> Moment? {
+  ids.filter_map(id => after.complaints.read(id, it => unmerged_wait(before, id, it))).min()
 }
 
 // Its booking is the one that it had. Until that ends, it may give up its traffic team.
@@ -283,12 +289,15 @@ pub State is saved_state.Stored {
       proved require keeps_order or planning.is_downstream_first(after, now)
     }
 
-    keeps_place = complaints.all_changes(before.complaints, (_, earlier, later) => {
+    keeps_place = complaints.all_changes(before.complaints, (id, _, later) => {
       complaint = later else return false
-      complaint.waiting_since <= (earlier?.waiting_since else complaint.entered_at)
+      complaint.waiting_since <= unmerged_wait(before, id, complaint)
     })
 
-    tx.guard_rule("a complaint is never removed, and never loses waiting time", keeps_place)
+    tx.guard_rule(
+      "a complaint is never removed, and never loses waiting time where it is",
+      keeps_place,
+    )
 
     keeps_times = complaints.all_changes(before.complaints, (_, earlier, later) => {
       complaint = later else return false
@@ -381,7 +390,7 @@ pub State is saved_state.Stored {
     tx.guard_rule("an open visit lists only its own open complaints", listed == open_count)
 
     has_oldest_wait = open_visits.all(((_, visit)) => {
-      oldest_wait(before, visit.complaints, tx.now) == visit.waiting_since
+      oldest_wait(before, after, visit.complaints) == visit.waiting_since
     })
 
     tx.guard_rule("a visit has exactly its oldest complaint's waiting time", has_oldest_wait)

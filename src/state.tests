@@ -329,6 +329,20 @@ test "a complaint is moved only if it's open, and stays open" {
   ).contains("own location")
 }
 
+test "a complaint that's moved has its own waiting time, and not one that it got by a merge" {
+  var before = busy_town()
+  edit_complaint(edit before, it => it.waiting_since -= 1h)
+  replan(edit before)
+  expect broken_from(before, "crew", state => move_complaint(edit state))
+    .contains("exactly its oldest")
+  broken = broken_from(before, "crew", state => {
+    edit_complaint(edit state, it => it.waiting_since = it.entered_at)
+    move_complaint(edit state)
+  })
+
+  expect broken == ""
+}
+
 test "a complaint isn't moved so as to leave a known blockage with none" {
   var before = busy_town()
   before.reports.insert("1", blockage_at_a(before))
