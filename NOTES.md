@@ -15,6 +15,7 @@ The tickets are silent on this. It says what the service does until the owner de
 3. No robot, truck or traffic team is booked in two places at once.
 4. Downstream manholes are taken first.
 5. Merging never costs anyone their place: merged complaints keep the oldest one's waiting time.
+   Rule 14 is the one exception.
 6. My complaint stays open, with a visit for it, until my own location is reported clear.
 7. A report never closes a complaint that came in after the crew looked.
 8. Work that has ended is never booked again, or its report refused, just because the fleet, a road
@@ -27,7 +28,8 @@ The tickets are silent on this. It says what the service does until the owner de
     its road, its units and the town.
 12. A closure only delays work. It costs nobody their waiting time.
 13. With no shifts and no closures, only the roads' hours and other visits limit when work is booked.
-14. A correction never closes the complaint, or costs it any waiting time.
+14. A correction never closes the complaint. It carries no merged waiting time to the new manhole,
+    and costs no other complaint any.
 15. A clerk can't move a complaint into or out of another ward.
 16. Work that's under way or about to start is never moved, or its report refused, just because it
     now needs less time or help.
@@ -70,7 +72,7 @@ The tickets are silent on this. It says what the service does until the owner de
 - A complaint is traced 10 pipes downstream, and further only when a crew's finding leads there.
 - Complaints are merged in the order that they were entered. Each joins the nearest visit that could
   explain it and all of that visit's others.
-- A complaint keeps a merged waiting time for good, even after the merge is undone.
+- A complaint keeps a merged waiting time even after the merge is undone, until a correction moves it.
 - A merged visit waits for its robot's repair, even if another robot could go to each overflow.
 - Merging and the search pass over a manhole where work can't be booked, for want of a robot that
   fits, a traffic team, or a long enough stretch that the hours and the shifts share. A unit that's

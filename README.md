@@ -83,10 +83,14 @@ of a blockage saw in a later second. The message names each such manhole, so tha
 the report again without it.
 
 A correction moves an open complaint to another manhole, and so to that manhole's ward. A closed one
-gets 409. The complaint keeps its id, note, `entered_by`, `entered_at` and waiting time, and shows
-where it was first entered as `entered_manhole`. Its search begins afresh. Earlier reports don't
-close it, and later ones treat it as if it had been there since `entered_at`. Naming the manhole that
-it already has changes nothing.
+gets 409. The complaint keeps its id, note, `entered_by` and `entered_at`, and shows where it was
+first entered as `entered_manhole`. Its search begins afresh. Earlier reports don't close it, and
+later ones treat it as if it had been there since `entered_at`. Naming the manhole that it already
+has changes nothing.
+
+A complaint that a correction moves waits from its own `entered_at` again, and then merges as usual.
+**The complaints that it leaves keep their waiting time, even one that they took from it.** So an old
+complaint that's corrected to a newer one's neighbour, and back, still moves that one up the queue.
 
 If a correction takes the last open complaint from a manhole that was reported blocked, there or
 further down, and not since reported clear, the blockage gets a complaint as it does from the latest
@@ -163,8 +167,9 @@ Finding those manholes is only tested. So is the rule that complaints whose pipe
   complaints is open and suspects its manhole.
 - Each open complaint is listed by one open visit, at a manhole that it suspects. That visit and all
   of its complaints have exactly the oldest waiting time that those complaints had before the save.
+  For one that has just been entered or moved, that's its `entered_at`.
 - A visit's report lists its manhole as clear or leaves a complaint open there, unless 1,000 are open.
-- No complaint loses waiting time, by a correction or otherwise.
+- No complaint loses waiting time, except that one that's moved may go back to its `entered_at`.
 - No correction takes the last open complaint from a manhole that's known to be blocked. The route
   finds that out in the same way, which is only tested.
 - No new report lists a manhole as clear that a report of a blockage saw in a later second. The

@@ -12,7 +12,7 @@ pub data Complaint {
   note: Note,
   entered_by: Text,
   entered_at: Moment,
-  // when it was entered, or earlier once it has been merged with an older one
+  // when it was entered, or earlier if it has been merged with an older one since it last moved
   waiting_since: Moment,
   trail: Trail,
   visit: Text? = none,  // set by planning, in the change that enters it, and none once it's closed

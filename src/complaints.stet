@@ -141,7 +141,8 @@ fn correct(caller: SignedIn<Text>, request: Request, id: Str, form: CorrectionFo
   })
 }
 
-// Moves an open complaint to another manhole, and begins its search afresh from there.
+// Moves an open complaint to another manhole, and begins its search afresh from there. It leaves
+// behind any waiting time that it got by a merge.
 pub fn move_to(edit state: State, edit tx: Tx, id: Str, manhole: Code) {
   claim if succeeds {
     (old state).complaints.row(id) is some(earlier)
@@ -181,6 +182,7 @@ pub fn move_to(edit state: State, edit tx: Tx, id: Str, manhole: Code) {
     ..complaint,
     manhole,
     entered_manhole: complaint.entered_manhole else complaint.manhole,
+    waiting_since: complaint.entered_at,
     trail: Trail { suspects: state.path_from(manhole, tracing.reach) },
   })
 
