@@ -1489,6 +1489,42 @@ test "a correction leaves a blockage a complaint whose search begins where the f
   })
 }
 
+// Nobody may correct the complaint, even to the manhole that it has, and trying changes nothing.
+fn expect_uncorrectable(town: Town, blockage: Reply) {
+  (open, visits) = (town.clerk.get("/complaints").body, town.clerk.get("/visits").body)
+  for client in [town.clerk, town.crew, town.office] {
+    for manhole in ["Y", "J"] {
+      refused = correct(client, blockage, manhole)
+      expect refused.status() == 409 and refused.text_at("error") == "blockage_complaint"
+    }
+  }
+
+  expect correct(town.clerk, blockage, "W").status() == 403
+  expect correct(town.clerk, blockage, "NOWHERE").status() == 400
+  expect town.clerk.get("/complaints").body == open and town.clerk.get("/visits").body == visits
+}
+
+test "a complaint that the service entered for a blockage can't be corrected" {
+  with_server(() => {
+    town = open_town_with_west()
+    finding = each("blocked_downstream", "still_blocked")
+    if each("by a report", "by a correction") == "by a report" {
+      [a, _] = complain_slowly(town.clerk, "A B") else panic("there are two")
+      wait_until("03-02T10:30")
+      expect report(town.crew, a, finding, ["A", "B"]).status() == 201
+    } else {
+      expect correct_after_finding(town, finding).status() == 200
+    }
+
+    blockage = newest_complaint(town.clerk)
+    expect blockage.text_at("manhole") == "J"
+    expect_uncorrectable(town, blockage)
+    kill()
+    start([])
+    expect_uncorrectable(town, blockage)
+  })
+}
+
 test "a blockage further down is looked for at its own manhole if that has since lost its pipe" {
   with_server(() => {
     Town { office, clerk, crew } = open_town_with_west()
