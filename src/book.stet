@@ -18,6 +18,7 @@ pub data Complaint {
   visit: Text? = none,  // set by planning, in the change that enters it, and none once it's closed
   closed_by: Text? = none,  // the report that found its location clear
   entered_manhole: Code? = none,  // where it was first entered, once it has been corrected
+  is_of_blockage: Bool = false,  // the service entered it, where a crew found a blockage
 }
 
 // It goes by whole seconds, since that's how replies show times and so how crews give them.

@@ -107,7 +107,7 @@ pub fn add_blockage(edit state: State, edit tx: Tx, manhole: Code, report: Repor
     trail = trail.after_backed_up(manhole, state.path_from(below, tracing.reach - 1))
   }
 
-  _ = add(edit state, edit tx, report.by, manhole, report.note, trail)
+  _ = add(edit state, edit tx, report.by, manhole, report.note, trail, is_of_blockage: true)
 }
 
 // Like `enter`, but the caller says where its search begins, and then has to plan a visit for it.
@@ -118,6 +118,7 @@ pub fn add(
   take manhole: Code,
   take note: Note,
   take trail: Trail,
+  is_of_blockage: Bool = false,
 ) -> Text {
   id = tx.new_id()
   state.complaints.insert(id, Complaint {
@@ -127,6 +128,7 @@ pub fn add(
     entered_at: tx.now,
     waiting_since: tx.now,
     trail,
+    is_of_blockage,
   })
 
   id
@@ -157,6 +159,7 @@ pub fn move_to(edit state: State, edit tx: Tx, id: Str, manhole: Code) {
     if (old state).complaints.row(key) is some(earlier) {
       state.complaints.row(key) is some(later)
         and later.closed_by == earlier.closed_by
+        and later.is_of_blockage == earlier.is_of_blockage
         and (key == id or later.manhole == earlier.manhole)
     }
   }

@@ -189,6 +189,7 @@ fn close(edit state: State, report_id: Str, seen: Set<Text>, looked_at: Moment) 
         state.complaints.row(key) is some(later)
           and later.manhole == row.manhole
           and later.entered_at == row.entered_at
+          and later.is_of_blockage == row.is_of_blockage
           and later.closed_by == some(report_id)
       } else {
         state.complaints.row(key) == earlier

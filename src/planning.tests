@@ -155,12 +155,13 @@ fn apply(edit state: State, edit tx: Tx, step: Step) -> News? {
       ids = state.complaints.all().keys()
       if ids.is_empty() { return none }
       (id, before) = (ids[which % ids.size], copy state)
+      is_refused = before.complaint(id).closed_by is not none or before.complaint(id).is_of_blockage
       complaints.move_to(edit state, edit tx, id, "m{spot}") catch _ {
-        expect before.complaint(id).closed_by is not none
+        expect is_refused
         return none
       }
 
-      expect before.complaint(id).closed_by is none
+      expect not is_refused
       if before.complaint(id).manhole != "m{spot}" { return News { corrected: (id, "m{spot}") } }
       expect state.open_complaints() == before.open_complaints()
       expect state.open_visits() == before.open_visits()
@@ -380,6 +381,10 @@ fn check_complaints(before: State, after: State, news: News) {
   }
 
   for (id, complaint) in after.open_complaints() {
+    // Nobody typed the manhole of one that a report or a correction enters.
+    is_untyped = news.finding is not none or news.corrected is not none
+    expect complaint.is_of_blockage == (before.complaints.get(id)?.is_of_blockage else is_untyped)
+
     visit = after.visit(complaint.visit else panic("an open complaint has a visit"))
     expect visit.status is :open(_) and visit.complaints.has(id)
     expect drains_through(after, complaint.manhole, visit.manhole)

@@ -152,6 +152,7 @@ pub spec fn closes_just(
       after.complaints.row(id) is some(later)
         and later.manhole == earlier.manhole
         and later.entered_at == earlier.entered_at
+        and later.is_of_blockage == earlier.is_of_blockage
         and later.closed_by == if is_closing { report } else { earlier.closed_by }
     } else if after.complaints.row(id) is some(added) {
       added.closed_by is none and blocked == some(added.manhole)
@@ -340,6 +341,16 @@ pub State is saved_state.Stored {
     kept_stays_in_ward =
       tx.keeps_rule("a clerk moves no complaint into or out of another ward", stays_in_ward)
     proved require kept_stays_in_ward
+
+    stays_at_blockage = complaints.all_changes(before.complaints, (_, earlier, later) => {
+      known = earlier else return true
+      complaint = later else return true
+      not known.is_of_blockage or (complaint.is_of_blockage and complaint.manhole == known.manhole)
+    })
+
+    kept_stays_at_blockage =
+      tx.keeps_rule("a blockage's complaint stays where the crew found it", stays_at_blockage)
+    proved require kept_stays_at_blockage
 
     open_count = after.open_complaint_count()
     tx.guard_rule(

@@ -351,6 +351,19 @@ test "a complaint isn't moved so as to leave a known blockage with none" {
   expect broken_from(before, "crew", state => move_complaint(edit state)) == ""
 }
 
+test "a blockage's complaint is never moved, or made into an ordinary one" {
+  var before = busy_town()
+  edit_complaint(edit before, it => it.is_of_blockage = true)
+  expect broken_from(before, "office", state => move_complaint(edit state))
+    .contains("where the crew found it")
+  expect broken_from(
+    before,
+    "office",
+    state => edit_complaint(edit state, it => it.is_of_blockage = false),
+  ).contains("where the crew found it")
+  expect broken_from(before, "crew", state => close_by_report_of(edit state, "A")) == ""
+}
+
 test "a clerk moves a complaint only within their own ward" {
   var before = busy_town()
   (from, to) = (each("w", "other"), each("w", "other"))
