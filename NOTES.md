@@ -33,6 +33,7 @@ The tickets are silent on this. It says what the service does until the owner de
 15. A clerk can't move a complaint into or out of another ward.
 16. Work that's under way or about to start is never moved, or its report refused, just because it
     now needs less time or help.
+17. A complaint that the service entered for a blockage stays at the manhole that the crew reported.
 
 ## Other rules
 - A new booking starts no sooner than the first quarter hour that is over 30 minutes away.
@@ -92,7 +93,8 @@ The tickets are silent on this. It says what the service does until the owner de
 - Changing a manhole's pipe starts the search over for the complaints that were traced through it.
 - A corrected complaint stays with a visit that's under way or has ended, if its new search includes
   that manhole.
-- A closed complaint gets 409 for a correction, even to the manhole that it has.
+- A closed complaint or a blockage's gets 409 for a correction, even to the manhole that it has. A
+  blockage's that was saved before the service marked them can still be corrected.
 - A visit's `locations` are where its complaints are now, even if it was over before a correction.
 - The office chooses a new account's password, so it can use that account until the owner changes it.
 - Quotas, past which a write gets 409: 1,000 open complaints, 50,000 manholes, 10,000 roads, 500

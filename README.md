@@ -69,8 +69,9 @@ write that repeats an `Idempotency-Key` header within a day isn't done twice.
 The last two report a blockage. Its complaint has the reporter's name and the report's note, and
 waits from when the report is entered. After `blocked_downstream`, its search begins at the next
 manhole down. After `still_blocked`, it begins as found blocked there, so merging doesn't move its
-visit downstream. Otherwise it's like any other. If 1,000 complaints are still open after the report
-has closed its own, the report is accepted without the new one.
+visit downstream. Nobody typed its manhole, so correcting it gets 409 `blockage_complaint`. Otherwise
+it's like any other. If 1,000 complaints are still open after the report has closed its own, the
+report is accepted without the new one.
 
 A report's `seen_at` is when the crew looked, as in `2027-03-02T11:00:00+05:30`. One that's unreadable
 or in the future gets 400. A report neither closes a complaint that was entered in a later second,
@@ -122,10 +123,13 @@ accepted. That a correction or a report is accepted when it should be is only te
   `seen_at` is no earlier than the second when the complaint was entered.
 - A complaint changes its manhole only while it's open, and that change leaves it open.
 - A clerk moves a complaint only between two manholes of their own ward.
+- A complaint that's marked as a blockage's never changes its manhole, or loses that mark. That the
+  service marks each one that it enters is only tested.
 
 **Proved of a correction:** the complaint ends up at the new manhole, with the same `entered_at`. No
-complaint is closed, and no other is moved. Naming the same manhole changes nothing. That the route
-passes on the complaint and the manhole that were sent is only tested.
+complaint is closed, and no other is moved. Naming the same manhole changes nothing. A marked
+blockage's complaint is always refused, and nothing changes. That the route passes on the complaint
+and the manhole that were sent is only tested.
 
 **Proved of the two routes that take reports** (a new route would need its own proof):
 - A report lists as clear just the manholes that the crew named, and a visit's own manhole if the

@@ -168,6 +168,8 @@ pub fn move_to(edit state: State, edit tx: Tx, id: Str, manhole: Code) {
     identical(state, old state)
   }
 
+  claim if (old state).complaints.row(id) is some(earlier) and earlier.is_of_blockage { fails }
+
   complaint = error.found(state.complaints.get(id))
   to_ward = error.check_field("manhole", state.manholes.get(manhole), "isn't on the map").ward
   if not access.may_correct_complaint(state, tx, state.manhole(complaint.manhole).ward, to_ward) {
@@ -176,6 +178,10 @@ pub fn move_to(edit state: State, edit tx: Tx, id: Str, manhole: Code) {
 
   if complaint.closed_by is not none {
     fail error.conflict("that complaint is closed", code: "complaint_closed")
+  }
+
+  if complaint.is_of_blockage {
+    fail error.conflict("a crew found a blockage at that manhole", code: "blockage_complaint")
   }
 
   if manhole == complaint.manhole { return }

@@ -1381,10 +1381,10 @@ test "a blockage stays in the book when its last complaint is corrected, until i
     expect blockage.text_at("entered_by") == found.text_at("by")
     expect blockage.text_at("waiting_since") == written("03-01T16:30")
 
-    // The blockage's own complaint is like any other.
-    expect correct(clerk, blockage, "Y").status() == 200 and planned(clerk) == "Y X"
+    expect correct(clerk, blockage, "Y").status() == 409 and planned(clerk) == "Y X"
 
     expect report_clear(crew, "X").status() == 201
+    expect correct(clerk, blockage, "Y").text_at("error") == "complaint_closed"
     expect correct(clerk, complain(clerk, "X"), "Y").status() == 200 and planned(clerk) == "Y"
   })
 }
