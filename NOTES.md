@@ -49,7 +49,8 @@ The tickets are silent on this. It says what the service does until the owner de
 - A booking that has ended stands until it's reported or missed. It's dropped only if its complaints
   close or are traced elsewhere, which a finding, a changed pipe or a correction can do.
 - "Downstream first" has two exceptions. A downstream manhole that can't be booked holds up nothing,
-  and a crew that is about to set out isn't called back for a new downstream visit.
+  and a crew that has set out isn't called back. Until its start, a booking gives way to a visit
+  downstream, however little notice that leaves.
 - Work upstream waits for the booked end of the work downstream, at any distance, and not for its
   report. A downstream visit goes just ahead of the oldest visit that it holds up. It doesn't hold
   up one that's under way or can't be booked.
@@ -97,9 +98,13 @@ The tickets are silent on this. It says what the service does until the owner de
   blockage's that was saved before the service marked them can still be corrected.
 - A visit's `locations` are where its complaints are now, even if it was over before a correction.
 - The office chooses a new account's password, so it can use that account until the owner changes it.
+- An office account can't be removed, or its password reset, even by a second office.
 - Quotas, past which a write gets 409: 1,000 open complaints, 50,000 manholes, 10,000 roads, 500
   wards, 100 units, 200 closures and 5,000 staff. A road has up to 28 windows, and a unit up to 28
   shifts. A visit takes 15 to 720 minutes, and a closure lasts up to 31 days.
 - All wards share the 1,000 open complaints, and repeats at one manhole count. So one clerk can use
-  them up, and nobody can then enter one until some are reported clear.
+  them up, and nobody can then enter one until some are reported clear. A blockage that's
+  reported meanwhile doesn't get its complaint when there's room again.
 - Wards, roads, manholes, complaints, visits and reports are never deleted.
+- The service makes no backups. Cutting its data files, or swapping their folder while it runs, can
+  lose what it had saved.

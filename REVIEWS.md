@@ -1,5 +1,9 @@
 # Reviews
 
+The owner has settled all that's below. The second review's bug and points 1, 2, 5, 6 and 9 are
+mended. The rest stays as the service stands, and so does the first review's bug, where the note was
+wrong.
+
 ## 2027-01-09, of 30bf16b
 Examples use the town in TICKET.md's cases, plus C, which is in the west and drains to K. They start
 on Monday at 16:00, so the first visit is on Tuesday from 09:00 to 11:00.
