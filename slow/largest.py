@@ -82,13 +82,14 @@ def exercise(api, is_one_main):
     api.timed("a new blockage", "POST", f"/visits/{moved['id']}/report", {"finding": "still_blocked"})
     api.send("POST", "/complaints", {"manhole": spots[0]}, 409)
 
-    # There's no room to give that blockage another complaint, until one is closed.
-    again = next(visit for visit in api.send("GET", "/visits")["visits"] if visit["manhole"] == moved["manhole"])
-    blockage = api.send("GET", f"/visits/{again['id']}")["complaints"][-1]
-    correction = ("POST", f"/complaints/{blockage}/correct", {"manhole": spots[1]})
+    # The first report's manhole has one complaint. There's no room for another, until one is closed.
+    only = api.send("GET", f"/visits/{visits[0]['id']}")["complaints"][0]
+    correction = ("POST", f"/complaints/{only}/correct", {"manhole": spots[1]})
     api.timed("a correction that's refused", *correction, 409)
     api.send("POST", f"/manholes/{spots[2]}/clear", {})
     api.timed("a correction", *correction)
+    shorter = {**manhole(f"m{4 * SPACING - 2}"), "work_minutes": 15}
+    api.timed("less work", "PUT", f"/manholes/{spots[3]}", shorter)
     api.timed("a new pipe", "PUT", f"/manholes/{spots[-1]}", manhole(f"m{MANHOLES - 3}"))
 
     one_a_week = [{"days": ["sun"], "from": "09:00", "to": "11:00"}]
@@ -99,6 +100,7 @@ def exercise(api, is_one_main):
     # Each visit needs several of these, and they're out of order.
     short = [{"days": DAYS, "from": clock(n * 11 % 28 * 5), "to": clock(n * 11 % 28 * 5 + 5)} for n in range(28)]
     api.timed("the most windows to join", "PUT", "/roads/r", road(short))
+    api.timed("no traffic help", "PUT", "/roads/r", {**road(short), "needs_traffic_help": False})
     api.timed("no truck", "DELETE", "/fleet/truck")
 
 
