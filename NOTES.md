@@ -74,7 +74,8 @@ The tickets are silent on this. It says what the service does until the owner de
 - A complaint is traced 10 pipes downstream, and further only when a crew's finding leads there.
 - Complaints are merged in the order that they were entered. Each joins the nearest visit that could
   explain it and all of that visit's others.
-- A complaint keeps a merged waiting time even after the merge is undone, until a correction moves it.
+- A complaint keeps a merged waiting time even after the merge is undone, until a correction moves
+  it.
 - A merged visit waits for its robot's repair, even if another robot could go to each overflow.
 - Merging and the search pass over a manhole where work can't be booked, for want of a robot that
   fits, a traffic team, or a long enough stretch that the hours and the shifts share. A unit that's

@@ -66,12 +66,12 @@ write that repeats an `Idempotency-Key` header within a day isn't done twice.
 | `blocked_downstream` | The search moves down the pipe, and merges with any visit that it meets. The manhole gets a complaint of its own, unless one is open there |
 | `still_blocked` | The manhole gets a complaint of its own, unless one is open there, and so another visit |
 
-The last two report a blockage. Its complaint has the reporter's name and the report's note, and
-waits from when the report is entered. After `blocked_downstream`, its search begins at the next
-manhole down. After `still_blocked`, it begins as found blocked there, so merging doesn't move its
-visit downstream. Nobody typed its manhole, so correcting it gets 409 `blockage_complaint`. Otherwise
-it's like any other. If 1,000 complaints are still open after the report has closed its own, the
-report is accepted without the new one.
+The last two findings are reports of a blockage. Its complaint has the reporter's name and the
+report's note, and waits from when the report is entered. After `blocked_downstream`, its search
+begins at the next manhole down. After `still_blocked`, it begins as found blocked there, so merging
+doesn't move its visit downstream. Nobody typed its manhole, so correcting it gets 409
+`blockage_complaint`. Otherwise it's like any other. If 1,000 complaints are still open after the
+report has closed its own, the report is accepted without the new one.
 
 A report's `seen_at` is when the crew looked, as in `2027-03-02T11:00:00+05:30`. One that's unreadable
 or in the future gets 400. A report neither closes a complaint that was entered in a later second,
@@ -165,14 +165,15 @@ Finding those manholes is only tested. So is the rule that complaints whose pipe
 
 **Checked at every save:**
 - Each open booking suits its manhole, road, fleet, shifts and closures, unless it has ended and is
-  unchanged. It clashes with no other. A new one starts over 30 minutes ahead. One that's too near to
-  be made again may give up a team that it doesn't need, and only such a one has time to spare.
+  unchanged. It clashes with no other. A new one starts over 30 minutes ahead. One that's too near
+  to be made again may give up a team that it doesn't need, and only such a one has time to spare.
 - A booking that has ended stays as it is until it's reported or missed, so long as one of its
   complaints is open and suspects its manhole.
 - Each open complaint is listed by one open visit, at a manhole that it suspects. That visit and all
   of its complaints have exactly the oldest waiting time that those complaints had before the save.
   For one that has just been entered or moved, that's its `entered_at`.
-- A visit's report lists its manhole as clear or leaves a complaint open there, unless 1,000 are open.
+- A visit's report lists its manhole as clear or leaves a complaint open there, unless 1,000 are
+  open.
 - No complaint loses waiting time, except that one that's moved may go back to its `entered_at`.
 - No correction takes the last open complaint from a manhole that's known to be blocked. The route
   finds that out in the same way, which is only tested.
@@ -184,13 +185,13 @@ Finding those manholes is only tested. So is the rule that complaints whose pipe
 **Only tested, against plain versions** (src/plain_*.tests and src/wards.tests), after each step of
 drawn histories that change the complaints, the map, the roads, the fleet, the shifts, the closures
 and the time: which reports are stale, where a finding or a correction sends the search, that a
-finding leaves a later complaint's alone, which complaints are merged and where, the order by waiting
-time, which bookings are kept (also when the job gets easier), when the others start, why a visit waits, and wards' dates. The same
-histories test that nobody waits for good at another's manhole while there's somewhere else to look,
-that nobody jumps the queue for a visit that they aren't holding up, that a crew's setting out
-regroups no complaints, that a blockage is entered only once and has a complaint until it's reported
-clear, and that without the closures the merges, the waiting times and the reasons for waiting would
-be the same.
+finding leaves a later complaint's alone, which complaints are merged and where, the order by
+waiting time, which bookings are kept and which give up a team, when the others start, why a visit
+waits, and wards' dates. The same histories test that nobody waits for good at another's manhole
+while there's somewhere else to look, that nobody jumps the queue for a visit that they aren't
+holding up, that a crew's setting out regroups no complaints, that a blockage of either kind is
+entered only once and has a complaint until it's reported clear, and that without the closures the
+merges, the waiting times and the reasons for waiting would be the same.
 
 **Only tested otherwise:** the conversion to Kerala's time, which the proofs rely on, whether a
 visit ends as `merged` or `cancelled`, refusing a `seen_at` in the future, the name and note on a
