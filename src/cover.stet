@@ -56,8 +56,9 @@ pub fn Starts.within(self, cover: Cover, work: WorkMinutes) -> Starts {
 
   var spans = List<Span>()
   for at, span in @spans {
-    // What's been found is just the covered part of the spans so far.
     invariant are_apart(spans)
+
+    // What's been found is just the covered part of the spans so far.
     invariant every minute in 0..minutes_per_week {
       covers(spans, minute) == (covers(@spans[..at], minute) and cover.longest[minute] >= work)
     }
