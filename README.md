@@ -111,6 +111,22 @@ A visit is `booked`, `waiting`, `done`, `merged` or `cancelled`. One that's wait
 `no_robot_fits`, `robot_out_of_service`, `no_truck`, `no_traffic_team`, `hours_too_short` or
 `no_shared_shift`. [NOTES.md](NOTES.md) has the finer rules.
 
+## Limits
+- **An office account can't be removed, or its password reset,** even by a second office.
+- **The data folder needs backups,** since the service makes none. Its files mustn't be cut, or the
+  folder swapped, while it's in use. Either can lose what was saved.
+- **A correction can cancel a visit that's over.** Its report then gets 409, so the crew has to enter
+  a complaint for any blockage that it found.
+- **A blockage's complaint closes only for a clear that's seen no earlier than its entry.** So if a
+  blockage that was seen at 11:00 is reported at 12:00, a clear from 11:30 leaves it open.
+- **All wards share the 1,000 open complaints,** and repeats at one manhole count. So one clerk can
+  use them up, and nobody can then enter one until some are reported clear. A blockage that's
+  reported meanwhile doesn't get its complaint when there's room again.
+- **A clerk can't report a location clear,** even for a complaint that they entered by mistake.
+- **A write gets 409 past a quota.** The others are 50,000 manholes, 10,000 roads, 500 wards, 100
+  units, 200 closures and 5,000 staff. A road has up to 28 windows, a unit has up to 28 shifts, and a
+  visit takes 15 to 720 minutes.
+
 ## What's proved, and what isn't
 The proofs take the store's word for how it keeps and finds rows. They say what a request does if it's
 accepted. That a correction or a report is accepted when it should be is only tested.
