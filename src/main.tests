@@ -109,9 +109,10 @@ fn put_manhole(
   })
 }
 
-// Enters this map, in which only C is in the west ward. Work is permitted from 09:00 to 17:00.
+// Enters the map that every scene begins with. C and W are in the west ward, and the rest are in
+// the east. All are on the road "lane", where work is permitted from 09:00 to 17:00.
 //
-//     A ─┬─ J ─┬─ K ── OUT        X, which drains elsewhere
+//     A ─┬─ J ─┬─ K ── OUT        W, X, Y and Z, which drain nowhere
 //     B ─┘  C ─┘
 fn enter_map(office: TestClient) {
   for ward in ["east", "west"] {
@@ -119,12 +120,13 @@ fn enter_map(office: TestClient) {
   }
 
   expect put_road(office, "lane", "09:00", "17:00").status() == 200
-  for id in ["OUT", "X"] { expect put_manhole(office, id, none).status() == 200 }
+  for id in ["OUT", "X", "Y", "Z"] { expect put_manhole(office, id, none).status() == 200 }
   for (id, below) in [("K", "OUT"), ("J", "K"), ("A", "J"), ("B", "J")] {
     expect put_manhole(office, id, below).status() == 200
   }
 
   expect put_manhole(office, "C", "K", ward: "west").status() == 200
+  expect put_manhole(office, "W", none, ward: "west").status() == 200
 }
 
 test "the pipe map has no loops and no loose ends" {
@@ -137,7 +139,7 @@ test "the pipe map has no loops and no loose ends" {
     expect put_manhole(office, "NEW", "A", ward: "north").status() == 400
     expect put_manhole(office, "NEW", "A", road: "bypass").status() == 400
     expect put_manhole(office, "NEW", "A", depth_mm: 0).status() == 400
-    expect office.get("/manholes").int_at("items.size") == 7
+    expect office.get("/manholes").int_at("items.size") == 10
 
     expect put_manhole(office, "A", "B").status() == 200
     expect office.get("/manholes/A").text_at("drains_to") == "B"
@@ -264,7 +266,7 @@ test "complaints from two streets become one visit, with the older one's waiting
 }
 
 // Adds X1, which drains to X, then X2, which drains to X1, and so on.
-fn enter_main(office: TestClient, pipes: Int) {
+fn enter_long_sewer(office: TestClient, pipes: Int) {
   for n in 1..=pipes {
     expect put_manhole(office, "X{n}", if n == 1 { "X" } else { "X{n - 1}" }).status() == 200
   }
@@ -273,7 +275,7 @@ fn enter_main(office: TestClient, pipes: Int) {
 test "a complaint is traced ten pipes downstream, and no further" {
   with_server(() => {
     Town { office, clerk, .. } = open_town()
-    enter_main(office, 11)
+    enter_long_sewer(office, 11)
     _ = complain(clerk, "X")
     expect complain(clerk, "X10").text_at("visit.manhole") == "X"
     expect complain(clerk, "X11").text_at("visit.manhole") == "X11"
@@ -383,7 +385,7 @@ test "a manhole that's too deep waits for a robot that reaches" {
 test "a new complaint far downstream is taken first, and the others by waiting time" {
   with_server(() => {
     Town { office, clerk, .. } = open_town()
-    enter_main(office, 15)
+    enter_long_sewer(office, 15)
     for manhole in ["X15", "A", "X"] {
       _ = complain(clerk, manhole)
       wait(1m)
@@ -396,7 +398,7 @@ test "a new complaint far downstream is taken first, and the others by waiting t
 test "a new complaint doesn't jump the queue for an old one upstream that it isn't holding up" {
   with_server(() => {
     Town { office, clerk, .. } = open_town()
-    enter_main(office, 15)
+    enter_long_sewer(office, 15)
     _ = complain(clerk, "X15")
     if each("no robot fits it", "its crew has set out") == "no robot fits it" {
       expect put_manhole(office, "X15", "X14", opening_mm: 300).status() == 200
@@ -425,7 +427,7 @@ test "merging doesn't call back a crew that has set out" {
 test "a merged visit isn't broken up because a crew sets out for another manhole" {
   with_server(() => {
     Town { office, clerk, .. } = open_town()
-    enter_main(office, 12)
+    enter_long_sewer(office, 12)
     for manhole in ["X3", "X12", "X"] { _ = complain(clerk, manhole) }
     expect planned(clerk) == "X X3"
     wait(19h)
@@ -935,16 +937,9 @@ fn starts_of(client: TestClient, entered: [Reply]) -> Text {
   entered.map(each => start_of(client, each)).join(" ")
 }
 
-// Like `open_town_at_four`, with Y and Z, which drain nowhere. Nor does K.
-fn open_wider_town() -> Town {
-  town = open_town_at_four()
-  for id in ["K", "Y", "Z"] { expect put_manhole(town.office, id, none).status() == 200 }
-  town
-}
-
 test "visits keep to the shifts that their units share, and come forward when those widen" {
   with_server(() => {
-    Town { office, clerk, .. } = open_wider_town()
+    Town { office, clerk, .. } = open_town_at_four()
     two_days = shift("08:00", "14:00", `["tue","thu"]`)
     expect put_shifts(office, "robot-1", small_robot, [two_days]).status() == 200
     expect put_shifts(office, "truck-1", truck, [shift("10:00", "18:00")]).status() == 200
@@ -960,7 +955,7 @@ test "visits keep to the shifts that their units share, and come forward when th
 
 test "a visit may run across one unit's shifts, but units don't hand over" {
   with_server(() => {
-    Town { office, clerk, .. } = open_wider_town()
+    Town { office, clerk, .. } = open_town_at_four()
     expect put_road(office, "lane", "22:00", "05:00").status() == 200
     evening = shift("15:00", "23:00")
     expect put_shifts(office, "robot-1", small_robot, [evening]).status() == 200
@@ -977,7 +972,7 @@ test "a visit may run across one unit's shifts, but units don't hand over" {
 
 test "merging passes over a manhole with no shared shift, counting units that are out of service" {
   with_server(() => {
-    Town { office, clerk, .. } = open_wider_town()
+    Town { office, clerk, .. } = open_town_at_four()
     expect put_road(office, "main", "22:00", "05:00").status() == 200
     expect put_manhole(office, "J", "K", road: "main").status() == 200
     expect put_shifts(office, "robot-1", small_robot, [shift("09:00", "17:00")]).status() == 200
@@ -1002,7 +997,7 @@ test "merging passes over a manhole with no shared shift, counting units that ar
 
 test "a change of shifts drops a booking that's under way" {
   with_server(() => {
-    Town { office, clerk, .. } = open_wider_town()
+    Town { office, clerk, .. } = open_town_at_four()
     x = complain(clerk, "X")
     wait_until("03-02T10:00")
     expect put_shifts(office, "truck-1", truck, [shift("09:00", "11:00")]).status() == 200
@@ -1111,7 +1106,7 @@ test "a closure that has ended, or whose unit is deleted, is gone and leaves roo
 
 test "visits are booked around closures, and come forward when one is deleted" {
   with_server(() => {
-    Town { office, clerk, .. } = open_wider_town()
+    Town { office, clerk, .. } = open_town_at_four()
     entered = complain_of(clerk, "X Y")
     expect close(office, "town", "03-02T11:00", "03-04T00:00").status() == 200
     expect starts_of(clerk, entered) == "03-02T09:00 03-04T09:00"
@@ -1128,17 +1123,17 @@ test "visits are booked around closures, and come forward when one is deleted" {
   })
 }
 
-fn open_town_with_main_road() -> Town {
-  town = open_wider_town()
-  expect put_road(town.office, "main", "09:00", "17:00").status() == 200
-  expect put_manhole(town.office, "K", none, road: "main").status() == 200
-  expect put_manhole(town.office, "J", "K", road: "main").status() == 200
-  town
+// Puts J and K on a second road, "main", which has the same hours.
+fn enter_main_road(office: TestClient) {
+  expect put_road(office, "main", "09:00", "17:00").status() == 200
+  expect put_manhole(office, "K", "OUT", road: "main").status() == 200
+  expect put_manhole(office, "J", "K", road: "main").status() == 200
 }
 
 test "work upstream waits for a closed road downstream, and other work fills the gap" {
   with_server(() => {
-    Town { office, clerk, crew } = open_town_with_main_road()
+    Town { office, clerk, crew } = open_town_at_four()
+    enter_main_road(office)
     a = complain(clerk, "A")
     expect report(crew, a, "still_blocked").status() == 201
     entered = [a] + complain_of(clerk, "K X")
@@ -1150,7 +1145,8 @@ test "work upstream waits for a closed road downstream, and other work fills the
 
 test "complaints are still merged at a manhole whose road is closed" {
   with_server(() => {
-    Town { office, clerk, .. } = open_town_with_main_road()
+    Town { office, clerk, .. } = open_town_at_four()
+    enter_main_road(office)
     expect close(office, "c", "03-02T00:00", "03-03T00:00", "road main").status() == 200
     entered = complain_of(clerk, "A B")
     expect planned(clerk) == "J" and starts_of(clerk, entered) == "03-03T09:00 03-03T09:00"
@@ -1159,7 +1155,7 @@ test "complaints are still merged at a manhole whose road is closed" {
 
 test "a closure drops a booking that's under way" {
   with_server(() => {
-    Town { office, clerk, .. } = open_wider_town()
+    Town { office, clerk, .. } = open_town_at_four()
     x = complain(clerk, "X")
     wait_until("03-02T10:00")
     expect close(office, "c", "03-02T10:30", "03-02T12:00", "unit truck-1").status() == 200
@@ -1170,7 +1166,7 @@ test "a closure drops a booking that's under way" {
 
 test "neither a closure nor a change of shifts drops a booking that has ended" {
   with_server(() => {
-    Town { office, clerk, crew } = open_wider_town()
+    Town { office, clerk, crew } = open_town_at_four()
     x = complain(clerk, "X")
     wait_until("03-02T11:30")
     expect close(office, "c", "03-02T09:00", "03-02T17:00").status() == 200
@@ -1179,13 +1175,6 @@ test "neither a closure nor a change of shifts drops a booking that has ended" {
     expect complain(clerk, "Y").text_at("visit.reason") == "no_shared_shift"
     expect report(crew, x, "cleared").status() == 201
   })
-}
-
-// Like `open_wider_town`, with W, which drains nowhere and is in the west ward.
-fn open_town_with_west() -> Town {
-  town = open_wider_town()
-  expect put_manhole(town.office, "W", none, ward: "west").status() == 200
-  town
 }
 
 // Complains about each manhole in turn, a minute apart.
@@ -1210,7 +1199,7 @@ fn visit_of(client: TestClient, shown: Reply) -> Reply {
 
 test "a corrected complaint keeps its place, and shows where it was first entered" {
   with_server(() => {
-    Town { clerk, crew, .. } = open_town_with_west()
+    Town { clerk, crew, .. } = open_town_at_four()
     [x, y] = complain_slowly(crew, "X Y") else panic("there are two")
     expect starts_of(clerk, [x, y]) == "03-02T09:00 03-02T11:00"
     corrected = correct(clerk, x, "A")
@@ -1235,7 +1224,7 @@ test "a corrected complaint keeps its place, and shows where it was first entere
 
 test "a corrected complaint is merged with its new neighbour's" {
   with_server(() => {
-    Town { clerk, .. } = open_town_with_west()
+    Town { clerk, .. } = open_town_at_four()
     [x, y, b] = complain_slowly(clerk, "X Y B") else panic("there are three")
     expect correct(clerk, x, "A").text_at("visit.id") == latest(clerk, b).text_at("visit.id")
     expect planned(clerk) == "J Y" and starts_of(clerk, [x, y]) == "03-02T09:00 03-02T11:00"
@@ -1245,7 +1234,7 @@ test "a corrected complaint is merged with its new neighbour's" {
 
 test "a correction undoes a merge, and both complaints keep the merged waiting time" {
   with_server(() => {
-    Town { clerk, .. } = open_town_with_west()
+    Town { clerk, .. } = open_town_at_four()
     [a, y, b] = complain_slowly(clerk, "A Y B") else panic("there are three")
     expect b.text_at("visit.manhole") == "J" and correct(clerk, a, "X").status() == 200
     expect visit_of(clerk, b).text_at("status") == "cancelled"
@@ -1257,7 +1246,7 @@ test "a correction undoes a merge, and both complaints keep the merged waiting t
 
 test "a complaint that's corrected there and back doesn't jump another ward's queue" {
   with_server(() => {
-    Town { clerk, crew, .. } = open_town_with_west()
+    Town { clerk, crew, .. } = open_town_at_four()
     [c, w, x] = complain_slowly(crew, "C W X") else panic("there are three")
     merged = correct(clerk, x, "A")
     expect merged.text_at("visit.id") == latest(clerk, c).text_at("visit.id")
@@ -1271,7 +1260,7 @@ test "a complaint that's corrected there and back doesn't jump another ward's qu
 
 test "a corrected complaint leaves a merged waiting time behind, unless it isn't moved" {
   with_server(() => {
-    Town { clerk, .. } = open_town_with_west()
+    Town { clerk, .. } = open_town_at_four()
     [a, y, b] = complain_slowly(clerk, "A Y B") else panic("there are three")
     expect b.text_at("visit.manhole") == "J"
       and b.text_at("waiting_since") == written("03-01T16:00")
@@ -1285,7 +1274,7 @@ test "a corrected complaint leaves a merged waiting time behind, unless it isn't
 
 test "only the office or a crew moves a complaint between wards" {
   with_server(() => {
-    Town { office, clerk, crew } = open_town_with_west()
+    Town { office, clerk, crew } = open_town_at_four()
     expect add_staff(office, "west-clerk", "west").status() == 201
     (x, west_clerk) = (complain(clerk, "X"), log_in("west-clerk"))
     expect correct(clerk, x, "W").status() == 403
@@ -1306,7 +1295,7 @@ test "only the office or a crew moves a complaint between wards" {
 
 test "a correction begins the search afresh, unless it names the same manhole" {
   with_server(() => {
-    Town { clerk, crew, .. } = open_town_with_west()
+    Town { clerk, crew, .. } = open_town_at_four()
     [a, b] = complain_slowly(clerk, "A B") else panic("there are two")
     expect report(crew, a, "cleared").status() == 201 and planned(clerk) == "A B"
     visits = clerk.get("/visits").body
@@ -1323,7 +1312,7 @@ test "a correction begins the search afresh, unless it names the same manhole" {
 
 test "only a later report closes a corrected complaint, as if it had always been there" {
   with_server(() => {
-    Town { clerk, crew, .. } = open_town_with_west()
+    Town { clerk, crew, .. } = open_town_at_four()
     x = complain(clerk, "X")
     wait_until("03-01T16:10")
     expect report_clear(crew, "Y").status() == 201
@@ -1343,7 +1332,7 @@ test "only a later report closes a corrected complaint, as if it had always been
 
 test "a correction leaves work that has begun or ended, if that could still explain it" {
   with_server(() => {
-    Town { clerk, .. } = open_town_with_west()
+    Town { clerk, .. } = open_town_at_four()
     entered = complain_slowly(clerk, each("A B", "J"))
     before = latest(clerk, entered[0])
     wait_until(each("03-02T10:00", "03-02T12:00"))
@@ -1354,7 +1343,7 @@ test "a correction leaves work that has begun or ended, if that could still expl
 
 test "a correction drops work that has begun or ended in the wrong street" {
   with_server(() => {
-    Town { clerk, .. } = open_town_with_west()
+    Town { clerk, .. } = open_town_at_four()
     x = complain(clerk, "X")
     (now, starts) = each(("03-02T10:00", "03-02T10:45"), ("03-02T12:00", "03-02T12:45"))
     wait_until(now)
@@ -1366,7 +1355,7 @@ test "a correction drops work that has begun or ended in the wrong street" {
 
 test "a blockage stays in the book when its last complaint is corrected, until it's reported clear" {
   with_server(() => {
-    Town { clerk, crew, .. } = open_town_with_west()
+    Town { clerk, crew, .. } = open_town_at_four()
     [first, second] = complain_slowly(clerk, "X X") else panic("there are two")
     path = "/visits/{first.text_at("visit.id")}/report"
     found = crew.post(path, `{"finding":"still_blocked","note":"Roots"}`)
@@ -1397,7 +1386,7 @@ fn newest_complaint(client: TestClient) -> Reply {
 
 test "a blockage further down stays in the book when its overflows are clear" {
   with_server(() => {
-    Town { clerk, crew, .. } = open_town_with_west()
+    Town { clerk, crew, .. } = open_town_at_four()
     [a, b] = complain_slowly(clerk, "A B") else panic("there are two")
     wait_until("03-02T10:30")
     found = crew.post(
@@ -1425,7 +1414,7 @@ test "a blockage further down stays in the book when its overflows are clear" {
 
 test "a blockage further down shares its overflows' visit and waiting time, and outlasts them" {
   with_server(() => {
-    Town { clerk, crew, .. } = open_town_with_west()
+    Town { clerk, crew, .. } = open_town_at_four()
     [a, _] = complain_slowly(clerk, "A B") else panic("there are two")
     wait_until("03-02T10:30")
     expect report(crew, a, "blocked_downstream").status() == 201 and planned(clerk) == "K"
@@ -1444,7 +1433,7 @@ test "a blockage further down shares its overflows' visit and waiting time, and 
 
 test "a stale report of clear doesn't erase a blockage further down" {
   with_server(() => {
-    Town { clerk, crew, .. } = open_town_with_west()
+    Town { clerk, crew, .. } = open_town_at_four()
     wait_until("03-02T11:00")
     entered = complain(clerk, "J")
     wait_until("03-02T13:45")
@@ -1478,7 +1467,7 @@ fn correct_after_finding(town: Town, finding: Str) -> Reply {
 
 test "a correction leaves a blockage a complaint whose search begins where the finding led" {
   with_server(() => {
-    town = open_town_with_west()
+    town = open_town_at_four()
     (finding, place) = each(("blocked_downstream", "K"), ("still_blocked", "J"))
     moved = correct_after_finding(town, finding)
     expect planned(town.clerk) == "X {place}"
@@ -1506,7 +1495,7 @@ fn expect_uncorrectable(town: Town, blockage: Reply) {
 
 test "a complaint that the service entered for a blockage can't be corrected" {
   with_server(() => {
-    town = open_town_with_west()
+    town = open_town_at_four()
     finding = each("blocked_downstream", "still_blocked")
     if each("by a report", "by a correction") == "by a report" {
       [a, _] = complain_slowly(town.clerk, "A B") else panic("there are two")
@@ -1527,7 +1516,7 @@ test "a complaint that the service entered for a blockage can't be corrected" {
 
 test "a blockage further down is looked for at its own manhole if that has since lost its pipe" {
   with_server(() => {
-    Town { office, clerk, crew } = open_town_with_west()
+    Town { office, clerk, crew } = open_town_at_four()
     entered = complain(clerk, "J")
     expect report(crew, entered, "blocked_downstream").status() == 201
     expect put_manhole(office, "J", none).status() == 200
@@ -1540,17 +1529,16 @@ fn span_of(client: TestClient, entered: Reply) -> Text {
   "{start_of(client, entered)} to {latest(client, entered).text_at("visit.booking.end")[11..16]}"
 }
 
-// Like `open_town_with_west`, but the road needs traffic help, and there's a team.
-fn open_town_with_traffic() -> Town {
-  town = open_town_with_west()
-  expect town.office.put("/fleet/police", `{"kind":"traffic_team"}`).status() == 200
-  expect put_road(town.office, "lane", "09:00", "17:00", needs_help: true).status() == 200
-  town
+// Makes the road need traffic help, and adds the team "police".
+fn enter_traffic(office: TestClient) {
+  expect office.put("/fleet/police", `{"kind":"traffic_team"}`).status() == 200
+  expect put_road(office, "lane", "09:00", "17:00", needs_help: true).status() == 200
 }
 
 test "a crew at work keeps its booking, without the team, when its road stops needing help" {
   with_server(() => {
-    Town { office, clerk, crew } = open_town_with_traffic()
+    Town { office, clerk, crew } = open_town_at_four()
+    enter_traffic(office)
     [a, x] = complain_slowly(clerk, "A X") else panic("there are two")
     expect a.text_at("visit.booking.traffic_team") == "police"
     wait_until("03-02T10:50")
@@ -1569,7 +1557,8 @@ test "a crew at work keeps its booking, without the team, when its road stops ne
 
 test "a crew that's about to set out keeps its booking when the job gets easier" {
   with_server(() => {
-    Town { office, clerk, .. } = open_town_with_traffic()
+    Town { office, clerk, .. } = open_town_at_four()
+    enter_traffic(office)
     [a, x] = complain_slowly(clerk, "A X") else panic("there are two")
     wait_until("03-02T08:50")
     changed = match each("help", "time") {
@@ -1584,7 +1573,7 @@ test "a crew that's about to set out keeps its booking when the job gets easier"
 
 test "a crew at work keeps its booking when the job takes less time, but not when it takes more" {
   with_server(() => {
-    Town { office, clerk, crew } = open_town_with_west()
+    Town { office, clerk, crew } = open_town_at_four()
     [a, _] = complain_slowly(clerk, "A X") else panic("there are two")
     wait_until("03-02T10:50")
     b = complain(clerk, "B")
@@ -1607,7 +1596,7 @@ test "a crew at work keeps its booking when the job takes less time, but not whe
 
 test "a later booking follows a cut in its work at once" {
   with_server(() => {
-    Town { office, clerk, .. } = open_town_with_west()
+    Town { office, clerk, .. } = open_town_at_four()
     [a, x] = complain_slowly(clerk, "A X") else panic("there are two")
     wait_until("03-01T16:10")
     expect put_manhole(office, "A", "J", work_minutes: 90).status() == 200
@@ -1617,7 +1606,7 @@ test "a later booking follows a cut in its work at once" {
 
 test "a correction that makes no sense changes nothing" {
   with_server(() => {
-    Town { office, clerk, .. } = open_town_with_west()
+    Town { office, clerk, .. } = open_town_at_four()
     x = complain(clerk, "X")
     expect correct(anonymous(), x, "A").status() == 401
     expect clerk.post("/complaints/unknown/correct", `{"manhole":"A"}`).status() == 404
@@ -1629,7 +1618,7 @@ test "a correction that makes no sense changes nothing" {
 
 test "a clerk who races the office doesn't take a complaint back from another ward" {
   with_server(() => {
-    Town { office, clerk, .. } = open_town_with_west()
+    Town { office, clerk, .. } = open_town_at_four()
     x = complain(clerk, "X")
     replies = simulate(only: [], () => tasks.map_index(2, at => {
       if at == 0 { correct(office, x, "W") } else { correct(clerk, x, "Y") }
@@ -1643,7 +1632,7 @@ test "a clerk who races the office doesn't take a complaint back from another wa
 
 test "a complaint that's corrected as its old manhole is reported clear is moved or closed" {
   with_server(() => {
-    Town { clerk, crew, .. } = open_town_with_west()
+    Town { clerk, crew, .. } = open_town_at_four()
     x = complain(clerk, "X")
     statuses = simulate(only: [], () => tasks.map_index(2, at => {
       if at == 0 { correct(clerk, x, "Y").status() } else { report_clear(crew, "X").status() }
@@ -1657,7 +1646,7 @@ test "a complaint that's corrected as its old manhole is reported clear is moved
 
 test "a complaint that races a closure and a change of shifts is booked around both" {
   with_server(() => {
-    Town { office, clerk, .. } = open_wider_town()
+    Town { office, clerk, .. } = open_town_at_four()
     replies = simulate(only: [], () => tasks.map_index(3, at => match at {
       0 => complain(clerk, "X")
       1 => close(office, "c", "03-02T00:00", "03-03T00:00")
