@@ -386,11 +386,7 @@ test "a new complaint far downstream is taken first, and the others by waiting t
   with_server(() => {
     Town { office, clerk, .. } = open_town()
     enter_long_sewer(office, 15)
-    for manhole in ["X15", "A", "X"] {
-      _ = complain(clerk, manhole)
-      wait(1m)
-    }
-
+    _ = complain_in_turn(clerk, "X15 A X")
     expect planned(clerk) == "X X15 A"
   })
 }
@@ -457,8 +453,10 @@ test "a visit whose booking is dropped after its crew set out can be merged agai
   })
 }
 
-fn report_clear(client: TestClient, manhole: Str) -> Reply {
-  client.post("/manholes/{manhole}/clear", `{}`)
+fn report_clear(crew: TestClient, manhole: Str, seen_at: Str? = none) -> Reply {
+  var form = json.object()
+  if seen_at is some(given) { form = form.put("seen_at", given) }
+  crew.post("/manholes/{manhole}/clear", form.finish())
 }
 
 test "a complaint stays open until its own location is reported clear" {
@@ -495,26 +493,46 @@ test "a merged complaint keeps the older waiting time after that one is closed" 
   })
 }
 
-// Reports on the complaint's current visit.
-fn report(crew: TestClient, entered: Reply, finding: Str, also_clear: List<Text> = []) -> Reply {
-  body = json.object().put("finding", finding).put("also_clear", also_clear).finish()
-  crew.post("/visits/{latest(crew, entered).text_at("visit.id")}/report", body)
+// Reports on the visit that the reply showed, even if its complaint has another by now.
+fn report_shown(
+  crew: TestClient,
+  shown: Reply,
+  finding: Str,
+  also_clear: List<Text>? = none,
+  seen_at: Str? = none,
+  note: Str? = none,
+) -> Reply {
+  var form = json.object().put("finding", finding)
+  if also_clear is some(given) { form = form.put("also_clear", given) }
+  if seen_at is some(given) { form = form.put("seen_at", given) }
+  if note is some(given) { form = form.put("note", given) }
+  crew.post("/visits/{shown.text_at("visit.id")}/report", form.finish())
+}
+
+// Reports on the visit that the complaint has now.
+fn report(
+  crew: TestClient,
+  entered: Reply,
+  finding: Str,
+  also_clear: List<Text> = [],
+  seen_at: Str? = none,
+) -> Reply {
+  report_shown(crew, latest(crew, entered), finding, also_clear, seen_at)
 }
 
 test "one visit closes the complaints that its crew checked, and adds a visit for the other" {
   with_server(() => {
     Town { clerk, crew, .. } = open_town()
     (a, b, j) = (complain(clerk, "A"), complain(clerk, "B"), complain(clerk, "J"))
-    visit = j.text_at("visit.id")
     expect report(clerk, a, "cleared").status() == 403
     expect report(crew, a, "cleared", ["A"]).json_at("clear") == `["J","A"]`
     expect [a, b, j].map(each => latest(clerk, each).text_at("status"))
       == ["closed", "open", "closed"]
     expect planned(clerk) == "B"
 
-    done = clerk.get("/visits/{visit}")
+    done = visit_of(clerk, j)
     expect done.text_at("status") == "done" and done.text_at("booking.robot") == "robot-1"
-    expect crew.post("/visits/{visit}/report", `{"finding":"cleared"}`).status() == 409
+    expect report_shown(crew, j, "cleared").status() == 409
   })
 }
 
@@ -687,6 +705,12 @@ test "a late report doesn't move the search for overflows that came after the vi
   })
 }
 
+// Reports A clear by either route: on the visit that a reply showed, or without one.
+fn report_a_clear(crew: TestClient, visit: Reply?, seen_at: Str) -> Reply {
+  shown = visit else return report_clear(crew, "A", seen_at)
+  report_shown(crew, shown, "cleared", seen_at: seen_at)
+}
+
 test "a crew says when it looked, which has to be a time that has come" {
   with_server(() => {
     Town { clerk, crew, .. } = open_town_at_four()
@@ -694,11 +718,7 @@ test "a crew says when it looked, which has to be a time that has come" {
     wait_until("03-02T13:30")
     second = complain(clerk, "A")
     wait_until("03-02T17:30")
-    (path, form) = each(
-      ("/visits/{first.text_at("visit.id")}/report", json.object().put("finding", "cleared")),
-      ("/manholes/A/clear", json.object()),
-    )
-
+    visit = each(some(first), none)
     for bad in [
       "noon",
       "",
@@ -706,19 +726,15 @@ test "a crew says when it looked, which has to be a time that has come" {
       written("03-02T18:00"),
       "2027-03-02T17:30:01+05:30",
     ] {
-      expect crew.post(path, form.put("seen_at", bad).finish()).status() == 400
+      expect report_a_clear(crew, visit, bad).status() == 400
       expect latest(clerk, second).body == second.body
     }
 
-    accepted = crew.post(path, form.put("seen_at", second.text_at("entered_at")).finish())
+    accepted = report_a_clear(crew, visit, second.text_at("entered_at"))
     expect accepted.text_at("seen_at") == written("03-02T13:30")
     expect clerk.get("/reports/{accepted.text_at("id")}").body == accepted.body
     expect status_of(clerk, [first, second]) == "closed closed" and planned(clerk) == ""
   })
-}
-
-fn report_clear_at(crew: TestClient, manhole: Str, seen_at: Str) -> Reply {
-  crew.post("/manholes/{manhole}/clear", json.object().put("seen_at", seen_at).finish())
 }
 
 test "a manhole that was seen clear between two complaints closes only the first" {
@@ -728,10 +744,10 @@ test "a manhole that was seen clear between two complaints closes only the first
     wait_until("03-01T16:30")
     second = complain(clerk, "A")
     wait_until("03-01T16:45")
-    expect report_clear_at(crew, "A", "0000-01-01T00:00:00Z").status() == 201
+    expect report_clear(crew, "A", "0000-01-01T00:00:00Z").status() == 201
     expect status_of(clerk, [first, second]) == "open open"
 
-    expect report_clear_at(crew, "A", written("03-01T16:15")).status() == 201
+    expect report_clear(crew, "A", written("03-01T16:15")).status() == 201
     expect status_of(clerk, [first, second]) == "closed open"
     expect latest(clerk, second).text_at("visit.id") == first.text_at("visit.id")
     expect latest(clerk, second).text_at("waiting_since") == written("03-01T16:00")
@@ -772,8 +788,7 @@ test "work that has ended stands when its robot breaks down, until it's reported
     expect latest(clerk, b).text_at("visit.reason") == "robot_out_of_service"
 
     if each("reported", "missed") == "reported" {
-      path = "/visits/{a.text_at("visit.id")}/report"
-      expect crew.post(path, `{"finding":"cleared"}`).status() == 201
+      expect report_shown(crew, a, "cleared").status() == 201
       expect status_of(clerk, [a, b]) == "closed open"
     } else {
       wait_until("03-02T23:01")
@@ -831,12 +846,10 @@ test "a blockage that's still there stays in the book when its overflows are cle
     Town { clerk, crew, .. } = open_town_at_four()
     (a, b) = (complain(clerk, "A"), complain(clerk, "B"))
     wait_until("03-02T10:30")
-    found = crew.post(
-      "/visits/{b.text_at("visit.id")}/report",
-      `{"finding":"still_blocked","also_clear":["A","B"],"note":"Roots"}`,
-    )
+    found = report_shown(crew, b, "still_blocked", ["A", "B"], note: "Roots")
     expect status_of(clerk, [a, b]) == "closed closed" and planned(clerk) == "J"
-    entered = clerk.get("/complaints/{clerk.get("/complaints").text_at("items.0.id")}")
+    expect clerk.get("/complaints").int_at("items.size") == 1
+    entered = newest_complaint(clerk)
     expect entered.text_at("manhole") == "J" and entered.text_at("note") == "Roots"
     expect entered.text_at("entered_by") == found.text_at("by")
     expect entered.text_at("waiting_since") == written("03-02T10:30")
@@ -871,17 +884,6 @@ test "a blockage that's still there takes an older waiting time, and isn't merge
   })
 }
 
-fn report_cleared_at(
-  crew: TestClient,
-  entered: Reply,
-  seen_at: Str,
-  also_clear: List<Text>,
-) -> Reply {
-  form = json.object().put("finding", "cleared").put("seen_at", seen_at)
-  path = "/visits/{latest(crew, entered).text_at("visit.id")}/report"
-  crew.post(path, form.put("also_clear", also_clear).finish())
-}
-
 test "a stale report of clear doesn't erase a known blockage" {
   with_server(() => {
     Town { clerk, crew, .. } = open_town_at_four()
@@ -893,17 +895,17 @@ test "a stale report of clear doesn't erase a known blockage" {
     wait_until("03-02T10:45")
     visits = clerk.get("/visits").body
     for refused in [
-      report_clear_at(crew, "J", written("03-02T10:00")),
-      report_clear_at(crew, "J", "2027-03-02T10:29:59.999+05:30"),
-      report_cleared_at(crew, x, written("03-02T10:00"), ["J"]),
-      report_cleared_at(crew, j, written("03-02T10:00"), []),
+      report_clear(crew, "J", written("03-02T10:00")),
+      report_clear(crew, "J", "2027-03-02T10:29:59.999+05:30"),
+      report(crew, x, "cleared", ["J"], written("03-02T10:00")),
+      report(crew, j, "cleared", [], written("03-02T10:00")),
     ] {
       expect refused.status() == 409 and refused.text_at("message").ends_with(": J")
     }
 
     expect status_of(clerk, [j, x]) == "open open" and clerk.get("/visits").body == visits
-    expect report_cleared_at(crew, x, written("03-02T10:00"), []).status() == 201
-    expect report_clear_at(crew, "J", found.text_at("seen_at")).status() == 201
+    expect report(crew, x, "cleared", [], written("03-02T10:00")).status() == 201
+    expect report_clear(crew, "J", found.text_at("seen_at")).status() == 201
     expect status_of(clerk, [j, x]) == "closed closed"
   })
 }
@@ -925,14 +927,6 @@ test "a report that's stale by its visit's booked end names each manhole to leav
 
 const truck = `{"kind":"truck"}`
 
-// Complains about each manhole in turn.
-fn complain_of(client: TestClient, manholes: Str) -> List<Reply> {
-  manholes.words().map(manhole => {
-    wait(1ms)
-    complain(client, manhole)
-  })
-}
-
 fn starts_of(client: TestClient, entered: [Reply]) -> Text {
   entered.map(each => start_of(client, each)).join(" ")
 }
@@ -943,7 +937,7 @@ test "visits keep to the shifts that their units share, and come forward when th
     two_days = shift("08:00", "14:00", `["tue","thu"]`)
     expect put_shifts(office, "robot-1", small_robot, [two_days]).status() == 200
     expect put_shifts(office, "truck-1", truck, [shift("10:00", "18:00")]).status() == 200
-    entered = complain_of(clerk, "X Y Z")
+    entered = complain_in_turn(clerk, "X Y Z")
     expect starts_of(clerk, entered) == "03-02T10:00 03-02T12:00 03-04T10:00"
     expect expected_date(clerk, "east") == `"2027-03-04"`
 
@@ -976,7 +970,7 @@ test "merging passes over a manhole with no shared shift, counting units that ar
     expect put_road(office, "main", "22:00", "05:00").status() == 200
     expect put_manhole(office, "J", "K", road: "main").status() == 200
     expect put_shifts(office, "robot-1", small_robot, [shift("09:00", "17:00")]).status() == 200
-    entered = complain_of(clerk, "A B")
+    entered = complain_in_turn(clerk, "A B")
     expect planned(clerk) == "K" and starts_of(clerk, entered) == "03-02T09:00 03-02T09:00"
 
     night = [shift("22:00", "06:00")]
@@ -1107,7 +1101,7 @@ test "a closure that has ended, or whose unit is deleted, is gone and leaves roo
 test "visits are booked around closures, and come forward when one is deleted" {
   with_server(() => {
     Town { office, clerk, .. } = open_town_at_four()
-    entered = complain_of(clerk, "X Y")
+    entered = complain_in_turn(clerk, "X Y")
     expect close(office, "town", "03-02T11:00", "03-04T00:00").status() == 200
     expect starts_of(clerk, entered) == "03-02T09:00 03-04T09:00"
     expect expected_date(clerk, "east") == `"2027-03-04"`
@@ -1136,7 +1130,8 @@ test "work upstream waits for a closed road downstream, and other work fills the
     enter_main_road(office)
     a = complain(clerk, "A")
     expect report(crew, a, "still_blocked").status() == 201
-    entered = [a] + complain_of(clerk, "K X")
+    wait(1m)
+    entered = [a] + complain_in_turn(clerk, "K X")
     expect starts_of(clerk, entered) == "03-02T11:00 03-02T09:00 03-02T13:00"
     expect close(office, "c", "03-02T00:00", "03-03T00:00", "road main").status() == 200
     expect starts_of(clerk, entered) == "03-03T11:00 03-03T09:00 03-02T09:00"
@@ -1148,7 +1143,7 @@ test "complaints are still merged at a manhole whose road is closed" {
     Town { office, clerk, .. } = open_town_at_four()
     enter_main_road(office)
     expect close(office, "c", "03-02T00:00", "03-03T00:00", "road main").status() == 200
-    entered = complain_of(clerk, "A B")
+    entered = complain_in_turn(clerk, "A B")
     expect planned(clerk) == "J" and starts_of(clerk, entered) == "03-03T09:00 03-03T09:00"
   })
 }
@@ -1177,8 +1172,8 @@ test "neither a closure nor a change of shifts drops a booking that has ended" {
   })
 }
 
-// Complains about each manhole in turn, a minute apart.
-fn complain_slowly(client: TestClient, manholes: Str) -> List<Reply> {
+// Complains about each manhole, a minute apart.
+fn complain_in_turn(client: TestClient, manholes: Str) -> List<Reply> {
   manholes.words().map(manhole => {
     form = json.object().put("manhole", manhole).put("note", "Near {manhole}")
     entered = client.post("/complaints", form.finish())
@@ -1200,7 +1195,7 @@ fn visit_of(client: TestClient, shown: Reply) -> Reply {
 test "a corrected complaint keeps its place, and shows where it was first entered" {
   with_server(() => {
     Town { clerk, crew, .. } = open_town_at_four()
-    [x, y] = complain_slowly(crew, "X Y") else panic("there are two")
+    [x, y] = complain_in_turn(crew, "X Y") else panic("there are two")
     expect starts_of(clerk, [x, y]) == "03-02T09:00 03-02T11:00"
     corrected = correct(clerk, x, "A")
     expect corrected.status() == 200 and corrected.body == latest(clerk, x).body
@@ -1225,7 +1220,7 @@ test "a corrected complaint keeps its place, and shows where it was first entere
 test "a corrected complaint is merged with its new neighbour's" {
   with_server(() => {
     Town { clerk, .. } = open_town_at_four()
-    [x, y, b] = complain_slowly(clerk, "X Y B") else panic("there are three")
+    [x, y, b] = complain_in_turn(clerk, "X Y B") else panic("there are three")
     expect correct(clerk, x, "A").text_at("visit.id") == latest(clerk, b).text_at("visit.id")
     expect planned(clerk) == "J Y" and starts_of(clerk, [x, y]) == "03-02T09:00 03-02T11:00"
     expect latest(clerk, each(x, b)).text_at("waiting_since") == x.text_at("entered_at")
@@ -1235,7 +1230,7 @@ test "a corrected complaint is merged with its new neighbour's" {
 test "a correction undoes a merge, and both complaints keep the merged waiting time" {
   with_server(() => {
     Town { clerk, .. } = open_town_at_four()
-    [a, y, b] = complain_slowly(clerk, "A Y B") else panic("there are three")
+    [a, y, b] = complain_in_turn(clerk, "A Y B") else panic("there are three")
     expect b.text_at("visit.manhole") == "J" and correct(clerk, a, "X").status() == 200
     expect visit_of(clerk, b).text_at("status") == "cancelled"
     expect planned(clerk) == "B X Y"
@@ -1247,7 +1242,7 @@ test "a correction undoes a merge, and both complaints keep the merged waiting t
 test "a complaint that's corrected there and back doesn't jump another ward's queue" {
   with_server(() => {
     Town { clerk, crew, .. } = open_town_at_four()
-    [c, w, x] = complain_slowly(crew, "C W X") else panic("there are three")
+    [c, w, x] = complain_in_turn(crew, "C W X") else panic("there are three")
     merged = correct(clerk, x, "A")
     expect merged.text_at("visit.id") == latest(clerk, c).text_at("visit.id")
     expect merged.text_at("visit.manhole") == "K"
@@ -1261,7 +1256,7 @@ test "a complaint that's corrected there and back doesn't jump another ward's qu
 test "a corrected complaint leaves a merged waiting time behind, unless it isn't moved" {
   with_server(() => {
     Town { clerk, .. } = open_town_at_four()
-    [a, y, b] = complain_slowly(clerk, "A Y B") else panic("there are three")
+    [a, y, b] = complain_in_turn(clerk, "A Y B") else panic("there are three")
     expect b.text_at("visit.manhole") == "J"
       and b.text_at("waiting_since") == written("03-01T16:00")
     expect correct(clerk, b, "B").body == b.body
@@ -1296,7 +1291,7 @@ test "only the office or a crew moves a complaint between wards" {
 test "a correction begins the search afresh, unless it names the same manhole" {
   with_server(() => {
     Town { clerk, crew, .. } = open_town_at_four()
-    [a, b] = complain_slowly(clerk, "A B") else panic("there are two")
+    [a, b] = complain_in_turn(clerk, "A B") else panic("there are two")
     expect report(crew, a, "cleared").status() == 201 and planned(clerk) == "A B"
     visits = clerk.get("/visits").body
     for (entered, manhole) in [(a, "A"), (b, "B")] {
@@ -1319,10 +1314,10 @@ test "only a later report closes a corrected complaint, as if it had always been
     wait_until("03-01T16:20")
     expect correct(clerk, x, "Y").text_at("status") == "open"
     expect report_clear(crew, "X").status() == 201
-    expect report_clear_at(crew, "Y", written("03-01T15:59")).status() == 201
+    expect report_clear(crew, "Y", written("03-01T15:59")).status() == 201
     expect status_of(clerk, [x]) == "open"
 
-    expect report_clear_at(crew, "Y", written("03-01T16:15")).status() == 201
+    expect report_clear(crew, "Y", written("03-01T16:15")).status() == 201
     closed = latest(clerk, x)
     expect closed.text_at("status") == "closed"
     expect correct(clerk, x, each("A", "Y")).status() == 409
@@ -1333,7 +1328,7 @@ test "only a later report closes a corrected complaint, as if it had always been
 test "a correction leaves work that has begun or ended, if that could still explain it" {
   with_server(() => {
     Town { clerk, .. } = open_town_at_four()
-    entered = complain_slowly(clerk, each("A B", "J"))
+    entered = complain_in_turn(clerk, each("A B", "J"))
     before = latest(clerk, entered[0])
     wait_until(each("03-02T10:00", "03-02T12:00"))
     expect correct(clerk, entered[0], "B").json_at("visit") == before.json_at("visit")
@@ -1356,9 +1351,8 @@ test "a correction drops work that has begun or ended in the wrong street" {
 test "a blockage stays in the book when its last complaint is corrected, until it's reported clear" {
   with_server(() => {
     Town { clerk, crew, .. } = open_town_at_four()
-    [first, second] = complain_slowly(clerk, "X X") else panic("there are two")
-    path = "/visits/{first.text_at("visit.id")}/report"
-    found = crew.post(path, `{"finding":"still_blocked","note":"Roots"}`)
+    [first, second] = complain_in_turn(clerk, "X X") else panic("there are two")
+    found = report_shown(crew, first, "still_blocked", note: "Roots")
     expect correct(clerk, first, "Y").status() == 200
     expect clerk.get("/complaints").int_at("items.size") == 2
 
@@ -1387,12 +1381,9 @@ fn newest_complaint(client: TestClient) -> Reply {
 test "a blockage further down stays in the book when its overflows are clear" {
   with_server(() => {
     Town { clerk, crew, .. } = open_town_at_four()
-    [a, b] = complain_slowly(clerk, "A B") else panic("there are two")
+    [a, b] = complain_in_turn(clerk, "A B") else panic("there are two")
     wait_until("03-02T10:30")
-    found = crew.post(
-      "/visits/{b.text_at("visit.id")}/report",
-      `{"finding":"blocked_downstream","also_clear":["A","B"],"note":"Backed up"}`,
-    )
+    found = report_shown(crew, b, "blocked_downstream", ["A", "B"], note: "Backed up")
     expect status_of(clerk, [a, b]) == "closed closed" and planned(clerk) == "K"
     entered = newest_complaint(clerk)
     expect entered.text_at("manhole") == "J" and entered.text_at("note") == "Backed up"
@@ -1415,7 +1406,7 @@ test "a blockage further down stays in the book when its overflows are clear" {
 test "a blockage further down shares its overflows' visit and waiting time, and outlasts them" {
   with_server(() => {
     Town { clerk, crew, .. } = open_town_at_four()
-    [a, _] = complain_slowly(clerk, "A B") else panic("there are two")
+    [a, _] = complain_in_turn(clerk, "A B") else panic("there are two")
     wait_until("03-02T10:30")
     expect report(crew, a, "blocked_downstream").status() == 201 and planned(clerk) == "K"
     shown = latest(clerk, a)
@@ -1446,7 +1437,7 @@ test "a stale report of clear doesn't erase a blockage further down" {
       start([])
     }
 
-    refused = report_clear_at(crew, "J", written("03-02T11:30"))
+    refused = report_clear(crew, "J", written("03-02T11:30"))
     expect refused.status() == 409 and refused.contains("stale_report")
     expect latest(clerk, entered).body == shown.body
 
@@ -1498,7 +1489,7 @@ test "a complaint that the service entered for a blockage can't be corrected" {
     town = open_town_at_four()
     finding = each("blocked_downstream", "still_blocked")
     if each("by a report", "by a correction") == "by a report" {
-      [a, _] = complain_slowly(town.clerk, "A B") else panic("there are two")
+      [a, _] = complain_in_turn(town.clerk, "A B") else panic("there are two")
       wait_until("03-02T10:30")
       expect report(town.crew, a, finding, ["A", "B"]).status() == 201
     } else {
@@ -1539,7 +1530,7 @@ test "a crew at work keeps its booking, without the team, when its road stops ne
   with_server(() => {
     Town { office, clerk, crew } = open_town_at_four()
     enter_traffic(office)
-    [a, x] = complain_slowly(clerk, "A X") else panic("there are two")
+    [a, x] = complain_in_turn(clerk, "A X") else panic("there are two")
     expect a.text_at("visit.booking.traffic_team") == "police"
     wait_until("03-02T10:50")
     b = complain(clerk, "B")
@@ -1549,8 +1540,7 @@ test "a crew at work keeps its booking, without the team, when its road stops ne
     expect not clerk.get("/visits").contains("police")
 
     wait_until("03-02T11:05")
-    path = "/visits/{a.text_at("visit.id")}/report"
-    expect crew.post(path, `{"finding":"cleared"}`).status() == 201
+    expect report_shown(crew, a, "cleared").status() == 201
     expect status_of(clerk, [a]) == "closed"
   })
 }
@@ -1559,7 +1549,7 @@ test "a crew that's about to set out keeps its booking when the job gets easier"
   with_server(() => {
     Town { office, clerk, .. } = open_town_at_four()
     enter_traffic(office)
-    [a, x] = complain_slowly(clerk, "A X") else panic("there are two")
+    [a, x] = complain_in_turn(clerk, "A X") else panic("there are two")
     wait_until("03-02T08:50")
     changed = match each("help", "time") {
       "help" => put_road(office, "lane", "09:00", "17:00")
@@ -1574,7 +1564,7 @@ test "a crew that's about to set out keeps its booking when the job gets easier"
 test "a crew at work keeps its booking when the job takes less time, but not when it takes more" {
   with_server(() => {
     Town { office, clerk, crew } = open_town_at_four()
-    [a, _] = complain_slowly(clerk, "A X") else panic("there are two")
+    [a, _] = complain_in_turn(clerk, "A X") else panic("there are two")
     wait_until("03-02T10:50")
     b = complain(clerk, "B")
     minutes = each(90, 150)
@@ -1589,15 +1579,14 @@ test "a crew at work keeps its booking when the job takes less time, but not whe
     start([])
     expect span_of(log_in("clerk"), a) == "03-02T09:00 to 11:00"
     wait_until("03-02T11:05")
-    path = "/visits/{a.text_at("visit.id")}/report"
-    expect crew.post(path, `{"finding":"cleared"}`).status() == 201
+    expect report_shown(crew, a, "cleared").status() == 201
   })
 }
 
 test "a later booking follows a cut in its work at once" {
   with_server(() => {
     Town { office, clerk, .. } = open_town_at_four()
-    [a, x] = complain_slowly(clerk, "A X") else panic("there are two")
+    [a, x] = complain_in_turn(clerk, "A X") else panic("there are two")
     wait_until("03-01T16:10")
     expect put_manhole(office, "A", "J", work_minutes: 90).status() == 200
     expect span_of(clerk, a) == "03-02T09:00 to 10:30" and start_of(clerk, x) == "03-02T10:30"
@@ -1672,10 +1661,10 @@ test "complaints that are entered at once still share one visit" {
 test "when two report on the same visit, only one is accepted" {
   with_server(() => {
     Town { office, clerk, crew } = open_town()
-    path = "/visits/{complain(clerk, "A").text_at("visit.id")}/report"
+    shown = complain(clerk, "A")
     callers = [crew, office]
     statuses = simulate(only: [], () => {
-      tasks.map_index(2, at => callers[at].post(path, `{"finding":"blocked_downstream"}`).status())
+      tasks.map_index(2, at => report_shown(callers[at], shown, "blocked_downstream").status())
     })
 
     expect statuses.has(201) and statuses.has(409)
@@ -1687,11 +1676,11 @@ test "a complaint that races two late reports stays open, and the blockage is en
   with_server(() => {
     Town { clerk, crew, .. } = open_town_at_four()
     _ = complain(clerk, "A")
-    path = "/visits/{complain(clerk, "B").text_at("visit.id")}/report"
+    shown = complain(clerk, "B")
     wait_until("03-02T13:30")
     replies = simulate(only: [], () => tasks.map_index(3, at => match at {
-      0 => crew.post(path, `{"finding":"still_blocked","also_clear":["A","B"]}`)
-      1 => crew.post(path, `{"finding":"still_blocked","also_clear":["B","A"]}`)
+      0 => report_shown(crew, shown, "still_blocked", ["A", "B"])
+      1 => report_shown(crew, shown, "still_blocked", ["B", "A"])
       else => complain(clerk, "A")
     }))
 
