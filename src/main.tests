@@ -2,20 +2,20 @@
 // 2027-03-01, just after 14:30 in Kerala.
 import json
 import tasks
-import time
 import server/access_test { Customer }
 import server/request_search
-import server/scenarios { Reply, TestClient, anonymous, as_user, kill, start, wait }
+import server/scenarios { Reply, TestClient, anonymous, kill, start, wait }
+import ./scenes/helpers {
+  add_staff, broken_robot, close, complain, complain_in_turn, correct, enter_fleet,
+  enter_long_sewer, enter_map, expected_date, latest, log_in, newest_complaint, open_town,
+  open_town_at_four, planned, put_manhole, put_road, put_shifts, report, report_clear, report_shown,
+  shift, small_robot, start_of, starts_of, status_of, Town, truck, visit_of, wait_until, written,
+}
 
 with scenarios
 
 fn with_server(scene: fn()) {
   scenarios.run(main, settings: ["OFFICE_NAME=office", "OFFICE_PASSWORD=office password"], scene)
-}
-
-fn log_in(name: Str) -> TestClient {
-  as_user(name)
-    .with_login(anonymous().post("/login", "name={name}&password={name}+password", :form))
 }
 
 test "the office names a ward, and a stranger can't" {
@@ -24,14 +24,6 @@ test "the office names a ward, and a stranger can't" {
     expect office.put("/wards/east", `{"name":"കിഴക്കേക്കോട്ട"}`).text_at("name") == "കിഴക്കേക്കോട്ട"
     expect office.put("/wards/east", `{"name":""}`).status() == 400
     expect anonymous().put("/wards/east", `{"name":"East"}`).status() == 401
-  })
-}
-
-fn add_staff(office: TestClient, name: Str, ward: Str?) -> Reply {
-  form = json.object().put("name", name).put("password", "{name} password")
-  office.post("/staff", match ward {
-    some(id) => form.put("job", "clerk").put("ward", id).finish()
-    none => form.put("job", "crew").finish()
   })
 }
 
@@ -62,16 +54,6 @@ test "a crew replaces the password that the office gave it" {
   })
 }
 
-const every_day = `["mon","tue","wed","thu","fri","sat","sun"]`
-
-fn put_road(office: TestClient, id: Str, from: Str, to: Str, needs_help: Bool = false) -> Reply {
-  hours = `[{"days":` + every_day + `,"from":"` + from + `","to":"` + to + `"}]`
-  office.put(
-    "/roads/{id}",
-    `{"name":"Road","hours":` + hours + ",\"needs_traffic_help\":{needs_help}}",
-  )
-}
-
 test "a road keeps its permitted hours, and roads are listed in pages" {
   with_server(() => {
     office = log_in("office")
@@ -85,48 +67,6 @@ test "a road keeps its permitted hours, and roads are listed in pages" {
     expect second.text_at("items.0.hours.0.to") == "05:00"
     expect second.json_at("items.0.needs_traffic_help") == "true"
   })
-}
-
-fn put_manhole(
-  office: TestClient,
-  id: Str,
-  drains_to: Str?,
-  ward: Str = "east",
-  road: Str = "lane",
-  opening_mm: Int = 600,
-  depth_mm: Int = 3_000,
-  work_minutes: Int? = none,
-) -> Reply {
-  var form = json.object()
-    .put("ward", ward)
-    .put("road", road)
-    .put("opening_mm", opening_mm)
-    .put("depth_mm", depth_mm)
-  if work_minutes is some(minutes) { form = form.put("work_minutes", minutes) }
-  office.put("/manholes/{id}", match drains_to {
-    some(below) => form.put("drains_to", below).finish()
-    none => form.finish()
-  })
-}
-
-// Enters the map that every scene begins with. C and W are in the west ward, and the rest are in
-// the east. All are on the road "lane", where work is permitted from 09:00 to 17:00.
-//
-//     A ─┬─ J ─┬─ K ── OUT        W, X, Y and Z, which drain nowhere
-//     B ─┘  C ─┘
-fn enter_map(office: TestClient) {
-  for ward in ["east", "west"] {
-    expect office.put("/wards/{ward}", `{"name":"Ward"}`).status() == 200
-  }
-
-  expect put_road(office, "lane", "09:00", "17:00").status() == 200
-  for id in ["OUT", "X", "Y", "Z"] { expect put_manhole(office, id, none).status() == 200 }
-  for (id, below) in [("K", "OUT"), ("J", "K"), ("A", "J"), ("B", "J")] {
-    expect put_manhole(office, id, below).status() == 200
-  }
-
-  expect put_manhole(office, "C", "K", ward: "west").status() == 200
-  expect put_manhole(office, "W", none, ward: "west").status() == 200
 }
 
 test "the pipe map has no loops and no loose ends" {
@@ -146,13 +86,6 @@ test "the pipe map has no loops and no loose ends" {
   })
 }
 
-const small_robot = `{"kind":"robot","min_opening_mm":500,"max_depth_mm":4000}`
-
-fn enter_fleet(office: TestClient) {
-  expect office.put("/fleet/robot-1", small_robot).status() == 200
-  expect office.put("/fleet/truck-1", `{"kind":"truck"}`).status() == 200
-}
-
 test "the fleet has robots, trucks and traffic teams, and no one to send down" {
   with_server(() => {
     office = log_in("office")
@@ -165,15 +98,6 @@ test "the fleet has robots, trucks and traffic teams, and no one to send down" {
     listed = office.get("/fleet")
     expect listed.int_at("units.size") == 1 and listed.int_at("units.0.max_depth_mm") == 4_000
   })
-}
-
-fn shift(from: Str, to: Str, days: Str = every_day) -> Text {
-  `{"days":` + days + `,"from":"` + from + `","to":"` + to + `"}`
-}
-
-// `unit` is the JSON of a unit that has no shifts.
-fn put_shifts(office: TestClient, id: Str, unit: Str, shifts: [Text]) -> Reply {
-  office.put("/fleet/{id}", `{"shifts":[` + shifts.join(",") + `],` + unit[1..])
 }
 
 test "a unit has up to 28 shifts, and keeps them until it's put without them" {
@@ -199,22 +123,6 @@ test "a unit has up to 28 shifts, and keeps them until it's put without them" {
   })
 }
 
-// The clerk is the east ward's.
-data Town { office: TestClient, clerk: TestClient, crew: TestClient }
-
-fn open_town() -> Town {
-  office = log_in("office")
-  enter_map(office)
-  enter_fleet(office)
-  expect add_staff(office, "clerk", "east").status() == 201
-  expect add_staff(office, "crew", none).status() == 201
-  Town { office, clerk: log_in("clerk"), crew: log_in("crew") }
-}
-
-fn complain(client: TestClient, manhole: Str) -> Reply {
-  client.post("/complaints", json.object().put("manhole", manhole).finish())
-}
-
 test "a clerk enters overflows in their own ward, and a crew anywhere" {
   with_server(() => {
     Town { clerk, crew, .. } = open_town()
@@ -231,19 +139,6 @@ test "a clerk enters overflows in their own ward, and a crew anywhere" {
     west = clerk.get("/complaints?ward=west")
     expect west.int_at("items.size") == 1 and west.text_at("items.0.manhole") == "C"
   })
-}
-
-// The manholes of the open visits, in the order that they're listed.
-fn planned(client: TestClient) -> Text {
-  listed = client.get("/visits")
-  List
-    .filled_by(listed.int_at("visits.size"), at => listed.text_at("visits.{at}.manhole"))
-    .join(" ")
-}
-
-// The complaint as it is now.
-fn latest(client: TestClient, entered: Reply) -> Reply {
-  client.get("/complaints/{entered.text_at("id")}")
 }
 
 test "complaints from two streets become one visit, with the older one's waiting time" {
@@ -263,13 +158,6 @@ test "complaints from two streets become one visit, with the older one's waiting
     expect clerk.get("/visits/{first.text_at("visit.id")}").text_at("merged_into") == shared
     expect clerk.get("/visits/{shared}").json_at("locations") == `["A","B"]`
   })
-}
-
-// Adds X1, which drains to X, then X2, which drains to X1, and so on.
-fn enter_long_sewer(office: TestClient, pipes: Int) {
-  for n in 1..=pipes {
-    expect put_manhole(office, "X{n}", if n == 1 { "X" } else { "X{n - 1}" }).status() == 200
-  }
 }
 
 test "a complaint is traced ten pipes downstream, and no further" {
@@ -298,11 +186,6 @@ test "correcting a pipe traces its complaints again" {
     expect put_manhole(office, "B", "X").status() == 200
     expect planned(clerk) == "A B"
   })
-}
-
-// When the complaint's visit starts, as in "03-01T15:15".
-fn start_of(client: TestClient, entered: Reply) -> Text {
-  "{latest(client, entered).text_at("visit.booking.start")[5..16]}"
 }
 
 test "a visit gets the robot and a truck, within the road's hours" {
@@ -453,12 +336,6 @@ test "a visit whose booking is dropped after its crew set out can be merged agai
   })
 }
 
-fn report_clear(crew: TestClient, manhole: Str, seen_at: Str? = none) -> Reply {
-  var form = json.object()
-  if seen_at is some(given) { form = form.put("seen_at", given) }
-  crew.post("/manholes/{manhole}/clear", form.finish())
-}
-
 test "a complaint stays open until its own location is reported clear" {
   with_server(() => {
     Town { clerk, crew, .. } = open_town()
@@ -491,33 +368,6 @@ test "a merged complaint keeps the older waiting time after that one is closed" 
     expect latest(clerk, last).text_at("waiting_since") == first.text_at("entered_at")
     expect planned(clerk) == "B X"
   })
-}
-
-// Reports on the visit that the reply showed, even if its complaint has another by now.
-fn report_shown(
-  crew: TestClient,
-  shown: Reply,
-  finding: Str,
-  also_clear: List<Text>? = none,
-  seen_at: Str? = none,
-  note: Str? = none,
-) -> Reply {
-  var form = json.object().put("finding", finding)
-  if also_clear is some(given) { form = form.put("also_clear", given) }
-  if seen_at is some(given) { form = form.put("seen_at", given) }
-  if note is some(given) { form = form.put("note", given) }
-  crew.post("/visits/{shown.text_at("visit.id")}/report", form.finish())
-}
-
-// Reports on the visit that the complaint has now.
-fn report(
-  crew: TestClient,
-  entered: Reply,
-  finding: Str,
-  also_clear: List<Text> = [],
-  seen_at: Str? = none,
-) -> Reply {
-  report_shown(crew, latest(crew, entered), finding, also_clear, seen_at)
 }
 
 test "one visit closes the complaints that its crew checked, and adds a visit for the other" {
@@ -599,11 +449,6 @@ test "a report that makes no sense changes nothing" {
   })
 }
 
-// As JSON.
-fn expected_date(client: TestClient, ward: Str) -> Text {
-  client.get("/wards/{ward}").json_at("expected_date")
-}
-
 test "each ward's expected date follows the crews' reports" {
   with_server(() => {
     Town { office, clerk, crew } = open_town()
@@ -654,26 +499,6 @@ test "a visit that gets no report is booked again, even if the server was down" 
     expect start_of(clerk, entered) == "03-06T09:00"
     expect expected_date(clerk, "east") == `"2027-03-06"`
   })
-}
-
-// Takes a time in Kerala such as "03-02T11:00", and writes it as replies do.
-fn written(day_and_time: Str) -> Text { "2027-{day_and_time}:00+05:30" }
-
-// Stops in the middle of that minute's first second.
-fn wait_until(day_and_time: Str) {
-  moment = time.parse(written(day_and_time)) else panic("that's a time")
-  wait(moment + 500ms - Clock.now())
-}
-
-// It's Monday at 16:00, so the first visit will be on Tuesday from 09:00 to 11:00.
-fn open_town_at_four() -> Town {
-  town = open_town()
-  wait_until("03-01T16:00")
-  town
-}
-
-fn status_of(client: TestClient, entered: [Reply]) -> Text {
-  entered.map(each => latest(client, each).text_at("status")).join(" ")
 }
 
 test "a late report doesn't close an overflow that came after the visit" {
@@ -773,8 +598,6 @@ test "a complaint that comes in after its visit has ended gives its ward no date
     expect expected_date(clerk, "west") == `"2027-03-03"`
   })
 }
-
-const broken_robot = `{"kind":"robot","min_opening_mm":500,"max_depth_mm":4000,"in_service":false}`
 
 test "work that has ended stands when its robot breaks down, until it's reported or missed" {
   with_server(() => {
@@ -925,12 +748,6 @@ test "a report that's stale by its visit's booked end names each manhole to leav
   })
 }
 
-const truck = `{"kind":"truck"}`
-
-fn starts_of(client: TestClient, entered: [Reply]) -> Text {
-  entered.map(each => start_of(client, each)).join(" ")
-}
-
 test "visits keep to the shifts that their units share, and come forward when those widen" {
   with_server(() => {
     Town { office, clerk, .. } = open_town_at_four()
@@ -999,15 +816,6 @@ test "a change of shifts drops a booking that's under way" {
     shorter = [shift("08:00", "10:59"), shift("13:00", "17:00")]
     expect put_shifts(office, "truck-1", truck, shorter).status() == 200
     expect start_of(clerk, x) == "03-02T13:00"
-  })
-}
-
-// `of` is "" for the whole town, or as in "road lane". Times are as `written` takes them.
-fn close(office: TestClient, id: Str, from: Str, to: Str, of: Str = "") -> Reply {
-  form = json.object().put("from", written(from)).put("to", written(to))
-  office.put("/closures/{id}", match of.cut(' ') {
-    (field, some(name)) => form.put(field, name).finish()
-    else => form.finish()
   })
 }
 
@@ -1170,26 +978,6 @@ test "neither a closure nor a change of shifts drops a booking that has ended" {
     expect complain(clerk, "Y").text_at("visit.reason") == "no_shared_shift"
     expect report(crew, x, "cleared").status() == 201
   })
-}
-
-// Complains about each manhole, a minute apart.
-fn complain_in_turn(client: TestClient, manholes: Str) -> List<Reply> {
-  manholes.words().map(manhole => {
-    form = json.object().put("manhole", manhole).put("note", "Near {manhole}")
-    entered = client.post("/complaints", form.finish())
-    wait(1m)
-    entered
-  })
-}
-
-fn correct(client: TestClient, entered: Reply, manhole: Str) -> Reply {
-  form = json.object().put("manhole", manhole)
-  client.post("/complaints/{entered.text_at("id")}/correct", form.finish())
-}
-
-// The visit that the reply showed, as it is now.
-fn visit_of(client: TestClient, shown: Reply) -> Reply {
-  client.get("/visits/{shown.text_at("visit.id")}")
 }
 
 test "a corrected complaint keeps its place, and shows where it was first entered" {
@@ -1370,12 +1158,6 @@ test "a blockage stays in the book when its last complaint is corrected, until i
     expect correct(clerk, blockage, "Y").text_at("error") == "complaint_closed"
     expect correct(clerk, complain(clerk, "X"), "Y").status() == 200 and planned(clerk) == "Y"
   })
-}
-
-// The open complaint that was entered last.
-fn newest_complaint(client: TestClient) -> Reply {
-  open = client.get("/complaints")
-  client.get("/complaints/{open.text_at("items.{open.int_at("items.size") - 1}.id")}")
 }
 
 test "a blockage further down stays in the book when its overflows are clear" {
