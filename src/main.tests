@@ -14,178 +14,8 @@ import ./scenes/helpers {
 
 with scenarios
 
-fn with_server(scene: fn()) {
+pub fn with_server(scene: fn()) {
   scenarios.run(main, settings: ["OFFICE_NAME=office", "OFFICE_PASSWORD=office password"], scene)
-}
-
-test "the office names a ward, and a stranger can't" {
-  with_server(() => {
-    office = log_in("office")
-    expect office.put("/wards/east", `{"name":"കിഴക്കേക്കോട്ട"}`).text_at("name") == "കിഴക്കേക്കോട്ട"
-    expect office.put("/wards/east", `{"name":""}`).status() == 400
-    expect anonymous().put("/wards/east", `{"name":"East"}`).status() == 401
-  })
-}
-
-test "the office adds and dismisses staff" {
-  with_server(() => {
-    office = log_in("office")
-    expect add_staff(office, "meera", "east").status() == 400
-    expect office.put("/wards/east", `{"name":"East"}`).status() == 200
-    id = add_staff(office, "meera", "east").text_at("id")
-    expect add_staff(office, "meera", none).status() == 409
-    expect office.get("/staff").text_at("staff.0.ward") == "east"
-
-    meera = log_in("meera")
-    expect add_staff(meera, "friend", none).status() == 403
-    expect office.delete("/staff/{id}").status() == 204
-    expect meera.post("/logout", "").status() == 401
-    expect office.get("/staff").int_at("staff.size") == 0
-  })
-}
-
-test "a crew replaces the password that the office gave it" {
-  with_server(() => {
-    expect add_staff(log_in("office"), "crew", none).status() == 201
-    change = `{"old_password":"crew password","new_password":"only we know this"}`
-    expect log_in("crew").post("/password", change).status() == 200
-    expect anonymous().post("/login", "name=crew&password=crew+password", :form).status() == 401
-    expect anonymous().post("/login", "name=crew&password=only+we+know+this", :form).status() == 200
-  })
-}
-
-test "a road keeps its permitted hours, and roads are listed in pages" {
-  with_server(() => {
-    office = log_in("office")
-    expect put_road(office, "market", "22:00", "05:00", needs_help: true).status() == 200
-    expect put_road(office, "lane", "09:00", "17:00").status() == 200
-    expect put_road(office, "lane", "09:00", "25:00").status() == 400
-
-    first = office.get("/roads?limit=1")
-    expect first.int_at("items.size") == 1 and first.text_at("items.0.hours.0.to") == "17:00"
-    second = office.get("/roads?limit=1&from={first.text_at("next")}")
-    expect second.text_at("items.0.hours.0.to") == "05:00"
-    expect second.json_at("items.0.needs_traffic_help") == "true"
-  })
-}
-
-test "the pipe map has no loops and no loose ends" {
-  with_server(() => {
-    office = log_in("office")
-    enter_map(office)
-    expect put_manhole(office, "OUT", "A").status() == 409
-    expect put_manhole(office, "A", "A").status() == 409
-    expect put_manhole(office, "NEW", "NEW").status() == 400
-    expect put_manhole(office, "NEW", "A", ward: "north").status() == 400
-    expect put_manhole(office, "NEW", "A", road: "bypass").status() == 400
-    expect put_manhole(office, "NEW", "A", depth_mm: 0).status() == 400
-    expect office.get("/manholes").int_at("items.size") == 10
-
-    expect put_manhole(office, "A", "B").status() == 200
-    expect office.get("/manholes/A").text_at("drains_to") == "B"
-  })
-}
-
-test "the fleet has robots, trucks and traffic teams, and no one to send down" {
-  with_server(() => {
-    office = log_in("office")
-    enter_fleet(office)
-    expect office.put("/fleet/diver", `{"kind":"person"}`).status() == 400
-    expect office.put("/fleet/robot-2", `{"kind":"robot","max_depth_mm":4000}`).status() == 400
-    expect office.delete("/fleet/truck-1").status() == 204
-    expect office.delete("/fleet/truck-1").status() == 404
-
-    listed = office.get("/fleet")
-    expect listed.int_at("units.size") == 1 and listed.int_at("units.0.max_depth_mm") == 4_000
-  })
-}
-
-test "a unit has up to 28 shifts, and keeps them until it's put without them" {
-  with_server(() => {
-    office = log_in("office")
-    night = shift("22:00", "06:00", `["sun"]`)
-    expect put_shifts(office, "r", small_robot, List.filled(28, night)).int_at("shifts.size") == 28
-    expect put_shifts(office, "r", small_robot, []).json_at("shifts") == "[]"
-    expect put_shifts(office, "r", small_robot, [night]).json_at("shifts.0") == night
-    for bad in [
-      List.filled(29, night),
-      [shift("09:00", "09:00")],
-      [shift("09:00", "17:00", "[]")],
-    ] {
-      expect put_shifts(office, "r", small_robot, bad).status() == 400
-    }
-
-    kill()
-    start([])
-    expect office.get("/fleet").json_at("units.0.shifts") == "[{night}]"
-    expect office.put("/fleet/r", small_robot).status() == 200
-    expect not office.get("/fleet").contains("shifts")
-  })
-}
-
-test "a clerk enters overflows in their own ward, and a crew anywhere" {
-  with_server(() => {
-    Town { clerk, crew, .. } = open_town()
-    entered = clerk.post("/complaints", `{"manhole":"A","note":"Outside the school"}`)
-    expect entered.status() == 201
-    expect entered.text_at("entered_at").starts_with("2027-03-01T14:30:")
-    expect entered.text_at("entered_at").ends_with("+05:30")
-    expect clerk.get("/complaints/{entered.text_at("id")}").text_at("note") == "Outside the school"
-
-    expect complain(clerk, "C").status() == 403
-    expect complain(clerk, "NOWHERE").status() == 400
-    expect complain(crew, "C").status() == 201
-    expect clerk.get("/complaints").int_at("items.size") == 2
-    west = clerk.get("/complaints?ward=west")
-    expect west.int_at("items.size") == 1 and west.text_at("items.0.manhole") == "C"
-  })
-}
-
-test "complaints from two streets become one visit, with the older one's waiting time" {
-  with_server(() => {
-    Town { clerk, .. } = open_town()
-    first = complain(clerk, "A")
-    expect first.text_at("visit.manhole") == "A"
-    wait(10m)
-    second = complain(clerk, "B")
-    expect second.text_at("entered_at") != first.text_at("entered_at")
-    expect second.text_at("waiting_since") == first.text_at("entered_at")
-
-    _ = complain(clerk, "X")
-    expect planned(clerk) == "J X"
-    shared = second.text_at("visit.id")
-    expect latest(clerk, first).text_at("visit.id") == shared
-    expect clerk.get("/visits/{first.text_at("visit.id")}").text_at("merged_into") == shared
-    expect clerk.get("/visits/{shared}").json_at("locations") == `["A","B"]`
-  })
-}
-
-test "a complaint is traced ten pipes downstream, and no further" {
-  with_server(() => {
-    Town { office, clerk, .. } = open_town()
-    enter_long_sewer(office, 11)
-    _ = complain(clerk, "X")
-    expect complain(clerk, "X10").text_at("visit.manhole") == "X"
-    expect complain(clerk, "X11").text_at("visit.manhole") == "X11"
-  })
-}
-
-test "complaints are merged below a junction that no robot fits" {
-  with_server(() => {
-    Town { office, clerk, .. } = open_town()
-    for manhole in ["A", "B"] { _ = complain(clerk, manhole) }
-    expect put_manhole(office, "J", "K", opening_mm: 499).status() == 200
-    expect planned(clerk) == "K"
-  })
-}
-
-test "correcting a pipe traces its complaints again" {
-  with_server(() => {
-    Town { office, clerk, .. } = open_town()
-    for manhole in ["A", "B"] { _ = complain(clerk, manhole) }
-    expect put_manhole(office, "B", "X").status() == 200
-    expect planned(clerk) == "A B"
-  })
 }
 
 test "a visit gets the robot and a truck, within the road's hours" {
@@ -240,18 +70,6 @@ test "a busy road waits for traffic help, and is then booked at night" {
   })
 }
 
-test "a neighbour's complaint doesn't strand mine at a junction where no work can be booked" {
-  with_server(() => {
-    Town { office, clerk, .. } = open_town()
-    (closes, needs_help) = each(("10:00", false), ("17:00", true))
-    expect put_road(office, "main", "09:00", closes, needs_help).status() == 200
-    expect put_manhole(office, "J", "K", road: "main").status() == 200
-    first = complain(clerk, "A")
-    _ = complain(clerk, "B")
-    expect planned(clerk) == "K" and start_of(clerk, first) == "03-02T09:00"
-  })
-}
-
 test "a manhole that's too deep waits for a robot that reaches" {
   with_server(() => {
     Town { office, clerk, .. } = open_town()
@@ -291,51 +109,6 @@ test "a new complaint doesn't jump the queue for an old one upstream that it isn
   })
 }
 
-test "merging doesn't call back a crew that has set out" {
-  with_server(() => {
-    Town { clerk, .. } = open_town()
-    first = complain(clerk, "A")
-    wait(19h)  // It's 09:30 on Tuesday.
-    expect complain(clerk, "A").text_at("visit.id") == first.text_at("visit.id")
-    second = complain(clerk, "B")
-    expect planned(clerk) == "A B"
-    expect start_of(clerk, first) == "03-02T09:00" and start_of(clerk, second) == "03-02T11:00"
-  })
-}
-
-test "a merged visit isn't broken up because a crew sets out for another manhole" {
-  with_server(() => {
-    Town { office, clerk, .. } = open_town()
-    enter_long_sewer(office, 12)
-    for manhole in ["X3", "X12", "X"] { _ = complain(clerk, manhole) }
-    expect planned(clerk) == "X X3"
-    wait(19h)
-    _ = complain(clerk, "A")  // in another sewer
-    expect planned(clerk) == "X X3 A"
-  })
-}
-
-test "complaints aren't left at a junction where the crew finds that the robot doesn't fit" {
-  with_server(() => {
-    Town { office, clerk, .. } = open_town()
-    for manhole in ["A", "B"] { _ = complain(clerk, manhole) }
-    wait(19h)
-    expect put_manhole(office, "J", "K", opening_mm: 499).status() == 200
-    expect planned(clerk) == "K"
-  })
-}
-
-test "a visit whose booking is dropped after its crew set out can be merged again" {
-  with_server(() => {
-    Town { office, clerk, .. } = open_town()
-    _ = complain(clerk, "A")
-    wait(19h)
-    _ = complain(clerk, "B")
-    expect put_road(office, "lane", "12:00", "17:00").status() == 200
-    expect planned(clerk) == "J"
-  })
-}
-
 test "a complaint stays open until its own location is reported clear" {
   with_server(() => {
     Town { clerk, crew, .. } = open_town()
@@ -353,20 +126,6 @@ test "a complaint stays open until its own location is reported clear" {
     expect clerk.get("/visits/{visit}").text_at("status") == "cancelled"
     expect latest(clerk, second).text_at("status") == "open" and planned(clerk) == "B"
     expect clerk.get("/complaints?status=closed").text_at("items.0.manhole") == "A"
-  })
-}
-
-test "a merged complaint keeps the older waiting time after that one is closed" {
-  with_server(() => {
-    Town { clerk, crew, .. } = open_town()
-    first = complain(clerk, "A")
-    wait(5m)
-    _ = complain(clerk, "X")
-    wait(5m)
-    last = complain(clerk, "B")
-    expect report_clear(crew, "A").status() == 201
-    expect latest(clerk, last).text_at("waiting_since") == first.text_at("entered_at")
-    expect planned(clerk) == "B X"
   })
 }
 
@@ -446,40 +205,6 @@ test "a report that makes no sense changes nothing" {
     expect report(crew, entered, "cleared", ["X".repeat(10_000)]).status() == 400
     expect report(crew, entered, "send_someone_down").status() == 400
     expect latest(clerk, entered).body == entered.body
-  })
-}
-
-test "each ward's expected date follows the crews' reports" {
-  with_server(() => {
-    Town { office, clerk, crew } = open_town()
-    expect put_road(office, "lane", "22:00", "24:00").status() == 200  // one visit a night
-    expect expected_date(clerk, "east") == "null"
-    first = complain(clerk, "A")
-    wait(1m)
-    _ = complain(crew, "C")
-    expect expected_date(clerk, each("east", "west")) == `"2027-03-01"`
-
-    wait(9h)
-    expect report(crew, first, "no_blockage").status() == 201
-    expect expected_date(clerk, "east") == `"2027-03-02"`
-    expect expected_date(clerk, "west") == `"2027-03-03"`
-
-    expect report_clear(crew, "A").status() == 201
-    expect expected_date(clerk, "east") == "null"
-    expect expected_date(clerk, "west") == `"2027-03-02"`
-  })
-}
-
-test "a ward counts the complaints that its date leaves out" {
-  with_server(() => {
-    Town { office, clerk, .. } = open_town()
-    expect put_manhole(office, "X", none, opening_mm: 300).status() == 200
-    for manhole in ["X", "A", "B"] { _ = complain(clerk, manhole) }
-    wards = clerk.get("/wards")
-    expect wards.int_at("wards.0.open_complaints") == 3
-    expect wards.int_at("wards.0.unbooked_complaints") == 1
-    expect wards.text_at("wards.0.expected_date") == "2027-03-02"
-    expect wards.int_at("wards.1.open_complaints") == 0
   })
 }
 
@@ -577,25 +302,6 @@ test "a manhole that was seen clear between two complaints closes only the first
     expect latest(clerk, second).text_at("visit.id") == first.text_at("visit.id")
     expect latest(clerk, second).text_at("waiting_since") == written("03-01T16:00")
     expect report_clear(crew, "A").text_at("seen_at") == written("03-01T16:45")
-  })
-}
-
-test "a complaint that comes in after its visit has ended gives its ward no date" {
-  with_server(() => {
-    Town { office, clerk, crew } = open_town_at_four()
-    expect put_road(office, "lane", "15:00", "17:00").status() == 200
-    for manhole in ["A", "K"] { _ = complain(clerk, manhole) }
-    wait_until("03-03T00:30")
-    late = complain(crew, "C")
-    west = clerk.get("/wards/west")
-    expect west.json_at("expected_date") == "null"
-    expect west.int_at("open_complaints") == 1 and west.int_at("unbooked_complaints") == 1
-    expect expected_date(clerk, "east") == `"2027-03-02"`
-
-    wait_until("03-03T05:01")
-    expect planned(clerk) == "K" and start_of(clerk, late) == "03-03T15:00"
-    expect clerk.get("/wards/west").int_at("unbooked_complaints") == 0
-    expect expected_date(clerk, "west") == `"2027-03-03"`
   })
 }
 
