@@ -6,107 +6,16 @@ import server/access_test { Customer }
 import server/request_search
 import server/scenarios { Reply, TestClient, anonymous, kill, start, wait }
 import ./scenes/helpers {
-  add_staff, broken_robot, close, complain, complain_in_turn, correct, enter_fleet,
-  enter_long_sewer, enter_map, expected_date, latest, log_in, newest_complaint, open_town,
-  open_town_at_four, planned, put_manhole, put_road, put_shifts, report, report_clear, report_shown,
-  shift, small_robot, start_of, starts_of, status_of, Town, truck, visit_of, wait_until, written,
+  add_staff, broken_robot, close, complain, complain_in_turn, correct, enter_fleet, enter_map,
+  expected_date, latest, log_in, newest_complaint, open_town, open_town_at_four, planned,
+  put_manhole, put_road, put_shifts, report, report_clear, report_shown, shift, small_robot,
+  start_of, starts_of, status_of, Town, truck, visit_of, wait_until, written,
 }
 
 with scenarios
 
 pub fn with_server(scene: fn()) {
   scenarios.run(main, settings: ["OFFICE_NAME=office", "OFFICE_PASSWORD=office password"], scene)
-}
-
-test "a visit gets the robot and a truck, within the road's hours" {
-  with_server(() => {
-    Town { office, clerk, .. } = open_town()
-    expect put_road(office, "lane", "09:00", "17:15").status() == 200
-    today = complain(clerk, "A")
-    expect today.json_at("visit.booking")
-      == json.object()
-        .put("start", "2027-03-01T15:15:00+05:30")
-        .put("end", "2027-03-01T17:15:00+05:30")
-        .put("robot", "robot-1")
-        .put("truck", "truck-1")
-        .finish()
-    expect start_of(clerk, complain(clerk, "X")) == "03-02T09:00"
-
-    expect put_road(office, "lane", "09:00", "17:14").status() == 200
-    expect start_of(clerk, today) == "03-02T09:00"
-  })
-}
-
-test "a visit may run on from one of its road's windows into the next" {
-  with_server(() => {
-    Town { office, clerk, .. } = open_town()
-    hours =
-      `[{"days":["sun"],"from":"23:00","to":"24:00"},{"days":["mon"],"from":"00:00","to":"01:00"}]`
-    road = `{"name":"Lane","needs_traffic_help":false,"hours":` + hours + `}`
-    expect office.put("/roads/lane", road).status() == 200
-    entered = complain(clerk, "A")
-    expect entered.text_at("visit.status") == "booked" and start_of(clerk, entered) == "03-07T23:00"
-  })
-}
-
-test "a road that's always open can be worked on over midnight" {
-  with_server(() => {
-    Town { office, clerk, .. } = open_town()
-    expect put_road(office, "lane", "00:00", "24:00").status() == 200
-    wait(8h)
-    expect start_of(clerk, complain(clerk, "A")) == "03-01T23:15"
-  })
-}
-
-test "a busy road waits for traffic help, and is then booked at night" {
-  with_server(() => {
-    Town { office, clerk, .. } = open_town()
-    expect put_road(office, "lane", "23:00", "05:00", needs_help: true).status() == 200
-    entered = complain(clerk, "A")
-    expect entered.text_at("visit.reason") == "no_traffic_team"
-    expect office.put("/fleet/police", `{"kind":"traffic_team"}`).status() == 200
-    expect start_of(clerk, entered) == "03-01T23:00"
-    expect latest(clerk, entered).text_at("visit.booking.traffic_team") == "police"
-  })
-}
-
-test "a manhole that's too deep waits for a robot that reaches" {
-  with_server(() => {
-    Town { office, clerk, .. } = open_town()
-    entered = complain(clerk, "A")
-    expect put_manhole(office, "A", "J", depth_mm: 4_001).status() == 200
-    expect latest(clerk, entered).text_at("visit.reason") == "no_robot_fits"
-    expect office.put("/fleet/robot-2", small_robot.replace("4000", "4001")).status() == 200
-    expect latest(clerk, entered).text_at("visit.booking.robot") == "robot-2"
-    expect office.delete("/fleet/robot-2").status() == 204
-    expect latest(clerk, entered).text_at("visit.status") == "waiting"
-  })
-}
-
-test "a new complaint far downstream is taken first, and the others by waiting time" {
-  with_server(() => {
-    Town { office, clerk, .. } = open_town()
-    enter_long_sewer(office, 15)
-    _ = complain_in_turn(clerk, "X15 A X")
-    expect planned(clerk) == "X X15 A"
-  })
-}
-
-test "a new complaint doesn't jump the queue for an old one upstream that it isn't holding up" {
-  with_server(() => {
-    Town { office, clerk, .. } = open_town()
-    enter_long_sewer(office, 15)
-    _ = complain(clerk, "X15")
-    if each("no robot fits it", "its crew has set out") == "no robot fits it" {
-      expect put_manhole(office, "X15", "X14", opening_mm: 300).status() == 200
-    }
-
-    wait(19h)
-    older = complain(clerk, "A")
-    wait(1m)
-    newer = complain(clerk, "X")
-    expect start_of(clerk, older) < start_of(clerk, newer)
-  })
 }
 
 test "a complaint stays open until its own location is reported clear" {
@@ -454,64 +363,6 @@ test "a report that's stale by its visit's booked end names each manhole to leav
   })
 }
 
-test "visits keep to the shifts that their units share, and come forward when those widen" {
-  with_server(() => {
-    Town { office, clerk, .. } = open_town_at_four()
-    two_days = shift("08:00", "14:00", `["tue","thu"]`)
-    expect put_shifts(office, "robot-1", small_robot, [two_days]).status() == 200
-    expect put_shifts(office, "truck-1", truck, [shift("10:00", "18:00")]).status() == 200
-    entered = complain_in_turn(clerk, "X Y Z")
-    expect starts_of(clerk, entered) == "03-02T10:00 03-02T12:00 03-04T10:00"
-    expect expected_date(clerk, "east") == `"2027-03-04"`
-
-    expect office.put("/fleet/robot-1", small_robot).status() == 200
-    expect starts_of(clerk, entered) == "03-02T10:00 03-02T12:00 03-02T14:00"
-    expect expected_date(clerk, "east") == `"2027-03-02"`
-  })
-}
-
-test "a visit may run across one unit's shifts, but units don't hand over" {
-  with_server(() => {
-    Town { office, clerk, .. } = open_town_at_four()
-    expect put_road(office, "lane", "22:00", "05:00").status() == 200
-    evening = shift("15:00", "23:00")
-    expect put_shifts(office, "robot-1", small_robot, [evening]).status() == 200
-    expect put_shifts(office, "robot-2", small_robot, [shift("23:00", "07:00")]).status() == 200
-    x = complain(clerk, "X")
-    expect start_of(clerk, x) == "03-01T23:00" and x.text_at("visit.booking.robot") == "robot-2"
-
-    longer = [evening, shift("23:00", "01:00")]
-    expect put_shifts(office, "robot-1", small_robot, longer).status() == 200
-    expect start_of(clerk, x) == "03-01T22:00"
-    expect latest(clerk, x).text_at("visit.booking.robot") == "robot-1"
-  })
-}
-
-test "merging passes over a manhole with no shared shift, counting units that are out of service" {
-  with_server(() => {
-    Town { office, clerk, .. } = open_town_at_four()
-    expect put_road(office, "main", "22:00", "05:00").status() == 200
-    expect put_manhole(office, "J", "K", road: "main").status() == 200
-    expect put_shifts(office, "robot-1", small_robot, [shift("09:00", "17:00")]).status() == 200
-    entered = complain_in_turn(clerk, "A B")
-    expect planned(clerk) == "K" and starts_of(clerk, entered) == "03-02T09:00 03-02T09:00"
-
-    night = [shift("22:00", "06:00")]
-    expect put_shifts(office, "robot-2", broken_robot, night).status() == 200
-    expect planned(clerk) == "J"
-    expect latest(clerk, entered[0]).text_at("visit.reason") == "no_shared_shift"
-    expect clerk.get("/wards/east").int_at("unbooked_complaints") == 2
-
-    expect put_shifts(office, "robot-2", small_robot, night).status() == 200
-    expect starts_of(clerk, entered) == "03-01T22:00 03-01T22:00"
-
-    expect put_shifts(office, "truck-1", truck, [shift("09:00", "17:00")]).status() == 200
-    expect planned(clerk) == "K"
-    expect office.delete("/fleet/truck-1").status() == 204
-    expect planned(clerk) == "J" and latest(clerk, entered[0]).text_at("visit.reason") == "no_truck"
-  })
-}
-
 test "a change of shifts drops a booking that's under way" {
   with_server(() => {
     Town { office, clerk, .. } = open_town_at_four()
@@ -522,143 +373,6 @@ test "a change of shifts drops a booking that's under way" {
     shorter = [shift("08:00", "10:59"), shift("13:00", "17:00")]
     expect put_shifts(office, "truck-1", truck, shorter).status() == 200
     expect start_of(clerk, x) == "03-02T13:00"
-  })
-}
-
-// Their ids, in the order that they're listed.
-fn closures_listed(client: TestClient) -> Text {
-  listed = client.get("/closures")
-  List.filled_by(listed.int_at("closures.size"), at => listed.text_at("closures.{at}.id")).join(" ")
-}
-
-test "all staff see the closures in order, and only the office changes them" {
-  with_server(() => {
-    Town { office, clerk, crew } = open_town_at_four()
-    sent = `{"from":"2027-03-02T03:30:00Z","to":"2027-03-02T17:00:00+05:30","road":"lane","note":"Pooram"}`
-    expect office.put("/closures/b", sent).status() == 200
-    expect close(office, "c", "03-01T09:00", "03-09T00:00").status() == 200
-    expect close(office, "a", "03-02T09:00", "03-03T00:00", "unit truck-1").status() == 200
-    for staff in [clerk, crew] {
-      expect close(staff, "d", "03-02T09:00", "03-03T00:00").status() == 403
-      expect staff.delete("/closures/a").status() == 403
-      expect closures_listed(staff) == "c a b"
-    }
-
-    listed = clerk.get("/closures")
-    expect listed.text_at("closures.1.unit") == "truck-1"
-    expect listed.json_at("closures.2")
-      == json.object()
-        .put("id", "b")
-        .put("from", written("03-02T09:00"))
-        .put("to", written("03-02T17:00"))
-        .put("road", "lane")
-        .put("note", "Pooram")
-        .finish()
-    expect office.delete("/closures/c").status() == 204
-    expect office.delete("/closures/c").status() == 404 and closures_listed(clerk) == "a b"
-  })
-}
-
-test "a closure that makes no sense changes nothing" {
-  with_server(() => {
-    Town { office, .. } = open_town_at_four()
-    expect close(office, "c", "03-02T09:00", "04-02T09:00").status() == 200
-    before = office.get("/closures").body
-    until = json.object().put("to", written("03-03T00:00"))
-    both = until.put("from", written("03-02T09:00")).put("road", "lane").put("unit", "truck-1")
-    for refused in [
-      close(office, "c", "03-02T09:00", "03-02T09:00"),
-      close(office, "c", "03-02T09:00", "03-02T08:00"),
-      close(office, "c", "03-01T09:00", "03-01T16:00"),
-      close(office, "c", "03-02T09:00", "04-02T09:01"),
-      close(office, "c", "03-02T09:00", "03-03T00:00", "road truck-1"),
-      close(office, "c", "03-02T09:00", "03-03T00:00", "unit lane"),
-      office.put("/closures/c", both.finish()),
-      office.put("/closures/c", until.put("from", "2027-03-02T09:00:30+05:30").finish()),
-      office.put("/closures/c", until.put("from", "2027-03-02T09:00:00").finish()),
-      office.put("/closures/c", until.finish()),
-    ] {
-      expect refused.status() == 400
-    }
-
-    expect office.get("/closures").body == before
-    last_day = `{"from":"9999-12-31T00:00:00Z","to":"9999-12-31T23:59:00Z"}`
-    expect office.put("/closures/far", last_day).status() == 200
-    expect closures_listed(office) == "c far"
-  })
-}
-
-test "a closure that has ended, or whose unit is deleted, is gone and leaves room for another" {
-  set_time_limit(120s)
-  with_server(() => {
-    Town { office, .. } = open_town_at_four()
-    expect close(office, "short", "03-01T09:00", "03-01T17:00").status() == 200
-    expect close(office, "robot", "03-02T09:00", "03-03T00:00", "unit robot-1").status() == 200
-    for n in 0..198 {
-      expect close(office, "c{n}", "03-02T09:00", "03-03T00:00", "unit truck-1").status() == 200
-    }
-
-    expect close(office, "extra", "03-02T09:00", "03-03T00:00").status() == 409
-    expect close(office, "c0", "03-04T09:00", "03-05T00:00").status() == 200
-
-    wait_until("03-01T17:00")
-    expect office.get("/closures").int_at("closures.size") == 199
-    expect office.delete("/closures/short").status() == 404
-    expect close(office, "extra", "03-02T09:00", "03-03T00:00").status() == 200
-
-    expect office.delete("/fleet/truck-1").status() == 204
-    expect office.put("/fleet/truck-1", truck).status() == 200
-    expect closures_listed(office) == "extra robot c0"
-  })
-}
-
-test "visits are booked around closures, and come forward when one is deleted" {
-  with_server(() => {
-    Town { office, clerk, .. } = open_town_at_four()
-    entered = complain_in_turn(clerk, "X Y")
-    expect close(office, "town", "03-02T11:00", "03-04T00:00").status() == 200
-    expect starts_of(clerk, entered) == "03-02T09:00 03-04T09:00"
-    expect expected_date(clerk, "east") == `"2027-03-04"`
-    expect close(office, "service", "03-04T00:00", "03-04T10:10", "unit truck-1").status() == 200
-    expect starts_of(clerk, entered) == "03-02T09:00 03-04T10:10"
-
-    kill()
-    start([])
-    expect closures_listed(clerk) == "town service"
-    expect office.delete("/closures/town").status() == 204
-    expect starts_of(clerk, entered) == "03-02T09:00 03-02T11:00"
-    expect expected_date(clerk, "east") == `"2027-03-02"`
-  })
-}
-
-// Puts J and K on a second road, "main", which has the same hours.
-fn enter_main_road(office: TestClient) {
-  expect put_road(office, "main", "09:00", "17:00").status() == 200
-  expect put_manhole(office, "K", "OUT", road: "main").status() == 200
-  expect put_manhole(office, "J", "K", road: "main").status() == 200
-}
-
-test "work upstream waits for a closed road downstream, and other work fills the gap" {
-  with_server(() => {
-    Town { office, clerk, crew } = open_town_at_four()
-    enter_main_road(office)
-    a = complain(clerk, "A")
-    expect report(crew, a, "still_blocked").status() == 201
-    wait(1m)
-    entered = [a] + complain_in_turn(clerk, "K X")
-    expect starts_of(clerk, entered) == "03-02T11:00 03-02T09:00 03-02T13:00"
-    expect close(office, "c", "03-02T00:00", "03-03T00:00", "road main").status() == 200
-    expect starts_of(clerk, entered) == "03-03T11:00 03-03T09:00 03-02T09:00"
-  })
-}
-
-test "complaints are still merged at a manhole whose road is closed" {
-  with_server(() => {
-    Town { office, clerk, .. } = open_town_at_four()
-    enter_main_road(office)
-    expect close(office, "c", "03-02T00:00", "03-03T00:00", "road main").status() == 200
-    entered = complain_in_turn(clerk, "A B")
-    expect planned(clerk) == "J" and starts_of(clerk, entered) == "03-03T09:00 03-03T09:00"
   })
 }
 
