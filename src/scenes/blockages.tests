@@ -3,8 +3,8 @@ import server/scenarios { Reply, kill, start }
 import ../main { with_server }
 import ./helpers {
   complain, complain_in_turn, correct, expected_date, latest, newest_complaint, open_town,
-  open_town_at_four, planned, put_manhole, report, report_clear, report_shown, start_of, starts_of,
-  status_of, Town, visit_of, wait_until, written,
+  open_town_at_four, planned, put_manhole, report, report_clear, report_shown, span_of, start_of,
+  starts_of, status_of, Town, visit_of, wait_until, written,
 }
 
 with scenarios
@@ -128,6 +128,65 @@ test "a blockage further down shares its overflows' visit and waiting time, and 
     for manhole in ["A", "B"] { expect report_clear(crew, manhole).status() == 201 }
     left = visit_of(clerk, shown)
     expect left.text_at("status") == "booked" and left.int_at("complaint_count") == 1
+  })
+}
+
+test "a blockage further down is looked for at the next manhole, even if that's listed as clear" {
+  with_server(() => {
+    Town { office, clerk, crew } = open_town_at_four()
+    expect put_manhole(office, "K", each(none, some("OUT"))).status() == 200
+    [a, b] = complain_in_turn(clerk, "A B") else panic("there are two")
+    wait_until("03-02T10:30")
+    expect report(crew, a, "blocked_downstream", ["K"]).status() == 201
+    blockage = newest_complaint(clerk)
+    expect blockage.text_at("manhole") == "J" and blockage.text_at("visit.manhole") == "K"
+    expect blockage.text_at("waiting_since") == written("03-02T10:30")
+    expect planned(clerk) == "K J"
+    expect starts_of(clerk, [blockage, a, b]) == "03-02T11:15 03-02T13:15 03-02T13:15"
+
+    wait_until("03-02T13:15")
+    expect report(crew, blockage, "cleared", ["J", "A", "B"]).status() == 201
+    expect planned(clerk) == ""
+  })
+}
+
+test "a blockage's complaint closes only for a clear that's seen no earlier than its entry" {
+  with_server(() => {
+    Town { clerk, crew, .. } = open_town_at_four()
+    [a, _] = complain_in_turn(clerk, "A B") else panic("there are two")
+    wait_until("03-02T12:00")
+    expect report(crew, a, "still_blocked", ["A", "B"]).status() == 201
+    blockage = newest_complaint(clerk)
+    expect blockage.text_at("manhole") == "J" and start_of(clerk, blockage) == "03-02T12:45"
+
+    wait_until("03-02T12:10")
+    expect report_clear(crew, "J", written("03-02T11:30")).status() == 201
+    expect latest(clerk, blockage).body == blockage.body
+    expect report_clear(crew, "J", written("03-02T12:00")).status() == 201
+    expect status_of(clerk, [blockage]) == "closed"
+
+    stale = report_clear(crew, "J", written("03-02T10:00"))
+    expect stale.status() == 409 and stale.text_at("error") == "stale_report"
+  })
+}
+
+test "a late report of a blockage is accepted after a newer one of clear" {
+  with_server(() => {
+    Town { clerk, crew, .. } = open_town_at_four()
+    first = complain(clerk, "X")
+    wait_until("03-02T12:00")
+    second = complain(clerk, "X")
+    wait_until("03-02T12:30")
+    expect report_clear(crew, "X", written("03-02T11:30")).status() == 201
+    expect status_of(clerk, [first, second]) == "closed open"
+    expect span_of(clerk, second) == "03-02T09:00 to 11:00"
+
+    wait_until("03-02T13:00")
+    late = report_shown(crew, first, "still_blocked")
+    expect late.status() == 201 and late.text_at("seen_at") == written("03-02T11:00")
+    expect clerk.get("/complaints").int_at("items.size") == 1
+    expect planned(clerk) == "X" and start_of(clerk, second) == "03-02T13:45"
+    expect latest(clerk, second).text_at("visit.waiting_since") == written("03-01T16:00")
   })
 }
 

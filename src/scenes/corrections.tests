@@ -3,8 +3,8 @@ import server/scenarios { anonymous, kill, start }
 import ../main { with_server }
 import ./helpers {
   add_staff, complain, complain_in_turn, correct, expected_date, latest, log_in, open_town_at_four,
-  planned, report, report_clear, start_of, starts_of, status_of, Town, visit_of, wait_until,
-  written,
+  planned, report, report_clear, report_shown, start_of, starts_of, status_of, Town, visit_of,
+  wait_until, written,
 }
 
 with scenarios
@@ -174,5 +174,17 @@ test "a correction drops work that has begun or ended in the wrong street" {
     expect correct(clerk, x, "Y").status() == 200
     expect visit_of(clerk, x).text_at("status") == "cancelled"
     expect planned(clerk) == "Y" and start_of(clerk, x) == starts
+  })
+}
+
+test "a correction can cancel a visit that's over, whose report is then refused" {
+  with_server(() => {
+    Town { clerk, crew, .. } = open_town_at_four()
+    x = complain(clerk, "X")
+    wait_until("03-02T11:05")
+    expect correct(clerk, x, "Y").status() == 200 and start_of(clerk, x) == "03-02T11:45"
+    refused = report_shown(crew, x, "still_blocked")
+    expect refused.status() == 409 and refused.text_at("error") == "visit_closed"
+    expect planned(clerk) == "Y" and clerk.get("/complaints").int_at("items.size") == 1
   })
 }

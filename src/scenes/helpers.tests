@@ -237,6 +237,11 @@ pub fn starts_of(client: TestClient, entered: [Reply]) -> Text {
   entered.map(each => start_of(client, each)).join(" ")
 }
 
+// When the complaint's visit starts and ends, as in "03-02T09:00 to 11:00".
+pub fn span_of(client: TestClient, entered: Reply) -> Text {
+  "{start_of(client, entered)} to {latest(client, entered).text_at("visit.booking.end")[11..16]}"
+}
+
 // As JSON.
 pub fn expected_date(client: TestClient, ward: Str) -> Text {
   client.get("/wards/{ward}").json_at("expected_date")

@@ -1,18 +1,13 @@
 // What a change does to a booking that's still far off, is near, is under way or has ended.
-import server/scenarios { Reply, TestClient, kill, start, wait }
+import server/scenarios { TestClient, kill, start, wait }
 import ../main { with_server }
 import ./helpers {
   broken_robot, close, complain, complain_in_turn, expected_date, latest, log_in, open_town,
   open_town_at_four, planned, put_manhole, put_road, put_shifts, report, report_clear, report_shown,
-  shift, small_robot, start_of, starts_of, status_of, Town, truck, wait_until,
+  shift, small_robot, span_of, start_of, starts_of, status_of, Town, truck, wait_until,
 }
 
 with scenarios
-
-// When the complaint's visit starts and ends, as in "03-02T09:00 to 11:00".
-fn span_of(client: TestClient, entered: Reply) -> Text {
-  "{start_of(client, entered)} to {latest(client, entered).text_at("visit.booking.end")[11..16]}"
-}
 
 // Makes the road need traffic help, and adds the team "police".
 fn enter_traffic(office: TestClient) {
@@ -65,6 +60,29 @@ test "a crew at work keeps its booking, without the team, when its road stops ne
   })
 }
 
+test "a crew at work gives up its team for a quiet road, and is booked again if it needs one back" {
+  with_server(() => {
+    Town { office, clerk, .. } = open_town_at_four()
+    enter_traffic(office)
+    expect put_road(office, "quiet", "09:00", "17:00").status() == 200
+    [a, x] = complain_in_turn(clerk, "A X") else panic("there are two")
+    wait_until("03-02T10:00")
+    expect put_manhole(office, "A", "J", ward: "west", road: "quiet").status() == 200
+    expect span_of(clerk, a) == "03-02T09:00 to 11:00" and start_of(clerk, x) == "03-02T11:00"
+    expect not latest(clerk, a).contains("police")
+    expect latest(clerk, x).text_at("visit.booking.traffic_team") == "police"
+    for ward in ["east", "west"] {
+      expect clerk.get("/wards/{ward}").int_at("open_complaints") == 1
+    }
+
+    expect put_manhole(office, "A", "J").status() == 200
+    expect starts_of(clerk, [a, x]) == "03-02T10:45 03-02T12:45"
+    for entered in [a, x] {
+      expect latest(clerk, entered).text_at("visit.booking.traffic_team") == "police"
+    }
+  })
+}
+
 test "a crew at work keeps its booking when the job takes less time, but not when it takes more" {
   with_server(() => {
     Town { office, clerk, crew } = open_town_at_four()
@@ -84,6 +102,34 @@ test "a crew at work keeps its booking when the job takes less time, but not whe
     expect span_of(log_in("clerk"), a) == "03-02T09:00 to 11:00"
     wait_until("03-02T11:05")
     expect report_shown(crew, a, "cleared").status() == 201
+  })
+}
+
+test "a crew at work keeps its booking when its work is cut and put back, so long as it fits" {
+  with_server(() => {
+    Town { office, clerk, .. } = open_town_at_four()
+    a = complain(clerk, "A")
+    wait_until("03-02T10:00")
+    for minutes in [90, 120] {
+      expect put_manhole(office, "A", "J", work_minutes: minutes).status() == 200
+      expect span_of(clerk, a) == "03-02T09:00 to 11:00"
+    }
+
+    expect put_manhole(office, "A", "J", work_minutes: 121).status() == 200
+    expect span_of(clerk, a) == "03-02T10:45 to 12:46"
+  })
+}
+
+test "a closure rules out a booking even in the time that it has to spare" {
+  with_server(() => {
+    Town { office, clerk, .. } = open_town_at_four()
+    a = complain(clerk, "A")
+    wait_until("03-02T09:30")
+    expect put_manhole(office, "A", "J", work_minutes: 60).status() == 200
+    expect close(office, "c", "03-02T11:00", "03-02T12:00", "unit truck-1").status() == 200
+    expect span_of(clerk, a) == "03-02T09:00 to 11:00"
+    expect close(office, "c", "03-02T10:30", "03-02T12:00", "unit truck-1").status() == 200
+    expect span_of(clerk, a) == "03-02T12:00 to 13:00"
   })
 }
 

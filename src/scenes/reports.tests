@@ -174,3 +174,23 @@ test "a manhole that was seen clear between two complaints closes only the first
     expect report_clear(crew, "A").text_at("seen_at") == written("03-01T16:45")
   })
 }
+
+test "a report on a visit that was booked again closes a later complaint, unless it has `seen_at`" {
+  with_server(() => {
+    Town { clerk, crew, .. } = open_town_at_four()
+    first = complain(clerk, "X")
+    wait_until("03-02T15:00")
+    second = complain(clerk, "X")
+    wait_until("03-03T08:00")
+    expect start_of(clerk, first) == "03-03T09:00"
+
+    if each("with seen_at", "without") == "with seen_at" {
+      expect report_shown(crew, first, "cleared", seen_at: written("03-02T11:00")).status() == 201
+      expect status_of(clerk, [first, second]) == "closed open"
+      expect start_of(clerk, second) == "03-03T09:00"
+    } else {
+      expect report_shown(crew, first, "cleared").status() == 201
+      expect status_of(clerk, [first, second]) == "closed closed"
+    }
+  })
+}

@@ -3,6 +3,7 @@ import server/scenarios { anonymous, kill, start }
 import ../main { with_server }
 import ./helpers {
   add_staff, enter_fleet, enter_map, log_in, put_manhole, put_road, put_shifts, shift, small_robot,
+  truck,
 }
 
 with scenarios
@@ -13,6 +14,20 @@ test "the office names a ward, and a stranger can't" {
     expect office.put("/wards/east", `{"name":"കിഴക്കേക്കോട്ട"}`).text_at("name") == "കിഴക്കേക്കോട്ട"
     expect office.put("/wards/east", `{"name":""}`).status() == 400
     expect anonymous().put("/wards/east", `{"name":"East"}`).status() == 401
+  })
+}
+
+test "a town with 500 wards can rename one, but not add one" {
+  set_time_limit(120s)
+  with_server(() => {
+    office = log_in("office")
+    for n in 0..500 {
+      expect office.put("/wards/w{n}", `{"name":"Ward"}`).status() == 200
+    }
+
+    refused = office.put("/wards/new", `{"name":"Ward"}`)
+    expect refused.status() == 409 and refused.text_at("message") == "There are too many wards."
+    expect office.put("/wards/w0", `{"name":"First"}`).status() == 200
   })
 }
 
@@ -109,5 +124,17 @@ test "a unit has up to 28 shifts, and keeps them until it's put without them" {
     expect office.get("/fleet").json_at("units.0.shifts") == "[{night}]"
     expect office.put("/fleet/r", small_robot).status() == 200
     expect not office.get("/fleet").contains("shifts")
+  })
+}
+
+test "a full fleet takes a new unit only once another is deleted" {
+  with_server(() => {
+    office = log_in("office")
+    for n in 0..100 { expect office.put("/fleet/t{n}", truck).status() == 200 }
+    refused = office.put("/fleet/new", truck)
+    expect refused.status() == 409 and refused.text_at("message") == "The fleet is too large."
+    expect office.put("/fleet/t0", truck).status() == 200
+    expect office.delete("/fleet/t0").status() == 204
+    expect office.put("/fleet/new", truck).status() == 200
   })
 }

@@ -2,8 +2,8 @@
 import server/scenarios { wait }
 import ../main { with_server }
 import ./helpers {
-  complain, expected_date, open_town, open_town_at_four, planned, put_manhole, put_road, report,
-  report_clear, start_of, Town, wait_until,
+  complain, complain_in_turn, expected_date, open_town, open_town_at_four, planned, put_manhole,
+  put_road, report, report_clear, start_of, Town, wait_until,
 }
 
 with scenarios
@@ -23,6 +23,20 @@ test "a clerk enters overflows in their own ward, and a crew anywhere" {
     expect clerk.get("/complaints").int_at("items.size") == 2
     west = clerk.get("/complaints?ward=west")
     expect west.int_at("items.size") == 1 and west.text_at("items.0.manhole") == "C"
+  })
+}
+
+test "a ward's complaints are listed in pages, without the other wards'" {
+  with_server(() => {
+    Town { clerk, crew, .. } = open_town()
+    _ = complain_in_turn(crew, "A W X Y")
+    first = clerk.get("/complaints?ward=east&limit=2")
+    expect first.int_at("items.size") == 2
+    expect first.text_at("items.0.manhole") == "A" and first.text_at("items.1.manhole") == "X"
+
+    second = clerk.get("/complaints?ward=east&limit=2&from={first.text_at("next")}")
+    expect second.int_at("items.size") == 1 and second.text_at("items.0.manhole") == "Y"
+    expect second.json_at("next") == "null"
   })
 }
 
