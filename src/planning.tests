@@ -151,58 +151,13 @@ fn is_stale(state: State, clear: [Text], seen_at: Moment) -> Bool {
 fn apply(edit state: State, edit tx: Tx, step: Step) -> News? {
   match step {
     :complain(spot) => _ = complaints.enter(edit state, edit tx, "m{spot}", "")
-    :correct(which, spot) => {
-      ids = state.complaints.all().keys()
-      if ids.is_empty() { return none }
-      (id, before) = (ids[which % ids.size], copy state)
-      is_refused = before.complaint(id).closed_by is not none or before.complaint(id).is_of_blockage
-      complaints.move_to(edit state, edit tx, id, "m{spot}") catch _ {
-        expect is_refused
-        return none
-      }
-
-      expect not is_refused
-      if before.complaint(id).manhole != "m{spot}" { return News { corrected: (id, "m{spot}") } }
-      expect state.open_complaints() == before.open_complaints()
-      expect state.open_visits() == before.open_visits()
-      return none
-    }
-    :see_clear(spot, lag) => {
-      given = lag.map(it => it.before(tx.now))
-      is_refused = is_stale(state, ["m{spot}"], given else tx.now)
-      _ = findings.report_clear(edit state, edit tx, "m{spot}", given, "") catch _ {
-        expect is_refused
-        return none
-      }
-
-      expect not is_refused
-      return News { clear: ["m{spot}"], seen_at: given else tx.now }
-    }
-    :report(which, finding, also, lag) => {
-      open = state.open_visits()
-      if open.is_empty() { return none }
-      (id, visit) = open[which % open.size]
-      others: List<Text> = if also is some(spot) { ["m{spot}"] } else { [] }
-      is_flowing = finding is :cleared | :no_blockage
-      clear = if is_flowing { others + ["{visit.manhole}"] } else { others }
-      given = lag.map(it => it.before(tx.now))
-      end = visit.booking().map(made => local_time.moment_of(made.span.end))
-      seen_at = given else if end is some(left_at) and left_at < tx.now { left_at } else { tx.now }
-      makes_sense = (is_flowing or not others.has(visit.manhole))
-        and not is_stale(state, clear, seen_at)
-        and (finding is not :blocked_downstream
-          or state.manhole(visit.manhole).drains_to is not none)
-      _ = findings.report_visit(edit state, edit tx, id, finding, others, given, "") catch _ {
-        expect not makes_sense
-        return none
-      }
-
-      expect makes_sense
-      return News { clear, finding: (visit.manhole, finding), seen_at }
-    }
+    :correct(which, spot) => return correct(edit state, edit tx, which, "m{spot}")
+    :see_clear(spot, lag) => return see_clear(edit state, edit tx, "m{spot}", lag)
+    :report(which, finding, also, lag) =>
+      return report(edit state, edit tx, which, finding, also, lag)
     :report_at(spot, finding) => {
       which = try state.open_visits().find_where(((_, visit)) => visit.manhole == "m{spot}")
-      return apply(edit state, edit tx, :report(which, finding, none, none))
+      return report(edit state, edit tx, which, finding, none, none)
     }
     :pass_minutes(_) | :pass_hours(_) | :pass_end(_) => replan(edit state, edit tx)
     :set_service(which, in_service) =>
@@ -224,33 +179,8 @@ fn apply(edit state: State, edit tx: Tx, step: Step) -> News? {
       if edit unit.shifts is some(shifts) { extend(edit shifts, closes) }
     })
     :clear_shifts(which) => edit_unit(edit state, edit tx, which, unit => unit.shifts = none)
-    :close(id, what, from, length) => {
-      scope: Scope = match what {
-        :town => :town
-        :road(is_highway) => :road(road_id(is_highway))
-        :unit(which) => :unit("u{which}")
-      }
-
-      start = local_time.minute_of(tx.now) + from
-      closure = Closure { scope, span: Span { start, end: start + length }, note: "" }
-      is_refused = from + length <= 0 or (scope is :unit(unit) and not state.units.has(unit))
-      closures.put(edit state, edit tx, "c{id}", closure) catch _ {
-        expect is_refused
-        return none
-      }
-
-      expect not is_refused
-    }
-    :reopen(id) => {
-      is_there = state.closures.get("c{id}") is some(closure)
-        and tx.now < local_time.moment_of(closure.span.end)
-      closures.remove(edit state, edit tx, "c{id}") catch _ {
-        expect not is_there
-        return none
-      }
-
-      expect is_there
-    }
+    :close(id, what, from, length) => return close(edit state, edit tx, "c{id}", what, from, length)
+    :reopen(id) => return reopen(edit state, edit tx, "c{id}")
     :set_traffic_help(is_highway, is_needed) =>
       edit_road(edit state, edit tx, is_highway, road => road.needs_traffic_help = is_needed)
     :set_hours(is_highway, days, opens, closes) =>
@@ -267,21 +197,103 @@ fn apply(edit state: State, edit tx: Tx, step: Step) -> News? {
     })
     :set_work(spot, minutes) =>
       edit_manhole(edit state, edit tx, spot, manhole => manhole.work_minutes = minutes)
-    :reroute(spot, below) => {
-      manhole = Manhole { ..state.manhole("m{spot}"), drains_to: "m{below}" }
-      is_loop = drains_through(state, "m{below}", "m{spot}")
-      is_new_pipe = manhole != state.manhole("m{spot}")
-      manholes.put(edit state, edit tx, "m{spot}", manhole) catch _ {
-        expect is_loop
-        return none
-      }
-
-      expect not is_loop
-      if is_new_pipe { return News { rerouted: "m{spot}" } }
-    }
+    :reroute(spot, below) => return reroute(edit state, edit tx, "m{spot}", "m{below}")
   }
 
   News {}
+}
+
+// Tries the change, and expects it to be refused just if `is_wrong`. Returns none if it's refused.
+fn attempt<E>(is_wrong: Bool, take news: News, change: fn() fails E) -> News? {
+  change() catch _ {
+    expect is_wrong
+    return none
+  }
+
+  expect not is_wrong
+  news
+}
+
+fn correct(edit state: State, edit tx: Tx, which: Int, manhole: Code) -> News? {
+  ids = state.complaints.all().keys()
+  if ids.is_empty() { return none }
+  (id, before) = (ids[which % ids.size], copy state)
+  complaint = before.complaint(id)
+  is_wrong = complaint.closed_by is not none or complaint.is_of_blockage
+  news = try attempt(is_wrong, News { corrected: (id, manhole) }, () => {
+    complaints.move_to(edit state, edit tx, id, manhole)
+  })
+
+  if complaint.manhole != manhole { return news }
+  expect state.open_complaints() == before.open_complaints()
+  expect state.open_visits() == before.open_visits()
+  none
+}
+
+fn see_clear(edit state: State, edit tx: Tx, manhole: Text, lag: Lag?) -> News? {
+  given = lag.map(it => it.before(tx.now))
+  seen_at = given else tx.now
+  attempt(is_stale(state, [manhole], seen_at), News { clear: [manhole], seen_at }, () => {
+    _ = findings.report_clear(edit state, edit tx, manhole, given, "")
+  })
+}
+
+fn report(
+  edit state: State,
+  edit tx: Tx,
+  which: Int,
+  finding: Finding,
+  also_clear: Spot?,
+  lag: Lag?,
+) -> News? {
+  open = state.open_visits()
+  if open.is_empty() { return none }
+  (id, visit) = open[which % open.size]
+  others: List<Text> = if also_clear is some(spot) { ["m{spot}"] } else { [] }
+  is_flowing = finding is :cleared | :no_blockage
+  clear = if is_flowing { others + ["{visit.manhole}"] } else { others }
+  given = lag.map(it => it.before(tx.now))
+  end = visit.booking().map(made => local_time.moment_of(made.span.end))
+  seen_at = given else if end is some(left_at) and left_at < tx.now { left_at } else { tx.now }
+  is_wrong = (not is_flowing and others.has(visit.manhole))
+    or is_stale(state, clear, seen_at)
+    or (finding is :blocked_downstream and state.manhole(visit.manhole).drains_to is none)
+  attempt(is_wrong, News { clear, finding: (visit.manhole, finding), seen_at }, () => {
+    _ = findings.report_visit(edit state, edit tx, id, finding, others, given, "")
+  })
+}
+
+fn close(
+  edit state: State,
+  edit tx: Tx,
+  id: Str,
+  what: Closed,
+  from: Offset,
+  length: Length,
+) -> News? {
+  scope: Scope = match what {
+    :town => :town
+    :road(is_highway) => :road(road_id(is_highway))
+    :unit(which) => :unit("u{which}")
+  }
+
+  start = local_time.minute_of(tx.now) + from
+  closure = Closure { scope, span: Span { start, end: start + length }, note: "" }
+  is_wrong = from + length <= 0 or (scope is :unit(unit) and not state.units.has(unit))
+  attempt(is_wrong, News {}, () => closures.put(edit state, edit tx, id, closure))
+}
+
+fn reopen(edit state: State, edit tx: Tx, id: Str) -> News? {
+  is_there =
+    state.closures.get(id) is some(closure) and tx.now < local_time.moment_of(closure.span.end)
+  attempt(not is_there, News {}, () => closures.remove(edit state, edit tx, id))
+}
+
+fn reroute(edit state: State, edit tx: Tx, id: Text, below: Code) -> News? {
+  manhole = Manhole { ..state.manhole(id), drains_to: below }
+  news = if manhole == state.manhole(id) { News {} } else { News { rerouted: id } }
+  is_loop = drains_through(state, below, id)
+  attempt(is_loop, news, () => manholes.put(edit state, edit tx, id, manhole))
 }
 
 // A manhole drains through itself.
