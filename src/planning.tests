@@ -383,20 +383,7 @@ fn check_complaints(before: State, after: State, news: News) {
     }
   }
 
-  // A report enters a complaint only for a blockage that would otherwise have none.
-  if news.finding is some((manhole, finding)) {
-    added = after.open_complaints().filter(((id, _)) => not before.complaints.has(id))
-    is_known = before.open_complaints().any(((_, each)) => each.manhole == manhole)
-    is_blocked = not news.clear.has(manhole)
-    expected: List<Text> = if is_blocked and not is_known { [manhole] } else { [] }
-    expect added.map(((_, each)) => "{each.manhole}") == expected
-  }
-
   for (id, complaint) in after.open_complaints() {
-    // Nobody typed the manhole of one that a report or a correction enters.
-    is_untyped = news.finding is not none or news.corrected is not none
-    expect complaint.is_of_blockage == (before.complaints.get(id)?.is_of_blockage else is_untyped)
-
     visit = after.visit(complaint.visit else panic("an open complaint has a visit"))
     expect visit.status is :open(_) and visit.complaints.has(id)
     expect drains_through(after, complaint.manhole, visit.manhole)
@@ -409,17 +396,35 @@ fn check_complaints(before: State, after: State, news: News) {
     == after.open_complaints().size
 }
 
-// Each blocked manhole has an open complaint, and a correction enters one only for that reason.
+// Each blocked manhole has an open complaint. A report or a correction enters one just for a
+// blockage that would otherwise have none, and only those are marked as a blockage's.
 fn check_blockages(before: State, after: State, news: News, blocked: Blocked) {
   open = after.open_complaints()
   expect Set<Text>.of(open.map(((_, each)) => "{each.manhole}")).has_all(Set.of(blocked.keys()))
 
-  (moved, _) = news.corrected else return
-  left = before.complaint(moved).manhole
-  was_last = before.open_complaints().count(((_, each)) => each.manhole == left) == 1
+  is_untyped = news.finding is not none or news.corrected is not none
+  for (id, complaint) in open {
+    expect complaint.is_of_blockage == (before.complaints.get(id)?.is_of_blockage else is_untyped)
+  }
+
+  if not is_untyped { return }
   added = open.filter(((id, _)) => not before.complaints.has(id))
-  expected: List<Text> = if was_last and blocked.has(left) { [left] } else { [] }
-  expect added.map(((_, each)) => "{each.manhole}") == expected
+  expect added.map(((_, each)) => "{each.manhole}") == needing_complaint(before, news, blocked)
+}
+
+// The manhole that a report is about, or that a correction takes a complaint from, if it's blocked
+// and has no other complaint.
+fn needing_complaint(before: State, news: News, blocked: Blocked) -> List<Text> {
+  manhole = match (news.finding, news.corrected) {
+    (some((visited, _)), _) => visited
+    (_, some((moved, _))) => "{before.complaint(moved).manhole}"
+    else => return []
+  }
+
+  has_another = before.open_complaints()
+    .any(((id, each)) => { each.manhole == manhole and news.corrected?.0 != id })
+
+  if blocked.has(manhole) and not has_another { [manhole] } else { [] }
 }
 
 // The bookings from before the change that have ended or could still be carried out, by manhole.
@@ -515,12 +520,16 @@ fn run_history(steps: [Step]) {
     var tx = saved_state.fake_tx("office", now, office_role)
     before = copy state
     news = apply(edit state, edit tx, step)
+    told = news else News {}
+    if told.finding is some((manhole, finding)) { blocked[manhole] = finding }
+    blocked.retain((manhole, _) => not told.clear.has(manhole))
+
     check_bookings(state, now)
-    check_complaints(before, state, news else News {})
-    if news is some(told) {
-      if told.finding is some((manhole, finding)) { blocked[manhole] = finding }
-      blocked.retain((manhole, _) => not told.clear.has(manhole))
-      check_blockages(before, state, told, blocked)
+    check_complaints(before, state, told)
+    check_blockages(before, state, told, blocked)
+
+    // Time has passed, so the plan is up to date only if the step did something.
+    if news is not none {
       check_plan(before, state, told, blocked, now)
       check_nobody_jumps_queue(state, now)
       check_merging_lasts(state, now)
