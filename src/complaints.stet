@@ -9,9 +9,10 @@ import ./book { Complaint, Note, Report }
 import ./local_time
 import ./paging { Page, PageSize }
 import ./planning
-import ./tracing { Trail }
+import ./searches
 import ./state { database, State }
 import ./town { Code }
+import ./tracing { Trail }
 import ./visits { VisitView }
 
 pub fn add_routes(edit router: http.Router<Text>) {
@@ -92,7 +93,7 @@ fn create(caller: SignedIn<Text>, request: Request, form: ComplaintForm) -> Resp
 
 // Returns the new complaint's id.
 pub fn enter(edit state: State, edit tx: Tx, take manhole: Code, take note: Note) -> Text {
-  trail = Trail { suspects: state.path_from(manhole, tracing.reach) }
+  trail = searches.fresh(state, manhole)
   id = add(edit state, edit tx, tx.user_id, manhole, note, trail)
   planning.replan(edit state, edit tx)
   id
@@ -100,13 +101,7 @@ pub fn enter(edit state: State, edit tx: Tx, take manhole: Code, take note: Note
 
 // Gives the report's blocked manhole a complaint. The caller has to plan a visit for it.
 pub fn add_blockage(edit state: State, edit tx: Tx, manhole: Code, report: Report) {
-  // If the map has lost the pipe below since the report, there's nowhere else to look.
-  var trail = Trail { suspects: [manhole] }
-  if report.finding is some(:blocked_downstream)
-      and state.manhole(manhole).drains_to is some(below) {
-    trail = trail.after_backed_up(manhole, state.path_from(below, tracing.reach - 1))
-  }
-
+  trail = searches.of_blockage(state, manhole, report)
   _ = add(edit state, edit tx, report.by, manhole, report.note, trail, is_of_blockage: true)
 }
 
@@ -192,7 +187,7 @@ pub fn move_to(edit state: State, edit tx: Tx, id: Str, manhole: Code) {
     manhole,
     entered_manhole: complaint.entered_manhole else complaint.manhole,
     waiting_since: complaint.entered_at,
-    trail: Trail { suspects: state.path_from(manhole, tracing.reach) },
+    trail: searches.fresh(state, manhole),
   })
 
   // The complaint may have been all that kept a blockage in the book. If the quota has no room for

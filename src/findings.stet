@@ -5,8 +5,8 @@ import ./book { Complaint, Finding, Note, Report, Visit }
 import ./complaints
 import ./local_time
 import ./planning
-import ./state { closes_just, closes_none, max_open_complaints, State }
-import ./tracing { Trail }
+import ./searches
+import ./state { closes_just, max_open_complaints, State }
 
 // Saves a report that the manhole is clear, and returns its id. `seen_at` is when the crew says
 // that it looked.
@@ -38,7 +38,7 @@ pub fn report_clear(
     note,
   }
 
-  save(edit state, id, report)
+  save_and_apply(edit state, id, report)
   planning.replan(edit state, edit tx)
   id
 }
@@ -103,12 +103,11 @@ pub fn report_visit(
   refuse_if_stale(state, clear.keys(), looked_at)
   match finding {
     :cleared | :no_blockage => {}
-    :still_blocked => retrace(edit state, looked_at, trail => trail.after_blocked_at(visit.manhole))
+    :still_blocked => searches.follow_blocked_at(edit state, visit.manhole, looked_at)
     :blocked_downstream => {
       below = state.manhole(visit.manhole).drains_to
         else fail error.conflict("the map has nothing below that manhole", code: "at_outfall")
-      onward = state.path_from(below, tracing.reach)
-      retrace(edit state, looked_at, trail => trail.after_backed_up(visit.manhole, onward))
+      searches.follow_backed_up(edit state, visit.manhole, below, looked_at)
     }
   }
 
@@ -124,7 +123,7 @@ pub fn report_visit(
     note,
   }
 
-  save(edit state, id, report)
+  save_and_apply(edit state, id, report)
 
   // The blockage gets a complaint of its own, which outlasts the overflows that it caused.
   if not finding.is_clear
@@ -147,35 +146,18 @@ fn refuse_if_stale(state: State, clear: [Text], looked_at: Moment) {
   fail error.conflict(error.any_text(message), code: "stale_report")
 }
 
-// A finding bears on every complaint that suspects its manhole, and not only on the visit's own,
-// unless it came in after the crew looked.
-fn retrace(edit state: State, looked_at: Moment, update: fn(Trail) -> Trail) {
-  claim closes_none(old state, state)
-
-  for (id, complaint) in state.open_complaints() {
-    if not complaint.was_entered_by(looked_at) { continue }
-    trail = update(complaint.trail)
-    if trail != complaint.trail { _ = state.complaints.update(id, row => row.trail = trail) }
-  }
-}
-
 // Saves the report, closes the complaints at its clear manholes, and traces the rest again.
-fn save(edit state: State, report_id: Str, report: Report) {
+fn save_and_apply(edit state: State, report_id: Str, report: Report) {
   claim (old state).reports.row(report_id) is none and state.reports.row(report_id) == some(report)
   claim closes_just(old state, state, report.clear, report.looked_at(), report_id, blocked: none)
 
   state.reports.insert(report_id, report)
   seen = Set.of(report.clear)
-  close(edit state, report_id, seen, report.looked_at())
-
-  // Of several clear manholes below an overflow, only the highest matters.
-  retrace(edit state, report.looked_at(), trail => {
-    whole = trail.passed + trail.suspects
-    trail.after_flowing(whole.first_where(manhole => seen.has(manhole)) else return trail)
-  })
+  close_complaints(edit state, report_id, seen, report.looked_at())
+  searches.follow_clear(edit state, seen, report.looked_at())
 }
 
-fn close(edit state: State, report_id: Str, seen: Set<Text>, looked_at: Moment) {
+fn close_complaints(edit state: State, report_id: Str, seen: Set<Text>, looked_at: Moment) {
   claim closes_just(old state, state, seen.keys(), looked_at, report_id, blocked: none)
 
   open = state.open_complaints()

@@ -1,11 +1,12 @@
 // Findings in towns that would take too many requests to set up in a scene.
 import ./histories/steps { apply, drains_through, new_town, Spot }
 import ./state { office_role }
+import ./tracing { Trail }
 
 test "a blockage gets a complaint only if there's room, once its report has closed its own" {
   var state = new_town(), tx = saved_state.fake_tx("office", Moment.epoch(), office_role)
   for manhole in ["m3"] + List<Text>.filled(999, "m4") {
-    trail = tracing.Trail { suspects: state.path_from(manhole, 10) }
+    trail = searches.fresh(state, manhole)
     _ = complaints.add(edit state, edit tx, "office", manhole, "", trail)
   }
 
@@ -26,7 +27,7 @@ test "a blockage's only complaint is corrected only if there's room for another 
   expect apply(edit state, edit tx, :report_at(3, finding)) is not none
   others = each(998, 999)
   for _ in 0..others {
-    _ = complaints.add(edit state, edit tx, "office", "m4", "", tracing.Trail { suspects: ["m4"] })
+    _ = complaints.add(edit state, edit tx, "office", "m4", "", Trail { suspects: ["m4"] })
   }
 
   planning.replan(edit state, edit tx)

@@ -4,13 +4,12 @@ import json { Json }
 import server/http { Request, Response, SignedIn, Staff }
 import server/saved_state { Tx }
 import server/verbs { Verbs }
-import ./book { Complaint }
 import ./hours { WorkMinutes }
 import ./paging { Page, Wanted }
 import ./planning
+import ./searches
 import ./state { database, State }
 import ./town { Code, Manhole, Millimetres }
-import ./tracing { Trail }
 
 pub fn add_routes(edit router: http.Router<Text>) {
   router.read("GET /manholes", list)
@@ -78,17 +77,8 @@ pub fn put(edit state: State, edit tx: Tx, id: Str, manhole: Manhole) {
   }
 
   state.manholes.put(id, manhole)
-  if is_rerouted { trace_again(edit state, id) }
+  if is_rerouted { searches.restart_through(edit state, id) }
 
   // Nothing drains into a new manhole yet, so it can't alter the plan.
   if earlier is not none { planning.replan(edit state, edit tx) }
-}
-
-// Starts over for each complaint that was traced through this manhole's old pipe.
-fn trace_again(edit state: State, manhole: Str) {
-  for (id, complaint) in state.open_complaints() {
-    if not complaint.trail.crosses(manhole) { continue }
-    trail = Trail { suspects: state.path_from(complaint.manhole, tracing.reach) }
-    state.complaints.put(id, Complaint { ..complaint, trail })
-  }
 }

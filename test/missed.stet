@@ -14,9 +14,9 @@ import /src/diary { Span }
 import /src/hours { Weekday, Window }
 import /src/local_time
 import /src/planning
+import /src/searches
 import /src/state { database, office_role, State }
 import /src/town { Closure, Kind, Manhole, Road, Robot, Unit, Ward }
-import /src/tracing { Trail }
 
 const sewers = 1_000
 const manholes_per_sewer = 50
@@ -81,7 +81,7 @@ fn fill_town(edit state: State, edit tx: Tx) {
       entered_by: tx.user_id,
       entered_at: tx.now,
       waiting_since: tx.now,
-      trail: Trail { suspects: state.path_from("m{sewer}-0", tracing.reach) },
+      trail: searches.fresh(state, "m{sewer}-0"),
     })
   }
 
