@@ -2,7 +2,7 @@
 import error
 import server/saved_state { Tx }
 import ./book { Complaint, Finding, Note, Report, Visit }
-import ./complaints
+import ./intake
 import ./local_time
 import ./planning
 import ./searches
@@ -129,7 +129,7 @@ pub fn report_visit(
   if not finding.is_clear
       and not state.has_open_complaint_at(visit.manhole)
       and state.open_complaint_count() < max_open_complaints {
-    complaints.add_blockage(edit state, edit tx, visit.manhole, report)
+    intake.enter_blockage_unplanned(edit state, edit tx, visit.manhole, report)
   }
 
   planning.replan(edit state, edit tx)

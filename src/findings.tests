@@ -7,7 +7,7 @@ test "a blockage gets a complaint only if there's room, once its report has clos
   var state = new_town(), tx = saved_state.fake_tx("office", Moment.epoch(), office_role)
   for manhole in ["m3"] + List<Text>.filled(999, "m4") {
     trail = searches.fresh(state, manhole)
-    _ = complaints.add(edit state, edit tx, "office", manhole, "", trail)
+    _ = intake.insert_unplanned(edit state, edit tx, "office", manhole, "", trail)
   }
 
   planning.replan(edit state, edit tx)
@@ -22,17 +22,17 @@ test "a blockage gets a complaint only if there's room, once its report has clos
 
 test "a blockage's only complaint is corrected only if there's room for another in its place" {
   var state = new_town(), tx = saved_state.fake_tx("office", Moment.epoch(), office_role)
-  id = complaints.enter(edit state, edit tx, "m3", "")
+  id = intake.enter_and_replan(edit state, edit tx, "m3", "")
   finding = each(Finding.still_blocked, Finding.blocked_downstream)
   expect apply(edit state, edit tx, :report_at(3, finding)) is not none
   others = each(998, 999)
   for _ in 0..others {
-    _ = complaints.add(edit state, edit tx, "office", "m4", "", Trail { suspects: ["m4"] })
+    _ = intake.insert_unplanned(edit state, edit tx, "office", "m4", "", Trail { suspects: ["m4"] })
   }
 
   planning.replan(edit state, edit tx)
   before = copy state
-  complaints.move_to(edit state, edit tx, id, "m5")
+  intake.move_and_replan(edit state, edit tx, id, "m5")
   saved_state.run_rules(before, state, edit tx)
   expect state.has_open_complaint_at("m3")
   expect tx.broken_rule.map(rule => "{rule}")
@@ -43,7 +43,10 @@ test "a blockage's only complaint is corrected only if there's room for another 
 test "truthful crews close every complaint" (blocked_spots: List<Spot>, spots: List<Spot>) {
   var state = new_town(), tx = saved_state.fake_tx("office", Moment.epoch(), office_role)
   var blocked = Set.of(blocked_spots.map(spot => "m{spot}"))
-  for spot in spots { _ = complaints.enter(edit state, edit tx, "m{spot}", "") }
+  for spot in spots {
+    _ = intake.enter_and_replan(edit state, edit tx, "m{spot}", "")
+  }
+
   for _ in 0..200 {
     open = state.open_visits()
     (id, visit) = open.min_by(((_, each)) => each.booking()?.span.start else 0) else break

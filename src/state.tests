@@ -1,8 +1,8 @@
 // These tests break the rules in `State.rules` on purpose. The routes never do, so nothing else
 // would notice if a rule were weakened.
 import ./book { Finding }
-import ./complaints as complaint_routes
 import ./diary { Span }
+import ./intake
 import ./samples
 import ./town { Scope }
 
@@ -19,7 +19,7 @@ fn busy_town() -> State {
   for (id, age) in [("A", 1s), ("B", 0s)] {
     state.manholes.put(id, manhole)
     var tx = saved_state.fake_tx("office", start - age, office_role)
-    _ = complaint_routes.enter(edit state, edit tx, id, "")
+    _ = intake.enter_and_replan(edit state, edit tx, id, "")
   }
 
   state

@@ -3,11 +3,11 @@
 import server/saved_state { Tx }
 import ../book { Finding }
 import ../closures
-import ../complaints
 import ../diary { Span }
 import ../findings
 import ../fleet as units
 import ../hours { Weekday, Window, WorkMinutes }
+import ../intake
 import ../local_time
 import ../manholes
 import ../plain_tracing { News }
@@ -135,7 +135,7 @@ fn edit_manhole(edit state: State, edit tx: Tx, spot: Spot, change: fn(edit Manh
 // Returns none if the step is refused, or there's nothing for it to do.
 pub fn apply(edit state: State, edit tx: Tx, step: Step) -> News? {
   match step {
-    :complain(spot) => _ = complaints.enter(edit state, edit tx, "m{spot}", "")
+    :complain(spot) => _ = intake.enter_and_replan(edit state, edit tx, "m{spot}", "")
     :correct(which, spot) => return correct(edit state, edit tx, which, "m{spot}")
     :see_clear(spot, lag) => return see_clear(edit state, edit tx, "m{spot}", lag)
     :report(which, finding, also, lag) =>
@@ -206,7 +206,7 @@ fn correct(edit state: State, edit tx: Tx, which: Int, manhole: Code) -> News? {
   complaint = before.complaint(id)
   is_wrong = complaint.closed_by is not none or complaint.is_of_blockage
   news = try attempt(is_wrong, News { corrected: (id, manhole) }, () => {
-    complaints.move_to(edit state, edit tx, id, manhole)
+    intake.move_and_replan(edit state, edit tx, id, manhole)
   })
 
   if complaint.manhole != manhole { return news }
