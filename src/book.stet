@@ -69,7 +69,9 @@ pub fn Visit.booking(self) -> Booking? {
 
 pub fn Visit.booked_end(self) -> Moment? { local_time.moment_of((try @booking()).span.end) }
 
-pub fn Visit.has_ended(self, now: Moment) -> Bool { @booked_end() is some(end) and end <= now }
-
 // When a booking that has had no report counts as missed, so that the visit is booked again.
 pub fn Visit.missed_at(self) -> Moment? { (try @booked_end()) + 12h }
+
+pub fn Visit.is_missed(self, now: Moment) -> Bool {
+  @missed_at() is some(deadline) and deadline <= now
+}

@@ -22,6 +22,11 @@ pub fn Booking.units(self) -> List<Text> {
 
 pub fn Booking.minutes(self) -> Int { @span.end - @span.start }
 
+// Its crew has set out. That stays true once the work has ended.
+pub fn Booking.has_begun(self, now: Minute) -> Bool { @span.start <= now }
+
+pub fn Booking.has_ended(self, now: Minute) -> Bool { @span.end <= now }
+
 pub fn Booking.without_team(self) -> Booking { Booking { ..self, traffic_team: none } }
 
 // Why a visit can't be booked at any time.

@@ -14,7 +14,7 @@ import ./state { closes_none, State }
 import ./tracing { Lead, Path }
 
 // The complaints that one visit is to deal with.
-data Need { complaints: List<Text>, waiting_since: Moment }
+data Caseload { complaints: List<Text>, waiting_since: Moment }
 
 // If `lower` is downstream of `upper`, work at `upper` starts after the work at `lower` has ended,
 // unless its crew has already set out.
@@ -56,36 +56,17 @@ pub fn replan(edit state: State, edit tx: Tx) {
 
   (now, earlier) = (local_time.minute_of(tx.now), state.open_visits())
   var roster = Roster(state.fleet(), state.closures.all().values())
-  var held = Map<Text, Booking>()  // by manhole
-  for (_, visit) in earlier {
-    if visit.missed_at() is some(deadline) and tx.now >= deadline { continue }
-    booking = visit.booking() else continue
-
-    // One that has ended stands, whatever the town is like now.
-    if visit.has_ended(tx.now) {
-      held[visit.manhole] = booking
-      continue
-    }
-
-    // One that's about to be dropped mustn't keep its complaints from being merged.
-    site = state.site(visit.manhole)
-    needed = if site.road.needs_traffic_help { booking } else { booking.without_team() }
-    if needed.suits(site, roster.fleet, roster.closures) { held[visit.manhole] = needed }
-  }
-
-  under_way = Map<Text, Text>.of_pairs(earlier.filter_map(((id, visit)) => {
-    if (try held.get(visit.manhole)).span.start <= now { some((id, visit.manhole)) } else { none }
-  }))
-
-  needs = find_needs(state, edit roster, under_way)
+  held = held_bookings(state, roster, earlier, tx.now)
+  caseloads = find_caseloads(state, edit roster, begun_visits(earlier, held, now))
   var planned = Map<Text, Visit>()
-  outcomes = book_all(state, edit roster, needs, held, now)
+  outcomes = book_all(state, edit roster, caseloads, held, now)
   for (manhole, outcome) in outcomes {
     invariant every _, visit in planned {
       any each in outcomes { each.0 == visit.manhole and visit.status == :open(each.1) }
     }
 
-    Need { complaints, waiting_since } = needs.get(manhole) else panic("only a need is booked")
+    Caseload { complaints, waiting_since } =
+      caseloads.get(manhole) else panic("only a caseload is booked")
     id = state.visits.find(it => it.open_at, manhole)?.0 else tx.new_id()
     planned[id] = Visit { manhole, complaints, waiting_since, status: :open(outcome) }
   }
@@ -93,12 +74,51 @@ pub fn replan(edit state: State, edit tx: Tx) {
   save(edit state, earlier, planned)
 }
 
-// Returns what the open complaints need, by manhole. `under_way` has the manhole of each visit
-// whose crew has set out. Its complaints stay there, so that merging doesn't call it off.
-fn find_needs(state: State, edit roster: Roster, under_way: Map<Text, Text>) -> Map<Text, Need> {
+// The open visits' bookings that could be kept, by manhole. One that's about to be dropped is left
+// out, so that it doesn't keep its complaints from being merged.
+fn held_bookings(
+  state: State,
+  roster: Roster,
+  open: [(Text, Visit)],
+  now: Moment,
+) -> Map<Text, Booking> {
+  var held = Map<Text, Booking>()
+  for (_, visit) in open {
+    held[visit.manhole] = held_booking(state, roster, visit, now) else continue
+  }
+
+  held
+}
+
+// A booking that has ended stands until it's missed, whatever the town is like now. Any other gives
+// up a team that it no longer needs, and has to suit the town.
+fn held_booking(state: State, roster: Roster, visit: Visit, now: Moment) -> Booking? {
+  made = try visit.booking()
+  if visit.is_missed(now) { return none }
+  if made.has_ended(local_time.minute_of(now)) { return made }
+
+  site = state.site(visit.manhole)
+  needed = if site.road.needs_traffic_help { made } else { made.without_team() }
+  if needed.suits(site, roster.fleet, roster.closures) { needed } else { none }
+}
+
+// The manhole of each visit whose crew has set out on a booking that's held, by the visit's id.
+fn begun_visits(open: [(Text, Visit)], held: Map<Text, Booking>, now: Minute) -> Map<Text, Text> {
+  Map<Text, Text>.of_pairs(open.filter_map(((id, visit)) => {
+    if (try held.get(visit.manhole)).has_begun(now) { some((id, visit.manhole)) } else { none }
+  }))
+}
+
+// Merges the open complaints, and returns them by the manhole to visit. Those of a visit that has
+// begun stay at its manhole, so that merging doesn't call it off.
+fn find_caseloads(
+  state: State,
+  edit roster: Roster,
+  begun: Map<Text, Text>,
+) -> Map<Text, Caseload> {
   leads = state.open_complaints().map(((id, complaint)) => {
     if complaint.visit is some(visit)
-        and under_way.get(visit) is some(manhole)
+        and begun.get(visit) is some(manhole)
         and complaint.trail.suspects.has(manhole) {
       (id, Lead { places: [manhole], waiting_since: complaint.waiting_since })
     } else {
@@ -107,14 +127,14 @@ fn find_needs(state: State, edit roster: Roster, under_way: Map<Text, Text>) -> 
   })
 
   merged = tracing.merge(leads.map(pair => pair.1))
-  var needs = Map<Text, Need>()
+  var caseloads = Map<Text, Caseload>()
   for at, (id, _) in leads {
     group = merged.groups[merged.group_of[at]]
-    empty = Need { complaints: [], waiting_since: group.waiting_since }
-    needs.get_or_insert(group.manhole(), empty).complaints.push(id)
+    empty = Caseload { complaints: [], waiting_since: group.waiting_since }
+    caseloads.get_or_insert(group.manhole(), empty).complaints.push(id)
   }
 
-  needs
+  caseloads
 }
 
 // A complaint isn't sent to another manhole where it would wait for ever, unless there's nowhere
@@ -127,29 +147,29 @@ fn lead(state: State, edit roster: Roster, complaint: Complaint) -> Lead {
   Lead { places: Path.of(places) else [suspects[0]], waiting_since: complaint.waiting_since }
 }
 
-// The needs' manholes, oldest first. A visit that's under way or can't be booked comes last, since
-// nothing downstream holds it up, and so it has no place in the queue to lend.
+// The caseloads' manholes, oldest first. A visit that has begun or can't be booked comes last,
+// since nothing downstream holds it up, and so it has no place in the queue to lend.
 fn queue(
   state: State,
   edit roster: Roster,
-  needs: Map<Text, Need>,
+  caseloads: Map<Text, Caseload>,
   held: Map<Text, Booking>,
   now: Minute,
 ) -> List<Text> {
-  places = needs.map((manhole, need) => {
-    comes_last = (held.get(manhole) is some(made) and made.span.start <= now)
+  places = caseloads.map((manhole, caseload) => {
+    comes_last = (held.get(manhole) is some(made) and made.has_begun(now))
       or booking.obstacle(state.site(manhole), edit roster) is not none
-    (comes_last, need.waiting_since, manhole)
+    (comes_last, caseload.waiting_since, manhole)
   })
 
   places.sorted().map(place => place.2)
 }
 
-// Returns each need's manhole, with its booking or the reason that it has none.
+// Returns each caseload's manhole, with its booking or the reason that it has none.
 fn book_all(
   state: State,
   edit roster: Roster,
-  needs: Map<Text, Need>,
+  caseloads: Map<Text, Caseload>,
   held: Map<Text, Booking>,
   now: Minute,
 ) -> List<(Text, Outcome)> {
@@ -162,14 +182,15 @@ fn book_all(
   }
 
   // Work that has ended only waits for its report. It takes no unit, and holds up nothing.
-  ended = held.filter((manhole, made) => made.span.end <= now and needs.has(manhole))
+  ended = held.filter((manhole, made) => made.has_ended(now) and caseloads.has(manhole))
   oldest_first =
-    queue(state, edit roster, needs, held, now).filter(manhole => not ended.has(manhole))
+    queue(state, edit roster, caseloads, held, now).filter(manhole => not ended.has(manhole))
   next_below = pipes.links_downstream(state, oldest_first)
   turn_of = schedule.turns(oldest_first, next_below)
   tasks = turn_of.map((manhole, _) => Task {
     site: state.site(manhole),
-    below: next_below.get(manhole).map(id => turn_of.get(id) else panic("each need has a turn")),
+    below: next_below.get(manhole)
+      .map(id => turn_of.get(id) else panic("each caseload has a turn")),
     held: held.get(manhole),
   })
 

@@ -191,7 +191,7 @@ fn settle(
 
     ready = if task.below is some(below) { busy_until[below] } else { now }
     if task.held is some(held)
-        and (held.span.start <= now or ready <= held.span.start < new_start)
+        and (held.has_begun(now) or ready <= held.span.start < new_start)
         and calendar.keep(held, task.site, roster.fleet, roster.closures) {
       settled.push(some(:booked(held)))
       busy_until.push(max(ready, held.span.end))

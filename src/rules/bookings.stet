@@ -37,7 +37,7 @@ fn all_suit(before: State, after: State, open: [(Text, Visit)], now: Moment) -> 
   (fleet, closures) = (after.fleet(), after.closures.all().values())
   open.all(((id, visit)) => {
     booking = visit.booking() else return true
-    (visit.has_ended(now) and has_kept_booking(before.visits.get(id), visit, now))
+    (has_ended(visit, now) and has_kept_booking(before.visits.get(id), visit, now))
       or booking.suits(after.site(visit.manhole), fleet, closures)
   })
 }
@@ -87,16 +87,19 @@ fn keeps_ended_work(before: State, after: State, now: Moment) -> Bool {
     known = earlier else return true
     visit = later else return false
     is_missed = known.missed_at() is some(deadline) and deadline <= now
-    if is_missed or not known.has_ended(now) { return true }
+    if is_missed or not has_ended(known, now) { return true }
     visit.status == known.status or visit.status is :done(_, _) or not is_still_needed(after, known)
   })
 }
+
+// This goes by the clock, and not by planning's `Booking.has_ended`, which it checks.
+fn has_ended(visit: Visit, now: Moment) -> Bool { visit.booked_end() is some(end) and end <= now }
 
 // Its booking is the one that it had. Until that ends, it may give up its traffic team.
 fn has_kept_booking(earlier: Visit?, visit: Visit, now: Moment) -> Bool {
   known = earlier else return false
   made = known.booking() else return false
-  has_given_up_team = not known.has_ended(now) and visit.booking() == made.without_team()
+  has_given_up_team = not has_ended(known, now) and visit.booking() == made.without_team()
   known.manhole == visit.manhole and (visit.booking() == made or has_given_up_team)
 }
 
