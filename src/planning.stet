@@ -11,6 +11,7 @@ import ./pipes { PipeMap }
 import ./roster { Roster }
 import ./schedule { Task }
 import ./state { closes_none, State }
+import ./survey
 import ./tracing { Lead, Path }
 
 // The complaints that one visit is to deal with.
@@ -142,7 +143,7 @@ fn find_caseloads(
 fn lead(state: State, edit roster: Roster, complaint: Complaint) -> Lead {
   suspects = complaint.trail.suspects
   places = suspects.filter(
-    id => id == complaint.manhole or booking.is_workable(state.site(id), edit roster)
+    id => id == complaint.manhole or survey.is_workable(state.site(id), edit roster)
   )
   Lead { places: Path.of(places) else [suspects[0]], waiting_since: complaint.waiting_since }
 }
@@ -158,7 +159,7 @@ fn queue(
 ) -> List<Text> {
   places = caseloads.map((manhole, caseload) => {
     comes_last = (held.get(manhole) is some(made) and made.has_begun(now))
-      or booking.obstacle(state.site(manhole), edit roster) is not none
+      or survey.obstacle(state.site(manhole), edit roster) is not none
     (comes_last, caseload.waiting_since, manhole)
   })
 

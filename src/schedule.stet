@@ -1,7 +1,9 @@
 // Booking all of the open visits, downstream first and then by waiting time.
-import ./booking { Booking, Calendar, Fleet, Outcome, Site }
+import ./booking { Booking, Fleet, Outcome, Site }
+import ./calendar { Calendar }
 import ./hours { Minute }
 import ./roster { Roster }
+import ./survey
 import ./town { Closure }
 
 const notice_minutes = 30
@@ -64,7 +66,7 @@ spec fn is_justified(
     :booked(made) => booking.is_sound(made, task.site, fleet, closures)
       and (made.minutes() == task.site.manhole.work_minutes
         or (task.held == some(made) and made.span.start < first_new_start(now)))
-    :waiting(_) => not booking.is_bookable(task.site, fleet)
+    :waiting(_) => not survey.is_bookable(task.site, fleet)
   }
 }
 
@@ -195,7 +197,7 @@ fn settle(
         and calendar.keep(held, task.site, roster.fleet, roster.closures) {
       settled.push(some(:booked(held)))
       busy_until.push(max(ready, held.span.end))
-    } else if booking.obstacle(task.site, edit roster) is some(obstacle) {
+    } else if survey.obstacle(task.site, edit roster) is some(obstacle) {
       settled.push(some(:waiting(obstacle)))
       busy_until.push(ready)
     } else {

@@ -1,5 +1,5 @@
 // Why what the roster says of shifts is what the rules for a booking ask.
-part of booking
+part of survey
 
 proof fn staffed_by_lists(
   site: Site,
