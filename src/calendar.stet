@@ -95,9 +95,9 @@ pub fn Calendar.find(self, site: Site, edit roster: Roster, from: Minute) -> Out
   needs = Needs {
     road: road_times(roster, site.manhole.road, starts, work)
       else panic("the survey found a start"),
-    robots: @pool(roster, options.robots, starts, work),
-    trucks: @pool(roster, options.trucks, starts, work),
-    teams: @pool(roster, options.teams, starts, work),
+    robots: @pool(roster, options.units.robots, starts, work),
+    trucks: @pool(roster, options.units.trucks, starts, work),
+    teams: @pool(roster, options.units.teams, starts, work),
     wants_team: site.road.needs_traffic_help,
   }
 

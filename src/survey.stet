@@ -2,7 +2,7 @@
 part proofs/survey
 
 import ./booking { Fleet, is_at_work, is_fitting_robot, Obstacle, Site }
-import ./hours { Starts }
+import ./hours { Starts, WorkMinutes }
 import ./roster { is_on_shift, Roster }
 import ./town { Kind, Manhole }
 
@@ -26,13 +26,8 @@ pub spec fn is_bookable(site: Site, fleet: Fleet) -> Bool {
   any start: Int { is_staffed(site, fleet, start) }
 }
 
-pub spec fn are_ready_units(
-  site: Site,
-  fleet: Fleet,
-  robots: [Text],
-  trucks: [Text],
-  teams: [Text],
-) -> Bool {
+pub spec fn are_ready_units(site: Site, fleet: Fleet, units: Units) -> Bool {
+  Units { robots, trucks, teams } = units
   every id: Text {
     kind = if fleet.get(id) is some(unit) and unit.in_service { some(unit.kind) } else { none }
     robots.has(id) == (kind is some(:robot(robot)) and robot.fits(site.manhole))
@@ -41,45 +36,40 @@ pub spec fn are_ready_units(
   }
 }
 
+// The ids of the units that a visit to one site could have. There are no teams if it needs none.
+pub data Units { robots: List<Text>, trucks: List<Text>, teams: List<Text> }
+
 // The units in service that a visit could have, and the starts at which its road permits work and
 // one of each kind that it needs is on shift.
-pub data Options { robots: List<Text>, trucks: List<Text>, teams: List<Text>, starts: Starts }
+pub data Options { units: Units, starts: Starts }
 
 pub type Survey = has(Options) | lacks(Obstacle)
 
+// What a visit to the site could have, or the first thing that the town lacks for it.
 pub fn of(site: Site, edit roster: Roster) -> Survey {
   claim match result {
     :lacks(_) => not is_bookable(site, roster.fleet)
-    :has(options) => are_ready_units(
-      site, roster.fleet, options.robots, options.trucks, options.teams,
-    )
-      and every time: Int {
-        options.starts.has(time) == is_staffed(site, roster.fleet, time)
-      }
+    :has(options) => are_ready_units(site, roster.fleet, options.units) and every time: Int {
+      options.starts.has(time) == is_staffed(site, roster.fleet, time)
+    }
   }
 
   Site { manhole, road } = site
-  robots = ready_units(roster.fleet, kind => is_fitting_robot(kind, manhole))
-  trucks = ready_units(roster.fleet, kind => kind is :truck)
-  teams = ready_units(roster.fleet, kind => road.needs_traffic_help and kind is :traffic_team)
+  units = units_for(site, roster.fleet, counts_out_of_service: false)
   if not has_robot_for(roster.fleet, manhole) { return :lacks(:no_robot_fits) }
-  if robots.is_empty() { return :lacks(:robot_out_of_service) }
-  if trucks.is_empty() { return :lacks(:no_truck) }
-  if road.needs_traffic_help and teams.is_empty() { return :lacks(:no_traffic_team) }
+  if units.robots.is_empty() { return :lacks(:robot_out_of_service) }
+  if units.trucks.is_empty() { return :lacks(:no_truck) }
+  if road.needs_traffic_help and units.teams.is_empty() { return :lacks(:no_traffic_team) }
 
-  prove are_ready_units(site, roster.fleet, robots, trucks, teams)
-  work = manhole.work_minutes
-  var starts = Starts(road.hours, work)
-  if starts.is_empty() { return :lacks(:hours_too_short) }
-  starts = roster.with_any(starts, robots, work)
-  starts = roster.with_any(starts, trucks, work)
-  if road.needs_traffic_help { starts = roster.with_any(starts, teams, work) }
+  permitted = Starts(road.hours, manhole.work_minutes)
+  if permitted.is_empty() { return :lacks(:hours_too_short) }
+  starts = units.on_shift(permitted, manhole.work_minutes, edit roster)
   prove every time: Int { starts.has(time) == is_staffed(site, roster.fleet, time) } by {
-    staffed_by_lists(site, roster.fleet, robots, trucks, teams, time)
+    staffed_by_lists(site, roster.fleet, units, time)
   }
 
   if starts.is_empty() { return :lacks(:no_shared_shift) }
-  :has(Options { robots, trucks, teams, starts })
+  :has(Options { units, starts })
 }
 
 // Why the site can't be booked at any time, or none if it can.
@@ -89,36 +79,55 @@ pub fn obstacle(site: Site, edit roster: Roster) -> Obstacle? {
   if of(site, edit roster) is :lacks(lack) { lack } else { none }
 }
 
-// Whether the town has the robot, the traffic help, the hours and the shifts that set this site
-// apart from others. Units that are out of service count, and a town with no truck is judged
-// without one, so that a breakdown doesn't split the merged visits.
+// Whether complaints may be sent to the site. It asks what `of` does, with two differences, so that
+// a breakdown doesn't split the merged visits: units that are out of service count, and a town with
+// no truck is judged without one.
 pub fn is_workable(site: Site, edit roster: Roster) -> Bool {
   Site { manhole, road } = site
-  robots = all_units(roster.fleet, kind => is_fitting_robot(kind, manhole))
-  trucks = all_units(roster.fleet, kind => kind is :truck)
-  teams = all_units(roster.fleet, kind => road.needs_traffic_help and kind is :traffic_team)
-  if robots.is_empty() or (road.needs_traffic_help and teams.is_empty()) { return false }
+  units = units_for(site, roster.fleet, counts_out_of_service: true)
+  if units.robots.is_empty() or (road.needs_traffic_help and units.teams.is_empty()) {
+    return false
+  }
 
-  work = manhole.work_minutes
-  var starts = roster.with_any(Starts(road.hours, work), robots, work)
-  if not trucks.is_empty() { starts = roster.with_any(starts, trucks, work) }
-  if road.needs_traffic_help { starts = roster.with_any(starts, teams, work) }
-  not starts.is_empty()
+  permitted = Starts(road.hours, manhole.work_minutes)
+  not units.on_shift(permitted, manhole.work_minutes, edit roster).is_empty()
+}
+
+fn units_for(site: Site, fleet: Fleet, counts_out_of_service: Bool) -> Units {
+  claim if not counts_out_of_service { are_ready_units(site, fleet, result) }
+
+  Site { manhole, road } = site
+  Units {
+    robots: ids_of(fleet, counts_out_of_service, kind => is_fitting_robot(kind, manhole)),
+    trucks: ids_of(fleet, counts_out_of_service, kind => kind is :truck),
+    teams: ids_of(
+      fleet,
+      counts_out_of_service,
+      kind => road.needs_traffic_help and kind is :traffic_team,
+    ),
+  }
+}
+
+fn ids_of(fleet: Fleet, counts_out_of_service: Bool, is_wanted: fn(Kind) -> Bool) -> List<Text> {
+  fleet.filter_map((id, unit) => {
+    if (unit.in_service or counts_out_of_service) and is_wanted(unit.kind) {
+      some(id)
+    } else {
+      none
+    }
+  })
+}
+
+// Those of the starts at which a robot is on shift for all of the work, along with a truck and a
+// team if there are any.
+fn Units.on_shift(self, take starts: Starts, work: WorkMinutes, edit roster: Roster) -> Starts {
+  starts = roster.with_any(starts, @robots, work)
+  if not @trucks.is_empty() { starts = roster.with_any(starts, @trucks, work) }
+  if not @teams.is_empty() { starts = roster.with_any(starts, @teams, work) }
+  starts
 }
 
 // Robots that are out of service count too.
 fn has_robot_for(fleet: Fleet, manhole: Manhole) -> Bool {
   fleet.any((_, unit) => is_fitting_robot(unit.kind, manhole))
-}
-
-fn ready_units(fleet: Fleet, is_wanted: fn(Kind) -> Bool) -> List<Text> {
-  fleet.filter_map((id, unit) => if unit.in_service and is_wanted(unit.kind) {
-    some(id)
-  } else {
-    none
-  })
-}
-
-fn all_units(fleet: Fleet, is_wanted: fn(Kind) -> Bool) -> List<Text> {
-  fleet.filter_map((id, unit) => if is_wanted(unit.kind) { some(id) } else { none })
 }
