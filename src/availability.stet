@@ -2,14 +2,12 @@
 import ./diary { Diary }
 import ./hours { Minute, minutes_per_day, Starts, WorkMinutes }
 
-// A unit's diaries have its bookings and its closures. A road's have the town's closures and its
-// own.
-pub type Availability { starts: Starts, diaries: (Diary, Diary), work: WorkMinutes }
+// When work could start with one unit, or on one road: at one of its starts, if it's neither booked
+// nor closed before the work would end.
+pub type Availability { starts: Starts, booked: Diary, closed: Diary, work: WorkMinutes }
 
 pub spec fn Availability.has(self, time: Int) -> Bool {
-  @starts.has(time)
-    and @diaries.0.is_free(time, time + @work)
-    and @diaries.1.is_free(time, time + @work)
+  @starts.has(time) and @booked.is_free(time, time + @work) and @closed.is_free(time, time + @work)
 }
 
 // `answer` is the first time that it has, from `asked` on.
@@ -20,17 +18,18 @@ spec fn Availability.is_first(self, asked: Int, answer: Int) -> Bool {
 // It's none if there are no starts.
 pub fn Availability.of(
   take starts: Starts,
-  take diaries: (Diary, Diary),
+  take booked: Diary,
+  take closed: Diary,
   work: WorkMinutes,
 ) -> Availability? {
   claim every time: Int {
     (result is some(times) and times.has(time))
       == ((old starts).has(time)
-        and (old diaries).0.is_free(time, time + work)
-        and (old diaries).1.is_free(time, time + work))
+        and (old booked).is_free(time, time + work)
+        and (old closed).is_free(time, time + work))
   }
 
-  if starts.is_empty() { none } else { Availability { starts, diaries, work } }
+  if starts.is_empty() { none } else { Availability { starts, booked, closed, work } }
 }
 
 // The first of the starts, at `from` or later, for which both diaries are free.
@@ -41,7 +40,7 @@ fn Availability.next(self, from: Minute) -> Minute {
   var earliest = from
   loop {
     start = @starts.next(earliest) else panic("it has a start")
-    earliest = @diaries.1.first_free(@diaries.0.first_free(start, @work), @work)
+    earliest = @closed.first_free(@booked.first_free(start, @work), @work)
     if earliest == start { return start }
   }
 }

@@ -126,20 +126,14 @@ pub fn Calendar.book(edit self, site: Site, edit roster: Roster, from: Minute) -
 
 // Takes a booking that was made earlier. Returns false if it no longer suits the site, or its units
 // aren't free.
-pub fn Calendar.keep(
-  edit self,
-  booking: Booking,
-  site: Site,
-  fleet: Fleet,
-  closures: [Closure],
-) -> Bool {
+pub fn Calendar.keep(edit self, booking: Booking, site: Site, roster: Roster) -> Bool {
   claim if result {
-    is_sound(booking, site, fleet, closures) and @adds(old self, booking)
+    is_sound(booking, site, roster.fleet, roster.closures) and @adds(old self, booking)
   } else {
     identical(self, old self)
   }
 
-  if not booking.suits(site, fleet, closures) { return false }
+  if not booking.suits(site, roster.fleet, roster.closures) { return false }
   start = booking.span.start
   is_free = booking.units().all(unit => @first_free(unit, start, booking.minutes()) == start)
   if is_free { @reserve(booking) }
@@ -202,7 +196,7 @@ fn Calendar.unit_times(
   }
 
   (booked, closed) = (@diaries.get(id) else Diary(), roster.closed_times(:unit(id)))
-  Availability.of(roster.with_unit(starts, id, work), (booked, closed), work)
+  Availability.of(roster.with_unit(starts, id, work), booked, closed, work)
 }
 
 fn road_times(roster: Roster, id: Text, starts: Starts, work: WorkMinutes) -> Availability? {
@@ -213,6 +207,6 @@ fn road_times(roster: Roster, id: Text, starts: Starts, work: WorkMinutes) -> Av
         and is_open(roster.closures, :road(id), time, time + work))
   }
 
-  (town, road) = (roster.closed_times(:town), roster.closed_times(:road(id)))
-  Availability.of(starts, (town, road), work)
+  // Any number of crews may work on a road at once, so it's never booked.
+  Availability.of(starts, booked: Diary(), closed: roster.closed_times(:road(id)), work: work)
 }

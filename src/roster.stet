@@ -33,7 +33,9 @@ spec fn is_cover_of(cover: Cover, fleet: Fleet, units: [Text]) -> Bool {
 spec fn is_diary_of(diary: Diary, closures: [Closure], scope: Scope) -> Bool {
   every start: Int {
     every work: WorkMinutes {
-      diary.is_free(start, start + work) == booking.is_open(closures, scope, start, start + work)
+      diary.is_free(start, start + work)
+        == (booking.is_open(closures, scope, start, start + work)
+          and if scope is :road(_) { booking.is_open(closures, :town, start, start + work) })
     }
   }
 }
@@ -70,14 +72,19 @@ pub fn Roster.new(take fleet: Fleet, take closures: List<Closure>) -> Roster {
 fn diary_of(closures: [Closure], scope: Scope) -> Diary {
   claim is_diary_of(result, closures, scope)
 
-  Diary.of(closures.filter_map(each => if each.scope == scope { some(each.span) } else { none }))
+  Diary.of(closures.filter_map(each => {
+    applies = each.scope == scope or (each.scope is :town and scope is :road(_))
+    if applies { some(each.span) } else { none }
+  }))
 }
 
-// The closures that have just this scope.
+// When it's closed. Closing the town closes every road, which stops all work, so a unit has only
+// its own closures.
 pub fn Roster.closed_times(self, scope: Scope) -> Diary {
   claim is_diary_of(result, @closures, scope)
 
-  @closed.get(scope) else Diary()
+  if @closed.get(scope) is some(own) { return own }
+  if scope is :road(_) and @closed.get(:town) is some(town) { town } else { Diary() }
 }
 
 // Those of the starts at which the unit is on shift for all of the work.

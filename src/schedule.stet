@@ -194,7 +194,7 @@ fn settle(
     ready = if task.below is some(below) { busy_until[below] } else { now }
     if task.held is some(held)
         and (held.has_begun(now) or ready <= held.span.start < new_start)
-        and calendar.keep(held, task.site, roster.fleet, roster.closures) {
+        and calendar.keep(held, task.site, roster) {
       settled.push(some(:booked(held)))
       busy_until.push(max(ready, held.span.end))
     } else if survey.obstacle(task.site, edit roster) is some(obstacle) {
