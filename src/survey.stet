@@ -4,10 +4,10 @@ part proofs/survey
 import ./booking { Fleet, is_at_work, is_fitting_robot, Obstacle, Site }
 import ./hours { Starts, WorkMinutes }
 import ./roster { is_on_shift, Roster }
-import ./town { Kind, Manhole }
+import ./town { Manhole }
 
 // At this time of the week, the town has all that a booking at this site needs.
-pub spec fn is_staffed(site: Site, fleet: Fleet, start: Int) -> Bool {
+spec fn is_staffed(site: Site, fleet: Fleet, start: Int) -> Bool {
   end = start + site.manhole.work_minutes
   has_robot = any _, unit in fleet {
     is_at_work(unit, start, end)
@@ -26,7 +26,7 @@ pub spec fn is_bookable(site: Site, fleet: Fleet) -> Bool {
   any start: Int { is_staffed(site, fleet, start) }
 }
 
-pub spec fn are_ready_units(site: Site, fleet: Fleet, units: Units) -> Bool {
+spec fn are_ready_units(site: Site, fleet: Fleet, units: Units) -> Bool {
   Units { robots, trucks, teams } = units
   every id: Text {
     kind = if fleet.get(id) is some(unit) and unit.in_service { some(unit.kind) } else { none }
@@ -95,32 +95,32 @@ pub fn is_workable(site: Site, edit roster: Roster) -> Bool {
 
 fn units_for(site: Site, fleet: Fleet, counts_out_of_service: Bool) -> Units {
   claim if not counts_out_of_service { are_ready_units(site, fleet, result) }
+  claim site.road.needs_traffic_help or result.teams.is_empty()
 
-  Site { manhole, road } = site
-  Units {
-    robots: ids_of(fleet, counts_out_of_service, kind => is_fitting_robot(kind, manhole)),
-    trucks: ids_of(fleet, counts_out_of_service, kind => kind is :truck),
-    teams: ids_of(
-      fleet,
-      counts_out_of_service,
-      kind => road.needs_traffic_help and kind is :traffic_team,
-    ),
-  }
-}
-
-fn ids_of(fleet: Fleet, counts_out_of_service: Bool, is_wanted: fn(Kind) -> Bool) -> List<Text> {
-  fleet.filter_map((id, unit) => {
-    if (unit.in_service or counts_out_of_service) and is_wanted(unit.kind) {
-      some(id)
-    } else {
-      none
+  var units = Units { robots: [], trucks: [], teams: [] }
+  for id, unit in fleet {
+    if not unit.in_service and not counts_out_of_service { continue }
+    match unit.kind {
+      :robot(robot) => if robot.fits(site.manhole) { units.robots.push(id) }
+      :truck => units.trucks.push(id)
+      :traffic_team => if site.road.needs_traffic_help { units.teams.push(id) }
     }
-  })
+  }
+
+  units
 }
 
 // Those of the starts at which a robot is on shift for all of the work, along with a truck and a
 // team if there are any.
 fn Units.on_shift(self, take starts: Starts, work: WorkMinutes, edit roster: Roster) -> Starts {
+  claim every time: Int {
+    result.has(time)
+      == ((old starts).has(time)
+        and (any id in @robots { is_on_shift(roster.fleet, id, time, work) })
+        and (@trucks.is_empty() or any id in @trucks { is_on_shift(roster.fleet, id, time, work) })
+        and (@teams.is_empty() or any id in @teams { is_on_shift(roster.fleet, id, time, work) }))
+  }
+
   starts = roster.with_any(starts, @robots, work)
   if not @trucks.is_empty() { starts = roster.with_any(starts, @trucks, work) }
   if not @teams.is_empty() { starts = roster.with_any(starts, @teams, work) }
