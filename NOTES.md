@@ -7,13 +7,13 @@
    outside every closure of its road, its units and the town.
 2. No robot, truck or traffic team is booked in two places at once.
 3. Downstream manholes are taken first. But one that can't be booked holds up nothing, and a crew
-   that has set out isn't called back.
-4. Work is never moved, or its report refused, for a change that doesn't harm it. Once it's about to
-   start, that's any change that only leaves it needing less time or help. Once it has ended, that's
-   any change to the fleet, a road or a manhole's size.
-5. Nobody loses their place. Merged complaints keep the oldest one's waiting time, and a closure only
-   delays work. The one exception is that a corrected complaint carries no merged waiting time to
-   its new manhole. The correction costs no other complaint any.
+   that has set out isn't called back for one.
+4. Work that's about to start or under way is never moved, or its report refused, just because it
+   now needs less time or help. Nor is work that has ended, just because the fleet, a road or a
+   manhole's size changed afterwards.
+5. Nobody loses their place. Merged complaints keep the oldest one's waiting time, and a closure
+   only delays work. The one exception is that a corrected complaint carries no merged waiting time
+   to its new manhole. The correction costs no other complaint any.
 6. A complaint stays open, with a visit for it, until its own location is reported clear. So a
    correction never closes it.
 7. A report never closes a complaint that was entered in a later second than the report's `seen_at`.
@@ -35,9 +35,10 @@
   it.
 - Merging and the search pass over a manhole where work can't be booked, for want of a robot that
   fits, a traffic team, or a long enough stretch that the hours and the shifts share. A complaint
-  waits at such a manhole only if it's its own, or there's nowhere else to look. Closures don't count
-  here, and a town with no truck is judged without one. Units that are out of service do count, so a
-  merged visit waits for its robot's repair, even if another robot could go to each overflow.
+  waits at such a manhole only if it's its own, or there's nowhere else to look. Closures don't
+  count here, and a town with no truck is judged without one. Units that are out of service do
+  count, so a merged visit waits for its robot's repair, even if another robot could go to each
+  overflow.
 - An overflow whose own manhole can't be booked isn't tried from the next one down. It waits, with
   the reason, until it's merged with a complaint from another manhole.
 - A visit never changes its manhole. Another takes its place, and a report on the old one gets 409.
@@ -52,16 +53,16 @@
   that's under way or can't be booked.
 - A change to shifts or closures updates the visits and wards' dates at once, and can bring work
   forward.
-- A visit waits with `no_shared_shift` if no other reason applies, but its road's hours and the shifts
-  of the units in service that it needs never share a long enough stretch.
+- A visit waits with `no_shared_shift` if no other reason applies, but its road's hours and the
+  shifts of the units in service that it needs never share a long enough stretch.
 - A closure that has ended counts as deleted. Deleting a unit deletes its closures.
 
 ### When a booking is kept
 A booking is always dropped if its complaints close or are traced elsewhere, which a finding, a
 changed pipe or a correction can do. Until it ends, it's also dropped if `work_minutes` is raised
-above its length, or if the map, the hours, the fleet, a shift or a closure rules out any of it, even
-time that it has to spare. Its complaints can then be merged like any others. Otherwise, it depends
-on how near the booking is:
+above its length, or if the map, the hours, the fleet, a shift or a closure rules out any of it,
+even time that it has to spare. Its complaints can then be merged like any others. Otherwise, it
+depends on how near the booking is:
 
 | The booking | What happens to it |
 |-|-|
@@ -79,9 +80,9 @@ on how near the booking is:
   gets a visit.
 - If a manhole has lost its pipe since it was reported `blocked_downstream`, a complaint that a
   correction enters for it is looked for at the manhole itself.
-- In older data, a `blocked_downstream` report may have no complaint. It gets none at an upgrade, but
-  counts as a known blockage. A blockage's complaint that was saved before the service marked them
-  can still be corrected.
+- In older data, a `blocked_downstream` report may have no complaint. It gets none at an upgrade,
+  but counts as a known blockage. A blockage's complaint that was saved before the service marked
+  them can still be corrected.
 - A closed complaint or a blockage's gets 409 for a correction, even to the manhole that it has.
 
 ### What's shown and kept
@@ -90,5 +91,6 @@ on how near the booking is:
 - A complaint that's entered in a later second than its visit's booked end waits for that visit's
   report, or for it to be booked again. Meanwhile it counts in `unbooked_complaints`.
 - A visit's `locations` are where its complaints are now, even if it was over before a correction.
-- The office chooses a new account's password, so it can use that account until the owner changes it.
+- The office chooses a new account's password, so it can use that account until the owner changes
+  it.
 - Wards, roads, manholes, complaints, visits and reports are never deleted.
